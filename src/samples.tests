@@ -1,0 +1,31 @@
+// Short ways to write a tour in a test.
+import time { Date }
+import ./tour { Country, Crossing, Direction, Stamp, Tour }
+
+pub fn march(day: Int) -> Date { Date.of(2027, 3, day) else panic("March has 31 days") }
+
+// Carnet A expires on 20 March, and B replaces it until the 31st. Both list the same three items.
+pub fn small_tour() -> Tour {
+  var tour = Tour.new()
+  for (name, last_day) in [("A", 20), ("B", 31)] {
+    tour.add_carnet(name, "GB", march(last_day))
+    for item in ["cello", "harp", "tuba"] { tour.add_item(name, item) }
+  }
+
+  tour
+}
+
+fn names(items: Str) -> Set<Text> { Set.of(items.words().map(word => "{word}")) }
+
+pub fn entry(day: Int, country: Country, items: Str, on: Str = "A", until: Int? = none) -> Stamp {
+  direction = Direction.entry(until.map(last_day => march(last_day)))
+  Stamp { date: march(day), carnet: on, country, direction, items: names(items) }
+}
+
+pub fn exit(day: Int, country: Country, items: Str, on: Str = "A") -> Stamp {
+  Stamp { date: march(day), carnet: on, country, direction: :exit, items: names(items) }
+}
+
+pub fn crossing(day: Int, from: Country, to: Country, items: Str, on: Str = "A") -> Crossing {
+  Crossing { date: march(day), carnet: on, from, to, items: names(items) }
+}

@@ -1,0 +1,102 @@
+// What the stage manager enters: carnets and their item lists, stamps and planned crossings. A Tour
+// refuses what can't be right, such as an item that isn't on its carnet. A stamp that merely
+// doesn't add up is a fact, so it's kept for the report to explain.
+import time { Date }
+
+// A country or a customs union, by its two-letter code, such as JP or EU.
+pub type Country = Text where it.size == 2 and it.bytes.all(letter => letter is 'A'..='Z')
+
+// A carnet is good through the whole of the day on which it expires.
+pub data Carnet { home: Country, expires: Date, items: Set<Text> = Set() }
+
+// An entry may have a last day for leaving, which the customs officer writes on it.
+pub type Direction = entry(until: Date?) | exit
+
+pub data Stamp {
+  date: Date,
+  carnet: Text,
+  country: Country,
+  direction: Direction,
+  items: Set<Text>,
+}
+
+pub data Crossing { date: Date, carnet: Text, from: Country, to: Country, items: Set<Text> }
+
+pub type Mistake =
+  | unknown_carnet(Text)
+  | repeated_carnet(Text)
+  | repeated_item(Text)
+  | unlisted_item(item: Text, carnet: Text)
+  | other_home(item: Text, home: Country)
+  | no_items
+  | deadline_before_entry
+  | no_border
+
+Mistake is Shown {
+  fn text(self) -> Text {
+    match self {
+      :unknown_carnet(name) => "there's no carnet {name}"
+      :repeated_carnet(name) => "there's already a carnet {name}"
+      :repeated_item(item) => "{item} is listed twice"
+      :unlisted_item(item, carnet) => "{item} isn't on carnet {carnet}"
+      :other_home(item, home) => "{item} is on another carnet, whose home is {home}"
+      :no_items => "no items are listed"
+      :deadline_before_entry => "the last day for leaving is before the entry"
+      :no_border => "a crossing needs two different countries"
+    }
+  }
+}
+
+pub type Tour {
+  pub readonly carnets: Map<Text, Carnet> = Map(),
+  // Every item, with its home country. An item on two carnets is one item.
+  pub readonly homes: Map<Text, Country> = Map(),
+  // These are in the order in which they were entered.
+  pub readonly stamps: List<Stamp> = [],
+  pub readonly crossings: List<Crossing> = [],
+}
+
+pub fn Tour.new() -> Tour { Tour {} }
+
+pub fn Tour.carnet(self, name: Str) -> read Carnet {
+  @carnets.get(name) else fail Mistake.unknown_carnet(name)
+}
+
+pub fn Tour.add_carnet(edit self, name: Str, home: Country, expires: Date) {
+  if @carnets.has(name) { fail Mistake.repeated_carnet(name) }
+  @carnets[name] = Carnet { home, expires }
+}
+
+pub fn Tour.add_item(edit self, carnet_name: Str, item: Str) {
+  edit carnet = @carnets.get(carnet_name) else fail Mistake.unknown_carnet(carnet_name)
+  if carnet.items.has(item) { fail Mistake.repeated_item(item) }
+  if @homes.get(item) is some(home) and home != carnet.home { fail Mistake.other_home(item, home) }
+
+  carnet.items.add(item)
+  @homes[item] = carnet.home
+}
+
+// Stamps can be added in any order, except that those of one day count in the order given.
+pub fn Tour.add_stamp(edit self, take stamp: Stamp) {
+  @check_items(stamp.carnet, stamp.items)
+  if stamp.direction is :entry(some(until)) and until < stamp.date {
+    fail Mistake.deadline_before_entry
+  }
+
+  @stamps.push(stamp)
+}
+
+// A crossing on an expired carnet is kept, so that the report can refuse it and show what follows.
+pub fn Tour.plan(edit self, take crossing: Crossing) {
+  @check_items(crossing.carnet, crossing.items)
+  if crossing.from == crossing.to { fail Mistake.no_border }
+  @crossings.push(crossing)
+}
+
+fn Tour.check_items(self, carnet_name: Str, items: Set<Text>) {
+  carnet = @carnet(carnet_name)
+  if items.is_empty() { fail Mistake.no_items }
+  for item in items {
+    if not carnet.items.has(item) { fail Mistake.unlisted_item(item, carnet_name) }
+  }
+}

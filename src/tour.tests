@@ -1,0 +1,40 @@
+import ./samples { crossing, entry, exit, march, small_tour }
+
+test "a carnet and its items are listed once" {
+  var tour = small_tour()
+  expect tour.add_carnet("A", "GB", march(1)) fails :repeated_carnet("A")
+  expect tour.add_item("A", "cello") fails :repeated_item("cello")
+  expect tour.add_item("Z", "cello") fails :unknown_carnet("Z")
+  expect tour == small_tour()
+}
+
+test "an item has one home" {
+  var tour = small_tour()
+  tour.add_carnet("C", "US", march(31))
+  expect tour.add_item("C", "cello") fails :other_home("cello", "GB")
+  tour.add_item("C", "banjo")
+  expect tour.homes["banjo"] == "US" and tour.carnet("C").items.size == 1
+}
+
+test "a stamp that can't be right is refused, and changes nothing" {
+  var tour = small_tour()
+  expect tour.add_stamp(exit(1, "GB", "cello", on: "Z")) fails :unknown_carnet("Z")
+  expect tour.add_stamp(exit(1, "GB", "cello banjo")) fails :unlisted_item("banjo", "A")
+  expect tour.add_stamp(exit(1, "GB", "")) fails :no_items
+  expect tour.add_stamp(entry(2, "JP", "cello", until: 1)) fails :deadline_before_entry
+  expect tour == small_tour()
+}
+
+test "a crossing that can't be right is refused, and changes nothing" {
+  var tour = small_tour()
+  expect tour.plan(crossing(1, "GB", "JP", "banjo")) fails :unlisted_item("banjo", "A")
+  expect tour.plan(crossing(1, "JP", "JP", "cello")) fails :no_border
+  expect tour == small_tour()
+}
+
+test "stamps and crossings are kept even after the carnet has expired" {
+  var tour = small_tour()
+  tour.add_stamp(entry(25, "JP", "cello", until: 25))
+  tour.plan(crossing(26, "JP", "GB", "cello"))
+  expect tour.stamps.size == 1 and tour.crossings.size == 1
+}

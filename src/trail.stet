@@ -1,0 +1,111 @@
+// Pairs one item's entries with its exits.
+import ./tour { Country, Stamp }
+
+// One visit to a country. `entry` and `exit` are positions in the list of stamps. A stay lacks an
+// entry if it's the first one, at home, or if its exit had no entry to close.
+pub data Stay { country: Country, entry: Size?, exit: Size? }
+
+// Returns an item's stays in the order in which they began, given all the tour's stamps in the
+// order in which they were made. The last stay says where the item was last seen, so any other that
+// has no exit is one that it left without a stamp.
+pub fn replay(item: Str, home: Country, stamps: [Stamp]) -> List<Stay> {
+  claim result.size > 0 and result[0].country == home and result[0].entry is none
+  claim every stay in result { is_backed_by_stamps(stay, item, home, stamps) }
+  claim uses_every_stamp(result, item, stamps)
+  claim uses_no_stamp_twice(result)
+  claim closes_latest_entries(result, home, stamps)
+
+  var stays: List<Stay> = [Stay { country: home, entry: none, exit: none }]
+  for at, stamp in stamps {
+    invariant stays.size > 0 and stays[0].country == home and stays[0].entry is none
+    invariant every stay in stays { (stay.entry else -1) < at and (stay.exit else -1) < at }
+    invariant every i in 1..stays.size { stays[i].entry is not none or stays[i].exit is not none }
+    invariant every stay in stays { is_backed_by_stamps(stay, item, home, stamps) }
+    invariant uses_every_stamp(stays, item, stamps[..at])
+    invariant uses_no_stamp_twice(stays)
+    invariant closes_latest_entries(stays, home, stamps)
+
+    if not stamp.items.has(item) { continue }
+    if stamp.direction is :entry(_) {
+      stays.push(Stay { country: stamp.country, entry: at, exit: none })
+    } else if stays.find_last_where(stay => can_close(stamp, stay, home, stamps)) is some(open) {
+      stays[open].exit = at
+    } else {
+      stays.push(Stay { country: stamp.country, entry: none, exit: at })
+    }
+  }
+
+  stays
+}
+
+// Nothing is owed at home, so an item can come back on one carnet and set out on another.
+fn can_close(exit: Stamp, stay: Stay, home: Country, stamps: [Stamp]) -> Bool {
+  if stay.exit is not none or stay.country != exit.country { return false }
+  stay.country == home or (stay.entry is some(entry) and stamps[entry].carnet == exit.carnet)
+}
+
+// Both of a stay's stamps list the item and are from its country. The exit comes after the entry,
+// and abroad it's on the same carnet.
+pub spec fn is_backed_by_stamps(stay: Stay, item: Str, home: Country, stamps: [Stamp]) -> Bool {
+  (stay.entry is not none or stay.exit is not none or stay.country == home)
+    and (if stay.entry is some(entry) {
+      entry < stamps.size
+        and stamps[entry].direction is :entry(_)
+        and stamps[entry].items.has(item)
+        and stamps[entry].country == stay.country
+    })
+    and (if stay.exit is some(exit) {
+      exit < stamps.size
+        and stamps[exit].direction is :exit
+        and stamps[exit].items.has(item)
+        and stamps[exit].country == stay.country
+    })
+    and (if stay.entry is some(entry) and stay.exit is some(exit) {
+      entry < exit and (stay.country == home or stamps[entry].carnet == stamps[exit].carnet)
+    })
+}
+
+pub spec fn uses_every_stamp(stays: [Stay], item: Str, stamps: [Stamp]) -> Bool {
+  every at, stamp in stamps {
+    if stamp.items.has(item) {
+      any stay in stays { stay.entry == at or stay.exit == at }
+    }
+  }
+}
+
+// Entries are in the order of their stamps, so none is there twice, and nor is any exit.
+pub spec fn uses_no_stamp_twice(stays: [Stay]) -> Bool {
+  every later in 0..stays.size {
+    every earlier in 0..later {
+      (if stays[earlier].entry is some(a) and stays[later].entry is some(b) { a < b })
+        and (stays[earlier].exit is none or stays[earlier].exit != stays[later].exit)
+    }
+  }
+}
+
+// If an exit passed over a stay that it could have closed, it closed a later entry instead.
+spec fn closes_latest_entries(stays: [Stay], home: Country, stamps: [Stamp]) -> Bool {
+  every closed in 0..stays.size {
+    every other in 0..stays.size {
+      if stays[closed].exit is some(exit) and was_waiting_for(exit, stays, other, home, stamps) {
+        other < closed and (stays[closed].entry is not none)
+      }
+    }
+  }
+}
+
+// The stay at this position was open both before and after the exit, in its country and on its
+// carnet. The first stay is open from the start.
+spec fn was_waiting_for(
+  exit: Size,
+  stays: [Stay],
+  at: Int,
+  home: Country,
+  stamps: [Stamp],
+) -> Bool {
+  stay = stays.get(at) else return false
+  stamp = stamps.get(exit) else return false
+  if stay.country != stamp.country or (stay.exit is some(own) and own <= exit) { return false }
+  entry = stay.entry else return at == 0
+  entry < exit and (stay.country == home or stamps[entry].carnet == stamp.carnet)
+}

@@ -29,3 +29,10 @@ pub fn exit(day: Int, country: Country, items: Str, on: Str = "A") -> Stamp {
 pub fn crossing(day: Int, from: Country, to: Country, items: Str, on: Str = "A") -> Crossing {
   Crossing { date: march(day), carnet: on, from, to, items: names(items) }
 }
+
+pub fn tour_with(stamps: [Stamp], plan: [Crossing] = []) -> Tour {
+  var tour = small_tour()
+  for stamp in stamps { tour.add_stamp(stamp) }
+  for planned in plan { tour.plan(planned) }
+  tour
+}

@@ -1,4 +1,4 @@
-// What the stamps so far say about each item: what it still owes, and where its trail has gaps.
+// What the stamps so far say about each item: where it has been, and what it still owes.
 import time { Date }
 import ./tour { Country, Stamp, Tour }
 import ./trail { Stay }
@@ -80,12 +80,12 @@ fn obligations_of(
 }
 
 // Returns the last day on which the items on this entry may leave.
-fn deadline(entry: Stamp, expires: Date) -> Date {
+pub fn deadline(entry: Stamp, expires: Date) -> Date {
   if entry.direction is :entry(some(until)) and until < expires { until } else { expires }
 }
 
 // Returns the stamp that began the next stay, if there is one.
-fn seen_after(at: Size, stays: [Stay], stamps: [Stamp]) -> Sighting? {
+pub fn seen_after(at: Size, stays: [Stay], stamps: [Stamp]) -> Sighting? {
   next = try stays.get(at + 1)
   first = next.entry else next.exit else panic("every stay but the first has a stamp")
   Sighting { country: next.country, date: stamps[first].date }

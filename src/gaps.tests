@@ -1,0 +1,65 @@
+import ./samples { entry, exit, march, tour_with }
+
+fn at(country: Country, day: Int) -> Sighting { Sighting { country, date: march(day) } }
+
+fn gaps(stamps: [Stamp]) -> List<Gap> {
+  missing_stamps(History.of(tour_with(stamps), march(31))).map(missing => missing.gap)
+}
+
+fn lateness(stamps: [Stamp]) -> List<Lateness> {
+  tour = tour_with(stamps)
+  late_exits(History.of(tour, march(31)), tour).map(late => late.reason)
+}
+
+// The harp is stamped out of GB and into JP on 1 March, and then gets these stamps.
+fn from_japan(stamps: [Stamp]) -> List<Stamp> {
+  [exit(1, "GB", "harp"), entry(1, "JP", "harp", until: 10)] + stamps
+}
+
+test "a whole trip has no gaps, even if it leaves on the last day" {
+  stamps = from_japan([exit(10, "JP", "harp"), entry(10, "GB", "harp")])
+  expect gaps(stamps).is_empty() and lateness(stamps).is_empty()
+}
+
+test "each of a trip's four stamps is missed if it's left out" {
+  var stamps = from_japan([exit(9, "JP", "harp"), entry(10, "GB", "harp")])
+  expected: List<Gap> = [
+    :exit("GB", at("JP", 1)),
+    :entry(at("JP", 9)),
+    :exit("JP", at("GB", 10)),
+    :arrival(at("JP", 9)),
+  ]
+
+  left_out = each(0..4)
+  _ = stamps.remove(left_out)
+  expect gaps(stamps) == [expected[left_out]]
+}
+
+test "setting out again without having been stamped home is a gap" {
+  stamps = from_japan([exit(9, "JP", "harp"), exit(12, "GB", "harp"), entry(12, "US", "harp")])
+  expect gaps(stamps) == [:entry(at("GB", 12))]
+}
+
+test "entering the same country twice shows that an exit is missing" {
+  expect gaps(from_japan([entry(5, "JP", "harp")])) == [:exit("JP", at("JP", 5))]
+}
+
+test "an exit after the deadline is late" {
+  expect lateness(from_japan([exit(11, "JP", "harp")])) == [:past_deadline(march(10))]
+  expect lateness([entry(1, "JP", "harp"), exit(21, "JP", "harp")]) == [:past_deadline(march(20))]
+}
+
+test "there's no deadline for leaving home" {
+  stamps = [exit(1, "GB", "harp"), entry(2, "GB", "harp"), exit(25, "GB", "harp", on: "B")]
+  expect lateness(stamps).is_empty()
+}
+
+test "landing the day before leaving is neither a gap nor late" {
+  stamps = from_japan([exit(6, "JP", "harp"), entry(5, "US", "harp")])
+  expect gaps(stamps).is_empty() and lateness(stamps).is_empty()
+}
+
+test "an exit that's stamped days after the next entry fills the gap, but is late" {
+  stamps = from_japan([entry(5, "US", "harp"), exit(7, "JP", "harp")])
+  expect gaps(stamps).is_empty() and lateness(stamps) == [:after_next_stamp(at("US", 5))]
+}

@@ -1,0 +1,75 @@
+import ./samples { crossing, entry, exit, march, tour_with }
+import ./tour { Stamp }
+
+// The cello and the harp have been in JP since 1 March, on carnet A, and today is the 10th.
+fn from_japan(stamps: [Stamp], plan: [Crossing]) -> Itinerary {
+  tour = tour_with([exit(1, "GB", "cello harp"), entry(1, "JP", "cello harp")] + stamps, plan)
+  Itinerary.of(tour, History.of(tour, march(10)), march(10))
+}
+
+fn stamps_needed(itinerary: Itinerary) -> List<(Bool, Bool)> {
+  itinerary.legs.map(leg => (leg.needs_exit_stamp, leg.needs_entry_stamp))
+}
+
+test "a crossing is allowed on the day that its carnet expires" {
+  itinerary = from_japan([], [crossing(20, "JP", "GB", "harp")])
+  expect not itinerary.legs[0].is_refused and stamps_needed(itinerary) == [(true, true)]
+  expect itinerary.first_moves["harp"] == FirstMove { move: :depart, date: march(20) }
+  expect itinerary.places["harp"] == :home("GB") and itinerary.places["cello"] == :abroad("JP", "A")
+}
+
+test "a day later it's refused, and moves nothing" {
+  itinerary = from_japan([], [crossing(21, "JP", "GB", "harp")])
+  expect itinerary.legs[0].is_refused and stamps_needed(itinerary) == [(false, false)]
+  expect itinerary.first_moves.is_empty() and itinerary.places["harp"] == :abroad("JP", "A")
+}
+
+test "crossings count by date, from today on" {
+  plan = [
+    crossing(12, "US", "GB", "harp"),
+    crossing(9, "JP", "KR", "harp"),
+    crossing(10, "JP", "US", "harp"),
+  ]
+  itinerary = from_japan([], plan)
+  expect itinerary.legs.map(leg => leg.crossing) == [plan[2], plan[0]]
+  expect itinerary.legs.all(leg => leg.misplaced.is_empty())
+}
+
+test "a cello that flew ahead is picked up on the next crossing" {
+  plan = [crossing(12, "JP", "US", "cello harp"), crossing(15, "US", "GB", "cello harp")]
+  itinerary = from_japan([exit(8, "JP", "cello"), entry(8, "US", "cello")], plan)
+  expect itinerary.legs.all(leg => leg.misplaced.is_empty())
+  expect itinerary.first_moves["harp"].date == march(12)
+  expect itinerary.first_moves["cello"].date == march(15)
+}
+
+test "an item that's in the air only needs its entry stamp" {
+  itinerary = from_japan([exit(10, "JP", "harp")], [crossing(11, "JP", "US", "harp")])
+  expect stamps_needed(itinerary) == [(false, true)]
+    and itinerary.first_moves["harp"].move == :arrive
+}
+
+test "today's crossings need nothing once they're stamped" {
+  stamps = [
+    exit(10, "JP", "harp"),
+    entry(10, "KR", "harp"),
+    exit(10, "KR", "harp"),
+    entry(10, "US", "harp"),
+  ]
+  itinerary =
+    from_japan(stamps, [crossing(10, "JP", "KR", "harp"), crossing(10, "KR", "US", "harp")])
+  expect stamps_needed(itinerary) == [(false, false), (false, false)]
+}
+
+test "an item that's somewhere else is reported once" {
+  itinerary =
+    from_japan([], [crossing(12, "JP", "US", "harp tuba"), crossing(15, "US", "GB", "harp tuba")])
+  expect itinerary.legs[0].misplaced == [Misplaced { item: "tuba", place: :home("GB") }]
+  expect itinerary.legs[1].misplaced.is_empty()
+}
+
+test "an item can't leave on a carnet that it didn't enter on" {
+  itinerary = from_japan([], [crossing(25, "JP", "GB", "harp", on: "B")])
+  expect itinerary.legs[0].misplaced == [Misplaced { item: "harp", place: :abroad("JP", "A") }]
+  expect itinerary.first_moves["harp"].move == :misplaced
+}

@@ -1,5 +1,5 @@
-// What the stage manager enters: carnets and their item lists, stamps and planned crossings. A Tour
-// refuses what can't be right, such as an item that isn't on its carnet. A stamp that merely
+// What the stage manager enters: carnets and their items, forms, stamps and planned crossings. A
+// Tour refuses what can't be right, such as an item that isn't on its carnet. A stamp that merely
 // doesn't add up is a fact, so it's kept for the report to explain.
 import time { Date }
 
@@ -21,6 +21,17 @@ pub data Stamp {
 }
 
 pub data Crossing { date: Date, carnet: Text, from: Country, to: Country, items: Set<Text> }
+
+// Each stamp uses up one form, whatever it lists.
+pub table Form  | word: Str {
+  exportation   | "export"    // leaving home
+  importation   | "import"    // entering another country
+  reexportation | "reexport"  // leaving that country
+  reimportation | "reimport"  // coming home
+}
+
+// How many forms of one kind were unused at the start of a day.
+pub data FormCount { date: Date, carnet: Text, form: Form, unused: Size }
 
 pub type Mistake =
   | unknown_carnet(Text)
@@ -54,6 +65,7 @@ pub type Tour {
   // These are in the order in which they were entered.
   pub readonly stamps: List<Stamp> = [],
   pub readonly crossings: List<Crossing> = [],
+  pub readonly form_counts: List<FormCount> = [],
 }
 
 pub fn Tour.new() -> Tour { Tour {} }
@@ -74,6 +86,12 @@ pub fn Tour.add_item(edit self, carnet_name: Str, item: Str) {
 
   carnet.items.add(item)
   @homes[item] = carnet.home
+}
+
+// A later count replaces an earlier one.
+pub fn Tour.count_forms(edit self, take count: FormCount) {
+  _ = @carnet(count.carnet)
+  @form_counts.push(count)
 }
 
 // Stamps can be added in any order, except that those of one day count in the order given.

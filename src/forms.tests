@@ -1,0 +1,67 @@
+import ./history { History }
+import ./itinerary { Itinerary }
+import ./samples { crossing, entry, exit, march, tour_with }
+import ./tour { Crossing }
+
+fn imports(day: Int, unused: Size, on: Str = "A") -> FormCount {
+  FormCount { date: march(day), carnet: on, form: :importation, unused }
+}
+
+// The cello and the harp entered JP on 2 March, and today is the 10th. Returns carnet A's stocks.
+fn stocks_in_japan(counts: [FormCount], plan: [Crossing]) -> List<Stock> {
+  var tour = tour_with([exit(2, "GB", "cello harp"), entry(2, "JP", "cello harp")], plan)
+  for count in counts { tour.count_forms(count) }
+  past = History.of(tour, march(10))
+  legs = Itinerary.of(tour, past, march(10)).legs
+  stocks(tour, past.stamps, legs, march(10)).filter(stock => stock.carnet == "A")
+}
+
+fn import_stock(counts: [FormCount], plan: [Crossing] = []) -> Stock {
+  stocks_in_japan(counts, plan)[Int(Form.importation)]
+}
+
+test "each side of a border takes its own kind of form" {
+  plan = [
+    crossing(11, "JP", "US", "harp"),
+    crossing(12, "US", "CA", "harp"),
+    crossing(13, "CA", "GB", "harp"),
+  ]
+
+  expect stocks_in_japan([], plan).map(stock => stock.needed) == [0, 2, 3, 1]
+}
+
+test "a cello that flies ahead takes forms of its own" {
+  plan = [crossing(11, "JP", "US", "cello"), crossing(14, "JP", "US", "harp")]
+  stock = import_stock([imports(1, 2)], plan)
+  expect stock.unused == 1 and stock.shortage() == 1 and stock.runs_out == march(14)
+  expect import_stock([imports(1, 3)], plan).runs_out is none
+}
+
+test "a refused crossing takes no forms" {
+  expect stocks_in_japan([], [crossing(21, "JP", "US", "harp")]).all(stock => stock.needed == 0)
+}
+
+test "stamps are taken off a count from its own day on" {
+  expect import_stock([imports(2, 5)]).unused == 4
+  expect import_stock([imports(3, 5)]).unused == 5
+}
+
+test "the latest count up to today is the one that's used" {
+  expect import_stock([imports(5, 7), imports(1, 3), imports(11, 9)]).unused == 7
+  expect import_stock([imports(5, 7), imports(5, 6), imports(6, 9, on: "B")]).unused == 6
+}
+
+test "forms that weren't counted aren't there" {
+  stock = import_stock([], [crossing(11, "JP", "US", "harp")])
+  expect stock.shortage() == 1 and not stock.needs_recount
+}
+
+test "a count that the stamps contradict has to be made again" {
+  stock = import_stock([imports(1, 0)])
+  expect stock.needs_recount and stock.unused == 0 and stock.shortage() == 0
+  expect not import_stock([imports(1, 1)]).needs_recount
+}
+
+test "forms can only be counted in a known carnet" {
+  expect import_stock([imports(1, 1, on: "Z")]) fails :unknown_carnet("Z")
+}

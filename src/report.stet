@@ -1,0 +1,133 @@
+// The library's answer: all that the stage manager needs to know about a tour on one day.
+import time { Date }
+import ./forms { Stock }
+import ./gaps { LateExit, MissingStamp }
+import ./history { History, Obligation }
+import ./itinerary { Itinerary, Leg }
+import ./tour { Country, Stamp, Tour }
+
+// An item that's officially inside a foreign country, and whether the plan gets it out.
+pub data OpenEntry {
+  obligation: Obligation,
+  carnet: Text,
+  country: Country,
+  entered: Date,
+  // The date of the planned crossing that will close this entry, if there is one.
+  departure: Date?,
+  // Most of the items that came in on the same stamp have moved on without it.
+  is_left_behind: Bool,
+}
+
+// An item that the last of its planned crossings leaves in a foreign country.
+pub data EndsAbroad { item: Text, carnet: Text, country: Country, expires: Date }
+
+pub data Report {
+  today: Date,
+  past: History,
+  // The nearest deadline comes first.
+  open_entries: List<OpenEntry>,
+  missing_stamps: List<MissingStamp>,
+  late_exits: List<LateExit>,
+  legs: List<Leg>,
+  ending_abroad: List<EndsAbroad>,
+  stocks: List<Stock>,
+  // These are dated after today, and count for nothing in the rest of the report.
+  future_stamps: List<Stamp>,
+}
+
+pub fn Report.of(tour: Tour, today: Date) -> Report {
+  claim identical(result.past, History.of(tour, today))
+  claim lists_every_obligation(result.open_entries, result.past)
+
+  past = History.of(tour, today)
+  plan = Itinerary.of(tour, past, today)
+  Report {
+    today,
+    past,
+    open_entries: open_entries(past, plan),
+    missing_stamps: gaps.missing_stamps(past).filter(missing => not is_expected(missing, plan)),
+    late_exits: gaps.late_exits(past, tour),
+    legs: plan.legs,
+    ending_abroad: ending_abroad(plan, tour),
+    stocks: forms.stocks(tour, past.stamps, plan.legs, today),
+    future_stamps: tour.stamps.filter(stamp => stamp.date > today),
+  }
+}
+
+// An open entry is on course if a planned crossing will close it by its deadline.
+pub fn OpenEntry.is_on_course(self) -> Bool {
+  not @is_left_behind and @departure is some(date) and date <= @obligation.deadline
+}
+
+pub fn Report.is_all_clear(self) -> Bool {
+  @open_entries.all(open => open.is_on_course())
+    and @missing_stamps.is_empty()
+    and @late_exits.is_empty()
+    and @legs.all(leg => not leg.is_refused and leg.misplaced.is_empty())
+    and @ending_abroad.is_empty()
+    and @stocks.all(stock => stock.runs_out is none and not stock.needs_recount)
+    and @future_stamps.is_empty()
+}
+
+fn open_entries(past: History, plan: Itinerary) -> List<OpenEntry> {
+  claim lists_every_obligation(result, past)
+
+  obligations = past.items.flat_map(found => found.obligations)
+  var still_there = List.filled(past.stamps.size, 0)
+  for obligation in obligations {
+    if obligation.seen_next is none { still_there[obligation.entry] += 1 }
+  }
+
+  obligations
+    .map(owed => OpenEntry.of(owed, past.stamps[owed.entry], still_there[owed.entry], plan))
+    .sorted_by(open => (open.obligation.deadline, open.obligation.entry))
+}
+
+// `still_there` counts the items on `entry` that haven't had a stamp since.
+fn OpenEntry.of(
+  obligation: Obligation,
+  entry: Stamp,
+  still_there: Int,
+  plan: Itinerary,
+) -> OpenEntry {
+  claim result.obligation == obligation
+
+  // No crossing can clear a flag, since the item is no longer there to be stamped out.
+  is_there = obligation.seen_next is none
+  first = plan.first_moves.get(obligation.item)
+  OpenEntry {
+    obligation,
+    carnet: entry.carnet,
+    country: entry.country,
+    entered: entry.date,
+    departure: if is_there and first is some(next) and next.move is :depart {
+      next.date
+    } else {
+      none
+    },
+    is_left_behind: is_there and still_there * 2 < entry.items.size,
+  }
+}
+
+// An item that's on its way isn't missing a stamp, as long as the plan has it arriving.
+fn is_expected(missing: MissingStamp, plan: Itinerary) -> Bool {
+  missing.gap is :arrival(_) and plan.first_moves.get(missing.item)?.move == :arrive
+}
+
+fn ending_abroad(plan: Itinerary, tour: Tour) -> List<EndsAbroad> {
+  var found = List<EndsAbroad>()
+  for item, _ in plan.first_moves {
+    :abroad(country, carnet) = plan.places[item] else continue
+    found.push(EndsAbroad { item, carnet, country, expires: tour.carnets[carnet].expires })
+  }
+
+  found
+}
+
+spec fn lists_every_obligation(open_entries: [OpenEntry], past: History) -> Bool {
+  every found in past.items {
+    every owed in found.obligations {
+      any open in open_entries { open.obligation == owed }
+    }
+  }
+}

@@ -1,0 +1,83 @@
+import ./samples { crossing, entry, exit, march, tour_with }
+import ./tour { Crossing, Form, FormCount }
+
+const everything = "cello harp tuba"
+
+// Everything entered JP on 1 March, and may stay until the 15th. Carnet A had nine of each form.
+fn in_japan(stamps: [Stamp], plan: [Crossing], today: Int = 10) -> Report {
+  arrival = [exit(1, "GB", everything), entry(1, "JP", everything, until: 15)]
+  var tour = tour_with(arrival + stamps, plan)
+  for form in Form.all {
+    tour.count_forms(FormCount { date: march(1), carnet: "A", form, unused: 9 })
+  }
+
+  Report.of(tour, march(today))
+}
+
+test "a tour that's planned to get home in time is all clear" {
+  report = in_japan([], [crossing(15, "JP", "GB", everything)])
+  expect report.is_all_clear()
+  expect report.open_entries.map(open => open.departure) == [march(15), march(15), march(15)]
+}
+
+test "leaving after the deadline, or not at all, isn't" {
+  expect not in_japan([], [crossing(16, "JP", "GB", everything)]).is_all_clear()
+  expect not in_japan([], [crossing(15, "JP", "GB", "cello harp")]).is_all_clear()
+  expect not in_japan([], [crossing(15, "JP", "GB", everything)], today: 16).is_all_clear()
+}
+
+test "a refused crossing is no way out" {
+  report = in_japan([], [crossing(21, "JP", "GB", everything)])
+  expect report.legs[0].is_refused and report.open_entries.all(open => open.departure is none)
+}
+
+test "a cello that flies ahead leaves nobody behind" {
+  report = in_japan(
+    [exit(8, "JP", "cello"), entry(8, "US", "cello")],
+    [crossing(12, "JP", "US", everything), crossing(18, "US", "GB", everything)],
+  )
+
+  expect report.is_all_clear()
+  expect report.open_entries.map(open => open.obligation.item) == ["harp", "tuba", "cello"]
+}
+
+test "an item that's left off both stamps is left behind, even if the plan passes by again" {
+  report = in_japan(
+    [exit(8, "JP", "cello harp"), entry(8, "US", "cello harp")],
+    [crossing(12, "US", "JP", everything), crossing(14, "JP", "GB", everything)],
+  )
+
+  left_behind = report.open_entries.filter(open => open.is_left_behind)
+  expect left_behind.map(open => open.obligation.item) == ["tuba"] and not report.is_all_clear()
+}
+
+test "no plan clears the flag on an item that was seen in a new country" {
+  report = in_japan(
+    [exit(8, "JP", "cello harp"), entry(8, "US", everything)],
+    [crossing(12, "US", "JP", everything), crossing(14, "JP", "GB", everything)],
+  )
+
+  flagged = report.open_entries[0]
+  expect flagged.obligation.item == "tuba" and flagged.country == "JP" and flagged.departure is none
+  expect report.missing_stamps.map(missing => missing.item) == ["tuba"]
+}
+
+test "an item between borders is missing a stamp unless the plan has it arriving" {
+  in_the_air = [exit(10, "JP", everything)]
+  expect in_japan(in_the_air, [crossing(11, "JP", "GB", everything)]).is_all_clear()
+  expect in_japan(in_the_air, []).missing_stamps.size == 3
+}
+
+test "an itinerary has to bring everything home" {
+  report =
+    in_japan([], [crossing(12, "JP", "US", everything), crossing(14, "US", "GB", "cello harp")])
+  expect report.ending_abroad
+    == [EndsAbroad { item: "tuba", carnet: "A", country: "US", expires: march(20) }]
+  expect not report.is_all_clear()
+}
+
+test "a stamp dated after today is set aside, and pointed out" {
+  report = in_japan([exit(11, "JP", "harp")], [crossing(15, "JP", "GB", everything)])
+  expect report.open_entries.size == 3 and report.future_stamps.size == 1
+  expect not report.is_all_clear()
+}

@@ -1,0 +1,38 @@
+// These tests run the real main on a simulated machine.
+import server/scenarios { CommandResult, run_command, write_file }
+
+const spring: Str = embed "../examples/spring.tour"
+const spring_report: Str = embed "../examples/spring.report"
+
+fn with_tool(scene: fn()) {
+  scenarios.run(main, autostart: false, files: [("spring.tour", spring)], scene)
+}
+
+test "a tour with problems exits with 1" with scenarios {
+  with_tool(() => {
+    expected = CommandResult { exit_code: 1, stdout: spring_report }
+    expect run_command("spring.tour --today 2027-03-16") == expected
+    expect run_command("- --today 2027-03-16", input: spring) == expected
+  })
+}
+
+test "a tour with none exits with 0" with scenarios {
+  with_tool(() => {
+    expect run_command("- --today 2027-03-16", input: "")
+      == CommandResult { stdout: "Customs report for 2027-03-16\n\nAll clear.\n" }
+  })
+}
+
+test "a journal that can't be read exits with 2, and prints no report" with scenarios {
+  with_tool(() => {
+    expect run_command("x")
+      == CommandResult { exit_code: 2, stderr: "customs: \"x\": no such file or folder\n" }
+    expect run_command("-", input: "\nitems A: cello")
+      == CommandResult { exit_code: 2, stderr: "customs: line 2: there's no carnet A\n" }
+
+    write_file("latin1", [0xfb])
+    expect run_command("latin1")
+      == CommandResult { exit_code: 2, stderr: "customs: the journal isn't UTF-8 text\n" }
+    expect run_command("spring.tour --today 2027-02-30").exit_code == 2
+  })
+}

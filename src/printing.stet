@@ -1,0 +1,144 @@
+// Puts a report into words.
+import printf
+import ./forms { Stock }
+import ./gaps { Gap, LateExit }
+import ./history { Sighting }
+import ./itinerary { Leg, Place }
+import ./report { OpenEntry, Report }
+
+// Findings that read the same are printed once, with all of their items on the line below.
+type Section { title: Str, findings: Map<Finding, List<Text>> = Map() }
+data Finding { is_problem: Bool, text: Text }
+
+fn Section.add(edit self, text: Str, items: [Text], is_problem: Bool = true) {
+  @findings.get_or_insert(Finding { is_problem, text }, []).extend(items)
+}
+
+fn Section.text(self) -> Text {
+  if @findings.is_empty() { return "" }
+  var text = "\n{@title}\n"
+  for finding, items in @findings {
+    mark = if finding.is_problem { "!" } else { " " }
+    text.add("{mark} {printf.replace_control_chars(finding.text)}\n")
+    if not items.is_empty() {
+      text.add("    {printf.replace_control_chars(items.join(", "))}\n")
+    }
+  }
+
+  text
+}
+
+pub fn report_text(report: Report) -> Text {
+  var open = Section { title: "Open obligations" }
+  for entry in report.open_entries {
+    open.add(obligation_text(entry, report), [entry.obligation.item], not entry.is_on_course())
+  }
+
+  var missing = Section { title: "Missing stamps" }
+  for stamp in report.missing_stamps { missing.add(gap_text(stamp.gap), [stamp.item]) }
+
+  var late = Section { title: "Late exits" }
+  for exit in report.late_exits { late.add(lateness_text(exit), [exit.item]) }
+
+  var future = Section { title: "Stamps dated after today, which aren't counted" }
+  for stamp in report.future_stamps {
+    side = if stamp.direction is :exit { "exit from" } else { "entry to" }
+    future.add("{stamp.date} {side} {stamp.country} on carnet {stamp.carnet}", stamp.items.keys())
+  }
+
+  sections = [open, missing, late, future, itinerary_section(report), forms_section(report.stocks)]
+  verdict = if report.is_all_clear() { "All clear." } else { "Lines marked ! need attention." }
+  "Customs report for {report.today}\n{sections.map(section => section.text()).join("")}\n{verdict}\n"
+}
+
+fn obligation_text(entry: OpenEntry, report: Report) -> Text {
+  deadline = entry.obligation.deadline
+  due = if deadline < report.today { "OVERDUE since {deadline}" } else { "leave by {deadline}" }
+  "{entry.country} since {entry.entered} on carnet {entry.carnet}, {due}: {outlook_text(entry)}"
+}
+
+fn outlook_text(entry: OpenEntry) -> Text {
+  if entry.obligation.seen_next is some(seen) { return "no exit stamp, but {seen_text(seen)}" }
+  outlook: Text = match entry.departure {
+    some(date) if date > entry.obligation.deadline => "leaves too late, on {date}"
+    some(date) => "leaves on {date}"
+    none => "no way out is planned"
+  }
+
+  if entry.is_left_behind { "left behind by the rest, and {outlook}" } else { outlook }
+}
+
+fn seen_text(seen: Sighting) -> Text { "seen in {seen.country} on {seen.date}" }
+
+fn gap_text(gap: Gap) -> Text {
+  match gap {
+    :exit(country, seen) => "Exit from {country}, before being {seen_text(seen)}"
+    :entry(exit) => "Entry to {exit.country}, before the exit on {exit.date}"
+    :arrival(exit) => "Entry to the next country, after the exit from {exit.country} on {exit.date}"
+  }
+}
+
+fn lateness_text(late: LateExit) -> Text {
+  reason: Text = match late.reason {
+    :past_deadline(deadline) => "after the deadline of {deadline}"
+    :after_next_stamp(seen) => "after being {seen_text(seen)}"
+  }
+
+  "Exit from {late.exit.country} on {late.exit.date}, {reason}"
+}
+
+fn itinerary_section(report: Report) -> Section {
+  var section = Section { title: "Itinerary" }
+  for leg in report.legs { add_leg(edit section, leg) }
+  for end in report.ending_abroad {
+    section.add("Ends in {end.country}, on carnet {end.carnet}, which expires on {end.expires}", [
+      end.item,
+    ])
+  }
+
+  section
+}
+
+fn add_leg(edit section: Section, leg: Leg) {
+  crossing = leg.crossing
+  route = "{crossing.date} {crossing.from} to {crossing.to} on carnet {crossing.carnet}"
+  if leg.is_refused {
+    return section.add("{route}: REFUSED, as the carnet will have expired", [])
+  }
+
+  if leg.misplaced.is_empty() {
+    status = if leg.needs_entry_stamp { "allowed" } else { "already there" }
+    section.add("{route}: {status}", [], is_problem: false)
+  }
+
+  for misplaced in leg.misplaced {
+    section.add("{route}: these will be {place_text(misplaced.place)}", [misplaced.item])
+  }
+}
+
+fn place_text(place: Place) -> Text {
+  match place {
+    :home(country) => "at home in {country}"
+    :abroad(country, carnet) => "in {country} on carnet {carnet}"
+    :left(country) => "stamped out of {country}, and not in anywhere"
+  }
+}
+
+fn forms_section(stocks: [Stock]) -> Section {
+  var section = Section { title: "Forms" }
+  for stock in stocks {
+    name = "{stock.carnet} {stock.form.word}"
+    if stock.needs_recount {
+      section.add("{name}: more were stamped than counted, so recount", [])
+    }
+
+    balance = "{name}: {stock.unused} unused, {stock.needed} needed"
+    if stock.runs_out is some(date) {
+      section.add("{balance}, so {stock.shortage()} short from {date}", [])
+    } else if stock.unused > 0 {
+      section.add(balance, [], is_problem: false)
+    }
+  }
+
+  section
+}

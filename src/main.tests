@@ -36,3 +36,20 @@ test "a journal that can't be read exits with 2, and prints no report" with scen
     expect run_command("spring.tour --today 2027-02-30").exit_code == 2
   })
 }
+
+test "one item's trail shows which stamps were paired" with scenarios {
+  trail = """
+    Country  Entry                Exit
+    GB       (home)               2027-03-01 on GB-27
+    EU       2027-03-01 on GB-27  MISSING
+    JP       2027-03-09 on GB-27  (still there)
+
+    """
+
+  with_tool(() => {
+    expect run_command("spring.tour --today 2027-03-16 --item piccolo")
+      == CommandResult { stdout: trail }
+    expect run_command("spring.tour --today 2027-03-16 --item kazoo")
+      == CommandResult { exit_code: 2, stderr: "customs: kazoo isn't on any carnet\n" }
+  })
+}

@@ -1,10 +1,12 @@
-// Puts a report into words.
+// Puts a report, or one item's trail, into words.
 import printf
+import unicode
 import ./forms { Stock }
 import ./gaps { Gap, LateExit }
-import ./history { Sighting }
+import ./history { History, Sighting }
 import ./itinerary { Leg, Place }
 import ./report { OpenEntry, Report }
+import ./tour { Stamp }
 
 // Findings that read the same are printed once, with all of their items on the line below.
 type Section { title: Str, findings: Map<Finding, List<Text>> = Map() }
@@ -141,4 +143,26 @@ fn forms_section(stocks: [Stock]) -> Section {
   }
 
   section
+}
+
+// Returns a table of an item's stays, or none if the tour has no such item.
+pub fn trail_text(past: History, item: Str) -> Text? {
+  stays = (try past.items.first_where(found => found.item == item)).stays
+  var rows: List<List<Text>> = [["Country", "Entry", "Exit"]]
+  for at, stay in stays {
+    entry = stamp_text(stay.entry, past.stamps, if at == 0 { "(home)" } else { "MISSING" })
+    exit = stamp_text(
+      stay.exit,
+      past.stamps,
+      if at == stays.size - 1 { "(still there)" } else { "MISSING" },
+    )
+    rows.push([stay.country, entry, exit])
+  }
+
+  unicode.format_table(rows, [])
+}
+
+fn stamp_text(position: Size?, stamps: [Stamp], if_none: Str) -> Text {
+  stamp = stamps[position else return if_none]
+  "{stamp.date} on {stamp.carnet}"
 }

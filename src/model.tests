@@ -1,0 +1,193 @@
+// Compares whole reports with a plain model, on generated tours. The model goes through the tour a
+// day at a time, as a clerk would, and calls none of the library's rules.
+import ./printing
+import ./report { Report }
+import ./samples { crossing, entry, exit, march, small_tour }
+import ./tour { Country, Crossing, Form, FormCount, Stamp, Tour }
+
+// There are only a few of each thing, so that steps often overlap.
+table Land | code: Country {
+  gb       | "GB"
+  jp       | "JP"
+  us       | "US"
+}
+
+table Load | items: Str {
+  cello    | "cello"
+  harp     | "harp"
+  rest     | "harp tuba"
+  whole    | "cello harp tuba"
+}
+
+table Book | title: Str | last_day: Int {
+  a        | "A"        | 20
+  b        | "B"        | 31
+}
+
+type Day = Int where 16 <= it <= 23
+type Few = Int where 0 <= it <= 3
+
+type Step =
+  | stamp_in(Day, Land, Load, Book, days_allowed: Few?)
+  | stamp_out(Day, Land, Load, Book)
+  | plan(Day, Land, Land, Load, Book)
+  | count(Day, Book, Form, Few)
+
+fn build(steps: [Step]) -> Tour {
+  var tour = small_tour()
+  for step in steps {
+    match step {
+      :stamp_in(day, land, load, book, allowed) => tour.add_stamp(
+        entry(day, land.code, load.items, book.title, allowed.map(days => day + days))
+      )
+      :stamp_out(day, land, load, book) =>
+        tour.add_stamp(exit(day, land.code, load.items, book.title))
+      :plan(day, from, to, load, book) => if from != to {
+        tour.plan(crossing(day, from.code, to.code, load.items, book.title))
+      }
+      :count(day, book, form, unused) =>
+        tour.count_forms(FormCount { date: march(day), carnet: book.title, form, unused })
+    }
+  }
+
+  tour
+}
+
+fn last_day(carnet: Str) -> Int {
+  if carnet == "A" { 20 } else { 31 }
+}
+
+// A line in the clerk's register, which is crossed out when the item leaves.
+data Line { item: Text, country: Text, carnet: Text, deadline: Int, is_flagged: Bool = false }
+
+data Clerk { lines: List<Line>, missing_entries: List<(Text, Text)> = [] }
+
+fn Clerk.note(edit self, stamp: Stamp, item: Str) {
+  if stamp.direction is :exit {
+    latest = @lines.find_last_where(line => {
+      line.item == item
+        and line.country == stamp.country
+        and (line.country == "GB" or line.carnet == stamp.carnet)
+    })
+
+    if latest is some(at) {
+      _ = @lines.remove(at)
+      return
+    }
+
+    @missing_entries.push((item, stamp.country))
+  }
+
+  for edit line in @lines {
+    if line.item == item { line.is_flagged = true }
+  }
+
+  if stamp.direction is :entry(until) {
+    deadline = min(until?.day else 31, last_day(stamp.carnet))
+    @lines.push(Line { item, country: stamp.country, carnet: stamp.carnet, deadline })
+  }
+}
+
+fn clerk_on(today: Int, tour: Tour) -> Clerk {
+  var clerk = Clerk {
+    lines: tour.homes.keys().map(item => Line { item, country: "GB", carnet: "", deadline: 0 }),
+  }
+
+  for day in 1..=today {
+    for stamp in tour.stamps.filter(stamp => stamp.date.day == day) {
+      for item in stamp.items { clerk.note(stamp, item) }
+    }
+  }
+
+  clerk
+}
+
+test "obligations and missing stamps are the clerk's" (steps: List<Step>, today: Day) {
+  tour = build(steps)
+  report = Report.of(tour, march(today))
+  clerk = clerk_on(today, tour)
+
+  reported = report.open_entries.map(open => {
+    owed = open.obligation
+    (owed.item, "{open.country}", open.carnet, Int(owed.deadline.day), owed.seen_next is not none)
+  })
+
+  expect reported.sorted()
+    == clerk.lines
+      .filter(line => line.country != "GB")
+      .map(line => (line.item, line.country, line.carnet, line.deadline, line.is_flagged))
+      .sorted()
+
+  var exits = List<(Text, Text)>(), entries = List<(Text, Text)>()
+  for missing in report.missing_stamps {
+    if missing.gap is :exit(country, _) { exits.push((missing.item, country)) }
+    if missing.gap is :entry(before) { entries.push((missing.item, before.country)) }
+  }
+
+  flagged = clerk.lines.filter(line => line.is_flagged).map(line => (line.item, line.country))
+  expect exits.sorted() == flagged.sorted() and entries.sorted() == clerk.missing_entries.sorted()
+}
+
+test "a line is marked just if the report isn't all clear" (steps: List<Step>, today: Day) {
+  report = Report.of(build(steps), march(today))
+  expect printing.report_text(report).contains("\n! ") == not report.is_all_clear()
+}
+
+// An itinerary that's right by construction: each hop takes its load from wherever the first item
+// is, leaving out any others that aren't there, and in the end everything goes home.
+fn round_trip(hops: [(Land, Load)]) -> List<Crossing> {
+  var places = Map.of_pairs([("cello", Land.gb), ("harp", Land.gb), ("tuba", Land.gb)])
+  var plan = List<Crossing>()
+  for (to, load) in hops + [(Land.gb, Load.whole), (Land.gb, Load.rest), (Land.gb, Load.whole)] {
+    items = load.items.words().filter(item => places[item] != to)
+    from = places[items.first() else continue]
+    together = items.filter(item => places[item] == from)
+    for item in together { places[item] = to }
+    plan.push(crossing(plan.size + 1, from.code, to.code, together.join(" "), on: "B"))
+  }
+
+  plan
+}
+
+fn stamps_of(planned: Crossing) -> List<Stamp> {
+  items = planned.items.keys().join(" ")
+  day = planned.date.day
+  [exit(day, planned.from, items, on: "B"), entry(day, planned.to, items, on: "B")]
+}
+
+fn forms_for(plan: [Crossing], form: Form) -> Size {
+  plan.count(planned => match form {
+    :exportation => planned.from == "GB"
+    :reexportation => planned.from != "GB"
+    :reimportation => planned.to == "GB"
+    :importation => planned.to != "GB"
+  })
+}
+
+type Hops = List<(Land, Load)> where it.size <= 12
+
+test "a tour that follows its plan lacks no stamp, and one form too few is noticed" (
+  hops: Hops,
+  scarce: Form?,
+) {
+  plan = round_trip(hops)
+  var tour = small_tour()
+  for planned in plan { tour.plan(planned) }
+  for form in Form.all {
+    unused = max(forms_for(plan, form) - if scarce == form { 1 } else { 0 }, 0)
+    tour.count_forms(FormCount { date: march(1), carnet: "B", form, unused })
+  }
+
+  short = Form.all.filter(form => scarce == form and forms_for(plan, form) > 0)
+  for stamp in plan.flat_map(planned => stamps_of(planned)) {
+    tour.add_stamp(stamp)
+    report = Report.of(tour, stamp.date)
+    expect report.missing_stamps.is_empty() and report.late_exits.is_empty()
+    expect report.ending_abroad.is_empty()
+    expect report.legs.all(leg => not leg.is_refused and leg.misplaced.is_empty())
+    expect report.open_entries.all(open => open.departure is not none)
+    lacking = report.stocks.filter(stock => stock.shortage() == 1 or stock.needs_recount)
+    expect lacking.map(stock => stock.form) == short
+    expect report.stocks.all(stock => stock.shortage() <= 1)
+  }
+}

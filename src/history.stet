@@ -32,6 +32,10 @@ pub fn History.of(tour: Tour, today: Date) -> History {
   }
 
   claim every found in result.items {
+    found.stays == trail.replay(found.item, found.home, result.stamps)
+  }
+
+  claim every found in result.items {
     owes_every_open_entry(found.obligations, found.item, found.home, result.stamps)
       and every owed in found.obligations { is_due_in_time(owed, result.stamps, tour) }
   }
@@ -44,6 +48,7 @@ pub fn History.of(tour: Tour, today: Date) -> History {
 
 fn ItemHistory.of(item: Str, home: Country, stamps: [Stamp], tour: Tour) -> ItemHistory {
   claim result.item == item and result.home == home
+  claim result.stays == trail.replay(item, home, stamps)
   claim owes_every_open_entry(result.obligations, item, home, stamps)
   claim every owed in result.obligations { is_due_in_time(owed, stamps, tour) }
 

@@ -37,6 +37,7 @@ pub data Report {
 
 pub fn Report.of(tour: Tour, today: Date) -> Report {
   claim identical(result.past, History.of(tour, today))
+  claim identical(result.legs, Itinerary.of(tour, result.past, today).legs)
   claim lists_every_obligation(result.open_entries, result.past)
 
   past = History.of(tour, today)

@@ -1,0 +1,43 @@
+#!/bin/sh
+# Runs the built command on a tour far larger than any orchestra's, and without --today.
+set -e
+
+# 1,000 items make 2,000 crossings, one a day, and one item is left off one exit.
+python3 - > large.tour <<'END'
+import datetime
+
+route = ["GB", "EU", "JP", "US"]
+print("carnet A home GB expires 2099-12-31")
+print("items A: " + ", ".join(f"case {n}" for n in range(1000)))
+for n in range(2000):
+    day = datetime.date(2020, 1, 1) + datetime.timedelta(days=n)
+    print(f"exit {day} A {route[n % 4]}: " + ("all except case 7" if n == 2 else "all"))
+    print(f"entry {day} A {route[(n + 1) % 4]}: all")
+END
+
+cat > expected <<'END'
+Customs report for 2027-01-01
+
+Open obligations
+! JP since 2020-01-02 on carnet A, leave by 2099-12-31: no exit stamp, but seen in US on 2020-01-03
+    case 7
+
+Missing stamps
+! Exit from JP, before being seen in US on 2020-01-03
+    case 7
+
+Lines marked ! need attention.
+END
+
+code=0
+"$PROGRAM" large.tour --today 2027-01-01 > report || code=$?
+test "$code" = 1
+diff expected report
+
+# These zones are a day apart. The date is read twice, in case midnight passes in between.
+for zone in EAST-12 WEST+12; do
+  before=$(TZ=$zone date +%F)
+  heading=$(TZ=$zone "$PROGRAM" - < /dev/null | sed -n 1p)
+  after=$(TZ=$zone date +%F)
+  test "$heading" = "Customs report for $before" || test "$heading" = "Customs report for $after"
+done

@@ -19,3 +19,29 @@
 4. A planned crossing is refused if its carnet will have expired, and for no other reason.
 5. We're never told that we have longer to leave than the entry stamp or the carnet allows.
 6. We're never told that there are enough forms when the itinerary needs more than are left.
+
+## Other rules
+- Items are told apart by their exact names. One that's on two carnets is one item, and those
+  carnets must have the same home.
+- Being at home is no obligation, and any carnet's exit will do there. A missing stamp at home is
+  still reported.
+- A second entry to the same country, or an exit on another carnet, flags the earlier entry too. To
+  move to a replacement carnet abroad, enter an exit on the old one and an entry on the new. That
+  can't be planned ahead.
+- There are no transit forms. Passing through a country is an entry and an exit.
+- A real stamp is never refused for its carnet's expiry. An exit after the deadline closes its
+  entry, and stays on the report as a late exit.
+- Stamps dated after today aren't counted, and are listed as a problem. Form counts dated after
+  today, and crossings planned before today, are ignored.
+- An item is "left behind" if more than half of those on its entry stamp have moved on. That needs
+  attention even if its own departure is planned.
+- An item that's stamped out, and not yet in, is missing a stamp unless its next planned crossing
+  is from the country that it left. So date a crossing of several days by its arrival.
+- A crossing skips items that are already at its destination, or that entered it today and went on.
+  A day trip that's back where it began counts as still to come until the next day.
+- An item that won't be at a crossing's start, on its carnet, is reported there, and is then
+  assumed to have caught up. That crossing doesn't close its entry.
+- A refused crossing moves nothing and takes no forms. A shortage of forms refuses nothing.
+- A kind of form that was never counted has none unused. If more have been stamped than the count
+  allows, the report asks for a recount.
+- An itinerary that leaves an item abroad needs attention.

@@ -62,8 +62,9 @@ These are proved for every `Tour` on which a report is returned:
   entry is among the report's open obligations. It's flagged if the item has entered anywhere since.
 - An obligation's deadline is the earlier of the officer's date and the carnet's expiry.
 - Every crossing from today on is checked, and is refused exactly if its carnet will have expired.
-- One kind of form is said to run out exactly if the forms needed exceed the count, less those
-  stamped since. Which count applies, and which form a stamp or a crossing takes, is only tested.
+- A kind of form that the plan needs is said to run out exactly if it needs more than the count,
+  less those stamped since. Which count applies, and which forms a stamp or a crossing takes, is
+  only tested.
 
 The rest is only tested, by examples and on generated tours: the order of one day's stamps, the
 remaining open obligations and flags (such as an entry that a later visit's exit passed over), that

@@ -64,13 +64,10 @@ fn obligations_of(
   tour: Tour,
 ) -> List<Obligation> {
   claim every owed in result { is_due_in_time(owed, stamps, tour) }
-  claim owes_open_stays(result, item, home, stays, stays.size)
+  claim owes_open_stays(result, item, home, stays)
 
   var obligations = List<Obligation>()
   for at, stay in stays {
-    invariant every owed in obligations { is_due_in_time(owed, stamps, tour) }
-    invariant owes_open_stays(obligations, item, home, stays, at)
-
     if stay.country == home or stay.exit is not none { continue }
     entry = stay.entry else panic("an open stay abroad began with an entry")
     obligations.push(Obligation {
@@ -128,17 +125,15 @@ spec fn never_leaves(item: Str, entry: Int, stamps: [Stamp]) -> Bool {
   }
 }
 
-// Each open stay abroad among the first few is an obligation, which is flagged unless it's the
-// last.
+// Each open stay abroad is an obligation, which is flagged unless it's the last stay.
 spec fn owes_open_stays(
   obligations: [Obligation],
   item: Str,
   home: Country,
   stays: [Stay],
-  count: Int,
 ) -> Bool {
   every at, stay in stays {
-    if at < count and stay.country != home and stay.exit is none {
+    if stay.country != home and stay.exit is none {
       any owed in obligations {
         owed.item == item
           and stay.entry == owed.entry

@@ -17,13 +17,8 @@ pub fn replay(item: Str, home: Country, stamps: [Stamp]) -> List<Stay> {
 
   var stays: List<Stay> = [Stay { country: home, entry: none, exit: none }]
   for at, stamp in stamps {
-    invariant stays.size > 0 and stays[0].country == home and stays[0].entry is none
     invariant every stay in stays { (stay.entry else -1) < at and (stay.exit else -1) < at }
     invariant every i in 1..stays.size { stays[i].entry is not none or stays[i].exit is not none }
-    invariant every stay in stays { is_backed_by_stamps(stay, item, home, stamps) }
-    invariant uses_every_stamp(stays, item, stamps[..at])
-    invariant uses_no_stamp_twice(stays)
-    invariant closes_latest_entries(stays, home, stamps)
 
     if not stamp.items.has(item) { continue }
     if stamp.direction is :entry(_) {

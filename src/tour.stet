@@ -67,6 +67,15 @@ pub type Tour {
   pub readonly crossings: List<Crossing> = [],
   pub readonly form_counts: List<FormCount> = [],
 }
+  // The report follows the items in `homes`, so nothing that's stamped or planned may be outside
+  // it.
+  claim every _, carnet in @carnets {
+    every item in carnet.items { @homes.get(item) == carnet.home }
+  }
+  claim every stamp in @stamps { are_listed(stamp.items, stamp.carnet, @carnets) }
+  claim every crossing in @crossings {
+    are_listed(crossing.items, crossing.carnet, @carnets) and crossing.from != crossing.to
+  }
 
 pub fn Tour.new() -> Tour { Tour {} }
 
@@ -75,11 +84,39 @@ pub fn Tour.carnet(self, name: Str) -> read Carnet {
 }
 
 pub fn Tour.add_carnet(edit self, name: Str, home: Country, expires: Date) {
+  claim fails == (old @carnets).has(name)
+  claim if fails { identical(self, old self) }
+  claim if succeeds {
+    @carnets.get(name) is some(added)
+      and added.home == home
+      and added.expires == expires
+      and added.items.is_empty()
+  }
+
+  claim every other: Text {
+    other == name or @carnets.get(other) == (old @carnets).get(other)
+  }
+
+  claim identical(self, Tour { ..old self, carnets: @carnets })
+
   if @carnets.has(name) { fail Mistake.repeated_carnet(name) }
   @carnets[name] = Carnet { home, expires }
 }
 
 pub fn Tour.add_item(edit self, carnet_name: Str, item: Str) {
+  claim if fails { identical(self, old self) }
+  claim if succeeds {
+    @carnets.get(carnet_name) is some(carnet) and carnet.items.has(item)
+  }
+
+  claim every name, before in old @carnets {
+    @carnets.get(name) is some(after)
+      and after.home == before.home
+      and after.expires == before.expires
+  }
+
+  claim identical(self, Tour { ..old self, carnets: @carnets, homes: @homes })
+
   edit carnet = @carnets.get(carnet_name) else fail Mistake.unknown_carnet(carnet_name)
   if carnet.items.has(item) { fail Mistake.repeated_item(item) }
   if @homes.get(item) is some(home) and home != carnet.home { fail Mistake.other_home(item, home) }
@@ -90,12 +127,22 @@ pub fn Tour.add_item(edit self, carnet_name: Str, item: Str) {
 
 // A later count replaces an earlier one.
 pub fn Tour.count_forms(edit self, take count: FormCount) {
+  claim succeeds == @carnets.has(count.carnet)
+  claim @form_counts == if succeeds { old @form_counts + [count] } else { old @form_counts }
+  claim identical(self, Tour { ..old self, form_counts: @form_counts })
+
   _ = @carnet(count.carnet)
   @form_counts.push(count)
 }
 
 // Stamps can be added in any order, except that those of one day count in the order given.
 pub fn Tour.add_stamp(edit self, take stamp: Stamp) {
+  claim succeeds
+    == (are_listed(stamp.items, stamp.carnet, @carnets)
+      and (if stamp.direction is :entry(some(until)) { stamp.date <= until }))
+  claim identical(@stamps, if succeeds { old @stamps + [stamp] } else { old @stamps })
+  claim identical(self, Tour { ..old self, stamps: @stamps })
+
   @check_items(stamp.carnet, stamp.items)
   if stamp.direction is :entry(some(until)) and until < stamp.date {
     fail Mistake.deadline_before_entry
@@ -106,15 +153,28 @@ pub fn Tour.add_stamp(edit self, take stamp: Stamp) {
 
 // A crossing on an expired carnet is kept, so that the report can refuse it and show what follows.
 pub fn Tour.plan(edit self, take crossing: Crossing) {
+  claim succeeds
+    == (are_listed(crossing.items, crossing.carnet, @carnets) and crossing.from != crossing.to)
+  claim identical(@crossings, if succeeds { old @crossings + [crossing] } else { old @crossings })
+  claim identical(self, Tour { ..old self, crossings: @crossings })
+
   @check_items(crossing.carnet, crossing.items)
   if crossing.from == crossing.to { fail Mistake.no_border }
   @crossings.push(crossing)
 }
 
 fn Tour.check_items(self, carnet_name: Str, items: Set<Text>) {
+  claim succeeds == are_listed(items, carnet_name, @carnets)
+
   carnet = @carnet(carnet_name)
   if items.is_empty() { fail Mistake.no_items }
   for item in items {
     if not carnet.items.has(item) { fail Mistake.unlisted_item(item, carnet_name) }
   }
+}
+
+// There's at least one item, and they're all on this carnet.
+spec fn are_listed(items: Set<Text>, carnet_name: Str, carnets: Map<Text, Carnet>) -> Bool {
+  carnet = carnets.get(carnet_name) else return false
+  not items.is_empty() and every item in items { carnet.items.has(item) }
 }

@@ -1,4 +1,5 @@
 // Pairs one item's entries with its exits.
+import ./tally { exits_needed, has_nothing_to_close, is_same_place }
 import ./tour { Country, Stamp }
 
 // One visit to a country. `entry` and `exit` are positions in the list of stamps. A stay lacks an
@@ -14,16 +15,31 @@ pub fn replay(item: Str, home: Country, stamps: [Stamp]) -> List<Stay> {
   claim uses_every_stamp(result, item, stamps)
   claim uses_no_stamp_twice(result)
   claim closes_latest_entries(result, home, stamps)
+  claim begin_in_order(result)
+  claim agree_with_tally(result, item, home, stamps, stamps.size)
+  claim lack_entries_just_if_nothing_to_close(result, item, home, stamps)
 
   var stays: List<Stay> = [Stay { country: home, entry: none, exit: none }]
   for at, stamp in stamps {
     invariant every stay in stays { (stay.entry else -1) < at and (stay.exit else -1) < at }
     invariant every i in 1..stays.size { stays[i].entry is not none or stays[i].exit is not none }
+    invariant stays.size > 0 and stays[0].country == home and stays[0].entry is none
+    invariant every stay in stays { is_backed_by_stamps(stay, item, home, stamps) }
+    invariant need_an_exit_for_each_open_stay(stays, item, home, stamps, at)
+    invariant every stay in stays {
+      if stay.exit is none { exits_needed(item, home, stamps, stay.entry else -1, at) > 0 }
+    }
+
+    invariant agree_with_tally(stays, item, home, stamps, at)
 
     if not stamp.items.has(item) { continue }
     if stamp.direction is :entry(_) {
       stays.push(Stay { country: stamp.country, entry: at, exit: none })
     } else if stays.find_last_where(stay => can_close(stamp, stay, home, stamps)) is some(open) {
+      prove stays[open + 1..].count(
+        stay => is_open_in(stays[open].entry else -1, stay, home, stamps)
+      ) == 0
+      prove exits_needed(item, home, stamps, stays[open].entry else -1, at) == 1
       stays[open].exit = at
     } else {
       stays.push(Stay { country: stamp.country, entry: none, exit: at })
@@ -103,4 +119,65 @@ spec fn was_waiting_for(
   if stay.country != stamp.country or (stay.exit is some(own) and own <= exit) { return false }
   entry = stay.entry else return at == 0
   entry < exit and (stay.country == home or stamps[entry].carnet == stamp.carnet)
+}
+
+// Each stay but the first begins with a stamp, which is its exit if it has no entry.
+pub spec fn begin_in_order(stays: [Stay]) -> Bool {
+  every later in 1..stays.size {
+    (stays[later].entry is not none or stays[later].exit is not none)
+      and every earlier in 1..later { first_stamp(stays[earlier]) < first_stamp(stays[later]) }
+  }
+}
+
+pub spec fn first_stamp(stay: Stay) -> Int { stay.entry else stay.exit else -1 }
+
+// Up to the stamp at `end`, each stay is open for just as long as its entry needs an exit.
+pub spec fn agree_with_tally(
+  stays: [Stay],
+  item: Str,
+  home: Country,
+  stamps: [Stamp],
+  end: Int,
+) -> Bool {
+  every i, stay in stays {
+    if i == 0 or stay.entry is not none {
+      every until in 0..=end {
+        (exits_needed(item, home, stamps, stay.entry else -1, until) > 0)
+          == (until <= (stay.exit else end))
+      }
+    }
+  }
+}
+
+pub spec fn lack_entries_just_if_nothing_to_close(
+  stays: [Stay],
+  item: Str,
+  home: Country,
+  stamps: [Stamp],
+) -> Bool {
+  every i in 1..stays.size {
+    if stays[i].exit is some(exit) {
+      (stays[i].entry is none) == has_nothing_to_close(item, home, stamps, exit)
+    }
+  }
+}
+
+// An open stay needs an exit for itself, and one for each later stay that's open in the same place.
+spec fn need_an_exit_for_each_open_stay(
+  stays: [Stay],
+  item: Str,
+  home: Country,
+  stamps: [Stamp],
+  until: Int,
+) -> Bool {
+  every i, stay in stays {
+    if stay.exit is none {
+      exits_needed(item, home, stamps, stay.entry else -1, until)
+        == stays[i..].count(later => is_open_in(stay.entry else -1, later, home, stamps))
+    }
+  }
+}
+
+spec fn is_open_in(place: Int, stay: Stay, home: Country, stamps: [Stamp]) -> Bool {
+  stay.exit is none and is_same_place(stay.entry else -1, place, home, stamps)
 }

@@ -1,5 +1,6 @@
 // What the stamps so far say about each item: where it has been, and what it still owes.
 import time { Date }
+import ./tally { enters, is_still_inside, turns_up }
 import ./tour { Country, Stamp, Tour }
 import ./trail { Stay }
 
@@ -22,11 +23,29 @@ pub type History {
   pub readonly stamps: List<Stamp>,
   pub readonly items: List<ItemHistory>,
 }
+  claim @items.all_distinct(found => found.item)
+  claim every stamp in @stamps {
+    every item in stamp.items {
+      any found in @items { found.item == item }
+    }
+  }
+  claim every found in @items {
+    trail.is_trail_of(found.stays, found.item, found.home, @stamps)
+  }
+  claim every found in @items {
+    owes_just_open_entries(found.obligations, found.item, found.home, @stamps)
+  }
 
 // Stamps dated after today are left out, so that a mistyped year can't close an entry.
 pub fn History.of(tour: Tour, today: Date) -> History {
   claim is_permutation(result.stamps, tour.stamps.filter(stamp => stamp.date <= today))
   claim every i in 1..result.stamps.size { result.stamps[i - 1].date <= result.stamps[i].date }
+  claim keeps_ties(
+    result.stamps,
+    tour.stamps.filter(stamp => stamp.date <= today),
+    (a, b) => a.date < b.date,
+  )
+  claim every found in result.items { tour.homes.get(found.item) == found.home }
   claim every item, home in tour.homes {
     any found in result.items { found.item == item and found.home == home }
   }
@@ -43,12 +62,22 @@ pub fn History.of(tour: Tour, today: Date) -> History {
   stamps = tour.stamps.filter(stamp => stamp.date <= today).sorted_by(stamp => stamp.date)
   var items = List<ItemHistory>()
   for item, home in tour.homes { items.push(ItemHistory.of(item, home, stamps, tour)) }
+  prove every stamp in stamps {
+    any entered in tour.stamps { identical(stamp, entered) }
+  }
+
+  prove every stamp in stamps {
+    every item in stamp.items { tour.homes.has(item) }
+  }
+
   History { stamps, items }
 }
 
 fn ItemHistory.of(item: Str, home: Country, stamps: [Stamp], tour: Tour) -> ItemHistory {
   claim result.item == item and result.home == home
   claim result.stays == trail.replay(item, home, stamps)
+  claim trail.is_trail_of(result.stays, item, home, stamps)
+  claim owes_just_open_entries(result.obligations, item, home, stamps)
   claim owes_every_open_entry(result.obligations, item, home, stamps)
   claim every owed in result.obligations { is_due_in_time(owed, stamps, tour) }
 
@@ -63,19 +92,38 @@ fn obligations_of(
   stamps: [Stamp],
   tour: Tour,
 ) -> List<Obligation> {
+  proved require trail.is_trail_of(stays, item, home, stamps)
+  claim owes_just_open_entries(result, item, home, stamps)
   claim every owed in result { is_due_in_time(owed, stamps, tour) }
-  claim owes_open_stays(result, item, home, stays)
+  claim owes_open_stays(result, item, home, stays, stays.size)
 
   var obligations = List<Obligation>()
   for at, stay in stays {
+    invariant every owed in obligations { is_open_entry(owed, item, home, stamps) }
+    invariant every owed in obligations {
+      any i in 1..at { stays[i].entry == owed.entry }
+    }
+
+    invariant are_in_order(obligations)
+    invariant owes_open_stays(obligations, item, home, stays, at)
+
     if stay.country == home or stay.exit is not none { continue }
     entry = stay.entry else panic("an open stay abroad began with an entry")
+    proof next_stay_is_next_sighting(at, stays, item, home, stamps)
     obligations.push(Obligation {
       item,
       entry,
       deadline: deadline(stamps[entry], tour.carnets[stamps[entry].carnet].expires),
       seen_next: seen_after(at, stays, stamps),
     })
+  }
+
+  prove every entry in 0..stamps.size {
+    if is_still_inside(item, home, stamps, entry) {
+      any stay in stays {
+        stay.entry == entry and stay.exit is none and stay.country != home
+      }
+    }
   }
 
   obligations
@@ -93,6 +141,75 @@ pub fn seen_after(at: Size, stays: [Stay], stamps: [Stamp]) -> Sighting? {
   Sighting { country: next.country, date: stamps[first].date }
 }
 
+// Every entry abroad that still needs an exit is an obligation, once, and nothing else is.
+pub spec fn owes_just_open_entries(
+  obligations: [Obligation],
+  item: Str,
+  home: Country,
+  stamps: [Stamp],
+) -> Bool {
+  (every owed in obligations { is_open_entry(owed, item, home, stamps) })
+    and are_in_order(obligations)
+    and every entry in 0..stamps.size {
+      if is_still_inside(item, home, stamps, entry) {
+        any owed in obligations { owed.entry == entry }
+      }
+    }
+}
+
+spec fn are_in_order(obligations: [Obligation]) -> Bool {
+  every later in 0..obligations.size {
+    every earlier in 0..later { obligations[earlier].entry < obligations[later].entry }
+  }
+}
+
+pub spec fn is_open_entry(owed: Obligation, item: Str, home: Country, stamps: [Stamp]) -> Bool {
+  owed.item == item
+    and is_still_inside(item, home, stamps, owed.entry)
+    and is_next_sighting(owed.seen_next, item, home, stamps, owed.entry)
+}
+
+// This is where the item first turned up after a stamp, or none if it hasn't.
+pub spec fn is_next_sighting(
+  seen: Sighting?,
+  item: Str,
+  home: Country,
+  stamps: [Stamp],
+  after: Int,
+) -> Bool {
+  sighting = seen else return is_unseen(item, home, stamps, after, stamps.size)
+  any next in after + 1..stamps.size {
+    turns_up(item, home, stamps, next)
+      and is_unseen(item, home, stamps, after, next)
+      and is_sighting_of(sighting, stamps, next)
+  }
+}
+
+pub spec fn is_unseen(item: Str, home: Country, stamps: [Stamp], after: Int, until: Int) -> Bool {
+  every at in after + 1..until { not turns_up(item, home, stamps, at) }
+}
+
+pub spec fn is_sighting_of(seen: Sighting, stamps: [Stamp], at: Int) -> Bool {
+  stamps.get(at) is some(stamp) and seen.country == stamp.country and seen.date == stamp.date
+}
+
+pub proof fn next_stay_is_next_sighting(
+  at: Int,
+  stays: [Stay],
+  item: Str,
+  home: Country,
+  stamps: [Stamp],
+) {
+  require trail.is_trail_of(stays, item, home, stamps), 0 <= at < stays.size
+
+  spec start = if at == 0 { -1 } else { trail.first_stamp(stays[at]) }
+  spec next = if at + 1 < stays.size { trail.first_stamp(stays[at + 1]) } else { stamps.size }
+  claim start < next and is_unseen(item, home, stamps, start, next)
+  claim if at + 1 < stays.size {
+    turns_up(item, home, stamps, next) and stamps[next].country == stays[at + 1].country
+  }
+}
+
 // An entry abroad that no later exit could close is an obligation, and it's flagged if the item has
 // entered anywhere since.
 spec fn owes_every_open_entry(
@@ -102,18 +219,14 @@ spec fn owes_every_open_entry(
   stamps: [Stamp],
 ) -> Bool {
   every at in 0..stamps.size {
-    if enters(stamps[at], item) and stamps[at].country != home and never_leaves(item, at, stamps) {
+    if enters(item, stamps, at) and stamps[at].country != home and never_leaves(item, at, stamps) {
       any owed in obligations {
         owed.item == item and owed.entry == at and every later in at + 1..stamps.size {
-          if enters(stamps[later], item) { owed.seen_next is not none }
+          if enters(item, stamps, later) { owed.seen_next is not none }
         }
       }
     }
   }
-}
-
-spec fn enters(stamp: Stamp, item: Str) -> Bool {
-  stamp.direction is :entry(_) and stamp.items.has(item)
 }
 
 spec fn never_leaves(item: Str, entry: Int, stamps: [Stamp]) -> Bool {
@@ -125,15 +238,16 @@ spec fn never_leaves(item: Str, entry: Int, stamps: [Stamp]) -> Bool {
   }
 }
 
-// Each open stay abroad is an obligation, which is flagged unless it's the last stay.
+// Each open stay abroad before `end` is an obligation, which is flagged unless it's the last stay.
 spec fn owes_open_stays(
   obligations: [Obligation],
   item: Str,
   home: Country,
   stays: [Stay],
+  end: Int,
 ) -> Bool {
   every at, stay in stays {
-    if stay.country != home and stay.exit is none {
+    if at < end and stay.country != home and stay.exit is none {
       any owed in obligations {
         owed.item == item
           and stay.entry == owed.entry
@@ -144,7 +258,7 @@ spec fn owes_open_stays(
 }
 
 // The deadline is the carnet's expiry or the officer's date, and is later than neither.
-spec fn is_due_in_time(owed: Obligation, stamps: [Stamp], tour: Tour) -> Bool {
+pub spec fn is_due_in_time(owed: Obligation, stamps: [Stamp], tour: Tour) -> Bool {
   entry = stamps.get(owed.entry) else return false
   carnet = tour.carnets.get(entry.carnet) else return false
   :entry(some(until)) = entry.direction else return owed.deadline == carnet.expires

@@ -4,6 +4,7 @@ import ./forms { Stock }
 import ./gaps { LateExit, MissingStamp }
 import ./history { History, Obligation }
 import ./itinerary { Itinerary, Leg }
+import ./tally
 import ./tour { Country, Stamp, Tour }
 
 // An item that's officially inside a foreign country, and whether the plan gets it out.
@@ -39,13 +40,17 @@ pub fn Report.of(tour: Tour, today: Date) -> Report {
   claim identical(result.past, History.of(tour, today))
   claim identical(result.legs, Itinerary.of(tour, result.past, today).legs)
   claim lists_every_obligation(result.open_entries, result.past)
+  claim lists_every_open_entry(result.open_entries, result.past.stamps, tour)
+  claim every open in result.open_entries { is_as_stamped(open, result.past.stamps, tour) }
 
   past = History.of(tour, today)
   plan = Itinerary.of(tour, past, today)
+  listed = open_entries(past, plan)
+  proof obligations_cover_open_entries(listed, past, tour)
   Report {
     today,
     past,
-    open_entries: open_entries(past, plan),
+    open_entries: listed,
     missing_stamps: gaps.missing_stamps(past).filter(missing => not is_expected(missing, plan)),
     late_exits: gaps.late_exits(past, tour),
     legs: plan.legs,
@@ -72,6 +77,10 @@ pub fn Report.is_all_clear(self) -> Bool {
 
 fn open_entries(past: History, plan: Itinerary) -> List<OpenEntry> {
   claim lists_every_obligation(result, past)
+  claim every open in result {
+    describes_its_entry(open, past.stamps)
+      and any found in past.items { found.obligations.has(open.obligation) }
+  }
 
   obligations = past.items.flat_map(found => found.obligations)
   var still_there = List.filled(past.stamps.size, 0)
@@ -92,6 +101,9 @@ fn OpenEntry.of(
   plan: Itinerary,
 ) -> OpenEntry {
   claim result.obligation == obligation
+  claim result.carnet == entry.carnet
+    and result.country == entry.country
+    and result.entered == entry.date
 
   // No crossing can clear a flag, since the item is no longer there to be stamped out.
   is_there = obligation.seen_next is none
@@ -131,4 +143,38 @@ spec fn lists_every_obligation(open_entries: [OpenEntry], past: History) -> Bool
       any open in open_entries { open.obligation == owed }
     }
   }
+}
+
+// Whatever a stamp lists is on the report for as long as that entry needs an exit.
+spec fn lists_every_open_entry(open_entries: [OpenEntry], stamps: [Stamp], tour: Tour) -> Bool {
+  every entry, stamp in stamps {
+    every item in stamp.items {
+      tour.homes.get(item) is some(home)
+        and (if tally.is_still_inside(item, home, stamps, entry) {
+          any open in open_entries {
+            open.obligation.item == item and open.obligation.entry == entry
+          }
+        })
+    }
+  }
+}
+
+// The entry does still need an exit, and its flag and its deadline are those that the stamps give.
+spec fn is_as_stamped(open: OpenEntry, stamps: [Stamp], tour: Tour) -> Bool {
+  owed = open.obligation
+  home = tour.homes.get(owed.item) else return false
+  describes_its_entry(open, stamps)
+    and history.is_open_entry(owed, owed.item, home, stamps)
+    and history.is_due_in_time(owed, stamps, tour)
+}
+
+spec fn describes_its_entry(open: OpenEntry, stamps: [Stamp]) -> Bool {
+  entry = stamps.get(open.obligation.entry) else return false
+  open.carnet == entry.carnet and open.country == entry.country and open.entered == entry.date
+}
+
+proof fn obligations_cover_open_entries(listed: [OpenEntry], past: History, tour: Tour) {
+  require lists_every_obligation(listed, past)
+  require every found in past.items { tour.homes.get(found.item) == found.home }
+  claim lists_every_open_entry(listed, past.stamps, tour)
 }

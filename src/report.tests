@@ -62,6 +62,24 @@ test "no plan clears the flag on an item that was seen in a new country" {
   expect report.missing_stamps.map(missing => missing.item) == ["tuba"]
 }
 
+test "the first of two visits stays flagged when only the second is stamped out" {
+  report = in_japan(
+    [entry(3, "US", "harp"), exit(4, "US", "harp"), entry(4, "JP", "harp"), exit(5, "JP", "harp")],
+    [],
+  )
+
+  [open] =
+    report.open_entries.filter(open => open.obligation.item == "harp") else panic("one is open")
+  expect open.country == "JP" and open.entered == march(1)
+  expect open.obligation.seen_next?.date == march(3)
+}
+
+test "an item that's seen in a new country only by an exit stamp is flagged in the old one" {
+  report = in_japan([exit(5, "US", "harp")], [])
+  flagged = report.open_entries.filter(open => open.obligation.seen_next?.country == "US")
+  expect flagged.map(open => "{open.obligation.item} in {open.country}") == ["harp in JP"]
+}
+
 test "an item between borders is missing a stamp unless the plan has it arriving" {
   in_the_air = [exit(10, "JP", everything)]
   expect in_japan(in_the_air, [crossing(11, "JP", "GB", everything)]).is_all_clear()

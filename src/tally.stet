@@ -16,6 +16,18 @@ pub spec fn exits_needed(item: Str, home: Country, stamps: [Stamp], entry: Int, 
   needed + Int(enters(item, stamps, until - 1)) - Int(exits(item, stamps, until - 1))
 }
 
+// This is an entry abroad, and it still needs an exit after the last stamp.
+pub spec fn is_still_inside(item: Str, home: Country, stamps: [Stamp], entry: Int) -> Bool {
+  enters(item, stamps, entry)
+    and stamps[entry].country != home
+    and exits_needed(item, home, stamps, entry, stamps.size) > 0
+}
+
+// This stamp shows the item on a new visit. Any other exit just closes an earlier one.
+pub spec fn turns_up(item: Str, home: Country, stamps: [Stamp], at: Int) -> Bool {
+  enters(item, stamps, at) or has_nothing_to_close(item, home, stamps, at)
+}
+
 // This is an exit, and no earlier entry to its place still needs one.
 pub spec fn has_nothing_to_close(item: Str, home: Country, stamps: [Stamp], exit: Int) -> Bool {
   exits(item, stamps, exit) and every entry in -1..exit {

@@ -181,3 +181,15 @@ spec fn need_an_exit_for_each_open_stay(
 spec fn is_open_in(place: Int, stay: Stay, home: Country, stamps: [Stamp]) -> Bool {
   stay.exit is none and is_same_place(stay.entry else -1, place, home, stamps)
 }
+
+// All that other modules' proofs need to know about a trail.
+pub spec fn is_trail_of(stays: [Stay], item: Str, home: Country, stamps: [Stamp]) -> Bool {
+  stays.size > 0
+    and stays[0].country == home
+    and stays[0].entry is none
+    and (every stay in stays { is_backed_by_stamps(stay, item, home, stamps) })
+    and uses_every_stamp(stays, item, stamps)
+    and begin_in_order(stays)
+    and agree_with_tally(stays, item, home, stamps, stamps.size)
+    and lack_entries_just_if_nothing_to_close(stays, item, home, stamps)
+}

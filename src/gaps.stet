@@ -1,7 +1,9 @@
 // Finds the stamps that a trail lacks, and the exits that came too late.
 import time { Date }
-import ./history { History, Sighting }
+import ./history { History, ItemHistory, Sighting, is_next_sighting, is_sighting_of, is_unseen }
+import ./tally { ends_visit, exits_needed, has_nothing_to_close, is_entry }
 import ./tour { Country, Stamp, Tour }
+import ./trail
 
 pub data MissingStamp { item: Text, gap: Gap }
 
@@ -22,29 +24,77 @@ pub type Lateness = past_deadline(Date) | after_next_stamp(Sighting)
 const date_line_days = 1
 
 pub fn missing_stamps(past: History) -> List<MissingStamp> {
-  var missing = List<MissingStamp>()
-  for found in past.items {
-    item = found.item
-    for at, stay in found.stays {
-      seen_next = history.seen_after(at, found.stays, past.stamps)
-      exit = stay.exit else {
-        if seen_next is some(seen) {
-          missing.push(MissingStamp { item, gap: :exit(stay.country, seen) })
-        }
+  claim every found in past.items {
+    has_every_missing_entry(result, found.item, found.home, past.stamps)
+      and has_every_missing_exit(result, found.item, found.home, past.stamps)
+      and has_any_missing_arrival(result, found.item, found.home, past.stamps)
+  }
 
-        continue
-      }
-
-      left = sighting(past.stamps[exit])
-      is_first_stay = at == 0
-      if stay.entry is none and not is_first_stay {
-        missing.push(MissingStamp { item, gap: :entry(left) })
-      }
-
-      if seen_next is none { missing.push(MissingStamp { item, gap: :arrival(left) }) }
+  claim every missing in result {
+    any found in past.items {
+      found.item == missing.item and is_real(missing, found.home, past.stamps)
     }
   }
 
+  past.items.flat_map(found => missing_for(found, past.stamps))
+}
+
+fn missing_for(found: ItemHistory, stamps: [Stamp]) -> List<MissingStamp> {
+  proved require trail.is_trail_of(found.stays, found.item, found.home, stamps)
+  claim has_every_missing_entry(result, found.item, found.home, stamps)
+  claim has_every_missing_exit(result, found.item, found.home, stamps)
+  claim has_any_missing_arrival(result, found.item, found.home, stamps)
+  claim every missing in result {
+    missing.item == found.item and is_real(missing, found.home, stamps)
+  }
+
+  item = found.item
+  proof trail.visits_are_stays(found.stays, item, found.home, stamps)
+  var missing = List<MissingStamp>()
+  for at, stay in found.stays {
+    invariant every known in missing { known.item == item and is_real(known, found.home, stamps) }
+    invariant every i in 0..at {
+      if found.stays[i].exit is none and i + 1 < found.stays.size {
+        reports_missing_exit(missing, item, found.home, stamps, found.stays[i].entry else -1)
+      }
+    }
+
+    invariant every i in 1..at {
+      if found.stays[i].entry is none and found.stays[i].exit is some(exit) {
+        reports_missing_entry(missing, item, stamps, exit)
+      }
+    }
+
+    invariant if at == found.stays.size and found.stays[at - 1].exit is some(exit) {
+      reports_missing_arrival(missing, item, stamps, exit)
+    }
+
+    proof history.next_stay_is_next_sighting(at, found.stays, item, found.home, stamps)
+    seen_next = history.seen_after(at, found.stays, stamps)
+    exit = stay.exit else {
+      if seen_next is some(seen) {
+        missing.push(MissingStamp { item, gap: :exit(stay.country, seen) })
+      }
+
+      continue
+    }
+
+    left = sighting(stamps[exit])
+    is_first_stay = at == 0
+    if stay.entry is none and not is_first_stay {
+      missing.push(MissingStamp { item, gap: :entry(left) })
+    }
+
+    if seen_next is none { missing.push(MissingStamp { item, gap: :arrival(left) }) }
+  }
+
+  proof history.next_stay_is_next_sighting(
+    found.stays.size - 1,
+    found.stays,
+    item,
+    found.home,
+    stamps,
+  )
   missing
 }
 
@@ -73,3 +123,114 @@ pub fn late_exits(past: History, tour: Tour) -> List<LateExit> {
 }
 
 fn sighting(stamp: Stamp) -> Sighting { Sighting { country: stamp.country, date: stamp.date } }
+
+// An exit with nothing to close is reported as a missing entry.
+pub spec fn has_every_missing_entry(
+  missing: [MissingStamp],
+  item: Str,
+  home: Country,
+  stamps: [Stamp],
+) -> Bool {
+  every exit in 0..stamps.size {
+    if has_nothing_to_close(item, home, stamps, exit) {
+      reports_missing_entry(missing, item, stamps, exit)
+    }
+  }
+}
+
+spec fn reports_missing_entry(
+  missing: [MissingStamp],
+  item: Str,
+  stamps: [Stamp],
+  exit: Int,
+) -> Bool {
+  any known in missing {
+    known.item == item and known.gap is :entry(before) and is_sighting_of(before, stamps, exit)
+  }
+}
+
+// An entry that still needs an exit, even at home, is missing one if the item has turned up since.
+pub spec fn has_every_missing_exit(
+  missing: [MissingStamp],
+  item: Str,
+  home: Country,
+  stamps: [Stamp],
+) -> Bool {
+  every entry in -1..stamps.size {
+    if is_never_closed(item, home, stamps, entry)
+        and not is_unseen(item, home, stamps, entry, stamps.size) {
+      reports_missing_exit(missing, item, home, stamps, entry)
+    }
+  }
+}
+
+spec fn reports_missing_exit(
+  missing: [MissingStamp],
+  item: Str,
+  home: Country,
+  stamps: [Stamp],
+  entry: Int,
+) -> Bool {
+  any known in missing {
+    known.item == item and is_exit_for(known.gap, item, home, stamps, entry)
+  }
+}
+
+spec fn is_exit_for(gap: Gap, item: Str, home: Country, stamps: [Stamp], entry: Int) -> Bool {
+  :exit(country, seen) = gap else return false
+  country == (stamps.get(entry)?.country else home)
+    and is_next_sighting(seen, item, home, stamps, entry)
+}
+
+spec fn is_never_closed(item: Str, home: Country, stamps: [Stamp], entry: Int) -> Bool {
+  is_entry(item, stamps, entry) and exits_needed(item, home, stamps, entry, stamps.size) > 0
+}
+
+// An item whose last visit has ended is missing the entry that would begin its next.
+spec fn has_any_missing_arrival(
+  missing: [MissingStamp],
+  item: Str,
+  home: Country,
+  stamps: [Stamp],
+) -> Bool {
+  every exit in 0..stamps.size {
+    if ends_last_visit(item, home, stamps, exit) {
+      reports_missing_arrival(missing, item, stamps, exit)
+    }
+  }
+}
+
+pub spec fn reports_missing_arrival(
+  missing: [MissingStamp],
+  item: Str,
+  stamps: [Stamp],
+  exit: Int,
+) -> Bool {
+  any known in missing {
+    known.item == item and known.gap is :arrival(after) and is_sighting_of(after, stamps, exit)
+  }
+}
+
+pub spec fn ends_last_visit(item: Str, home: Country, stamps: [Stamp], exit: Int) -> Bool {
+  any start in -1..stamps.size {
+    ends_visit(item, home, stamps, start, exit)
+      and is_unseen(item, home, stamps, start, stamps.size)
+  }
+}
+
+// The stamps do have this gap.
+pub spec fn is_real(missing: MissingStamp, home: Country, stamps: [Stamp]) -> Bool {
+  item = missing.item
+  match missing.gap {
+    :exit(_, _) => any entry in -1..stamps.size {
+      is_never_closed(item, home, stamps, entry)
+        and is_exit_for(missing.gap, item, home, stamps, entry)
+    }
+    :entry(before) => any exit in 0..stamps.size {
+      has_nothing_to_close(item, home, stamps, exit) and is_sighting_of(before, stamps, exit)
+    }
+    :arrival(after) => any exit in 0..stamps.size {
+      ends_last_visit(item, home, stamps, exit) and is_sighting_of(after, stamps, exit)
+    }
+  }
+}

@@ -202,8 +202,8 @@ pub proof fn next_stay_is_next_sighting(
 ) {
   require trail.is_trail_of(stays, item, home, stamps), 0 <= at < stays.size
 
-  spec start = if at == 0 { -1 } else { trail.first_stamp(stays[at]) }
-  spec next = if at + 1 < stays.size { trail.first_stamp(stays[at + 1]) } else { stamps.size }
+  spec start = trail.start_of(stays, at)
+  spec next = if at + 1 < stays.size { trail.start_of(stays, at + 1) } else { stamps.size }
   claim start < next and is_unseen(item, home, stamps, start, next)
   claim if at + 1 < stays.size {
     turns_up(item, home, stamps, next) and stamps[next].country == stays[at + 1].country

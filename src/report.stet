@@ -42,6 +42,14 @@ pub fn Report.of(tour: Tour, today: Date) -> Report {
   claim lists_every_obligation(result.open_entries, result.past)
   claim lists_every_open_entry(result.open_entries, result.past.stamps, tour)
   claim every open in result.open_entries { is_as_stamped(open, result.past.stamps, tour) }
+  claim every item, home in tour.homes {
+    gaps.has_every_missing_entry(result.missing_stamps, item, home, result.past.stamps)
+      and gaps.has_every_missing_exit(result.missing_stamps, item, home, result.past.stamps)
+  }
+
+  claim every missing in result.missing_stamps {
+    tour.homes.get(missing.item) is some(home) and gaps.is_real(missing, home, result.past.stamps)
+  }
 
   past = History.of(tour, today)
   plan = Itinerary.of(tour, past, today)
@@ -51,7 +59,7 @@ pub fn Report.of(tour: Tour, today: Date) -> Report {
     today,
     past,
     open_entries: listed,
-    missing_stamps: gaps.missing_stamps(past).filter(missing => not is_expected(missing, plan)),
+    missing_stamps: missing_stamps(past, plan),
     late_exits: gaps.late_exits(past, tour),
     legs: plan.legs,
     ending_abroad: ending_abroad(plan, tour),
@@ -120,6 +128,21 @@ fn OpenEntry.of(
     },
     is_left_behind: is_there and still_there * 2 < entry.items.size,
   }
+}
+
+fn missing_stamps(past: History, plan: Itinerary) -> List<MissingStamp> {
+  claim every found in past.items {
+    gaps.has_every_missing_entry(result, found.item, found.home, past.stamps)
+      and gaps.has_every_missing_exit(result, found.item, found.home, past.stamps)
+  }
+
+  claim every missing in result {
+    any found in past.items {
+      found.item == missing.item and gaps.is_real(missing, found.home, past.stamps)
+    }
+  }
+
+  gaps.missing_stamps(past).filter(missing => not is_expected(missing, plan))
 }
 
 // An item that's on its way isn't missing a stamp, as long as the plan has it arriving.

@@ -28,13 +28,31 @@ pub spec fn turns_up(item: Str, home: Country, stamps: [Stamp], at: Int) -> Bool
   enters(item, stamps, at) or has_nothing_to_close(item, home, stamps, at)
 }
 
+// This is the last exit that the entry needed.
+pub spec fn closes(item: Str, home: Country, stamps: [Stamp], entry: Int, exit: Int) -> Bool {
+  is_entry(item, stamps, entry)
+    and exits_needed(item, home, stamps, entry, exit) > 0
+    and exits_needed(item, home, stamps, entry, exit + 1) == 0
+}
+
+// The exit ends the visit that began at `start`, which is the exit itself if the visit has no
+// entry.
+pub spec fn ends_visit(item: Str, home: Country, stamps: [Stamp], start: Int, exit: Int) -> Bool {
+  closes(item, home, stamps, start, exit)
+    or (start == exit and has_nothing_to_close(item, home, stamps, exit))
+}
+
 // This is an exit, and no earlier entry to its place still needs one.
 pub spec fn has_nothing_to_close(item: Str, home: Country, stamps: [Stamp], exit: Int) -> Bool {
   exits(item, stamps, exit) and every entry in -1..exit {
-    if (entry == -1 or enters(item, stamps, entry)) and is_same_place(entry, exit, home, stamps) {
+    if is_entry(item, stamps, entry) and is_same_place(entry, exit, home, stamps) {
       exits_needed(item, home, stamps, entry, exit) == 0
     }
   }
+}
+
+pub spec fn is_entry(item: Str, stamps: [Stamp], at: Int) -> Bool {
+  at == -1 or enters(item, stamps, at)
 }
 
 pub spec fn enters(item: Str, stamps: [Stamp], at: Int) -> Bool {

@@ -125,11 +125,14 @@ spec fn was_waiting_for(
 pub spec fn begin_in_order(stays: [Stay]) -> Bool {
   every later in 1..stays.size {
     (stays[later].entry is not none or stays[later].exit is not none)
-      and every earlier in 1..later { first_stamp(stays[earlier]) < first_stamp(stays[later]) }
+      and every earlier in 1..later { start_of(stays, earlier) < start_of(stays, later) }
   }
 }
 
-pub spec fn first_stamp(stay: Stay) -> Int { stay.entry else stay.exit else -1 }
+pub spec fn start_of(stays: [Stay], at: Int) -> Int {
+  stay = stays.get(at) else return -1
+  if at == 0 { -1 } else { stay.entry else stay.exit else -1 }
+}
 
 // Up to the stamp at `end`, each stay is open for just as long as its entry needs an exit.
 pub spec fn agree_with_tally(
@@ -192,4 +195,22 @@ pub spec fn is_trail_of(stays: [Stay], item: Str, home: Country, stamps: [Stamp]
     and begin_in_order(stays)
     and agree_with_tally(stays, item, home, stamps, stamps.size)
     and lack_entries_just_if_nothing_to_close(stays, item, home, stamps)
+}
+
+// An exit ends a visit, by the tally, just if the two make up a stay.
+pub proof fn visits_are_stays(stays: [Stay], item: Str, home: Country, stamps: [Stamp]) {
+  require is_trail_of(stays, item, home, stamps)
+  claim every i, stay in stays {
+    if stay.exit is some(exit) {
+      tally.ends_visit(item, home, stamps, start_of(stays, i), exit)
+    }
+  }
+
+  claim every start in -1..stamps.size {
+    every exit in 0..stamps.size {
+      if tally.ends_visit(item, home, stamps, start, exit) {
+        any i, stay in stays { start_of(stays, i) == start and stay.exit == exit }
+      }
+    }
+  }
 }

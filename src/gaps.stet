@@ -1,7 +1,7 @@
 // Finds the stamps that a trail lacks, and the exits that came too late.
 import time { Date }
 import ./history { History, ItemHistory, Sighting, is_next_sighting, is_sighting_of, is_unseen }
-import ./tally { ends_visit, exits_needed, has_nothing_to_close, is_entry }
+import ./tally { turns_up, ends_visit, exits_needed, has_nothing_to_close, is_entry }
 import ./tour { Country, Stamp, Tour }
 import ./trail
 
@@ -99,23 +99,54 @@ fn missing_for(found: ItemHistory, stamps: [Stamp]) -> List<MissingStamp> {
 }
 
 pub fn late_exits(past: History, tour: Tour) -> List<LateExit> {
-  var late = List<LateExit>()
-  for found in past.items {
-    item = found.item
-    for at, stay in found.stays {
-      exit = sighting(past.stamps[stay.exit else continue])
-      if stay.country != found.home and stay.entry is some(entry) {
-        deadline =
-          history.deadline(past.stamps[entry], tour.carnets[past.stamps[entry].carnet].expires)
-        if exit.date > deadline {
-          late.push(LateExit { item, exit, reason: :past_deadline(deadline) })
-        }
-      }
+  claim every found in past.items {
+    has_every_late_exit(result, found.item, found.home, past.stamps, tour)
+  }
 
-      seen = history.seen_after(at, found.stays, past.stamps) else continue
-      if time.days_between(seen.date, exit.date) > date_line_days {
-        late.push(LateExit { item, exit, reason: :after_next_stamp(seen) })
+  claim every late in result {
+    any found in past.items {
+      found.item == late.item and is_late(late, found.home, past.stamps, tour)
+    }
+  }
+
+  past.items.flat_map(found => late_for(found, past.stamps, tour))
+}
+
+fn late_for(found: ItemHistory, stamps: [Stamp], tour: Tour) -> List<LateExit> {
+  proved require trail.is_trail_of(found.stays, found.item, found.home, stamps)
+  proved require history.is_by_date(stamps)
+  claim has_every_late_exit(result, found.item, found.home, stamps, tour)
+  claim every late in result {
+    late.item == found.item and is_late(late, found.home, stamps, tour)
+  }
+
+  item = found.item
+  proof trail.visits_are_stays(found.stays, item, found.home, stamps)
+  var late = List<LateExit>()
+  for at, stay in found.stays {
+    invariant every known in late {
+      known.item == item and is_late(known, found.home, stamps, tour)
+    }
+
+    invariant every i in 0..at {
+      if found.stays[i].exit is some(exit)
+          and is_too_late(item, found.home, stamps, tour, trail.start_of(found.stays, i), exit) {
+        reports_late_exit(late, item, stamps, exit)
       }
+    }
+
+    proof history.next_stay_is_next_sighting(at, found.stays, item, found.home, stamps)
+    exit = sighting(stamps[stay.exit else continue])
+    if stay.country != found.home and stay.entry is some(entry) {
+      deadline = history.deadline(stamps[entry], tour.carnets[stamps[entry].carnet].expires)
+      if exit.date > deadline {
+        late.push(LateExit { item, exit, reason: :past_deadline(deadline) })
+      }
+    }
+
+    seen = history.seen_after(at, found.stays, stamps) else continue
+    if time.days_between(seen.date, exit.date) > date_line_days {
+      late.push(LateExit { item, exit, reason: :after_next_stamp(seen) })
     }
   }
 
@@ -231,6 +262,67 @@ pub spec fn is_real(missing: MissingStamp, home: Country, stamps: [Stamp]) -> Bo
     }
     :arrival(after) => any exit in 0..stamps.size {
       ends_last_visit(item, home, stamps, exit) and is_sighting_of(after, stamps, exit)
+    }
+  }
+}
+
+pub spec fn has_every_late_exit(
+  late: [LateExit],
+  item: Str,
+  home: Country,
+  stamps: [Stamp],
+  tour: Tour,
+) -> Bool {
+  every start in -1..stamps.size {
+    every exit in 0..stamps.size {
+      if ends_visit(item, home, stamps, start, exit)
+          and is_too_late(item, home, stamps, tour, start, exit) {
+        reports_late_exit(late, item, stamps, exit)
+      }
+    }
+  }
+}
+
+spec fn reports_late_exit(late: [LateExit], item: Str, stamps: [Stamp], exit: Int) -> Bool {
+  any known in late {
+    known.item == item and is_sighting_of(known.exit, stamps, exit)
+  }
+}
+
+// The visit that began at `start` ended after its deadline, or over a day after another had begun.
+pub spec fn is_too_late(
+  item: Str,
+  home: Country,
+  stamps: [Stamp],
+  tour: Tour,
+  start: Int,
+  exit: Int,
+) -> Bool {
+  left = stamps.get(exit) else return false
+  (tally.enters(item, stamps, start)
+      and left.country != home
+      and not history.may_leave_on(left.date, start, stamps, tour))
+    or any next in 0..stamps.size {
+      start < next
+        and turns_up(item, home, stamps, next)
+        and time.days_between(stamps[next].date, left.date) > 1
+    }
+}
+
+// The exit was too late, and the reason names the real deadline or the real next sighting.
+pub spec fn is_late(late: LateExit, home: Country, stamps: [Stamp], tour: Tour) -> Bool {
+  any start in -1..stamps.size {
+    any exit in 0..stamps.size {
+      ends_visit(late.item, home, stamps, start, exit)
+        and is_sighting_of(late.exit, stamps, exit)
+        and match late.reason {
+          :past_deadline(last_day) => late.exit.country != home
+            and start < exit
+            and history.is_deadline_of(last_day, start, stamps, tour)
+            and late.exit.date > last_day
+          :after_next_stamp(seen) => is_next_sighting(seen, late.item, home, stamps, start)
+            and time.days_between(seen.date, late.exit.date) > 1
+        }
     }
   }
 }

@@ -23,6 +23,7 @@ pub type History {
   pub readonly stamps: List<Stamp>,
   pub readonly items: List<ItemHistory>,
 }
+  claim is_by_date(@stamps)
   claim @items.all_distinct(found => found.item)
   claim every stamp in @stamps {
     every item in stamp.items {
@@ -39,7 +40,6 @@ pub type History {
 // Stamps dated after today are left out, so that a mistyped year can't close an entry.
 pub fn History.of(tour: Tour, today: Date) -> History {
   claim is_permutation(result.stamps, tour.stamps.filter(stamp => stamp.date <= today))
-  claim every i in 1..result.stamps.size { result.stamps[i - 1].date <= result.stamps[i].date }
   claim keeps_ties(
     result.stamps,
     tour.stamps.filter(stamp => stamp.date <= today),
@@ -139,6 +139,12 @@ pub fn seen_after(at: Size, stays: [Stay], stamps: [Stamp]) -> Sighting? {
   next = try stays.get(at + 1)
   first = next.entry else next.exit else panic("every stay but the first has a stamp")
   Sighting { country: next.country, date: stamps[first].date }
+}
+
+pub spec fn is_by_date(stamps: [Stamp]) -> Bool {
+  every later in 0..stamps.size {
+    every earlier in 0..later { stamps[earlier].date <= stamps[later].date }
+  }
 }
 
 // Every entry abroad that still needs an exit is an obligation, once, and nothing else is.
@@ -257,12 +263,21 @@ spec fn owes_open_stays(
   }
 }
 
-// The deadline is the carnet's expiry or the officer's date, and is later than neither.
 pub spec fn is_due_in_time(owed: Obligation, stamps: [Stamp], tour: Tour) -> Bool {
-  entry = stamps.get(owed.entry) else return false
+  is_deadline_of(owed.deadline, owed.entry, stamps, tour)
+}
+
+// The deadline is the carnet's expiry or the officer's date, and is later than neither.
+pub spec fn is_deadline_of(last_day: Date, at: Int, stamps: [Stamp], tour: Tour) -> Bool {
+  entry = stamps.get(at) else return false
   carnet = tour.carnets.get(entry.carnet) else return false
-  :entry(some(until)) = entry.direction else return owed.deadline == carnet.expires
-  owed.deadline <= carnet.expires
-    and owed.deadline <= until
-    and (owed.deadline == carnet.expires or owed.deadline == until)
+  may_leave_on(last_day, at, stamps, tour)
+    and (last_day == carnet.expires or entry.direction == :entry(last_day))
+}
+
+// Both the entry stamp and its carnet allow the items to stay until this day.
+pub spec fn may_leave_on(day: Date, at: Int, stamps: [Stamp], tour: Tour) -> Bool {
+  entry = stamps.get(at) else return false
+  carnet = tour.carnets.get(entry.carnet) else return false
+  day <= carnet.expires and (if entry.direction is :entry(some(until)) { day <= until })
 }

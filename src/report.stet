@@ -51,6 +51,14 @@ pub fn Report.of(tour: Tour, today: Date) -> Report {
     tour.homes.get(missing.item) is some(home) and gaps.is_real(missing, home, result.past.stamps)
   }
 
+  claim every item, home in tour.homes {
+    gaps.has_every_late_exit(result.late_exits, item, home, result.past.stamps, tour)
+  }
+
+  claim every late in result.late_exits {
+    tour.homes.get(late.item) is some(home) and gaps.is_late(late, home, result.past.stamps, tour)
+  }
+
   past = History.of(tour, today)
   plan = Itinerary.of(tour, past, today)
   listed = open_entries(past, plan)

@@ -45,11 +45,7 @@ pub fn History.of(tour: Tour, today: Date) -> History {
     tour.stamps.filter(stamp => stamp.date <= today),
     (a, b) => a.date < b.date,
   )
-  claim every found in result.items { tour.homes.get(found.item) == found.home }
-  claim every item, home in tour.homes {
-    any found in result.items { found.item == item and found.home == home }
-  }
-
+  claim result.follows_items_of(tour)
   claim every found in result.items {
     found.stays == trail.replay(found.item, found.home, result.stamps)
   }
@@ -60,16 +56,26 @@ pub fn History.of(tour: Tour, today: Date) -> History {
   }
 
   stamps = tour.stamps.filter(stamp => stamp.date <= today).sorted_by(stamp => stamp.date)
-  var items = List<ItemHistory>()
-  for item, home in tour.homes { items.push(ItemHistory.of(item, home, stamps, tour)) }
   prove every stamp in stamps {
     any entered in tour.stamps { identical(stamp, entered) }
   }
 
-  prove every stamp in stamps {
-    every item in stamp.items { tour.homes.has(item) }
+  var items = List<ItemHistory>()
+  for item, home in tour.homes {
+    invariant every found in items {
+      tour.homes.get(found.item) == found.home and not _rest.has(found.item)
+    }
+
+    invariant every other, _ in tour.homes {
+      _rest.has(other) or any found in items { found.item == other }
+    }
+
+    invariant items.all_distinct(found => found.item)
+
+    items.push(ItemHistory.of(item, home, stamps, tour))
   }
 
+  proof stamped_items_are_followed(stamps, items, tour)
   History { stamps, items }
 }
 
@@ -139,6 +145,13 @@ pub fn seen_after(at: Size, stays: [Stay], stamps: [Stamp]) -> Sighting? {
   next = try stays.get(at + 1)
   first = next.entry else next.exit else panic("every stay but the first has a stamp")
   Sighting { country: next.country, date: stamps[first].date }
+}
+
+pub spec fn History.follows_items_of(self, tour: Tour) -> Bool {
+  (every found in @items { tour.homes.get(found.item) == found.home })
+    and every item, home in tour.homes {
+      any found in @items { found.item == item and found.home == home }
+    }
 }
 
 pub spec fn is_by_date(stamps: [Stamp]) -> Bool {
@@ -213,6 +226,22 @@ pub proof fn next_stay_is_next_sighting(
   claim start < next and is_unseen(item, home, stamps, start, next)
   claim if at + 1 < stays.size {
     turns_up(item, home, stamps, next) and stamps[next].country == stays[at + 1].country
+  }
+}
+
+proof fn stamped_items_are_followed(stamps: [Stamp], items: [ItemHistory], tour: Tour) {
+  require every stamp in stamps {
+    any entered in tour.stamps { identical(stamp, entered) }
+  }
+
+  require every item, _ in tour.homes {
+    any found in items { found.item == item }
+  }
+
+  claim every stamp in stamps {
+    every item in stamp.items {
+      any found in items { found.item == item }
+    }
   }
 }
 

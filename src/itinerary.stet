@@ -1,7 +1,11 @@
 // Plays the remaining crossings forward from where the stamps left each item.
+part proofs/itinerary
+
 import time { Date }
+import ./forecast { Forecast, is_ready, takes }
 import ./history { History, ItemHistory }
-import ./tour { Country, Crossing, Tour }
+import ./tour { Country, Crossing, Stamp, Tour }
+import ./trail
 
 pub type Place =
   | home(Country)
@@ -36,7 +40,14 @@ pub data Itinerary {
 
 // Checks the crossings that are planned for today or later, by date.
 pub fn Itinerary.of(tour: Tour, past: History, today: Date) -> Itinerary {
+  proved require past.follows_items_of(tour)
   claim result.legs.map(leg => leg.crossing) == remaining_crossings(tour, today)
+  claim result.is_as_forecast(Forecast {
+    tour,
+    stamps: past.stamps,
+    plan: remaining_crossings(tour, today),
+  })
+
   claim every leg in result.legs { is_refused_just_if_expired(leg, tour) }
 
   // No item's way out of a country depends on a carnet that will have expired.
@@ -44,10 +55,13 @@ pub fn Itinerary.of(tour: Tour, past: History, today: Date) -> Itinerary {
     any leg in result.legs { carries(leg, item, first.date) }
   }
 
-  var places = Map.of(past.items, found => (found.item, present_place(found, past)))
+  var places = present_places(past)
   var first_moves = Map<Text, FirstMove>(), legs = List<Leg>()
   remaining = remaining_crossings(tour, today)
+  spec ahead = Forecast { tour, stamps: past.stamps, plan: remaining }
   for at, crossing in remaining {
+    invariant legs.size == at and every i, leg in legs { leg_is_as_forecast(leg, i, ahead) }
+    invariant Progress { places, first_moves }.is_as_forecast(at, ahead)
     invariant legs.map(leg => leg.crossing) == remaining[..at]
     invariant every leg in legs { is_refused_just_if_expired(leg, tour) }
     invariant every item, first in first_moves {
@@ -55,24 +69,48 @@ pub fn Itinerary.of(tour: Tour, past: History, today: Date) -> Itinerary {
     }
 
     carnet = tour.carnets[crossing.carnet]
+    prove every item in crossing.items { tour.homes.get(item) == carnet.home }
+    spec before = Progress { places, first_moves }
     if crossing.date > carnet.expires {
       legs.push(Leg { crossing, is_refused: true })
+      proof refusal_follows_forecast(legs[at], before, at, ahead)
     } else {
       legs.push(cross(crossing, carnet.home, past, edit places, edit first_moves))
+      spec after = Progress { places, first_moves }
+      proof leg_follows_forecast(legs[at], carnet.home, before, after, at, ahead)
     }
   }
 
   Itinerary { legs, first_moves, places }
 }
 
-fn remaining_crossings(tour: Tour, today: Date) -> List<Crossing> {
-  claim is_permutation(result, tour.crossings.filter(crossing => crossing.date >= today))
+pub fn remaining_crossings(tour: Tour, today: Date) -> List<Crossing> {
+  spec to_come = tour.crossings.filter(crossing => crossing.date >= today)
+  claim is_permutation(result, to_come) and keeps_ties(result, to_come, (a, b) => a.date < b.date)
   claim every i in 1..result.size { result[i - 1].date <= result[i].date }
+  claim every crossing in result {
+    crossing.date >= today and any planned in tour.crossings { identical(crossing, planned) }
+  }
 
   tour.crossings.filter(crossing => crossing.date >= today).sorted_by(crossing => crossing.date)
 }
 
+fn present_places(past: History) -> Map<Text, Place> {
+  claim every found in past.items {
+    result.get(found.item) == forecast.stamped_place(found.item, found.home, past.stamps)
+  }
+
+  Map.of(past.items, found => (found.item, present_place(found, past)))
+}
+
 fn present_place(found: ItemHistory, past: History) -> Place {
+  proved require trail.is_trail_of(found.stays, found.item, found.home, past.stamps)
+  claim result == forecast.stamped_place(found.item, found.home, past.stamps)
+
+  spec last = found.stays.size - 1
+  proof history.next_stay_is_next_sighting(last, found.stays, found.item, found.home, past.stamps)
+  prove forecast.last_sighting(found.item, found.home, past.stamps, past.stamps.size)
+    == trail.start_of(found.stays, last)
   stay = found.stays.last() else panic("every item has a stay at home")
   if stay.exit is not none { return :left(stay.country) }
   if stay.country == found.home { return :home(stay.country) }
@@ -95,8 +133,22 @@ fn cross(
       or (crossing.items.has(item) and first.date == crossing.date)
   }
 
+  spec before = Progress { places: old places, first_moves: old first_moves }
+  claim moves_what_it_takes(result, home, before, Progress { places, first_moves }, past.stamps)
+  claim asks_for_no_more(result, before, past.stamps)
+
   var leg = Leg { crossing, is_refused: false }
   for item in crossing.items {
+    invariant identical(leg.crossing, crossing) and not leg.is_refused
+    invariant asks_for_no_more(leg, before, past.stamps)
+    invariant every other: Text {
+      if is_taken(other, crossing, before, past.stamps) and not _rest.has(other) {
+        has_crossed(other, leg, home, before, Progress { places, first_moves })
+      } else {
+        is_untouched(other, before, Progress { places, first_moves })
+      }
+    }
+
     move = move_for(item, places[item], crossing, past) else continue
     if move is :misplaced { leg.misplaced.push(Misplaced { item, place: places[item] }) }
     if move is not :arrive { leg.needs_exit_stamp = true }
@@ -114,6 +166,12 @@ fn cross(
 
 // Returns none if the item has already made the crossing, as when it flew ahead.
 fn move_for(item: Str, place: Place, crossing: Crossing, past: History) -> Move? {
+  claim if crossing.items.has(item) {
+    (result is not none) == takes(crossing, item, place, past.stamps)
+  }
+
+  claim if result is some(move) { is_move_for(move, place, crossing) }
+
   match place {
     :home(country) if country == crossing.from => :depart
     :abroad(country, carnet) if country == crossing.from and carnet == crossing.carnet => :depart
@@ -125,6 +183,13 @@ fn move_for(item: Str, place: Place, crossing: Crossing, past: History) -> Move?
 
 // A truck can make today's crossing, and then another, before the report is run.
 fn has_passed_through(item: Str, crossing: Crossing, past: History) -> Bool {
+  claim result == any stamp in past.stamps {
+    stamp.date >= crossing.date
+      and stamp.direction is :entry(_)
+      and stamp.country == crossing.to
+      and stamp.items.has(item)
+  }
+
   that_day = past.stamps[past.stamps.partition_point(stamp => stamp.date < crossing.date)..]
   that_day.any(stamp => {
     stamp.direction is :entry(_) and stamp.country == crossing.to and stamp.items.has(item)
@@ -138,4 +203,74 @@ spec fn is_refused_just_if_expired(leg: Leg, tour: Tour) -> Bool {
 
 spec fn carries(leg: Leg, item: Str, date: Date) -> Bool {
   not leg.is_refused and leg.crossing.date == date and leg.crossing.items.has(item)
+}
+
+pub spec fn Itinerary.is_as_forecast(self, ahead: Forecast) -> Bool {
+  @legs.size == ahead.plan.size
+    and (every at, leg in @legs { leg_is_as_forecast(leg, at, ahead) })
+    and first_moves_are_as_forecast(@first_moves, ahead.plan.size, ahead)
+    and places_are_as_forecast(@places, ahead.plan.size, ahead)
+}
+
+// A crossing needs an entry stamp just if it moves an item, and an exit stamp too unless all that
+// it moves have theirs already. It reports just those that it moves from the wrong place.
+pub spec fn leg_is_as_forecast(leg: Leg, at: Int, ahead: Forecast) -> Bool {
+  crossing = ahead.plan.get(at) else return false
+  identical(leg.crossing, crossing)
+    and leg.is_refused == not forecast.is_allowed(crossing, ahead.tour)
+    and leg.needs_entry_stamp == (any item in crossing.items { ahead.moves(item, at) })
+    and leg.needs_exit_stamp == (any item in crossing.items {
+      ahead.moves(item, at) and ahead.place_before(item, at) != :left(crossing.from)
+    })
+    and (every item in crossing.items {
+      if ahead.moves(item, at)
+          and ahead.place_before(item, at) is some(place)
+          and not is_ready(place, crossing) {
+        any wrong in leg.misplaced { wrong.item == item }
+      }
+    })
+    and every wrong in leg.misplaced {
+      ahead.moves(wrong.item, at)
+        and ahead.place_before(wrong.item, at) == wrong.place
+        and not is_ready(wrong.place, crossing)
+    }
+}
+
+spec fn places_are_as_forecast(places: Map<Text, Place>, at: Int, ahead: Forecast) -> Bool {
+  every item, _ in ahead.tour.homes {
+    places.has(item) and places.get(item) == ahead.place_before(item, at)
+  }
+}
+
+// An item's first move is on the first crossing that moves it, from where its stamps left it.
+spec fn first_moves_are_as_forecast(
+  first_moves: Map<Text, FirstMove>,
+  until: Int,
+  ahead: Forecast,
+) -> Bool {
+  every item, _ in ahead.tour.homes {
+    if first_moves.get(item) is some(first) {
+      any at in 0..until {
+        ahead.stays_put(item, at)
+          and ahead.moves(item, at)
+          and ahead.place_before(item, 0) is some(place)
+          and is_move_from(first, place, ahead.plan[at])
+      }
+    } else {
+      ahead.stays_put(item, until)
+        and ahead.place_before(item, until) == ahead.place_before(item, 0)
+    }
+  }
+}
+
+spec fn is_move_from(first: FirstMove, place: Place, crossing: Crossing) -> Bool {
+  first.date == crossing.date and is_move_for(first.move, place, crossing)
+}
+
+spec fn is_move_for(move: Move, place: Place, crossing: Crossing) -> Bool {
+  match move {
+    :depart => is_ready(place, crossing) and place is not :left(_)
+    :arrive => is_ready(place, crossing) and place is :left(_)
+    :misplaced => not is_ready(place, crossing)
+  }
 }

@@ -1,5 +1,6 @@
 // The library's answer: all that the stage manager needs to know about a tour on one day.
 import time { Date }
+import ./forecast { Forecast }
 import ./forms { Stock }
 import ./gaps { LateExit, MissingStamp }
 import ./history { History, Obligation }
@@ -39,6 +40,14 @@ pub data Report {
 pub fn Report.of(tour: Tour, today: Date) -> Report {
   claim identical(result.past, History.of(tour, today))
   claim identical(result.legs, Itinerary.of(tour, result.past, today).legs)
+  spec ahead = Forecast {
+    tour,
+    stamps: result.past.stamps,
+    plan: itinerary.remaining_crossings(tour, today),
+  }
+
+  claim result.legs.size == ahead.plan.size
+  claim every at, leg in result.legs { itinerary.leg_is_as_forecast(leg, at, ahead) }
   claim lists_every_obligation(result.open_entries, result.past)
   claim lists_every_open_entry(result.open_entries, result.past.stamps, tour)
   claim every open in result.open_entries { is_as_stamped(open, result.past.stamps, tour) }

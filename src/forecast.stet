@@ -1,0 +1,94 @@
+// The terms in which claims say where the plan takes an item. They follow one item at a time, from
+// its stamps on, and share no code with the itinerary. None of this is built into the program.
+import ./itinerary { Place }
+import ./tally { exits, exits_needed, turns_up }
+import ./tour { Country, Crossing, Stamp, Tour }
+
+// The stamps up to today, and the crossings from today on, both in order.
+pub spec data Forecast { tour: Tour, stamps: [Stamp], plan: [Crossing] }
+
+// Where the item is just before the crossing at this position in the plan.
+pub spec fn Forecast.place_before(self, item: Str, at: Int) -> Place? {
+  decreases at
+
+  home = try @tour.homes.get(item)
+  if at <= 0 { return stamped_place(item, home, @stamps) }
+  place = try @place_before(item, at - 1)
+  crossing = @plan.get(at - 1) else return place
+  if is_allowed(crossing, @tour) and takes(crossing, item, place, @stamps) {
+    destination(crossing, home)
+  } else {
+    place
+  }
+}
+
+pub spec fn Forecast.moves(self, item: Str, at: Int) -> Bool {
+  crossing = @plan.get(at) else return false
+  place = @place_before(item, at) else return false
+  is_allowed(crossing, @tour) and takes(crossing, item, place, @stamps)
+}
+
+pub spec fn Forecast.stays_put(self, item: Str, until: Int) -> Bool {
+  every at in 0..until { not @moves(item, at) }
+}
+
+pub spec fn is_allowed(crossing: Crossing, tour: Tour) -> Bool {
+  tour.carnets.get(crossing.carnet) is some(carnet) and crossing.date <= carnet.expires
+}
+
+// A crossing takes each item that it lists, except one that has already made it.
+pub spec fn takes(crossing: Crossing, item: Str, place: Place, stamps: [Stamp]) -> Bool {
+  crossing.items.has(item)
+    and (is_ready(place, crossing) or not has_made(crossing, item, place, stamps))
+}
+
+spec fn has_made(crossing: Crossing, item: Str, place: Place, stamps: [Stamp]) -> Bool {
+  (place is :home(country) and country == crossing.to)
+    or (place is :abroad(country, _) and country == crossing.to)
+    or any stamp in stamps {
+      stamp.date >= crossing.date
+        and stamp.direction is :entry(_)
+        and stamp.country == crossing.to
+        and stamp.items.has(item)
+    }
+}
+
+// The item is where the crossing starts, and abroad it's on the crossing's carnet.
+pub spec fn is_ready(place: Place, crossing: Crossing) -> Bool {
+  match place {
+    :home(country) | :left(country) => country == crossing.from
+    :abroad(country, carnet) => country == crossing.from and carnet == crossing.carnet
+  }
+}
+
+pub spec fn destination(crossing: Crossing, home: Country) -> Place {
+  if crossing.to == home { :home(home) } else { :abroad(crossing.to, crossing.carnet) }
+}
+
+// The item is where it last turned up, unless it has been stamped out of there.
+pub spec fn stamped_place(item: Str, home: Country, stamps: [Stamp]) -> Place {
+  start = last_sighting(item, home, stamps, stamps.size)
+  country = stamps.get(start)?.country else home
+  if exits(item, stamps, start) or exits_needed(item, home, stamps, start, stamps.size) == 0 {
+    return :left(country)
+  }
+
+  if stamps.get(start) is some(entry) and country != home {
+    :abroad(country, entry.carnet)
+  } else {
+    :home(home)
+  }
+}
+
+pub spec fn last_sighting(item: Str, home: Country, stamps: [Stamp], until: Int) -> Int {
+  claim result == -1 or (0 <= result < until and turns_up(item, home, stamps, result))
+  claim every at in result + 1..until { not turns_up(item, home, stamps, at) }
+  decreases until
+
+  if until <= 0 { return -1 }
+  if turns_up(item, home, stamps, until - 1) {
+    until - 1
+  } else {
+    last_sighting(item, home, stamps, until - 1)
+  }
+}

@@ -32,6 +32,12 @@ pub spec fn Forecast.stays_put(self, item: Str, until: Int) -> Bool {
   every at in 0..until { not @moves(item, at) }
 }
 
+// This is the first crossing that moves the item, and it starts where the stamps left the item.
+pub spec fn Forecast.picks_up(self, item: Str, at: Int) -> Bool {
+  place = @place_before(item, 0) else return false
+  @stays_put(item, at) and @moves(item, at) and is_ready(place, @plan[at])
+}
+
 pub spec fn is_allowed(crossing: Crossing, tour: Tour) -> Bool {
   tour.carnets.get(crossing.carnet) is some(carnet) and crossing.date <= carnet.expires
 }

@@ -218,7 +218,7 @@ spec fn is_never_closed(item: Str, home: Country, stamps: [Stamp], entry: Int) -
 }
 
 // An item whose last visit has ended is missing the entry that would begin its next.
-spec fn has_any_missing_arrival(
+pub spec fn has_any_missing_arrival(
   missing: [MissingStamp],
   item: Str,
   home: Country,

@@ -1,4 +1,6 @@
 // The library's answer: all that the stage manager needs to know about a tour on one day.
+part proofs/report
+
 import time { Date }
 import ./forecast { Forecast }
 import ./forms { Stock }
@@ -68,18 +70,41 @@ pub fn Report.of(tour: Tour, today: Date) -> Report {
     tour.homes.get(late.item) is some(home) and gaps.is_late(late, home, result.past.stamps, tour)
   }
 
+  claim every open in result.open_entries { departs_as_forecast(open, ahead) }
+  claim every open in result.open_entries { has_real_departure(open, tour, today) }
+  claim has_every_missing_arrival(result.missing_stamps, ahead)
+  claim lists_what_ends_abroad(result.ending_abroad, ahead)
+
   past = History.of(tour, today)
   plan = Itinerary.of(tour, past, today)
   listed = open_entries(past, plan)
   proof obligations_cover_open_entries(listed, past, tour)
+  spec known = Forecast {
+    tour,
+    stamps: past.stamps,
+    plan: itinerary.remaining_crossings(tour, today),
+  }
+
+  prove every open in listed { is_as_stamped(open, past.stamps, tour) }
+  prove every open in listed {
+    departs_as_forecast(open, known) and has_real_departure(open, tour, today)
+  } by {
+    departure_follows_forecast(open, plan, known)
+    forecast_departure_is_real(open, known, today)
+  }
+
+  missing = missing_stamps(past, plan)
+  proof arrivals_follow_forecast(missing, past, plan, known)
+  abroad = ending_abroad(plan, tour)
+  proof endings_follow_forecast(abroad, plan, known)
   Report {
     today,
     past,
     open_entries: listed,
-    missing_stamps: missing_stamps(past, plan),
+    missing_stamps: missing,
     late_exits: gaps.late_exits(past, tour),
     legs: plan.legs,
-    ending_abroad: ending_abroad(plan, tour),
+    ending_abroad: abroad,
     stocks: forms.stocks(tour, past.stamps, plan.legs, today),
     future_stamps: tour.stamps.filter(stamp => stamp.date > today),
   }
@@ -104,6 +129,7 @@ fn open_entries(past: History, plan: Itinerary) -> List<OpenEntry> {
   claim lists_every_obligation(result, past)
   claim every open in result {
     describes_its_entry(open, past.stamps)
+      and departs_on_first_move(open, plan)
       and any found in past.items { found.obligations.has(open.obligation) }
   }
 
@@ -125,7 +151,7 @@ fn OpenEntry.of(
   still_there: Int,
   plan: Itinerary,
 ) -> OpenEntry {
-  claim result.obligation == obligation
+  claim result.obligation == obligation and departs_on_first_move(result, plan)
   claim result.carnet == entry.carnet
     and result.country == entry.country
     and result.entered == entry.date
@@ -159,6 +185,15 @@ fn missing_stamps(past: History, plan: Itinerary) -> List<MissingStamp> {
     }
   }
 
+  claim every found in past.items {
+    is_arriving(found.item, plan)
+      or gaps.has_any_missing_arrival(result, found.item, found.home, past.stamps)
+  }
+
+  claim every missing in result {
+    if missing.gap is :arrival(_) { not is_arriving(missing.item, plan) }
+  }
+
   gaps.missing_stamps(past).filter(missing => not is_expected(missing, plan))
 }
 
@@ -168,6 +203,8 @@ fn is_expected(missing: MissingStamp, plan: Itinerary) -> Bool {
 }
 
 fn ending_abroad(plan: Itinerary, tour: Tour) -> List<EndsAbroad> {
+  claim lists_last_places(result, plan)
+
   var found = List<EndsAbroad>()
   for item, _ in plan.first_moves {
     :abroad(country, carnet) = plan.places[item] else continue
@@ -213,8 +250,59 @@ spec fn describes_its_entry(open: OpenEntry, stamps: [Stamp]) -> Bool {
   open.carnet == entry.carnet and open.country == entry.country and open.entered == entry.date
 }
 
-proof fn obligations_cover_open_entries(listed: [OpenEntry], past: History, tour: Tour) {
-  require lists_every_obligation(listed, past)
-  require every found in past.items { tour.homes.get(found.item) == found.home }
-  claim lists_every_open_entry(listed, past.stamps, tour)
+// The departure is the crossing that first moves the item, if that starts in the entry's country
+// and on its carnet. A flagged entry has none.
+spec fn departs_as_forecast(open: OpenEntry, ahead: Forecast) -> Bool {
+  date = open.departure
+    else return every at in 0..ahead.plan.size { not is_way_out(open, at, ahead) }
+  any at in 0..ahead.plan.size { is_way_out(open, at, ahead) and ahead.plan[at].date == date }
+}
+
+spec fn is_way_out(open: OpenEntry, at: Int, ahead: Forecast) -> Bool {
+  item = open.obligation.item
+  open.obligation.seen_next is none
+    and ahead.stays_put(item, at)
+    and ahead.moves(item, at)
+    and ahead.plan[at].from == open.country
+    and ahead.plan[at].carnet == open.carnet
+}
+
+// Nobody is told to count on a departure unless a crossing that's still to come takes that item out
+// of that country, on that carnet, before the carnet has expired.
+spec fn has_real_departure(open: OpenEntry, tour: Tour, today: Date) -> Bool {
+  date = open.departure else return true
+  open.obligation.seen_next is none and date >= today and any planned in tour.crossings {
+    planned.date == date
+      and planned.items.has(open.obligation.item)
+      and planned.from == open.country
+      and planned.to != open.country
+      and planned.carnet == open.carnet
+      and forecast.is_allowed(planned, tour)
+  }
+}
+
+// An item that's stamped out and not in is reported just if the plan doesn't pick it up there.
+spec fn has_every_missing_arrival(missing: [MissingStamp], ahead: Forecast) -> Bool {
+  every item, home in ahead.tour.homes {
+    every exit in 0..ahead.stamps.size {
+      if gaps.ends_last_visit(item, home, ahead.stamps, exit) {
+        gaps.reports_missing_arrival(missing, item, ahead.stamps, exit)
+          != (any at in 0..ahead.plan.size { ahead.picks_up(item, at) })
+      }
+    }
+  }
+}
+
+// These are just the items that the plan moves, and leaves abroad.
+spec fn lists_what_ends_abroad(listed: [EndsAbroad], ahead: Forecast) -> Bool {
+  (every end in listed {
+    not ahead.stays_put(end.item, ahead.plan.size)
+      and ahead.place_before(end.item, ahead.plan.size) == :abroad(end.country, end.carnet)
+  })
+    and every item, _ in ahead.tour.homes {
+      if not ahead.stays_put(item, ahead.plan.size)
+          and ahead.place_before(item, ahead.plan.size) is some(:abroad(_, _)) {
+        any end in listed { end.item == item }
+      }
+    }
 }

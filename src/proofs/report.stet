@@ -1,0 +1,99 @@
+// Why the report's findings are those that the tally and the forecast describe.
+part of report
+
+proof fn obligations_cover_open_entries(listed: [OpenEntry], past: History, tour: Tour) {
+  require lists_every_obligation(listed, past)
+  require every found in past.items { tour.homes.get(found.item) == found.home }
+  claim lists_every_open_entry(listed, past.stamps, tour)
+}
+
+spec fn departs_on_first_move(open: OpenEntry, plan: Itinerary) -> Bool {
+  first = plan.first_moves.get(open.obligation.item) else return open.departure is none
+  if open.obligation.seen_next is none and first.move is :depart {
+    open.departure == first.date
+  } else {
+    open.departure is none
+  }
+}
+
+proof fn departure_follows_forecast(open: OpenEntry, plan: Itinerary, ahead: Forecast) {
+  require plan.is_as_forecast(ahead), departs_on_first_move(open, plan)
+  require is_as_stamped(open, ahead.stamps, ahead.tour)
+  claim departs_as_forecast(open, ahead)
+
+  spec item = open.obligation.item
+  if open.obligation.seen_next is none {
+    prove forecast.last_sighting(item, ahead.tour.homes[item], ahead.stamps, ahead.stamps.size)
+      == open.obligation.entry
+    prove ahead.place_before(item, 0) == :abroad(open.country, open.carnet)
+  }
+}
+
+proof fn forecast_departure_is_real(open: OpenEntry, ahead: Forecast, today: Date) {
+  require departs_as_forecast(open, ahead)
+  require every crossing in ahead.plan {
+    crossing.date >= today and any planned in ahead.tour.crossings { identical(crossing, planned) }
+  }
+
+  claim has_real_departure(open, ahead.tour, today)
+}
+
+spec fn is_arriving(item: Str, plan: Itinerary) -> Bool {
+  plan.first_moves.get(item) is some(first) and first.move is :arrive
+}
+
+proof fn arrivals_follow_forecast(
+  missing: [MissingStamp],
+  past: History,
+  plan: Itinerary,
+  ahead: Forecast,
+) {
+  require plan.is_as_forecast(ahead),
+    past.follows_items_of(ahead.tour),
+    identical(ahead.stamps, past.stamps)
+  require every found in past.items {
+    is_arriving(found.item, plan)
+      or gaps.has_any_missing_arrival(missing, found.item, found.home, past.stamps)
+  }
+
+  require every known in missing {
+    if known.gap is :arrival(_) { not is_arriving(known.item, plan) }
+  }
+
+  claim has_every_missing_arrival(missing, ahead)
+
+  prove every item, home in ahead.tour.homes {
+    every exit in 0..ahead.stamps.size {
+      if gaps.ends_last_visit(item, home, ahead.stamps, exit) {
+        is_arriving(item, plan) == any at in 0..ahead.plan.size { ahead.picks_up(item, at) }
+      }
+    }
+  } by {
+    last_exit_is_place(item, home, ahead.stamps)
+  }
+}
+
+proof fn last_exit_is_place(item: Str, home: Country, stamps: [Stamp]) {
+  claim every exit in 0..stamps.size {
+    if gaps.ends_last_visit(item, home, stamps, exit) {
+      forecast.stamped_place(item, home, stamps) is :left(_)
+    }
+  }
+}
+
+spec fn lists_last_places(listed: [EndsAbroad], plan: Itinerary) -> Bool {
+  (every end in listed {
+    plan.first_moves.has(end.item) and plan.places.get(end.item) == :abroad(end.country, end.carnet)
+  })
+    and every item, _ in plan.first_moves {
+      if plan.places.get(item) is some(:abroad(_, _)) {
+        any end in listed { end.item == item }
+      }
+    }
+}
+
+proof fn endings_follow_forecast(listed: [EndsAbroad], plan: Itinerary, ahead: Forecast) {
+  require plan.is_as_forecast(ahead), lists_last_places(listed, plan)
+  require every item, _ in plan.first_moves { ahead.tour.homes.has(item) }
+  claim lists_what_ends_abroad(listed, ahead)
+}

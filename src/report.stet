@@ -74,6 +74,14 @@ pub fn Report.of(tour: Tour, today: Date) -> Report {
   claim every open in result.open_entries { has_real_departure(open, tour, today) }
   claim has_every_missing_arrival(result.missing_stamps, ahead)
   claim lists_what_ends_abroad(result.ending_abroad, ahead)
+  claim forms.has_every_stock(result.stocks, tour)
+  claim every stock in result.stocks {
+    forms.is_right(stock, tour, result.past.stamps, result.legs, today)
+  }
+
+  claim every stock in result.stocks {
+    (stock.runs_out is none) == forms.covers_forecast(stock, ahead)
+  }
 
   past = History.of(tour, today)
   plan = Itinerary.of(tour, past, today)
@@ -97,6 +105,13 @@ pub fn Report.of(tour: Tour, today: Date) -> Report {
   proof arrivals_follow_forecast(missing, past, plan, known)
   abroad = ending_abroad(plan, tour)
   proof endings_follow_forecast(abroad, plan, known)
+  stocks = forms.stocks(tour, past.stamps, plan.legs, today)
+  prove every stock in stocks {
+    (stock.runs_out is none) == forms.covers_forecast(stock, known)
+  } by {
+    forms.stock_follows_forecast(stock, plan.legs, known, today)
+  }
+
   Report {
     today,
     past,
@@ -105,7 +120,7 @@ pub fn Report.of(tour: Tour, today: Date) -> Report {
     late_exits: gaps.late_exits(past, tour),
     legs: plan.legs,
     ending_abroad: abroad,
-    stocks: forms.stocks(tour, past.stamps, plan.legs, today),
+    stocks,
     future_stamps: tour.stamps.filter(stamp => stamp.date > today),
   }
 }

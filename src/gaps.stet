@@ -213,7 +213,7 @@ spec fn is_exit_for(gap: Gap, item: Str, home: Country, stamps: [Stamp], entry: 
     and is_next_sighting(seen, item, home, stamps, entry)
 }
 
-spec fn is_never_closed(item: Str, home: Country, stamps: [Stamp], entry: Int) -> Bool {
+pub spec fn is_never_closed(item: Str, home: Country, stamps: [Stamp], entry: Int) -> Bool {
   is_entry(item, stamps, entry) and exits_needed(item, home, stamps, entry, stamps.size) > 0
 }
 

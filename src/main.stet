@@ -33,6 +33,13 @@ fn main() -> u8 {
 }
 
 fn run(options: Options) -> u8 {
+  // The exit code is the verdict of the report that was printed.
+  claim if succeeds and options.item is none {
+    any printing.report_text(report) returned text {
+      io.printed() == text and (result == 0) == report.is_all_clear()
+    }
+  }
+
   bytes = io.reader_or_stdin(options.journal.path()).read_all()
   tour = journal.parse(bytes.utf8() else fail Problem.not_utf8)
   today = options.today else local_date()

@@ -31,6 +31,8 @@ fn Section.text(self) -> Text {
 }
 
 pub fn report_text(report: Report) -> Text {
+  claim result.ends_with("All clear.\n") == report.is_all_clear()
+
   var open = Section { title: "Open obligations" }
   for entry in report.open_entries {
     open.add(obligation_text(entry, report), [entry.obligation.item], not entry.is_on_course())

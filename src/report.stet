@@ -1,5 +1,5 @@
 // The library's answer: all that the stage manager needs to know about a tour on one day.
-part proofs/report
+part all_clear, proofs/report
 
 import time { Date }
 import ./forecast { Forecast }
@@ -75,6 +75,7 @@ pub fn Report.of(tour: Tour, today: Date) -> Report {
   claim has_every_missing_arrival(result.missing_stamps, ahead)
   claim lists_what_ends_abroad(result.ending_abroad, ahead)
   claim forms.has_every_stock(result.stocks, tour)
+  claim identical(result.future_stamps, tour.stamps.filter(stamp => stamp.date > today))
   claim every stock in result.stocks {
     forms.is_right(stock, tour, result.past.stamps, result.legs, today)
   }

@@ -97,3 +97,88 @@ proof fn endings_follow_forecast(listed: [EndsAbroad], plan: Itinerary, ahead: F
   require every item, _ in plan.first_moves { ahead.tour.homes.has(item) }
   claim lists_what_ends_abroad(listed, ahead)
 }
+
+proof fn on_course_leaves_in_time(
+  listed: [OpenEntry],
+  item: Str,
+  home: Country,
+  ahead: Forecast,
+  today: Date,
+) {
+  require ahead.tour.homes.get(item) == home,
+    every crossing in ahead.plan { crossing.date >= today }
+  require lists_every_open_entry(listed, ahead.stamps, ahead.tour)
+  require every open in listed {
+    is_as_stamped(open, ahead.stamps, ahead.tour)
+      and departs_as_forecast(open, ahead)
+      and open.departure is some(date)
+      and date <= open.obligation.deadline
+  }
+
+  claim leaves_in_time(item, home, ahead, today)
+}
+
+proof fn ends_at_home(
+  item: Str,
+  home: Country,
+  missing: [MissingStamp],
+  ahead: Forecast,
+  today: Date,
+) {
+  require ahead.tour.homes.get(item) == home, leaves_in_time(item, home, ahead, today)
+  require missing.is_empty(),
+    has_every_missing_arrival(missing, ahead),
+    lists_what_ends_abroad([], ahead)
+  claim ahead.place_before(item, ahead.plan.size) == :home(home)
+
+  spec start = forecast.last_sighting(item, home, ahead.stamps, ahead.stamps.size)
+  place_changes_by_moves(item, home, ahead, ahead.plan.size)
+  if forecast.stamped_place(item, home, ahead.stamps) is :left(_) {
+    closed_entry_has_an_exit(item, home, ahead.stamps, start, ahead.stamps.size)
+    prove any exit in 0..ahead.stamps.size {
+      tally.ends_visit(item, home, ahead.stamps, start, exit)
+    }
+
+    prove any exit in 0..ahead.stamps.size { gaps.ends_last_visit(item, home, ahead.stamps, exit) }
+  }
+
+  if forecast.stamped_place(item, home, ahead.stamps) is :abroad(_, _) {
+    prove tally.is_still_inside(item, home, ahead.stamps, start)
+  }
+}
+
+proof fn place_changes_by_moves(item: Str, home: Country, ahead: Forecast, until: Int) {
+  require ahead.tour.homes.get(item) == home, until >= 0
+  claim ahead.place_before(item, until) is some(place)
+    and if ahead.stays_put(item, until) {
+      place == forecast.stamped_place(item, home, ahead.stamps)
+    } else {
+      place == :home(home) or place is :abroad(_, _)
+    }
+
+  decreases until
+
+  if until > 0 { place_changes_by_moves(item, home, ahead, until - 1) }
+}
+
+proof fn closed_entry_has_an_exit(
+  item: Str,
+  home: Country,
+  stamps: [Stamp],
+  entry: Int,
+  until: Int,
+) {
+  require entry >= -1, until >= 0
+  claim if tally.exits_needed(item, home, stamps, entry, until) == 0 {
+    any exit in 0..until {
+      tally.exits_needed(item, home, stamps, entry, exit) > 0
+        and tally.exits_needed(item, home, stamps, entry, exit + 1) == 0
+    }
+  }
+
+  decreases until
+
+  if until > 0 {
+    closed_entry_has_an_exit(item, home, stamps, entry, until - 1)
+  }
+}

@@ -1,0 +1,76 @@
+// What "All clear" promises. These are about the tour itself, and not about the report's lists, so
+// a finding that was dropped on the way to the verdict would break them.
+part of report
+
+pub proof fn all_clear_is_safe(tour: Tour, today: Date) {
+  spec report = Report.of(tour, today)
+  spec ahead = Forecast {
+    tour,
+    stamps: report.past.stamps,
+    plan: itinerary.remaining_crossings(tour, today),
+  }
+
+  require report.is_all_clear()
+
+  claim every stamp in tour.stamps { stamp.date <= today }
+  claim every planned in tour.crossings {
+    planned.date < today or forecast.is_allowed(planned, tour)
+  }
+
+  claim every item, home in tour.homes { has_sound_stamps(item, home, ahead.stamps, tour) }
+  claim every item, home in tour.homes { leaves_in_time(item, home, ahead, today) }
+  claim every item, _ in tour.homes { is_at_every_border(item, ahead) }
+  claim every item, home in tour.homes { ahead.place_before(item, ahead.plan.size) == :home(home) }
+  claim every stock in report.stocks {
+    forms.covers_forecast(stock, ahead) and not stock.needs_recount
+  }
+
+  prove every open in report.open_entries { open.is_on_course() }
+  prove every item, home in tour.homes { leaves_in_time(item, home, ahead, today) } by {
+    on_course_leaves_in_time(report.open_entries, item, home, ahead, today)
+  }
+
+  prove every item, home in tour.homes {
+    ahead.place_before(item, ahead.plan.size) == :home(home)
+  } by {
+    ends_at_home(item, home, report.missing_stamps, ahead, today)
+  }
+}
+
+// Every exit had an entry and was in time, and the item left nowhere without an exit.
+spec fn has_sound_stamps(item: Str, home: Country, stamps: [Stamp], tour: Tour) -> Bool {
+  every start in -1..stamps.size {
+    not tally.has_nothing_to_close(item, home, stamps, start)
+      and (if gaps.is_never_closed(item, home, stamps, start) {
+        history.is_unseen(item, home, stamps, start, stamps.size)
+      })
+      and every exit in 0..stamps.size {
+        if tally.closes(item, home, stamps, start, exit) {
+          not gaps.is_too_late(item, home, stamps, tour, start, exit)
+        }
+      }
+  }
+}
+
+// If the item is abroad, a crossing that's still to come takes it out by its deadline.
+spec fn leaves_in_time(item: Str, home: Country, ahead: Forecast, today: Date) -> Bool {
+  every at, entry in ahead.stamps {
+    if tally.is_still_inside(item, home, ahead.stamps, at) {
+      any way_out in 0..ahead.plan.size {
+        ahead.moves(item, way_out)
+          and ahead.plan[way_out].from == entry.country
+          and ahead.plan[way_out].carnet == entry.carnet
+          and ahead.plan[way_out].date >= today
+          and history.may_leave_on(ahead.plan[way_out].date, at, ahead.stamps, ahead.tour)
+      }
+    }
+  }
+}
+
+spec fn is_at_every_border(item: Str, ahead: Forecast) -> Bool {
+  every at, crossing in ahead.plan {
+    if ahead.moves(item, at) {
+      ahead.place_before(item, at) is some(place) and forecast.is_ready(place, crossing)
+    }
+  }
+}

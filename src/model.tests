@@ -1,57 +1,10 @@
 // Compares whole reports with a plain model, on generated tours. The model goes through the tour a
 // day at a time, as a clerk would, and calls none of the library's rules.
+import ./generated { Day, Land, Load, Step, build }
 import ./printing
 import ./report { Report }
 import ./samples { crossing, entry, exit, march, small_tour }
-import ./tour { Country, Crossing, Form, FormCount, Stamp, Tour }
-
-// There are only a few of each thing, so that steps often overlap.
-table Land | code: Country {
-  gb       | "GB"
-  jp       | "JP"
-  us       | "US"
-}
-
-table Load | items: Str {
-  cello    | "cello"
-  harp     | "harp"
-  rest     | "harp tuba"
-  whole    | "cello harp tuba"
-}
-
-table Book | title: Str | last_day: Int {
-  a        | "A"        | 20
-  b        | "B"        | 31
-}
-
-type Day = Int where 16 <= it <= 23
-type Few = Int where 0 <= it <= 3
-
-type Step =
-  | stamp_in(Day, Land, Load, Book, days_allowed: Few?)
-  | stamp_out(Day, Land, Load, Book)
-  | plan(Day, Land, Land, Load, Book)
-  | count(Day, Book, Form, Few)
-
-fn build(steps: [Step]) -> Tour {
-  var tour = small_tour()
-  for step in steps {
-    match step {
-      :stamp_in(day, land, load, book, allowed) => tour.add_stamp(
-        entry(day, land.code, load.items, book.title, allowed.map(days => day + days))
-      )
-      :stamp_out(day, land, load, book) =>
-        tour.add_stamp(exit(day, land.code, load.items, book.title))
-      :plan(day, from, to, load, book) => if from != to {
-        tour.plan(crossing(day, from.code, to.code, load.items, book.title))
-      }
-      :count(day, book, form, unused) =>
-        tour.count_forms(FormCount { date: march(day), carnet: book.title, form, unused })
-    }
-  }
-
-  tour
-}
+import ./tour { Crossing, Form, FormCount, Stamp, Tour }
 
 fn last_day(carnet: Str) -> Int {
   if carnet == "A" { 20 } else { 31 }

@@ -1,3 +1,4 @@
+import ./generated { Day, Step, build }
 import ./journal
 import ./samples { march }
 
@@ -61,4 +62,140 @@ test "a name can't send the terminal an escape" {
   )
   text = report_text(Report.of(tour, march(10)))
   expect text.contains("\u{fffd}[2J") and not text.contains("\u{1b}")
+}
+
+// Cuts a line down to its dates, numbers and words in capitals, which include countries and
+// carnets.
+fn figures(line: Str) -> Text {
+  line.words()
+    .map(word => word.trim_chars(punctuation))
+    .filter(word => word == word.upper_ascii())
+    .join(" ")
+}
+
+const punctuation = ascii_set(",:")
+
+// Returns a section's findings, each with its mark and its figures, and once for each of its items.
+fn findings(text: Str, title: Str) -> Set<Text> {
+  var found = Set<Text>()
+  section = text.split_text("\n\n").first_where(part => part.starts_with(title)) else return found
+  lines = section.lines()
+  for at in 1..lines.size {
+    if lines[at].starts_with("    ") { continue }
+    if lines.get(at + 1) is some(items) and items.starts_with("    ") {
+      for item in items.trim().split_text(", ") { found.add("{figures(lines[at])} {item}") }
+    } else {
+      found.add(figures(lines[at]))
+    }
+  }
+
+  found
+}
+
+fn seen_figures(seen: Sighting) -> Text { "{seen.country} {seen.date}" }
+
+test "each obligation is printed with its own deadline and outlook" (
+  steps: List<Step>,
+  today: Day,
+) {
+  report = Report.of(build(steps), march(today))
+  expected = report.open_entries.map(open => {
+    owed = open.obligation
+    mark = if open.is_on_course() { "" } else { "! " }
+    overdue = if owed.deadline.day < today { "OVERDUE " } else { "" }
+    seen = owed.seen_next.map(next => "{seen_figures(next)} ") else ""
+    departure = open.departure.map(date => "{date} ") else ""
+    "{mark}{open.country} {open.entered} {open.carnet} {overdue}{owed.deadline} {seen}{departure}{owed.item}"
+  })
+
+  expect findings(report_text(report), "Open obligations") == Set.of(expected)
+}
+
+test "each stamp that's missing, late or in the future is printed" (steps: List<Step>, today: Day) {
+  report = Report.of(build(steps), march(today))
+  text = report_text(report)
+  missing = report.missing_stamps.map(stamp => match stamp.gap {
+    :exit(country, seen) => "! {country} {seen_figures(seen)} {stamp.item}"
+    :entry(exit) | :arrival(exit) => "! {seen_figures(exit)} {stamp.item}"
+  })
+
+  late = report.late_exits.map(exit => match exit.reason {
+    :past_deadline(deadline) => "! {seen_figures(exit.exit)} {deadline} {exit.item}"
+    :after_next_stamp(seen) => "! {seen_figures(exit.exit)} {seen_figures(seen)} {exit.item}"
+  })
+
+  future = report.future_stamps.flat_map(stamp => {
+    stamp.items.map(item => "! {stamp.date} {stamp.country} {stamp.carnet} {item}")
+  })
+
+  expect findings(text, "Missing stamps") == Set.of(missing)
+  expect findings(text, "Late exits") == Set.of(late)
+  expect findings(text, "Stamps dated after today") == Set.of(future)
+}
+
+test "each crossing is printed with what will come of it" (steps: List<Step>, today: Day) {
+  tour = build(steps)
+  report = Report.of(tour, march(today))
+  var expected = Set<Text>()
+  for leg in report.legs {
+    route = "{leg.crossing.date} {leg.crossing.from} {leg.crossing.to} {leg.crossing.carnet}"
+    if leg.is_refused {
+      expected.add("! {route} REFUSED")
+    } else if leg.misplaced.is_empty() {
+      expected.add(route)
+    }
+
+    for wrong in leg.misplaced {
+      expected.add(match wrong.place {
+        :home(country) | :left(country) => "! {route} {country} {wrong.item}"
+        :abroad(country, carnet) => "! {route} {country} {carnet} {wrong.item}"
+      })
+    }
+  }
+
+  for end in report.ending_abroad {
+    expected.add("! {end.country} {end.carnet} {tour.carnets[end.carnet].expires} {end.item}")
+  }
+
+  expect findings(report_text(report), "Itinerary") == expected
+}
+
+test "each kind of form that's there or needed is printed" (steps: List<Step>, today: Day) {
+  report = Report.of(build(steps), march(today))
+  var expected = List<Text>()
+  for stock in report.stocks {
+    name = "{stock.carnet} {stock.form.word}"
+    balance = "{name}: {stock.unused} unused, {stock.needed} needed"
+    if stock.needs_recount {
+      expected.push("! {name}: more were stamped than counted, so recount")
+    }
+
+    if stock.runs_out is some(date) {
+      expected.push("! {balance}, so {stock.needed - stock.unused} short from {date}")
+    } else if stock.unused + stock.needed > 0 {
+      expected.push("  {balance}")
+    }
+  }
+
+  (_, rest) = report_text(report).cut_text("\nForms\n")
+  (printed, _) = (rest else "").cut_text("\n\n")
+  expect printed.lines().map(line => "{line}") == expected
+}
+
+test "an outlook and a crossing say in words whether all is well" {
+  tour = journal.parse("""
+    carnet A home GB expires 2027-03-20
+    items A: cello, harp
+    exit 2027-03-01 A GB: all
+    entry 2027-03-01 A JP until 2027-03-10: all
+    plan 2027-03-10 A GB to JP: harp
+    plan 2027-03-10 A JP to GB: cello
+    plan 2027-03-11 A JP to GB: harp
+    """)
+
+  text = report_text(Report.of(tour, march(10)))
+  expect text.contains("leave by 2027-03-10: leaves on 2027-03-10\n    cello\n")
+  expect text.contains("leave by 2027-03-10: leaves too late, on 2027-03-11\n    harp\n")
+  expect text.contains("GB to JP on carnet A: already there\n")
+  expect text.contains("2027-03-10 JP to GB on carnet A: allowed\n")
 }

@@ -1,0 +1,51 @@
+// Builds a tour from steps that a test's parameters can generate.
+import ./samples { crossing, entry, exit, march, small_tour }
+import ./tour { Country, Form, FormCount, Tour }
+
+// There are only a few of each thing, so that steps often overlap.
+pub table Land | code: Country {
+  gb           | "GB"
+  jp           | "JP"
+  us           | "US"
+}
+
+pub table Load | items: Str {
+  cello        | "cello"
+  harp         | "harp"
+  rest         | "harp tuba"
+  whole        | "cello harp tuba"
+}
+
+pub table Book | title: Str | last_day: Int {
+  a            | "A"        | 20
+  b            | "B"        | 31
+}
+
+pub type Day = Int where 16 <= it <= 23
+pub type Few = Int where 0 <= it <= 3
+
+pub type Step =
+  | stamp_in(Day, Land, Load, Book, days_allowed: Few?)
+  | stamp_out(Day, Land, Load, Book)
+  | plan(Day, Land, Land, Load, Book)
+  | count(Day, Book, Form, Few)
+
+pub fn build(steps: [Step]) -> Tour {
+  var tour = small_tour()
+  for step in steps {
+    match step {
+      :stamp_in(day, land, load, book, allowed) => tour.add_stamp(
+        entry(day, land.code, load.items, book.title, allowed.map(days => day + days))
+      )
+      :stamp_out(day, land, load, book) =>
+        tour.add_stamp(exit(day, land.code, load.items, book.title))
+      :plan(day, from, to, load, book) => if from != to {
+        tour.plan(crossing(day, from.code, to.code, load.items, book.title))
+      }
+      :count(day, book, form, unused) =>
+        tour.count_forms(FormCount { date: march(day), carnet: book.title, form, unused })
+    }
+  }
+
+  tour
+}

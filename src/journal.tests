@@ -1,3 +1,4 @@
+import ./generated { Step, build }
 import ./samples { crossing, entry, exit, march, small_tour, tour_with }
 
 const goods = """
@@ -35,6 +36,56 @@ test "every kind of line is read" {
   expect parse(travels + goods) == expected
 }
 
+// Writes a list of a small tour's items by name, or else by what it leaves out.
+fn list_text(items: Set<Text>, by_name: Bool) -> Text {
+  left_out = ["cello", "harp", "tuba"].filter(item => not items.has(item))
+  if by_name { return items.keys().join(", ") }
+  if left_out.is_empty() { "all" } else { "all except {left_out.join(", ")}" }
+}
+
+test "any tour that's written out is read back the same" (steps: List<Step>, by_name: Bool) {
+  tour = build(steps)
+  var text: Text = goods
+  for stamp in tour.stamps {
+    place = "{stamp.date} {stamp.carnet} {stamp.country}"
+    text.add(match stamp.direction {
+      :exit => "exit {place}"
+      :entry(none) => "entry {place}"
+      :entry(some(until)) => "entry {place} until {until}"
+    })
+
+    text.add(": {list_text(stamp.items, by_name)}\n")
+  }
+
+  for planned in tour.crossings {
+    text.add("plan {planned.date} {planned.carnet} {planned.from} to {planned.to}")
+    text.add(": {list_text(planned.items, by_name)}\n")
+  }
+
+  for count in tour.form_counts {
+    word = ["export", "import", "reexport", "reimport"][Int(count.form)]
+    text.add("forms {count.date} {count.carnet}: {word} {count.unused}\n")
+  }
+
+  expect parse(text) == tour
+}
+
+test "all means the items of that line's own carnet" {
+  tour = parse(
+    goods + """
+      carnet C home us expires 2027-03-31
+      items C: banjo
+      exit 2027-03-01 C US: all
+      plan 2027-03-02 C JP to US: all
+      items C: fiddle
+      """
+  )
+
+  expect tour.carnets["C"].home == "US"
+  expect tour.stamps[0].items.keys() == ["banjo", "fiddle"]
+  expect tour.crossings[0].items.keys() == ["banjo", "fiddle"]
+}
+
 test "a journal that was saved on Windows is read" {
   expect parse("\u{feff}" + goods.replace("\n", "\r\n")) == small_tour()
 }
@@ -60,6 +111,7 @@ table BadLine | line: Str                                     | reason: Str {
   deadline    | "entry 2027-03-02 A JP until 2027-03-01: all" | "the last day for leaving is before the entry"
   no_border   | "plan 2027-03-02 A JP to JP: all"             | "a crossing needs two different countries"
   reserved    | "items A: all"                                | "an item can't be called all"
+  all_except  | "items A: all except harp"                    | "an item can't be called all except harp"
   form        | "forms 2027-03-01 A: blue 1"                  | "a form is export, import, reexport or reimport, not blue"
   no_count    | "forms 2027-03-01 A: import"                  | "expected forms DATE CARNET: KIND COUNT, ..."
   negative    | "forms 2027-03-01 A: import -1"               | "-1 isn't a number of forms"

@@ -81,6 +81,12 @@ test "obligations and missing stamps are the clerk's" (steps: List<Step>, today:
   expect exits.sorted() == flagged.sorted() and entries.sorted() == clerk.missing_entries.sorted()
 }
 
+test "the nearest deadline comes first" (steps: List<Step>, today: Day) {
+  expect Report.of(build(steps), march(today)).open_entries
+    .map(open => open.obligation.deadline)
+    .is_sorted()
+}
+
 test "a line is marked just if the report isn't all clear" (steps: List<Step>, today: Day) {
   report = Report.of(build(steps), march(today))
   expect printing.report_text(report).contains("\n! ") == not report.is_all_clear()
@@ -142,5 +148,7 @@ test "a tour that follows its plan lacks no stamp, and one form too few is notic
     lacking = report.stocks.filter(stock => stock.shortage() == 1 or stock.needs_recount)
     expect lacking.map(stock => stock.form) == short
     expect report.stocks.all(stock => stock.shortage() <= 1)
+    expect report.is_all_clear()
+      == (short.is_empty() and not report.open_entries.any(open => open.is_left_behind))
   }
 }

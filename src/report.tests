@@ -51,6 +51,25 @@ test "an item that's left off both stamps is left behind, even if the plan passe
   expect left_behind.map(open => open.obligation.item) == ["tuba"] and not report.is_all_clear()
 }
 
+// Some of a party have left JP, either by an exit stamp or just by turning up in the US.
+test "an item is left behind just if more than half of its party has moved on" {
+  size = each(1..=6)
+  gone = each(0..size)
+  is_stamped_out = each(true, false)
+  party = List.filled_by(size, n => "case{n}")
+  var tour = Tour.new()
+  tour.add_carnet("A", "GB", march(31))
+  for item in party { tour.add_item("A", item) }
+  tour.add_stamp(entry(1, "JP", party.join(" ")))
+  for item in party[..gone] {
+    tour.add_stamp(if is_stamped_out { exit(2, "JP", item) } else { entry(2, "US", item) })
+  }
+
+  behind = Report.of(tour, march(3)).open_entries.filter(open => open.is_left_behind)
+  expect behind.map(open => open.obligation.item)[..]
+    == if gone > size - gone { party[gone..] } else { [] }
+}
+
 test "no plan clears the flag on an item that was seen in a new country" {
   report = in_japan(
     [exit(8, "JP", "cello harp"), entry(8, "US", everything)],
@@ -98,4 +117,38 @@ test "a stamp dated after today is set aside, and pointed out" {
   report = in_japan([exit(11, "JP", "harp")], [crossing(15, "JP", "GB", everything)])
   expect report.open_entries.size == 3 and report.future_stamps.size == 1
   expect not report.is_all_clear()
+}
+
+test "each carnet's own home decides what's owed and which forms are needed" {
+  var tour = tour_with([], [crossing(12, "GB", "US", "harp")])
+  tour.add_carnet("C", "US", march(31))
+  tour.add_item("C", "banjo")
+  tour.add_stamp(exit(1, "US", "banjo", on: "C"))
+  tour.add_stamp(entry(1, "GB", "banjo", on: "C"))
+  tour.plan(crossing(12, "GB", "US", "banjo", on: "C"))
+
+  report = Report.of(tour, march(10))
+  expect report.open_entries.map(open => "{open.obligation.item} in {open.country}")
+    == ["banjo in GB"]
+  expect report.ending_abroad.map(end => end.item) == ["harp"]
+  expect report.stocks
+      .filter(stock => stock.needed > 0)
+      .map(stock => "{stock.carnet} {stock.form.word}")
+    == ["A export", "A import", "C reexport", "C reimport"]
+}
+
+test "the first and last dates that there are give a report" {
+  first = Date.of(0, 1, 1) else panic("that's a date")
+  last = Date.of(9999, 12, 31) else panic("that's a date")
+  report = Report.of(
+    tour_with([
+      Stamp { ..entry(1, "JP", "harp"), date: first },
+      Stamp { ..entry(1, "US", "harp"), date: first, direction: :entry(last) },
+      Stamp { ..exit(1, "JP", "harp"), date: last },
+    ]),
+    last,
+  )
+
+  expect report.open_entries.map(open => open.obligation.deadline) == [march(20)]
+  expect report.late_exits.size == 2 and not report.is_all_clear()
 }

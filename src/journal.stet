@@ -25,6 +25,14 @@ pub fn parse(text: Str) -> Tour fails InvalidLine {
   lines = text.trim_prefix("\u{feff}").lines()
   for reading_goods in [true, false] {
     for index, line in lines {
+      // Whatever followed it would vanish into a comment or an item's name, stamps and all.
+      if line.trim().has('\r') {
+        fail InvalidLine {
+          line_number: index + 1,
+          reason: "a carriage return alone can't end a line",
+        }
+      }
+
       if line.is_blank() or line.trim_start().starts_with("#") { continue }
       read_line(edit tour, line, reading_goods) catch e {
         reason = match e {

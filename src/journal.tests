@@ -90,6 +90,14 @@ test "a journal that was saved on Windows is read" {
   expect parse("\u{feff}" + goods.replace("\n", "\r\n")) == small_tour()
 }
 
+test "a line that ends in a bare carriage return can't hide the next" {
+  before = each("# Off we go.", "items A: viola")
+  expect parse(goods + "{before}\rentry 2027-03-01 A JP: harp") fails InvalidLine {
+    line_number: 5,
+    reason: "a carriage return alone can't end a line",
+  }
+}
+
 test "an item's name may have spaces, signs and accents" {
   tour = parse(goods + "items A: flûte #2: case, all-weather cover")
   expect tour.homes.keys()[3..] == ["flûte #2: case", "all-weather cover"]

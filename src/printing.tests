@@ -1,6 +1,6 @@
 import ./generated { Day, Step, build }
 import ./journal
-import ./samples { march }
+import ./samples { exit, march, tour_with }
 
 // Returns the lines that are marked as problems on 10 March.
 fn problems(lines: [Str]) -> List<Text> {
@@ -116,12 +116,12 @@ test "each stamp that's missing, late or in the future is printed" (steps: List<
   text = report_text(report)
   missing = report.missing_stamps.map(stamp => match stamp.gap {
     :exit(country, seen) => "! {country} {seen_figures(seen)} {stamp.item}"
-    :entry(exit) | :arrival(exit) => "! {seen_figures(exit)} {stamp.item}"
+    :entry(left) | :arrival(left) => "! {seen_figures(left)} {stamp.item}"
   })
 
-  late = report.late_exits.map(exit => match exit.reason {
-    :past_deadline(deadline) => "! {seen_figures(exit.exit)} {deadline} {exit.item}"
-    :after_next_stamp(seen) => "! {seen_figures(exit.exit)} {seen_figures(seen)} {exit.item}"
+  late = report.late_exits.map(found => match found.reason {
+    :past_deadline(deadline) => "! {seen_figures(found.exit)} {deadline} {found.item}"
+    :after_next_stamp(seen) => "! {seen_figures(found.exit)} {seen_figures(seen)} {found.item}"
   })
 
   future = report.future_stamps.flat_map(stamp => {
@@ -198,4 +198,18 @@ test "an outlook and a crossing say in words whether all is well" {
   expect text.contains("leave by 2027-03-10: leaves too late, on 2027-03-11\n    harp\n")
   expect text.contains("GB to JP on carnet A: already there\n")
   expect text.contains("2027-03-10 JP to GB on carnet A: allowed\n")
+}
+
+test "an exit that's dated after today is called an exit" {
+  expect problems(["exit 2027-03-11 A GB: harp"]) == ["2027-03-11 exit from GB on carnet A"]
+}
+
+test "a trail shows an entry that's missing" {
+  past = History.of(tour_with([exit(2, "JP", "harp")]), march(10))
+  expect trail_text(past, "harp") == """
+    Country  Entry    Exit
+    GB       (home)   MISSING
+    JP       MISSING  2027-03-02 on A
+
+    """
 }

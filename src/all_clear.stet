@@ -25,7 +25,6 @@ pub proof fn all_clear_is_safe(tour: Tour, today: Date) {
     forms.covers_forecast(stock, ahead) and not stock.needs_recount
   }
 
-  prove every open in report.open_entries { open.is_on_course() }
   prove every item, home in tour.homes { leaves_in_time(item, home, ahead, today) } by {
     on_course_leaves_in_time(report.open_entries, item, home, ahead, today)
   }

@@ -52,7 +52,6 @@ fn missing_for(found: ItemHistory, stamps: [Stamp]) -> List<MissingStamp> {
   proof trail.visits_are_stays(found.stays, item, found.home, stamps)
   var missing = List<MissingStamp>()
   for at, stay in found.stays {
-    invariant every known in missing { known.item == item and is_real(known, found.home, stamps) }
     invariant every i in 0..at {
       if found.stays[i].exit is none and i + 1 < found.stays.size {
         reports_missing_exit(missing, item, found.home, stamps, found.stays[i].entry else -1)

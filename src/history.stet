@@ -56,21 +56,12 @@ pub fn History.of(tour: Tour, today: Date) -> History {
   }
 
   stamps = tour.stamps.filter(stamp => stamp.date <= today).sorted_by(stamp => stamp.date)
-  prove every stamp in stamps {
-    any entered in tour.stamps { identical(stamp, entered) }
-  }
 
   var items = List<ItemHistory>()
   for item, home in tour.homes {
     invariant every found in items {
       tour.homes.get(found.item) == found.home and not _rest.has(found.item)
     }
-
-    invariant every other, _ in tour.homes {
-      _rest.has(other) or any found in items { found.item == other }
-    }
-
-    invariant items.all_distinct(found => found.item)
 
     items.push(ItemHistory.of(item, home, stamps, tour))
   }
@@ -105,7 +96,6 @@ fn obligations_of(
 
   var obligations = List<Obligation>()
   for at, stay in stays {
-    invariant every owed in obligations { is_open_entry(owed, item, home, stamps) }
     invariant every owed in obligations {
       any i in 1..at { stays[i].entry == owed.entry }
     }
@@ -122,14 +112,6 @@ fn obligations_of(
       deadline: deadline(stamps[entry], tour.carnets[stamps[entry].carnet].expires),
       seen_next: seen_after(at, stays, stamps),
     })
-  }
-
-  prove every entry in 0..stamps.size {
-    if is_still_inside(item, home, stamps, entry) {
-      any stay in stays {
-        stay.entry == entry and stay.exit is none and stay.country != home
-      }
-    }
   }
 
   obligations

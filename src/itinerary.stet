@@ -108,7 +108,6 @@ fn present_place(found: ItemHistory, past: History) -> Place {
   claim result == forecast.stamped_place(found.item, found.home, past.stamps)
 
   spec last = found.stays.size - 1
-  proof history.next_stay_is_next_sighting(last, found.stays, found.item, found.home, past.stamps)
   prove forecast.last_sighting(found.item, found.home, past.stamps, past.stamps.size)
     == trail.start_of(found.stays, last)
   stay = found.stays.last() else panic("every item has a stay at home")

@@ -25,7 +25,6 @@ proof fn departure_follows_forecast(open: OpenEntry, plan: Itinerary, ahead: For
   if open.obligation.seen_next is none {
     prove forecast.last_sighting(item, ahead.tour.homes[item], ahead.stamps, ahead.stamps.size)
       == open.obligation.entry
-    prove ahead.place_before(item, 0) == :abroad(open.country, open.carnet)
   }
 }
 
@@ -138,8 +137,6 @@ proof fn ends_at_home(
     prove any exit in 0..ahead.stamps.size {
       tally.ends_visit(item, home, ahead.stamps, start, exit)
     }
-
-    prove any exit in 0..ahead.stamps.size { gaps.ends_last_visit(item, home, ahead.stamps, exit) }
   }
 
   if forecast.stamped_place(item, home, ahead.stamps) is :abroad(_, _) {

@@ -40,46 +40,46 @@ pub data Report {
 }
 
 pub fn Report.of(tour: Tour, today: Date) -> Report {
+  spec stamps = result.past.stamps
+  spec ahead = Forecast { tour, stamps, plan: itinerary.remaining_crossings(tour, today) }
   claim identical(result.past, History.of(tour, today))
-  claim identical(result.legs, Itinerary.of(tour, result.past, today).legs)
-  spec ahead = Forecast {
-    tour,
-    stamps: result.past.stamps,
-    plan: itinerary.remaining_crossings(tour, today),
-  }
+  claim identical(result.future_stamps, tour.stamps.filter(stamp => stamp.date > today))
 
-  claim result.legs.size == ahead.plan.size
-  claim every at, leg in result.legs { itinerary.leg_is_as_forecast(leg, at, ahead) }
+  // The open entries are just those that still need an exit, with their flags and deadlines.
   claim lists_every_obligation(result.open_entries, result.past)
-  claim lists_every_open_entry(result.open_entries, result.past.stamps, tour)
-  claim every open in result.open_entries { is_as_stamped(open, result.past.stamps, tour) }
+  claim lists_every_open_entry(result.open_entries, stamps, tour)
+  claim every open in result.open_entries { is_as_stamped(open, stamps, tour) }
+  claim every open in result.open_entries { departs_as_forecast(open, ahead) }
+  claim every open in result.open_entries { has_real_departure(open, tour, today) }
+
+  // Every stamp that's missing or late is reported, and no other is.
   claim every item, home in tour.homes {
-    gaps.has_every_missing_entry(result.missing_stamps, item, home, result.past.stamps)
-      and gaps.has_every_missing_exit(result.missing_stamps, item, home, result.past.stamps)
+    gaps.has_every_missing_entry(result.missing_stamps, item, home, stamps)
+      and gaps.has_every_missing_exit(result.missing_stamps, item, home, stamps)
   }
 
+  claim has_every_missing_arrival(result.missing_stamps, ahead)
   claim every missing in result.missing_stamps {
-    tour.homes.get(missing.item) is some(home) and gaps.is_real(missing, home, result.past.stamps)
+    tour.homes.get(missing.item) is some(home) and gaps.is_real(missing, home, stamps)
   }
 
   claim every item, home in tour.homes {
-    gaps.has_every_late_exit(result.late_exits, item, home, result.past.stamps, tour)
+    gaps.has_every_late_exit(result.late_exits, item, home, stamps, tour)
   }
 
   claim every late in result.late_exits {
-    tour.homes.get(late.item) is some(home) and gaps.is_late(late, home, result.past.stamps, tour)
+    tour.homes.get(late.item) is some(home) and gaps.is_late(late, home, stamps, tour)
   }
 
-  claim every open in result.open_entries { departs_as_forecast(open, ahead) }
-  claim every open in result.open_entries { has_real_departure(open, tour, today) }
-  claim has_every_missing_arrival(result.missing_stamps, ahead)
+  // Every remaining crossing is checked against where its items will be.
+  claim identical(result.legs, Itinerary.of(tour, result.past, today).legs)
+  claim result.legs.size == ahead.plan.size
+  claim every at, leg in result.legs { itinerary.leg_is_as_forecast(leg, at, ahead) }
   claim lists_what_ends_abroad(result.ending_abroad, ahead)
-  claim forms.has_every_stock(result.stocks, tour)
-  claim identical(result.future_stamps, tour.stamps.filter(stamp => stamp.date > today))
-  claim every stock in result.stocks {
-    forms.is_right(stock, tour, result.past.stamps, result.legs, today)
-  }
 
+  // Every kind of form in every carnet is set against the crossings that move an item.
+  claim forms.has_every_stock(result.stocks, tour)
+  claim every stock in result.stocks { forms.is_right(stock, tour, stamps, result.legs, today) }
   claim every stock in result.stocks {
     (stock.runs_out is none) == forms.covers_forecast(stock, ahead)
   }

@@ -5,7 +5,8 @@
   same carnet. The visit that lacks its exit stamp stays flagged.
 - **What if an exit is stamped after the item was seen in the next country?** It's taken as
   paperwork catching up: it closes the old entry, and doesn't move the item. A day's difference is
-  normal across the date line. Any more is reported as a late exit.
+  normal across the date line. Any more is reported as a late exit. So an exit from a country where
+  an older entry is still open, home included, doesn't flag the country that the item is in.
 - **Are "unused forms" those at the start of the tour, or those left now?** Either. A count has a
   date, and the stamps from that day on are taken off it.
 - **Is a carnet good on its expiry date?** Yes, through the end of that day.
@@ -19,6 +20,8 @@
 4. A planned crossing is refused if its carnet will have expired, and for no other reason.
 5. We're never told that we have longer to leave than the entry stamp or the carnet allows.
 6. We're never told that there are enough forms when the itinerary needs more than are left.
+7. We're never told "All clear" while an item is flagged, overdue or due to leave too late, a stamp
+   is missing, a crossing is refused, or forms are short.
 
 ## Other rules
 - Items are told apart by their exact names. One that's on two carnets is one item, and those

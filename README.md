@@ -54,21 +54,49 @@ fn main() {
 ```
 
 ## What's proved, and what's tested
-These are proved for every `Tour` on which a report is returned:
-- An exit closes only items that are listed on it. Each is closed against one earlier entry, the
-  latest that's open in that country and, abroad, on that carnet. No entry is closed twice, and an
-  exit closes nothing only if there was nothing for it to close.
-- If an item was stamped into a foreign country, and has no later exit there on that carnet, that
-  entry is among the report's open obligations. It's flagged if the item has entered anywhere since.
-- An obligation's deadline is the earlier of the officer's date and the carnet's expiry.
-- Every crossing from today on is checked, and is refused exactly if its carnet will have expired.
-- A kind of form that the plan needs is said to run out exactly if it needs more than the count,
-  less those stamped since. Which count applies, and which forms a stamp or a crossing takes, is
-  only tested.
+These are proved for every `Tour` on which a report is returned, and for any day:
+- **What's entered.** A `Tour` accepts a stamp, a crossing or a count just if it's valid, and keeps
+  it unchanged. The report follows every item that's stamped or planned. Stamps up to today, and
+  crossings from today on, count by date, and those of one day in the order entered.
+- **Pairing.** An exit closes only items that are listed on it. Each is closed against one earlier
+  entry, the latest that's open in that country and, abroad, on that carnet. No entry is closed twice.
+- **Open obligations.** They're exactly the entries abroad that no exit has closed, such as the first
+  of two visits when only the second was stamped out. One is flagged just if the item has turned up
+  since, by an entry or by an exit with nothing to close, and the flag names the first such stamp.
+  An exit that closes an older entry flags nothing (see [NOTES.md](NOTES.md)).
+- **Deadlines.** An obligation's deadline is the earlier of the officer's date and the carnet's expiry.
+- **Departures.** An obligation has one just if it isn't flagged, and the next crossing that moves
+  the item takes it out of that country, on that carnet, before the carnet has expired.
+- **Missing stamps.** They're exactly these: the entry for an exit with nothing to close, the exit for
+  a stay that's still open though the item has turned up since, and the next entry of an item that's
+  stamped out and that the plan doesn't pick up there.
+- **Late exits.** They're exactly those after their deadline, or over a day after the item turned up
+  on a later visit.
+- **The itinerary.** Every crossing from today on is refused exactly if its carnet will have expired.
+  Otherwise it moves each item on it that hasn't already made it, and reports just those that won't
+  be at its start. The items that the plan moves and leaves abroad are reported, and no others.
+- **Forms.** There's a stock for every carnet and kind. What's unused is the latest count up to today,
+  less the stamps since, and never below 0. Each crossing that moves an item needs an entry form, and
+  an exit form unless all that it moves are already stamped out of its start. A kind is said to run
+  out just if more are needed than are unused, on the date of the first crossing that finds none.
+- **"All clear"** is given only if no item is flagged, overdue or due to leave too late, no stamp is
+  missing, late or in the future, no crossing is refused, every item is at each border that it has
+  to cross and ends at home, and no forms are short or need a recount (src/all_clear.stet). The
+  printed report ends with those words just if that's the verdict.
 
-The rest is only tested, by examples and on generated tours: the order of one day's stamps, the
-remaining open obligations and flags (such as an entry that a later visit's exit passed over), that
-nothing else is listed as open, missing stamps, late exits, where the plan takes each item, the
-"all clear", reading the journal and printing the report.
+The claims are at the top of `Report.of`. They're written in the terms of src/tally.stet and
+src/forecast.stet, which share no code with what they check. Whether those terms are the customs
+officer's rules can't be proved, so examples and a clerk's model (src/model.tests) test that.
 
-A tour of 1,000 items and 4,000 stamps takes about a second, and 650 MB.
+The proofs start at a `Tour`, and stop at the `Report` and its verdict. When the command prints a
+report, its `run` is also proved to return 0 just if that report is all clear. These are only tested,
+by examples and on generated tours:
+- Reading the journal, and the command's arguments, local date and errors.
+- The rest of the printed report, including its dates, figures and `!` marks, and `--item`.
+- That "All clear" is given when nothing is wrong, and which items are "left behind".
+- The order of the findings, that an obligation or a missing entry or exit is listed only once, the
+  size of a shortage, and the expiry date shown for an item that ends abroad.
+- That a report is always returned. Some indexes and lookups are checked at run time, and would stop
+  the program if they failed.
+
+A tour of 1,000 items and 4,000 stamps takes a second or two, and 650 MB.

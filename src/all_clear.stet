@@ -25,6 +25,8 @@ pub proof fn all_clear_is_safe(tour: Tour, today: Date) {
     forms.covers_forecast(stock, ahead) and not stock.needs_recount
   }
 
+  // The claim about borders is proved without this, but only after a long search.
+  proof no_item_is_misplaced(report.legs, ahead)
   prove every item, home in tour.homes { leaves_in_time(item, home, ahead, today) } by {
     on_course_leaves_in_time(report.open_entries, item, home, ahead, today)
   }

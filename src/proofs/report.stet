@@ -179,3 +179,12 @@ proof fn closed_entry_has_an_exit(
     closed_entry_has_an_exit(item, home, stamps, entry, until - 1)
   }
 }
+
+proof fn no_item_is_misplaced(legs: [Leg], ahead: Forecast) {
+  require legs.size == ahead.plan.size
+  require every at, leg in legs {
+    itinerary.leg_is_as_forecast(leg, at, ahead) and leg.misplaced.is_empty()
+  }
+
+  claim every item, _ in ahead.tour.homes { is_at_every_border(item, ahead) }
+}

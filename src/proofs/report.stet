@@ -138,10 +138,6 @@ proof fn ends_at_home(
       tally.ends_visit(item, home, ahead.stamps, start, exit)
     }
   }
-
-  if forecast.stamped_place(item, home, ahead.stamps) is :abroad(_, _) {
-    prove tally.is_still_inside(item, home, ahead.stamps, start)
-  }
 }
 
 proof fn place_changes_by_moves(item: Str, home: Country, ahead: Forecast, until: Int) {

@@ -41,6 +41,46 @@ test "a cello that flies ahead leaves nobody behind" {
   expect report.open_entries.map(open => open.obligation.item) == ["harp", "tuba", "cello"]
 }
 
+test "a day trip that's over is no way out of the country that it came back to" {
+  report = in_japan(
+    [
+      exit(10, "JP", everything),
+      entry(10, "KR", everything),
+      exit(10, "KR", everything),
+      entry(10, "JP", everything, until: 12),
+    ],
+    [
+      crossing(10, "JP", "KR", everything),
+      crossing(10, "KR", "JP", everything),
+      crossing(15, "JP", "GB", everything),
+    ],
+  )
+
+  expect report.open_entries.map(open => open.departure) == [march(15), march(15), march(15)]
+  expect report.stocks[..4].map(stock => stock.needed) == [0, 0, 1, 1]
+  expect not report.is_all_clear()
+}
+
+test "a cello that flew ahead can go on with the rest on the day that they catch up" {
+  report = in_japan(
+    [
+      exit(8, "JP", "cello"),
+      entry(8, "US", "cello"),
+      exit(10, "JP", "harp tuba"),
+      entry(10, "US", "harp tuba"),
+      exit(10, "US", everything),
+      entry(10, "CA", everything),
+    ],
+    [
+      crossing(10, "JP", "US", everything),
+      crossing(10, "US", "CA", everything),
+      crossing(15, "CA", "GB", everything),
+    ],
+  )
+
+  expect report.is_all_clear()
+}
+
 test "an item that's left off both stamps is left behind, even if the plan passes by again" {
   report = in_japan(
     [exit(8, "JP", "cello harp"), entry(8, "US", "cello harp")],

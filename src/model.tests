@@ -152,3 +152,56 @@ test "a tour that follows its plan lacks no stamp, and one form too few is notic
       == (short.is_empty() and not report.open_entries.any(open => open.is_left_behind))
   }
 }
+
+// A crossing of a round trip, and the stamps that it takes. The plan may also list items that flew
+// ahead, which aren't on those stamps.
+data Journey { planned: Crossing, made: Crossing }
+
+// How a crossing goes into the plan.
+data Pace { waits_a_day: Bool, lists_those_ahead: Bool }
+
+fn journeys(hops: [(Land, Load)], paces: [Pace]) -> List<Journey> {
+  var places = Map.of(small_tour().homes.keys(), item => (item, Land.gb.code))
+  var day = 1, found = List<Journey>()
+  for at, hop in round_trip(hops) {
+    pace = paces.get(at) else Pace { waits_a_day: false, lists_those_ahead: true }
+    if pace.waits_a_day { day += 1 }
+    for item in hop.items { places[item] = hop.to }
+    made = Crossing { ..hop, date: march(day) }
+    arrived = Set.of(places.keys().filter(item => places[item] == hop.to))
+    listed = if pace.lists_those_ahead { arrived } else { hop.items }
+    found.push(Journey { planned: Crossing { ..made, items: listed }, made })
+  }
+
+  found
+}
+
+test "just the stamps that are still to come are expected, however many crossings a day has" (
+  hops: Hops,
+  paces: List<Pace>,
+) {
+  trip = journeys(hops, paces)
+  var tour = small_tour()
+  for journey in trip { tour.plan(journey.planned) }
+
+  // Journey n takes stamps 2n and 2n + 1.
+  for latest, stamp in trip.flat_map(journey => stamps_of(journey.made)) {
+    tour.add_stamp(stamp)
+    report = Report.of(tour, stamp.date)
+    expect report.missing_stamps.is_empty() and report.ending_abroad.is_empty()
+
+    earlier = trip.count(journey => journey.made.date < stamp.date)
+    expect report.legs.size == trip.size - earlier
+    for at, leg in report.legs {
+      expect leg.misplaced.is_empty()
+      expect leg.needs_exit_stamp == (2 * (earlier + at) > latest)
+      expect leg.needs_entry_stamp == (2 * (earlier + at) + 1 > latest)
+    }
+
+    to_come = trip[latest / 2 + 1..].map(journey => journey.made)
+    for open in report.open_entries {
+      way_out = to_come.first_where(next => next.items.has(open.obligation.item))
+      expect open.departure == way_out?.date
+    }
+  }
+}

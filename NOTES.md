@@ -41,7 +41,9 @@
 - An item that's stamped out, and not yet in, is missing a stamp unless its next planned crossing
   is from the country that it left. So date a crossing of several days by its arrival.
 - A crossing skips items that are already at its destination, or that entered it today and went on.
-  A day trip that's back where it began counts as still to come until the next day.
+- Today's crossings are matched, in order, with the borders that each item has crossed today, so a
+  day trip that's over isn't expected again. An item that began the day at a crossing's destination
+  is taken to have flown ahead, once it has gone on as planned.
 - An item that won't be at a crossing's start, on its carnet, is reported there, and is then
   assumed to have caught up. That crossing doesn't close its entry.
 - A refused crossing moves nothing and takes no forms. A shortage of forms refuses nothing.

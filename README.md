@@ -73,8 +73,10 @@ These are proved for every `Tour` on which a report is returned, and for any day
 - **Late exits.** They're exactly those after their deadline, or over a day after the item turned up
   on a later visit.
 - **The itinerary.** Every crossing from today on is refused exactly if its carnet will have expired.
-  Otherwise it moves each item on it that hasn't already made it, and reports just those that won't
-  be at its start. The items that the plan moves and leaves abroad are reported, and no others.
+  Otherwise it moves each item on it, and reports just those that won't be at its start. But it skips
+  one that's already at its destination, and today's crossings skip one that has got past them.
+  Working out which of today's crossings an item has got past is only tested. The items that the
+  plan moves and leaves abroad are reported, and no others.
 - **Forms.** There's a stock for every carnet and kind. What's unused is the latest count up to today,
   less the stamps since, and never below 0. Each crossing that moves an item needs an entry form, and
   an exit form unless all that it moves are already stamped out of its start. A kind is said to run

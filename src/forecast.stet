@@ -4,8 +4,13 @@ import ./itinerary { Place }
 import ./tally { exits, exits_needed, turns_up }
 import ./tour { Country, Crossing, Stamp, Tour }
 
-// The stamps up to today, and the crossings from today on, both in order.
-pub spec data Forecast { tour: Tour, stamps: [Stamp], plan: [Crossing] }
+// The stamps up to today, and the crossings from today on, both in order. `behind` says how many
+// of those crossings each item has already got past, which the forecast takes as given.
+pub spec data Forecast { tour: Tour, stamps: [Stamp], plan: [Crossing], behind: Map<Text, Size> }
+
+pub spec fn Forecast.is_behind(self, item: Str, at: Int) -> Bool {
+  @behind.get(item) is some(count) and at < count
+}
 
 // Where the item is just before the crossing at this position in the plan.
 pub spec fn Forecast.place_before(self, item: Str, at: Int) -> Place? {
@@ -15,7 +20,9 @@ pub spec fn Forecast.place_before(self, item: Str, at: Int) -> Place? {
   if at <= 0 { return stamped_place(item, home, @stamps) }
   place = try @place_before(item, at - 1)
   crossing = @plan.get(at - 1) else return place
-  if is_allowed(crossing, @tour) and takes(crossing, item, place, @stamps) {
+  if is_allowed(crossing, @tour)
+      and not @is_behind(item, at - 1)
+      and takes(crossing, item, place, @stamps) {
     destination(crossing, home)
   } else {
     place
@@ -25,7 +32,7 @@ pub spec fn Forecast.place_before(self, item: Str, at: Int) -> Place? {
 pub spec fn Forecast.moves(self, item: Str, at: Int) -> Bool {
   crossing = @plan.get(at) else return false
   place = @place_before(item, at) else return false
-  is_allowed(crossing, @tour) and takes(crossing, item, place, @stamps)
+  is_allowed(crossing, @tour) and not @is_behind(item, at) and takes(crossing, item, place, @stamps)
 }
 
 pub spec fn Forecast.stays_put(self, item: Str, until: Int) -> Bool {

@@ -4,6 +4,7 @@ part proofs/itinerary
 import time { Date }
 import ./forecast { Forecast, is_ready, takes }
 import ./history { History, ItemHistory }
+import ./so_far
 import ./tour { Country, Crossing, Stamp, Tour }
 import ./trail
 
@@ -32,6 +33,8 @@ pub data FirstMove { move: Move, date: Date }
 
 pub data Itinerary {
   legs: List<Leg>,
+  // How many of the first legs each item has got past, by today's stamps.
+  behind: Map<Text, Size>,
   // The first move of each item that makes one. Only that move can end the item's present stay.
   first_moves: Map<Text, FirstMove>,
   // Where each item is after the last crossing.
@@ -46,9 +49,12 @@ pub fn Itinerary.of(tour: Tour, past: History, today: Date) -> Itinerary {
     tour,
     stamps: past.stamps,
     plan: remaining_crossings(tour, today),
+    behind: result.behind,
   })
 
+  claim so_far.are_all_todays(result.behind, remaining_crossings(tour, today), today)
   claim every leg in result.legs { is_refused_just_if_expired(leg, tour) }
+  claim every item, _ in result.first_moves { tour.homes.has(item) }
 
   // No item's way out of a country depends on a carnet that will have expired.
   claim every item, first in result.first_moves {
@@ -58,12 +64,14 @@ pub fn Itinerary.of(tour: Tour, past: History, today: Date) -> Itinerary {
   var places = present_places(past)
   var first_moves = Map<Text, FirstMove>(), legs = List<Leg>()
   remaining = remaining_crossings(tour, today)
-  spec ahead = Forecast { tour, stamps: past.stamps, plan: remaining }
+  behind = so_far.crossings_behind(past, remaining, today)
+  spec ahead = Forecast { tour, stamps: past.stamps, plan: remaining, behind }
   for at, crossing in remaining {
     invariant legs.size == at and every i, leg in legs { leg_is_as_forecast(leg, i, ahead) }
     invariant Progress { places, first_moves }.is_as_forecast(at, ahead)
     invariant legs.map(leg => leg.crossing) == remaining[..at]
     invariant every leg in legs { is_refused_just_if_expired(leg, tour) }
+    invariant every item, _ in first_moves { tour.homes.has(item) }
     invariant every item, first in first_moves {
       any leg in legs { carries(leg, item, first.date) }
     }
@@ -75,13 +83,14 @@ pub fn Itinerary.of(tour: Tour, past: History, today: Date) -> Itinerary {
       legs.push(Leg { crossing, is_refused: true })
       proof refusal_follows_forecast(legs[at], before, at, ahead)
     } else {
-      legs.push(cross(crossing, carnet.home, past, edit places, edit first_moves))
+      due = still_due(crossing, at, behind)
+      legs.push(cross(crossing, due, carnet.home, past, edit places, edit first_moves))
       spec after = Progress { places, first_moves }
-      proof leg_follows_forecast(legs[at], carnet.home, before, after, at, ahead)
+      proof leg_follows_forecast(legs[at], due, carnet.home, before, after, at, ahead)
     }
   }
 
-  Itinerary { legs, first_moves, places }
+  Itinerary { legs, behind, first_moves, places }
 }
 
 pub fn remaining_crossings(tour: Tour, today: Date) -> List<Crossing> {
@@ -93,6 +102,20 @@ pub fn remaining_crossings(tour: Tour, today: Date) -> List<Crossing> {
   }
 
   tour.crossings.filter(crossing => crossing.date >= today).sorted_by(crossing => crossing.date)
+}
+
+// Returns the items that haven't got past this crossing, which is at `at` in the plan.
+fn still_due(crossing: Crossing, at: Int, behind: Map<Text, Size>) -> Set<Text> {
+  claim every item in crossing.items {
+    behind.get(item) is some(count) and result.has(item) == (at >= count)
+  }
+
+  var due = Set<Text>()
+  for item in crossing.items {
+    if at >= behind[item] { due.add(item) }
+  }
+
+  due
 }
 
 fn present_places(past: History) -> Map<Text, Place> {
@@ -117,10 +140,11 @@ fn present_place(found: ItemHistory, past: History) -> Place {
   :abroad(stay.country, past.stamps[entry].carnet)
 }
 
-// Moves the crossing's items. One that's misplaced is assumed to catch up, so that it's reported
-// once, and not at every later border.
+// Moves those of the crossing's items that are still `due` to make it. One that's misplaced is
+// assumed to catch up, so that it's reported once, and not at every later border.
 fn cross(
   crossing: Crossing,
+  due: Set<Text>,
   home: Country,
   past: History,
   edit places: Map<Text, Place>,
@@ -133,21 +157,29 @@ fn cross(
   }
 
   spec before = Progress { places: old places, first_moves: old first_moves }
-  claim moves_what_it_takes(result, home, before, Progress { places, first_moves }, past.stamps)
-  claim asks_for_no_more(result, before, past.stamps)
+  claim moves_what_it_takes(
+    result,
+    due,
+    home,
+    before,
+    Progress { places, first_moves },
+    past.stamps,
+  )
+  claim asks_for_no_more(result, due, before, past.stamps)
 
   var leg = Leg { crossing, is_refused: false }
   for item in crossing.items {
     invariant identical(leg.crossing, crossing) and not leg.is_refused
-    invariant asks_for_no_more(leg, before, past.stamps)
+    invariant asks_for_no_more(leg, due, before, past.stamps)
     invariant every other: Text {
-      if is_taken(other, crossing, before, past.stamps) and not _rest.has(other) {
+      if is_taken(other, crossing, due, before, past.stamps) and not _rest.has(other) {
         has_crossed(other, leg, home, before, Progress { places, first_moves })
       } else {
         is_untouched(other, before, Progress { places, first_moves })
       }
     }
 
+    if not due.has(item) { continue }
     move = move_for(item, places[item], crossing, past) else continue
     if move is :misplaced { leg.misplaced.push(Misplaced { item, place: places[item] }) }
     if move is not :arrive { leg.needs_exit_stamp = true }
@@ -180,7 +212,7 @@ fn move_for(item: Str, place: Place, crossing: Crossing, past: History) -> Move?
   }
 }
 
-// A truck can make today's crossing, and then another, before the report is run.
+// An item may reach today's destination by another route than the plan's, and go on from there.
 fn has_passed_through(item: Str, crossing: Crossing, past: History) -> Bool {
   claim result == any stamp in past.stamps {
     stamp.date >= crossing.date

@@ -61,6 +61,35 @@ test "today's crossings need nothing once they're stamped" {
   expect stamps_needed(itinerary) == [(false, false), (false, false)]
 }
 
+// The harp has been to KR and back today.
+fn day_trip() -> List<Stamp> {
+  [exit(10, "JP", "harp"), entry(10, "KR", "harp"), exit(10, "KR", "harp"), entry(10, "JP", "harp")]
+}
+
+test "one day trip doesn't stand for another, today or tomorrow" {
+  day = each(10, 11)
+  first = [crossing(10, "JP", "KR", "harp"), crossing(10, "KR", "JP", "harp")]
+  second = [crossing(day, "JP", "KR", "harp"), crossing(day, "KR", "JP", "harp")]
+  expect stamps_needed(from_japan(day_trip(), first[..] + second))
+    == [(false, false), (false, false), (true, true), (true, true)]
+}
+
+test "a day trip is still to come for an item that didn't go, and if it's planned for tomorrow" {
+  (day, items) = each((10, "cello harp"), (11, "harp"))
+  plan = [crossing(day, "JP", "KR", items), crossing(day, "KR", "JP", items)]
+  expect stamps_needed(from_japan(day_trip(), plan)) == [(true, true), (true, true)]
+}
+
+test "a crossing that's no longer in the plan doesn't stand for the way back" {
+  expect stamps_needed(from_japan(day_trip()[..2], [crossing(10, "KR", "JP", "harp")]))
+    == [(true, true)]
+}
+
+test "entering a country from elsewhere doesn't stand for a crossing to it" {
+  stamps = day_trip()[..3] + [entry(10, "US", "harp")]
+  expect stamps_needed(from_japan(stamps, [crossing(10, "US", "KR", "harp")])) == [(true, true)]
+}
+
 test "an item that's somewhere else is reported once" {
   itinerary =
     from_japan([], [crossing(12, "JP", "US", "harp tuba"), crossing(15, "US", "GB", "harp tuba")])

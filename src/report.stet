@@ -7,6 +7,7 @@ import ./forms { Stock }
 import ./gaps { LateExit, MissingStamp }
 import ./history { History, Obligation }
 import ./itinerary { Itinerary, Leg }
+import ./so_far
 import ./tally
 import ./tour { Country, Stamp, Tour }
 
@@ -33,6 +34,8 @@ pub data Report {
   missing_stamps: List<MissingStamp>,
   late_exits: List<LateExit>,
   legs: List<Leg>,
+  // How many of the first legs each item has got past, by today's stamps.
+  legs_behind: Map<Text, Size>,
   ending_abroad: List<EndsAbroad>,
   stocks: List<Stock>,
   // These are dated after today, and count for nothing in the rest of the report.
@@ -41,7 +44,13 @@ pub data Report {
 
 pub fn Report.of(tour: Tour, today: Date) -> Report {
   spec stamps = result.past.stamps
-  spec ahead = Forecast { tour, stamps, plan: itinerary.remaining_crossings(tour, today) }
+  spec ahead = Forecast {
+    tour,
+    stamps,
+    plan: itinerary.remaining_crossings(tour, today),
+    behind: result.legs_behind,
+  }
+
   claim identical(result.past, History.of(tour, today))
   claim identical(result.future_stamps, tour.stamps.filter(stamp => stamp.date > today))
 
@@ -74,6 +83,7 @@ pub fn Report.of(tour: Tour, today: Date) -> Report {
   // Every remaining crossing is checked against where its items will be.
   claim identical(result.legs, Itinerary.of(tour, result.past, today).legs)
   claim result.legs.size == ahead.plan.size
+  claim so_far.are_all_todays(result.legs_behind, ahead.plan, today)
   claim every at, leg in result.legs { itinerary.leg_is_as_forecast(leg, at, ahead) }
   claim lists_what_ends_abroad(result.ending_abroad, ahead)
 
@@ -92,6 +102,7 @@ pub fn Report.of(tour: Tour, today: Date) -> Report {
     tour,
     stamps: past.stamps,
     plan: itinerary.remaining_crossings(tour, today),
+    behind: plan.behind,
   }
 
   prove every open in listed { is_as_stamped(open, past.stamps, tour) }
@@ -120,6 +131,7 @@ pub fn Report.of(tour: Tour, today: Date) -> Report {
     missing_stamps: missing,
     late_exits: gaps.late_exits(past, tour),
     legs: plan.legs,
+    legs_behind: plan.behind,
     ending_abroad: abroad,
     stocks,
     future_stamps: tour.stamps.filter(stamp => stamp.date > today),

@@ -9,8 +9,14 @@ spec fn Progress.is_as_forecast(self, at: Int, ahead: Forecast) -> Bool {
     and first_moves_are_as_forecast(@first_moves, at, ahead)
 }
 
-spec fn is_taken(item: Str, crossing: Crossing, before: Progress, stamps: [Stamp]) -> Bool {
-  before.places.get(item) is some(place) and takes(crossing, item, place, stamps)
+spec fn is_taken(
+  item: Str,
+  crossing: Crossing,
+  due: Set<Text>,
+  before: Progress,
+  stamps: [Stamp],
+) -> Bool {
+  due.has(item) and before.places.get(item) is some(place) and takes(crossing, item, place, stamps)
 }
 
 // The item is across the border, and the leg asks for the stamps that it took to get there.
@@ -35,13 +41,14 @@ spec fn is_untouched(item: Str, before: Progress, after: Progress) -> Bool {
 
 spec fn moves_what_it_takes(
   leg: Leg,
+  due: Set<Text>,
   home: Country,
   before: Progress,
   after: Progress,
   stamps: [Stamp],
 ) -> Bool {
   every item: Text {
-    if is_taken(item, leg.crossing, before, stamps) {
+    if is_taken(item, leg.crossing, due, before, stamps) {
       has_crossed(item, leg, home, before, after)
     } else {
       is_untouched(item, before, after)
@@ -50,18 +57,19 @@ spec fn moves_what_it_takes(
 }
 
 // Whatever the leg asks for or reports is on account of an item that it takes.
-spec fn asks_for_no_more(leg: Leg, before: Progress, stamps: [Stamp]) -> Bool {
+spec fn asks_for_no_more(leg: Leg, due: Set<Text>, before: Progress, stamps: [Stamp]) -> Bool {
   crossing = leg.crossing
   (if leg.needs_entry_stamp {
-    any item in crossing.items { is_taken(item, crossing, before, stamps) }
+    any item in crossing.items { is_taken(item, crossing, due, before, stamps) }
   })
     and (if leg.needs_exit_stamp {
       any item in crossing.items {
-        is_taken(item, crossing, before, stamps) and before.places[item] != :left(crossing.from)
+        is_taken(item, crossing, due, before, stamps)
+          and before.places[item] != :left(crossing.from)
       }
     })
     and every wrong in leg.misplaced {
-      is_taken(wrong.item, crossing, before, stamps)
+      is_taken(wrong.item, crossing, due, before, stamps)
         and before.places[wrong.item] == wrong.place
         and not is_ready(wrong.place, crossing)
     }
@@ -69,6 +77,7 @@ spec fn asks_for_no_more(leg: Leg, before: Progress, stamps: [Stamp]) -> Bool {
 
 proof fn leg_follows_forecast(
   leg: Leg,
+  due: Set<Text>,
   home: Country,
   before: Progress,
   after: Progress,
@@ -78,12 +87,13 @@ proof fn leg_follows_forecast(
   require 0 <= at < ahead.plan.size, identical(leg.crossing, ahead.plan[at])
   require not leg.is_refused, forecast.is_allowed(leg.crossing, ahead.tour)
   require every item in leg.crossing.items { ahead.tour.homes.get(item) == home }
-  require before.is_as_forecast(at, ahead), asks_for_no_more(leg, before, ahead.stamps)
-  require moves_what_it_takes(leg, home, before, after, ahead.stamps)
+  require every item in leg.crossing.items { due.has(item) != ahead.is_behind(item, at) }
+  require before.is_as_forecast(at, ahead), asks_for_no_more(leg, due, before, ahead.stamps)
+  require moves_what_it_takes(leg, due, home, before, after, ahead.stamps)
   claim leg_is_as_forecast(leg, at, ahead) and after.is_as_forecast(at + 1, ahead)
 
   prove every item, _ in ahead.tour.homes {
-    ahead.moves(item, at) == is_taken(item, leg.crossing, before, ahead.stamps)
+    ahead.moves(item, at) == is_taken(item, leg.crossing, due, before, ahead.stamps)
   }
 }
 

@@ -91,6 +91,23 @@ test "an item that's left off both stamps is left behind, even if the plan passe
   expect left_behind.map(open => open.obligation.item) == ["tuba"] and not report.is_all_clear()
 }
 
+test "a cello that flew ahead can be left behind too" {
+  report = in_japan(
+    [
+      exit(3, "JP", "cello"),
+      entry(3, "US", "cello"),
+      exit(5, "JP", "harp tuba"),
+      entry(5, "US", "harp tuba"),
+      exit(8, "US", "harp tuba"),
+      entry(8, "CA", "harp tuba"),
+    ],
+    [crossing(12, "CA", "US", everything), crossing(14, "US", "GB", everything)],
+  )
+
+  left_behind = report.open_entries.filter(open => open.is_left_behind)
+  expect left_behind.map(open => open.obligation.item) == ["cello"] and not report.is_all_clear()
+}
+
 // Some of a party have left JP, either by an exit stamp or just by turning up in the US.
 test "an item is left behind just if more than half of its party has moved on" {
   size = each(1..=6)

@@ -1,3 +1,4 @@
+import ./generated { Few }
 import ./samples { crossing, entry, exit, march, tour_with }
 import ./tour { Crossing, Form, FormCount }
 
@@ -125,6 +126,53 @@ test "an item is left behind just if more than half of its party has moved on" {
   behind = Report.of(tour, march(3)).open_entries.filter(open => open.is_left_behind)
   expect behind.map(open => open.obligation.item)[..]
     == if gone > size - gone { party[gone..] } else { [] }
+}
+
+// An item's visit to JP. Those with the same `arrival` share a stamp, and a carnet of their own.
+data Visit { arrival: Few, outcome: Outcome }
+type Outcome = stays | leaves | turns_up_elsewhere | left_before_the_rest_came
+type Visits = List<Visit> where it.size <= 9
+
+test "whoever stays is left behind when most move on, however they came in" (visits: Visits) {
+  var tour = Tour.new()
+  for arrival in 0..=3 { tour.add_carnet("C{arrival}", "GB", march(31)) }
+  for n, visit in visits { tour.add_item("C{visit.arrival}", "case{n}") }
+
+  for arrival in 0..=3 {
+    carnet = "C{arrival}"
+    var party = List<Text>()
+    for n, visit in visits {
+      if visit.arrival != arrival { continue }
+      match visit.outcome {
+        :stays => {}
+        :leaves => tour.add_stamp(exit(9, "JP", "case{n}", on: carnet))
+        :turns_up_elsewhere => tour.add_stamp(entry(9, "US", "case{n}", on: carnet))
+        :left_before_the_rest_came => {
+          tour.add_stamp(entry(1, "JP", "case{n}", on: carnet))
+          tour.add_stamp(exit(2, "JP", "case{n}", on: carnet))
+          continue
+        }
+      }
+
+      party.push("case{n}")
+    }
+
+    if not party.is_empty() {
+      tour.add_stamp(entry(3 + arrival, "JP", party.join(" "), on: carnet))
+    }
+  }
+
+  open_entries = Report.of(tour, march(10)).open_entries
+  for n, visit in visits {
+    own_party = visits.filter(other => other.arrival == visit.arrival)
+    expect open_entries.any(open => open.obligation.item == "case{n}" and open.is_left_behind)
+      == (visit.outcome is :stays and (most_moved_on(visits) or most_moved_on(own_party)))
+  }
+}
+
+fn most_moved_on(visits: [Visit]) -> Bool {
+  visits.count(visit => visit.outcome is :leaves | :turns_up_elsewhere)
+    > visits.count(visit => visit.outcome is :stays)
 }
 
 test "no plan clears the flag on an item that was seen in a new country" {

@@ -36,8 +36,9 @@
   entry, and stays on the report as a late exit.
 - Stamps dated after today aren't counted, and are listed as a problem. Form counts dated after
   today, and crossings planned before today, are ignored.
-- An item is "left behind" if more than half of those on its entry stamp have moved on. That needs
-  attention even if its own departure is planned.
+- An item is "left behind" if more than half of those on its entry stamp have moved on, or if
+  more than half of the visiting items that have been in that country with it are now elsewhere.
+  That needs attention even if its own departure is planned.
 - An item that's stamped out, and not yet in, is missing a stamp unless its next planned crossing
   is from the country that it left. So date a crossing of several days by its arrival.
 - A crossing skips items that are already at its destination, or that entered it today and went on.

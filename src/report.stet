@@ -8,6 +8,7 @@ import ./gaps { LateExit, MissingStamp }
 import ./history { History, Obligation }
 import ./itinerary { Itinerary, Leg }
 import ./so_far
+import ./stragglers
 import ./tally
 import ./tour { Country, Stamp, Tour }
 
@@ -19,7 +20,7 @@ pub data OpenEntry {
   entered: Date,
   // The date of the planned crossing that will close this entry, if there is one.
   departure: Date?,
-  // Most of the items that came in on the same stamp have moved on without it.
+  // Most of the items that came in with it, or were there with it, have moved on without it.
   is_left_behind: Bool,
 }
 
@@ -161,22 +162,17 @@ fn open_entries(past: History, plan: Itinerary) -> List<OpenEntry> {
       and any found in past.items { found.obligations.has(open.obligation) }
   }
 
-  obligations = past.items.flat_map(found => found.obligations)
-  var still_there = List.filled(past.stamps.size, 0)
-  for obligation in obligations {
-    if obligation.seen_next is none { still_there[obligation.entry] += 1 }
-  }
-
-  obligations
-    .map(owed => OpenEntry.of(owed, past.stamps[owed.entry], still_there[owed.entry], plan))
+  left_behind = stragglers.entries_left_behind(past)
+  past.items
+    .flat_map(found => found.obligations)
+    .map(owed => OpenEntry.of(owed, past.stamps[owed.entry], left_behind.has(owed.entry), plan))
     .sorted_by(open => (open.obligation.deadline, open.obligation.entry))
 }
 
-// `still_there` counts the items on `entry` that haven't had a stamp since.
 fn OpenEntry.of(
   obligation: Obligation,
   entry: Stamp,
-  still_there: Int,
+  has_tour_moved_on: Bool,
   plan: Itinerary,
 ) -> OpenEntry {
   claim result.obligation == obligation and departs_on_first_move(result, plan)
@@ -197,7 +193,7 @@ fn OpenEntry.of(
     } else {
       none
     },
-    is_left_behind: is_there and still_there * 2 < entry.items.size,
+    is_left_behind: is_there and has_tour_moved_on,
   }
 }
 

@@ -175,6 +175,20 @@ fn most_moved_on(visits: [Visit]) -> Bool {
     > visits.count(visit => visit.outcome is :stays)
 }
 
+test "nobody is left behind by others who change carnets, or who leave their own home" {
+  var tour = tour_with([
+    entry(1, "JP", "cello"),
+    entry(2, "JP", "harp tuba"),
+    exit(3, "JP", "harp tuba"),
+    entry(3, "JP", "harp tuba", on: "B"),
+  ])
+
+  tour.add_carnet("C", "JP", march(31))
+  for item in ["biwa", "koto", "sho", "taiko"] { tour.add_item("C", item) }
+  tour.add_stamp(exit(4, "JP", "biwa koto sho taiko", on: "C"))
+  expect not Report.of(tour, march(10)).open_entries.any(open => open.is_left_behind)
+}
+
 test "no plan clears the flag on an item that was seen in a new country" {
   report = in_japan(
     [exit(8, "JP", "cello harp"), entry(8, "US", everything)],

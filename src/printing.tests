@@ -1,6 +1,6 @@
 import ./generated { Day, Step, build }
 import ./journal
-import ./samples { exit, march, tour_with }
+import ./samples { crossing, exit, march, tour_with }
 
 // Returns the lines that are marked as problems on 10 March.
 fn problems(lines: [Str]) -> List<Text> {
@@ -198,6 +198,18 @@ test "an outlook and a crossing say in words whether all is well" {
   expect text.contains("leave by 2027-03-10: leaves too late, on 2027-03-11\n    harp\n")
   expect text.contains("GB to JP on carnet A: already there\n")
   expect text.contains("2027-03-10 JP to GB on carnet A: allowed\n")
+}
+
+test "a border that's crossed twice in a day is printed twice" {
+  there = crossing(12, "GB", "EU", "harp")
+  tour = tour_with([], [there, crossing(12, "EU", "GB", "harp"), there])
+  expect report_text(Report.of(tour, march(10))).contains("""
+    Itinerary
+      2027-03-12 GB to EU on carnet A: allowed
+      2027-03-12 EU to GB on carnet A: allowed
+      2027-03-12 GB to EU on carnet A: allowed
+
+    """)
 }
 
 test "an exit that's dated after today is called an exit" {

@@ -160,6 +160,23 @@ test "each crossing is printed with what will come of it" (steps: List<Step>, to
   expect findings(report_text(report), "Itinerary") == expected
 }
 
+test "every crossing has lines of its own, in the plan's order" (steps: List<Step>, today: Day) {
+  report = Report.of(build(steps), march(today))
+
+  // A crossing has a line for each wrong place that its items will be in, or else just one.
+  expected = report.legs.flat_map(leg => {
+    planned = leg.crossing
+    route = "{planned.date} {planned.from} to {planned.to} on carnet {planned.carnet}"
+    List.filled(max(Set.of(leg.misplaced.map(wrong => "{wrong.place}")).size, 1), route)
+  })
+
+  (_, rest) = report_text(report).cut_text("\nItinerary\n")
+  (printed, _) = (rest else "").cut_text("\n\n")
+  routes =
+    printed.lines().filter(line => line.contains(" to ")).map(line => "{line[2..].cut(':').0}")
+  expect routes == expected
+}
+
 test "each kind of form that's there or needed is printed" (steps: List<Step>, today: Day) {
   report = Report.of(build(steps), march(today))
   var expected = List<Text>()

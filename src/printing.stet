@@ -8,12 +8,13 @@ import ./itinerary { Leg, Place }
 import ./report { OpenEntry, Report }
 import ./tour { Stamp }
 
-// Findings that read the same are printed once, with all of their items on the line below.
+// Findings that read the same are printed once, with all of their items on the line below. But
+// each leg of the itinerary has its own, since two crossings can read the same.
 type Section { title: Str, findings: Map<Finding, List<Text>> = Map() }
-data Finding { is_problem: Bool, text: Text }
+data Finding { is_problem: Bool, text: Text, leg: Int? }
 
-fn Section.add(edit self, text: Str, items: [Text], is_problem: Bool = true) {
-  @findings.get_or_insert(Finding { is_problem, text }, []).extend(items)
+fn Section.add(edit self, text: Str, items: [Text], is_problem: Bool = true, leg: Int? = none) {
+  @findings.get_or_insert(Finding { is_problem, text, leg }, []).extend(items)
 }
 
 fn Section.text(self) -> Text {
@@ -93,7 +94,7 @@ fn lateness_text(late: LateExit) -> Text {
 
 fn itinerary_section(report: Report) -> Section {
   var section = Section { title: "Itinerary" }
-  for leg in report.legs { add_leg(edit section, leg) }
+  for at, leg in report.legs { add_leg(edit section, at, leg) }
   for end in report.ending_abroad {
     section.add("Ends in {end.country}, on carnet {end.carnet}, which expires on {end.expires}", [
       end.item,
@@ -103,20 +104,20 @@ fn itinerary_section(report: Report) -> Section {
   section
 }
 
-fn add_leg(edit section: Section, leg: Leg) {
+fn add_leg(edit section: Section, at: Int, leg: Leg) {
   crossing = leg.crossing
   route = "{crossing.date} {crossing.from} to {crossing.to} on carnet {crossing.carnet}"
   if leg.is_refused {
-    return section.add("{route}: REFUSED, as the carnet will have expired", [])
+    return section.add("{route}: REFUSED, as the carnet will have expired", [], leg: at)
   }
 
   if leg.misplaced.is_empty() {
     status = if leg.needs_entry_stamp { "allowed" } else { "already there" }
-    section.add("{route}: {status}", [], is_problem: false)
+    section.add("{route}: {status}", [], is_problem: false, leg: at)
   }
 
   for misplaced in leg.misplaced {
-    section.add("{route}: these will be {place_text(misplaced.place)}", [misplaced.item])
+    section.add("{route}: these will be {place_text(misplaced.place)}", [misplaced.item], leg: at)
   }
 }
 

@@ -98,6 +98,11 @@ test "a line that ends in a bare carriage return can't hide the next" {
   }
 }
 
+test "nor can a comment that ends in a line separator" {
+  text = goods + "# Off we go.\u{2028}entry 2027-03-01 A JP: harp"
+  expect parse(text) fails InvalidLine { line_number: 5, .. }
+}
+
 test "an item's name may have spaces, signs and accents" {
   tour = parse(goods + "items A: flûte #2: case, all-weather cover")
   expect tour.homes.keys()[3..] == ["flûte #2: case", "all-weather cover"]

@@ -103,6 +103,18 @@ test "nor can a comment that ends in a line separator" {
   expect parse(text) fails InvalidLine { line_number: 5, .. }
 }
 
+test "whichever of Unicode's line breaks ends a line, the journal is read whole or refused" {
+  ending = each("\n", "\r\n", "\r", "\u{b}", "\u{c}", "\u{85}", "\u{2028}", "\u{2029}")
+  lines = (goods + travels).lines().map(line => "{line}")
+  at = each(1..lines.size)
+  tour = parse(lines[..at].join("\n") + ending + lines[at..].join("\n")) catch e {
+    expect e.line_number == at and not ending.ends_with("\n")
+    return
+  }
+
+  expect tour == parse(goods + travels)
+}
+
 test "an item's name may have spaces, signs and accents" {
   tour = parse(goods + "items A: flûte #2: case, all-weather cover")
   expect tour.homes.keys()[3..] == ["flûte #2: case", "all-weather cover"]

@@ -51,4 +51,5 @@
 - A kind of form that was never counted has none unused. If more have been stamped than the count
   allows, the report asks for a recount.
 - An itinerary that leaves an item abroad needs attention.
-- A journal's lines end in LF or CR LF. One with a bare CR inside it is refused, even as a comment.
+- A journal's lines end in LF or CR LF. One with another line break inside it, such as a bare CR or
+  U+2028, is refused, even as a comment.

@@ -26,11 +26,8 @@ pub fn parse(text: Str) -> Tour fails InvalidLine {
   for reading_goods in [true, false] {
     for index, line in lines {
       // Whatever followed it would vanish into a comment or an item's name, stamps and all.
-      if line.trim().has('\r') {
-        fail InvalidLine {
-          line_number: index + 1,
-          reason: "a carriage return alone can't end a line",
-        }
+      if line.trim().chars.any(is_line_break) {
+        fail InvalidLine { line_number: index + 1, reason: "only LF or CR LF can end a line" }
       }
 
       if line.is_blank() or line.trim_start().starts_with("#") { continue }
@@ -47,6 +44,9 @@ pub fn parse(text: Str) -> Tour fails InvalidLine {
 
   tour
 }
+
+// These are Unicode's, any of which an editor may show as the end of a line.
+fn is_line_break(char: Char) -> Bool { char is '\n'..='\r' | '\u{85}' | '\u{2028}' | '\u{2029}' }
 
 fn read_line(edit tour: Tour, line: Str, reading_goods: Bool) {
   (head, list) = line.cut(':')

@@ -94,7 +94,7 @@ test "a line that ends in a bare carriage return can't hide the next" {
   before = each("# Off we go.", "items A: viola")
   expect parse(goods + "{before}\rentry 2027-03-01 A JP: harp") fails InvalidLine {
     line_number: 5,
-    reason: "a carriage return alone can't end a line",
+    reason: "only LF or CR LF can end a line",
   }
 }
 

@@ -31,13 +31,13 @@ to leave home, `import` to enter another country, `reexport` to leave it and `re
 [NOTES.md](NOTES.md) has the finer rules.
 
 ## The library
-Fill in a `Tour` (src/tour.stet), or read one with `journal.parse`, and ask for its `Report`
-(src/report.stet). Nothing but src/main.stet reads a file or the clock.
+Add it to a program with `stet add DIR orchestra/customs`. [customs.stet](customs.stet) lists what it
+offers. Fill in a `Tour` (src/tour.stet), or read one with `customs.parse_journal`, and ask for its
+`Report` (src/report.stet). Only the command reads a file or the clock.
 
 ```stet
+import orchestra/customs { Report, Stamp, Tour }
 import time { Date }
-import /src/report { Report }
-import /src/tour { Stamp, Tour }
 
 fn main() {
   today = Date.of(2027, 3, 9) else panic("that's a date")

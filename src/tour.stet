@@ -79,11 +79,11 @@ pub type Tour {
 
 pub fn Tour.new() -> Tour { Tour {} }
 
-pub fn Tour.carnet(self, name: Str) -> read Carnet {
+pub fn Tour.carnet(self, name: Str) -> read Carnet fails Mistake {
   @carnets.get(name) else fail Mistake.unknown_carnet(name)
 }
 
-pub fn Tour.add_carnet(edit self, name: Str, home: Country, expires: Date) {
+pub fn Tour.add_carnet(edit self, name: Str, home: Country, expires: Date) fails Mistake {
   claim fails == (old @carnets).has(name)
   claim if fails { identical(self, old self) }
   claim if succeeds {
@@ -103,7 +103,7 @@ pub fn Tour.add_carnet(edit self, name: Str, home: Country, expires: Date) {
   @carnets[name] = Carnet { home, expires }
 }
 
-pub fn Tour.add_item(edit self, carnet_name: Str, item: Str) {
+pub fn Tour.add_item(edit self, carnet_name: Str, item: Str) fails Mistake {
   claim if fails { identical(self, old self) }
   claim if succeeds {
     @carnets.get(carnet_name) is some(carnet) and carnet.items.has(item)
@@ -126,7 +126,7 @@ pub fn Tour.add_item(edit self, carnet_name: Str, item: Str) {
 }
 
 // A later count replaces an earlier one.
-pub fn Tour.count_forms(edit self, take count: FormCount) {
+pub fn Tour.count_forms(edit self, take count: FormCount) fails Mistake {
   claim succeeds == @carnets.has(count.carnet)
   claim @form_counts == if succeeds { old @form_counts + [count] } else { old @form_counts }
   claim identical(self, Tour { ..old self, form_counts: @form_counts })
@@ -136,7 +136,7 @@ pub fn Tour.count_forms(edit self, take count: FormCount) {
 }
 
 // Stamps can be added in any order, except that those of one day count in the order given.
-pub fn Tour.add_stamp(edit self, take stamp: Stamp) {
+pub fn Tour.add_stamp(edit self, take stamp: Stamp) fails Mistake {
   claim succeeds
     == (are_listed(stamp.items, stamp.carnet, @carnets)
       and (if stamp.direction is :entry(some(until)) { stamp.date <= until }))
@@ -152,7 +152,7 @@ pub fn Tour.add_stamp(edit self, take stamp: Stamp) {
 }
 
 // A crossing on an expired carnet is kept, so that the report can refuse it and show what follows.
-pub fn Tour.plan(edit self, take crossing: Crossing) {
+pub fn Tour.plan(edit self, take crossing: Crossing) fails Mistake {
   claim succeeds
     == (are_listed(crossing.items, crossing.carnet, @carnets) and crossing.from != crossing.to)
   claim identical(@crossings, if succeeds { old @crossings + [crossing] } else { old @crossings })

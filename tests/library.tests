@@ -18,7 +18,14 @@ test "another program can fill in a tour, and read its report" {
   tour.add_item("A", "cello")
   items = tour.carnet("A").items
   tour.count_forms(FormCount { date: march(1), carnet: "A", form: :reexportation, unused: 1 })
-  tour.add_stamp(Stamp { date: march(9), carnet: "A", country: "JP", direction: :entry(march(19)), items })
+  tour.add_stamp(Stamp {
+    date: march(9),
+    carnet: "A",
+    country: "JP",
+    direction: :entry(march(19)),
+    items,
+  })
+
   tour.plan(Crossing { date: march(20), carnet: "A", from: "JP", to: "GB", items })
   expect tour == customs.parse_journal(journal)
 

@@ -7,8 +7,23 @@
   paperwork catching up: it closes the old entry, and doesn't move the item. A day's difference is
   normal across the date line. Any more is reported as a late exit. So an exit from a country where
   an older entry is still open, home included, doesn't flag the country that the item is in.
+  The alternative is to take it as a return, which flags that country and misses two more stamps.
+- **Should that day's grace apply at every border?** It does, as the program knows no geography. So
+  an entry to CH on the 5th, and then an exit from EU on the 6th, can be all clear. The alternative
+  is to report every such exit as late, even on a flight from JP to US.
+- **Is a planned crossing whose day has passed with no stamps a problem?** No, it's taken as a plan
+  that changed. So if neither stamp of GB to JP is entered, the way home reads "already there", and
+  needs no forms. The alternative is to report it until it's stamped or taken out of the plan.
+- **How long may an item be between borders?** Until its next planned crossing from the country that
+  it left, as freight may go by sea. So a cello that flew ahead, and whose entry wasn't entered,
+  isn't reported until the rest have crossed. The alternative is a limit of some days.
+- **Is one name on two carnets one item?** Yes, so that a carnet can be replaced. So two cases of one
+  name pass for one, and the second carnet's crossing may read "already there", and need no forms.
+  The alternative is to have the journal say which carnet replaces which.
+- **When has "the tour moved on"?** When most of an item's company has: see "left behind" below.
 - **Are "unused forms" those at the start of the tour, or those left now?** Either. A count has a
-  date, and the stamps from that day on are taken off it.
+  date, and the stamps from that day on are taken off it. One that's dated after today is ignored,
+  so before a tour, date it today. The alternative is to use it if there's no earlier one.
 - **Is a carnet good on its expiry date?** Yes, through the end of that day.
 
 ## Rules that must always hold

@@ -111,7 +111,6 @@ pub fn Report.of(tour: Tour, today: Date) -> Report {
     departs_as_forecast(open, known) and has_real_departure(open, tour, today)
   } by {
     departure_follows_forecast(open, plan, known)
-    forecast_departure_is_real(open, known, today)
   }
 
   missing = missing_stamps(past, plan)

@@ -28,15 +28,6 @@ proof fn departure_follows_forecast(open: OpenEntry, plan: Itinerary, ahead: For
   }
 }
 
-proof fn forecast_departure_is_real(open: OpenEntry, ahead: Forecast, today: Date) {
-  require departs_as_forecast(open, ahead)
-  require every crossing in ahead.plan {
-    crossing.date >= today and any planned in ahead.tour.crossings { identical(crossing, planned) }
-  }
-
-  claim has_real_departure(open, ahead.tour, today)
-}
-
 spec fn is_arriving(item: Str, plan: Itinerary) -> Bool {
   plan.first_moves.get(item) is some(first) and first.move is :arrive
 }

@@ -8,6 +8,12 @@ fn with_tool(scene: fn()) {
   scenarios.run(main, autostart: false, files: [("spring.tour", spring)], scene)
 }
 
+fn expect_on(today: Str, tour: Str, expected: CommandResult) {
+  with_tool(() => {
+    expect run_command("- --today {today}", input: tour) == expected
+  })
+}
+
 test "a tour with problems exits with 1" with scenarios {
   with_tool(() => {
     expected = CommandResult { exit_code: 1, stdout: spring_report }
@@ -52,4 +58,86 @@ test "one item's trail shows which stamps were paired" with scenarios {
     expect run_command("spring.tour --today 2027-03-16 --item kazoo")
       == CommandResult { exit_code: 2, stderr: "customs: kazoo isn't on any carnet\n" }
   })
+}
+
+test "a crossing whose day has passed with no stamps needs attention" with scenarios {
+  tour = """
+    carnet A home GB expires 2027-12-31
+    items A: cello, harp
+    forms 2027-03-01 A: export 1, import 1, reexport 1, reimport 1
+    plan 2027-03-05 A GB to JP: all
+    plan 2027-03-20 A JP to GB: all
+    """
+
+  printed = """
+    Customs report for 2027-03-10
+
+    Itinerary
+    ! 2027-03-05 GB to JP on carnet A: its day has passed, with no entry stamp
+        cello, harp
+      2027-03-20 JP to GB on carnet A: already there
+
+    Forms
+      A export: 1 unused, 0 needed
+      A import: 1 unused, 0 needed
+      A reexport: 1 unused, 0 needed
+      A reimport: 1 unused, 0 needed
+
+    Lines marked ! need attention.
+
+    """
+
+  expect_on("2027-03-10", tour, CommandResult { exit_code: 1, stdout: printed })
+}
+
+test "an item may make a crossing early or a day late, but no later" with scenarios {
+  tour = """
+    carnet A home GB expires 2027-12-31
+    items A: cello, harp, oboe, tuba, viola
+    forms 2027-02-01 A: export 4, import 4, reexport 1, reimport 1
+    # A side trip that nobody had stamped.
+    plan 2027-03-08 A EU to CH: harp, tuba
+    plan 2027-03-08 A CH to EU: harp, tuba
+    # The cello went well ahead, the oboe came a day late, and the viola two days late.
+    plan 2027-03-01 A GB to EU: all
+    exit 2027-02-10 A GB: cello
+    entry 2027-02-10 A EU: cello
+    exit 2027-03-01 A GB: harp, tuba
+    entry 2027-03-01 A EU: harp, tuba
+    exit 2027-03-02 A GB: oboe
+    entry 2027-03-02 A EU: oboe
+    exit 2027-03-03 A GB: viola
+    entry 2027-03-03 A EU: viola
+    plan 2027-03-20 A EU to GB: all
+    """
+
+  printed = """
+    Customs report for 2027-03-09
+
+    Open obligations
+      EU since 2027-02-10 on carnet A, leave by 2027-12-31: leaves on 2027-03-20
+        cello
+      EU since 2027-03-01 on carnet A, leave by 2027-12-31: leaves on 2027-03-20
+        harp, tuba
+      EU since 2027-03-02 on carnet A, leave by 2027-12-31: leaves on 2027-03-20
+        oboe
+      EU since 2027-03-03 on carnet A, leave by 2027-12-31: leaves on 2027-03-20
+        viola
+
+    Itinerary
+    ! 2027-03-01 GB to EU on carnet A: its day has passed, with no entry stamp
+        viola
+    ! 2027-03-08 EU to CH on carnet A: its day has passed, with no entry stamp
+        harp, tuba
+      2027-03-20 EU to GB on carnet A: allowed
+
+    Forms
+      A reexport: 1 unused, 1 needed
+      A reimport: 1 unused, 1 needed
+
+    Lines marked ! need attention.
+
+    """
+
+  expect_on("2027-03-09", tour, CommandResult { exit_code: 1, stdout: printed })
 }

@@ -18,6 +18,12 @@ pub proof fn all_clear_is_safe(tour: Tour, today: Date) {
     planned.date < today or forecast.is_allowed(planned, tour)
   }
 
+  claim every planned in tour.crossings {
+    planned.date >= today or every item in planned.items {
+      forecast.has_arrived(item, tour.homes[item], ahead.stamps, planned)
+    }
+  }
+
   claim every item, home in tour.homes { has_sound_stamps(item, home, ahead.stamps, tour) }
   claim every item, home in tour.homes { leaves_in_time(item, home, ahead, today) }
   claim every item, _ in tour.homes { is_at_every_border(item, ahead) }

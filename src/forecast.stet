@@ -1,5 +1,6 @@
 // The terms in which claims say where the plan takes an item. They follow one item at a time, from
 // its stamps on, and share no code with the itinerary. None of this is built into the program.
+import time { Date }
 import ./itinerary { Place }
 import ./tally { exits, exits_needed, turns_up }
 import ./tour { Country, Crossing, Stamp, Tour }
@@ -104,4 +105,34 @@ pub spec fn last_sighting(item: Str, home: Country, stamps: [Stamp], until: Int)
   } else {
     last_sighting(item, home, stamps, until - 1)
   }
+}
+
+// The stamps account for the item on a crossing whose day has passed. It was stamped in on that day
+// or the next, on any carnet, or else it was there already.
+pub spec fn has_arrived(item: Str, home: Country, stamps: [Stamp], crossing: Crossing) -> Bool {
+  begins_day_in(crossing.to, item, home, stamps, crossing.date) or any stamp in stamps {
+    0 <= time.days_between(crossing.date, stamp.date) <= 1
+      and stamp.direction is :entry(_)
+      and stamp.country == crossing.to
+      and stamp.items.has(item)
+  }
+}
+
+// By the stamps before this day, the item last turned up in the country, and wasn't stamped out.
+pub spec fn begins_day_in(
+  country: Country,
+  item: Str,
+  home: Country,
+  stamps: [Stamp],
+  day: Date,
+) -> Bool {
+  until = stamps_before(day, stamps)
+  start = last_sighting(item, home, stamps, until)
+  country == (stamps.get(start)?.country else home)
+    and not exits(item, stamps, start)
+    and exits_needed(item, home, stamps, start, until) > 0
+}
+
+pub spec fn stamps_before(day: Date, stamps: [Stamp]) -> Int {
+  stamps.count(stamp => stamp.date < day)
 }

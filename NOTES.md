@@ -11,9 +11,6 @@
 - **Should that day's grace apply at every border?** It does, as the program knows no geography. So
   an entry to CH on the 5th, and then an exit from EU on the 6th, can be all clear. The alternative
   is to report every such exit as late, even on a flight from JP to US.
-- **Is a planned crossing whose day has passed with no stamps a problem?** No, it's taken as a plan
-  that changed. So if neither stamp of GB to JP is entered, the way home reads "already there", and
-  needs no forms. The alternative is to report it until it's stamped or taken out of the plan.
 - **How long may an item be between borders?** Until its next planned crossing from the country that
   it left, as freight may go by sea. So a cello that flew ahead, and whose entry wasn't entered,
   isn't reported until the rest have crossed. The alternative is a limit of some days.
@@ -37,6 +34,7 @@
 6. We're never told that there are enough forms when the itinerary needs more than are left.
 7. We're never told "All clear" while an item is flagged, overdue or due to leave too late, a stamp
    is missing, a crossing is refused, or forms are short.
+8. We're never told "All clear" while an item lacks the stamp for a crossing whose day has passed.
 
 ## Other rules
 - Items are told apart by their exact names. One that's on two carnets is one item, and those
@@ -50,7 +48,9 @@
 - A real stamp is never refused for its carnet's expiry. An exit after the deadline closes its
   entry, and stays on the report as a late exit.
 - Stamps dated after today aren't counted, and are listed as a problem. Form counts dated after
-  today, and crossings planned before today, are ignored.
+  today are ignored.
+- Crossings that lack a stamp come first under Itinerary, by date and then as written, even if the
+  carnet had expired. They move nothing, take no forms and change no other finding.
 - An item is "left behind" if more than half of those on its entry stamp have moved on, or if
   more than half of the visiting items that have been in that country with it are now elsewhere.
   That needs attention even if its own departure is planned.

@@ -30,6 +30,12 @@ two-letter code, and a customs union is one country, such as EU. Each stamp take
 to leave home, `import` to enter another country, `reexport` to leave it and `reimport` to come home.
 [NOTES.md](NOTES.md) has the finer rules.
 
+Once a crossing's day has passed, each item on it needs an entry to the destination, on any carnet,
+dated that day or the next. It needs none if the stamps before that day leave it there, not stamped
+out, and being at home counts. Any other item is reported until the stamp is entered or the plan is
+corrected. That check has two limits. One entry can answer for two crossings on the same or
+neighbouring days. And the way back from a day trip needs no entry, as the item began the day there.
+
 ## The library
 Add it to a program with `stet add DIR orchestra/customs`. [customs.stet](customs.stet) lists what it
 offers. Fill in a `Tour` (src/tour.stet), or read one with `customs.parse_journal`, and ask for its
@@ -72,6 +78,8 @@ These are proved for every `Tour` on which a report is returned, and for any day
   stamped out and that the plan doesn't pick up there.
 - **Late exits.** They're exactly those after their deadline, or over a day after the item turned up
   on a later visit.
+- **Crossings whose day has passed.** The items reported on each are exactly those that lack an entry
+  by the rule above.
 - **The itinerary.** Every crossing from today on is refused exactly if its carnet will have expired.
   Otherwise it moves each item on it, and reports just those that won't be at its start. But it skips
   one that's already at its destination, and today's crossings skip one that has got past them.
@@ -81,10 +89,11 @@ These are proved for every `Tour` on which a report is returned, and for any day
   an exit form unless all that it moves are already stamped out of its start. A kind is said to run
   out just if more are needed than are unused, on the date of the first crossing that finds none.
 - **"All clear"** is given only if no item is flagged, overdue or due to leave too late, no stamp is
-  missing, late or in the future, no crossing is refused, every item is at each border that it has
-  to cross and ends at home, and no forms are short or need a recount (src/all_clear.stet). The
-  printed report ends with those words just if that's the verdict. A stamp is only known to be
-  missing if another shows it, so a whole trip that was never entered isn't noticed.
+  missing, late or in the future, no crossing whose day has passed lacks an entry, no crossing is
+  refused, every item is at each border that it has to cross and ends at home, and no forms are
+  short or need a recount (src/all_clear.stet). The printed report ends with those words just if
+  that's the verdict. A stamp is only known to be missing if another stamp or the plan shows it, so
+  a whole trip that was neither planned nor entered isn't noticed.
 
 The claims are at the top of `Report.of`. They're written in the terms of src/tally.stet and
 src/forecast.stet, which share no code with what they check. But the forecast takes it as given which
@@ -100,8 +109,8 @@ by examples and on generated tours:
 - Reading the journal, and the command's arguments, local date and errors.
 - The rest of the printed report, including its dates, figures and `!` marks, and `--item`.
 - That "All clear" is given when nothing is wrong, and which items are "left behind".
-- The order of the findings, that an obligation or a missing entry or exit is listed only once, the
-  size of a shortage, and the expiry date shown for an item that ends abroad.
+- The order of the findings, that an obligation, a missing stamp or an unstamped crossing is listed
+  only once, the size of a shortage, and the expiry date shown for an item that ends abroad.
 - That a report is always returned. Some indexes and lookups are checked at run time, and would stop
   the program if they failed.
 

@@ -7,6 +7,7 @@ import ./src/gaps
 import ./src/history
 import ./src/itinerary
 import ./src/journal
+import ./src/passed
 import ./src/printing
 import ./src/report
 import ./src/tour
@@ -35,6 +36,7 @@ pub type MissingStamp = gaps.MissingStamp
 pub type Gap = gaps.Gap
 pub type LateExit = gaps.LateExit
 pub type Lateness = gaps.Lateness
+pub type Unstamped = passed.Unstamped
 pub type Leg = itinerary.Leg
 pub type Misplaced = itinerary.Misplaced
 pub type Place = itinerary.Place

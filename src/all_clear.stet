@@ -20,7 +20,7 @@ pub proof fn all_clear_is_safe(tour: Tour, today: Date) {
 
   claim every planned in tour.crossings {
     planned.date >= today or every item in planned.items {
-      forecast.has_arrived(item, tour.homes[item], ahead.stamps, planned)
+      tour.homes.get(item) is some(home) and forecast.has_arrived(item, home, ahead.stamps, planned)
     }
   }
 

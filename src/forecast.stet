@@ -110,12 +110,15 @@ pub spec fn last_sighting(item: Str, home: Country, stamps: [Stamp], until: Int)
 // The stamps account for the item on a crossing whose day has passed. It was stamped in on that day
 // or the next, on any carnet, or else it was there already.
 pub spec fn has_arrived(item: Str, home: Country, stamps: [Stamp], crossing: Crossing) -> Bool {
-  begins_day_in(crossing.to, item, home, stamps, crossing.date) or any stamp in stamps {
-    0 <= time.days_between(crossing.date, stamp.date) <= 1
-      and stamp.direction is :entry(_)
-      and stamp.country == crossing.to
-      and stamp.items.has(item)
-  }
+  begins_day_in(crossing.to, item, home, stamps, crossing.date)
+    or any stamp in stamps { lands(item, stamp, crossing) }
+}
+
+pub spec fn lands(item: Str, stamp: Stamp, crossing: Crossing) -> Bool {
+  0 <= time.days_between(crossing.date, stamp.date) <= 1
+    and stamp.direction is :entry(_)
+    and stamp.country == crossing.to
+    and stamp.items.has(item)
 }
 
 // By the stamps before this day, the item last turned up in the country, and wasn't stamped out.

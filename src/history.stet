@@ -1,5 +1,6 @@
 // What the stamps so far say about each item: where it has been, and what it still owes.
 import time { Date }
+import ./forecast
 import ./tally { enters, is_still_inside, turns_up }
 import ./tour { Country, Stamp, Tour }
 import ./trail { Stay }
@@ -129,6 +130,20 @@ pub fn seen_after(at: Size, stays: [Stay], stamps: [Stamp]) -> Sighting? {
   Sighting { country: next.country, date: stamps[first].date }
 }
 
+// Returns the position of the last stay that began before this day. The first began before any.
+pub fn ItemHistory.last_stay_before(self, day: Date, stamps: [Stamp]) -> Size {
+  proved require trail.is_trail_of(@stays, @item, @home, stamps), is_by_date(stamps)
+  claim result < @stays.size
+  claim trail.start_of(@stays, result)
+    == forecast.last_sighting(@item, @home, stamps, forecast.stamps_before(day, stamps))
+
+  proof earlier_stamps_come_first(day, stamps)
+  @stays[1..].partition_point(stay => {
+    first = stay.entry else stay.exit else panic("every stay but the first has a stamp")
+    stamps[first].date < day
+  })
+}
+
 pub spec fn History.follows_items_of(self, tour: Tour) -> Bool {
   (every found in @items { tour.homes.get(found.item) == found.home })
     and every item, home in tour.homes {
@@ -140,6 +155,16 @@ pub spec fn is_by_date(stamps: [Stamp]) -> Bool {
   every later in 0..stamps.size {
     every earlier in 0..later { stamps[earlier].date <= stamps[later].date }
   }
+}
+
+pub proof fn earlier_stamps_come_first(day: Date, stamps: [Stamp]) {
+  require is_by_date(stamps)
+  claim 0 <= forecast.stamps_before(day, stamps) <= stamps.size
+  claim every at, stamp in stamps {
+    (stamp.date < day) == (at < forecast.stamps_before(day, stamps))
+  }
+
+  if stamps.size > 0 { earlier_stamps_come_first(day, stamps[..stamps.size - 1]) }
 }
 
 // Every entry abroad that still needs an exit is an obligation, once, and nothing else is.

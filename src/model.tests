@@ -81,6 +81,40 @@ test "obligations and missing stamps are the clerk's" (steps: List<Step>, today:
   expect exits.sorted() == flagged.sorted() and entries.sorted() == clerk.missing_entries.sorted()
 }
 
+fn is_accounted_for(item: Str, planned: Crossing, tour: Tour) -> Bool {
+  day = planned.date.day
+  was_there = clerk_on(day - 1, tour).lines.any(line => {
+    line.item == item and line.country == planned.to and not line.is_flagged
+  })
+
+  was_there or tour.stamps.any(stamp => {
+    (stamp.date.day == day or stamp.date.day == day + 1)
+      and stamp.direction is not :exit
+      and stamp.country == planned.to
+      and stamp.items.has(item)
+  })
+}
+
+test "the crossings that lack a stamp are the clerk's" (steps: List<Step>, today: Day) {
+  tour = build(steps)
+  var expected = List<(Crossing, List<Text>)>()
+  for day in 1..today {
+    for planned in tour.crossings.filter(planned => planned.date.day == day) {
+      items = planned.items.keys().filter(item => not is_accounted_for(item, planned, tour))
+      if not items.is_empty() { expected.push((planned, items)) }
+    }
+  }
+
+  report = Report.of(tour, march(today))
+  expect report.unstamped.map(listed => (listed.crossing, listed.items)) == expected
+}
+
+test "a crossing whose day has passed changes no other finding" (steps: List<Step>, today: Day) {
+  to_come = steps.filter(step => not (step is :plan(day, _, _, _, _) and day < today))
+  expect Report { ..Report.of(build(steps), march(today)), unstamped: [] }
+    == Report.of(build(to_come), march(today))
+}
+
 test "the nearest deadline comes first" (steps: List<Step>, today: Day) {
   expect Report.of(build(steps), march(today)).open_entries
     .map(open => open.obligation.deadline)

@@ -6,10 +6,10 @@ import ./gaps { Gap, LateExit }
 import ./history { History, Sighting }
 import ./itinerary { Leg, Place }
 import ./report { OpenEntry, Report }
-import ./tour { Stamp }
+import ./tour { Crossing, Stamp }
 
 // Findings that read the same are printed once, with all of their items on the line below. But
-// each leg of the itinerary has its own, since two crossings can read the same.
+// each crossing has its own, since two of them can read the same.
 type Section { title: Str, findings: Map<Finding, List<Text>> = Map() }
 data Finding { is_problem: Bool, text: Text, leg: Int? }
 
@@ -94,6 +94,11 @@ fn lateness_text(late: LateExit) -> Text {
 
 fn itinerary_section(report: Report) -> Section {
   var section = Section { title: "Itinerary" }
+  for at, listed in report.unstamped {
+    route = route_text(listed.crossing)
+    section.add("{route}: its day has passed, with no entry stamp", listed.items, leg: at)
+  }
+
   for at, leg in report.legs { add_leg(edit section, at, leg) }
   for end in report.ending_abroad {
     section.add("Ends in {end.country}, on carnet {end.carnet}, which expires on {end.expires}", [
@@ -105,8 +110,7 @@ fn itinerary_section(report: Report) -> Section {
 }
 
 fn add_leg(edit section: Section, at: Int, leg: Leg) {
-  crossing = leg.crossing
-  route = "{crossing.date} {crossing.from} to {crossing.to} on carnet {crossing.carnet}"
+  route = route_text(leg.crossing)
   if leg.is_refused {
     return section.add("{route}: REFUSED, as the carnet will have expired", [], leg: at)
   }
@@ -119,6 +123,10 @@ fn add_leg(edit section: Section, at: Int, leg: Leg) {
   for misplaced in leg.misplaced {
     section.add("{route}: these will be {place_text(misplaced.place)}", [misplaced.item], leg: at)
   }
+}
+
+fn route_text(crossing: Crossing) -> Text {
+  "{crossing.date} {crossing.from} to {crossing.to} on carnet {crossing.carnet}"
 }
 
 fn place_text(place: Place) -> Text {

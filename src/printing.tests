@@ -137,6 +137,13 @@ test "each crossing is printed with what will come of it" (steps: List<Step>, to
   tour = build(steps)
   report = Report.of(tour, march(today))
   var expected = Set<Text>()
+  for listed in report.unstamped {
+    planned = listed.crossing
+    for item in listed.items {
+      expected.add("! {planned.date} {planned.from} {planned.to} {planned.carnet} {item}")
+    }
+  }
+
   for leg in report.legs {
     route = "{leg.crossing.date} {leg.crossing.from} {leg.crossing.to} {leg.crossing.carnet}"
     if leg.is_refused {
@@ -164,10 +171,12 @@ test "every crossing has lines of its own, in the plan's order" (steps: List<Ste
   report = Report.of(build(steps), march(today))
 
   // A crossing has a line for each wrong place that its items will be in, or else just one.
-  expected = report.legs.flat_map(leg => {
-    planned = leg.crossing
-    route = "{planned.date} {planned.from} to {planned.to} on carnet {planned.carnet}"
-    List.filled(max(Set.of(leg.misplaced.map(wrong => "{wrong.place}")).size, 1), route)
+  to_come = report.legs.flat_map(leg => {
+    List.filled(max(Set.of(leg.misplaced.map(wrong => "{wrong.place}")).size, 1), leg.crossing)
+  })
+
+  expected = (report.unstamped.map(listed => listed.crossing) + to_come).map(planned => {
+    "{planned.date} {planned.from} to {planned.to} on carnet {planned.carnet}"
   })
 
   (_, rest) = report_text(report).cut_text("\nItinerary\n")
@@ -225,6 +234,18 @@ test "a border that's crossed twice in a day is printed twice" {
       2027-03-12 GB to EU on carnet A: allowed
       2027-03-12 EU to GB on carnet A: allowed
       2027-03-12 GB to EU on carnet A: allowed
+
+    """)
+}
+
+test "so is one that nobody had stamped, each time with its own items" {
+  tour = tour_with([], [crossing(5, "GB", "EU", "tuba harp"), crossing(5, "GB", "EU", "cello")])
+  expect report_text(Report.of(tour, march(10))).contains("""
+    Itinerary
+    ! 2027-03-05 GB to EU on carnet A: its day has passed, with no entry stamp
+        tuba, harp
+    ! 2027-03-05 GB to EU on carnet A: its day has passed, with no entry stamp
+        cello
 
     """)
 }

@@ -7,6 +7,7 @@ import ./forms { Stock }
 import ./gaps { LateExit, MissingStamp }
 import ./history { History, Obligation }
 import ./itinerary { Itinerary, Leg }
+import ./passed { Unstamped }
 import ./so_far
 import ./stragglers
 import ./tally
@@ -34,6 +35,8 @@ pub data Report {
   open_entries: List<OpenEntry>,
   missing_stamps: List<MissingStamp>,
   late_exits: List<LateExit>,
+  // The crossings whose day has passed without an entry stamp, by date.
+  unstamped: List<Unstamped>,
   legs: List<Leg>,
   // How many of the first legs each item has got past, by today's stamps.
   legs_behind: Map<Text, Size>,
@@ -80,6 +83,10 @@ pub fn Report.of(tour: Tour, today: Date) -> Report {
   claim every late in result.late_exits {
     tour.homes.get(late.item) is some(home) and gaps.is_late(late, home, stamps, tour)
   }
+
+  // So is every item that no stamp accounts for, on a crossing whose day has passed.
+  claim passed.has_every_unstamped(result.unstamped, tour, stamps, today)
+  claim every listed in result.unstamped { passed.is_real(listed, tour, stamps, today) }
 
   // Every remaining crossing is checked against where its items will be.
   claim identical(result.legs, Itinerary.of(tour, result.past, today).legs)
@@ -130,6 +137,7 @@ pub fn Report.of(tour: Tour, today: Date) -> Report {
     open_entries: listed,
     missing_stamps: missing,
     late_exits: gaps.late_exits(past, tour),
+    unstamped: passed.unstamped_crossings(tour, past, today),
     legs: plan.legs,
     legs_behind: plan.behind,
     ending_abroad: abroad,
@@ -147,6 +155,7 @@ pub fn Report.is_all_clear(self) -> Bool {
   @open_entries.all(open => open.is_on_course())
     and @missing_stamps.is_empty()
     and @late_exits.is_empty()
+    and @unstamped.is_empty()
     and @legs.all(leg => not leg.is_refused and leg.misplaced.is_empty())
     and @ending_abroad.is_empty()
     and @stocks.all(stock => stock.runs_out is none and not stock.needs_recount)

@@ -1,0 +1,149 @@
+// Checks the crossings whose day has passed against the stamps.
+import time { Date }
+import ./forecast { has_arrived, lands }
+import ./history { History, ItemHistory }
+import ./tour { Crossing, Stamp, Tour }
+import ./trail
+
+// A crossing whose day has passed, and those of its items that no stamp accounts for.
+pub data Unstamped { crossing: Crossing, items: List<Text> }
+
+// A flight may land on the day after it's planned.
+const landing_days = 1
+
+// Returns them by date, and those of one day in the order entered.
+pub fn unstamped_crossings(tour: Tour, past: History, today: Date) -> List<Unstamped> {
+  proved require past.follows_items_of(tour)
+  claim has_every_unstamped(result, tour, past.stamps, today)
+  claim every listed in result { is_real(listed, tour, past.stamps, today) }
+
+  positions = positions_of(past)
+  var unstamped = List<Unstamped>()
+  for at, crossing in tour.crossings {
+    invariant every listed in unstamped { is_real(listed, tour, past.stamps, today) }
+    invariant every i in 0..at {
+      tour.crossings[i].date >= today or reports(unstamped, tour.crossings[i], tour, past.stamps)
+    }
+
+    if crossing.date >= today { continue }
+    prove every item in crossing.items {
+      any found in past.items { found.item == item }
+    }
+
+    items = unaccounted_items(crossing, past, positions)
+    prove every item in crossing.items {
+      items.has(item) == lacks_stamp(item, crossing, tour, past.stamps)
+    }
+
+    if not items.is_empty() { unstamped.push(Unstamped { crossing, items }) }
+  }
+
+  unstamped.sorted_by(listed => listed.crossing.date)
+}
+
+// Returns where each item is in the history.
+fn positions_of(past: History) -> Map<Text, Size> {
+  claim every at, found in past.items { result.get(found.item) == at }
+
+  var positions = Map<Text, Size>()
+  for at, found in past.items { positions[found.item] = at }
+  positions
+}
+
+fn unaccounted_items(crossing: Crossing, past: History, positions: Map<Text, Size>) -> List<Text> {
+  proved require every at, found in past.items { positions.get(found.item) == at }
+  claim every item in result { crossing.items.has(item) }
+  claim every found in past.items {
+    result.has(found.item)
+      == (crossing.items.has(found.item)
+        and not has_arrived(found.item, found.home, past.stamps, crossing))
+  }
+
+  var items = List<Text>()
+  candidates = not_stamped_in(crossing, past.stamps)
+  for at, item in candidates {
+    invariant every other in items { crossing.items.has(other) }
+    invariant every found in past.items {
+      items.has(found.item)
+        == (candidates[..at].has(found.item)
+          and not forecast.begins_day_in(
+            crossing.to, found.item, found.home, past.stamps, crossing.date,
+          ))
+    }
+
+    if not was_there_already(past.items[positions[item]], crossing, past.stamps) {
+      items.push(item)
+    }
+  }
+
+  items
+}
+
+// Returns the crossing's items that are on no entry to its destination, on its day or the next.
+fn not_stamped_in(crossing: Crossing, stamps: [Stamp]) -> List<Text> {
+  proved require history.is_by_date(stamps)
+  claim every item: Text {
+    result.has(item)
+      == (crossing.items.has(item) and not any stamp in stamps { lands(item, stamp, crossing) })
+  }
+
+  var items = crossing.items.keys()
+  for at in stamps.partition_point(stamp => stamp.date < crossing.date)..stamps.size {
+    invariant every item: Text {
+      items.has(item)
+        == (crossing.items.has(item) and not any i in 0..at { lands(item, stamps[i], crossing) })
+    }
+
+    stamp = stamps[at]
+    if time.days_between(crossing.date, stamp.date) > landing_days { break }
+    if stamp.direction is :entry(_) and stamp.country == crossing.to {
+      items.retain(item => not stamp.items.has(item))
+    }
+  }
+
+  items
+}
+
+fn was_there_already(found: ItemHistory, crossing: Crossing, stamps: [Stamp]) -> Bool {
+  proved require trail.is_trail_of(found.stays, found.item, found.home, stamps)
+  proved require history.is_by_date(stamps)
+  claim result == forecast.begins_day_in(crossing.to, found.item, found.home, stamps, crossing.date)
+
+  stay = found.stays[found.last_stay_before(crossing.date, stamps)]
+  has_left = stay.exit is some(exit) and stamps[exit].date < crossing.date
+  proof history.earlier_stamps_come_first(crossing.date, stamps)
+  stay.country == crossing.to and not has_left
+}
+
+pub spec fn has_every_unstamped(
+  unstamped: [Unstamped],
+  tour: Tour,
+  stamps: [Stamp],
+  today: Date,
+) -> Bool {
+  every planned in tour.crossings {
+    planned.date >= today or reports(unstamped, planned, tour, stamps)
+  }
+}
+
+spec fn reports(unstamped: [Unstamped], planned: Crossing, tour: Tour, stamps: [Stamp]) -> Bool {
+  every item in planned.items {
+    not lacks_stamp(item, planned, tour, stamps) or any listed in unstamped {
+      identical(listed.crossing, planned) and listed.items.has(item)
+    }
+  }
+}
+
+// The crossing was planned for a day that has passed, and each of these items does lack its stamp.
+pub spec fn is_real(listed: Unstamped, tour: Tour, stamps: [Stamp], today: Date) -> Bool {
+  listed.crossing.date < today
+    and (any planned in tour.crossings { identical(listed.crossing, planned) })
+    and not listed.items.is_empty()
+    and every item in listed.items {
+      listed.crossing.items.has(item) and lacks_stamp(item, listed.crossing, tour, stamps)
+    }
+}
+
+spec fn lacks_stamp(item: Str, crossing: Crossing, tour: Tour, stamps: [Stamp]) -> Bool {
+  tour.homes.get(item) is some(home) and not has_arrived(item, home, stamps, crossing)
+}

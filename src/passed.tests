@@ -1,0 +1,50 @@
+import ./samples { crossing, entry, exit, march, tour_with }
+
+// Returns the items that lack a stamp for this crossing on 31 March.
+fn lacking(planned: Crossing, stamps: [Stamp]) -> List<Text> {
+  tour = tour_with(stamps, [planned])
+  unstamped_crossings(tour, History.of(tour, march(31)), march(31)).flat_map(listed => listed.items)
+}
+
+fn to_japan() -> Crossing { crossing(5, "GB", "JP", "harp") }
+
+test "an entry on the day or the next will do, on any carnet" {
+  expect lacking(to_japan(), [entry(each(5, 6), "JP", "harp", on: each("A", "B"))]).is_empty()
+}
+
+test "no other stamp from that day on will" {
+  stamp = each(
+    exit(5, "GB", "harp"),
+    exit(5, "JP", "harp"),
+    entry(5, "US", "harp"),
+    entry(5, "JP", "cello"),
+    entry(7, "JP", "harp"),
+  )
+
+  expect lacking(to_japan(), [stamp]) == ["harp"]
+}
+
+test "an item that flew ahead has to be there still, as the day begins" {
+  ahead = entry(2, "JP", "harp", on: "B")
+  expect lacking(to_japan(), [ahead, exit(5, "JP", "harp", on: "B")]).is_empty()
+  expect lacking(to_japan(), [ahead, exit(4, "JP", "harp", on: "B")]) == ["harp"]
+  expect lacking(to_japan(), [ahead, entry(4, "US", "harp")]) == ["harp"]
+}
+
+test "being at home counts, unless it was stamped out" {
+  way_home = crossing(5, "JP", "GB", "harp tuba")
+  expect lacking(way_home, [exit(4, "GB", "tuba")]) == ["tuba"]
+}
+
+test "a crossing lacks its stamp even if its carnet had expired" {
+  expect lacking(crossing(25, "GB", "JP", "harp"), []) == ["harp"]
+}
+
+test "today's crossing doesn't lack one yet" {
+  expect lacking(crossing(31, "GB", "JP", "harp"), []).is_empty()
+}
+
+test "the day after the last of February is the first of March" {
+  date = Date.of(2027, 2, 28) else panic("that's a date")
+  expect lacking(Crossing { ..to_japan(), date }, [entry(1, "JP", "harp")]).is_empty()
+}

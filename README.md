@@ -19,6 +19,7 @@ Each line is one fact, and a line that begins with `#` is a comment.
 | Line | What it says |
 |-|-|
 | `carnet GB-27 home GB expires 2027-03-31` | There's a carnet, good through that day. |
+| `carnet GB-28 home GB expires 2028-03-31 replaces GB-27` | It replaces one on an earlier line, with the same home. The old one can still be used. |
 | `items GB-27: cello, cello case, harp` | Its items, on as many lines as you like, after its own. |
 | `forms 2027-03-01 GB-27: export 1, import 4, reexport 4, reimport 1` | Its unused forms at the start of that day. Stamps from then on are taken off. |
 | `exit 2027-03-01 GB-27 GB: all` | An exit stamp. |

@@ -11,7 +11,7 @@ InvalidLine is Shown {
 data Unreadable { reason: Text }
 
 table Keyword | usage: Str                                      | lists_goods: Bool {
-  carnet      | "carnet NAME home COUNTRY expires DATE"         | true
+  carnet      | "carnet NAME home COUNTRY expires DATE [replaces OLD]" | true
   items       | "items CARNET: ITEM, ..."                       | true
   forms       | "forms DATE CARNET: KIND COUNT, ..."            | false
   exit        | "exit DATE CARNET COUNTRY: ITEMS"               | false
@@ -59,6 +59,8 @@ fn read_line(edit tour: Tour, line: Str, reading_goods: Bool) {
   match (words[..], list) {
     (["carnet", name, "home", home, "expires", expires], none) =>
       tour.add_carnet(name, read_country(home), read_date(expires))
+    (["carnet", name, "home", home, "expires", expires, "replaces", earlier], none) =>
+      tour.add_carnet(name, read_country(home), read_date(expires), earlier)
     (["items", carnet], some(names)) => add_items(edit tour, carnet, names)
     (["forms", date, carnet], some(counts)) =>
       count_forms(edit tour, read_date(date), carnet, counts)

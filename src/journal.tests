@@ -4,7 +4,7 @@ import ./samples { crossing, entry, exit, march, small_tour, tour_with }
 const goods = """
   carnet A home GB expires 2027-03-20
   items A: cello, harp, tuba
-  carnet B home GB expires 2027-03-31
+  carnet B home GB expires 2027-03-31 replaces A
   items B: cello, harp, tuba
 
   """
@@ -120,27 +120,32 @@ test "an item's name may have spaces, signs and accents" {
   expect tour.homes.keys()[3..] == ["flûte #2: case", "all-weather cover"]
 }
 
-table BadLine | line: Str                                     | reason: Str {
-  keyword     | "stamp 2027-03-01"                            | "a line begins with carnet, items, forms, exit, entry, plan or #"
-  no_keyword  | ": cello"                                     | "a line begins with carnet, items, forms, exit, entry, plan or #"
-  no_list     | "exit 2027-03-01 A GB"                        | "expected exit DATE CARNET COUNTRY: ITEMS"
-  empty_list  | "exit 2027-03-01 A GB:"                       | "an item's name is missing"
-  date        | "exit 2027-02-30 A GB: all"                   | "2027-02-30 isn't a date, such as 2027-03-01"
-  country     | "exit 2027-03-01 A Japan: all"                | "Japan isn't a two-letter country code"
-  carnet      | "exit 2027-03-01 Z GB: all"                   | "there's no carnet Z"
-  item        | "exit 2027-03-01 A GB: celo"                  | "celo isn't on carnet A"
-  exception   | "exit 2027-03-01 A GB: all except celo"       | "celo isn't on carnet A"
+table BadLine | line: Str                                        | reason: Str {
+  keyword     | "stamp 2027-03-01"                               | "a line begins with carnet, items, forms, exit, entry, plan or #"
+  no_keyword  | ": cello"                                        | "a line begins with carnet, items, forms, exit, entry, plan or #"
+  no_list     | "exit 2027-03-01 A GB"                           | "expected exit DATE CARNET COUNTRY: ITEMS"
+  empty_list  | "exit 2027-03-01 A GB:"                          | "an item's name is missing"
+  date        | "exit 2027-02-30 A GB: all"                      | "2027-02-30 isn't a date, such as 2027-03-01"
+  country     | "exit 2027-03-01 A Japan: all"                   | "Japan isn't a two-letter country code"
+  carnet      | "exit 2027-03-01 Z GB: all"                      | "there's no carnet Z"
+  item        | "exit 2027-03-01 A GB: celo"                     | "celo isn't on carnet A"
+  exception   | "exit 2027-03-01 A GB: all except celo"          | "celo isn't on carnet A"
   nothing     | "exit 2027-03-01 A GB: all except cello, harp, tuba" | "no items are listed"
-  twice       | "exit 2027-03-01 A GB: harp, harp"            | "harp is listed twice"
-  same_carnet | "carnet A home GB expires 2027-12-31"         | "there's already a carnet A"
-  deadline    | "entry 2027-03-02 A JP until 2027-03-01: all" | "the last day for leaving is before the entry"
-  no_border   | "plan 2027-03-02 A JP to JP: all"             | "a crossing needs two different countries"
-  reserved    | "items A: all"                                | "an item can't be called all"
-  all_except  | "items A: all except harp"                    | "an item can't be called all except harp"
-  form        | "forms 2027-03-01 A: blue 1"                  | "a form is export, import, reexport or reimport, not blue"
-  no_count    | "forms 2027-03-01 A: import"                  | "expected forms DATE CARNET: KIND COUNT, ..."
-  negative    | "forms 2027-03-01 A: import -1"               | "-1 isn't a number of forms"
-  recounted   | "forms 2027-03-01 A: import 1, import 2"      | "import is counted twice"
+  twice       | "exit 2027-03-01 A GB: harp, harp"               | "harp is listed twice"
+  same_carnet | "carnet A home GB expires 2027-12-31"            | "there's already a carnet A"
+  no_old      | "carnet C home GB expires 2027-12-31 replaces"   | "expected carnet NAME home COUNTRY expires DATE [replaces OLD]"
+  unknown_old | "carnet C home GB expires 2027-12-31 replaces Z" | "there's no earlier carnet Z to replace"
+  own_old     | "carnet C home GB expires 2027-12-31 replaces C" | "there's no earlier carnet C to replace"
+  later_old   | "carnet C home GB expires 2027-12-31 replaces D\ncarnet D home GB expires 2027-12-31" | "there's no earlier carnet D to replace"
+  foreign_old | "carnet C home US expires 2027-12-31 replaces A" | "carnet A has another home, GB"
+  deadline    | "entry 2027-03-02 A JP until 2027-03-01: all"    | "the last day for leaving is before the entry"
+  no_border   | "plan 2027-03-02 A JP to JP: all"                | "a crossing needs two different countries"
+  reserved    | "items A: all"                                   | "an item can't be called all"
+  all_except  | "items A: all except harp"                       | "an item can't be called all except harp"
+  form        | "forms 2027-03-01 A: blue 1"                     | "a form is export, import, reexport or reimport, not blue"
+  no_count    | "forms 2027-03-01 A: import"                     | "expected forms DATE CARNET: KIND COUNT, ..."
+  negative    | "forms 2027-03-01 A: import -1"                  | "-1 isn't a number of forms"
+  recounted   | "forms 2027-03-01 A: import 1, import 2"         | "import is counted twice"
 }
 
 test "a line that can't be read is refused, with its number and the reason" {

@@ -141,3 +141,41 @@ test "an item may make a crossing early or a day late, but no later" with scenar
 
   expect_on("2027-03-09", tour, CommandResult { exit_code: 1, stdout: printed })
 }
+
+test "an item can move along a chain of carnets that replace each other" with scenarios {
+  tour = """
+    carnet A home GB expires 2027-03-15
+    items A: cello, harp
+    carnet B home GB expires 2027-03-31 replaces A
+    items B: harp
+    carnet C home GB expires 2027-12-31 replaces B
+    items C: cello, harp
+    forms 2027-03-01 C: import 1, reexport 1, reimport 1
+    plan 2027-03-01 A GB to JP: all
+    exit 2027-03-01 A GB: all
+    entry 2027-03-02 A JP: all
+    exit 2027-03-09 A JP: all
+    entry 2027-03-09 C JP: all
+    plan 2027-04-20 C JP to GB: all
+    """
+
+  printed = """
+    Customs report for 2027-03-10
+
+    Open obligations
+      JP since 2027-03-09 on carnet C, leave by 2027-12-31: leaves on 2027-04-20
+        cello, harp
+
+    Itinerary
+      2027-04-20 JP to GB on carnet C: allowed
+
+    Forms
+      C reexport: 1 unused, 1 needed
+      C reimport: 1 unused, 1 needed
+
+    All clear.
+
+    """
+
+  expect_on("2027-03-10", tour, CommandResult { stdout: printed })
+}

@@ -7,8 +7,9 @@ pub fn march(day: Int) -> Date { Date.of(2027, 3, day) else panic("March has 31 
 // Carnet A expires on 20 March, and B replaces it until the 31st. Both list the same three items.
 pub fn small_tour() -> Tour {
   var tour = Tour.new()
-  for (name, last_day) in [("A", 20), ("B", 31)] {
-    tour.add_carnet(name, "GB", march(last_day))
+  tour.add_carnet("A", "GB", march(20))
+  tour.add_carnet("B", "GB", march(31), replaces: "A")
+  for name in ["A", "B"] {
     for item in ["cello", "harp", "tuba"] { tour.add_item(name, item) }
   }
 

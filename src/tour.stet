@@ -7,7 +7,13 @@ import time { Date }
 pub type Country = Text where it.size == 2 and it.bytes.all(letter => letter is 'A'..='Z')
 
 // A carnet is good through the whole of the day on which it expires.
-pub data Carnet { home: Country, expires: Date, items: Set<Text> = Set() }
+pub data Carnet {
+  home: Country,
+  expires: Date,
+  items: Set<Text> = Set(),
+  // The carnets that it replaces, directly or through a chain. They can still be used.
+  replaces: Set<Text> = Set(),
+}
 
 // An entry may have a last day for leaving, which the customs officer writes on it.
 pub type Direction = entry(until: Date?) | exit
@@ -36,6 +42,8 @@ pub data FormCount { date: Date, carnet: Text, form: Form, unused: Size }
 pub type Mistake =
   | unknown_carnet(Text)
   | repeated_carnet(Text)
+  | nothing_to_replace(Text)
+  | replaces_other_home(carnet: Text, home: Country)
   | repeated_item(Text)
   | unlisted_item(item: Text, carnet: Text)
   | other_home(item: Text, home: Country)
@@ -48,6 +56,8 @@ Mistake is Shown {
     match self {
       :unknown_carnet(name) => "there's no carnet {name}"
       :repeated_carnet(name) => "there's already a carnet {name}"
+      :nothing_to_replace(name) => "there's no earlier carnet {name} to replace"
+      :replaces_other_home(name, home) => "carnet {name} has another home, {home}"
       :repeated_item(item) => "{item} is listed twice"
       :unlisted_item(item, carnet) => "{item} isn't on carnet {carnet}"
       :other_home(item, home) => "{item} is on another carnet, whose home is {home}"
@@ -83,14 +93,23 @@ pub fn Tour.carnet(self, name: Str) -> read Carnet fails Mistake {
   @carnets.get(name) else fail Mistake.unknown_carnet(name)
 }
 
-pub fn Tour.add_carnet(edit self, name: Str, home: Country, expires: Date) fails Mistake {
-  claim fails == (old @carnets).has(name)
+// It may replace a carnet that was added earlier, and has the same home.
+pub fn Tour.add_carnet(edit self, name: Str, home: Country, expires: Date, replaces: Str? = none)
+    fails Mistake {
+  claim succeeds
+    == (not (old @carnets).has(name)
+      and (if replaces is some(earlier) { (old @carnets).get(earlier)?.home == home }))
   claim if fails { identical(self, old self) }
   claim if succeeds {
     @carnets.get(name) is some(added)
       and added.home == home
       and added.expires == expires
       and added.items.is_empty()
+      and every other: Text {
+        added.replaces.has(other)
+          == (replaces is some(earlier)
+            and (other == earlier or (old @carnets)[earlier].replaces.has(other)))
+      }
   }
 
   claim every other: Text {
@@ -100,7 +119,15 @@ pub fn Tour.add_carnet(edit self, name: Str, home: Country, expires: Date) fails
   claim identical(self, Tour { ..old self, carnets: @carnets })
 
   if @carnets.has(name) { fail Mistake.repeated_carnet(name) }
-  @carnets[name] = Carnet { home, expires }
+  var carnet = Carnet { home, expires }
+  if replaces is some(earlier) {
+    replaced = @carnets.get(earlier) else fail Mistake.nothing_to_replace(earlier)
+    if replaced.home != home { fail Mistake.replaces_other_home(earlier, replaced.home) }
+    carnet.replaces = replaced.replaces
+    carnet.replaces.add(earlier)
+  }
+
+  @carnets[name] = carnet
 }
 
 pub fn Tour.add_item(edit self, carnet_name: Str, item: Str) fails Mistake {
@@ -113,6 +140,7 @@ pub fn Tour.add_item(edit self, carnet_name: Str, item: Str) fails Mistake {
     @carnets.get(name) is some(after)
       and after.home == before.home
       and after.expires == before.expires
+      and identical(after.replaces, before.replaces)
   }
 
   claim identical(self, Tour { ..old self, carnets: @carnets, homes: @homes })

@@ -8,6 +8,15 @@ test "a carnet and its items are listed once" {
   expect tour == small_tour()
 }
 
+test "a carnet can replace an earlier one with the same home, and so all that that one did" {
+  var tour = small_tour()
+  expect tour.add_carnet("C", "GB", march(31), replaces: "Z") fails :nothing_to_replace("Z")
+  expect tour.add_carnet("C", "US", march(31), replaces: "B") fails :replaces_other_home("B", "GB")
+  expect tour == small_tour()
+  tour.add_carnet("C", "GB", march(31), replaces: "B")
+  expect tour.carnet("C").replaces.keys() == ["A", "B"]
+}
+
 test "an item has one home" {
   var tour = small_tour()
   tour.add_carnet("C", "US", march(31))

@@ -179,3 +179,20 @@ test "an item can move along a chain of carnets that replace each other" with sc
 
   expect_on("2027-03-10", tour, CommandResult { stdout: printed })
 }
+
+test "two cases of one name don't pass for one" with scenarios {
+  tour = """
+    carnet A home GB expires 2027-12-31
+    items A: cello, trunk
+    forms 2027-03-01 A: export 1, import 1, reexport 1, reimport 1
+    carnet B home GB expires 2027-12-31
+    items B: trunk
+    plan 2027-03-05 A GB to JP: all
+    plan 2027-03-05 B GB to JP: all
+    plan 2027-03-20 A JP to GB: all
+    plan 2027-03-20 B JP to GB: all
+    """
+
+  stderr = "customs: line 5: trunk is also on carnet A, and neither replaces the other\n"
+  expect_on("2027-03-01", tour, CommandResult { exit_code: 2, stderr })
+}

@@ -82,6 +82,10 @@ pub type Tour {
   claim every _, carnet in @carnets {
     every item in carnet.items { @homes.get(item) == carnet.home }
   }
+  // It follows them by name, so two different cases mustn't share one.
+  claim every name, carnet in @carnets {
+    every item in carnet.items { may_list(item, name, @carnets) }
+  }
   claim every stamp in @stamps { are_listed(stamp.items, stamp.carnet, @carnets) }
   claim every crossing in @crossings {
     are_listed(crossing.items, crossing.carnet, @carnets) and crossing.from != crossing.to
@@ -205,4 +209,14 @@ fn Tour.check_items(self, carnet_name: Str, items: Set<Text>) {
 spec fn are_listed(items: Set<Text>, carnet_name: Str, carnets: Map<Text, Carnet>) -> Bool {
   carnet = carnets.get(carnet_name) else return false
   not items.is_empty() and every item in items { carnet.items.has(item) }
+}
+
+// Any other carnet that lists the item replaces this one, or is replaced by it.
+spec fn may_list(item: Str, carnet_name: Str, carnets: Map<Text, Carnet>) -> Bool {
+  carnet = carnets.get(carnet_name) else return false
+  every name, other in carnets {
+    if name != carnet_name and other.items.has(item) {
+      carnet.replaces.has(name) or other.replaces.has(carnet_name)
+    }
+  }
 }

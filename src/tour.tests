@@ -1,3 +1,4 @@
+import ./generated { Few }
 import ./samples { crossing, entry, exit, march, small_tour }
 
 test "a carnet and its items are listed once" {
@@ -23,6 +24,40 @@ test "an item has one home" {
   expect tour.add_item("C", "cello") fails :other_home("cello", "GB")
   tour.add_item("C", "banjo")
   expect tour.homes["banjo"] == "US" and tour.carnet("C").items.size == 1
+}
+
+// Carnet n replaces carnet olds[n], if that's an earlier one.
+fn descends_from(carnet: Int, ancestor: Int, olds: [Few?; 4]) -> Bool {
+  olds[carnet] is some(earlier)
+    and earlier < carnet
+    and (earlier == ancestor or descends_from(earlier, ancestor, olds))
+}
+
+test "a name is shared just along a chain of carnets, in whatever order they list it" (
+  olds: [Few?; 4],
+  listings: List<Few>,
+) {
+  var tour = Tour.new(), holders = List<Int>()
+  for n, earlier in olds {
+    if earlier is some(other) and other < n {
+      tour.add_carnet("C{n}", "GB", march(31), replaces: "C{other}")
+    } else {
+      tour.add_carnet("C{n}", "GB", march(31))
+    }
+  }
+
+  for n in listings {
+    if holders.has(n) { continue }
+    strangers = holders.filter(
+      other => not descends_from(n, other, olds) and not descends_from(other, n, olds)
+    )
+    if strangers.is_empty() {
+      tour.add_item("C{n}", "trunk")
+      holders.push(n)
+    } else {
+      expect tour.add_item("C{n}", "trunk") fails
+    }
+  }
 }
 
 test "a stamp that can't be right is refused, and changes nothing" {

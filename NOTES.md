@@ -14,9 +14,6 @@
 - **How long may an item be between borders?** Until its next planned crossing from the country that
   it left, as freight may go by sea. So a cello that flew ahead, and whose entry wasn't entered,
   isn't reported until the rest have crossed. The alternative is a limit of some days.
-- **Is one name on two carnets one item?** Yes, so that a carnet can be replaced. So two cases of one
-  name pass for one, and the second carnet's crossing may read "already there", and need no forms.
-  The alternative is to have the journal say which carnet replaces which.
 - **When has "the tour moved on"?** When most of an item's company has: see "left behind" below.
 - **Are "unused forms" those at the start of the tour, or those left now?** Either. A count has a
   date, and the stamps from that day on are taken off it. One that's dated after today is ignored,
@@ -35,10 +32,11 @@
 7. We're never told "All clear" while an item is flagged, overdue or due to leave too late, a stamp
    is missing, a crossing is refused, or forms are short.
 8. We're never told "All clear" while an item lacks the stamp for a crossing whose day has passed.
+9. One name on two carnets is never taken for one item unless one carnet replaces the other.
 
 ## Other rules
-- Items are told apart by their exact names. One that's on two carnets is one item, and those
-  carnets must have the same home.
+- Items are told apart by their exact names. Two carnets that both replace a third don't replace each
+  other, so they can't share a name.
 - Being at home is no obligation, and any carnet's exit will do there. A missing stamp at home is
   still reported.
 - A second entry to the same country, or an exit on another carnet, flags the earlier entry too. To

@@ -31,6 +31,9 @@ two-letter code, and a customs union is one country, such as EU. Each stamp take
 to leave home, `import` to enter another country, `reexport` to leave it and `reimport` to come home.
 [NOTES.md](NOTES.md) has the finer rules.
 
+A name may be on two carnets only if one replaces the other, directly or through a chain, and it's
+then one item. Otherwise the line that lists it again is refused.
+
 Once a crossing's day has passed, each item on it needs an entry to the destination, on any carnet,
 dated that day or the next. It needs none if the stamps before that day leave it there, not stamped
 out, and being at home counts. Any other item is reported until the stamp is entered or the plan is
@@ -65,6 +68,9 @@ These are proved for every `Tour` on which a report is returned, and for any day
 - **What's entered.** A `Tour` accepts a stamp, a crossing or a count just if it's valid, and keeps
   it unchanged. The report follows every item that's stamped or planned. Stamps up to today, and
   crossings from today on, count by date, and those of one day in the order entered.
+- **Shared names.** A carnet can replace just an earlier one with the same home. A carnet accepts
+  a new name just if each other carnet that lists it replaces that one or is replaced by it, directly
+  or through a chain. So no two unrelated carnets ever share a name.
 - **Pairing.** An exit closes only items that are listed on it. Each is closed against one earlier
   entry, the latest that's open in that country and, abroad, on that carnet. No entry is closed twice.
 - **Open obligations.** They're exactly the entries abroad that no exit has closed, such as the first

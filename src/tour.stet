@@ -46,7 +46,7 @@ pub type Mistake =
   | replaces_other_home(carnet: Text, home: Country)
   | repeated_item(Text)
   | unlisted_item(item: Text, carnet: Text)
-  | other_home(item: Text, home: Country)
+  | on_other_carnet(item: Text, carnet: Text)
   | no_items
   | deadline_before_entry
   | no_border
@@ -60,7 +60,8 @@ Mistake is Shown {
       :replaces_other_home(name, home) => "carnet {name} has another home, {home}"
       :repeated_item(item) => "{item} is listed twice"
       :unlisted_item(item, carnet) => "{item} isn't on carnet {carnet}"
-      :other_home(item, home) => "{item} is on another carnet, whose home is {home}"
+      :on_other_carnet(item, carnet) =>
+        "{item} is also on carnet {carnet}, and neither replaces the other"
       :no_items => "no items are listed"
       :deadline_before_entry => "the last day for leaving is before the entry"
       :no_border => "a crossing needs two different countries"
@@ -85,6 +86,9 @@ pub type Tour {
   // It follows them by name, so two different cases mustn't share one.
   claim every name, carnet in @carnets {
     every item in carnet.items { may_list(item, name, @carnets) }
+  }
+  claim every _, carnet in @carnets {
+    every earlier in carnet.replaces { @carnets.get(earlier)?.home == carnet.home }
   }
   claim every stamp in @stamps { are_listed(stamp.items, stamp.carnet, @carnets) }
   claim every crossing in @crossings {
@@ -135,6 +139,7 @@ pub fn Tour.add_carnet(edit self, name: Str, home: Country, expires: Date, repla
 }
 
 pub fn Tour.add_item(edit self, carnet_name: Str, item: Str) fails Mistake {
+  claim succeeds == may_add(item, carnet_name, old @carnets)
   claim if fails { identical(self, old self) }
   claim if succeeds {
     @carnets.get(carnet_name) is some(carnet) and carnet.items.has(item)
@@ -149,12 +154,25 @@ pub fn Tour.add_item(edit self, carnet_name: Str, item: Str) fails Mistake {
 
   claim identical(self, Tour { ..old self, carnets: @carnets, homes: @homes })
 
-  edit carnet = @carnets.get(carnet_name) else fail Mistake.unknown_carnet(carnet_name)
-  if carnet.items.has(item) { fail Mistake.repeated_item(item) }
-  if @homes.get(item) is some(home) and home != carnet.home { fail Mistake.other_home(item, home) }
-
+  @check_new_item(carnet_name, item)
+  edit carnet = @carnets[carnet_name]
   carnet.items.add(item)
   @homes[item] = carnet.home
+}
+
+fn Tour.check_new_item(self, carnet_name: Str, item: Str) {
+  claim succeeds == may_add(item, carnet_name, @carnets)
+
+  carnet = @carnet(carnet_name)
+  if carnet.items.has(item) { fail Mistake.repeated_item(item) }
+  if not @homes.has(item) { return }
+  for name, other in @carnets {
+    if other.items.has(item)
+        and not carnet.replaces.has(name)
+        and not other.replaces.has(carnet_name) {
+      fail Mistake.on_other_carnet(item, name)
+    }
+  }
 }
 
 // A later count replaces an earlier one.
@@ -209,6 +227,11 @@ fn Tour.check_items(self, carnet_name: Str, items: Set<Text>) {
 spec fn are_listed(items: Set<Text>, carnet_name: Str, carnets: Map<Text, Carnet>) -> Bool {
   carnet = carnets.get(carnet_name) else return false
   not items.is_empty() and every item in items { carnet.items.has(item) }
+}
+
+spec fn may_add(item: Str, carnet_name: Str, carnets: Map<Text, Carnet>) -> Bool {
+  carnet = carnets.get(carnet_name) else return false
+  not carnet.items.has(item) and may_list(item, carnet_name, carnets)
 }
 
 // Any other carnet that lists the item replaces this one, or is replaced by it.

@@ -21,9 +21,15 @@ test "a carnet can replace an earlier one with the same home, and so all that th
 test "an item has one home" {
   var tour = small_tour()
   tour.add_carnet("C", "US", march(31))
-  expect tour.add_item("C", "cello") fails :other_home("cello", "GB")
+  expect tour.add_item("C", "cello") fails :on_other_carnet("cello", "A")
   tour.add_item("C", "banjo")
   expect tour.homes["banjo"] == "US" and tour.carnet("C").items.size == 1
+}
+
+test "two carnets that replace the same one can't share a name" {
+  var tour = small_tour()
+  tour.add_carnet("C", "GB", march(31), replaces: "A")
+  expect tour.add_item("C", "cello") fails :on_other_carnet("cello", "B")
 }
 
 // Carnet n replaces carnet olds[n], if that's an earlier one.
@@ -55,7 +61,8 @@ test "a name is shared just along a chain of carnets, in whatever order they lis
       tour.add_item("C{n}", "trunk")
       holders.push(n)
     } else {
-      expect tour.add_item("C{n}", "trunk") fails
+      expect tour.add_item("C{n}", "trunk") fails :on_other_carnet("trunk", other)
+        and strangers.any(stranger => other == "C{stranger}")
     }
   }
 }

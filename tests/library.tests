@@ -39,5 +39,8 @@ test "another program can fill in a tour, and read its report" {
 test "another program can tell what was refused" {
   var tour = Tour.new()
   expect tour.add_item("A", "cello") fails :unknown_carnet("A")
+  for name in ["A", "B"] { tour.add_carnet(name, "GB", march(31)) }
+  tour.add_item("A", "trunk")
+  expect tour.add_item("B", "trunk") fails :on_other_carnet("trunk", "A")
   expect customs.parse_journal("\nitems A: cello") fails customs.InvalidLine { line_number: 2, .. }
 }

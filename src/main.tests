@@ -196,3 +196,37 @@ test "two cases of one name don't pass for one" with scenarios {
   stderr = "customs: line 5: trunk is also on carnet A, and neither replaces the other\n"
   expect_on("2027-03-01", tour, CommandResult { exit_code: 2, stderr })
 }
+
+test "a form count that's dated after today is pointed out, and isn't used" with scenarios {
+  tour = """
+    carnet A home GB expires 2027-12-31
+    items A: cello, harp
+    forms 2027-03-01 A: export 1, import 1, reexport 1, reimport 1
+    forms 2028-03-01 A: import 0, reexport 0
+    forms 2027-03-02 A: export 2
+    forms 2028-03-01 A: reimport 0
+    plan 2027-03-05 A GB to JP: all
+    plan 2027-03-20 A JP to GB: all
+    """
+
+  printed = """
+    Customs report for 2027-03-01
+
+    Itinerary
+      2027-03-05 GB to JP on carnet A: allowed
+      2027-03-20 JP to GB on carnet A: allowed
+
+    Forms
+    ! A: the count of 2028-03-01 is dated after today, and isn't used
+    ! A: the count of 2027-03-02 is dated after today, and isn't used
+      A export: 1 unused, 1 needed
+      A import: 1 unused, 1 needed
+      A reexport: 1 unused, 1 needed
+      A reimport: 1 unused, 1 needed
+
+    Lines marked ! need attention.
+
+    """
+
+  expect_on("2027-03-01", tour, CommandResult { exit_code: 1, stdout: printed })
+}

@@ -14,6 +14,7 @@ pub proof fn all_clear_is_safe(tour: Tour, today: Date) {
   require report.is_all_clear()
 
   claim every stamp in tour.stamps { stamp.date <= today }
+  claim every count in tour.form_counts { count.date <= today }
   claim every planned in tour.crossings {
     planned.date < today or forecast.is_allowed(planned, tour)
   }

@@ -186,9 +186,20 @@ test "every crossing has lines of its own, in the plan's order" (steps: List<Ste
   expect routes == expected
 }
 
-test "each kind of form that's there or needed is printed" (steps: List<Step>, today: Day) {
+test "each count that isn't used is printed, and each kind of form that's there or needed" (
+  steps: List<Step>,
+  today: Day,
+) {
   report = Report.of(build(steps), march(today))
   var expected = List<Text>()
+  for step in steps {
+    if step is :count(day, book, _, _) and day > today {
+      expected.push_unique(
+        "! {book.title}: the count of {march(day)} is dated after today, and isn't used"
+      )
+    }
+  }
+
   for stock in report.stocks {
     name = "{stock.carnet} {stock.form.word}"
     balance = "{name}: {stock.unused} unused, {stock.needed} needed"

@@ -16,8 +16,7 @@
   isn't reported until the rest have crossed. The alternative is a limit of some days.
 - **When has "the tour moved on"?** When most of an item's company has: see "left behind" below.
 - **Are "unused forms" those at the start of the tour, or those left now?** Either. A count has a
-  date, and the stamps from that day on are taken off it. One that's dated after today is ignored,
-  so before a tour, date it today. The alternative is to use it if there's no earlier one.
+  date, and the stamps from that day on are taken off it.
 - **Is a carnet good on its expiry date?** Yes, through the end of that day.
 
 ## Rules that must always hold
@@ -31,7 +30,8 @@
 6. We're never told that there are enough forms when the itinerary needs more than are left.
 7. We're never told "All clear" while an item is flagged, overdue or due to leave too late, a stamp
    is missing, a crossing is refused, or forms are short.
-8. We're never told "All clear" while an item lacks the stamp for a crossing whose day has passed.
+8. We're never told "All clear" while an item lacks the stamp for a crossing whose day has passed,
+   or a form count is being ignored for its date.
 9. One name on two carnets is never taken for one item unless one carnet replaces the other.
 
 ## Other rules
@@ -45,8 +45,9 @@
 - There are no transit forms. Passing through a country is an entry and an exit.
 - A real stamp is never refused for its carnet's expiry. An exit after the deadline closes its
   entry, and stays on the report as a late exit.
-- Stamps dated after today aren't counted, and are listed as a problem. Form counts dated after
-  today are ignored.
+- Stamps dated after today aren't counted, and are listed as a problem.
+- Nor is a form count that's dated after today used, so before a tour, date it today. It needs
+  attention, and comes first under Forms, once for each carnet and date, in the order written.
 - Crossings that lack a stamp come first under Itinerary, by date and then as written, even if the
   carnet had expired. They move nothing, take no forms and change no other finding.
 - An item is "left behind" if more than half of those on its entry stamp have moved on, or if

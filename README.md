@@ -95,12 +95,13 @@ These are proved for every `Tour` on which a report is returned, and for any day
   less the stamps since, and never below 0. Each crossing that moves an item needs an entry form, and
   an exit form unless all that it moves are already stamped out of its start. A kind is said to run
   out just if more are needed than are unused, on the date of the first crossing that finds none.
+  The counts that are set aside are exactly those dated after today.
 - **"All clear"** is given only if no item is flagged, overdue or due to leave too late, no stamp is
   missing, late or in the future, no crossing whose day has passed lacks an entry, no crossing is
-  refused, every item is at each border that it has to cross and ends at home, and no forms are
-  short or need a recount (src/all_clear.stet). The printed report ends with those words just if
-  that's the verdict. A stamp is only known to be missing if another stamp or the plan shows it, so
-  a whole trip that was neither planned nor entered isn't noticed.
+  refused, every item is at each border that it has to cross and ends at home, no forms are short
+  or need a recount, and no count is dated after today (src/all_clear.stet). The printed report ends
+  with those words just if that's the verdict. A stamp is only known to be missing if another stamp
+  or the plan shows it, so a whole trip that was neither planned nor entered isn't noticed.
 
 The claims are at the top of `Report.of`. They're written in the terms of src/tally.stet and
 src/forecast.stet, which share no code with what they check. But the forecast takes it as given which

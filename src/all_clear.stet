@@ -33,7 +33,8 @@ pub proof fn all_clear_is_safe(tour: Tour, today: Date) {
     forms.covers_forecast(stock, ahead) and not stock.needs_recount
   }
 
-  // The claim about borders is proved without this, but only after a long search.
+  // The claims about crossings and borders are proved without these, but only after a long search.
+  proof passed_crossings_were_made(tour, ahead.stamps, today)
   proof no_item_is_misplaced(report.legs, ahead)
   prove every item, home in tour.homes { leaves_in_time(item, home, ahead, today) } by {
     on_course_leaves_in_time(report.open_entries, item, home, ahead, today)

@@ -1,7 +1,6 @@
 // Puts a report, or one item's trail, into words.
 import printf
 import unicode
-import ./forms { Stock }
 import ./gaps { Gap, LateExit }
 import ./history { History, Sighting }
 import ./itinerary { Leg, Place }
@@ -51,7 +50,7 @@ pub fn report_text(report: Report) -> Text {
     future.add("{stamp.date} {side} {stamp.country} on carnet {stamp.carnet}", stamp.items.keys())
   }
 
-  sections = [open, missing, late, future, itinerary_section(report), forms_section(report.stocks)]
+  sections = [open, missing, late, future, itinerary_section(report), forms_section(report)]
   verdict = if report.is_all_clear() { "All clear." } else { "Lines marked ! need attention." }
   "Customs report for {report.today}\n{sections.map(section => section.text()).join("")}\n{verdict}\n"
 }
@@ -137,9 +136,16 @@ fn place_text(place: Place) -> Text {
   }
 }
 
-fn forms_section(stocks: [Stock]) -> Section {
+fn forms_section(report: Report) -> Section {
   var section = Section { title: "Forms" }
-  for stock in stocks {
+  for count in report.future_counts {
+    section.add(
+      "{count.carnet}: the count of {count.date} is dated after today, and isn't used",
+      [],
+    )
+  }
+
+  for stock in report.stocks {
     name = "{stock.carnet} {stock.form.word}"
     if stock.needs_recount {
       section.add("{name}: more were stamped than counted, so recount", [])

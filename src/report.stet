@@ -11,7 +11,7 @@ import ./passed { Unstamped }
 import ./so_far
 import ./stragglers
 import ./tally
-import ./tour { Country, Stamp, Tour }
+import ./tour { Country, FormCount, Stamp, Tour }
 
 // An item that's officially inside a foreign country, and whether the plan gets it out.
 pub data OpenEntry {
@@ -44,6 +44,7 @@ pub data Report {
   stocks: List<Stock>,
   // These are dated after today, and count for nothing in the rest of the report.
   future_stamps: List<Stamp>,
+  future_counts: List<FormCount>,
 }
 
 pub fn Report.of(tour: Tour, today: Date) -> Report {
@@ -57,6 +58,7 @@ pub fn Report.of(tour: Tour, today: Date) -> Report {
 
   claim identical(result.past, History.of(tour, today))
   claim identical(result.future_stamps, tour.stamps.filter(stamp => stamp.date > today))
+  claim result.future_counts == tour.form_counts.filter(count => count.date > today)
 
   // The open entries are just those that still need an exit, with their flags and deadlines.
   claim lists_every_obligation(result.open_entries, result.past)
@@ -143,6 +145,7 @@ pub fn Report.of(tour: Tour, today: Date) -> Report {
     ending_abroad: abroad,
     stocks,
     future_stamps: tour.stamps.filter(stamp => stamp.date > today),
+    future_counts: tour.form_counts.filter(count => count.date > today),
   }
 }
 
@@ -160,6 +163,7 @@ pub fn Report.is_all_clear(self) -> Bool {
     and @ending_abroad.is_empty()
     and @stocks.all(stock => stock.runs_out is none and not stock.needs_recount)
     and @future_stamps.is_empty()
+    and @future_counts.is_empty()
 }
 
 fn open_entries(past: History, plan: Itinerary) -> List<OpenEntry> {

@@ -175,3 +175,12 @@ proof fn no_item_is_misplaced(legs: [Leg], ahead: Forecast) {
 
   claim every item, _ in ahead.tour.homes { is_at_every_border(item, ahead) }
 }
+
+proof fn passed_crossings_were_made(tour: Tour, stamps: [Stamp], today: Date) {
+  require passed.has_every_unstamped([], tour, stamps, today)
+  claim every planned in tour.crossings {
+    planned.date >= today or every item in planned.items {
+      tour.homes.get(item) is some(home) and forecast.has_arrived(item, home, stamps, planned)
+    }
+  }
+}

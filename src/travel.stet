@@ -1,0 +1,81 @@
+// The terms in which claims say which of today's crossings an item has got past. They look only at
+// its stamps, and share no code with src/so_far.stet. None of this is built into the program.
+//
+// A visit is named by the stamp on which the item turned up there, or by -1 for the first, at home.
+import time { Date }
+import ./forecast { last_sighting, stamps_before }
+import ./history { is_unseen }
+import ./tally { ends_visit, turns_up }
+import ./tour { Country, Crossing, Stamp }
+
+// One item, with the stamps up to today and the crossings from today on, both in order.
+pub spec data Travel { item: Str, home: Country, stamps: [Stamp], plan: [Crossing], today: Date }
+
+// The stamps show that the item has made the crossing at this position in the plan, or a later one.
+pub spec fn Travel.has_got_past(self, at: Int) -> Bool {
+  opaque
+
+  any last in at..@plan.size { @is_stamped_past(last) }
+}
+
+// Either it arrived by this crossing, or it was there already and is now on its way out.
+pub spec fn Travel.is_stamped_past(self, at: Int) -> Bool {
+  crossing = @plan.get(at) else return false
+  visit = @visit_before(at + 1) else return false
+  crossing.items.has(@item) and (@visit_before(at) != visit or @is_on_its_way_from(visit))
+}
+
+// The visit that the item is on, once it has made all of its crossings before this position. That's
+// none if one of them is for a later day, or if the stamps don't show it.
+pub spec fn Travel.visit_before(self, at: Int) -> Int? {
+  decreases at
+
+  if at <= 0 { return @overnight_visit() }
+  visit = try @visit_before(at - 1)
+  crossing = try @plan.get(at - 1)
+  if crossing.date > @today { return none }
+  if not crossing.items.has(@item) or @country_of(visit) == crossing.to { return visit }
+  @first_arrival(crossing, visit + 1)
+}
+
+// The first visit from this position on that the item came to by the crossing's route.
+pub spec fn Travel.first_arrival(self, crossing: Crossing, from: Int) -> Int? {
+  claim if result is some(visit) {
+    from <= visit < @stamps.size and @arrives_by(crossing, visit)
+  }
+
+  claim every visit in from..(result else @stamps.size) { not @arrives_by(crossing, visit) }
+  decreases @stamps.size - from
+
+  if from >= @stamps.size { return none }
+  if @arrives_by(crossing, from) { from } else { @first_arrival(crossing, from + 1) }
+}
+
+pub spec fn Travel.arrives_by(self, crossing: Crossing, visit: Int) -> Bool {
+  turns_up(@item, @home, @stamps, visit)
+    and @country_of(visit) == crossing.to
+    and @country_of(last_sighting(@item, @home, @stamps, visit)) == crossing.from
+}
+
+// It was stamped out of this visit today, and hasn't turned up anywhere since that began.
+pub spec fn Travel.is_on_its_way_from(self, visit: Int) -> Bool {
+  is_unseen(@item, @home, @stamps, visit, @stamps.size) and any exit, stamp in @stamps {
+    ends_visit(@item, @home, @stamps, visit, exit) and stamp.date == @today
+  }
+}
+
+// Where the item last turned up before today.
+pub spec fn Travel.overnight_visit(self) -> Int {
+  last_sighting(@item, @home, @stamps, stamps_before(@today, @stamps))
+}
+
+pub spec fn Travel.country_of(self, visit: Int) -> Country {
+  @stamps.get(visit)?.country else @home
+}
+
+// That's where the item last turned up before today, or it has a stamp from there since.
+pub spec fn Travel.has_been_in(self, country: Country) -> Bool {
+  @country_of(@overnight_visit()) == country or any stamp in @stamps {
+    stamp.date >= @today and stamp.country == country and stamp.items.has(@item)
+  }
+}

@@ -33,6 +33,7 @@
 8. We're never told "All clear" while an item lacks the stamp for a crossing whose day has passed,
    or a form count is being ignored for its date.
 9. One name on two carnets is never taken for one item unless one carnet replaces the other.
+10. An item has got past one of today's crossings only if it has been at that destination.
 
 ## Other rules
 - Items are told apart by their exact names. Two carnets that both replace a third don't replace each

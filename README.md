@@ -89,8 +89,13 @@ These are proved for every `Tour` on which a report is returned, and for any day
   by the rule above.
 - **The itinerary.** Every crossing from today on is refused exactly if its carnet will have expired.
   Otherwise it moves each item on it, and reports just those that won't be at its start. But it skips
-  one that's already at its destination, and today's crossings skip one that has got past them.
-  The items that the plan moves and leaves abroad are reported, and no others.
+  one that's already at its destination or entered it today, and one that has got past it. The items
+  that the plan moves and leaves abroad are reported, and no others.
+- **Today's crossings.** An item's crossings are matched, in order, with its stamps from where it
+  last turned up before today. Each takes the next arrival by that route, or none if the item is at
+  the destination already. The item has got past exactly those up to the last that it arrived by, or
+  whose destination it has been stamped out of today without turning up anywhere else. It has been
+  at the destination of each one that lists it, and none is a later day's.
 - **Forms.** There's a stock for every carnet and kind. What's unused is the latest count up to today,
   less the stamps since, and never below 0. Each crossing that moves an item needs an entry form, and
   an exit form unless all that it moves are already stamped out of its start. A kind is said to run
@@ -103,17 +108,14 @@ These are proved for every `Tour` on which a report is returned, and for any day
   with those words just if that's the verdict. A stamp is only known to be missing if another stamp
   or the plan shows it, so a whole trip that was neither planned nor entered isn't noticed.
 
-The claims are at the top of `Report.of`. They're written in the terms of src/tally.stet and
-src/forecast.stet, which share no code with what they check. But the forecast takes it as given which
-of today's crossings each item has got past (src/so_far.stet), so on a day of travel, what's said of
-departures, the itinerary, forms and "All clear" rests on that. It's proved never to include a later
-day's crossing. Whether those terms are the customs officer's rules can't be proved, so examples and
-a clerk's model (src/model.tests) test that.
+The claims are at the top of `Report.of`. They're written in the terms of src/tally.stet,
+src/forecast.stet and src/travel.stet, which share no code with what they check. Whether those terms
+are the customs officer's rules can't be proved, so examples and a clerk's model (src/model.tests)
+test that.
 
 The proofs start at a `Tour`, and stop at the `Report` and its verdict. When the command prints a
 report, its `run` is also proved to return 0 just if that report is all clear. These are only tested,
 by examples and on generated tours:
-- Which of today's crossings an item has got past.
 - Reading the journal, and the command's arguments, local date and errors.
 - The rest of the printed report, including its dates, figures and `!` marks, and `--item`.
 - That "All clear" is given when nothing is wrong, and which items are "left behind".

@@ -8,7 +8,7 @@ pub proof fn all_clear_is_safe(tour: Tour, today: Date) {
     tour,
     stamps: report.past.stamps,
     plan: itinerary.remaining_crossings(tour, today),
-    behind: report.legs_behind,
+    today,
   }
 
   require report.is_all_clear()

@@ -4,13 +4,17 @@ import time { Date }
 import ./itinerary { Place }
 import ./tally { exits, exits_needed, turns_up }
 import ./tour { Country, Crossing, Stamp, Tour }
+import ./travel { Travel }
 
-// The stamps up to today, and the crossings from today on, both in order. `behind` says how many
-// of those crossings each item has already got past, which the forecast takes as given.
-pub spec data Forecast { tour: Tour, stamps: [Stamp], plan: [Crossing], behind: Map<Text, Size> }
+// The stamps up to today, and the crossings from today on, both in order.
+pub spec data Forecast { tour: Tour, stamps: [Stamp], plan: [Crossing], today: Date }
 
 pub spec fn Forecast.is_behind(self, item: Str, at: Int) -> Bool {
-  @behind.get(item) is some(count) and at < count
+  @tour.homes.get(item) is some(home) and @travel_of(item, home).has_got_past(at)
+}
+
+pub spec fn Forecast.travel_of(self, item: Str, home: Country) -> Travel {
+  Travel { item, home, stamps: @stamps, plan: @plan, today: @today }
 }
 
 // Where the item is just before the crossing at this position in the plan.

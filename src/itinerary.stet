@@ -45,13 +45,14 @@ pub data Itinerary {
 pub fn Itinerary.of(tour: Tour, past: History, today: Date) -> Itinerary {
   proved require past.follows_items_of(tour)
   claim result.legs.map(leg => leg.crossing) == remaining_crossings(tour, today)
-  claim result.is_as_forecast(Forecast {
+  spec forecasted = Forecast {
     tour,
     stamps: past.stamps,
     plan: remaining_crossings(tour, today),
-    behind: result.behind,
-  })
+    today,
+  }
 
+  claim result.is_as_forecast(forecasted) and skips_as_stamped(result.behind, forecasted)
   claim so_far.are_all_todays(result.behind, remaining_crossings(tour, today), today)
   claim every leg in result.legs { is_refused_just_if_expired(leg, tour) }
   claim every item, _ in result.first_moves { tour.homes.has(item) }
@@ -65,7 +66,8 @@ pub fn Itinerary.of(tour: Tour, past: History, today: Date) -> Itinerary {
   var first_moves = Map<Text, FirstMove>(), legs = List<Leg>()
   remaining = remaining_crossings(tour, today)
   behind = so_far.crossings_behind(past, remaining, today)
-  spec ahead = Forecast { tour, stamps: past.stamps, plan: remaining, behind }
+  spec ahead = Forecast { tour, stamps: past.stamps, plan: remaining, today }
+  prove skips_as_stamped(behind, ahead)
   for at, crossing in remaining {
     // Each item is where the forecast has it before this crossing, which is why the leg is right.
     invariant Progress { places, first_moves }.is_as_forecast(at, ahead)
@@ -241,6 +243,14 @@ pub spec fn Itinerary.is_as_forecast(self, ahead: Forecast) -> Bool {
     and (every at, leg in @legs { leg_is_as_forecast(leg, at, ahead) })
     and first_moves_are_as_forecast(@first_moves, ahead.plan.size, ahead)
     and places_are_as_forecast(@places, ahead.plan.size, ahead)
+}
+
+// Each item has got past just the crossings that its stamps show, and has been at their
+// destinations.
+pub spec fn skips_as_stamped(behind: Map<Text, Size>, ahead: Forecast) -> Bool {
+  every item, home in ahead.tour.homes {
+    behind.get(item) is some(count) and so_far.is_as_stamped(count, ahead.travel_of(item, home))
+  }
 }
 
 // A crossing needs an entry stamp just if it moves an item, and an exit stamp too unless all that

@@ -49,12 +49,7 @@ pub data Report {
 
 pub fn Report.of(tour: Tour, today: Date) -> Report {
   spec stamps = result.past.stamps
-  spec ahead = Forecast {
-    tour,
-    stamps,
-    plan: itinerary.remaining_crossings(tour, today),
-    behind: result.legs_behind,
-  }
+  spec ahead = Forecast { tour, stamps, plan: itinerary.remaining_crossings(tour, today), today }
 
   claim identical(result.past, History.of(tour, today))
   claim identical(result.future_stamps, tour.stamps.filter(stamp => stamp.date > today))
@@ -94,6 +89,7 @@ pub fn Report.of(tour: Tour, today: Date) -> Report {
   claim identical(result.legs, Itinerary.of(tour, result.past, today).legs)
   claim result.legs.size == ahead.plan.size
   claim so_far.are_all_todays(result.legs_behind, ahead.plan, today)
+  claim itinerary.skips_as_stamped(result.legs_behind, ahead)
   claim every at, leg in result.legs { itinerary.leg_is_as_forecast(leg, at, ahead) }
   claim lists_what_ends_abroad(result.ending_abroad, ahead)
 
@@ -112,7 +108,7 @@ pub fn Report.of(tour: Tour, today: Date) -> Report {
     tour,
     stamps: past.stamps,
     plan: itinerary.remaining_crossings(tour, today),
-    behind: plan.behind,
+    today,
   }
 
   prove every open in listed { is_as_stamped(open, past.stamps, tour) }

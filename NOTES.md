@@ -1,23 +1,11 @@
 # Notes
 
 ## Open questions about the spec
-- **Which entry does an exit close, if an item has two open in one country?** The latest, on the
-  same carnet. The visit that lacks its exit stamp stays flagged.
-- **What if an exit is stamped after the item was seen in the next country?** It's taken as
-  paperwork catching up: it closes the old entry, and doesn't move the item. A day's difference is
-  normal across the date line. Any more is reported as a late exit. So an exit from a country where
-  an older entry is still open, home included, doesn't flag the country that the item is in.
-  The alternative is to take it as a return, which flags that country and misses two more stamps.
-- **Should that day's grace apply at every border?** It does, as the program knows no geography. So
-  an entry to CH on the 5th, and then an exit from EU on the 6th, can be all clear. The alternative
-  is to report every such exit as late, even on a flight from JP to US.
-- **How long may an item be between borders?** Until its next planned crossing from the country that
-  it left, as freight may go by sea. So a cello that flew ahead, and whose entry wasn't entered,
-  isn't reported until the rest have crossed. The alternative is a limit of some days.
-- **When has "the tour moved on"?** When most of an item's company has: see "left behind" below.
-- **Are "unused forms" those at the start of the tour, or those left now?** Either. A count has a
-  date, and the stamps from that day on are taken off it.
-- **Is a carnet good on its expiry date?** Yes, through the end of that day.
+- **Should the way back from a day trip need an entry of its own, once its day has passed?** It needs
+  none, as the item began that day at its destination. So with EU to CH stamped, and CH to EU not,
+  the item is taken to be still in CH. That's all clear if the plan goes on from CH, and needs
+  attention if it goes on from EU. The alternative is to match each past day's crossings with its
+  stamps in order, as today's are.
 
 ## Rules that must always hold
 1. An exit closes only the items listed on it.
@@ -38,6 +26,13 @@
 ## Other rules
 - Items are told apart by their exact names. Two carnets that both replace a third don't replace each
   other, so they can't share a name.
+- If an item has two entries open in one country, an exit closes the latest on the same carnet. The
+  visit that lacks its exit stamp stays flagged.
+- An exit that's stamped after the item was seen in the next country is paperwork catching up. It
+  closes the old entry, home included, and neither moves the item nor flags the country that it's in.
+- Such an exit is late if it's more than a day after that sighting. The day is for the date line, and
+  applies at every border. So an entry to CH on the 5th, and an exit from EU on the 6th, can be all
+  clear.
 - Being at home is no obligation, and any carnet's exit will do there. A missing stamp at home is
   still reported.
 - A second entry to the same country, or an exit on another carnet, flags the earlier entry too. To
@@ -47,15 +42,17 @@
 - A real stamp is never refused for its carnet's expiry. An exit after the deadline closes its
   entry, and stays on the report as a late exit.
 - Stamps dated after today aren't counted, and are listed as a problem.
-- Nor is a form count that's dated after today used, so before a tour, date it today. It needs
+- A form count that's dated after today isn't used, so before a tour, date it today. It needs
   attention, and comes first under Forms, once for each carnet and date, in the order written.
 - Crossings that lack a stamp come first under Itinerary, by date and then as written, even if the
   carnet had expired. They move nothing, take no forms and change no other finding.
-- An item is "left behind" if more than half of those on its entry stamp have moved on, or if
-  more than half of the visiting items that have been in that country with it are now elsewhere.
-  That needs attention even if its own departure is planned.
+- The tour has moved on, and an item is "left behind", if more than half of those on its entry stamp
+  have gone, or if more than half of the visiting items that have been in that country with it are
+  now elsewhere. That needs attention even if its own departure is planned.
 - An item that's stamped out, and not yet in, is missing a stamp unless its next planned crossing
-  is from the country that it left. So date a crossing of several days by its arrival.
+  is from the country that it left. There's no limit in days, as freight may go by sea. So date a
+  crossing of several days by its arrival. A cello that flew ahead, and whose entry wasn't entered,
+  isn't reported until the day of that crossing has passed.
 - A crossing skips items that are already at its destination, or that entered it today and went on.
 - Today's crossings are matched, in order, with the borders that each item has crossed today, so a
   day trip that's over isn't expected again. An item that began the day at a crossing's destination

@@ -124,4 +124,4 @@ by examples and on generated tours:
 - That a report is always returned. Some indexes and lookups are checked at run time, and would stop
   the program if they failed.
 
-A tour of 1,000 items and 4,000 stamps takes a second or two, and 650 MB.
+A tour of 1,000 items, 2,000 crossings and 4,000 stamps takes about two seconds, and 800 MB.

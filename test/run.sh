@@ -2,7 +2,8 @@
 # Runs the built command on a tour far larger than any orchestra's, and without --today.
 set -e
 
-# 1,000 items make 2,000 crossings, one a day, and one item is left off one exit.
+# 1,000 items make 2,000 planned crossings, one a day. One item is left off one exit, and has a side
+# trip that nobody had stamped.
 python3 - > large.tour <<'END'
 import datetime
 
@@ -11,8 +12,10 @@ print("carnet A home GB expires 2099-12-31")
 print("items A: " + ", ".join(f"case {n}" for n in range(1000)))
 for n in range(2000):
     day = datetime.date(2020, 1, 1) + datetime.timedelta(days=n)
+    print(f"plan {day} A {route[n % 4]} to {route[(n + 1) % 4]}: all")
     print(f"exit {day} A {route[n % 4]}: " + ("all except case 7" if n == 2 else "all"))
     print(f"entry {day} A {route[(n + 1) % 4]}: all")
+print("plan 2024-06-01 A EU to CH: case 7")
 END
 
 cat > expected <<'END'
@@ -24,6 +27,10 @@ Open obligations
 
 Missing stamps
 ! Exit from JP, before being seen in US on 2020-01-03
+    case 7
+
+Itinerary
+! 2024-06-01 EU to CH on carnet A: its day has passed, with no entry stamp
     case 7
 
 Lines marked ! need attention.

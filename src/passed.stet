@@ -62,7 +62,6 @@ fn unaccounted_items(crossing: Crossing, past: History, positions: Map<Text, Siz
   var items = List<Text>()
   candidates = not_stamped_in(crossing, past.stamps)
   for at, item in candidates {
-    invariant every other in items { crossing.items.has(other) }
     invariant every found in past.items {
       items.has(found.item)
         == (candidates[..at].has(found.item)

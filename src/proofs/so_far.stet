@@ -28,9 +28,6 @@ proof fn stays_are_visits(stays: [Stay], travel: Travel) {
         == start_of(stays, at - 1)
   } by {
     history.next_stay_is_next_sighting(at - 1, stays, travel.item, travel.home, travel.stamps)
-    if at > 1 {
-      history.next_stay_is_next_sighting(at - 2, stays, travel.item, travel.home, travel.stamps)
-    }
   }
 }
 
@@ -71,8 +68,6 @@ proof fn stay_is_as_stamped(stays: [Stay], here: Int, travel: Travel) {
       and travel.stamps[exit].date == travel.today)
 
   stays_are_visits(stays, travel)
-  trail.visits_are_stays(stays, travel.item, travel.home, travel.stamps)
-  history.next_stay_is_next_sighting(here, stays, travel.item, travel.home, travel.stamps)
   history.earlier_stamps_come_first(travel.today, travel.stamps)
 }
 
@@ -98,8 +93,4 @@ spec fn ends_at_last_stamped(count: Int, until: Int, travel: Travel) -> Bool {
 proof fn last_stamped_is_count(count: Int, travel: Travel) {
   require ends_at_last_stamped(count, travel.plan.size, travel)
   claim every at in 0..travel.plan.size { (at < count) == travel.has_got_past(at) }
-
-  prove every at in 0..travel.plan.size { (at < count) == travel.has_got_past(at) } by {
-    unfold travel.has_got_past(at)
-  }
 }

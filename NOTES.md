@@ -1,27 +1,32 @@
 # Notes
 
 ## Open questions about the spec
-- **Should the way back from a day trip need an entry of its own, once its day has passed?** It needs
-  none, as the item began that day at its destination. So with EU to CH stamped, and CH to EU not,
-  the item is taken to be still in CH. That's all clear if the plan goes on from CH, and needs
-  attention if it goes on from EU. The alternative is to match each past day's crossings with its
-  stamps in order, as today's are.
+- **Which passed crossings does a write-off excuse, for an item that has turned up nowhere but its
+  first stay at home?** There's no day on which it turned up there, so it's taken to have been there
+  all along, and all are excused until it turns up again. The alternative is to excuse only those
+  after the write-off's date.
 
 ## Rules that must always hold
 1. An exit closes only the items listed on it.
 2. Each of those is closed against exactly one earlier entry, in that country and on that carnet.
-   If there's none, the entry stamp is reported as missing.
-3. An item that was stamped into a country stays on the report until it's stamped out. If it turns
-   up somewhere else first, it's flagged in the old country.
+   If there's none, the entry stamp is reported as missing, until that visit is cleared.
+3. An item that was stamped into a country stays on the report until it's stamped out, or that visit
+   is settled. If it turns up somewhere else first, it's flagged in the old country.
 4. A planned crossing is refused if its carnet will have expired, and for no other reason.
 5. We're never told that we have longer to leave than the entry stamp or the carnet allows.
 6. We're never told that there are enough forms when the itinerary needs more than are left.
 7. We're never told "All clear" while an item is flagged, overdue or due to leave too late, a stamp
    is missing, a crossing is refused, or forms are short.
 8. We're never told "All clear" while an item lacks the stamp for a crossing whose day has passed,
-   or a form count is being ignored for its date.
+   unless a write-off excuses it, or while a form count is being ignored for its date.
 9. One name on two carnets is never taken for one item unless one carnet replaces the other.
 10. An item has got past one of today's crossings only if it has been at that destination.
+11. A settlement settles only the items listed on it, each for one visit at most, and no entry is
+    ever closed twice.
+12. An item that's still inside a country leaves the open obligations only by an exit or a write-off,
+    never by being cleared.
+13. We're never told "All clear" while a settlement is dated after today, or lists an item for which
+    it found nothing.
 
 ## Other rules
 - Items are told apart by their exact names. Two carnets that both replace a third don't replace each
@@ -40,12 +45,14 @@
   can't be planned ahead.
 - There are no transit forms. Passing through a country is an entry and an exit.
 - A real stamp is never refused for its carnet's expiry. An exit after the deadline closes its
-  entry, and stays on the report as a late exit.
+  entry, and stays on the report as a late exit until it's cleared.
 - Stamps dated after today aren't counted, and are listed as a problem.
 - A form count that's dated after today isn't used, so before a tour, date it today. It needs
   attention, and comes first under Forms, once for each carnet and date, in the order written.
 - Crossings that lack a stamp come first under Itinerary, by date and then as written, even if the
   carnet had expired. They move nothing, take no forms and change no other finding.
+- The way back from a day trip needs no entry once its day has passed, as the item began that day at
+  its destination. So with EU to CH stamped, and CH to EU not, the item is taken to be still in CH.
 - The tour has moved on, and an item is "left behind", if more than half of those on its entry stamp
   have gone, or if more than half of the visiting items that have been in that country with it are
   now elsewhere. That needs attention even if its own departure is planned.
@@ -63,5 +70,20 @@
 - A kind of form that was never counted has none unused. If more have been stamped than the count
   allows, the report asks for a recount.
 - An itinerary that leaves an item abroad needs attention.
+- A settlement counts among the stamps, by date and then as written, and is judged for each item on
+  what comes before it. It concerns visits to its country and, abroad, on its carnet. A visit that
+  lacks its entry is on its exit's carnet. A settlement takes no form, and isn't a sighting.
+- `cleared` settles the earliest visit, not yet cleared, that has a late exit, lacks its entry, or is
+  still open though the item has turned up since. It excuses neither a missing entry to the next
+  country nor an unstamped crossing.
+- `writeoff` applies where the item last turned up, unless it's off the tour already, and closes that
+  visit if it's open. Until the item turns up again, it owes no next entry, and crossings skip it.
+  Passed crossings need no entry for it between the two days on which it turned up, excluding both.
+- An exit can't close an entry that a settlement has closed. It closes an older one, or else it lacks
+  its entry, and the item has then turned up again.
+- For "left behind", a visit that a write-off closed counts neither as staying nor as gone, nor in
+  its stamp's total. One that was stamped out before the write-off still counts as gone.
+- A settlement is never refused for its carnet's expiry. In a journal, its reference can't hold a
+  colon, since that begins the items.
 - A journal's lines end in LF or CR LF. One with another line break inside it, such as a bare CR or
   U+2028, is refused, even as a comment.

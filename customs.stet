@@ -19,6 +19,7 @@ pub type Carnet = tour.Carnet
 pub type Country = tour.Country
 pub type Stamp = tour.Stamp
 pub type Direction = tour.Direction
+pub type Settlement = tour.Settlement
 pub type Crossing = tour.Crossing
 pub type Form = tour.Form
 pub type FormCount = tour.FormCount

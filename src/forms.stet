@@ -98,6 +98,7 @@ fn used_since(count: FormCount, home: Country, stamps: [Stamp]) -> Size {
   stamps.count(stamp => {
     stamp.carnet == count.carnet
       and stamp.date >= count.date
+      and not stamp.is_settlement()
       and form_for(stamp.direction is :entry(_), stamp.country == home) == count.form
   })
 }
@@ -159,13 +160,11 @@ spec fn is_left_of(stock: Stock, count: FormCount?, home: Country, stamps: [Stam
 }
 
 spec fn is_taken_off(count: FormCount, stamp: Stamp, home: Country) -> Bool {
-  stamp.carnet == count.carnet
-    and count.date <= stamp.date
-    and if stamp.direction is :exit {
-      is_for_exit(count.form, stamp.country, home)
-    } else {
-      is_for_entry(count.form, stamp.country, home)
-    }
+  stamp.carnet == count.carnet and count.date <= stamp.date and match stamp.direction {
+    :exit => is_for_exit(count.form, stamp.country, home)
+    :entry(_) => is_for_entry(count.form, stamp.country, home)
+    :settlement(_, _) => false
+  }
 }
 
 // The forms run out just if more are needed than are unused, on the first leg that finds none left.

@@ -1,6 +1,6 @@
 import ./history { History }
 import ./itinerary { Itinerary }
-import ./samples { crossing, entry, exit, march, tour_with }
+import ./samples { cleared, crossing, entry, exit, march, tour_with, writeoff }
 import ./tour { Crossing }
 
 fn imports(day: Int, unused: Size, on: Str = "A") -> FormCount {
@@ -44,6 +44,13 @@ test "a refused crossing takes no forms" {
 test "stamps are taken off a count from its own day on" {
   expect import_stock([imports(2, 5)]).unused == 4
   expect import_stock([imports(3, 5)]).unused == 5
+}
+
+test "a settlement takes no form" {
+  country: Country = each("GB", "JP")
+  var tour = tour_with([cleared(2, country, "harp"), writeoff(2, country, "harp")])
+  for form in Form.all { tour.count_forms(FormCount { ..imports(1, 5), form }) }
+  expect stocks(tour, tour.stamps, [], march(10))[..4].all(stock => stock.unused == 5)
 }
 
 test "the latest count up to today is the one that's used" {

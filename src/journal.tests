@@ -1,5 +1,5 @@
 import ./generated { Step, build }
-import ./samples { crossing, entry, exit, march, small_tour, tour_with }
+import ./samples { cleared, crossing, entry, exit, march, small_tour, tour_with, writeoff }
 
 const goods = """
   carnet A home GB expires 2027-03-20
@@ -36,6 +36,20 @@ test "every kind of line is read" {
   expect parse(travels + goods) == expected
 }
 
+test "settlements are read in their places among the stamps" {
+  lines = """
+    cleared 2027-03-05 A eu ref C-1: all except harp
+    exit 2027-03-05 A JP: cello
+    writeoff 2027-03-05 B JP ref D-1: all
+    """
+
+  expect parse(goods + lines) == tour_with([
+    cleared(5, "EU", "cello tuba"),
+    exit(5, "JP", "cello"),
+    writeoff(5, "JP", "cello harp tuba", on: "B"),
+  ])
+}
+
 // Writes a list of a small tour's items by name, or else by what it leaves out.
 fn list_text(items: Set<Text>, by_name: Bool) -> Text {
   left_out = ["cello", "harp", "tuba"].filter(item => not items.has(item))
@@ -52,6 +66,8 @@ test "any tour that's written out is read back the same" (steps: List<Step>, by_
       :exit => "exit {place}"
       :entry(none) => "entry {place}"
       :entry(some(until)) => "entry {place} until {until}"
+      :settlement(:cleared, reference) => "cleared {place} ref {reference}"
+      :settlement(:written_off, reference) => "writeoff {place} ref {reference}"
     })
 
     text.add(": {list_text(stamp.items, by_name)}\n")
@@ -121,8 +137,8 @@ test "an item's name may have spaces, signs and accents" {
 }
 
 table BadLine | line: Str                                        | reason: Str {
-  keyword     | "stamp 2027-03-01"                               | "a line begins with carnet, items, forms, exit, entry, plan or #"
-  no_keyword  | ": cello"                                        | "a line begins with carnet, items, forms, exit, entry, plan or #"
+  keyword     | "stamp 2027-03-01"                               | "a line begins with carnet, items, forms, exit, entry, plan, cleared, writeoff or #"
+  no_keyword  | ": cello"                                        | "a line begins with carnet, items, forms, exit, entry, plan, cleared, writeoff or #"
   no_list     | "exit 2027-03-01 A GB"                           | "expected exit DATE CARNET COUNTRY: ITEMS"
   empty_list  | "exit 2027-03-01 A GB:"                          | "an item's name is missing"
   date        | "exit 2027-02-30 A GB: all"                      | "2027-02-30 isn't a date, such as 2027-03-01"
@@ -146,6 +162,10 @@ table BadLine | line: Str                                        | reason: Str {
   no_count    | "forms 2027-03-01 A: import"                     | "expected forms DATE CARNET: KIND COUNT, ..."
   negative    | "forms 2027-03-01 A: import -1"                  | "-1 isn't a number of forms"
   recounted   | "forms 2027-03-01 A: import 1, import 2"         | "import is counted twice"
+  no_ref      | "cleared 2027-03-01 A JP: all"                   | "expected cleared DATE CARNET COUNTRY ref REF: ITEMS"
+  empty_ref   | "writeoff 2027-03-01 A JP ref: all"              | "expected writeoff DATE CARNET COUNTRY ref REF: ITEMS"
+  long_ref    | "writeoff 2027-03-01 A JP ref D 9: all"          | "expected writeoff DATE CARNET COUNTRY ref REF: ITEMS"
+  settled     | "cleared 2027-03-01 A JP ref C-1: celo"          | "celo isn't on carnet A"
 }
 
 test "a line that can't be read is refused, with its number and the reason" {

@@ -27,6 +27,14 @@ pub fn exit(day: Int, country: Country, items: Str, on: Str = "A") -> Stamp {
   Stamp { date: march(day), carnet: on, country, direction: :exit, items: names(items) }
 }
 
+pub fn cleared(day: Int, country: Country, items: Str, on: Str = "A") -> Stamp {
+  Stamp { ..exit(day, country, items, on), direction: :settlement(:cleared, "C-1") }
+}
+
+pub fn writeoff(day: Int, country: Country, items: Str, on: Str = "A") -> Stamp {
+  Stamp { ..exit(day, country, items, on), direction: :settlement(:written_off, "D-1") }
+}
+
 pub fn crossing(day: Int, from: Country, to: Country, items: Str, on: Str = "A") -> Crossing {
   Crossing { date: march(day), carnet: on, from, to, items: names(items) }
 }

@@ -1,6 +1,6 @@
-// What the stage manager enters: carnets and their items, forms, stamps and planned crossings. A
-// Tour refuses what can't be right, such as an item that isn't on its carnet. A stamp that merely
-// doesn't add up is a fact, so it's kept for the report to explain.
+// What the stage manager enters: carnets and their items, forms, stamps, settlements and planned
+// crossings. A Tour refuses what can't be right, such as an item that isn't on its carnet. A stamp
+// that merely doesn't add up is a fact, so it's kept for the report to explain.
 import time { Date }
 
 // A country or a customs union, by its two-letter code, such as JP or EU.
@@ -15,9 +15,20 @@ pub data Carnet {
   replaces: Set<Text> = Set(),
 }
 
-// An entry may have a last day for leaving, which the customs officer writes on it.
-pub type Direction = entry(until: Date?) | exit
+pub type Direction =
+  // An entry may have a last day for leaving, which the customs officer writes on it.
+  | entry(until: Date?)
+  | exit
+  // The items cross no border. The reference is customs' own, and is one word.
+  | settlement(Settlement, reference: Text)
 
+pub table Settlement | words: Str {
+  cleared            | "cleared"      // Customs has accepted a visit's faulty stamps.
+  written_off        | "written off"  // The item is sold, lost or stolen, and any duty is paid.
+}
+
+// What customs has recorded for some items. That includes a settlement, which takes its place among
+// the entries and exits.
 pub data Stamp {
   date: Date,
   carnet: Text,
@@ -26,9 +37,11 @@ pub data Stamp {
   items: Set<Text>,
 }
 
+pub fn Stamp.is_settlement(self) -> Bool { @direction is :settlement(_, _) }
+
 pub data Crossing { date: Date, carnet: Text, from: Country, to: Country, items: Set<Text> }
 
-// Each stamp uses up one form, whatever it lists.
+// Each entry or exit uses up one form, whatever it lists.
 pub table Form  | word: Str {
   exportation   | "export"    // leaving home
   importation   | "import"    // entering another country
@@ -50,6 +63,7 @@ pub type Mistake =
   | no_items
   | deadline_before_entry
   | no_border
+  | bad_reference
 
 Mistake is Shown {
   fn text(self) -> Text {
@@ -65,6 +79,7 @@ Mistake is Shown {
       :no_items => "no items are listed"
       :deadline_before_entry => "the last day for leaving is before the entry"
       :no_border => "a crossing needs two different countries"
+      :bad_reference => "a settlement needs a reference of one word"
     }
   }
 }
@@ -189,7 +204,11 @@ pub fn Tour.count_forms(edit self, take count: FormCount) fails Mistake {
 pub fn Tour.add_stamp(edit self, take stamp: Stamp) fails Mistake {
   claim succeeds
     == (are_listed(stamp.items, stamp.carnet, @carnets)
-      and (if stamp.direction is :entry(some(until)) { stamp.date <= until }))
+      and (if stamp.direction is :entry(some(until)) { stamp.date <= until })
+      and (if stamp.direction is :settlement(_, reference) {
+        reference.size > 0 and every byte in reference.bytes { not byte.is_space() }
+      }))
+
   claim identical(@stamps, if succeeds { old @stamps + [stamp] } else { old @stamps })
   claim identical(self, Tour { ..old self, stamps: @stamps })
 
@@ -198,7 +217,15 @@ pub fn Tour.add_stamp(edit self, take stamp: Stamp) fails Mistake {
     fail Mistake.deadline_before_entry
   }
 
+  if stamp.direction is :settlement(_, reference) and not is_one_word(reference) {
+    fail Mistake.bad_reference
+  }
+
   @stamps.push(stamp)
+}
+
+fn is_one_word(text: Str) -> Bool {
+  not text.is_empty() and not text.bytes.any(byte => byte.is_space())
 }
 
 // A crossing on an expired carnet is kept, so that the report can refuse it and show what follows.

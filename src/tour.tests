@@ -76,6 +76,13 @@ test "a stamp that can't be right is refused, and changes nothing" {
   expect tour == small_tour()
 }
 
+test "a settlement needs a reference of one word" {
+  var tour = small_tour()
+  direction = Direction.settlement(each(Settlement.all), each("", " ", "C 17", "C-17\n"))
+  expect tour.add_stamp(Stamp { ..exit(1, "GB", "cello"), direction }) fails :bad_reference
+  expect tour == small_tour()
+}
+
 test "a crossing that can't be right is refused, and changes nothing" {
   var tour = small_tour()
   expect tour.plan(crossing(1, "GB", "JP", "banjo")) fails :unlisted_item("banjo", "A")

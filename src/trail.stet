@@ -32,7 +32,7 @@ pub fn replay(item: Str, home: Country, stamps: [Stamp]) -> List<Stay> {
 
     invariant agree_with_tally(stays, item, home, stamps, at)
 
-    if not stamp.items.has(item) { continue }
+    if not stamp.items.has(item) or stamp.is_settlement() { continue }
     if stamp.direction is :entry(_) {
       stays.push(Stay { country: stamp.country, entry: at, exit: none })
     } else if stays.find_last_where(stay => can_close(stamp, stay, home, stamps)) is some(open) {

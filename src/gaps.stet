@@ -2,8 +2,8 @@
 import time { Date }
 import ./history { History, ItemHistory, Sighting, is_next_sighting, is_sighting_of, is_unseen }
 import ./tally { turns_up, ends_visit, exits_needed, has_nothing_to_close, is_entry }
-import ./tour { Country, Stamp, Tour }
-import ./trail
+import ./tour { Carnet, Country, Stamp, Tour }
+import ./trail { Stay }
 
 pub data MissingStamp { item: Text, gap: Gap }
 
@@ -71,7 +71,7 @@ fn missing_for(found: ItemHistory, stamps: [Stamp]) -> List<MissingStamp> {
     proof history.next_stay_is_next_sighting(at, found.stays, item, found.home, stamps)
     seen_next = history.seen_after(at, found.stays, stamps)
     exit = stay.exit else {
-      if seen_next is some(seen) {
+      if stay.is_open() and seen_next is some(seen) {
         missing.push(MissingStamp { item, gap: :exit(stay.country, seen) })
       }
 
@@ -80,7 +80,7 @@ fn missing_for(found: ItemHistory, stamps: [Stamp]) -> List<MissingStamp> {
 
     left = sighting(stamps[exit])
     is_first_stay = at == 0
-    if stay.entry is none and not is_first_stay {
+    if stay.entry is none and not is_first_stay and stay.cleared is none {
       missing.push(MissingStamp { item, gap: :entry(left) })
     }
 
@@ -135,21 +135,38 @@ fn late_for(found: ItemHistory, stamps: [Stamp], tour: Tour) -> List<LateExit> {
     }
 
     proof history.next_stay_is_next_sighting(at, found.stays, item, found.home, stamps)
-    exit = sighting(stamps[stay.exit else continue])
-    if stay.country != found.home and stay.entry is some(entry) {
-      deadline = history.deadline(stamps[entry], tour.carnets[stamps[entry].carnet].expires)
-      if exit.date > deadline {
-        late.push(LateExit { item, exit, reason: :past_deadline(deadline) })
-      }
-    }
-
-    seen = history.seen_after(at, found.stays, stamps) else continue
-    if time.days_between(seen.date, exit.date) > date_line_days {
-      late.push(LateExit { item, exit, reason: :after_next_stamp(seen) })
+    if stay.cleared is not none { continue }
+    exit = stamps[stay.exit else continue]
+    for reason in why_late(at, found.stays, found.home, stamps, tour.carnets) {
+      late.push(LateExit { item, exit: sighting(exit), reason })
     }
   }
 
   late
+}
+
+// Returns the ways in which the exit from the stay at this position was late, if it has one.
+pub fn why_late(
+  at: Size,
+  stays: [Stay],
+  home: Country,
+  stamps: [Stamp],
+  carnets: Map<Text, Carnet>,
+) -> List<Lateness> {
+  stay = stays[at]
+  left = stamps[stay.exit else return []].date
+  var reasons = List<Lateness>()
+  if stay.country != home and stay.entry is some(entry) {
+    deadline = history.deadline(stamps[entry], carnets[stamps[entry].carnet].expires)
+    if left > deadline { reasons.push(:past_deadline(deadline)) }
+  }
+
+  if history.seen_after(at, stays, stamps) is some(seen)
+      and time.days_between(seen.date, left) > date_line_days {
+    reasons.push(:after_next_stamp(seen))
+  }
+
+  reasons
 }
 
 fn sighting(stamp: Stamp) -> Sighting { Sighting { country: stamp.country, date: stamp.date } }

@@ -1,4 +1,4 @@
-import ./samples { entry, exit, march, tour_with }
+import ./samples { cleared, entry, exit, march, tour_with }
 
 fn at(country: Country, day: Int) -> Sighting { Sighting { country, date: march(day) } }
 
@@ -62,4 +62,15 @@ test "landing the day before leaving is neither a gap nor late" {
 test "an exit that's stamped days after the next entry fills the gap, but is late" {
   stamps = from_japan([entry(5, "US", "harp"), exit(7, "JP", "harp")])
   expect gaps(stamps).is_empty() and lateness(stamps) == [:after_next_stamp(at("US", 5))]
+}
+
+test "a visit that's cleared is late no more, even if it was so in both ways" {
+  stamps = from_japan([entry(5, "US", "harp"), exit(12, "JP", "harp")])
+  expect lateness(stamps).size == 2
+  expect lateness(stamps + [cleared(13, "JP", "harp")]).is_empty()
+}
+
+test "nor does it lack its exit or its entry, though the next entry is still missing" {
+  stamps = from_japan([exit(5, "US", "harp"), cleared(6, "JP", "harp"), cleared(6, "US", "harp")])
+  expect gaps(stamps) == [:arrival(at("US", 5))]
 }

@@ -8,7 +8,7 @@ import ./trail { Stay }
 // Where and when an item was stamped.
 pub data Sighting { country: Country, date: Date }
 
-// An entry abroad that no exit has closed. `entry` is a position in the History's stamps.
+// An entry abroad that nothing has closed. `entry` is a position in the History's stamps.
 pub data Obligation {
   item: Text,
   entry: Size,
@@ -48,7 +48,7 @@ pub fn History.of(tour: Tour, today: Date) -> History {
   )
   claim result.follows_items_of(tour)
   claim every found in result.items {
-    found.stays == trail.replay(found.item, found.home, result.stamps)
+    found.stays == trail.replay(found.item, found.home, result.stamps, tour.carnets)
   }
 
   claim every found in result.items {
@@ -73,13 +73,13 @@ pub fn History.of(tour: Tour, today: Date) -> History {
 
 fn ItemHistory.of(item: Str, home: Country, stamps: [Stamp], tour: Tour) -> ItemHistory {
   claim result.item == item and result.home == home
-  claim result.stays == trail.replay(item, home, stamps)
+  claim result.stays == trail.replay(item, home, stamps, tour.carnets)
   claim trail.is_trail_of(result.stays, item, home, stamps)
   claim owes_just_open_entries(result.obligations, item, home, stamps)
   claim owes_every_open_entry(result.obligations, item, home, stamps)
   claim every owed in result.obligations { is_due_in_time(owed, stamps, tour) }
 
-  stays = trail.replay(item, home, stamps)
+  stays = trail.replay(item, home, stamps, tour.carnets)
   ItemHistory { item, home, stays, obligations: obligations_of(item, home, stays, stamps, tour) }
 }
 
@@ -104,7 +104,7 @@ fn obligations_of(
     invariant are_in_order(obligations)
     invariant owes_open_stays(obligations, item, home, stays, at)
 
-    if stay.country == home or stay.exit is not none { continue }
+    if stay.country == home or not stay.is_open() { continue }
     entry = stay.entry else panic("an open stay abroad began with an entry")
     proof next_stay_is_next_sighting(at, stays, item, home, stamps)
     obligations.push(Obligation {

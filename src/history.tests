@@ -1,4 +1,4 @@
-import ./samples { entry, exit, march, tour_with }
+import ./samples { cleared, entry, exit, march, tour_with }
 
 fn obligations(stamps: [Stamp], today: Int = 15) -> List<Obligation> {
   History.of(tour_with(stamps), march(today)).items.flat_map(found => found.obligations)
@@ -35,6 +35,12 @@ test "stamps count by date, and those of one day in the order entered" {
 
 test "an exit dated after today closes nothing" {
   stamps = [entry(1, "JP", "harp"), exit(16, "JP", "harp")]
+  expect obligations(stamps, today: 15).size == 1
+  expect obligations(stamps, today: 16).is_empty()
+}
+
+test "a flagged entry is owed until the day that it's cleared" {
+  stamps = [cleared(16, "JP", "harp"), entry(1, "JP", "harp"), entry(5, "GB", "harp")]
   expect obligations(stamps, today: 15).size == 1
   expect obligations(stamps, today: 16).is_empty()
 }

@@ -1,15 +1,27 @@
-// Pairs one item's entries with its exits.
+// Pairs one item's entries with its exits, and applies its settlements.
+import ./gaps
 import ./tally { exits_needed, has_nothing_to_close, is_same_place }
-import ./tour { Country, Stamp }
+import ./tour { Carnet, Country, Stamp }
 
 // One visit to a country. `entry` and `exit` are positions in the list of stamps. A stay lacks an
 // entry if it's the first one, at home, or if its exit had no entry to close.
-pub data Stay { country: Country, entry: Size?, exit: Size? }
+pub data Stay {
+  country: Country,
+  entry: Size?,
+  exit: Size?,
+  // The position of the settlement that applied to it, if one did.
+  cleared: Size? = none,
+}
+
+// A settlement closes a stay only if no exit has.
+pub fn Stay.closed_by(self) -> Size? { @exit else @cleared }
+
+pub fn Stay.is_open(self) -> Bool { @closed_by() is none }
 
 // Returns an item's stays in the order in which they began, given all the tour's stamps in the
 // order in which they were made. The last stay says where the item was last seen, so any other that
-// has no exit is one that it left without a stamp.
-pub fn replay(item: Str, home: Country, stamps: [Stamp]) -> List<Stay> {
+// is open is one that it left without a stamp.
+pub fn replay(item: Str, home: Country, stamps: [Stamp], carnets: Map<Text, Carnet>) -> List<Stay> {
   claim result.size > 0 and result[0].country == home and result[0].entry is none
   claim every stay in result { is_backed_by_stamps(stay, item, home, stamps) }
   claim uses_every_stamp(result, item, stamps)
@@ -32,27 +44,63 @@ pub fn replay(item: Str, home: Country, stamps: [Stamp]) -> List<Stay> {
 
     invariant agree_with_tally(stays, item, home, stamps, at)
 
-    if not stamp.items.has(item) or stamp.is_settlement() { continue }
-    if stamp.direction is :entry(_) {
-      stays.push(Stay { country: stamp.country, entry: at, exit: none })
-    } else if stays.find_last_where(stay => can_close(stamp, stay, home, stamps)) is some(open) {
-      prove stays[open + 1..].count(
-        stay => is_open_in(stays[open].entry else -1, stay, home, stamps)
-      ) == 0
-      prove exits_needed(item, home, stamps, stays[open].entry else -1, at) == 1
-      stays[open].exit = at
-    } else {
-      stays.push(Stay { country: stamp.country, entry: none, exit: at })
+    if not stamp.items.has(item) { continue }
+    match stamp.direction {
+      :entry(_) => stays.push(Stay { country: stamp.country, entry: at, exit: none })
+      :exit => stamp_out(edit stays, at, home, stamps)
+      :settlement(:cleared, _) => clear(edit stays, at, home, stamps, carnets)
+      :settlement(:written_off, _) => {}
     }
   }
 
   stays
 }
 
+fn stamp_out(edit stays: List<Stay>, at: Size, home: Country, stamps: [Stamp]) {
+  exit = stamps[at]
+  latest = stays.find_last_where(stay => stay.is_open() and concerns(exit, stay, home, stamps))
+  if latest is some(open) {
+    stays[open].exit = at
+  } else {
+    stays.push(Stay { country: exit.country, entry: none, exit: at })
+  }
+}
+
+fn clear(
+  edit stays: List<Stay>,
+  at: Size,
+  home: Country,
+  stamps: [Stamp],
+  carnets: Map<Text, Carnet>,
+) {
+  for i in 0..stays.size {
+    if stays[i].cleared is none
+        and concerns(stamps[at], stays[i], home, stamps)
+        and is_faulty(i, stays, home, stamps, carnets) {
+      stays[i].cleared = at
+      return
+    }
+  }
+}
+
+// The last stay isn't at fault for being open, since the item is still there.
+fn is_faulty(
+  at: Size,
+  stays: [Stay],
+  home: Country,
+  stamps: [Stamp],
+  carnets: Map<Text, Carnet>,
+) -> Bool {
+  if stays[at].is_open() { return at < stays.size - 1 }
+  lacks_entry = at > 0 and stays[at].entry is none
+  lacks_entry or not gaps.why_late(at, stays, home, stamps, carnets).is_empty()
+}
+
 // Nothing is owed at home, so an item can come back on one carnet and set out on another.
-fn can_close(exit: Stamp, stay: Stay, home: Country, stamps: [Stamp]) -> Bool {
-  if stay.exit is not none or stay.country != exit.country { return false }
-  stay.country == home or (stay.entry is some(entry) and stamps[entry].carnet == exit.carnet)
+fn concerns(stamp: Stamp, stay: Stay, home: Country, stamps: [Stamp]) -> Bool {
+  if stay.country != stamp.country { return false }
+  stay.country == home
+    or ((stay.entry else stay.exit) is some(first) and stamps[first].carnet == stamp.carnet)
 }
 
 // Both of a stay's stamps list the item and are from its country. The exit comes after the entry,

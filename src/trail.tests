@@ -1,9 +1,14 @@
-import ./samples { entry, exit }
+import ./samples { cleared, entry, exit, small_tour }
 
-// Writes each stay as its country and the positions of its stamps, with a dash for none.
+// Writes each stay as its country and the positions of its stamps, with a dash for none, and then
+// those of its settlements.
 fn trail(item: Str, stamps: [Stamp]) -> Text {
-  replay(item, "GB", stamps)
-    .map(stay => "{stay.country} {position(stay.entry)}/{position(stay.exit)}")
+  replay(item, "GB", stamps, small_tour().carnets)
+    .map(stay => {
+      var text = "{stay.country} {position(stay.entry)}/{position(stay.exit)}"
+      if stay.cleared is some(at) { text.add(" cleared {at}") }
+      text
+    })
     .join(", ")
 }
 
@@ -67,4 +72,61 @@ test "an exit that's stamped after the next entry doesn't move the item back" {
     exit(5, "JP", "harp"),
   ]
   expect trail("harp", stamps) == "GB -/0, JP 1/3, US 2/-"
+}
+
+test "clearing settles one visit, the earliest with any fault that isn't cleared yet" {
+  stamps = [
+    entry(1, "JP", "harp"),
+    exit(1, "JP", "harp"),
+    entry(2, "JP", "harp", until: 2),
+    exit(3, "JP", "harp"),
+    exit(4, "JP", "harp"),
+    entry(5, "JP", "harp"),
+    entry(6, "JP", "harp"),
+  ]
+
+  expected = [
+    "GB -/-, JP 0/1, JP 2/3 cleared 7, JP -/4, JP 5/-, JP 6/-",
+    "GB -/-, JP 0/1, JP 2/3 cleared 7, JP -/4 cleared 8, JP 5/-, JP 6/-",
+    "GB -/-, JP 0/1, JP 2/3 cleared 7, JP -/4 cleared 8, JP 5/- cleared 9, JP 6/-",
+    "GB -/-, JP 0/1, JP 2/3 cleared 7, JP -/4 cleared 8, JP 5/- cleared 9, JP 6/-",
+  ]
+
+  times = each(1..=4)
+  expect trail("harp", stamps + List.filled(times, cleared(7, "JP", "harp"))) == expected[times - 1]
+}
+
+test "clearing concerns only its own items, its country and, abroad, its carnet" {
+  other = each(
+    cleared(3, "JP", "cello"),
+    cleared(3, "KR", "harp"),
+    cleared(3, "JP", "harp", on: "B"),
+    cleared(3, "US", "harp"),
+  )
+  stamps = [entry(1, "JP", "harp cello"), exit(2, "US", "harp cello", on: "B")]
+  expect trail("harp", stamps + [other]) == "GB -/-, JP 0/-, US -/1"
+  expect trail(
+    "harp",
+    stamps + [cleared(3, "GB", "harp", on: "B"), cleared(3, "US", "harp", on: "B")],
+  ) == "GB -/- cleared 2, JP 0/-, US -/1 cleared 3"
+}
+
+test "clearing is judged on what comes before it, even on the same day" {
+  stamps = [entry(1, "JP", "harp"), cleared(5, "JP", "harp"), entry(5, "US", "harp")]
+  expect trail("harp", stamps) == "GB -/-, JP 0/-, US 2/-"
+}
+
+test "an item that's still inside can't be cleared, even if it's overdue" {
+  stamps = [entry(1, "JP", "harp", until: 2), cleared(5, "JP", "harp")]
+  expect trail("harp", stamps) == "GB -/-, JP 0/-"
+}
+
+test "no exit closes an entry that was cleared" {
+  stamps = [
+    entry(1, "JP", "harp"),
+    entry(2, "US", "harp"),
+    cleared(3, "JP", "harp"),
+    exit(4, "JP", "harp"),
+  ]
+  expect trail("harp", stamps) == "GB -/-, JP 0/- cleared 2, US 1/-, JP -/3"
 }

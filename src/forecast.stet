@@ -76,6 +76,7 @@ pub spec fn is_ready(place: Place, crossing: Crossing) -> Bool {
   match place {
     :home(country) | :left(country) => country == crossing.from
     :abroad(country, carnet) => country == crossing.from and carnet == crossing.carnet
+    :off_tour => false
   }
 }
 

@@ -84,7 +84,9 @@ fn missing_for(found: ItemHistory, stamps: [Stamp]) -> List<MissingStamp> {
       missing.push(MissingStamp { item, gap: :entry(left) })
     }
 
-    if seen_next is none { missing.push(MissingStamp { item, gap: :arrival(left) }) }
+    if seen_next is none and stay.written_off is none {
+      missing.push(MissingStamp { item, gap: :arrival(left) })
+    }
   }
 
   proof history.next_stay_is_next_sighting(

@@ -1,4 +1,4 @@
-import ./samples { cleared, entry, exit, march, tour_with }
+import ./samples { cleared, entry, exit, march, tour_with, writeoff }
 
 fn at(country: Country, day: Int) -> Sighting { Sighting { country, date: march(day) } }
 
@@ -73,4 +73,12 @@ test "a visit that's cleared is late no more, even if it was so in both ways" {
 test "nor does it lack its exit or its entry, though the next entry is still missing" {
   stamps = from_japan([exit(5, "US", "harp"), cleared(6, "JP", "harp"), cleared(6, "US", "harp")])
   expect gaps(stamps) == [:arrival(at("US", 5))]
+}
+
+test "an item that's written off owes no next entry, but its other findings stay until cleared" {
+  stamps = from_japan([exit(11, "JP", "harp"), exit(12, "JP", "harp"), writeoff(13, "JP", "harp")])
+  expect gaps(stamps) == [:entry(at("JP", 12))] and lateness(stamps) == [:past_deadline(march(10))]
+
+  settled = stamps + [cleared(14, "JP", "harp"), cleared(14, "JP", "harp")]
+  expect gaps(settled).is_empty() and lateness(settled).is_empty()
 }

@@ -13,6 +13,8 @@ pub type Place =
   | abroad(Country, carnet: Text)
   // Stamped out of this country, and not yet into another.
   | left(Country)
+  // Written off, and not seen since.
+  | off_tour
 
 // An item that won't be able to make a crossing as planned, and where it will be instead.
 pub data Misplaced { item: Text, place: Place }
@@ -21,6 +23,8 @@ pub data Misplaced { item: Text, place: Place }
 pub data Leg {
   crossing: Crossing,
   is_refused: Bool,
+  // It isn't refused, but every item that it lists is off the tour.
+  has_nothing_to_carry: Bool = false,
   needs_exit_stamp: Bool = false,
   needs_entry_stamp: Bool = false,
   misplaced: List<Misplaced> = [],
@@ -136,6 +140,7 @@ fn present_place(found: ItemHistory, past: History) -> Place {
   prove forecast.last_sighting(found.item, found.home, past.stamps, past.stamps.size)
     == trail.start_of(found.stays, last)
   stay = found.stays.last() else panic("every item has a stay at home")
+  if stay.written_off is not none { return :off_tour }
   if stay.exit is not none { return :left(stay.country) }
   if stay.country == found.home { return :home(stay.country) }
   entry = stay.entry else panic("an open stay abroad began with an entry")
@@ -169,7 +174,8 @@ fn cross(
   )
   claim asks_for_no_more(result, due, before, past.stamps)
 
-  var leg = Leg { crossing, is_refused: false }
+  has_nothing_to_carry = crossing.items.all(item => places[item] is :off_tour)
+  var leg = Leg { crossing, is_refused: false, has_nothing_to_carry }
   for item in crossing.items {
     invariant identical(leg.crossing, crossing) and not leg.is_refused
     invariant asks_for_no_more(leg, due, before, past.stamps)
@@ -197,7 +203,8 @@ fn cross(
   leg
 }
 
-// Returns none if the item has already made the crossing, as when it flew ahead.
+// Returns none if the item is off the tour, or has already made the crossing, as when it flew
+// ahead.
 fn move_for(item: Str, place: Place, crossing: Crossing, past: History) -> Move? {
   claim if crossing.items.has(item) {
     (result is not none) == takes(crossing, item, place, past.stamps)
@@ -206,6 +213,7 @@ fn move_for(item: Str, place: Place, crossing: Crossing, past: History) -> Move?
   claim if result is some(move) { is_move_for(move, place, crossing) }
 
   match place {
+    :off_tour => none
     :home(country) if country == crossing.from => :depart
     :abroad(country, carnet) if country == crossing.from and carnet == crossing.carnet => :depart
     :left(country) if country == crossing.from => :arrive

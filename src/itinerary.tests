@@ -1,4 +1,4 @@
-import ./samples { crossing, entry, exit, march, tour_with }
+import ./samples { crossing, entry, exit, march, tour_with, writeoff }
 import ./tour { Stamp }
 
 // The cello and the harp have been in JP since 1 March, on carnet A, and today is the 10th.
@@ -101,4 +101,24 @@ test "an item can't leave on a carnet that it didn't enter on" {
   itinerary = from_japan([], [crossing(25, "JP", "GB", "harp", on: "B")])
   expect itinerary.legs[0].misplaced == [Misplaced { item: "harp", place: :abroad("JP", "A") }]
   expect itinerary.first_moves["harp"].move == :misplaced
+}
+
+test "crossings skip an item that's off the tour, and one with no others has nothing to carry" {
+  plan = [
+    crossing(10, "JP", "US", "harp"),
+    crossing(11, "US", "JP", "cello harp"),
+    crossing(12, "JP", "GB", "cello harp"),
+    crossing(21, "GB", "US", "harp"),
+  ]
+  itinerary = from_japan([writeoff(5, "JP", "harp")], plan)
+  expect stamps_needed(itinerary) == [(false, false), (false, false), (true, true), (false, false)]
+  expect itinerary.legs.map(leg => leg.has_nothing_to_carry) == [true, false, false, false]
+  expect itinerary.legs[3].is_refused and itinerary.legs.all(leg => leg.misplaced.is_empty())
+  expect itinerary.places["harp"] == :off_tour and not itinerary.first_moves.has("harp")
+}
+
+test "it's back on the tour once it turns up again" {
+  stamps = [writeoff(5, "JP", "harp"), each(entry(8, "US", "harp"), exit(8, "US", "harp"))]
+  itinerary = from_japan(stamps, [crossing(12, "US", "GB", "harp")])
+  expect itinerary.places["harp"] == :home("GB") and not itinerary.legs[0].has_nothing_to_carry
 }

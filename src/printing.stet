@@ -115,7 +115,14 @@ fn add_leg(edit section: Section, at: Int, leg: Leg) {
   }
 
   if leg.misplaced.is_empty() {
-    status = if leg.needs_entry_stamp { "allowed" } else { "already there" }
+    status = if leg.has_nothing_to_carry {
+      "nothing to carry"
+    } else if leg.needs_entry_stamp {
+      "allowed"
+    } else {
+      "already there"
+    }
+
     section.add("{route}: {status}", [], is_problem: false, leg: at)
   }
 
@@ -133,6 +140,7 @@ fn place_text(place: Place) -> Text {
     :home(country) => "at home in {country}"
     :abroad(country, carnet) => "in {country} on carnet {carnet}"
     :left(country) => "stamped out of {country}, and not in anywhere"
+    :off_tour => "off the tour"
   }
 }
 

@@ -156,6 +156,7 @@ test "each crossing is printed with what will come of it" (steps: List<Step>, to
       expected.add(match wrong.place {
         :home(country) | :left(country) => "! {route} {country} {wrong.item}"
         :abroad(country, carnet) => "! {route} {country} {carnet} {wrong.item}"
+        :off_tour => panic("no crossing expects an item that's off the tour")
       })
     }
   }

@@ -9,12 +9,13 @@ pub data Stay {
   country: Country,
   entry: Size?,
   exit: Size?,
-  // The position of the settlement that applied to it, if one did.
+  // The positions of the settlements that applied to it, if any did.
   cleared: Size? = none,
+  written_off: Size? = none,
 }
 
 // A settlement closes a stay only if no exit has.
-pub fn Stay.closed_by(self) -> Size? { @exit else @cleared }
+pub fn Stay.closed_by(self) -> Size? { @exit else @cleared else @written_off }
 
 pub fn Stay.is_open(self) -> Bool { @closed_by() is none }
 
@@ -49,7 +50,7 @@ pub fn replay(item: Str, home: Country, stamps: [Stamp], carnets: Map<Text, Carn
       :entry(_) => stays.push(Stay { country: stamp.country, entry: at, exit: none })
       :exit => stamp_out(edit stays, at, home, stamps)
       :settlement(:cleared, _) => clear(edit stays, at, home, stamps, carnets)
-      :settlement(:written_off, _) => {}
+      :settlement(:written_off, _) => write_off(edit stays, at, home, stamps)
     }
   }
 
@@ -81,6 +82,11 @@ fn clear(
       return
     }
   }
+}
+
+fn write_off(edit stays: List<Stay>, at: Size, home: Country, stamps: [Stamp]) {
+  edit last = stays[stays.size - 1]
+  if last.written_off is none and concerns(stamps[at], last, home, stamps) { last.written_off = at }
 }
 
 // The last stay isn't at fault for being open, since the item is still there.

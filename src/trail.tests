@@ -1,4 +1,4 @@
-import ./samples { cleared, entry, exit, small_tour }
+import ./samples { cleared, entry, exit, small_tour, writeoff }
 
 // Writes each stay as its country and the positions of its stamps, with a dash for none, and then
 // those of its settlements.
@@ -7,6 +7,7 @@ fn trail(item: Str, stamps: [Stamp]) -> Text {
     .map(stay => {
       var text = "{stay.country} {position(stay.entry)}/{position(stay.exit)}"
       if stay.cleared is some(at) { text.add(" cleared {at}") }
+      if stay.written_off is some(at) { text.add(" off {at}") }
       text
     })
     .join(", ")
@@ -129,4 +130,46 @@ test "no exit closes an entry that was cleared" {
     exit(4, "JP", "harp"),
   ]
   expect trail("harp", stamps) == "GB -/-, JP 0/- cleared 2, US 1/-, JP -/3"
+}
+
+test "a write-off applies where the item last turned up, stamped out or not, and only once" {
+  lost = writeoff(9, "JP", "harp")
+  expect trail("harp", [entry(1, "JP", "harp", until: 2), lost, lost]) == "GB -/-, JP 0/- off 1"
+  expect trail("harp", [entry(1, "JP", "harp"), exit(2, "JP", "harp"), lost])
+    == "GB -/-, JP 0/1 off 2"
+  expect trail("harp", [exit(2, "JP", "harp"), lost]) == "GB -/-, JP -/0 off 1"
+  expect trail("harp", [writeoff(9, "GB", "harp", on: "B")]) == "GB -/- off 0"
+}
+
+test "it applies nowhere else, on no other carnet and to no other item" {
+  other = each(
+    writeoff(3, "JP", "harp"),
+    writeoff(3, "GB", "harp"),
+    writeoff(3, "US", "harp", on: "B"),
+    writeoff(3, "US", "cello"),
+  )
+  expect trail("harp", [entry(1, "JP", "harp"), entry(2, "US", "harp cello"), other])
+    == "GB -/-, JP 0/-, US 1/-"
+}
+
+test "an exit after a write-off closes an older entry, or else the item has turned up again" {
+  stamps = [
+    entry(1, "JP", "harp"),
+    entry(2, "JP", "harp"),
+    writeoff(3, "JP", "harp"),
+    exit(4, "JP", "harp"),
+    exit(5, "JP", "harp"),
+    writeoff(6, "JP", "harp"),
+  ]
+  expect trail("harp", stamps) == "GB -/-, JP 0/3, JP 1/- off 2, JP -/4 off 5"
+}
+
+test "a visit that a write-off closed has nothing to clear" {
+  stamps = [
+    entry(1, "JP", "harp"),
+    writeoff(2, "JP", "harp"),
+    entry(3, "US", "harp"),
+    cleared(4, "JP", "harp"),
+  ]
+  expect trail("harp", stamps) == "GB -/-, JP 0/- off 1, US 2/-"
 }

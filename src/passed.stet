@@ -5,7 +5,7 @@ import ./history { History, ItemHistory }
 import ./tour { Crossing, Stamp, Tour }
 import ./trail
 
-// A crossing whose day has passed, and those of its items that no stamp accounts for.
+// A crossing whose day has passed, and those of its items that no stamp or write-off accounts for.
 pub data Unstamped { crossing: Crossing, items: List<Text> }
 
 // A flight may land on the day after it's planned.
@@ -70,7 +70,9 @@ fn unaccounted_items(crossing: Crossing, past: History, positions: Map<Text, Siz
           ))
     }
 
-    if not was_there_already(past.items[positions[item]], crossing, past.stamps) {
+    found = past.items[positions[item]]
+    if not was_there_already(found, crossing, past.stamps)
+        and not was_lost(found, crossing.date, past.stamps) {
       items.push(item)
     }
   }
@@ -112,6 +114,17 @@ fn was_there_already(found: ItemHistory, crossing: Crossing, stamps: [Stamp]) ->
   has_left = stay.exit is some(exit) and stamps[exit].date < crossing.date
   proof history.earlier_stamps_come_first(crossing.date, stamps)
   stay.country == crossing.to and not has_left
+}
+
+// A write-off may come long after the loss, so it covers all the days between two sightings.
+fn was_lost(found: ItemHistory, day: Date, stamps: [Stamp]) -> Bool {
+  proved require trail.is_trail_of(found.stays, found.item, found.home, stamps)
+  proved require history.is_by_date(stamps)
+
+  at = found.last_stay_before(day, stamps)
+  if found.stays[at].written_off is none { return false }
+  seen = history.seen_after(at, found.stays, stamps) else return true
+  day < seen.date
 }
 
 pub spec fn has_every_unstamped(

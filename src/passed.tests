@@ -1,4 +1,4 @@
-import ./samples { crossing, entry, exit, march, tour_with }
+import ./samples { cleared, crossing, entry, exit, march, tour_with, writeoff }
 
 // Returns the items that lack a stamp for this crossing on 31 March.
 fn lacking(planned: Crossing, stamps: [Stamp]) -> List<Text> {
@@ -47,4 +47,26 @@ test "today's crossing doesn't lack one yet" {
 test "the day after the last of February is the first of March" {
   date = Date.of(2027, 2, 28) else panic("that's a date")
   expect lacking(Crossing { ..to_japan(), date }, [entry(1, "JP", "harp")]).is_empty()
+}
+
+test "a write-off excuses the crossings between the days on which the item turned up" {
+  stamps = [entry(3, "JP", "harp"), writeoff(each(3, 6, 9), "JP", "harp")]
+  day = each(2..=10)
+  planned = crossing(day, "JP", "US", "harp")
+  expect lacking(planned, stamps).is_empty() == (3 < day)
+  expect lacking(planned, stamps + [entry(9, "CA", "harp")]).is_empty() == (3 < day < 9)
+}
+
+test "it excuses them all if the item never left home" {
+  expect lacking(to_japan(), [writeoff(9, "GB", "harp")]).is_empty()
+}
+
+test "nothing is excused by being cleared, or by a write-off that found nothing" {
+  settlement = each(cleared(9, "GB", "harp"), cleared(9, "JP", "harp"), writeoff(5, "JP", "harp"))
+  expect lacking(to_japan(), [exit(8, "JP", "harp"), settlement]) == ["harp"]
+}
+
+test "a write-off doesn't stamp the item out of a crossing's destination" {
+  stamps = [entry(2, "JP", "harp"), writeoff(3, "JP", "harp"), entry(5, "US", "harp")]
+  expect lacking(to_japan(), stamps).is_empty()
 }

@@ -1,5 +1,5 @@
 import ./generated { Few }
-import ./samples { crossing, entry, exit, march, tour_with }
+import ./samples { cleared, crossing, entry, exit, march, tour_with, writeoff }
 import ./tour { Crossing, Form, FormCount }
 
 const everything = "cello harp tuba"
@@ -130,7 +130,17 @@ test "an item is left behind just if more than half of its party has moved on" {
 
 // An item's visit to JP. Those with the same `arrival` share a stamp, and a carnet of their own.
 data Visit { arrival: Few, outcome: Outcome }
-type Outcome = stays | leaves | turns_up_elsewhere | left_before_the_rest_came
+
+type Outcome =
+  | stays
+  | leaves
+  | turns_up_elsewhere
+  | left_before_the_rest_came
+  | is_cleared
+  | is_lost
+  | is_lost_and_found_elsewhere
+  | is_lost_after_leaving
+
 type Visits = List<Visit> where it.size <= 9
 
 test "whoever stays is left behind when most move on, however they came in" (visits: Visits) {
@@ -147,6 +157,19 @@ test "whoever stays is left behind when most move on, however they came in" (vis
         :stays => {}
         :leaves => tour.add_stamp(exit(9, "JP", "case{n}", on: carnet))
         :turns_up_elsewhere => tour.add_stamp(entry(9, "US", "case{n}", on: carnet))
+        :is_cleared => {
+          tour.add_stamp(entry(8, "US", "case{n}", on: carnet))
+          tour.add_stamp(cleared(9, "JP", "case{n}", on: carnet))
+        }
+        :is_lost => tour.add_stamp(writeoff(9, "JP", "case{n}", on: carnet))
+        :is_lost_and_found_elsewhere => {
+          tour.add_stamp(writeoff(8, "JP", "case{n}", on: carnet))
+          tour.add_stamp(entry(9, "US", "case{n}", on: carnet))
+        }
+        :is_lost_after_leaving => {
+          tour.add_stamp(exit(8, "JP", "case{n}", on: carnet))
+          tour.add_stamp(writeoff(9, "JP", "case{n}", on: carnet))
+        }
         :left_before_the_rest_came => {
           tour.add_stamp(entry(1, "JP", "case{n}", on: carnet))
           tour.add_stamp(exit(2, "JP", "case{n}", on: carnet))
@@ -171,8 +194,9 @@ test "whoever stays is left behind when most move on, however they came in" (vis
 }
 
 fn most_moved_on(visits: [Visit]) -> Bool {
-  visits.count(visit => visit.outcome is :leaves | :turns_up_elsewhere)
-    > visits.count(visit => visit.outcome is :stays)
+  visits.count(
+    visit => visit.outcome is :leaves | :turns_up_elsewhere | :is_cleared | :is_lost_after_leaving
+  ) > visits.count(visit => visit.outcome is :stays)
 }
 
 test "nobody is left behind by others who change carnets, or who leave their own home" {

@@ -10,6 +10,7 @@ import ./src/journal
 import ./src/passed
 import ./src/printing
 import ./src/report
+import ./src/settlements
 import ./src/tour
 import ./src/trail
 
@@ -37,6 +38,7 @@ pub type MissingStamp = gaps.MissingStamp
 pub type Gap = gaps.Gap
 pub type LateExit = gaps.LateExit
 pub type Lateness = gaps.Lateness
+pub type Outcome = settlements.Outcome
 pub type Unstamped = passed.Unstamped
 pub type Leg = itinerary.Leg
 pub type Misplaced = itinerary.Misplaced

@@ -8,12 +8,12 @@ import ./report { OpenEntry, Report }
 import ./tour { Crossing, Stamp }
 
 // Findings that read the same are printed once, with all of their items on the line below. But
-// each crossing has its own, since two of them can read the same.
+// each crossing and settlement has its own, since two can read the same. `source` tells them apart.
 type Section { title: Str, findings: Map<Finding, List<Text>> = Map() }
-data Finding { is_problem: Bool, text: Text, leg: Int? }
+data Finding { is_problem: Bool, text: Text, source: Int? }
 
-fn Section.add(edit self, text: Str, items: [Text], is_problem: Bool = true, leg: Int? = none) {
-  @findings.get_or_insert(Finding { is_problem, text, leg }, []).extend(items)
+fn Section.add(edit self, text: Str, items: [Text], is_problem: Bool = true, source: Int? = none) {
+  @findings.get_or_insert(Finding { is_problem, text, source }, []).extend(items)
 }
 
 fn Section.text(self) -> Text {
@@ -50,7 +50,15 @@ pub fn report_text(report: Report) -> Text {
     future.add("{stamp.date} {side} {stamp.country} on carnet {stamp.carnet}", stamp.items.keys())
   }
 
-  sections = [open, missing, late, future, itinerary_section(report), forms_section(report)]
+  sections = [
+    open,
+    missing,
+    late,
+    settlements_section(report),
+    future,
+    itinerary_section(report),
+    forms_section(report),
+  ]
   verdict = if report.is_all_clear() { "All clear." } else { "Lines marked ! need attention." }
   "Customs report for {report.today}\n{sections.map(section => section.text()).join("")}\n{verdict}\n"
 }
@@ -91,11 +99,38 @@ fn lateness_text(late: LateExit) -> Text {
   "Exit from {late.exit.country} on {late.exit.date}, {reason}"
 }
 
+fn settlements_section(report: Report) -> Section {
+  var section = Section { title: "Settlements" }
+  for at, outcome in report.settlements {
+    (heading, done) = settlement_words(outcome.settlement)
+    if not outcome.settled.is_empty() {
+      section.add("{heading}: {done}", outcome.settled, is_problem: false, source: at)
+    }
+
+    if not outcome.unsettled.is_empty() {
+      section.add("{heading}: nothing to settle", outcome.unsettled, source: at)
+    }
+  }
+
+  for at, settlement in report.future_settlements {
+    (heading, _) = settlement_words(settlement)
+    section.add("{heading}: dated after today, and isn't used", settlement.items.keys(), source: at)
+  }
+
+  section
+}
+
+// Returns a settlement's heading, and what's said of the items that it settles.
+fn settlement_words(stamp: Stamp) -> (Text, Text) {
+  :settlement(kind, reference) = stamp.direction else panic("only settlements are listed here")
+  ("{stamp.date} {stamp.country} on carnet {stamp.carnet}, ref {reference}", kind.words)
+}
+
 fn itinerary_section(report: Report) -> Section {
   var section = Section { title: "Itinerary" }
   for at, listed in report.unstamped {
     route = route_text(listed.crossing)
-    section.add("{route}: its day has passed, with no entry stamp", listed.items, leg: at)
+    section.add("{route}: its day has passed, with no entry stamp", listed.items, source: at)
   }
 
   for at, leg in report.legs { add_leg(edit section, at, leg) }
@@ -111,7 +146,7 @@ fn itinerary_section(report: Report) -> Section {
 fn add_leg(edit section: Section, at: Int, leg: Leg) {
   route = route_text(leg.crossing)
   if leg.is_refused {
-    return section.add("{route}: REFUSED, as the carnet will have expired", [], leg: at)
+    return section.add("{route}: REFUSED, as the carnet will have expired", [], source: at)
   }
 
   if leg.misplaced.is_empty() {
@@ -123,11 +158,15 @@ fn add_leg(edit section: Section, at: Int, leg: Leg) {
       "already there"
     }
 
-    section.add("{route}: {status}", [], is_problem: false, leg: at)
+    section.add("{route}: {status}", [], is_problem: false, source: at)
   }
 
   for misplaced in leg.misplaced {
-    section.add("{route}: these will be {place_text(misplaced.place)}", [misplaced.item], leg: at)
+    section.add(
+      "{route}: these will be {place_text(misplaced.place)}",
+      [misplaced.item],
+      source: at,
+    )
   }
 }
 

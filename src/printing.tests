@@ -1,6 +1,6 @@
 import ./generated { Day, Step, build }
 import ./journal
-import ./samples { crossing, exit, march, tour_with }
+import ./samples { cleared, crossing, entry, exit, march, tour_with, writeoff }
 
 // Returns the lines that are marked as problems on 10 March.
 fn problems(lines: [Str]) -> List<Text> {
@@ -274,4 +274,49 @@ test "a trail shows an entry that's missing" {
     JP       MISSING  2027-03-02 on A
 
     """
+}
+
+test "each settlement has its own lines, by date and then as written, after the late exits" {
+  tour = tour_with([
+    writeoff(12, "JP", "tuba harp"),
+    cleared(11, "JP", "harp"),
+    cleared(11, "JP", "cello"),
+    entry(11, "US", "cello"),
+    writeoff(6, "JP", "cello"),
+    cleared(6, "GB", "tuba"),
+    cleared(6, "GB", "tuba harp cello"),
+    cleared(2, "JP", "tuba cello", on: "B"),
+    entry(1, "JP", "cello harp tuba", until: 2),
+    exit(3, "JP", "cello"),
+  ])
+
+  expect report_text(Report.of(tour, march(10))).contains("""
+    Late exits
+    ! Exit from JP on 2027-03-03, after the deadline of 2027-03-02
+        cello
+
+    Settlements
+    ! 2027-03-02 JP on carnet B, ref C-1: nothing to settle
+        tuba, cello
+      2027-03-06 JP on carnet A, ref D-1: written off
+        cello
+      2027-03-06 GB on carnet A, ref C-1: cleared
+        tuba
+      2027-03-06 GB on carnet A, ref C-1: cleared
+        harp, cello
+    ! 2027-03-06 GB on carnet A, ref C-1: nothing to settle
+        tuba
+    ! 2027-03-11 JP on carnet A, ref C-1: dated after today, and isn't used
+        harp
+    ! 2027-03-11 JP on carnet A, ref C-1: dated after today, and isn't used
+        cello
+    ! 2027-03-12 JP on carnet A, ref D-1: dated after today, and isn't used
+        tuba, harp
+
+    Stamps dated after today, which aren't counted
+    ! 2027-03-11 entry to US on carnet A
+        cello
+
+    Lines marked
+    """)
 }

@@ -8,6 +8,7 @@ import ./gaps { LateExit, MissingStamp }
 import ./history { History, Obligation }
 import ./itinerary { Itinerary, Leg }
 import ./passed { Unstamped }
+import ./settlements
 import ./so_far
 import ./stragglers
 import ./tally
@@ -35,6 +36,8 @@ pub data Report {
   open_entries: List<OpenEntry>,
   missing_stamps: List<MissingStamp>,
   late_exits: List<LateExit>,
+  // The settlements up to today, by date.
+  settlements: List<settlements.Outcome>,
   // The crossings whose day has passed without an entry stamp, by date.
   unstamped: List<Unstamped>,
   legs: List<Leg>,
@@ -44,6 +47,7 @@ pub data Report {
   stocks: List<Stock>,
   // These are dated after today, and count for nothing in the rest of the report.
   future_stamps: List<Stamp>,
+  future_settlements: List<Stamp>,  // by date
   future_counts: List<FormCount>,
 }
 
@@ -52,7 +56,14 @@ pub fn Report.of(tour: Tour, today: Date) -> Report {
   spec ahead = Forecast { tour, stamps, plan: itinerary.remaining_crossings(tour, today), today }
 
   claim identical(result.past, History.of(tour, today))
-  claim identical(result.future_stamps, tour.stamps.filter(stamp => stamp.date > today))
+  claim identical(
+    result.future_stamps,
+    tour.stamps.filter(stamp => stamp.date > today and not stamp.is_settlement()),
+  )
+  claim is_permutation(
+    result.future_settlements,
+    tour.stamps.filter(stamp => stamp.date > today and stamp.is_settlement()),
+  )
   claim result.future_counts == tour.form_counts.filter(count => count.date > today)
 
   // The open entries are just those that still need an exit, with their flags and deadlines.
@@ -135,12 +146,16 @@ pub fn Report.of(tour: Tour, today: Date) -> Report {
     open_entries: listed,
     missing_stamps: missing,
     late_exits: gaps.late_exits(past, tour),
+    settlements: settlements.outcomes(past),
     unstamped: passed.unstamped_crossings(tour, past, today),
     legs: plan.legs,
     legs_behind: plan.behind,
     ending_abroad: abroad,
     stocks,
-    future_stamps: tour.stamps.filter(stamp => stamp.date > today),
+    future_stamps: tour.stamps.filter(stamp => stamp.date > today and not stamp.is_settlement()),
+    future_settlements: tour.stamps
+      .filter(stamp => stamp.date > today and stamp.is_settlement())
+      .sorted_by(stamp => stamp.date),
     future_counts: tour.form_counts.filter(count => count.date > today),
   }
 }
@@ -154,11 +169,13 @@ pub fn Report.is_all_clear(self) -> Bool {
   @open_entries.all(open => open.is_on_course())
     and @missing_stamps.is_empty()
     and @late_exits.is_empty()
+    and @settlements.all(outcome => outcome.unsettled.is_empty())
     and @unstamped.is_empty()
     and @legs.all(leg => not leg.is_refused and leg.misplaced.is_empty())
     and @ending_abroad.is_empty()
     and @stocks.all(stock => stock.runs_out is none and not stock.needs_recount)
     and @future_stamps.is_empty()
+    and @future_settlements.is_empty()
     and @future_counts.is_empty()
 }
 

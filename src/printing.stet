@@ -214,9 +214,14 @@ pub fn trail_text(past: History, item: Str) -> Text? {
   stays = (try past.items.first_where(found => found.item == item)).stays
   var rows: List<List<Text>> = [["Country", "Entry", "Exit"]]
   for at, stay in stays {
-    entry = stamp_text(stay.entry, past.stamps, if at == 0 { "(home)" } else { "MISSING" })
+    entry = if at == 0 {
+      "(home)"
+    } else {
+      stamp_text(stay.entry else stay.cleared, past.stamps, "MISSING")
+    }
+
     exit = stamp_text(
-      stay.exit,
+      stay.closed_by(),
       past.stamps,
       if at == stays.size - 1 { "(still there)" } else { "MISSING" },
     )
@@ -228,5 +233,6 @@ pub fn trail_text(past: History, item: Str) -> Text? {
 
 fn stamp_text(position: Size?, stamps: [Stamp], if_none: Str) -> Text {
   stamp = stamps[position else return if_none]
+  if stamp.direction is :settlement(kind, _) { return "{kind.words} {stamp.date}" }
   "{stamp.date} on {stamp.carnet}"
 }

@@ -320,3 +320,26 @@ test "each settlement has its own lines, by date and then as written, after the 
     Lines marked
     """)
 }
+
+test "a trail shows a settlement only in place of what it settled" {
+  tour = tour_with([
+    writeoff(1, "GB", "harp"),
+    exit(2, "JP", "harp"),
+    writeoff(3, "JP", "harp"),
+    entry(4, "US", "harp", until: 4),
+    exit(5, "US", "harp"),
+    cleared(6, "US", "harp"),
+    exit(7, "CA", "harp"),
+    writeoff(8, "CA", "harp"),
+    cleared(9, "CA", "harp"),
+  ])
+
+  expect trail_text(History.of(tour, march(10)), "harp") == """
+    Country  Entry               Exit
+    GB       (home)              written off 2027-03-01
+    JP       MISSING             2027-03-02 on A
+    US       2027-03-04 on A     2027-03-05 on A
+    CA       cleared 2027-03-09  2027-03-07 on A
+
+    """
+}

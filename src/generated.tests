@@ -1,5 +1,5 @@
 // Builds a tour from steps that a test's parameters can generate.
-import ./samples { crossing, entry, exit, march, small_tour }
+import ./samples { cleared, crossing, entry, exit, march, small_tour, writeoff }
 import ./tour { Country, Form, FormCount, Tour }
 
 // There are only a few of each thing, so that steps often overlap.
@@ -27,6 +27,8 @@ pub type Few = Int where 0 <= it <= 3
 pub type Step =
   | stamp_in(Day, Land, Load, Book, days_allowed: Few?)
   | stamp_out(Day, Land, Load, Book)
+  | clear(Day, Land, Load, Book)
+  | write_off(Day, Land, Load, Book)
   | plan(Day, Land, Land, Load, Book)
   | count(Day, Book, Form, Few)
 
@@ -39,6 +41,10 @@ pub fn build(steps: [Step]) -> Tour {
       )
       :stamp_out(day, land, load, book) =>
         tour.add_stamp(exit(day, land.code, load.items, book.title))
+      :clear(day, land, load, book) =>
+        tour.add_stamp(cleared(day, land.code, load.items, book.title))
+      :write_off(day, land, load, book) =>
+        tour.add_stamp(writeoff(day, land.code, load.items, book.title))
       :plan(day, from, to, load, book) => if from != to {
         tour.plan(crossing(day, from.code, to.code, load.items, book.title))
       }

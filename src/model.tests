@@ -10,45 +10,92 @@ fn last_day(carnet: Str) -> Int {
   if carnet == "A" { 20 } else { 31 }
 }
 
-// A line in the clerk's register, which is crossed out when the item leaves.
-data Line { item: Text, country: Text, carnet: Text, deadline: Int, is_flagged: Bool = false }
+// A line in the clerk's register, for one visit. It's crossed out when that's closed.
+data Line {
+  item: Text,
+  country: Text,
+  carnet: Text,
+  day: Int,
+  deadline: Int = 31,
+  is_open: Bool = true,
+  has_exit: Bool = false,
+  lacks_entry: Bool = false,
+  is_late: Bool = false,
+  is_written_off: Bool = false,
+  // The day on which the item next turned up.
+  next_day: Int? = none,
+}
 
-data Clerk { lines: List<Line>, missing_entries: List<(Text, Text)> = [] }
+fn Line.is_flagged(self) -> Bool { @is_open and @next_day is not none }
+
+fn Line.is_for(self, item: Str, stamp: Stamp) -> Bool {
+  @item == item and @country == stamp.country and (@country == "GB" or @carnet == stamp.carnet)
+}
+
+// `outcomes` has each settlement, with the items that it did and didn't settle.
+data Clerk { lines: List<Line>, outcomes: List<(Stamp, List<Text>, List<Text>)> = [] }
 
 fn Clerk.note(edit self, stamp: Stamp, item: Str) {
-  if stamp.direction is :exit {
-    latest = @lines.find_last_where(line => {
-      line.item == item
-        and line.country == stamp.country
-        and (line.country == "GB" or line.carnet == stamp.carnet)
-    })
-
-    if latest is some(at) {
-      _ = @lines.remove(at)
-      return
-    }
-
-    @missing_entries.push((item, stamp.country))
+  day = Int(stamp.date.day)
+  if stamp.direction is :exit
+      and @lines.find_last_where(line => line.is_open and line.is_for(item, stamp)) is some(at) {
+    edit line = @lines[at]
+    line.is_open = false
+    line.has_exit = true
+    line.is_late =
+      (line.country != "GB" and day > line.deadline) or day > (line.next_day else day) + 1
+    return
   }
 
   for edit line in @lines {
-    if line.item == item { line.is_flagged = true }
+    if line.item == item and line.next_day is none { line.next_day = day }
   }
 
+  visit = Line { item, country: stamp.country, carnet: stamp.carnet, day }
   if stamp.direction is :entry(until) {
-    deadline = min(until?.day else 31, last_day(stamp.carnet))
-    @lines.push(Line { item, country: stamp.country, carnet: stamp.carnet, deadline })
+    @lines.push(Line { ..visit, deadline: min(until?.day else 31, last_day(stamp.carnet)) })
+  } else {
+    @lines.push(Line { ..visit, is_open: false, has_exit: true, lacks_entry: true })
   }
+}
+
+// Returns false if there's nothing to settle.
+fn Clerk.settle(edit self, stamp: Stamp, item: Str) -> Bool {
+  for edit line in @lines {
+    if not line.is_for(item, stamp) { continue }
+    if stamp.direction is :settlement(:cleared, _) {
+      if not (line.is_late or line.lacks_entry or line.is_flagged()) { continue }
+      line.is_late = false
+      line.lacks_entry = false
+    } else {
+      if line.next_day is not none or line.is_written_off { continue }
+      line.is_written_off = true
+    }
+
+    line.is_open = false
+    return true
+  }
+
+  false
 }
 
 fn clerk_on(today: Int, tour: Tour) -> Clerk {
   var clerk = Clerk {
-    lines: tour.homes.keys().map(item => Line { item, country: "GB", carnet: "", deadline: 0 }),
+    lines: tour.homes.keys().map(item => Line { item, country: "GB", carnet: "", day: 0 }),
   }
 
   for day in 1..=today {
     for stamp in tour.stamps.filter(stamp => stamp.date.day == day) {
-      for item in stamp.items { clerk.note(stamp, item) }
+      if stamp.direction is :settlement(_, _) {
+        var settled = List<Text>(), unsettled = List<Text>()
+        for item in stamp.items {
+          if clerk.settle(stamp, item) { settled.push(item) } else { unsettled.push(item) }
+        }
+
+        clerk.outcomes.push((stamp, settled, unsettled))
+      } else {
+        for item in stamp.items { clerk.note(stamp, item) }
+      }
     }
   }
 
@@ -67,8 +114,8 @@ test "obligations and missing stamps are the clerk's" (steps: List<Step>, today:
 
   expect reported.sorted()
     == clerk.lines
-      .filter(line => line.country != "GB")
-      .map(line => (line.item, line.country, line.carnet, line.deadline, line.is_flagged))
+      .filter(line => line.is_open and line.country != "GB")
+      .map(line => (line.item, line.country, line.carnet, line.deadline, line.is_flagged()))
       .sorted()
 
   var exits = List<(Text, Text)>(), entries = List<(Text, Text)>()
@@ -77,19 +124,72 @@ test "obligations and missing stamps are the clerk's" (steps: List<Step>, today:
     if missing.gap is :entry(before) { entries.push((missing.item, before.country)) }
   }
 
-  flagged = clerk.lines.filter(line => line.is_flagged).map(line => (line.item, line.country))
-  expect exits.sorted() == flagged.sorted() and entries.sorted() == clerk.missing_entries.sorted()
+  flagged = clerk.lines.filter(line => line.is_flagged()).map(line => (line.item, line.country))
+  lacking = clerk.lines.filter(line => line.lacks_entry).map(line => (line.item, line.country))
+  expect exits.sorted() == flagged.sorted() and entries.sorted() == lacking.sorted()
 }
 
-fn is_accounted_for(item: Str, planned: Crossing, tour: Tour) -> Bool {
+test "settlements, and the late exits that they leave, are the clerk's" (
+  steps: List<Step>,
+  today: Day,
+) {
+  tour = build(steps)
+  report = Report.of(tour, march(today))
+  clerk = clerk_on(today, tour)
+  expect report.settlements.map(found => (found.settlement, found.settled, found.unsettled))
+    == clerk.outcomes
+  expect Set.of(report.late_exits.map(late => "{late.item} {late.exit.country}"))
+    == Set.of(clerk.lines.filter(line => line.is_late).map(line => "{line.item} {line.country}"))
+}
+
+test "what the clerk has off the tour is expected nowhere" (steps: List<Step>, today: Day) {
+  tour = build(steps)
+  report = Report.of(tour, march(today))
+  off = clerk_on(today, tour).lines
+    .filter(line => line.is_written_off and line.next_day is none)
+    .map(line => line.item)
+
+  expect not report.missing_stamps.any(
+    missing => missing.gap is :arrival(_) and off.has(missing.item)
+  )
+  expect not report.ending_abroad.any(end => off.has(end.item))
+  for leg in report.legs {
+    expect not leg.misplaced.any(wrong => off.has(wrong.item))
+    expect leg.has_nothing_to_carry
+      == (not leg.is_refused and leg.crossing.items.all(item => off.has(item)))
+    expect not (leg.has_nothing_to_carry and (leg.needs_entry_stamp or leg.needs_exit_stamp))
+  }
+}
+
+test "a settlement changes nothing for the items that it doesn't settle" (
+  steps: List<Step>,
+  today: Day,
+) {
+  report = Report.of(build(steps), march(today))
+  var tour = build(steps.filter(step => step is :plan(_, _, _, _, _) | :count(_, _, _, _)))
+  var outcomes = report.settlements
+  for stamp in report.past.stamps + report.future_stamps {
+    items = if stamp.is_settlement() { Set.of(outcomes.remove(0).settled) } else { stamp.items }
+    if not items.is_empty() { tour.add_stamp(Stamp { ..stamp, items }) }
+  }
+
+  expect printing.report_text(Report { ..report, settlements: [], future_settlements: [] })
+    == printing.report_text(Report { ..Report.of(tour, march(today)), settlements: [] })
+}
+
+fn is_accounted_for(item: Str, planned: Crossing, tour: Tour, today: Int) -> Bool {
   day = planned.date.day
   was_there = clerk_on(day - 1, tour).lines.any(line => {
-    line.item == item and line.country == planned.to and not line.is_flagged
+    line.item == item and line.country == planned.to and not line.has_exit and line.next_day is none
   })
 
-  was_there or tour.stamps.any(stamp => {
+  was_lost = clerk_on(today, tour).lines.any(line => {
+    line.item == item and line.is_written_off and line.day < day < (line.next_day else 32)
+  })
+
+  was_there or was_lost or tour.stamps.any(stamp => {
     (stamp.date.day == day or stamp.date.day == day + 1)
-      and stamp.direction is not :exit
+      and stamp.direction is :entry(_)
       and stamp.country == planned.to
       and stamp.items.has(item)
   })
@@ -100,7 +200,7 @@ test "the crossings that lack a stamp are the clerk's" (steps: List<Step>, today
   var expected = List<(Crossing, List<Text>)>()
   for day in 1..today {
     for planned in tour.crossings.filter(planned => planned.date.day == day) {
-      items = planned.items.keys().filter(item => not is_accounted_for(item, planned, tour))
+      items = planned.items.keys().filter(item => not is_accounted_for(item, planned, tour, today))
       if not items.is_empty() { expected.push((planned, items)) }
     }
   }

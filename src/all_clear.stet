@@ -21,11 +21,12 @@ pub proof fn all_clear_is_safe(tour: Tour, today: Date) {
 
   claim every planned in tour.crossings {
     planned.date >= today or every item in planned.items {
-      tour.homes.get(item) is some(home) and forecast.has_arrived(item, home, ahead.stamps, planned)
+      tour.homes.get(item) is some(home)
+        and forecast.has_arrived(ahead.ledger_of(item, home), planned)
     }
   }
 
-  claim every item, home in tour.homes { has_sound_stamps(item, home, ahead.stamps, tour) }
+  claim every item, home in tour.homes { has_sound_stamps(ahead.ledger_of(item, home)) }
   claim every item, home in tour.homes { leaves_in_time(item, home, ahead, today) }
   claim every item, _ in tour.homes { is_at_every_border(item, ahead) }
   claim every item, home in tour.homes { ahead.place_before(item, ahead.plan.size) == :home(home) }
@@ -48,16 +49,12 @@ pub proof fn all_clear_is_safe(tour: Tour, today: Date) {
 }
 
 // Every exit had an entry and was in time, and the item left nowhere without an exit.
-spec fn has_sound_stamps(item: Str, home: Country, stamps: [Stamp], tour: Tour) -> Bool {
-  every start in -1..stamps.size {
-    not tally.has_nothing_to_close(item, home, stamps, start)
-      and (if gaps.is_never_closed(item, home, stamps, start) {
-        history.is_unseen(item, home, stamps, start, stamps.size)
-      })
-      and every exit in 0..stamps.size {
-        if tally.closes(item, home, stamps, start, exit) {
-          not gaps.is_too_late(item, home, stamps, tour, start, exit)
-        }
+spec fn has_sound_stamps(ledger: Ledger) -> Bool {
+  every start in -1..ledger.stamps.size {
+    not ledger.has_nothing_to_close(start)
+      and (if gaps.is_never_closed(ledger, start) { ledger.is_unseen(start, ledger.stamps.size) })
+      and every exit in 0..ledger.stamps.size {
+        if ledger.closes(start, exit) { not ledger.is_too_late(start, exit) }
       }
   }
 }
@@ -65,13 +62,13 @@ spec fn has_sound_stamps(item: Str, home: Country, stamps: [Stamp], tour: Tour) 
 // If the item is abroad, a crossing that's still to come takes it out by its deadline.
 spec fn leaves_in_time(item: Str, home: Country, ahead: Forecast, today: Date) -> Bool {
   every at, entry in ahead.stamps {
-    if tally.is_still_inside(item, home, ahead.stamps, at) {
+    if ahead.ledger_of(item, home).is_still_inside(at) {
       any way_out in 0..ahead.plan.size {
         ahead.moves(item, way_out)
           and ahead.plan[way_out].from == entry.country
           and ahead.plan[way_out].carnet == entry.carnet
           and ahead.plan[way_out].date >= today
-          and history.may_leave_on(ahead.plan[way_out].date, at, ahead.stamps, ahead.tour)
+          and ahead.ledger_of(item, home).may_leave_on(ahead.plan[way_out].date, at)
       }
     }
   }

@@ -2,7 +2,7 @@
 // its stamps on, and share no code with the itinerary. None of this is built into the program.
 import time { Date }
 import ./itinerary { Place }
-import ./tally { exits, exits_needed, turns_up }
+import ./tally { Ledger }
 import ./tour { Country, Crossing, Stamp, Tour }
 import ./travel { Travel }
 
@@ -14,7 +14,11 @@ pub spec fn Forecast.is_behind(self, item: Str, at: Int) -> Bool {
 }
 
 pub spec fn Forecast.travel_of(self, item: Str, home: Country) -> Travel {
-  Travel { item, home, stamps: @stamps, plan: @plan, today: @today }
+  Travel { ledger: @ledger_of(item, home), plan: @plan, today: @today }
+}
+
+pub spec fn Forecast.ledger_of(self, item: Str, home: Country) -> Ledger {
+  tally.ledger_of(item, home, @stamps, @tour)
 }
 
 // Where the item is just before the crossing at this position in the plan.
@@ -22,7 +26,7 @@ pub spec fn Forecast.place_before(self, item: Str, at: Int) -> Place? {
   decreases at
 
   home = try @tour.homes.get(item)
-  if at <= 0 { return stamped_place(item, home, @stamps) }
+  if at <= 0 { return stamped_place(@ledger_of(item, home)) }
   place = try @place_before(item, at - 1)
   crossing = @plan.get(at - 1) else return place
   if is_allowed(crossing, @tour)
@@ -85,38 +89,34 @@ pub spec fn destination(crossing: Crossing, home: Country) -> Place {
 }
 
 // The item is where it last turned up, unless it has been stamped out of there.
-pub spec fn stamped_place(item: Str, home: Country, stamps: [Stamp]) -> Place {
-  start = last_sighting(item, home, stamps, stamps.size)
-  country = stamps.get(start)?.country else home
-  if exits(item, stamps, start) or exits_needed(item, home, stamps, start, stamps.size) == 0 {
+pub spec fn stamped_place(ledger: Ledger) -> Place {
+  start = last_sighting(ledger, ledger.stamps.size)
+  country = ledger.stamps.get(start)?.country else ledger.home
+  if ledger.exits(start) or ledger.exits_needed(start, ledger.stamps.size) == 0 {
     return :left(country)
   }
 
-  if stamps.get(start) is some(entry) and country != home {
+  if ledger.stamps.get(start) is some(entry) and country != ledger.home {
     :abroad(country, entry.carnet)
   } else {
-    :home(home)
+    :home(ledger.home)
   }
 }
 
-pub spec fn last_sighting(item: Str, home: Country, stamps: [Stamp], until: Int) -> Int {
-  claim result == -1 or (0 <= result < until and turns_up(item, home, stamps, result))
-  claim every at in result + 1..until { not turns_up(item, home, stamps, at) }
+pub spec fn last_sighting(ledger: Ledger, until: Int) -> Int {
+  claim result == -1 or (0 <= result < until and ledger.turns_up(result))
+  claim every at in result + 1..until { not ledger.turns_up(at) }
   decreases until
 
   if until <= 0 { return -1 }
-  if turns_up(item, home, stamps, until - 1) {
-    until - 1
-  } else {
-    last_sighting(item, home, stamps, until - 1)
-  }
+  if ledger.turns_up(until - 1) { until - 1 } else { last_sighting(ledger, until - 1) }
 }
 
 // The stamps account for the item on a crossing whose day has passed. It was stamped in on that day
 // or the next, on any carnet, or else it was there already.
-pub spec fn has_arrived(item: Str, home: Country, stamps: [Stamp], crossing: Crossing) -> Bool {
-  begins_day_in(crossing.to, item, home, stamps, crossing.date)
-    or any stamp in stamps { lands(item, stamp, crossing) }
+pub spec fn has_arrived(ledger: Ledger, crossing: Crossing) -> Bool {
+  begins_day_in(crossing.to, ledger, crossing.date)
+    or any stamp in ledger.stamps { lands(ledger.item, stamp, crossing) }
 }
 
 pub spec fn lands(item: Str, stamp: Stamp, crossing: Crossing) -> Bool {
@@ -127,18 +127,12 @@ pub spec fn lands(item: Str, stamp: Stamp, crossing: Crossing) -> Bool {
 }
 
 // By the stamps before this day, the item last turned up in the country, and wasn't stamped out.
-pub spec fn begins_day_in(
-  country: Country,
-  item: Str,
-  home: Country,
-  stamps: [Stamp],
-  day: Date,
-) -> Bool {
-  until = stamps_before(day, stamps)
-  start = last_sighting(item, home, stamps, until)
-  country == (stamps.get(start)?.country else home)
-    and not exits(item, stamps, start)
-    and exits_needed(item, home, stamps, start, until) > 0
+pub spec fn begins_day_in(country: Country, ledger: Ledger, day: Date) -> Bool {
+  until = stamps_before(day, ledger.stamps)
+  start = last_sighting(ledger, until)
+  country == (ledger.stamps.get(start)?.country else ledger.home)
+    and not ledger.exits(start)
+    and ledger.exits_needed(start, until) > 0
 }
 
 pub spec fn stamps_before(day: Date, stamps: [Stamp]) -> Int {

@@ -1,8 +1,8 @@
 // Finds the stamps that a trail lacks, and the exits that came too late.
 import time { Date }
-import ./history { History, ItemHistory, Sighting, is_next_sighting, is_sighting_of, is_unseen }
-import ./tally { turns_up, ends_visit, exits_needed, has_nothing_to_close, is_entry }
-import ./tour { Carnet, Country, Stamp, Tour }
+import ./history { History, ItemHistory, Sighting, is_next_sighting, is_sighting_of }
+import ./tally { Ledger }
+import ./tour { Carnet, Country, Stamp }
 import ./trail { Stay }
 
 pub data MissingStamp { item: Text, gap: Gap }
@@ -25,36 +25,36 @@ const date_line_days = 1
 
 pub fn missing_stamps(past: History) -> List<MissingStamp> {
   claim every found in past.items {
-    has_every_missing_entry(result, found.item, found.home, past.stamps)
-      and has_every_missing_exit(result, found.item, found.home, past.stamps)
-      and has_any_missing_arrival(result, found.item, found.home, past.stamps)
+    has_every_missing_entry(result, past.ledger_of(found))
+      and has_every_missing_exit(result, past.ledger_of(found))
+      and has_any_missing_arrival(result, past.ledger_of(found))
   }
 
   claim every missing in result {
     any found in past.items {
-      found.item == missing.item and is_real(missing, found.home, past.stamps)
+      found.item == missing.item and is_real(missing, past.ledger_of(found))
     }
   }
 
-  past.items.flat_map(found => missing_for(found, past.stamps))
+  past.items.flat_map(found => missing_for(found, past))
 }
 
-fn missing_for(found: ItemHistory, stamps: [Stamp]) -> List<MissingStamp> {
-  proved require trail.is_trail_of(found.stays, found.item, found.home, stamps)
-  claim has_every_missing_entry(result, found.item, found.home, stamps)
-  claim has_every_missing_exit(result, found.item, found.home, stamps)
-  claim has_any_missing_arrival(result, found.item, found.home, stamps)
-  claim every missing in result {
-    missing.item == found.item and is_real(missing, found.home, stamps)
-  }
+fn missing_for(found: ItemHistory, past: History) -> List<MissingStamp> {
+  spec ledger = past.ledger_of(found)
+  proved require trail.is_trail_of(found.stays, ledger)
+  claim has_every_missing_entry(result, ledger)
+  claim has_every_missing_exit(result, ledger)
+  claim has_any_missing_arrival(result, ledger)
+  claim every missing in result { missing.item == found.item and is_real(missing, ledger) }
 
   item = found.item
-  proof trail.visits_are_stays(found.stays, item, found.home, stamps)
+  stamps = past.stamps
+  proof trail.visits_are_stays(found.stays, ledger)
   var missing = List<MissingStamp>()
   for at, stay in found.stays {
     invariant every i in 0..at {
       if found.stays[i].exit is none and i + 1 < found.stays.size {
-        reports_missing_exit(missing, item, found.home, stamps, found.stays[i].entry else -1)
+        reports_missing_exit(missing, ledger, found.stays[i].entry else -1)
       }
     }
 
@@ -68,7 +68,7 @@ fn missing_for(found: ItemHistory, stamps: [Stamp]) -> List<MissingStamp> {
       reports_missing_arrival(missing, item, stamps, exit)
     }
 
-    proof history.next_stay_is_next_sighting(at, found.stays, item, found.home, stamps)
+    proof history.next_stay_is_next_sighting(at, found.stays, ledger)
     seen_next = history.seen_after(at, found.stays, stamps)
     exit = stay.exit else {
       if stay.is_open() and seen_next is some(seen) {
@@ -89,57 +89,46 @@ fn missing_for(found: ItemHistory, stamps: [Stamp]) -> List<MissingStamp> {
     }
   }
 
-  proof history.next_stay_is_next_sighting(
-    found.stays.size - 1,
-    found.stays,
-    item,
-    found.home,
-    stamps,
-  )
+  proof history.next_stay_is_next_sighting(found.stays.size - 1, found.stays, ledger)
   missing
 }
 
-pub fn late_exits(past: History, tour: Tour) -> List<LateExit> {
-  claim every found in past.items {
-    has_every_late_exit(result, found.item, found.home, past.stamps, tour)
-  }
+pub fn late_exits(past: History) -> List<LateExit> {
+  claim every found in past.items { has_every_late_exit(result, past.ledger_of(found)) }
 
   claim every late in result {
     any found in past.items {
-      found.item == late.item and is_late(late, found.home, past.stamps, tour)
+      found.item == late.item and is_late(late, past.ledger_of(found))
     }
   }
 
-  past.items.flat_map(found => late_for(found, past.stamps, tour))
+  past.items.flat_map(found => late_for(found, past))
 }
 
-fn late_for(found: ItemHistory, stamps: [Stamp], tour: Tour) -> List<LateExit> {
-  proved require trail.is_trail_of(found.stays, found.item, found.home, stamps)
-  proved require history.is_by_date(stamps)
-  claim has_every_late_exit(result, found.item, found.home, stamps, tour)
-  claim every late in result {
-    late.item == found.item and is_late(late, found.home, stamps, tour)
-  }
+fn late_for(found: ItemHistory, past: History) -> List<LateExit> {
+  spec ledger = past.ledger_of(found)
+  proved require trail.is_trail_of(found.stays, ledger)
+  claim has_every_late_exit(result, ledger)
+  claim every late in result { late.item == found.item and is_late(late, ledger) }
 
   item = found.item
-  proof trail.visits_are_stays(found.stays, item, found.home, stamps)
+  stamps = past.stamps
+  proof trail.visits_are_stays(found.stays, ledger)
   var late = List<LateExit>()
   for at, stay in found.stays {
-    invariant every known in late {
-      known.item == item and is_late(known, found.home, stamps, tour)
-    }
+    invariant every known in late { known.item == item and is_late(known, ledger) }
 
     invariant every i in 0..at {
       if found.stays[i].exit is some(exit)
-          and is_too_late(item, found.home, stamps, tour, trail.start_of(found.stays, i), exit) {
+          and ledger.is_too_late(trail.start_of(found.stays, i), exit) {
         reports_late_exit(late, item, stamps, exit)
       }
     }
 
-    proof history.next_stay_is_next_sighting(at, found.stays, item, found.home, stamps)
+    proof history.next_stay_is_next_sighting(at, found.stays, ledger)
     if stay.cleared is not none { continue }
     exit = stamps[stay.exit else continue]
-    for reason in why_late(at, found.stays, found.home, stamps, tour.carnets) {
+    for reason in why_late(at, found.stays, found.home, stamps, past.carnets) {
       late.push(LateExit { item, exit: sighting(exit), reason })
     }
   }
@@ -174,15 +163,10 @@ pub fn why_late(
 fn sighting(stamp: Stamp) -> Sighting { Sighting { country: stamp.country, date: stamp.date } }
 
 // An exit with nothing to close is reported as a missing entry.
-pub spec fn has_every_missing_entry(
-  missing: [MissingStamp],
-  item: Str,
-  home: Country,
-  stamps: [Stamp],
-) -> Bool {
-  every exit in 0..stamps.size {
-    if has_nothing_to_close(item, home, stamps, exit) {
-      reports_missing_entry(missing, item, stamps, exit)
+pub spec fn has_every_missing_entry(missing: [MissingStamp], ledger: Ledger) -> Bool {
+  every exit in 0..ledger.stamps.size {
+    if ledger.has_nothing_to_close(exit) {
+      reports_missing_entry(missing, ledger.item, ledger.stamps, exit)
     }
   }
 }
@@ -199,52 +183,35 @@ spec fn reports_missing_entry(
 }
 
 // An entry that still needs an exit, even at home, is missing one if the item has turned up since.
-pub spec fn has_every_missing_exit(
-  missing: [MissingStamp],
-  item: Str,
-  home: Country,
-  stamps: [Stamp],
-) -> Bool {
-  every entry in -1..stamps.size {
-    if is_never_closed(item, home, stamps, entry)
-        and not is_unseen(item, home, stamps, entry, stamps.size) {
-      reports_missing_exit(missing, item, home, stamps, entry)
+pub spec fn has_every_missing_exit(missing: [MissingStamp], ledger: Ledger) -> Bool {
+  every entry in -1..ledger.stamps.size {
+    if is_never_closed(ledger, entry) and not ledger.is_unseen(entry, ledger.stamps.size) {
+      reports_missing_exit(missing, ledger, entry)
     }
   }
 }
 
-spec fn reports_missing_exit(
-  missing: [MissingStamp],
-  item: Str,
-  home: Country,
-  stamps: [Stamp],
-  entry: Int,
-) -> Bool {
+spec fn reports_missing_exit(missing: [MissingStamp], ledger: Ledger, entry: Int) -> Bool {
   any known in missing {
-    known.item == item and is_exit_for(known.gap, item, home, stamps, entry)
+    known.item == ledger.item and is_exit_for(known.gap, ledger, entry)
   }
 }
 
-spec fn is_exit_for(gap: Gap, item: Str, home: Country, stamps: [Stamp], entry: Int) -> Bool {
+spec fn is_exit_for(gap: Gap, ledger: Ledger, entry: Int) -> Bool {
   :exit(country, seen) = gap else return false
-  country == (stamps.get(entry)?.country else home)
-    and is_next_sighting(seen, item, home, stamps, entry)
+  country == (ledger.stamps.get(entry)?.country else ledger.home)
+    and is_next_sighting(seen, ledger, entry)
 }
 
-pub spec fn is_never_closed(item: Str, home: Country, stamps: [Stamp], entry: Int) -> Bool {
-  is_entry(item, stamps, entry) and exits_needed(item, home, stamps, entry, stamps.size) > 0
+pub spec fn is_never_closed(ledger: Ledger, entry: Int) -> Bool {
+  ledger.is_entry(entry) and ledger.exits_needed(entry, ledger.stamps.size) > 0
 }
 
 // An item whose last visit has ended is missing the entry that would begin its next.
-pub spec fn has_any_missing_arrival(
-  missing: [MissingStamp],
-  item: Str,
-  home: Country,
-  stamps: [Stamp],
-) -> Bool {
-  every exit in 0..stamps.size {
-    if ends_last_visit(item, home, stamps, exit) {
-      reports_missing_arrival(missing, item, stamps, exit)
+pub spec fn has_any_missing_arrival(missing: [MissingStamp], ledger: Ledger) -> Bool {
+  every exit in 0..ledger.stamps.size {
+    if ends_last_visit(ledger, exit) {
+      reports_missing_arrival(missing, ledger.item, ledger.stamps, exit)
     }
   }
 }
@@ -260,42 +227,32 @@ pub spec fn reports_missing_arrival(
   }
 }
 
-pub spec fn ends_last_visit(item: Str, home: Country, stamps: [Stamp], exit: Int) -> Bool {
-  any start in -1..stamps.size {
-    ends_visit(item, home, stamps, start, exit)
-      and is_unseen(item, home, stamps, start, stamps.size)
+pub spec fn ends_last_visit(ledger: Ledger, exit: Int) -> Bool {
+  any start in -1..ledger.stamps.size {
+    ledger.ends_visit(start, exit) and ledger.is_unseen(start, ledger.stamps.size)
   }
 }
 
 // The stamps do have this gap.
-pub spec fn is_real(missing: MissingStamp, home: Country, stamps: [Stamp]) -> Bool {
-  item = missing.item
+pub spec fn is_real(missing: MissingStamp, ledger: Ledger) -> Bool {
   match missing.gap {
-    :exit(_, _) => any entry in -1..stamps.size {
-      is_never_closed(item, home, stamps, entry)
-        and is_exit_for(missing.gap, item, home, stamps, entry)
+    :exit(_, _) => any entry in -1..ledger.stamps.size {
+      is_never_closed(ledger, entry) and is_exit_for(missing.gap, ledger, entry)
     }
-    :entry(before) => any exit in 0..stamps.size {
-      has_nothing_to_close(item, home, stamps, exit) and is_sighting_of(before, stamps, exit)
+    :entry(before) => any exit in 0..ledger.stamps.size {
+      ledger.has_nothing_to_close(exit) and is_sighting_of(before, ledger.stamps, exit)
     }
-    :arrival(after) => any exit in 0..stamps.size {
-      ends_last_visit(item, home, stamps, exit) and is_sighting_of(after, stamps, exit)
+    :arrival(after) => any exit in 0..ledger.stamps.size {
+      ends_last_visit(ledger, exit) and is_sighting_of(after, ledger.stamps, exit)
     }
   }
 }
 
-pub spec fn has_every_late_exit(
-  late: [LateExit],
-  item: Str,
-  home: Country,
-  stamps: [Stamp],
-  tour: Tour,
-) -> Bool {
-  every start in -1..stamps.size {
-    every exit in 0..stamps.size {
-      if ends_visit(item, home, stamps, start, exit)
-          and is_too_late(item, home, stamps, tour, start, exit) {
-        reports_late_exit(late, item, stamps, exit)
+pub spec fn has_every_late_exit(late: [LateExit], ledger: Ledger) -> Bool {
+  every start in -1..ledger.stamps.size {
+    every exit in 0..ledger.stamps.size {
+      if ledger.ends_visit(start, exit) and ledger.is_too_late(start, exit) {
+        reports_late_exit(late, ledger.item, ledger.stamps, exit)
       }
     }
   }
@@ -307,38 +264,18 @@ spec fn reports_late_exit(late: [LateExit], item: Str, stamps: [Stamp], exit: In
   }
 }
 
-// The visit that began at `start` ended after its deadline, or over a day after another had begun.
-pub spec fn is_too_late(
-  item: Str,
-  home: Country,
-  stamps: [Stamp],
-  tour: Tour,
-  start: Int,
-  exit: Int,
-) -> Bool {
-  left = stamps.get(exit) else return false
-  (tally.enters(item, stamps, start)
-      and left.country != home
-      and not history.may_leave_on(left.date, start, stamps, tour))
-    or any next in 0..stamps.size {
-      start < next
-        and turns_up(item, home, stamps, next)
-        and time.days_between(stamps[next].date, left.date) > 1
-    }
-}
-
 // The exit was too late, and the reason names the real deadline or the real next sighting.
-pub spec fn is_late(late: LateExit, home: Country, stamps: [Stamp], tour: Tour) -> Bool {
-  any start in -1..stamps.size {
-    any exit in 0..stamps.size {
-      ends_visit(late.item, home, stamps, start, exit)
-        and is_sighting_of(late.exit, stamps, exit)
+pub spec fn is_late(late: LateExit, ledger: Ledger) -> Bool {
+  any start in -1..ledger.stamps.size {
+    any exit in 0..ledger.stamps.size {
+      ledger.ends_visit(start, exit)
+        and is_sighting_of(late.exit, ledger.stamps, exit)
         and match late.reason {
-          :past_deadline(last_day) => late.exit.country != home
+          :past_deadline(last_day) => late.exit.country != ledger.home
             and start < exit
-            and history.is_deadline_of(last_day, start, stamps, tour)
+            and history.is_deadline_of(last_day, start, ledger)
             and late.exit.date > last_day
-          :after_next_stamp(seen) => is_next_sighting(seen, late.item, home, stamps, start)
+          :after_next_stamp(seen) => is_next_sighting(seen, ledger, start)
             and time.days_between(seen.date, late.exit.date) > 1
         }
     }

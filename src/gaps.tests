@@ -7,8 +7,7 @@ fn gaps(stamps: [Stamp]) -> List<Gap> {
 }
 
 fn lateness(stamps: [Stamp]) -> List<Lateness> {
-  tour = tour_with(stamps)
-  late_exits(History.of(tour, march(31)), tour).map(late => late.reason)
+  late_exits(History.of(tour_with(stamps), march(31))).map(late => late.reason)
 }
 
 // The harp is stamped out of GB and into JP on 1 March, and then gets these stamps.

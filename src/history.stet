@@ -1,8 +1,8 @@
 // What the stamps so far say about each item: where it has been, and what it still owes.
 import time { Date }
 import ./forecast
-import ./tally { enters, is_still_inside, turns_up }
-import ./tour { Country, Stamp, Tour }
+import ./tally { Ledger, ledger_of }
+import ./tour { Carnet, Country, Stamp, Tour }
 import ./trail { Stay }
 
 // Where and when an item was stamped.
@@ -23,6 +23,7 @@ pub type History {
   // The stamps up to today, by date.
   pub readonly stamps: List<Stamp>,
   pub readonly items: List<ItemHistory>,
+  pub readonly carnets: Map<Text, Carnet>,
 }
   claim is_by_date(@stamps)
   claim @items.all_distinct(found => found.item)
@@ -32,10 +33,10 @@ pub type History {
     }
   }
   claim every found in @items {
-    trail.is_trail_of(found.stays, found.item, found.home, @stamps)
+    trail.is_trail_of(found.stays, found.ledger(@stamps, @carnets))
   }
   claim every found in @items {
-    owes_just_open_entries(found.obligations, found.item, found.home, @stamps)
+    owes_just_open_entries(found.obligations, found.ledger(@stamps, @carnets))
   }
 
 // Stamps dated after today are left out, so that a mistyped year can't close an entry.
@@ -52,8 +53,8 @@ pub fn History.of(tour: Tour, today: Date) -> History {
   }
 
   claim every found in result.items {
-    owes_every_open_entry(found.obligations, found.item, found.home, result.stamps)
-      and every owed in found.obligations { is_due_in_time(owed, result.stamps, tour) }
+    owes_every_open_entry(found.obligations, result.ledger_of(found))
+      and every owed in found.obligations { is_due_in_time(owed, result.ledger_of(found)) }
   }
 
   stamps = tour.stamps.filter(stamp => stamp.date <= today).sorted_by(stamp => stamp.date)
@@ -68,16 +69,17 @@ pub fn History.of(tour: Tour, today: Date) -> History {
   }
 
   proof stamped_items_are_followed(stamps, items, tour)
-  History { stamps, items }
+  History { stamps, items, carnets: tour.carnets }
 }
 
 fn ItemHistory.of(item: Str, home: Country, stamps: [Stamp], tour: Tour) -> ItemHistory {
+  spec ledger = ledger_of(item, home, stamps, tour)
   claim result.item == item and result.home == home
   claim result.stays == trail.replay(item, home, stamps, tour.carnets)
-  claim trail.is_trail_of(result.stays, item, home, stamps)
-  claim owes_just_open_entries(result.obligations, item, home, stamps)
-  claim owes_every_open_entry(result.obligations, item, home, stamps)
-  claim every owed in result.obligations { is_due_in_time(owed, stamps, tour) }
+  claim trail.is_trail_of(result.stays, ledger)
+  claim owes_just_open_entries(result.obligations, ledger)
+  claim owes_every_open_entry(result.obligations, ledger)
+  claim every owed in result.obligations { is_due_in_time(owed, ledger) }
 
   stays = trail.replay(item, home, stamps, tour.carnets)
   ItemHistory { item, home, stays, obligations: obligations_of(item, home, stays, stamps, tour) }
@@ -90,9 +92,10 @@ fn obligations_of(
   stamps: [Stamp],
   tour: Tour,
 ) -> List<Obligation> {
-  proved require trail.is_trail_of(stays, item, home, stamps)
-  claim owes_just_open_entries(result, item, home, stamps)
-  claim every owed in result { is_due_in_time(owed, stamps, tour) }
+  spec ledger = ledger_of(item, home, stamps, tour)
+  proved require trail.is_trail_of(stays, ledger)
+  claim owes_just_open_entries(result, ledger)
+  claim every owed in result { is_due_in_time(owed, ledger) }
   claim owes_open_stays(result, item, home, stays, stays.size)
 
   var obligations = List<Obligation>()
@@ -106,7 +109,7 @@ fn obligations_of(
 
     if stay.country == home or not stay.is_open() { continue }
     entry = stay.entry else panic("an open stay abroad began with an entry")
-    proof next_stay_is_next_sighting(at, stays, item, home, stamps)
+    proof next_stay_is_next_sighting(at, stays, ledger)
     obligations.push(Obligation {
       item,
       entry,
@@ -131,21 +134,30 @@ pub fn seen_after(at: Size, stays: [Stay], stamps: [Stamp]) -> Sighting? {
 }
 
 // Returns the position of the last stay that began before this day. The first began before any.
-pub fn ItemHistory.last_stay_before(self, day: Date, stamps: [Stamp]) -> Size {
-  proved require trail.is_trail_of(@stays, @item, @home, stamps), is_by_date(stamps)
+pub fn ItemHistory.last_stay_before(self, day: Date, past: History) -> Size {
+  proved require trail.is_trail_of(@stays, past.ledger_of(self))
   claim result < @stays.size
   claim trail.start_of(@stays, result)
-    == forecast.last_sighting(@item, @home, stamps, forecast.stamps_before(day, stamps))
+    == forecast.last_sighting(past.ledger_of(self), forecast.stamps_before(day, past.stamps))
 
-  proof earlier_stamps_come_first(day, stamps)
+  proof earlier_stamps_come_first(day, past.stamps)
   @stays[1..].partition_point(stay => {
     first = stay.entry else stay.exit else panic("every stay but the first has a stamp")
-    stamps[first].date < day
+    past.stamps[first].date < day
   })
 }
 
+spec fn ItemHistory.ledger(self, stamps: [Stamp], carnets: Map<Text, Carnet>) -> Ledger {
+  Ledger { item: @item, home: @home, stamps, carnets }
+}
+
+internal spec fn History.ledger_of(self, found: ItemHistory) -> Ledger {
+  found.ledger(@stamps, @carnets)
+}
+
 pub spec fn History.follows_items_of(self, tour: Tour) -> Bool {
-  (every found in @items { tour.homes.get(found.item) == found.home })
+  identical(@carnets, tour.carnets)
+    and (every found in @items { tour.homes.get(found.item) == found.home })
     and every item, home in tour.homes {
       any found in @items { found.item == item and found.home == home }
     }
@@ -168,16 +180,11 @@ pub proof fn earlier_stamps_come_first(day: Date, stamps: [Stamp]) {
 }
 
 // Every entry abroad that still needs an exit is an obligation, once, and nothing else is.
-pub spec fn owes_just_open_entries(
-  obligations: [Obligation],
-  item: Str,
-  home: Country,
-  stamps: [Stamp],
-) -> Bool {
-  (every owed in obligations { is_open_entry(owed, item, home, stamps) })
+pub spec fn owes_just_open_entries(obligations: [Obligation], ledger: Ledger) -> Bool {
+  (every owed in obligations { is_open_entry(owed, ledger) })
     and are_in_order(obligations)
-    and every entry in 0..stamps.size {
-      if is_still_inside(item, home, stamps, entry) {
+    and every entry in 0..ledger.stamps.size {
+      if ledger.is_still_inside(entry) {
         any owed in obligations { owed.entry == entry }
       }
     }
@@ -189,50 +196,34 @@ spec fn are_in_order(obligations: [Obligation]) -> Bool {
   }
 }
 
-pub spec fn is_open_entry(owed: Obligation, item: Str, home: Country, stamps: [Stamp]) -> Bool {
-  owed.item == item
-    and is_still_inside(item, home, stamps, owed.entry)
-    and is_next_sighting(owed.seen_next, item, home, stamps, owed.entry)
+pub spec fn is_open_entry(owed: Obligation, ledger: Ledger) -> Bool {
+  owed.item == ledger.item
+    and ledger.is_still_inside(owed.entry)
+    and is_next_sighting(owed.seen_next, ledger, owed.entry)
 }
 
 // This is where the item first turned up after a stamp, or none if it hasn't.
-pub spec fn is_next_sighting(
-  seen: Sighting?,
-  item: Str,
-  home: Country,
-  stamps: [Stamp],
-  after: Int,
-) -> Bool {
-  sighting = seen else return is_unseen(item, home, stamps, after, stamps.size)
-  any next in after + 1..stamps.size {
-    turns_up(item, home, stamps, next)
-      and is_unseen(item, home, stamps, after, next)
-      and is_sighting_of(sighting, stamps, next)
+pub spec fn is_next_sighting(seen: Sighting?, ledger: Ledger, after: Int) -> Bool {
+  sighting = seen else return ledger.is_unseen(after, ledger.stamps.size)
+  any next in after + 1..ledger.stamps.size {
+    ledger.turns_up(next)
+      and ledger.is_unseen(after, next)
+      and is_sighting_of(sighting, ledger.stamps, next)
   }
-}
-
-pub spec fn is_unseen(item: Str, home: Country, stamps: [Stamp], after: Int, until: Int) -> Bool {
-  every at in after + 1..until { not turns_up(item, home, stamps, at) }
 }
 
 pub spec fn is_sighting_of(seen: Sighting, stamps: [Stamp], at: Int) -> Bool {
   stamps.get(at) is some(stamp) and seen.country == stamp.country and seen.date == stamp.date
 }
 
-pub proof fn next_stay_is_next_sighting(
-  at: Int,
-  stays: [Stay],
-  item: Str,
-  home: Country,
-  stamps: [Stamp],
-) {
-  require trail.is_trail_of(stays, item, home, stamps), 0 <= at < stays.size
+pub proof fn next_stay_is_next_sighting(at: Int, stays: [Stay], ledger: Ledger) {
+  require trail.is_trail_of(stays, ledger), 0 <= at < stays.size
 
   spec start = trail.start_of(stays, at)
-  spec next = if at + 1 < stays.size { trail.start_of(stays, at + 1) } else { stamps.size }
-  claim start < next and is_unseen(item, home, stamps, start, next)
+  spec next = if at + 1 < stays.size { trail.start_of(stays, at + 1) } else { ledger.stamps.size }
+  claim start < next and ledger.is_unseen(start, next)
   claim if at + 1 < stays.size {
-    turns_up(item, home, stamps, next) and stamps[next].country == stays[at + 1].country
+    ledger.turns_up(next) and ledger.stamps[next].country == stays[at + 1].country
   }
 }
 
@@ -254,18 +245,17 @@ proof fn stamped_items_are_followed(stamps: [Stamp], items: [ItemHistory], tour:
 
 // An entry abroad that no later exit could close is an obligation, and it's flagged if the item has
 // entered anywhere since.
-spec fn owes_every_open_entry(
-  obligations: [Obligation],
-  item: Str,
-  home: Country,
-  stamps: [Stamp],
-) -> Bool {
-  every at in 0..stamps.size {
-    if enters(item, stamps, at) and stamps[at].country != home and never_leaves(item, at, stamps) {
+spec fn owes_every_open_entry(obligations: [Obligation], ledger: Ledger) -> Bool {
+  every at in 0..ledger.stamps.size {
+    if ledger.enters(at)
+        and ledger.stamps[at].country != ledger.home
+        and never_leaves(ledger.item, at, ledger.stamps) {
       any owed in obligations {
-        owed.item == item and owed.entry == at and every later in at + 1..stamps.size {
-          if enters(item, stamps, later) { owed.seen_next is not none }
-        }
+        owed.item == ledger.item
+          and owed.entry == at
+          and every later in at + 1..ledger.stamps.size {
+            if ledger.enters(later) { owed.seen_next is not none }
+          }
       }
     }
   }
@@ -299,21 +289,14 @@ spec fn owes_open_stays(
   }
 }
 
-pub spec fn is_due_in_time(owed: Obligation, stamps: [Stamp], tour: Tour) -> Bool {
-  is_deadline_of(owed.deadline, owed.entry, stamps, tour)
+pub spec fn is_due_in_time(owed: Obligation, ledger: Ledger) -> Bool {
+  is_deadline_of(owed.deadline, owed.entry, ledger)
 }
 
 // The deadline is the carnet's expiry or the officer's date, and is later than neither.
-pub spec fn is_deadline_of(last_day: Date, at: Int, stamps: [Stamp], tour: Tour) -> Bool {
-  entry = stamps.get(at) else return false
-  carnet = tour.carnets.get(entry.carnet) else return false
-  may_leave_on(last_day, at, stamps, tour)
+pub spec fn is_deadline_of(last_day: Date, at: Int, ledger: Ledger) -> Bool {
+  entry = ledger.stamps.get(at) else return false
+  carnet = ledger.carnets.get(entry.carnet) else return false
+  ledger.may_leave_on(last_day, at)
     and (last_day == carnet.expires or entry.direction == :entry(last_day))
-}
-
-// Both the entry stamp and its carnet allow the items to stay until this day.
-pub spec fn may_leave_on(day: Date, at: Int, stamps: [Stamp], tour: Tour) -> Bool {
-  entry = stamps.get(at) else return false
-  carnet = tour.carnets.get(entry.carnet) else return false
-  day <= carnet.expires and (if entry.direction is :entry(some(until)) { day <= until })
 }

@@ -126,18 +126,18 @@ fn still_due(crossing: Crossing, at: Int, behind: Map<Text, Size>) -> Set<Text> 
 
 fn present_places(past: History) -> Map<Text, Place> {
   claim every found in past.items {
-    result.get(found.item) == forecast.stamped_place(found.item, found.home, past.stamps)
+    result.get(found.item) == forecast.stamped_place(past.ledger_of(found))
   }
 
   Map.of(past.items, found => (found.item, present_place(found, past)))
 }
 
 fn present_place(found: ItemHistory, past: History) -> Place {
-  proved require trail.is_trail_of(found.stays, found.item, found.home, past.stamps)
-  claim result == forecast.stamped_place(found.item, found.home, past.stamps)
+  proved require trail.is_trail_of(found.stays, past.ledger_of(found))
+  claim result == forecast.stamped_place(past.ledger_of(found))
 
   spec last = found.stays.size - 1
-  prove forecast.last_sighting(found.item, found.home, past.stamps, past.stamps.size)
+  prove forecast.last_sighting(past.ledger_of(found), past.stamps.size)
     == trail.start_of(found.stays, last)
   stay = found.stays.last() else panic("every item has a stay at home")
   if stay.written_off is not none { return :off_tour }

@@ -2,6 +2,7 @@
 import time { Date }
 import ./forecast { has_arrived, lands }
 import ./history { History, ItemHistory }
+import ./tally { ledger_of }
 import ./tour { Crossing, Stamp, Tour }
 import ./trail
 
@@ -55,8 +56,7 @@ fn unaccounted_items(crossing: Crossing, past: History, positions: Map<Text, Siz
   claim every item in result { crossing.items.has(item) }
   claim every found in past.items {
     result.has(found.item)
-      == (crossing.items.has(found.item)
-        and not has_arrived(found.item, found.home, past.stamps, crossing))
+      == (crossing.items.has(found.item) and not has_arrived(past.ledger_of(found), crossing))
   }
 
   var items = List<Text>()
@@ -65,14 +65,11 @@ fn unaccounted_items(crossing: Crossing, past: History, positions: Map<Text, Siz
     invariant every found in past.items {
       items.has(found.item)
         == (candidates[..at].has(found.item)
-          and not forecast.begins_day_in(
-            crossing.to, found.item, found.home, past.stamps, crossing.date,
-          ))
+          and not forecast.begins_day_in(crossing.to, past.ledger_of(found), crossing.date))
     }
 
     found = past.items[positions[item]]
-    if not was_there_already(found, crossing, past.stamps)
-        and not was_lost(found, crossing.date, past.stamps) {
+    if not was_there_already(found, crossing, past) and not was_lost(found, crossing.date, past) {
       items.push(item)
     }
   }
@@ -105,25 +102,25 @@ fn not_stamped_in(crossing: Crossing, stamps: [Stamp]) -> List<Text> {
   items
 }
 
-fn was_there_already(found: ItemHistory, crossing: Crossing, stamps: [Stamp]) -> Bool {
-  proved require trail.is_trail_of(found.stays, found.item, found.home, stamps)
-  proved require history.is_by_date(stamps)
-  claim result == forecast.begins_day_in(crossing.to, found.item, found.home, stamps, crossing.date)
+fn was_there_already(found: ItemHistory, crossing: Crossing, past: History) -> Bool {
+  spec ledger = past.ledger_of(found)
+  proved require trail.is_trail_of(found.stays, ledger)
+  claim result == forecast.begins_day_in(crossing.to, ledger, crossing.date)
 
-  stay = found.stays[found.last_stay_before(crossing.date, stamps)]
-  has_left = stay.exit is some(exit) and stamps[exit].date < crossing.date
-  proof history.earlier_stamps_come_first(crossing.date, stamps)
+  stay = found.stays[found.last_stay_before(crossing.date, past)]
+  has_left = stay.exit is some(exit) and past.stamps[exit].date < crossing.date
+  proof history.earlier_stamps_come_first(crossing.date, past.stamps)
   stay.country == crossing.to and not has_left
 }
 
 // A write-off may come long after the loss, so it covers all the days between two sightings.
-fn was_lost(found: ItemHistory, day: Date, stamps: [Stamp]) -> Bool {
-  proved require trail.is_trail_of(found.stays, found.item, found.home, stamps)
-  proved require history.is_by_date(stamps)
+fn was_lost(found: ItemHistory, day: Date, past: History) -> Bool {
+  spec ledger = past.ledger_of(found)
+  proved require trail.is_trail_of(found.stays, ledger)
 
-  at = found.last_stay_before(day, stamps)
+  at = found.last_stay_before(day, past)
   if found.stays[at].written_off is none { return false }
-  seen = history.seen_after(at, found.stays, stamps) else return true
+  seen = history.seen_after(at, found.stays, past.stamps) else return true
   day < seen.date
 }
 
@@ -157,5 +154,6 @@ pub spec fn is_real(listed: Unstamped, tour: Tour, stamps: [Stamp], today: Date)
 }
 
 spec fn lacks_stamp(item: Str, crossing: Crossing, tour: Tour, stamps: [Stamp]) -> Bool {
-  tour.homes.get(item) is some(home) and not has_arrived(item, home, stamps, crossing)
+  tour.homes.get(item) is some(home)
+    and not has_arrived(ledger_of(item, home, stamps, tour), crossing)
 }

@@ -11,7 +11,7 @@ import ./passed { Unstamped }
 import ./settlements
 import ./so_far
 import ./stragglers
-import ./tally
+import ./tally { Ledger, ledger_of }
 import ./tour { Country, FormCount, Stamp, Tour }
 
 // An item that's officially inside a foreign country, and whether the plan gets it out.
@@ -75,21 +75,22 @@ pub fn Report.of(tour: Tour, today: Date) -> Report {
 
   // Every stamp that's missing or late is reported, and no other is.
   claim every item, home in tour.homes {
-    gaps.has_every_missing_entry(result.missing_stamps, item, home, stamps)
-      and gaps.has_every_missing_exit(result.missing_stamps, item, home, stamps)
+    gaps.has_every_missing_entry(result.missing_stamps, ahead.ledger_of(item, home))
+      and gaps.has_every_missing_exit(result.missing_stamps, ahead.ledger_of(item, home))
   }
 
   claim has_every_missing_arrival(result.missing_stamps, ahead)
   claim every missing in result.missing_stamps {
-    tour.homes.get(missing.item) is some(home) and gaps.is_real(missing, home, stamps)
+    tour.homes.get(missing.item) is some(home)
+      and gaps.is_real(missing, ahead.ledger_of(missing.item, home))
   }
 
   claim every item, home in tour.homes {
-    gaps.has_every_late_exit(result.late_exits, item, home, stamps, tour)
+    gaps.has_every_late_exit(result.late_exits, ahead.ledger_of(item, home))
   }
 
   claim every late in result.late_exits {
-    tour.homes.get(late.item) is some(home) and gaps.is_late(late, home, stamps, tour)
+    tour.homes.get(late.item) is some(home) and gaps.is_late(late, ahead.ledger_of(late.item, home))
   }
 
   // So is every item that no stamp accounts for, on a crossing whose day has passed.
@@ -145,7 +146,7 @@ pub fn Report.of(tour: Tour, today: Date) -> Report {
     past,
     open_entries: listed,
     missing_stamps: missing,
-    late_exits: gaps.late_exits(past, tour),
+    late_exits: gaps.late_exits(past),
     settlements: settlements.outcomes(past),
     unstamped: passed.unstamped_crossings(tour, past, today),
     legs: plan.legs,
@@ -224,19 +225,18 @@ fn OpenEntry.of(
 
 fn missing_stamps(past: History, plan: Itinerary) -> List<MissingStamp> {
   claim every found in past.items {
-    gaps.has_every_missing_entry(result, found.item, found.home, past.stamps)
-      and gaps.has_every_missing_exit(result, found.item, found.home, past.stamps)
+    gaps.has_every_missing_entry(result, past.ledger_of(found))
+      and gaps.has_every_missing_exit(result, past.ledger_of(found))
   }
 
   claim every missing in result {
     any found in past.items {
-      found.item == missing.item and gaps.is_real(missing, found.home, past.stamps)
+      found.item == missing.item and gaps.is_real(missing, past.ledger_of(found))
     }
   }
 
   claim every found in past.items {
-    is_arriving(found.item, plan)
-      or gaps.has_any_missing_arrival(result, found.item, found.home, past.stamps)
+    is_arriving(found.item, plan) or gaps.has_any_missing_arrival(result, past.ledger_of(found))
   }
 
   claim every missing in result {
@@ -276,7 +276,7 @@ spec fn lists_every_open_entry(open_entries: [OpenEntry], stamps: [Stamp], tour:
   every entry, stamp in stamps {
     every item in stamp.items {
       tour.homes.get(item) is some(home)
-        and (if tally.is_still_inside(item, home, stamps, entry) {
+        and (if ledger_of(item, home, stamps, tour).is_still_inside(entry) {
           any open in open_entries {
             open.obligation.item == item and open.obligation.entry == entry
           }
@@ -289,9 +289,10 @@ spec fn lists_every_open_entry(open_entries: [OpenEntry], stamps: [Stamp], tour:
 spec fn is_as_stamped(open: OpenEntry, stamps: [Stamp], tour: Tour) -> Bool {
   owed = open.obligation
   home = tour.homes.get(owed.item) else return false
+  ledger = ledger_of(owed.item, home, stamps, tour)
   describes_its_entry(open, stamps)
-    and history.is_open_entry(owed, owed.item, home, stamps)
-    and history.is_due_in_time(owed, stamps, tour)
+    and history.is_open_entry(owed, ledger)
+    and history.is_due_in_time(owed, ledger)
 }
 
 spec fn describes_its_entry(open: OpenEntry, stamps: [Stamp]) -> Bool {
@@ -334,7 +335,7 @@ spec fn has_real_departure(open: OpenEntry, tour: Tour, today: Date) -> Bool {
 spec fn has_every_missing_arrival(missing: [MissingStamp], ahead: Forecast) -> Bool {
   every item, home in ahead.tour.homes {
     every exit in 0..ahead.stamps.size {
-      if gaps.ends_last_visit(item, home, ahead.stamps, exit) {
+      if gaps.ends_last_visit(ahead.ledger_of(item, home), exit) {
         gaps.reports_missing_arrival(missing, item, ahead.stamps, exit)
           != (any at in 0..ahead.plan.size { ahead.picks_up(item, at) })
       }

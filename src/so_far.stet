@@ -5,8 +5,7 @@ part proofs/so_far
 import time { Date }
 import ./forecast
 import ./history { History, ItemHistory }
-import ./tally
-import ./tour { Crossing, Stamp }
+import ./tour { Crossing }
 import ./trail { Stay, start_of }
 import ./travel { Travel }
 
@@ -15,29 +14,24 @@ import ./travel { Travel }
 pub fn crossings_behind(past: History, plan: [Crossing], today: Date) -> Map<Text, Size> {
   claim are_all_todays(result, plan, today)
   claim every found in past.items {
-    result.get(found.item) is some(count) and is_as_stamped(count, Travel {
-      item: found.item,
-      home: found.home,
-      stamps: past.stamps,
-      plan,
-      today,
-    })
+    result.get(found.item) is some(count)
+      and is_as_stamped(count, Travel { ledger: past.ledger_of(found), plan, today })
   }
 
-  Map.of(past.items, found => (found.item, count_behind(found, past.stamps, plan, today)))
+  Map.of(past.items, found => (found.item, count_behind(found, past, plan, today)))
 }
 
 // Follows the item's stays from the start of the day, and matches each of its crossings with a
 // later step from one stay to the next, until there's one that it hasn't made.
-fn count_behind(found: ItemHistory, stamps: [Stamp], plan: [Crossing], today: Date) -> Size {
-  spec travel = Travel { item: found.item, home: found.home, stamps, plan, today }
+fn count_behind(found: ItemHistory, past: History, plan: [Crossing], today: Date) -> Size {
+  spec travel = Travel { ledger: past.ledger_of(found), plan, today }
   proved require is_trail_for(found.stays, travel)
   claim are_due(plan, result, today)
   claim is_as_stamped(result, travel)
 
   stays = found.stays
-  is_on_its_way = stays[stays.size - 1].exit is some(exit) and stamps[exit].date == today
-  var here = found.last_stay_before(today, stamps)
+  is_on_its_way = stays[stays.size - 1].exit is some(exit) and past.stamps[exit].date == today
+  var here = found.last_stay_before(today, past)
   var count: Size = 0
   for at, crossing in plan {
     invariant here < stays.size and start_of(stays, here) >= travel.overnight_visit()
@@ -88,7 +82,7 @@ pub spec fn is_as_stamped(count: Int, travel: Travel) -> Bool {
 // However its stamps are matched with the plan, it skips no crossing to somewhere it hasn't been.
 pub spec fn has_been_at_destinations(count: Int, travel: Travel) -> Bool {
   every at, crossing in travel.plan {
-    if at < count and crossing.items.has(travel.item) { travel.has_been_in(crossing.to) }
+    if at < count and crossing.items.has(travel.ledger.item) { travel.has_been_in(crossing.to) }
   }
 }
 

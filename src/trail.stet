@@ -1,6 +1,6 @@
 // Pairs one item's entries with its exits, and applies its settlements.
 import ./gaps
-import ./tally { exits_needed, has_nothing_to_close, is_same_place }
+import ./tally { Ledger }
 import ./tour { Carnet, Country, Stamp }
 
 // One visit to a country. `entry` and `exit` are positions in the list of stamps. A stay lacks an
@@ -23,27 +23,28 @@ pub fn Stay.is_open(self) -> Bool { @closed_by() is none }
 // order in which they were made. The last stay says where the item was last seen, so any other that
 // is open is one that it left without a stamp.
 pub fn replay(item: Str, home: Country, stamps: [Stamp], carnets: Map<Text, Carnet>) -> List<Stay> {
+  spec ledger = Ledger { item, home, stamps, carnets }
   claim result.size > 0 and result[0].country == home and result[0].entry is none
-  claim every stay in result { is_backed_by_stamps(stay, item, home, stamps) }
+  claim every stay in result { is_backed_by_stamps(stay, ledger) }
   claim uses_every_stamp(result, item, stamps)
   claim uses_no_stamp_twice(result)
   claim closes_latest_entries(result, home, stamps)
   claim begin_in_order(result)
-  claim agree_with_tally(result, item, home, stamps, stamps.size)
-  claim lack_entries_just_if_nothing_to_close(result, item, home, stamps)
+  claim agree_with_tally(result, ledger, stamps.size)
+  claim lack_entries_just_if_nothing_to_close(result, ledger)
 
   var stays: List<Stay> = [Stay { country: home, entry: none, exit: none }]
   for at, stamp in stamps {
     invariant every stay in stays { (stay.entry else -1) < at and (stay.exit else -1) < at }
     invariant every i in 1..stays.size { stays[i].entry is not none or stays[i].exit is not none }
     invariant stays.size > 0 and stays[0].country == home and stays[0].entry is none
-    invariant every stay in stays { is_backed_by_stamps(stay, item, home, stamps) }
-    invariant need_an_exit_for_each_open_stay(stays, item, home, stamps, at)
+    invariant every stay in stays { is_backed_by_stamps(stay, ledger) }
+    invariant need_an_exit_for_each_open_stay(stays, ledger, at)
     invariant every stay in stays {
-      if stay.exit is none { exits_needed(item, home, stamps, stay.entry else -1, at) > 0 }
+      if stay.exit is none { ledger.exits_needed(stay.entry else -1, at) > 0 }
     }
 
-    invariant agree_with_tally(stays, item, home, stamps, at)
+    invariant agree_with_tally(stays, ledger, at)
 
     if not stamp.items.has(item) { continue }
     match stamp.direction {
@@ -111,22 +112,24 @@ fn concerns(stamp: Stamp, stay: Stay, home: Country, stamps: [Stamp]) -> Bool {
 
 // Both of a stay's stamps list the item and are from its country. The exit comes after the entry,
 // and abroad it's on the same carnet.
-pub spec fn is_backed_by_stamps(stay: Stay, item: Str, home: Country, stamps: [Stamp]) -> Bool {
-  (stay.entry is not none or stay.exit is not none or stay.country == home)
+pub spec fn is_backed_by_stamps(stay: Stay, ledger: Ledger) -> Bool {
+  (stay.entry is not none or stay.exit is not none or stay.country == ledger.home)
     and (if stay.entry is some(entry) {
-      entry < stamps.size
-        and stamps[entry].direction is :entry(_)
-        and stamps[entry].items.has(item)
-        and stamps[entry].country == stay.country
+      entry < ledger.stamps.size
+        and ledger.stamps[entry].direction is :entry(_)
+        and ledger.stamps[entry].items.has(ledger.item)
+        and ledger.stamps[entry].country == stay.country
     })
     and (if stay.exit is some(exit) {
-      exit < stamps.size
-        and stamps[exit].direction is :exit
-        and stamps[exit].items.has(item)
-        and stamps[exit].country == stay.country
+      exit < ledger.stamps.size
+        and ledger.stamps[exit].direction is :exit
+        and ledger.stamps[exit].items.has(ledger.item)
+        and ledger.stamps[exit].country == stay.country
     })
     and (if stay.entry is some(entry) and stay.exit is some(exit) {
-      entry < exit and (stay.country == home or stamps[entry].carnet == stamps[exit].carnet)
+      entry < exit
+        and (stay.country == ledger.home
+          or ledger.stamps[entry].carnet == ledger.stamps[exit].carnet)
     })
 }
 
@@ -189,80 +192,60 @@ pub spec fn start_of(stays: [Stay], at: Int) -> Int {
 }
 
 // Up to the stamp at `end`, each stay is open for just as long as its entry needs an exit.
-pub spec fn agree_with_tally(
-  stays: [Stay],
-  item: Str,
-  home: Country,
-  stamps: [Stamp],
-  end: Int,
-) -> Bool {
+pub spec fn agree_with_tally(stays: [Stay], ledger: Ledger, end: Int) -> Bool {
   every i, stay in stays {
     if i == 0 or stay.entry is not none {
       every until in 0..=end {
-        (exits_needed(item, home, stamps, stay.entry else -1, until) > 0)
-          == (until <= (stay.exit else end))
+        (ledger.exits_needed(stay.entry else -1, until) > 0) == (until <= (stay.exit else end))
       }
     }
   }
 }
 
-pub spec fn lack_entries_just_if_nothing_to_close(
-  stays: [Stay],
-  item: Str,
-  home: Country,
-  stamps: [Stamp],
-) -> Bool {
+pub spec fn lack_entries_just_if_nothing_to_close(stays: [Stay], ledger: Ledger) -> Bool {
   every i in 1..stays.size {
     if stays[i].exit is some(exit) {
-      (stays[i].entry is none) == has_nothing_to_close(item, home, stamps, exit)
+      (stays[i].entry is none) == ledger.has_nothing_to_close(exit)
     }
   }
 }
 
 // An open stay needs an exit for itself, and one for each later stay that's open in the same place.
-spec fn need_an_exit_for_each_open_stay(
-  stays: [Stay],
-  item: Str,
-  home: Country,
-  stamps: [Stamp],
-  until: Int,
-) -> Bool {
+spec fn need_an_exit_for_each_open_stay(stays: [Stay], ledger: Ledger, until: Int) -> Bool {
   every i, stay in stays {
     if stay.exit is none {
-      exits_needed(item, home, stamps, stay.entry else -1, until)
-        == stays[i..].count(later => is_open_in(stay.entry else -1, later, home, stamps))
+      ledger.exits_needed(stay.entry else -1, until)
+        == stays[i..].count(later => is_open_in(stay.entry else -1, later, ledger))
     }
   }
 }
 
-spec fn is_open_in(place: Int, stay: Stay, home: Country, stamps: [Stamp]) -> Bool {
-  stay.exit is none and is_same_place(stay.entry else -1, place, home, stamps)
+spec fn is_open_in(place: Int, stay: Stay, ledger: Ledger) -> Bool {
+  stay.exit is none and ledger.is_same_place(stay.entry else -1, place)
 }
 
 // All that other modules' proofs need to know about a trail.
-pub spec fn is_trail_of(stays: [Stay], item: Str, home: Country, stamps: [Stamp]) -> Bool {
+pub spec fn is_trail_of(stays: [Stay], ledger: Ledger) -> Bool {
   stays.size > 0
-    and stays[0].country == home
+    and stays[0].country == ledger.home
     and stays[0].entry is none
-    and (every stay in stays { is_backed_by_stamps(stay, item, home, stamps) })
-    and uses_every_stamp(stays, item, stamps)
+    and (every stay in stays { is_backed_by_stamps(stay, ledger) })
+    and uses_every_stamp(stays, ledger.item, ledger.stamps)
     and begin_in_order(stays)
-    and agree_with_tally(stays, item, home, stamps, stamps.size)
-    and lack_entries_just_if_nothing_to_close(stays, item, home, stamps)
+    and agree_with_tally(stays, ledger, ledger.stamps.size)
+    and lack_entries_just_if_nothing_to_close(stays, ledger)
 }
 
 // An exit ends a visit, by the tally, just if the two make up a stay.
-pub proof fn visits_are_stays(stays: [Stay], item: Str, home: Country, stamps: [Stamp]) {
-  require is_trail_of(stays, item, home, stamps)
+pub proof fn visits_are_stays(stays: [Stay], ledger: Ledger) {
+  require is_trail_of(stays, ledger)
   claim every i, stay in stays {
-    if stay.exit is some(exit) {
-      tally.ends_visit(item, home, stamps, start_of(stays, i), exit)
-    }
+    if stay.exit is some(exit) { ledger.ends_visit(start_of(stays, i), exit) }
   }
 
-  claim every start in -1..stamps.size {
-    every exit in 0..stamps.size {
-      if tally.ends_visit(item, home, stamps, start, exit) {
+  claim every start in -1..ledger.stamps.size {
+    every exit in 0..ledger.stamps.size {
+      if ledger.ends_visit(start, exit) {
         any i, stay in stays { start_of(stays, i) == start and stay.exit == exit }
       }
     }

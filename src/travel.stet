@@ -4,12 +4,11 @@
 // A visit is named by the stamp on which the item turned up there, or by -1 for the first, at home.
 import time { Date }
 import ./forecast { last_sighting, stamps_before }
-import ./history { is_unseen }
-import ./tally { ends_visit, turns_up }
-import ./tour { Country, Crossing, Stamp }
+import ./tally { Ledger }
+import ./tour { Country, Crossing }
 
 // One item, with the stamps up to today and the crossings from today on, both in order.
-pub spec data Travel { item: Str, home: Country, stamps: [Stamp], plan: [Crossing], today: Date }
+pub spec data Travel { ledger: Ledger, plan: [Crossing], today: Date }
 
 // The stamps show that the item has made the crossing at this position in the plan, or a later one.
 pub spec fn Travel.has_got_past(self, at: Int) -> Bool {
@@ -22,7 +21,7 @@ pub spec fn Travel.has_got_past(self, at: Int) -> Bool {
 pub spec fn Travel.is_stamped_past(self, at: Int) -> Bool {
   crossing = @plan.get(at) else return false
   visit = @visit_before(at + 1) else return false
-  crossing.items.has(@item) and (@visit_before(at) != visit or @is_on_its_way_from(visit))
+  crossing.items.has(@ledger.item) and (@visit_before(at) != visit or @is_on_its_way_from(visit))
 }
 
 // The visit that the item is on, once it has made all of its crossings before this position. That's
@@ -34,48 +33,48 @@ pub spec fn Travel.visit_before(self, at: Int) -> Int? {
   visit = try @visit_before(at - 1)
   crossing = try @plan.get(at - 1)
   if crossing.date > @today { return none }
-  if not crossing.items.has(@item) or @country_of(visit) == crossing.to { return visit }
+  if not crossing.items.has(@ledger.item) or @country_of(visit) == crossing.to { return visit }
   @first_arrival(crossing, visit + 1)
 }
 
 // The first visit from this position on that the item came to by the crossing's route.
 pub spec fn Travel.first_arrival(self, crossing: Crossing, from: Int) -> Int? {
   claim if result is some(visit) {
-    from <= visit < @stamps.size and @arrives_by(crossing, visit)
+    from <= visit < @ledger.stamps.size and @arrives_by(crossing, visit)
   }
 
-  claim every visit in from..(result else @stamps.size) { not @arrives_by(crossing, visit) }
-  decreases @stamps.size - from
+  claim every visit in from..(result else @ledger.stamps.size) { not @arrives_by(crossing, visit) }
+  decreases @ledger.stamps.size - from
 
-  if from >= @stamps.size { return none }
+  if from >= @ledger.stamps.size { return none }
   if @arrives_by(crossing, from) { from } else { @first_arrival(crossing, from + 1) }
 }
 
 pub spec fn Travel.arrives_by(self, crossing: Crossing, visit: Int) -> Bool {
-  turns_up(@item, @home, @stamps, visit)
+  @ledger.turns_up(visit)
     and @country_of(visit) == crossing.to
-    and @country_of(last_sighting(@item, @home, @stamps, visit)) == crossing.from
+    and @country_of(last_sighting(@ledger, visit)) == crossing.from
 }
 
 // It was stamped out of this visit today, and hasn't turned up anywhere since that began.
 pub spec fn Travel.is_on_its_way_from(self, visit: Int) -> Bool {
-  is_unseen(@item, @home, @stamps, visit, @stamps.size) and any exit, stamp in @stamps {
-    ends_visit(@item, @home, @stamps, visit, exit) and stamp.date == @today
+  @ledger.is_unseen(visit, @ledger.stamps.size) and any exit, stamp in @ledger.stamps {
+    @ledger.ends_visit(visit, exit) and stamp.date == @today
   }
 }
 
 // Where the item last turned up before today.
 pub spec fn Travel.overnight_visit(self) -> Int {
-  last_sighting(@item, @home, @stamps, stamps_before(@today, @stamps))
+  last_sighting(@ledger, stamps_before(@today, @ledger.stamps))
 }
 
 pub spec fn Travel.country_of(self, visit: Int) -> Country {
-  @stamps.get(visit)?.country else @home
+  @ledger.stamps.get(visit)?.country else @ledger.home
 }
 
 // That's where the item last turned up before today, or it has a stamp from there since.
 pub spec fn Travel.has_been_in(self, country: Country) -> Bool {
-  @country_of(@overnight_visit()) == country or any stamp in @stamps {
-    stamp.date >= @today and stamp.country == country and stamp.items.has(@item)
+  @country_of(@overnight_visit()) == country or any stamp in @ledger.stamps {
+    stamp.date >= @today and stamp.country == country and stamp.items.has(@ledger.item)
   }
 }

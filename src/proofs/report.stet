@@ -3,7 +3,7 @@ part of report
 
 proof fn obligations_cover_open_entries(listed: [OpenEntry], past: History, tour: Tour) {
   require lists_every_obligation(listed, past)
-  require every found in past.items { tour.homes.get(found.item) == found.home }
+  require past.follows_items_of(tour)
   claim lists_every_open_entry(listed, past.stamps, tour)
 }
 
@@ -23,7 +23,7 @@ proof fn departure_follows_forecast(open: OpenEntry, plan: Itinerary, ahead: For
 
   spec item = open.obligation.item
   if open.obligation.seen_next is none {
-    prove forecast.last_sighting(item, ahead.tour.homes[item], ahead.stamps, ahead.stamps.size)
+    prove forecast.last_sighting(ahead.ledger_of(item, ahead.tour.homes[item]), ahead.stamps.size)
       == open.obligation.entry
   }
 }
@@ -42,8 +42,7 @@ proof fn arrivals_follow_forecast(
     past.follows_items_of(ahead.tour),
     identical(ahead.stamps, past.stamps)
   require every found in past.items {
-    is_arriving(found.item, plan)
-      or gaps.has_any_missing_arrival(missing, found.item, found.home, past.stamps)
+    is_arriving(found.item, plan) or gaps.has_any_missing_arrival(missing, past.ledger_of(found))
   }
 
   require every known in missing {
@@ -54,20 +53,18 @@ proof fn arrivals_follow_forecast(
 
   prove every item, home in ahead.tour.homes {
     every exit in 0..ahead.stamps.size {
-      if gaps.ends_last_visit(item, home, ahead.stamps, exit) {
+      if gaps.ends_last_visit(ahead.ledger_of(item, home), exit) {
         is_arriving(item, plan) == any at in 0..ahead.plan.size { ahead.picks_up(item, at) }
       }
     }
   } by {
-    last_exit_is_place(item, home, ahead.stamps)
+    last_exit_is_place(ahead.ledger_of(item, home))
   }
 }
 
-proof fn last_exit_is_place(item: Str, home: Country, stamps: [Stamp]) {
-  claim every exit in 0..stamps.size {
-    if gaps.ends_last_visit(item, home, stamps, exit) {
-      forecast.stamped_place(item, home, stamps) is :left(_)
-    }
+proof fn last_exit_is_place(ledger: Ledger) {
+  claim every exit in 0..ledger.stamps.size {
+    if gaps.ends_last_visit(ledger, exit) { forecast.stamped_place(ledger) is :left(_) }
   }
 }
 
@@ -121,13 +118,11 @@ proof fn ends_at_home(
     lists_what_ends_abroad([], ahead)
   claim ahead.place_before(item, ahead.plan.size) == :home(home)
 
-  spec start = forecast.last_sighting(item, home, ahead.stamps, ahead.stamps.size)
+  spec start = forecast.last_sighting(ahead.ledger_of(item, home), ahead.stamps.size)
   place_changes_by_moves(item, home, ahead, ahead.plan.size)
-  if forecast.stamped_place(item, home, ahead.stamps) is :left(_) {
-    closed_entry_has_an_exit(item, home, ahead.stamps, start, ahead.stamps.size)
-    prove any exit in 0..ahead.stamps.size {
-      tally.ends_visit(item, home, ahead.stamps, start, exit)
-    }
+  if forecast.stamped_place(ahead.ledger_of(item, home)) is :left(_) {
+    closed_entry_has_an_exit(ahead.ledger_of(item, home), start, ahead.stamps.size)
+    prove any exit in 0..ahead.stamps.size { ahead.ledger_of(item, home).ends_visit(start, exit) }
   }
 }
 
@@ -135,7 +130,7 @@ proof fn place_changes_by_moves(item: Str, home: Country, ahead: Forecast, until
   require ahead.tour.homes.get(item) == home, until >= 0
   claim ahead.place_before(item, until) is some(place)
     and if ahead.stays_put(item, until) {
-      place == forecast.stamped_place(item, home, ahead.stamps)
+      place == forecast.stamped_place(ahead.ledger_of(item, home))
     } else {
       place == :home(home) or place is :abroad(_, _)
     }
@@ -145,26 +140,17 @@ proof fn place_changes_by_moves(item: Str, home: Country, ahead: Forecast, until
   if until > 0 { place_changes_by_moves(item, home, ahead, until - 1) }
 }
 
-proof fn closed_entry_has_an_exit(
-  item: Str,
-  home: Country,
-  stamps: [Stamp],
-  entry: Int,
-  until: Int,
-) {
+proof fn closed_entry_has_an_exit(ledger: Ledger, entry: Int, until: Int) {
   require entry >= -1, until >= 0
-  claim if tally.exits_needed(item, home, stamps, entry, until) == 0 {
+  claim if ledger.exits_needed(entry, until) == 0 {
     any exit in 0..until {
-      tally.exits_needed(item, home, stamps, entry, exit) > 0
-        and tally.exits_needed(item, home, stamps, entry, exit + 1) == 0
+      ledger.exits_needed(entry, exit) > 0 and ledger.exits_needed(entry, exit + 1) == 0
     }
   }
 
   decreases until
 
-  if until > 0 {
-    closed_entry_has_an_exit(item, home, stamps, entry, until - 1)
-  }
+  if until > 0 { closed_entry_has_an_exit(ledger, entry, until - 1) }
 }
 
 proof fn no_item_is_misplaced(legs: [Leg], ahead: Forecast) {
@@ -180,7 +166,8 @@ proof fn passed_crossings_were_made(tour: Tour, stamps: [Stamp], today: Date) {
   require passed.has_every_unstamped([], tour, stamps, today)
   claim every planned in tour.crossings {
     planned.date >= today or every item in planned.items {
-      tour.homes.get(item) is some(home) and forecast.has_arrived(item, home, stamps, planned)
+      tour.homes.get(item) is some(home)
+        and forecast.has_arrived(ledger_of(item, home, stamps, tour), planned)
     }
   }
 }

@@ -2,8 +2,7 @@
 part of so_far
 
 spec fn is_trail_for(stays: [Stay], travel: Travel) -> Bool {
-  trail.is_trail_of(stays, travel.item, travel.home, travel.stamps)
-    and history.is_by_date(travel.stamps)
+  trail.is_trail_of(stays, travel.ledger) and history.is_by_date(travel.ledger.stamps)
 }
 
 // The item turns up just where a stay begins, and comes there from the stay before.
@@ -11,23 +10,21 @@ proof fn stays_are_visits(stays: [Stay], travel: Travel) {
   require is_trail_for(stays, travel)
   claim every at, stay in stays { travel.country_of(start_of(stays, at)) == stay.country }
   claim every at in 1..stays.size {
-    tally.turns_up(travel.item, travel.home, travel.stamps, start_of(stays, at))
-      and forecast.last_sighting(travel.item, travel.home, travel.stamps, start_of(stays, at))
-        == start_of(stays, at - 1)
+    travel.ledger.turns_up(start_of(stays, at))
+      and forecast.last_sighting(travel.ledger, start_of(stays, at)) == start_of(stays, at - 1)
   }
 
-  claim every visit in 0..travel.stamps.size {
-    if tally.turns_up(travel.item, travel.home, travel.stamps, visit) {
+  claim every visit in 0..travel.ledger.stamps.size {
+    if travel.ledger.turns_up(visit) {
       any at in 1..stays.size { start_of(stays, at) == visit }
     }
   }
 
   prove every at in 1..stays.size {
-    tally.turns_up(travel.item, travel.home, travel.stamps, start_of(stays, at))
-      and forecast.last_sighting(travel.item, travel.home, travel.stamps, start_of(stays, at))
-        == start_of(stays, at - 1)
+    travel.ledger.turns_up(start_of(stays, at))
+      and forecast.last_sighting(travel.ledger, start_of(stays, at)) == start_of(stays, at - 1)
   } by {
-    history.next_stay_is_next_sighting(at - 1, stays, travel.item, travel.home, travel.stamps)
+    history.next_stay_is_next_sighting(at - 1, stays, travel.ledger)
   }
 }
 
@@ -65,10 +62,10 @@ proof fn stay_is_as_stamped(stays: [Stay], here: Int, travel: Travel) {
   claim travel.is_on_its_way_from(start_of(stays, here))
     == (here == stays.size - 1
       and stays[here].exit is some(exit)
-      and travel.stamps[exit].date == travel.today)
+      and travel.ledger.stamps[exit].date == travel.today)
 
   stays_are_visits(stays, travel)
-  history.earlier_stamps_come_first(travel.today, travel.stamps)
+  history.earlier_stamps_come_first(travel.today, travel.ledger.stamps)
 }
 
 // The item is past no crossing after one that it hasn't made.

@@ -22,14 +22,14 @@ pub proof fn all_clear_is_safe(tour: Tour, today: Date) {
   claim every planned in tour.crossings {
     planned.date >= today or every item in planned.items {
       tour.homes.get(item) is some(home)
-        and forecast.has_arrived(ahead.ledger_of(item, home), planned)
+        and forecast.is_accounted_for(ahead.ledger_of(item, home), planned)
     }
   }
 
   claim every item, home in tour.homes { has_sound_stamps(ahead.ledger_of(item, home)) }
   claim every item, home in tour.homes { leaves_in_time(item, home, ahead, today) }
   claim every item, _ in tour.homes { is_at_every_border(item, ahead) }
-  claim every item, home in tour.homes { ahead.place_before(item, ahead.plan.size) == :home(home) }
+  claim every item, home in tour.homes { ends_well(item, home, ahead) }
   claim every stock in report.stocks {
     forms.covers_forecast(stock, ahead) and not stock.needs_recount
   }
@@ -41,20 +41,21 @@ pub proof fn all_clear_is_safe(tour: Tour, today: Date) {
     on_course_leaves_in_time(report.open_entries, item, home, ahead, today)
   }
 
-  prove every item, home in tour.homes {
-    ahead.place_before(item, ahead.plan.size) == :home(home)
-  } by {
+  prove every item, home in tour.homes { ends_well(item, home, ahead) } by {
     ends_at_home(item, home, report.missing_stamps, ahead, today)
   }
 }
 
-// Every exit had an entry and was in time, and the item left nowhere without an exit.
+// Every exit had an entry and was in time, and the item left nowhere without an exit, except on
+// visits that were settled.
 spec fn has_sound_stamps(ledger: Ledger) -> Bool {
   every start in -1..ledger.stamps.size {
-    not ledger.has_nothing_to_close(start)
+    (not ledger.has_nothing_to_close(start) or ledger.is_cleared(start))
       and (if gaps.is_never_closed(ledger, start) { ledger.is_unseen(start, ledger.stamps.size) })
       and every exit in 0..ledger.stamps.size {
-        if ledger.closes(start, exit) { not ledger.is_too_late(start, exit) }
+        if ledger.closes(start, exit) {
+          not ledger.is_too_late(start, exit) or ledger.is_cleared(start)
+        }
       }
   }
 }
@@ -72,6 +73,11 @@ spec fn leaves_in_time(item: Str, home: Country, ahead: Forecast, today: Date) -
       }
     }
   }
+}
+
+spec fn ends_well(item: Str, home: Country, ahead: Forecast) -> Bool {
+  place = ahead.place_before(item, ahead.plan.size)
+  place == :home(home) or place == :off_tour
 }
 
 spec fn is_at_every_border(item: Str, ahead: Forecast) -> Bool {

@@ -58,9 +58,10 @@ pub spec fn is_allowed(crossing: Crossing, tour: Tour) -> Bool {
   tour.carnets.get(crossing.carnet) is some(carnet) and crossing.date <= carnet.expires
 }
 
-// A crossing takes each item that it lists, except one that has already made it.
+// A crossing takes each item that it lists, except one that's off the tour or has already made it.
 pub spec fn takes(crossing: Crossing, item: Str, place: Place, stamps: [Stamp]) -> Bool {
   crossing.items.has(item)
+    and place is not :off_tour
     and (is_ready(place, crossing) or not has_made(crossing, item, place, stamps))
 }
 
@@ -88,9 +89,10 @@ pub spec fn destination(crossing: Crossing, home: Country) -> Place {
   if crossing.to == home { :home(home) } else { :abroad(crossing.to, crossing.carnet) }
 }
 
-// The item is where it last turned up, unless it has been stamped out of there.
+// The item is where it last turned up, unless it has been written off or stamped out there.
 pub spec fn stamped_place(ledger: Ledger) -> Place {
   start = last_sighting(ledger, ledger.stamps.size)
+  if ledger.is_written_off(start) { return :off_tour }
   country = ledger.stamps.get(start)?.country else ledger.home
   if ledger.exits(start) or ledger.exits_needed(start, ledger.stamps.size) == 0 {
     return :left(country)
@@ -112,10 +114,19 @@ pub spec fn last_sighting(ledger: Ledger, until: Int) -> Int {
   if ledger.turns_up(until - 1) { until - 1 } else { last_sighting(ledger, until - 1) }
 }
 
-// The stamps account for the item on a crossing whose day has passed. It was stamped in on that day
-// or the next, on any carnet, or else it was there already.
-pub spec fn has_arrived(ledger: Ledger, crossing: Crossing) -> Bool {
+pub proof fn unseen_visit_is_last(ledger: Ledger) {
+  claim every start in -1..ledger.stamps.size {
+    if (start == -1 or ledger.turns_up(start)) and ledger.is_unseen(start, ledger.stamps.size) {
+      last_sighting(ledger, ledger.stamps.size) == start
+    }
+  }
+}
+
+// On a crossing whose day has passed, the item was there already, or was lost, or else was stamped
+// in on that day or the next, on any carnet.
+pub spec fn is_accounted_for(ledger: Ledger, crossing: Crossing) -> Bool {
   begins_day_in(crossing.to, ledger, crossing.date)
+    or was_lost_on(crossing.date, ledger)
     or any stamp in ledger.stamps { lands(ledger.item, stamp, crossing) }
 }
 
@@ -131,8 +142,16 @@ pub spec fn begins_day_in(country: Country, ledger: Ledger, day: Date) -> Bool {
   until = stamps_before(day, ledger.stamps)
   start = last_sighting(ledger, until)
   country == (ledger.stamps.get(start)?.country else ledger.home)
-    and not ledger.exits(start)
-    and ledger.exits_needed(start, until) > 0
+    and every exit in 0..until { not ledger.ends_visit(start, exit) }
+}
+
+// A visit that began before this day was written off, and the item didn't turn up again by that
+// day.
+pub spec fn was_lost_on(day: Date, ledger: Ledger) -> Bool {
+  start = last_sighting(ledger, stamps_before(day, ledger.stamps))
+  ledger.is_written_off(start) and every at, stamp in ledger.stamps {
+    if start < at and ledger.turns_up(at) { day < stamp.date }
+  }
 }
 
 pub spec fn stamps_before(day: Date, stamps: [Stamp]) -> Int {

@@ -53,22 +53,26 @@ fn missing_for(found: ItemHistory, past: History) -> List<MissingStamp> {
   var missing = List<MissingStamp>()
   for at, stay in found.stays {
     invariant every i in 0..at {
-      if found.stays[i].exit is none and i + 1 < found.stays.size {
+      if found.stays[i].is_open() and i + 1 < found.stays.size {
         reports_missing_exit(missing, ledger, found.stays[i].entry else -1)
       }
     }
 
     invariant every i in 1..at {
-      if found.stays[i].entry is none and found.stays[i].exit is some(exit) {
+      if found.stays[i].entry is none
+          and found.stays[i].cleared is none
+          and found.stays[i].exit is some(exit) {
         reports_missing_entry(missing, item, stamps, exit)
       }
     }
 
-    invariant if at == found.stays.size and found.stays[at - 1].exit is some(exit) {
+    invariant if at == found.stays.size
+        and found.stays[at - 1].written_off is none
+        and found.stays[at - 1].exit is some(exit) {
       reports_missing_arrival(missing, item, stamps, exit)
     }
 
-    proof history.next_stay_is_next_sighting(at, found.stays, ledger)
+    proof history.next_stay_is_next_sighting(at, found.stays, ledger, stamps.size)
     seen_next = history.seen_after(at, found.stays, stamps)
     exit = stay.exit else {
       if stay.is_open() and seen_next is some(seen) {
@@ -89,7 +93,12 @@ fn missing_for(found: ItemHistory, past: History) -> List<MissingStamp> {
     }
   }
 
-  proof history.next_stay_is_next_sighting(found.stays.size - 1, found.stays, ledger)
+  prove every at in 0..found.stays.size - 1 {
+    not ledger.is_unseen(trail.start_of(found.stays, at), stamps.size)
+  } by {
+    trail.stay_is_visit(at, found.stays, ledger, stamps.size)
+  }
+
   missing
 }
 
@@ -111,29 +120,41 @@ fn late_for(found: ItemHistory, past: History) -> List<LateExit> {
   claim has_every_late_exit(result, ledger)
   claim every late in result { late.item == found.item and is_late(late, ledger) }
 
-  item = found.item
-  stamps = past.stamps
   proof trail.visits_are_stays(found.stays, ledger)
   var late = List<LateExit>()
   for at, stay in found.stays {
-    invariant every known in late { known.item == item and is_late(known, ledger) }
+    invariant every known in late { known.item == found.item and is_late(known, ledger) }
 
     invariant every i in 0..at {
       if found.stays[i].exit is some(exit)
+          and found.stays[i].cleared is none
           and ledger.is_too_late(trail.start_of(found.stays, i), exit) {
-        reports_late_exit(late, item, stamps, exit)
+        reports_late_exit(late, found.item, past.stamps, exit)
       }
     }
 
-    proof history.next_stay_is_next_sighting(at, found.stays, ledger)
-    if stay.cleared is not none { continue }
-    exit = stamps[stay.exit else continue]
-    for reason in why_late(at, found.stays, found.home, stamps, past.carnets) {
-      late.push(LateExit { item, exit: sighting(exit), reason })
-    }
+    if stay.cleared is none { late.append(late_on(at, found, past)) }
   }
 
   late
+}
+
+fn late_on(at: Size, found: ItemHistory, past: History) -> List<LateExit> {
+  spec ledger = past.ledger_of(found)
+  proved require trail.is_trail_of(found.stays, ledger)
+  proved require at < found.stays.size and found.stays[at].cleared is none
+  claim every late in result { late.item == found.item and is_late(late, ledger) }
+  claim if found.stays[at].exit is some(exit)
+      and ledger.is_too_late(trail.start_of(found.stays, at), exit) {
+    reports_late_exit(result, found.item, past.stamps, exit)
+  }
+
+  proof trail.stay_is_visit(at, found.stays, ledger, past.stamps.size)
+  proof history.next_stay_is_next_sighting(at, found.stays, ledger, past.stamps.size)
+  proof lateness_is_as_tallied(at, found.stays, ledger, past.stamps.size)
+  exit = past.stamps[found.stays[at].exit else return []]
+  why_late(at, found.stays, found.home, past.stamps, past.carnets)
+    .map(reason => LateExit { item: found.item, exit: sighting(exit), reason })
 }
 
 // Returns the ways in which the exit from the stay at this position was late, if it has one.
@@ -144,6 +165,8 @@ pub fn why_late(
   stamps: [Stamp],
   carnets: Map<Text, Carnet>,
 ) -> List<Lateness> {
+  claim result.is_empty() != ends_late(at, stays, home, stamps, carnets)
+
   stay = stays[at]
   left = stamps[stay.exit else return []].date
   var reasons = List<Lateness>()
@@ -162,10 +185,37 @@ pub fn why_late(
 
 fn sighting(stamp: Stamp) -> Sighting { Sighting { country: stamp.country, date: stamp.date } }
 
-// An exit with nothing to close is reported as a missing entry.
+pub spec fn ends_late(
+  at: Int,
+  stays: [Stay],
+  home: Country,
+  stamps: [Stamp],
+  carnets: Map<Text, Carnet>,
+) -> Bool {
+  stay = stays.get(at) else return false
+  left = stamps.get(stay.exit else -1) else return false
+  (stay.country != home
+      and stamps.get(stay.entry else -1) is some(entry)
+      and not (carnets.get(entry.carnet) is some(carnet)
+        and left.date <= history.deadline(entry, carnet.expires)))
+    or (stamps.get(trail.start_of(stays, at + 1)) is some(next)
+      and time.days_between(next.date, left.date) > 1)
+}
+
+pub proof fn lateness_is_as_tallied(at: Int, stays: [Stay], ledger: Ledger, end: Int) {
+  require trail.is_trail_until(stays, ledger, end),
+    0 <= at < stays.size,
+    history.is_by_date(ledger.stamps)
+  claim ends_late(at, stays, ledger.home, ledger.stamps, ledger.carnets)
+    == (stays[at].exit is some(exit) and ledger.is_too_late(trail.start_of(stays, at), exit))
+
+  history.next_stay_is_next_sighting(at, stays, ledger, end)
+}
+
+// An exit with nothing to close is reported as a missing entry, until it's cleared.
 pub spec fn has_every_missing_entry(missing: [MissingStamp], ledger: Ledger) -> Bool {
   every exit in 0..ledger.stamps.size {
-    if ledger.has_nothing_to_close(exit) {
+    if ledger.has_nothing_to_close(exit) and not ledger.is_cleared(exit) {
       reports_missing_entry(missing, ledger.item, ledger.stamps, exit)
     }
   }
@@ -207,10 +257,11 @@ pub spec fn is_never_closed(ledger: Ledger, entry: Int) -> Bool {
   ledger.is_entry(entry) and ledger.exits_needed(entry, ledger.stamps.size) > 0
 }
 
-// An item whose last visit has ended is missing the entry that would begin its next.
+// An item whose last visit has ended is missing the entry that would begin its next, unless it's
+// written off.
 pub spec fn has_any_missing_arrival(missing: [MissingStamp], ledger: Ledger) -> Bool {
   every exit in 0..ledger.stamps.size {
-    if ends_last_visit(ledger, exit) {
+    if awaits_arrival(ledger, exit) {
       reports_missing_arrival(missing, ledger.item, ledger.stamps, exit)
     }
   }
@@ -227,9 +278,11 @@ pub spec fn reports_missing_arrival(
   }
 }
 
-pub spec fn ends_last_visit(ledger: Ledger, exit: Int) -> Bool {
+pub spec fn awaits_arrival(ledger: Ledger, exit: Int) -> Bool {
   any start in -1..ledger.stamps.size {
-    ledger.ends_visit(start, exit) and ledger.is_unseen(start, ledger.stamps.size)
+    ledger.ends_visit(start, exit)
+      and ledger.is_unseen(start, ledger.stamps.size)
+      and not ledger.is_written_off(start)
   }
 }
 
@@ -240,10 +293,12 @@ pub spec fn is_real(missing: MissingStamp, ledger: Ledger) -> Bool {
       is_never_closed(ledger, entry) and is_exit_for(missing.gap, ledger, entry)
     }
     :entry(before) => any exit in 0..ledger.stamps.size {
-      ledger.has_nothing_to_close(exit) and is_sighting_of(before, ledger.stamps, exit)
+      ledger.has_nothing_to_close(exit)
+        and not ledger.is_cleared(exit)
+        and is_sighting_of(before, ledger.stamps, exit)
     }
     :arrival(after) => any exit in 0..ledger.stamps.size {
-      ends_last_visit(ledger, exit) and is_sighting_of(after, ledger.stamps, exit)
+      awaits_arrival(ledger, exit) and is_sighting_of(after, ledger.stamps, exit)
     }
   }
 }
@@ -251,7 +306,9 @@ pub spec fn is_real(missing: MissingStamp, ledger: Ledger) -> Bool {
 pub spec fn has_every_late_exit(late: [LateExit], ledger: Ledger) -> Bool {
   every start in -1..ledger.stamps.size {
     every exit in 0..ledger.stamps.size {
-      if ledger.ends_visit(start, exit) and ledger.is_too_late(start, exit) {
+      if ledger.ends_visit(start, exit)
+          and ledger.is_too_late(start, exit)
+          and not ledger.is_cleared(start) {
         reports_late_exit(late, ledger.item, ledger.stamps, exit)
       }
     }
@@ -264,11 +321,13 @@ spec fn reports_late_exit(late: [LateExit], item: Str, stamps: [Stamp], exit: In
   }
 }
 
-// The exit was too late, and the reason names the real deadline or the real next sighting.
+// The exit was too late and isn't cleared, and the reason names the real deadline or the real next
+// sighting.
 pub spec fn is_late(late: LateExit, ledger: Ledger) -> Bool {
   any start in -1..ledger.stamps.size {
     any exit in 0..ledger.stamps.size {
       ledger.ends_visit(start, exit)
+        and not ledger.is_cleared(start)
         and is_sighting_of(late.exit, ledger.stamps, exit)
         and match late.reason {
           :past_deadline(last_day) => late.exit.country != ledger.home

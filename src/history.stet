@@ -74,6 +74,7 @@ pub fn History.of(tour: Tour, today: Date) -> History {
 
 fn ItemHistory.of(item: Str, home: Country, stamps: [Stamp], tour: Tour) -> ItemHistory {
   spec ledger = ledger_of(item, home, stamps, tour)
+  proved require is_by_date(stamps)
   claim result.item == item and result.home == home
   claim result.stays == trail.replay(item, home, stamps, tour.carnets)
   claim trail.is_trail_of(result.stays, ledger)
@@ -82,7 +83,9 @@ fn ItemHistory.of(item: Str, home: Country, stamps: [Stamp], tour: Tour) -> Item
   claim every owed in result.obligations { is_due_in_time(owed, ledger) }
 
   stays = trail.replay(item, home, stamps, tour.carnets)
-  ItemHistory { item, home, stays, obligations: obligations_of(item, home, stays, stamps, tour) }
+  obligations = obligations_of(item, home, stays, stamps, tour)
+  proof unclosed_entries_are_owed(obligations, stays, ledger)
+  ItemHistory { item, home, stays, obligations }
 }
 
 fn obligations_of(
@@ -109,7 +112,7 @@ fn obligations_of(
 
     if stay.country == home or not stay.is_open() { continue }
     entry = stay.entry else panic("an open stay abroad began with an entry")
-    proof next_stay_is_next_sighting(at, stays, ledger)
+    proof next_stay_is_next_sighting(at, stays, ledger, stamps.size)
     obligations.push(Obligation {
       item,
       entry,
@@ -141,10 +144,14 @@ pub fn ItemHistory.last_stay_before(self, day: Date, past: History) -> Size {
     == forecast.last_sighting(past.ledger_of(self), forecast.stamps_before(day, past.stamps))
 
   proof earlier_stamps_come_first(day, past.stamps)
-  @stays[1..].partition_point(stay => {
+  at = @stays[1..].partition_point(stay => {
     first = stay.entry else stay.exit else panic("every stay but the first has a stamp")
     past.stamps[first].date < day
   })
+
+  proof trail.stay_is_visit(at, @stays, past.ledger_of(self), past.stamps.size)
+  proof next_stay_is_next_sighting(at, @stays, past.ledger_of(self), past.stamps.size)
+  at
 }
 
 spec fn ItemHistory.ledger(self, stamps: [Stamp], carnets: Map<Text, Carnet>) -> Ledger {
@@ -216,11 +223,11 @@ pub spec fn is_sighting_of(seen: Sighting, stamps: [Stamp], at: Int) -> Bool {
   stamps.get(at) is some(stamp) and seen.country == stamp.country and seen.date == stamp.date
 }
 
-pub proof fn next_stay_is_next_sighting(at: Int, stays: [Stay], ledger: Ledger) {
-  require trail.is_trail_of(stays, ledger), 0 <= at < stays.size
+pub proof fn next_stay_is_next_sighting(at: Int, stays: [Stay], ledger: Ledger, end: Int) {
+  require trail.is_trail_until(stays, ledger, end), 0 <= at < stays.size
 
   spec start = trail.start_of(stays, at)
-  spec next = if at + 1 < stays.size { trail.start_of(stays, at + 1) } else { ledger.stamps.size }
+  spec next = if at + 1 < stays.size { trail.start_of(stays, at + 1) } else { end }
   claim start < next and ledger.is_unseen(start, next)
   claim if at + 1 < stays.size {
     ledger.turns_up(next) and ledger.stamps[next].country == stays[at + 1].country
@@ -243,13 +250,11 @@ proof fn stamped_items_are_followed(stamps: [Stamp], items: [ItemHistory], tour:
   }
 }
 
-// An entry abroad that no later exit could close is an obligation, and it's flagged if the item has
-// entered anywhere since.
+// An entry abroad that nothing later could close is an obligation, and it's flagged if the item has
+// entered anywhere since. So no clearance lets off an item that's still inside.
 spec fn owes_every_open_entry(obligations: [Obligation], ledger: Ledger) -> Bool {
   every at in 0..ledger.stamps.size {
-    if ledger.enters(at)
-        and ledger.stamps[at].country != ledger.home
-        and never_leaves(ledger.item, at, ledger.stamps) {
+    if ledger.enters(at) and ledger.stamps[at].country != ledger.home and never_leaves(at, ledger) {
       any owed in obligations {
         owed.item == ledger.item
           and owed.entry == at
@@ -261,12 +266,49 @@ spec fn owes_every_open_entry(obligations: [Obligation], ledger: Ledger) -> Bool
   }
 }
 
-spec fn never_leaves(item: Str, entry: Int, stamps: [Stamp]) -> Bool {
+// It isn't stamped out or written off there, nor cleared there after turning up on another visit.
+spec fn never_leaves(entry: Int, ledger: Ledger) -> Bool {
+  stamps = ledger.stamps
   every later in entry + 1..stamps.size {
-    not (stamps[later].direction is :exit
-      and stamps[later].items.has(item)
-      and stamps[later].country == stamps[entry].country
-      and stamps[later].carnet == stamps[entry].carnet)
+    if stamps[later].items.has(ledger.item)
+        and stamps[later].country == stamps[entry].country
+        and stamps[later].carnet == stamps[entry].carnet {
+      stamps[later].direction is :entry(_)
+        or (stamps[later].direction is :settlement(:cleared, _) and ledger.is_unseen(entry, later))
+    }
+  }
+}
+
+proof fn unclosed_entries_are_owed(obligations: [Obligation], stays: [Stay], ledger: Ledger) {
+  require trail.is_trail_of(stays, ledger)
+  require owes_open_stays(obligations, ledger.item, ledger.home, stays, stays.size)
+  claim owes_every_open_entry(obligations, ledger)
+
+  prove every i, stay in stays {
+    if stay.country != ledger.home and stay.entry is some(entry) and never_leaves(entry, ledger) {
+      stay.is_open()
+    }
+  } by {
+    unclosed_stay_is_open(i, stays, ledger)
+  }
+
+  prove every at in 0..ledger.stamps.size {
+    if ledger.enters(at) { at <= trail.start_of(stays, stays.size - 1) }
+  }
+}
+
+proof fn unclosed_stay_is_open(i: Int, stays: [Stay], ledger: Ledger) {
+  require trail.is_trail_of(stays, ledger), 0 <= i < stays.size
+  claim if stays[i].country != ledger.home
+      and stays[i].entry is some(entry)
+      and never_leaves(entry, ledger) {
+    stays[i].is_open()
+  }
+
+  next_stay_is_next_sighting(i, stays, ledger, ledger.stamps.size)
+  prove trail.is_settled_soundly(stays, i, ledger) and trail.is_backed_by_stamps(stays[i], ledger)
+  prove if stays[i].exit is none and stays[i].cleared is some(at) {
+    not ledger.is_unseen(trail.start_of(stays, i), at)
   }
 }
 
@@ -279,7 +321,7 @@ spec fn owes_open_stays(
   end: Int,
 ) -> Bool {
   every at, stay in stays {
-    if at < end and stay.country != home and stay.exit is none {
+    if at < end and stay.country != home and stay.is_open() {
       any owed in obligations {
         owed.item == item
           and stay.entry == owed.entry

@@ -137,6 +137,8 @@ fn present_place(found: ItemHistory, past: History) -> Place {
   claim result == forecast.stamped_place(past.ledger_of(found))
 
   spec last = found.stays.size - 1
+  proof trail.stay_is_visit(last, found.stays, past.ledger_of(found), past.stamps.size)
+  proof forecast.unseen_visit_is_last(past.ledger_of(found))
   prove forecast.last_sighting(past.ledger_of(found), past.stamps.size)
     == trail.start_of(found.stays, last)
   stay = found.stays.last() else panic("every item has a stay at home")

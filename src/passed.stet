@@ -1,6 +1,6 @@
 // Checks the crossings whose day has passed against the stamps.
 import time { Date }
-import ./forecast { has_arrived, lands }
+import ./forecast { is_accounted_for, lands }
 import ./history { History, ItemHistory }
 import ./tally { ledger_of }
 import ./tour { Crossing, Stamp, Tour }
@@ -56,7 +56,7 @@ fn unaccounted_items(crossing: Crossing, past: History, positions: Map<Text, Siz
   claim every item in result { crossing.items.has(item) }
   claim every found in past.items {
     result.has(found.item)
-      == (crossing.items.has(found.item) and not has_arrived(past.ledger_of(found), crossing))
+      == (crossing.items.has(found.item) and not is_accounted_for(past.ledger_of(found), crossing))
   }
 
   var items = List<Text>()
@@ -65,7 +65,8 @@ fn unaccounted_items(crossing: Crossing, past: History, positions: Map<Text, Siz
     invariant every found in past.items {
       items.has(found.item)
         == (candidates[..at].has(found.item)
-          and not forecast.begins_day_in(crossing.to, past.ledger_of(found), crossing.date))
+          and not forecast.begins_day_in(crossing.to, past.ledger_of(found), crossing.date)
+          and not forecast.was_lost_on(crossing.date, past.ledger_of(found)))
     }
 
     found = past.items[positions[item]]
@@ -107,7 +108,9 @@ fn was_there_already(found: ItemHistory, crossing: Crossing, past: History) -> B
   proved require trail.is_trail_of(found.stays, ledger)
   claim result == forecast.begins_day_in(crossing.to, ledger, crossing.date)
 
-  stay = found.stays[found.last_stay_before(crossing.date, past)]
+  at = found.last_stay_before(crossing.date, past)
+  proof trail.stay_is_visit(at, found.stays, ledger, past.stamps.size)
+  stay = found.stays[at]
   has_left = stay.exit is some(exit) and past.stamps[exit].date < crossing.date
   proof history.earlier_stamps_come_first(crossing.date, past.stamps)
   stay.country == crossing.to and not has_left
@@ -117,8 +120,11 @@ fn was_there_already(found: ItemHistory, crossing: Crossing, past: History) -> B
 fn was_lost(found: ItemHistory, day: Date, past: History) -> Bool {
   spec ledger = past.ledger_of(found)
   proved require trail.is_trail_of(found.stays, ledger)
+  claim result == forecast.was_lost_on(day, ledger)
 
   at = found.last_stay_before(day, past)
+  proof trail.stay_is_visit(at, found.stays, ledger, past.stamps.size)
+  proof history.next_stay_is_next_sighting(at, found.stays, ledger, past.stamps.size)
   if found.stays[at].written_off is none { return false }
   seen = history.seen_after(at, found.stays, past.stamps) else return true
   day < seen.date
@@ -155,5 +161,5 @@ pub spec fn is_real(listed: Unstamped, tour: Tour, stamps: [Stamp], today: Date)
 
 spec fn lacks_stamp(item: Str, crossing: Crossing, tour: Tour, stamps: [Stamp]) -> Bool {
   tour.homes.get(item) is some(home)
-    and not has_arrived(ledger_of(item, home, stamps, tour), crossing)
+    and not is_accounted_for(ledger_of(item, home, stamps, tour), crossing)
 }

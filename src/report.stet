@@ -335,7 +335,7 @@ spec fn has_real_departure(open: OpenEntry, tour: Tour, today: Date) -> Bool {
 spec fn has_every_missing_arrival(missing: [MissingStamp], ahead: Forecast) -> Bool {
   every item, home in ahead.tour.homes {
     every exit in 0..ahead.stamps.size {
-      if gaps.ends_last_visit(ahead.ledger_of(item, home), exit) {
+      if gaps.awaits_arrival(ahead.ledger_of(item, home), exit) {
         gaps.reports_missing_arrival(missing, item, ahead.stamps, exit)
           != (any at in 0..ahead.plan.size { ahead.picks_up(item, at) })
       }

@@ -2,8 +2,10 @@
 // and share nothing with the code that pairs them. None of this is built into the program.
 //
 // Stamps are named by their positions. Position -1 stands for being at home before the first stamp.
+// A visit is named by the stamp that began it. A settlement is judged on the tally before it, and
+// changes the tally after it, so these terms call each other.
 import time { Date }
-import ./tour { Carnet, Country, Stamp, Tour }
+import ./tour { Carnet, Country, Settlement, Stamp, Tour }
 
 // One item, with all the stamps in order. The carnets say which exits were late.
 pub spec data Ledger { item: Str, home: Country, stamps: [Stamp], carnets: Map<Text, Carnet> }
@@ -13,15 +15,25 @@ pub spec fn ledger_of(item: Str, home: Country, stamps: [Stamp], tour: Tour) -> 
 }
 
 // An entry needs one exit, and each further entry to the same place puts one more ahead of that.
-// Returns how many it still needs just before the stamp at `until`. Once that's 0, it's closed.
+// Settling an entry that's open does away with its exit. Returns how many it still needs just
+// before the stamp at `until`. Once that's 0, it's closed.
 pub spec fn Ledger.exits_needed(self, entry: Int, until: Int) -> Int {
   claim result >= 0
-  decreases until - entry
+  decreases (until, 0)
 
-  if until <= entry + 1 { return 1 }
-  needed = @exits_needed(entry, until - 1)
-  if needed == 0 or not @is_same_place(entry, until - 1) { return needed }
-  needed + Int(@enters(until - 1)) - Int(@exits(until - 1))
+  if until <= entry + 1 or until <= 0 { return 1 }
+  at = until - 1
+  needed = @exits_needed(entry, at)
+  if needed == 0 or not @is_same_place(entry, at) { return needed }
+  if @settlement(at) is none { return needed + Int(@enters(at)) - Int(@exits(at)) }
+  if @settles(entry, at) { return 0 }
+  needed - Int(any later in entry + 1..at { @settles(later, at) and @is_open(later, at) })
+}
+
+pub spec fn Ledger.is_open(self, entry: Int, until: Int) -> Bool {
+  decreases (until, 1)
+
+  @is_entry(entry) and @exits_needed(entry, until) > 0
 }
 
 // This is an entry abroad, and it still needs an exit after the last stamp.
@@ -30,11 +42,20 @@ pub spec fn Ledger.is_still_inside(self, entry: Int) -> Bool {
 }
 
 // This stamp shows the item on a new visit. Any other exit just closes an earlier one.
-pub spec fn Ledger.turns_up(self, at: Int) -> Bool { @enters(at) or @has_nothing_to_close(at) }
+pub spec fn Ledger.turns_up(self, at: Int) -> Bool {
+  decreases (at, 2)
+
+  @enters(at) or @has_nothing_to_close(at)
+}
 
 // This is the last exit that the entry needed.
 pub spec fn Ledger.closes(self, entry: Int, exit: Int) -> Bool {
-  @is_entry(entry) and @exits_needed(entry, exit) > 0 and @exits_needed(entry, exit + 1) == 0
+  decreases (exit + 1, 1)
+
+  @is_entry(entry)
+    and @exits(exit)
+    and @exits_needed(entry, exit) > 0
+    and @exits_needed(entry, exit + 1) == 0
 }
 
 // The exit ends the visit that began at `start`, which is the exit itself if the visit has no
@@ -45,9 +66,65 @@ pub spec fn Ledger.ends_visit(self, start: Int, exit: Int) -> Bool {
 
 // This is an exit, and no earlier entry to its place still needs one.
 pub spec fn Ledger.has_nothing_to_close(self, exit: Int) -> Bool {
+  decreases (exit, 1)
+
   @exits(exit) and every entry in -1..exit {
     if @is_entry(entry) and @is_same_place(entry, exit) { @exits_needed(entry, exit) == 0 }
   }
+}
+
+// The stamp at `at` is a settlement, and the earliest visit that it could settle began at `start`.
+pub spec fn Ledger.settles(self, start: Int, at: Int) -> Bool {
+  opaque
+
+  decreases (at, 6)
+
+  @could_settle(start, at) and every earlier in -1..start { not @could_settle(earlier, at) }
+}
+
+pub spec fn Ledger.could_settle(self, start: Int, at: Int) -> Bool {
+  opaque
+
+  decreases (at, 5)
+
+  kind = @settlement(at) else return false
+  start < at
+    and (start == -1 or @turns_up(start))
+    and @is_same_place(start, at)
+    and not @was_settled(kind, start, at)
+    and match kind {
+      :cleared => @is_faulty(start, at)
+      :written_off => @is_unseen(start, at)
+    }
+}
+
+pub spec fn Ledger.was_settled(self, kind: Settlement, start: Int, until: Int) -> Bool {
+  decreases (until, 0)
+
+  any at in 0..until { @settlement(at) == kind and @settles(start, at) }
+}
+
+pub spec fn Ledger.is_cleared(self, start: Int) -> Bool {
+  @was_settled(:cleared, start, @stamps.size)
+}
+
+pub spec fn Ledger.is_written_off(self, start: Int) -> Bool {
+  @was_settled(:written_off, start, @stamps.size)
+}
+
+// The visit lacks its entry, is open though the item has turned up since, or has a late exit.
+pub spec fn Ledger.is_faulty(self, start: Int, until: Int) -> Bool {
+  decreases (until, 4)
+
+  (0 <= start < until and @has_nothing_to_close(start))
+    or (@is_open(start, until) and not @is_unseen(start, until))
+    or any exit in 0..until { @closes(start, exit) and @is_too_late(start, exit) }
+}
+
+// The kind of the settlement at this position, if there's one that lists the item.
+pub spec fn Ledger.settlement(self, at: Int) -> Settlement? {
+  stamp = try @stamps.get(at)
+  if stamp.direction is :settlement(kind, _) and stamp.items.has(@item) { kind } else { none }
 }
 
 pub spec fn Ledger.is_entry(self, at: Int) -> Bool { at == -1 or @enters(at) }
@@ -71,14 +148,18 @@ spec fn Ledger.place_abroad(self, at: Int) -> (Country, Text)? {
 }
 
 pub spec fn Ledger.is_unseen(self, after: Int, until: Int) -> Bool {
-  every at in after + 1..until { not @turns_up(at) }
+  decreases (until, 0)
+
+  every at in 0..until { at <= after or not @turns_up(at) }
 }
 
 // The visit that began at `start` ended after its deadline, or over a day after another had begun.
 pub spec fn Ledger.is_too_late(self, start: Int, exit: Int) -> Bool {
+  decreases (exit, 0)
+
   left = @stamps.get(exit) else return false
   (@enters(start) and left.country != @home and not @may_leave_on(left.date, start))
-    or any next in 0..@stamps.size {
+    or any next in 0..exit {
       start < next and @turns_up(next) and time.days_between(@stamps[next].date, left.date) > 1
     }
 }
@@ -88,4 +169,24 @@ pub spec fn Ledger.may_leave_on(self, day: Date, at: Int) -> Bool {
   entry = @stamps.get(at) else return false
   carnet = @carnets.get(entry.carnet) else return false
   day <= carnet.expires and (if entry.direction is :entry(some(until)) { day <= until })
+}
+
+pub proof fn stays_closed(ledger: Ledger, entry: Int, since: Int, until: Int) {
+  require since <= until
+  claim if ledger.exits_needed(entry, since) == 0 { ledger.exits_needed(entry, until) == 0 }
+  decreases until - since
+
+  if since < until { stays_closed(ledger, entry, since, until - 1) }
+}
+
+pub proof fn settled_entry_is_closed(ledger: Ledger, kind: Settlement, entry: Int, until: Int) {
+  claim if ledger.was_settled(kind, entry, until) { ledger.exits_needed(entry, until) == 0 }
+
+  prove every at in 0..until {
+    if ledger.settles(entry, at) { ledger.exits_needed(entry, until) == 0 }
+  } by {
+    prove ledger.could_settle(entry, at)
+    prove entry < at and ledger.is_same_place(entry, at) and ledger.settlement(at) is not none
+    stays_closed(ledger, entry, at + 1, until)
+  }
 }

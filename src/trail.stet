@@ -1,7 +1,10 @@
 // Pairs one item's entries with its exits, and applies its settlements.
+part proofs/trail
+
 import ./gaps
+import ./history
 import ./tally { Ledger }
-import ./tour { Carnet, Country, Stamp }
+import ./tour { Carnet, Country, Settlement, Stamp }
 
 // One visit to a country. `entry` and `exit` are positions in the list of stamps. A stay lacks an
 // entry if it's the first one, at home, or if its exit had no entry to close.
@@ -24,70 +27,79 @@ pub fn Stay.is_open(self) -> Bool { @closed_by() is none }
 // is open is one that it left without a stamp.
 pub fn replay(item: Str, home: Country, stamps: [Stamp], carnets: Map<Text, Carnet>) -> List<Stay> {
   spec ledger = Ledger { item, home, stamps, carnets }
-  claim result.size > 0 and result[0].country == home and result[0].entry is none
-  claim every stay in result { is_backed_by_stamps(stay, ledger) }
-  claim uses_every_stamp(result, item, stamps)
+  proved require history.is_by_date(stamps)
+  claim is_trail_of(result, ledger)
   claim uses_no_stamp_twice(result)
   claim closes_latest_entries(result, home, stamps)
-  claim begin_in_order(result)
-  claim agree_with_tally(result, ledger, stamps.size)
-  claim lack_entries_just_if_nothing_to_close(result, ledger)
 
   var stays: List<Stay> = [Stay { country: home, entry: none, exit: none }]
   for at, stamp in stamps {
-    invariant every stay in stays { (stay.entry else -1) < at and (stay.exit else -1) < at }
-    invariant every i in 1..stays.size { stays[i].entry is not none or stays[i].exit is not none }
-    invariant stays.size > 0 and stays[0].country == home and stays[0].entry is none
-    invariant every stay in stays { is_backed_by_stamps(stay, ledger) }
-    invariant need_an_exit_for_each_open_stay(stays, ledger, at)
-    invariant every stay in stays {
-      if stay.exit is none { ledger.exits_needed(stay.entry else -1, at) > 0 }
-    }
+    invariant is_replayed(stays, ledger, at)
 
-    invariant agree_with_tally(stays, ledger, at)
-
+    proof unlisted_changes_nothing(stays, ledger, at)
     if not stamp.items.has(item) { continue }
+    spec before = stays
     match stamp.direction {
-      :entry(_) => stays.push(Stay { country: stamp.country, entry: at, exit: none })
-      :exit => stamp_out(edit stays, at, home, stamps)
-      :settlement(:cleared, _) => clear(edit stays, at, home, stamps, carnets)
-      :settlement(:written_off, _) => write_off(edit stays, at, home, stamps)
+      :entry(_) => {
+        stays.push(Stay { country: stamp.country, entry: at, exit: none })
+        proof entry_is_replayed(before, ledger, at)
+      }
+      :exit => if stays.find_last_where(
+        stay => stay.is_open() and concerns(stamp, stay, home, stamps)
+      ) is some(open) {
+        stays[open].exit = at
+        proof exit_is_replayed(before, open, ledger, at)
+      } else {
+        stays.push(Stay { country: stamp.country, entry: none, exit: at })
+        proof lone_exit_is_replayed(before, ledger, at)
+      }
+      :settlement(kind, _) => {
+        found = stay_to_settle(kind, stamp, stays, home, stamps, carnets)
+        if found is some(i) {
+          match kind {
+            :cleared => stays[i].cleared = at
+            :written_off => stays[i].written_off = at
+          }
+        }
+
+        proof settlement_is_replayed(before, stays, kind, found, ledger, at)
+      }
     }
   }
 
   stays
 }
 
-fn stamp_out(edit stays: List<Stay>, at: Size, home: Country, stamps: [Stamp]) {
-  exit = stamps[at]
-  latest = stays.find_last_where(stay => stay.is_open() and concerns(exit, stay, home, stamps))
-  if latest is some(open) {
-    stays[open].exit = at
-  } else {
-    stays.push(Stay { country: exit.country, entry: none, exit: at })
-  }
-}
-
-fn clear(
-  edit stays: List<Stay>,
-  at: Size,
+fn stay_to_settle(
+  kind: Settlement,
+  stamp: Stamp,
+  stays: [Stay],
   home: Country,
   stamps: [Stamp],
   carnets: Map<Text, Carnet>,
-) {
-  for i in 0..stays.size {
-    if stays[i].cleared is none
-        and concerns(stamps[at], stays[i], home, stamps)
-        and is_faulty(i, stays, home, stamps, carnets) {
-      stays[i].cleared = at
-      return
+) -> Size? {
+  claim if result is some(at) { can_settle(kind, stamp, at, stays, home, stamps, carnets) }
+  claim every at in 0..(result else stays.size) {
+    not can_settle(kind, stamp, at, stays, home, stamps, carnets)
+  }
+
+  match kind {
+    :cleared => for at, stay in stays {
+      if stay.cleared is none
+          and concerns(stamp, stay, home, stamps)
+          and is_faulty(at, stays, home, stamps, carnets) {
+        return at
+      }
+    }
+    :written_off => {
+      last = stays.size - 1
+      if stays[last].written_off is none and concerns(stamp, stays[last], home, stamps) {
+        return last
+      }
     }
   }
-}
 
-fn write_off(edit stays: List<Stay>, at: Size, home: Country, stamps: [Stamp]) {
-  edit last = stays[stays.size - 1]
-  if last.written_off is none and concerns(stamps[at], last, home, stamps) { last.written_off = at }
+  none
 }
 
 // The last stay isn't at fault for being open, since the item is still there.
@@ -98,6 +110,8 @@ fn is_faulty(
   stamps: [Stamp],
   carnets: Map<Text, Carnet>,
 ) -> Bool {
+  claim result == has_fault(at, stays, home, stamps, carnets)
+
   if stays[at].is_open() { return at < stays.size - 1 }
   lacks_entry = at > 0 and stays[at].entry is none
   lacks_entry or not gaps.why_late(at, stays, home, stamps, carnets).is_empty()
@@ -105,6 +119,8 @@ fn is_faulty(
 
 // Nothing is owed at home, so an item can come back on one carnet and set out on another.
 fn concerns(stamp: Stamp, stay: Stay, home: Country, stamps: [Stamp]) -> Bool {
+  claim result == is_in_place_of(stamp, stay, home, stamps)
+
   if stay.country != stamp.country { return false }
   stay.country == home
     or ((stay.entry else stay.exit) is some(first) and stamps[first].carnet == stamp.carnet)
@@ -133,20 +149,44 @@ pub spec fn is_backed_by_stamps(stay: Stay, ledger: Ledger) -> Bool {
     })
 }
 
-pub spec fn uses_every_stamp(stays: [Stay], item: Str, stamps: [Stamp]) -> Bool {
-  every at, stamp in stamps {
-    if stamp.items.has(item) {
+// A stay's settlements list the item, are for its place, and come after its stamps. So no exit
+// closes an entry that one of them has closed, and nor does the other.
+pub spec fn is_settled_soundly(stays: [Stay], i: Int, ledger: Ledger) -> Bool {
+  stay = stays.get(i) else return false
+  start = start_of(stays, i)
+  (if stay.cleared is some(at) {
+    ledger.settlement(at) == :cleared
+      and ledger.is_same_place(start, at)
+      and (stay.exit else start) < at
+      and (if stay.exit is none {
+        stay.written_off is none and i + 1 < stays.size and start_of(stays, i + 1) < at
+      })
+  })
+    and (if stay.written_off is some(at) {
+      ledger.settlement(at) == :written_off
+        and ledger.is_same_place(start, at)
+        and (stay.exit else start) < at
+    })
+}
+
+pub spec fn uses_every_stamp(stays: [Stay], ledger: Ledger, end: Int) -> Bool {
+  every at in 0..end {
+    if ledger.enters(at) or ledger.exits(at) {
       any stay in stays { stay.entry == at or stay.exit == at }
     }
   }
 }
 
-// Entries are in the order of their stamps, so none is there twice, and nor is any exit.
+// Entries are in the order of their stamps, so none is there twice, and nor is any exit or
+// settlement.
 pub spec fn uses_no_stamp_twice(stays: [Stay]) -> Bool {
   every later in 0..stays.size {
     every earlier in 0..later {
       (if stays[earlier].entry is some(a) and stays[later].entry is some(b) { a < b })
         and (stays[earlier].exit is none or stays[earlier].exit != stays[later].exit)
+        and (stays[earlier].cleared is none or stays[earlier].cleared != stays[later].cleared)
+        and (stays[earlier].written_off is none
+          or stays[earlier].written_off != stays[later].written_off)
     }
   }
 }
@@ -173,7 +213,10 @@ spec fn was_waiting_for(
 ) -> Bool {
   stay = stays.get(at) else return false
   stamp = stamps.get(exit) else return false
-  if stay.country != stamp.country or (stay.exit is some(own) and own <= exit) { return false }
+  if stay.country != stamp.country or (stay.closed_by() is some(own) and own <= exit) {
+    return false
+  }
+
   entry = stay.entry else return at == 0
   entry < exit and (stay.country == home or stamps[entry].carnet == stamp.carnet)
 }
@@ -196,7 +239,8 @@ pub spec fn agree_with_tally(stays: [Stay], ledger: Ledger, end: Int) -> Bool {
   every i, stay in stays {
     if i == 0 or stay.entry is not none {
       every until in 0..=end {
-        (ledger.exits_needed(stay.entry else -1, until) > 0) == (until <= (stay.exit else end))
+        (ledger.exits_needed(stay.entry else -1, until) > 0)
+          == (until <= (stay.closed_by() else end))
       }
     }
   }
@@ -210,44 +254,37 @@ pub spec fn lack_entries_just_if_nothing_to_close(stays: [Stay], ledger: Ledger)
   }
 }
 
-// An open stay needs an exit for itself, and one for each later stay that's open in the same place.
-spec fn need_an_exit_for_each_open_stay(stays: [Stay], ledger: Ledger, until: Int) -> Bool {
+// Up to the stamp at `end`, each stay has just the settlements that the tally gives its visit.
+pub spec fn are_settled_by_tally(stays: [Stay], ledger: Ledger, end: Int) -> Bool {
   every i, stay in stays {
-    if stay.exit is none {
-      ledger.exits_needed(stay.entry else -1, until)
-        == stays[i..].count(later => is_open_in(stay.entry else -1, later, ledger))
+    every at in 0..end {
+      ledger.settles(start_of(stays, i), at) == (stay.cleared == at or stay.written_off == at)
     }
   }
-}
-
-spec fn is_open_in(place: Int, stay: Stay, ledger: Ledger) -> Bool {
-  stay.exit is none and ledger.is_same_place(stay.entry else -1, place)
 }
 
 // All that other modules' proofs need to know about a trail.
 pub spec fn is_trail_of(stays: [Stay], ledger: Ledger) -> Bool {
-  stays.size > 0
-    and stays[0].country == ledger.home
-    and stays[0].entry is none
-    and (every stay in stays { is_backed_by_stamps(stay, ledger) })
-    and uses_every_stamp(stays, ledger.item, ledger.stamps)
-    and begin_in_order(stays)
-    and agree_with_tally(stays, ledger, ledger.stamps.size)
-    and lack_entries_just_if_nothing_to_close(stays, ledger)
+  is_trail_until(stays, ledger, ledger.stamps.size)
 }
 
-// An exit ends a visit, by the tally, just if the two make up a stay.
-pub proof fn visits_are_stays(stays: [Stay], ledger: Ledger) {
-  require is_trail_of(stays, ledger)
-  claim every i, stay in stays {
-    if stay.exit is some(exit) { ledger.ends_visit(start_of(stays, i), exit) }
-  }
+pub spec fn is_trail_until(stays: [Stay], ledger: Ledger, end: Int) -> Bool {
+  0 <= end <= ledger.stamps.size
+    and stays.size > 0
+    and stays[0].country == ledger.home
+    and stays[0].entry is none
+    and (every stay in stays { is_backed_by_stamps(stay, ledger) and is_before(end, stay) })
+    and (every i in 0..stays.size { is_settled_soundly(stays, i, ledger) })
+    and uses_every_stamp(stays, ledger, end)
+    and begin_in_order(stays)
+    and agree_with_tally(stays, ledger, end)
+    and lack_entries_just_if_nothing_to_close(stays, ledger)
+    and are_settled_by_tally(stays, ledger, end)
+}
 
-  claim every start in -1..ledger.stamps.size {
-    every exit in 0..ledger.stamps.size {
-      if ledger.ends_visit(start, exit) {
-        any i, stay in stays { start_of(stays, i) == start and stay.exit == exit }
-      }
-    }
-  }
+spec fn is_before(end: Int, stay: Stay) -> Bool {
+  (stay.entry else -1) < end
+    and (stay.exit else -1) < end
+    and (stay.cleared else -1) < end
+    and (stay.written_off else -1) < end
 }

@@ -23,6 +23,9 @@ proof fn departure_follows_forecast(open: OpenEntry, plan: Itinerary, ahead: For
 
   spec item = open.obligation.item
   if open.obligation.seen_next is none {
+    spec ledger = ahead.ledger_of(item, ahead.tour.homes[item])
+    forecast.unseen_visit_is_last(ledger)
+    tally.settled_entry_is_closed(ledger, :written_off, open.obligation.entry, ahead.stamps.size)
     prove forecast.last_sighting(ahead.ledger_of(item, ahead.tour.homes[item]), ahead.stamps.size)
       == open.obligation.entry
   }
@@ -53,7 +56,7 @@ proof fn arrivals_follow_forecast(
 
   prove every item, home in ahead.tour.homes {
     every exit in 0..ahead.stamps.size {
-      if gaps.ends_last_visit(ahead.ledger_of(item, home), exit) {
+      if gaps.awaits_arrival(ahead.ledger_of(item, home), exit) {
         is_arriving(item, plan) == any at in 0..ahead.plan.size { ahead.picks_up(item, at) }
       }
     }
@@ -64,7 +67,15 @@ proof fn arrivals_follow_forecast(
 
 proof fn last_exit_is_place(ledger: Ledger) {
   claim every exit in 0..ledger.stamps.size {
-    if gaps.ends_last_visit(ledger, exit) { forecast.stamped_place(ledger) is :left(_) }
+    if gaps.awaits_arrival(ledger, exit) { forecast.stamped_place(ledger) is :left(_) }
+  }
+
+  forecast.unseen_visit_is_last(ledger)
+  spec start = forecast.last_sighting(ledger, ledger.stamps.size)
+  prove every exit in 0..ledger.stamps.size {
+    if ledger.closes(start, exit) { ledger.exits_needed(start, ledger.stamps.size) == 0 }
+  } by {
+    tally.stays_closed(ledger, start, exit + 1, ledger.stamps.size)
   }
 }
 
@@ -116,7 +127,7 @@ proof fn ends_at_home(
   require missing.is_empty(),
     has_every_missing_arrival(missing, ahead),
     lists_what_ends_abroad([], ahead)
-  claim ahead.place_before(item, ahead.plan.size) == :home(home)
+  claim ends_well(item, home, ahead)
 
   spec start = forecast.last_sighting(ahead.ledger_of(item, home), ahead.stamps.size)
   place_changes_by_moves(item, home, ahead, ahead.plan.size)
@@ -167,7 +178,7 @@ proof fn passed_crossings_were_made(tour: Tour, stamps: [Stamp], today: Date) {
   claim every planned in tour.crossings {
     planned.date >= today or every item in planned.items {
       tour.homes.get(item) is some(home)
-        and forecast.has_arrived(ledger_of(item, home, stamps, tour), planned)
+        and forecast.is_accounted_for(ledger_of(item, home, stamps, tour), planned)
     }
   }
 }

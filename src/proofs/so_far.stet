@@ -24,7 +24,7 @@ proof fn stays_are_visits(stays: [Stay], travel: Travel) {
     travel.ledger.turns_up(start_of(stays, at))
       and forecast.last_sighting(travel.ledger, start_of(stays, at)) == start_of(stays, at - 1)
   } by {
-    history.next_stay_is_next_sighting(at - 1, stays, travel.ledger)
+    history.next_stay_is_next_sighting(at - 1, stays, travel.ledger, travel.ledger.stamps.size)
   }
 }
 

@@ -27,6 +27,7 @@ pub proof fn all_clear_is_safe(tour: Tour, today: Date) {
   }
 
   claim every item, home in tour.homes { has_sound_stamps(ahead.ledger_of(item, home)) }
+  claim every item, home in tour.homes { has_no_idle_settlement(ahead.ledger_of(item, home)) }
   claim every item, home in tour.homes { leaves_in_time(item, home, ahead, today) }
   claim every item, _ in tour.homes { is_at_every_border(item, ahead) }
   claim every item, home in tour.homes { ends_well(item, home, ahead) }
@@ -36,6 +37,7 @@ pub proof fn all_clear_is_safe(tour: Tour, today: Date) {
 
   // The claims about crossings and borders are proved without these, but only after a long search.
   proof passed_crossings_were_made(tour, ahead.stamps, today)
+  proof every_settlement_applied(report.settlements, report.past, tour)
   proof no_item_is_misplaced(report.legs, ahead)
   prove every item, home in tour.homes { leaves_in_time(item, home, ahead, today) } by {
     on_course_leaves_in_time(report.open_entries, item, home, ahead, today)
@@ -58,6 +60,10 @@ spec fn has_sound_stamps(ledger: Ledger) -> Bool {
         }
       }
   }
+}
+
+spec fn has_no_idle_settlement(ledger: Ledger) -> Bool {
+  every at in 0..ledger.stamps.size { ledger.settlement(at) is none or ledger.settles_a_visit(at) }
 }
 
 // If the item is abroad, a crossing that's still to come takes it out by its deadline.

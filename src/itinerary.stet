@@ -160,6 +160,8 @@ fn cross(
   edit first_moves: Map<Text, FirstMove>,
 ) -> Leg {
   claim identical(result.crossing, crossing) and not result.is_refused
+  claim result.has_nothing_to_carry
+    == every item in crossing.items { (old places).get(item) == :off_tour }
   claim every item, first in first_moves {
     (old first_moves).get(item) == first
       or (crossing.items.has(item) and first.date == crossing.date)
@@ -269,6 +271,9 @@ pub spec fn leg_is_as_forecast(leg: Leg, at: Int, ahead: Forecast) -> Bool {
   crossing = ahead.plan.get(at) else return false
   identical(leg.crossing, crossing)
     and leg.is_refused == not forecast.is_allowed(crossing, ahead.tour)
+    and leg.has_nothing_to_carry
+      == (not leg.is_refused
+        and every item in crossing.items { ahead.place_before(item, at) == :off_tour })
     and leg.needs_entry_stamp == (any item in crossing.items { ahead.moves(item, at) })
     and leg.needs_exit_stamp == (any item in crossing.items {
       ahead.moves(item, at) and ahead.place_before(item, at) != :left(crossing.from)

@@ -97,6 +97,10 @@ pub fn Report.of(tour: Tour, today: Date) -> Report {
   claim passed.has_every_unstamped(result.unstamped, tour, stamps, today)
   claim every listed in result.unstamped { passed.is_real(listed, tour, stamps, today) }
 
+  // Every settlement is listed, with just the items for which it did and didn't settle a visit.
+  claim settlements.has_every_outcome(result.settlements, result.past)
+  claim every outcome in result.settlements { settlements.is_real(outcome, result.past) }
+
   // Every remaining crossing is checked against where its items will be.
   claim identical(result.legs, Itinerary.of(tour, result.past, today).legs)
   claim result.legs.size == ahead.plan.size

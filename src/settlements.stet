@@ -1,36 +1,89 @@
 // Says what came of each settlement.
-import ./history { History }
+import ./history { History, ItemHistory }
 import ./tour { Stamp }
+import ./trail
 
 // A settlement's items, in the order given. It changed nothing for those that are `unsettled`.
 pub data Outcome { settlement: Stamp, settled: List<Text>, unsettled: List<Text> }
 
 // Returns them by date, and those of one day in the order entered.
 pub fn outcomes(past: History) -> List<Outcome> {
-  applied = applied_settlements(past)
-  var found = List<Outcome>()
-  for at, stamp in past.stamps {
-    if not stamp.is_settlement() { continue }
-    items = stamp.items.keys()
-    found.push(Outcome {
-      settlement: stamp,
-      settled: items.filter(item => applied.has((at, item))),
-      unsettled: items.filter(item => not applied.has((at, item))),
-    })
+  claim has_every_outcome(result, past)
+  claim every outcome in result { is_real(outcome, past) }
+
+  var applied = Map<Text, Set<Size>>()
+  for i, found in past.items {
+    invariant every done in 0..i { has_what_applied(applied, past.items[done], past) }
+
+    proof trail.settlements_are_on_stays(found.stays, past.ledger_of(found))
+    applied[found.item] = applied_to(found)
   }
 
-  found
+  var listed = List<Outcome>()
+  for at, stamp in past.stamps {
+    if stamp.is_settlement() { listed.push(Outcome.of(at, past, applied)) }
+  }
+
+  listed
 }
 
-// Returns the position of each settlement with each item that it settled.
-fn applied_settlements(past: History) -> Set<(Size, Text)> {
-  var applied = Set<(Size, Text)>()
-  for found in past.items {
-    for stay in found.stays {
-      if stay.cleared is some(at) { applied.add((at, found.item)) }
-      if stay.written_off is some(at) { applied.add((at, found.item)) }
-    }
+fn Outcome.of(at: Size, past: History, applied: Map<Text, Set<Size>>) -> Outcome {
+  proved require every found in past.items { has_what_applied(applied, found, past) }
+  claim is_outcome_of(result, at, past)
+
+  items = past.stamps[at].items.keys()
+  Outcome {
+    settlement: past.stamps[at],
+    settled: items.filter(item => applied[item].has(at)),
+    unsettled: items.filter(item => not applied[item].has(at)),
+  }
+}
+
+// Returns the positions of the settlements that settled one of the item's visits.
+fn applied_to(found: ItemHistory) -> Set<Size> {
+  claim every at: Size {
+    result.has(at) == any stay in found.stays { stay.cleared == at or stay.written_off == at }
+  }
+
+  var applied = Set<Size>()
+  for stay in found.stays {
+    if stay.cleared is some(at) { applied.add(at) }
+    if stay.written_off is some(at) { applied.add(at) }
   }
 
   applied
+}
+
+spec fn has_what_applied(applied: Map<Text, Set<Size>>, found: ItemHistory, past: History) -> Bool {
+  applied.get(found.item) is some(positions) and every at, _ in past.stamps {
+    positions.has(at) == past.ledger_of(found).settles_a_visit(at)
+  }
+}
+
+pub spec fn has_every_outcome(listed: [Outcome], past: History) -> Bool {
+  every at, stamp in past.stamps {
+    if stamp.direction is :settlement(_, _) {
+      any outcome in listed { is_outcome_of(outcome, at, past) }
+    }
+  }
+}
+
+pub spec fn is_real(outcome: Outcome, past: History) -> Bool {
+  outcome.settlement.direction is :settlement(_, _)
+    and any at in 0..past.stamps.size { is_outcome_of(outcome, at, past) }
+}
+
+// Each of the settlement's items is in the list that the tally gives it, and no other item is in
+// either.
+spec fn is_outcome_of(outcome: Outcome, at: Int, past: History) -> Bool {
+  stamp = past.stamps.get(at) else return false
+  identical(outcome.settlement, stamp)
+    and (every item in outcome.settled { stamp.items.has(item) })
+    and (every item in outcome.unsettled { stamp.items.has(item) })
+    and every found in past.items {
+      if stamp.items.has(found.item) {
+        outcome.settled.has(found.item) == past.ledger_of(found).settles_a_visit(at)
+          and outcome.unsettled.has(found.item) != outcome.settled.has(found.item)
+      }
+    }
 }

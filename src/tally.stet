@@ -98,6 +98,10 @@ pub spec fn Ledger.could_settle(self, start: Int, at: Int) -> Bool {
     }
 }
 
+pub spec fn Ledger.settles_a_visit(self, at: Int) -> Bool {
+  any start in -1..at { @settles(start, at) }
+}
+
 pub spec fn Ledger.was_settled(self, kind: Settlement, start: Int, until: Int) -> Bool {
   decreases (until, 0)
 

@@ -88,6 +88,8 @@ proof fn leg_follows_forecast(
   require not leg.is_refused, forecast.is_allowed(leg.crossing, ahead.tour)
   require every item in leg.crossing.items { ahead.tour.homes.get(item) == home }
   require every item in leg.crossing.items { due.has(item) != ahead.is_behind(item, at) }
+  require leg.has_nothing_to_carry
+    == every item in leg.crossing.items { before.places.get(item) == :off_tour }
   require before.is_as_forecast(at, ahead), asks_for_no_more(leg, due, before, ahead.stamps)
   require moves_what_it_takes(leg, due, home, before, after, ahead.stamps)
   claim leg_is_as_forecast(leg, at, ahead) and after.is_as_forecast(at + 1, ahead)
@@ -101,6 +103,6 @@ proof fn refusal_follows_forecast(leg: Leg, before: Progress, at: Int, ahead: Fo
   require 0 <= at < ahead.plan.size, identical(leg.crossing, ahead.plan[at])
   require leg.is_refused, not forecast.is_allowed(leg.crossing, ahead.tour)
   require not leg.needs_entry_stamp, not leg.needs_exit_stamp, leg.misplaced.is_empty()
-  require before.is_as_forecast(at, ahead)
+  require not leg.has_nothing_to_carry, before.is_as_forecast(at, ahead)
   claim leg_is_as_forecast(leg, at, ahead) and before.is_as_forecast(at + 1, ahead)
 }

@@ -182,3 +182,11 @@ proof fn passed_crossings_were_made(tour: Tour, stamps: [Stamp], today: Date) {
     }
   }
 }
+
+proof fn every_settlement_applied(listed: [settlements.Outcome], past: History, tour: Tour) {
+  require past.follows_items_of(tour), settlements.has_every_outcome(listed, past)
+  require every outcome in listed { outcome.unsettled.is_empty() }
+  claim every item, home in tour.homes {
+    has_no_idle_settlement(ledger_of(item, home, past.stamps, tour))
+  }
+}

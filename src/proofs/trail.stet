@@ -104,6 +104,20 @@ pub proof fn visits_are_stays(stays: [Stay], ledger: Ledger) {
   visits_have_stays(stays, ledger, ledger.stamps.size)
 }
 
+pub proof fn settlements_are_on_stays(stays: [Stay], ledger: Ledger) {
+  require is_trail_of(stays, ledger)
+  claim every at in 0..ledger.stamps.size {
+    ledger.settles_a_visit(at) == any stay in stays { stay.cleared == at or stay.written_off == at }
+  }
+
+  visits_have_stays(stays, ledger, ledger.stamps.size)
+  prove every at in 0..ledger.stamps.size {
+    every start in -1..at {
+      if ledger.settles(start, at) { start == -1 or ledger.turns_up(start) }
+    }
+  }
+}
+
 proof fn fault_is_as_tallied(i: Int, stays: [Stay], ledger: Ledger, end: Int) {
   require is_trail_until(stays, ledger, end), 0 <= i < stays.size, history.is_by_date(ledger.stamps)
   claim ledger.is_faulty(start_of(stays, i), end)

@@ -41,6 +41,17 @@ code=0
 test "$code" = 1
 diff expected report
 
+# Each of 2,000 exits is missing, and is settled for all 1,000 items, in one way or the other.
+awk '$1 == "exit" { place = $2 " A " substr($4, 1, 2); n += 1 }
+  $1 == "exit" && n % 2 == 0 { print "writeoff " place " ref D-" n ": all" }
+  $1 != "exit" && $6 != "CH:" { print }
+  $1 == "entry" && n % 2 == 1 { print "cleared " place " ref C-" n ": all" }' large.tour > settled.tour
+
+"$PROGRAM" settled.tour --today 2027-01-01 > report
+test "$(grep -c ': cleared$' report)" = 1000
+test "$(grep -c ': written off$' report)" = 1000
+test "$(tail -n 1 report)" = "All clear."
+
 # These zones are a day apart. The date is read twice, in case midnight passes in between.
 for zone in EAST-12 WEST+12; do
   before=$(TZ=$zone date +%F)

@@ -36,6 +36,18 @@ test "another program can fill in a tour, and read its report" {
   expect customs.report_text(report).contains("leaves too late, on 2027-03-20")
 }
 
+test "another program can settle with customs, and see what came of it" {
+  var tour = customs.parse_journal(journal)
+  for kind in customs.Settlement.all {
+    tour.add_stamp(Stamp { ..tour.stamps[0], direction: :settlement(kind, "D-9") })
+  }
+
+  report = Report.of(tour, march(10))
+  [cleared, written_off] = report.settlements else panic("there are two")
+  expect cleared.unsettled == ["cello"] and written_off.settled == ["cello"]
+  expect report.open_entries.is_empty() and report.legs[0].has_nothing_to_carry
+}
+
 test "another program can tell what was refused" {
   var tour = Tour.new()
   expect tour.add_item("A", "cello") fails :unknown_carnet("A")

@@ -123,8 +123,6 @@ fn late_for(found: ItemHistory, past: History) -> List<LateExit> {
   proof trail.visits_are_stays(found.stays, ledger)
   var late = List<LateExit>()
   for at, stay in found.stays {
-    invariant every known in late { known.item == found.item and is_late(known, ledger) }
-
     invariant every i in 0..at {
       if found.stays[i].exit is some(exit)
           and found.stays[i].cleared is none

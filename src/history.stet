@@ -60,13 +60,7 @@ pub fn History.of(tour: Tour, today: Date) -> History {
   stamps = tour.stamps.filter(stamp => stamp.date <= today).sorted_by(stamp => stamp.date)
 
   var items = List<ItemHistory>()
-  for item, home in tour.homes {
-    invariant every found in items {
-      tour.homes.get(found.item) == found.home and not _rest.has(found.item)
-    }
-
-    items.push(ItemHistory.of(item, home, stamps, tour))
-  }
+  for item, home in tour.homes { items.push(ItemHistory.of(item, home, stamps, tour)) }
 
   proof stamped_items_are_followed(stamps, items, tour)
   History { stamps, items, carnets: tour.carnets }
@@ -291,10 +285,6 @@ proof fn unclosed_entries_are_owed(obligations: [Obligation], stays: [Stay], led
   } by {
     unclosed_stay_is_open(i, stays, ledger)
   }
-
-  prove every at in 0..ledger.stamps.size {
-    if ledger.enters(at) { at <= trail.start_of(stays, stays.size - 1) }
-  }
 }
 
 proof fn unclosed_stay_is_open(i: Int, stays: [Stay], ledger: Ledger) {
@@ -307,9 +297,6 @@ proof fn unclosed_stay_is_open(i: Int, stays: [Stay], ledger: Ledger) {
 
   next_stay_is_next_sighting(i, stays, ledger, ledger.stamps.size)
   prove trail.is_settled_soundly(stays, i, ledger) and trail.is_backed_by_stamps(stays[i], ledger)
-  prove if stays[i].exit is none and stays[i].cleared is some(at) {
-    not ledger.is_unseen(trail.start_of(stays, i), at)
-  }
 }
 
 // Each open stay abroad before `end` is an obligation, which is flagged unless it's the last stay.

@@ -138,7 +138,6 @@ fn present_place(found: ItemHistory, past: History) -> Place {
 
   spec last = found.stays.size - 1
   proof trail.stay_is_visit(last, found.stays, past.ledger_of(found), past.stamps.size)
-  proof forecast.unseen_visit_is_last(past.ledger_of(found))
   prove forecast.last_sighting(past.ledger_of(found), past.stamps.size)
     == trail.start_of(found.stays, last)
   stay = found.stays.last() else panic("every item has a stay at home")
@@ -181,8 +180,6 @@ fn cross(
   has_nothing_to_carry = crossing.items.all(item => places[item] is :off_tour)
   var leg = Leg { crossing, is_refused: false, has_nothing_to_carry }
   for item in crossing.items {
-    invariant identical(leg.crossing, crossing) and not leg.is_refused
-    invariant asks_for_no_more(leg, due, before, past.stamps)
     invariant every other: Text {
       if is_taken(other, crossing, due, before, past.stamps) and not _rest.has(other) {
         has_crossed(other, leg, home, before, Progress { places, first_moves })

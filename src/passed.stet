@@ -109,10 +109,8 @@ fn was_there_already(found: ItemHistory, crossing: Crossing, past: History) -> B
   claim result == forecast.begins_day_in(crossing.to, ledger, crossing.date)
 
   at = found.last_stay_before(crossing.date, past)
-  proof trail.stay_is_visit(at, found.stays, ledger, past.stamps.size)
   stay = found.stays[at]
   has_left = stay.exit is some(exit) and past.stamps[exit].date < crossing.date
-  proof history.earlier_stamps_come_first(crossing.date, past.stamps)
   stay.country == crossing.to and not has_left
 }
 

@@ -127,7 +127,6 @@ pub fn Report.of(tour: Tour, today: Date) -> Report {
     today,
   }
 
-  prove every open in listed { is_as_stamped(open, past.stamps, tour) }
   prove every open in listed {
     departs_as_forecast(open, known) and has_real_departure(open, tour, today)
   } by {

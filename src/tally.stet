@@ -185,12 +185,4 @@ pub proof fn stays_closed(ledger: Ledger, entry: Int, since: Int, until: Int) {
 
 pub proof fn settled_entry_is_closed(ledger: Ledger, kind: Settlement, entry: Int, until: Int) {
   claim if ledger.was_settled(kind, entry, until) { ledger.exits_needed(entry, until) == 0 }
-
-  prove every at in 0..until {
-    if ledger.settles(entry, at) { ledger.exits_needed(entry, until) == 0 }
-  } by {
-    prove ledger.could_settle(entry, at)
-    prove entry < at and ledger.is_same_place(entry, at) and ledger.settlement(at) is not none
-    stays_closed(ledger, entry, at + 1, until)
-  }
 }

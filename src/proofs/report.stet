@@ -70,7 +70,6 @@ proof fn last_exit_is_place(ledger: Ledger) {
     if gaps.awaits_arrival(ledger, exit) { forecast.stamped_place(ledger) is :left(_) }
   }
 
-  forecast.unseen_visit_is_last(ledger)
   spec start = forecast.last_sighting(ledger, ledger.stamps.size)
   prove every exit in 0..ledger.stamps.size {
     if ledger.closes(start, exit) { ledger.exits_needed(start, ledger.stamps.size) == 0 }

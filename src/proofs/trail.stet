@@ -89,8 +89,6 @@ pub proof fn visits_are_stays(stays: [Stay], ledger: Ledger) {
     (if stay.exit is some(exit) { ledger.ends_visit(start_of(stays, i), exit) })
       and ledger.is_cleared(start_of(stays, i)) == (stay.cleared is not none)
       and ledger.is_written_off(start_of(stays, i)) == (stay.written_off is not none)
-  } by {
-    stay_is_visit(i, stays, ledger, ledger.stamps.size)
   }
 
   claim every start in -1..ledger.stamps.size {
@@ -100,21 +98,12 @@ pub proof fn visits_are_stays(stays: [Stay], ledger: Ledger) {
       }
     }
   }
-
-  visits_have_stays(stays, ledger, ledger.stamps.size)
 }
 
 pub proof fn settlements_are_on_stays(stays: [Stay], ledger: Ledger) {
   require is_trail_of(stays, ledger)
   claim every at in 0..ledger.stamps.size {
     ledger.settles_a_visit(at) == any stay in stays { stay.cleared == at or stay.written_off == at }
-  }
-
-  visits_have_stays(stays, ledger, ledger.stamps.size)
-  prove every at in 0..ledger.stamps.size {
-    every start in -1..at {
-      if ledger.settles(start, at) { start == -1 or ledger.turns_up(start) }
-    }
   }
 }
 
@@ -140,9 +129,6 @@ proof fn candidate_is_as_tallied(
 
   stay_is_visit(i, stays, ledger, at)
   fault_is_as_tallied(i, stays, ledger, at)
-  prove ledger.is_same_place(start_of(stays, i), at)
-    == is_in_place_of(ledger.stamps[at], stays[i], ledger.home, ledger.stamps)
-  unfold ledger.could_settle(start_of(stays, i), at)
 }
 
 spec fn is_candidate(i: Int, stays: [Stay], kind: Settlement, ledger: Ledger, at: Int) -> Bool {
@@ -179,20 +165,7 @@ proof fn choice_is_as_tallied(
   }
 
   prove every start in -1..at {
-    if ledger.could_settle(start, at) { start == -1 or ledger.turns_up(start) }
-  } by {
-    unfold ledger.could_settle(start, at)
-  }
-
-  prove every start in -1..at {
     if ledger.could_settle(start, at) { found is some(i) and start_of(stays, i) <= start }
-  }
-
-  prove if found is some(i) { ledger.could_settle(start_of(stays, i), at) }
-  prove every start in -1..at {
-    ledger.settles(start, at) == (found is some(i) and start == start_of(stays, i))
-  } by {
-    unfold ledger.settles(start, at)
   }
 }
 
@@ -208,21 +181,6 @@ proof fn later_visit_is_unsettled(ledger: Ledger, start: Int) {
 proof fn unlisted_changes_nothing(stays: [Stay], ledger: Ledger, at: Size) {
   require is_replayed(stays, ledger, at), at < ledger.stamps.size
   claim if not ledger.stamps[at].items.has(ledger.item) { is_replayed(stays, ledger, at + 1) }
-
-  if not ledger.stamps[at].items.has(ledger.item) {
-    only_settlements_settle(ledger, at)
-    nothing_is_replayed(stays, ledger, at)
-  }
-}
-
-proof fn nothing_is_replayed(stays: [Stay], ledger: Ledger, at: Size) {
-  require is_replayed(stays, ledger, at), at < ledger.stamps.size
-  require not ledger.enters(at), not ledger.exits(at), settles_just(none, stays, ledger, at)
-  claim is_replayed(stays, ledger, at + 1)
-
-  prove every entry in -1..at {
-    ledger.exits_needed(entry, at + 1) == ledger.exits_needed(entry, at)
-  }
 }
 
 proof fn entry_is_replayed(stays: [Stay], ledger: Ledger, at: Size) {
@@ -232,7 +190,6 @@ proof fn entry_is_replayed(stays: [Stay], ledger: Ledger, at: Size) {
   claim is_replayed(after, ledger, at + 1)
 
   only_settlements_settle(ledger, at)
-  later_visit_is_unsettled(ledger, at)
 }
 
 proof fn lone_exit_is_replayed(stays: [Stay], ledger: Ledger, at: Size) {
@@ -305,11 +262,7 @@ proof fn settlement_is_replayed(
   claim is_replayed(after, ledger, at + 1)
 
   choice_is_as_tallied(stays, kind, found, ledger, at)
-  if found is some(i) {
-    settling_is_replayed(stays, kind, i, ledger, at)
-  } else {
-    nothing_is_replayed(stays, ledger, at)
-  }
+  if found is some(i) { settling_is_replayed(stays, kind, i, ledger, at) }
 }
 
 proof fn settling_is_replayed(

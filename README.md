@@ -143,7 +143,8 @@ These are proved for every `Tour` on which a report is returned, and for any day
   forms are short or need a recount, no count or settlement is dated after today, and every settlement
   has settled each of its items (src/all_clear.stet). A fault that's settled doesn't count. The printed
   report ends with those words just if that's the verdict. A stamp is only known to be missing if
-  another stamp or the plan shows it, so a whole trip that was neither planned nor entered isn't noticed.
+  another stamp or the plan shows it, so a whole trip that was neither planned nor entered isn't
+  noticed.
 
 The claims are at the top of `Report.of`. They're written in the terms of src/tally.stet,
 src/forecast.stet and src/travel.stet, which share no code with what they check. Whether those terms

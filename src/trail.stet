@@ -44,14 +44,16 @@ pub fn replay(item: Str, home: Country, stamps: [Stamp], carnets: Map<Text, Carn
         stays.push(Stay { country: stamp.country, entry: at, exit: none })
         proof entry_is_replayed(before, ledger, at)
       }
-      :exit => if stays.find_last_where(
-        stay => stay.is_open() and concerns(stamp, stay, home, stamps)
-      ) is some(open) {
-        stays[open].exit = at
-        proof exit_is_replayed(before, open, ledger, at)
-      } else {
-        stays.push(Stay { country: stamp.country, entry: none, exit: at })
-        proof lone_exit_is_replayed(before, ledger, at)
+      :exit => {
+        latest =
+          stays.find_last_where(stay => stay.is_open() and concerns(stamp, stay, home, stamps))
+        if latest is some(open) {
+          stays[open].exit = at
+          proof exit_is_replayed(before, open, ledger, at)
+        } else {
+          stays.push(Stay { country: stamp.country, entry: none, exit: at })
+          proof lone_exit_is_replayed(before, ledger, at)
+        }
       }
       :settlement(kind, _) => {
         found = stay_to_settle(kind, stamp, stays, home, stamps, carnets)

@@ -1,10 +1,10 @@
 # Notes
 
 ## Open questions about the spec
-- **Which passed crossings does a write-off excuse, for an item that has turned up nowhere but its
-  first stay at home?** There's no day on which it turned up there, so it's taken to have been there
-  all along, and all are excused until it turns up again. The alternative is to excuse only those
-  after the write-off's date.
+- **Can an extension run past its carnet's expiry?** The ticket says that `until` becomes the deadline,
+  but rule 5 says that we're never told we have longer than the carnet allows. The rule is kept. Such
+  an extension applies, and Settlements records the date that the officer wrote, but the deadline stops
+  at the expiry. The alternatives are to mark that line as needing attention, or to change rule 5.
 
 ## Rules that must always hold
 1. An exit closes only the items listed on it.
@@ -13,7 +13,8 @@
 3. An item that was stamped into a country stays on the report until it's stamped out, or that visit
    is settled. If it turns up somewhere else first, it's flagged in the old country.
 4. A planned crossing is refused if its carnet will have expired, and for no other reason.
-5. We're never told that we have longer to leave than the entry stamp or the carnet allows.
+5. We're never told that we have longer to leave than the entry stamp or the carnet allows. An
+   extension amends the date on the entry stamp, and never the carnet's.
 6. We're never told that there are enough forms when the itinerary needs more than are left.
 7. We're never told "All clear" while an item is flagged, overdue or due to leave too late, a stamp
    is missing, a crossing is refused, or forms are short.
@@ -27,6 +28,10 @@
     never by being cleared.
 13. We're never told "All clear" while a settlement is dated after today, or lists an item for which
     it found nothing.
+14. An extension changes the deadline only for the items listed on it, and only for the visit that each
+    was then on.
+15. We're never told "All clear" while an extension is dated after today, or lists an item for which it
+    found nothing.
 
 ## Other rules
 - Items are told apart by their exact names. Two carnets that both replace a third don't replace each
@@ -79,11 +84,17 @@
 - `writeoff` applies where the item last turned up, unless it's off the tour already, and closes that
   visit if it's open. Until the item turns up again, it owes no next entry, and crossings skip it.
   Passed crossings need no entry for it between the two days on which it turned up, excluding both.
+- An item that's written off on its first stay at home has been there all along. So it's excused from
+  all passed crossings until it turns up again.
 - An exit can't close an entry that a settlement has closed. It closes an older one, or else it lacks
   its entry, and the item has then turned up again.
 - For "left behind", a visit that a write-off closed counts neither as staying nor as gone, nor in
   its stamp's total. One that was stamped out before the write-off still counts as gone.
-- A settlement is never refused for its carnet's expiry. In a journal, its reference can't hold a
-  colon, since that begins the items.
+- An extension counts among the stamps as a settlement does. It applies if the item last turned up in
+  its country, abroad and on its carnet, and that visit is still open, even overdue. The last to apply
+  takes the place of the entry's `until`, even if it's sooner. It takes no form, and closes and moves
+  nothing, so an item that's extended can still be "left behind".
+- A settlement or an extension is never refused for its carnet's expiry. In a journal, its reference
+  can't hold a colon, since that begins the items.
 - A journal's lines end in LF or CR LF. One with another line break inside it, such as a bare CR or
   U+2028, is refused, even as a comment.

@@ -163,7 +163,7 @@ spec fn is_taken_off(count: FormCount, stamp: Stamp, home: Country) -> Bool {
   stamp.carnet == count.carnet and count.date <= stamp.date and match stamp.direction {
     :exit => is_for_exit(count.form, stamp.country, home)
     :entry(_) => is_for_entry(count.form, stamp.country, home)
-    :settlement(_, _) => false
+    :settlement(_, _) | :extension(_, _) => false
   }
 }
 

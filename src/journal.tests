@@ -68,6 +68,7 @@ test "any tour that's written out is read back the same" (steps: List<Step>, by_
       :entry(some(until)) => "entry {place} until {until}"
       :settlement(:cleared, reference) => "cleared {place} ref {reference}"
       :settlement(:written_off, reference) => "writeoff {place} ref {reference}"
+      :extension(until, reference) => "extended {place} until {until} ref {reference}"
     })
 
     text.add(": {list_text(stamp.items, by_name)}\n")

@@ -102,28 +102,33 @@ fn lateness_text(late: LateExit) -> Text {
 fn settlements_section(report: Report) -> Section {
   var section = Section { title: "Settlements" }
   for at, outcome in report.settlements {
-    (heading, done) = settlement_words(outcome.settlement)
+    (heading, done, not_done) = settlement_words(outcome.settlement)
     if not outcome.settled.is_empty() {
       section.add("{heading}: {done}", outcome.settled, is_problem: false, source: at)
     }
 
     if not outcome.unsettled.is_empty() {
-      section.add("{heading}: nothing to settle", outcome.unsettled, source: at)
+      section.add("{heading}: {not_done}", outcome.unsettled, source: at)
     }
   }
 
   for at, settlement in report.future_settlements {
-    (heading, _) = settlement_words(settlement)
+    (heading, _, _) = settlement_words(settlement)
     section.add("{heading}: dated after today, and isn't used", settlement.items.keys(), source: at)
   }
 
   section
 }
 
-// Returns a settlement's heading, and what's said of the items that it settles.
-fn settlement_words(stamp: Stamp) -> (Text, Text) {
-  :settlement(kind, reference) = stamp.direction else panic("only settlements are listed here")
-  ("{stamp.date} {stamp.country} on carnet {stamp.carnet}, ref {reference}", kind.words)
+// Returns a settlement's heading, and what's said of the items that it did and didn't apply to.
+fn settlement_words(stamp: Stamp) -> (Text, Text, Text) {
+  place = "{stamp.date} {stamp.country} on carnet {stamp.carnet}"
+  match stamp.direction {
+    :settlement(kind, reference) => ("{place}, ref {reference}", kind.words, "nothing to settle")
+    :extension(until, reference) =>
+      ("{place}, ref {reference}", "extended to {until}", "nothing to extend")
+    :entry(_) | :exit => panic("only settlements and extensions are listed here")
+  }
 }
 
 fn itinerary_section(report: Report) -> Section {

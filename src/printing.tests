@@ -1,6 +1,6 @@
 import ./generated { Day, Step, build }
 import ./journal
-import ./samples { cleared, crossing, entry, exit, march, tour_with, writeoff }
+import ./samples { cleared, crossing, entry, exit, extended, march, tour_with, writeoff }
 
 // Returns the lines that are marked as problems on 10 March.
 fn problems(lines: [Str]) -> List<Text> {
@@ -342,4 +342,39 @@ test "a trail shows a settlement only in place of what it settled" {
     CA       cleared 2027-03-09  2027-03-07 on A
 
     """
+}
+
+test "extensions are listed among the settlements, in the same order" {
+  tour = tour_with([
+    cleared(12, "JP", "harp"),
+    extended(11, "JP", "harp", until: 19),
+    entry(1, "JP", "cello harp"),
+    extended(6, "JP", "tuba harp cello", until: 15),
+    writeoff(6, "JP", "cello"),
+    extended(6, "JP", "harp", until: 15),
+  ])
+
+  expect report_text(Report.of(tour, march(10))).contains("""
+    Settlements
+      2027-03-06 JP on carnet A, ref E-1: extended to 2027-03-15
+        harp, cello
+    ! 2027-03-06 JP on carnet A, ref E-1: nothing to extend
+        tuba
+      2027-03-06 JP on carnet A, ref D-1: written off
+        cello
+      2027-03-06 JP on carnet A, ref E-1: extended to 2027-03-15
+        harp
+    ! 2027-03-11 JP on carnet A, ref E-1: dated after today, and isn't used
+        harp
+    ! 2027-03-12 JP on carnet A, ref C-1: dated after today, and isn't used
+        harp
+
+    Lines marked
+    """)
+}
+
+test "a trail doesn't show an extension" {
+  stamps = [entry(1, "JP", "harp"), extended(2, "JP", "harp", until: 9)]
+  expect trail_text(History.of(tour_with(stamps), march(10)), "harp")
+    == trail_text(History.of(tour_with(stamps[..1]), march(10)), "harp")
 }

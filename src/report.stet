@@ -36,7 +36,7 @@ pub data Report {
   open_entries: List<OpenEntry>,
   missing_stamps: List<MissingStamp>,
   late_exits: List<LateExit>,
-  // The settlements up to today, by date.
+  // The settlements and extensions up to today, by date.
   settlements: List<settlements.Outcome>,
   // The crossings whose day has passed without an entry stamp, by date.
   unstamped: List<Unstamped>,
@@ -47,7 +47,7 @@ pub data Report {
   stocks: List<Stock>,
   // These are dated after today, and count for nothing in the rest of the report.
   future_stamps: List<Stamp>,
-  future_settlements: List<Stamp>,  // by date
+  future_settlements: List<Stamp>,  // with the extensions, by date
   future_counts: List<FormCount>,
 }
 

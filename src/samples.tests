@@ -35,6 +35,10 @@ pub fn writeoff(day: Int, country: Country, items: Str, on: Str = "A") -> Stamp 
   Stamp { ..exit(day, country, items, on), direction: :settlement(:written_off, "D-1") }
 }
 
+pub fn extended(day: Int, country: Country, items: Str, until: Int, on: Str = "A") -> Stamp {
+  Stamp { ..exit(day, country, items, on), direction: :extension(march(until), "E-1") }
+}
+
 pub fn crossing(day: Int, from: Country, to: Country, items: Str, on: Str = "A") -> Crossing {
   Crossing { date: march(day), carnet: on, from, to, items: names(items) }
 }

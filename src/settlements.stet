@@ -1,9 +1,10 @@
-// Says what came of each settlement.
+// Says what came of each settlement, and of each extension, which is listed among them.
 import ./history { History, ItemHistory }
 import ./tour { Stamp }
 import ./trail
 
 // A settlement's items, in the order given. It changed nothing for those that are `unsettled`.
+// For an extension, those that are `settled` are the ones whose visits it extended.
 pub data Outcome { settlement: Stamp, settled: List<Text>, unsettled: List<Text> }
 
 // Returns them by date, and those of one day in the order entered.
@@ -39,7 +40,7 @@ fn Outcome.of(at: Size, past: History, applied: Map<Text, Set<Size>>) -> Outcome
   }
 }
 
-// Returns the positions of the settlements that settled one of the item's visits.
+// Returns the positions of the settlements and extensions that applied to one of the item's visits.
 fn applied_to(found: ItemHistory) -> Set<Size> {
   claim every at: Size {
     result.has(at) == any stay in found.stays { stay.cleared == at or stay.written_off == at }
@@ -49,6 +50,7 @@ fn applied_to(found: ItemHistory) -> Set<Size> {
   for stay in found.stays {
     if stay.cleared is some(at) { applied.add(at) }
     if stay.written_off is some(at) { applied.add(at) }
+    applied.extend(stay.extensions)
   }
 
   applied

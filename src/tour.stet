@@ -21,14 +21,16 @@ pub type Direction =
   | exit
   // The items cross no border. The reference is customs' own, and is one word.
   | settlement(Settlement, reference: Text)
+  // The officer amends the last day for leaving. The reference is as for a settlement.
+  | extension(until: Date, reference: Text)
 
 pub table Settlement | words: Str {
   cleared            | "cleared"      // Customs has accepted a visit's faulty stamps.
   written_off        | "written off"  // The item is sold, lost or stolen, and any duty is paid.
 }
 
-// What customs has recorded for some items. That includes a settlement, which takes its place among
-// the entries and exits.
+// What customs has recorded for some items. That includes a settlement or an extension, which takes
+// its place among the entries and exits.
 pub data Stamp {
   date: Date,
   carnet: Text,
@@ -37,7 +39,8 @@ pub data Stamp {
   items: Set<Text>,
 }
 
-pub fn Stamp.is_settlement(self) -> Bool { @direction is :settlement(_, _) }
+// An extension counts as one here, since it crosses no border either, and is listed among them.
+pub fn Stamp.is_settlement(self) -> Bool { @direction is :settlement(_, _) | :extension(_, _) }
 
 pub data Crossing { date: Date, carnet: Text, from: Country, to: Country, items: Set<Text> }
 
@@ -64,6 +67,7 @@ pub type Mistake =
   | deadline_before_entry
   | no_border
   | bad_reference
+  | deadline_before_extension
 
 Mistake is Shown {
   fn text(self) -> Text {
@@ -80,6 +84,7 @@ Mistake is Shown {
       :deadline_before_entry => "the last day for leaving is before the entry"
       :no_border => "a crossing needs two different countries"
       :bad_reference => "a settlement needs a reference of one word"
+      :deadline_before_extension => "the last day for leaving is before the extension"
     }
   }
 }
@@ -205,7 +210,8 @@ pub fn Tour.add_stamp(edit self, take stamp: Stamp) fails Mistake {
   claim succeeds
     == (are_listed(stamp.items, stamp.carnet, @carnets)
       and (if stamp.direction is :entry(some(until)) { stamp.date <= until })
-      and (if stamp.direction is :settlement(_, reference) {
+      and (if stamp.direction is :extension(until, _) { stamp.date <= until })
+      and (if stamp.direction is :settlement(_, reference) | :extension(_, reference) {
         reference.size > 0 and every byte in reference.bytes { not byte.is_space() }
       }))
 
@@ -217,7 +223,12 @@ pub fn Tour.add_stamp(edit self, take stamp: Stamp) fails Mistake {
     fail Mistake.deadline_before_entry
   }
 
-  if stamp.direction is :settlement(_, reference) and not is_one_word(reference) {
+  if stamp.direction is :extension(until, _) and until < stamp.date {
+    fail Mistake.deadline_before_extension
+  }
+
+  if stamp.direction is :settlement(_, reference) | :extension(_, reference)
+      and not is_one_word(reference) {
     fail Mistake.bad_reference
   }
 

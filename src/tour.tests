@@ -1,5 +1,5 @@
 import ./generated { Few }
-import ./samples { crossing, entry, exit, march, small_tour }
+import ./samples { crossing, entry, exit, extended, march, small_tour }
 
 test "a carnet and its items are listed once" {
   var tour = small_tour()
@@ -81,6 +81,18 @@ test "a settlement needs a reference of one word" {
   direction = Direction.settlement(each(Settlement.all), each("", " ", "C 17", "C-17\n"))
   expect tour.add_stamp(Stamp { ..exit(1, "GB", "cello"), direction }) fails :bad_reference
   expect tour == small_tour()
+}
+
+test "so does an extension, and its last day can't be before its own" {
+  var tour = small_tour()
+  direction = Direction.extension(march(9), each("", " ", "E 4", "E-4\n"))
+  expect tour.add_stamp(Stamp { ..exit(1, "JP", "cello"), direction }) fails :bad_reference
+  expect tour.add_stamp(extended(2, "JP", "cello", until: 1)) fails :deadline_before_extension
+  expect tour == small_tour()
+
+  // Carnet A has expired by then.
+  tour.add_stamp(extended(25, "JP", "cello", until: 25))
+  expect tour.stamps.size == 1
 }
 
 test "a crossing that can't be right is refused, and changes nothing" {

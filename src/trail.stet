@@ -1,4 +1,4 @@
-// Pairs one item's entries with its exits, and applies its settlements.
+// Pairs one item's entries with its exits, and applies its settlements and extensions.
 part proofs/trail
 
 import ./gaps
@@ -15,6 +15,8 @@ pub data Stay {
   // The positions of the settlements that applied to it, if any did.
   cleared: Size? = none,
   written_off: Size? = none,
+  // Those of the extensions that applied to it, in order. The last one counts.
+  extensions: List<Size> = [],
 }
 
 // A settlement closes a stay only if no exit has.
@@ -65,6 +67,12 @@ pub fn replay(item: Str, home: Country, stamps: [Stamp], carnets: Map<Text, Carn
         }
 
         proof settlement_is_replayed(before, stays, kind, found, ledger, at)
+      }
+      :extension(_, _) => {
+        edit last = stays[stays.size - 1]
+        if last.country != home and last.is_open() and concerns(stamp, last, home, stamps) {
+          last.extensions.push(at)
+        }
       }
     }
   }

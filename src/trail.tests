@@ -1,13 +1,14 @@
-import ./samples { cleared, entry, exit, small_tour, writeoff }
+import ./samples { cleared, entry, exit, extended, small_tour, writeoff }
 
 // Writes each stay as its country and the positions of its stamps, with a dash for none, and then
-// those of its settlements.
+// those of its settlements and extensions.
 fn trail(item: Str, stamps: [Stamp]) -> Text {
   replay(item, "GB", stamps, small_tour().carnets)
     .map(stay => {
       var text = "{stay.country} {position(stay.entry)}/{position(stay.exit)}"
       if stay.cleared is some(at) { text.add(" cleared {at}") }
       if stay.written_off is some(at) { text.add(" off {at}") }
+      for at in stay.extensions { text.add(" extended {at}") }
       text
     })
     .join(", ")
@@ -172,4 +173,35 @@ test "a visit that a write-off closed has nothing to clear" {
     cleared(4, "JP", "harp"),
   ]
   expect trail("harp", stamps) == "GB -/-, JP 0/- off 1, US 2/-"
+}
+
+test "an extension applies to the visit that the item is on, even overdue, and leaves it open" {
+  more = extended(5, "JP", "harp", until: 9)
+  stamps = [entry(1, "JP", "harp"), entry(2, "JP", "harp", until: 3), more, more]
+  expect trail("harp", stamps) == "GB -/-, JP 0/-, JP 1/- extended 2 extended 3"
+  expect trail("harp", stamps + [exit(6, "JP", "harp"), entry(7, "JP", "harp")])
+    == "GB -/-, JP 0/-, JP 1/4 extended 2 extended 3, JP 5/-"
+}
+
+test "it extends no visit elsewhere, on another carnet or of another item" {
+  other = each(
+    extended(3, "JP", "harp", until: 9),
+    extended(3, "US", "harp", until: 9, on: "B"),
+    extended(3, "US", "cello", until: 9),
+  )
+  expect trail("harp", [entry(1, "JP", "harp"), entry(2, "US", "harp cello"), other])
+    == "GB -/-, JP 0/-, US 1/-"
+}
+
+test "there's nothing to extend at home, or before the entry" {
+  at_home = extended(1, "GB", "harp", until: 9)
+  expect trail("harp", [at_home, entry(1, "GB", "harp"), at_home]) == "GB -/-, GB 1/-"
+  expect trail("harp", [extended(1, "JP", "harp", until: 9), entry(1, "JP", "harp")])
+    == "GB -/-, JP 1/-"
+}
+
+test "nor once the last visit is closed, even if an older one there is open" {
+  closing = each(exit(3, "JP", "harp"), writeoff(3, "JP", "harp"))
+  stamps = [entry(1, "JP", "harp"), entry(2, "JP", "harp"), closing]
+  expect trail("harp", stamps + [extended(3, "JP", "harp", until: 9)]) == trail("harp", stamps)
 }

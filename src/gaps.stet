@@ -169,7 +169,8 @@ pub fn why_late(
   left = stamps[stay.exit else return []].date
   var reasons = List<Lateness>()
   if stay.country != home and stay.entry is some(entry) {
-    deadline = history.deadline(stamps[entry], carnets[stamps[entry].carnet].expires)
+    last_word = stamps[stay.extensions.last() else entry]
+    deadline = history.deadline(last_word, carnets[stamps[entry].carnet].expires)
     if left > deadline { reasons.push(:past_deadline(deadline)) }
   }
 

@@ -1,4 +1,4 @@
-import ./samples { cleared, entry, exit, march, tour_with, writeoff }
+import ./samples { cleared, entry, exit, extended, march, tour_with, writeoff }
 
 fn at(country: Country, day: Int) -> Sighting { Sighting { country, date: march(day) } }
 
@@ -80,4 +80,23 @@ test "an item that's written off owes no next entry, but its other findings stay
 
   settled = stamps + [cleared(14, "JP", "harp"), cleared(14, "JP", "harp")]
   expect gaps(settled).is_empty() and lateness(settled).is_empty()
+}
+
+test "an exit is judged by its visit's extension, as far as the carnet allows" {
+  (until, last_day) = each((15, 15), (7, 7), (25, 20))
+  stamps = from_japan([extended(5, "JP", "harp", until)])
+  expect lateness(stamps + [exit(last_day, "JP", "harp")]).is_empty()
+  expect lateness(stamps + [exit(last_day + 1, "JP", "harp")]) == [:past_deadline(march(last_day))]
+}
+
+test "an extension excuses an exit only if it comes first" {
+  more = extended(12, "JP", "harp", until: 15)
+  expect lateness(from_japan([more, exit(12, "JP", "harp")])).is_empty()
+  expect lateness(from_japan([exit(12, "JP", "harp"), more])) == [:past_deadline(march(10))]
+}
+
+test "it doesn't excuse an exit that's stamped days after the next entry" {
+  more = extended(2, "JP", "harp", until: 15)
+  stamps = from_japan([more, entry(5, "US", "harp"), exit(12, "JP", "harp")])
+  expect lateness(stamps) == [:after_next_stamp(at("US", 5))]
 }

@@ -106,11 +106,12 @@ fn obligations_of(
 
     if stay.country == home or not stay.is_open() { continue }
     entry = stay.entry else panic("an open stay abroad began with an entry")
+    last_word = stamps[stay.extensions.last() else entry]
     proof next_stay_is_next_sighting(at, stays, ledger, stamps.size)
     obligations.push(Obligation {
       item,
       entry,
-      deadline: deadline(stamps[entry], tour.carnets[stamps[entry].carnet].expires),
+      deadline: deadline(last_word, tour.carnets[stamps[entry].carnet].expires),
       seen_next: seen_after(at, stays, stamps),
     })
   }
@@ -118,9 +119,13 @@ fn obligations_of(
   obligations
 }
 
-// Returns the last day on which the items on this entry may leave.
-pub fn deadline(entry: Stamp, expires: Date) -> Date {
-  if entry.direction is :entry(some(until)) and until < expires { until } else { expires }
+// Returns a visit's last day for leaving. The officer's last word is the visit's last extension, or
+// else its entry. Neither can outlast the carnet.
+pub fn deadline(last_word: Stamp, expires: Date) -> Date {
+  match last_word.direction {
+    :entry(some(until)) | :extension(until, _) if until < expires => until
+    else => expires
+  }
 }
 
 // Returns the stamp that began the next stay, if there is one.

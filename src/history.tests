@@ -1,4 +1,4 @@
-import ./samples { cleared, entry, exit, march, tour_with }
+import ./samples { cleared, entry, exit, extended, march, tour_with }
 
 fn obligations(stamps: [Stamp], today: Int = 15) -> List<Obligation> {
   History.of(tour_with(stamps), march(today)).items.flat_map(found => found.obligations)
@@ -43,4 +43,41 @@ test "a flagged entry is owed until the day that it's cleared" {
   stamps = [cleared(16, "JP", "harp"), entry(1, "JP", "harp"), entry(5, "GB", "harp")]
   expect obligations(stamps, today: 15).size == 1
   expect obligations(stamps, today: 16).is_empty()
+}
+
+fn deadlines(stamps: [Stamp], today: Int = 15) -> List<Int> {
+  obligations(stamps, today).map(owed => Int(owed.deadline.day))
+}
+
+test "an extension changes the deadline for its own items, from its own day on" {
+  stamps = [entry(1, "JP", "cello harp", until: 10), extended(16, "JP", "harp", until: 18)]
+  expect deadlines(stamps, today: 15) == [10, 10]
+  expect deadlines(stamps, today: 16) == [10, 18]
+}
+
+test "it stays with the visit that the item was then on, even once that's flagged" {
+  stamps = [
+    entry(1, "JP", "harp", until: 10),
+    entry(2, "JP", "harp", until: 11),
+    extended(3, "JP", "harp", until: 18),
+    entry(3, "JP", "harp", until: 12),
+  ]
+  expect deadlines(stamps) == [10, 18, 12]
+}
+
+test "the last extension to apply counts, even if it's sooner" {
+  stamps = [
+    entry(1, "JP", "harp", until: each(10, none)),
+    extended(4, "JP", "harp", until: 17),
+    extended(4, "JP", "harp", until: 6),
+    extended(3, "JP", "harp", until: 18),
+    entry(5, "US", "harp"),
+    extended(5, "JP", "harp", until: 19),
+  ]
+  expect deadlines(stamps) == [6, 20]
+}
+
+test "no extension gives longer than the carnet allows" {
+  stamps = [entry(1, "JP", "harp", until: 10), extended(each(5, 22), "JP", "harp", until: 25)]
+  expect deadlines(stamps, today: 23) == [20]
 }

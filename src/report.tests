@@ -1,5 +1,5 @@
 import ./generated { Few }
-import ./samples { cleared, crossing, entry, exit, march, tour_with, writeoff }
+import ./samples { cleared, crossing, entry, exit, extended, march, tour_with, writeoff }
 import ./tour { Crossing, Form, FormCount }
 
 const everything = "cello harp tuba"
@@ -294,4 +294,12 @@ test "the first and last dates that there are give a report" {
 
   expect report.open_entries.map(open => open.obligation.deadline) == [march(20)]
   expect report.late_exits.size == 2 and not report.is_all_clear()
+}
+
+test "an extension isn't all clear if it's dated after today, or finds nothing for an item" {
+  ahead = [exit(2, "JP", "cello"), entry(2, "GB", "cello")]
+  plan = [crossing(15, "JP", "GB", everything)]
+  expect in_japan(ahead + [extended(10, "JP", "harp", until: 18)], plan).is_all_clear()
+  expect not in_japan(ahead + [extended(11, "JP", "harp", until: 18)], plan).is_all_clear()
+  expect not in_japan(ahead + [extended(10, "JP", "harp cello", until: 18)], plan).is_all_clear()
 }

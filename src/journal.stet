@@ -19,6 +19,7 @@ table Keyword | usage: Str                                      | lists_goods: B
   plan        | "plan DATE CARNET COUNTRY to COUNTRY: ITEMS"    | false
   cleared     | "cleared DATE CARNET COUNTRY ref REF: ITEMS"    | false
   writeoff    | "writeoff DATE CARNET COUNTRY ref REF: ITEMS"   | false
+  extended    | "extended DATE CARNET COUNTRY until DATE ref REF: ITEMS" | false
 }
 
 // The carnets and their items are read first, so that "all" means the same on every line.
@@ -54,7 +55,7 @@ fn read_line(edit tour: Tour, line: Str, reading_goods: Bool) {
   (head, list) = line.cut(':')
   words = head.words().list()
   keyword = Keyword.from_name(words.first() else "") else fail Unreadable {
-    reason: "a line begins with carnet, items, forms, exit, entry, plan, cleared, writeoff or #",
+    reason: "a line begins with carnet, items, forms, exit, entry, plan, cleared, writeoff, extended or #",
   }
 
   if keyword.lists_goods != reading_goods { return }
@@ -76,6 +77,8 @@ fn read_line(edit tour: Tour, line: Str, reading_goods: Bool) {
       add_stamp(edit tour, :settlement(:cleared, reference), date, carnet, country, items)
     (["writeoff", date, carnet, country, "ref", reference], some(items)) =>
       add_stamp(edit tour, :settlement(:written_off, reference), date, carnet, country, items)
+    (["extended", date, carnet, country, "until", until, "ref", reference], some(items)) =>
+      add_stamp(edit tour, :extension(read_date(until), reference), date, carnet, country, items)
     (["plan", date, carnet, from, "to", to], some(items)) => tour.plan(Crossing {
       date: read_date(date),
       carnet,

@@ -1,5 +1,7 @@
 import ./generated { Step, build }
-import ./samples { cleared, crossing, entry, exit, march, small_tour, tour_with, writeoff }
+import ./samples {
+  cleared, crossing, entry, exit, extended, march, small_tour, tour_with, writeoff,
+}
 
 const goods = """
   carnet A home GB expires 2027-03-20
@@ -36,15 +38,17 @@ test "every kind of line is read" {
   expect parse(travels + goods) == expected
 }
 
-test "settlements are read in their places among the stamps" {
+test "settlements and extensions are read in their places among the stamps" {
   lines = """
     cleared 2027-03-05 A eu ref C-1: all except harp
+    extended 2027-03-05 A jp until 2027-03-09 ref E-1: tuba, cello
     exit 2027-03-05 A JP: cello
     writeoff 2027-03-05 B JP ref D-1: all
     """
 
   expect parse(goods + lines) == tour_with([
     cleared(5, "EU", "cello tuba"),
+    extended(5, "JP", "tuba cello", until: 9),
     exit(5, "JP", "cello"),
     writeoff(5, "JP", "cello harp tuba", on: "B"),
   ])
@@ -138,8 +142,8 @@ test "an item's name may have spaces, signs and accents" {
 }
 
 table BadLine | line: Str                                        | reason: Str {
-  keyword     | "stamp 2027-03-01"                               | "a line begins with carnet, items, forms, exit, entry, plan, cleared, writeoff or #"
-  no_keyword  | ": cello"                                        | "a line begins with carnet, items, forms, exit, entry, plan, cleared, writeoff or #"
+  keyword     | "stamp 2027-03-01"                               | "a line begins with carnet, items, forms, exit, entry, plan, cleared, writeoff, extended or #"
+  no_keyword  | ": cello"                                        | "a line begins with carnet, items, forms, exit, entry, plan, cleared, writeoff, extended or #"
   no_list     | "exit 2027-03-01 A GB"                           | "expected exit DATE CARNET COUNTRY: ITEMS"
   empty_list  | "exit 2027-03-01 A GB:"                          | "an item's name is missing"
   date        | "exit 2027-02-30 A GB: all"                      | "2027-02-30 isn't a date, such as 2027-03-01"
@@ -167,6 +171,10 @@ table BadLine | line: Str                                        | reason: Str {
   empty_ref   | "writeoff 2027-03-01 A JP ref: all"              | "expected writeoff DATE CARNET COUNTRY ref REF: ITEMS"
   long_ref    | "writeoff 2027-03-01 A JP ref D 9: all"          | "expected writeoff DATE CARNET COUNTRY ref REF: ITEMS"
   settled     | "cleared 2027-03-01 A JP ref C-1: celo"          | "celo isn't on carnet A"
+  no_until    | "extended 2027-03-02 A JP ref E-4: all"          | "expected extended DATE CARNET COUNTRY until DATE ref REF: ITEMS"
+  only_until  | "extended 2027-03-02 A JP until 2027-03-09: all" | "expected extended DATE CARNET COUNTRY until DATE ref REF: ITEMS"
+  too_soon    | "extended 2027-03-02 A JP until 2027-03-01 ref E-4: all" | "the last day for leaving is before the extension"
+  extension   | "extended 2027-03-02 A JP until 2027-03-09 ref E-4: celo" | "celo isn't on carnet A"
 }
 
 test "a line that can't be read is refused, with its number and the reason" {

@@ -48,6 +48,15 @@ test "another program can settle with customs, and see what came of it" {
   expect report.open_entries.is_empty() and report.legs[0].has_nothing_to_carry
 }
 
+test "another program can record an extension, and see what came of it" {
+  var tour = customs.parse_journal(journal)
+  tour.add_stamp(Stamp { ..tour.stamps[0], direction: :extension(march(24), "E-4") })
+
+  report = Report.of(tour, march(10))
+  expect report.settlements.map(outcome => outcome.settled) == [["cello"]]
+  expect report.open_entries.map(open => open.obligation.deadline) == [march(24)]
+}
+
 test "another program can tell what was refused" {
   var tour = Tour.new()
   expect tour.add_item("A", "cello") fails :unknown_carnet("A")

@@ -1,5 +1,5 @@
 // Builds a tour from steps that a test's parameters can generate.
-import ./samples { cleared, crossing, entry, exit, march, small_tour, writeoff }
+import ./samples { cleared, crossing, entry, exit, extended, march, small_tour, writeoff }
 import ./tour { Country, Form, FormCount, Tour }
 
 // There are only a few of each thing, so that steps often overlap.
@@ -29,6 +29,7 @@ pub type Step =
   | stamp_out(Day, Land, Load, Book)
   | clear(Day, Land, Load, Book)
   | write_off(Day, Land, Load, Book)
+  | extend(Day, Land, Load, Book, days_allowed: Few)
   | plan(Day, Land, Land, Load, Book)
   | count(Day, Book, Form, Few)
 
@@ -45,6 +46,8 @@ pub fn build(steps: [Step]) -> Tour {
         tour.add_stamp(cleared(day, land.code, load.items, book.title))
       :write_off(day, land, load, book) =>
         tour.add_stamp(writeoff(day, land.code, load.items, book.title))
+      :extend(day, land, load, book, allowed) =>
+        tour.add_stamp(extended(day, land.code, load.items, day + allowed, book.title))
       :plan(day, from, to, load, book) => if from != to {
         tour.plan(crossing(day, from.code, to.code, load.items, book.title))
       }

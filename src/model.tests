@@ -32,7 +32,7 @@ fn Line.is_for(self, item: Str, stamp: Stamp) -> Bool {
   @item == item and @country == stamp.country and (@country == "GB" or @carnet == stamp.carnet)
 }
 
-// `outcomes` has each settlement, with the items that it did and didn't settle.
+// `outcomes` has each settlement and extension, with the items that it did and didn't apply to.
 data Clerk { lines: List<Line>, outcomes: List<(Stamp, List<Text>, List<Text>)> = [] }
 
 fn Clerk.note(edit self, stamp: Stamp, item: Str) {
@@ -59,10 +59,16 @@ fn Clerk.note(edit self, stamp: Stamp, item: Str) {
   }
 }
 
-// Returns false if there's nothing to settle.
+// Returns false if there's nothing to settle, or to extend.
 fn Clerk.settle(edit self, stamp: Stamp, item: Str) -> Bool {
   for edit line in @lines {
     if not line.is_for(item, stamp) { continue }
+    if stamp.direction is :extension(until, _) {
+      if line.country == "GB" or not line.is_open or line.next_day is not none { continue }
+      line.deadline = min(until.day, last_day(line.carnet))
+      return true
+    }
+
     if stamp.direction is :settlement(:cleared, _) {
       if not (line.is_late or line.lacks_entry or line.is_flagged()) { continue }
       line.is_late = false
@@ -86,7 +92,7 @@ fn clerk_on(today: Int, tour: Tour) -> Clerk {
 
   for day in 1..=today {
     for stamp in tour.stamps.filter(stamp => stamp.date.day == day) {
-      if stamp.direction is :settlement(_, _) {
+      if stamp.direction is :settlement(_, _) | :extension(_, _) {
         var settled = List<Text>(), unsettled = List<Text>()
         for item in stamp.items {
           if clerk.settle(stamp, item) { settled.push(item) } else { unsettled.push(item) }
@@ -175,6 +181,30 @@ test "a settlement changes nothing for the items that it doesn't settle" (
 
   expect printing.report_text(Report { ..report, settlements: [], future_settlements: [] })
     == printing.report_text(Report { ..Report.of(tour, march(today)), settlements: [] })
+}
+
+test "an extension takes no form, and closes and moves nothing" (steps: List<Step>, today: Day) {
+  // Which visit is cleared depends on which exits were late, and so on the deadlines.
+  uncleared = steps.filter(step => step is not :clear(_, _, _, _))
+  unextended = uncleared.filter(step => step is not :extend(_, _, _, _, _))
+  report = Report.of(build(uncleared), march(today))
+  plain = Report.of(build(unextended), march(today))
+
+  expect report.stocks == plain.stocks and report.missing_stamps == plain.missing_stamps
+  expect report.legs == plain.legs and report.unstamped == plain.unstamped
+  expect outlooks(report) == outlooks(plain)
+  for found in report.past.items {
+    expect printing.trail_text(report.past, found.item)
+      == printing.trail_text(plain.past, found.item)
+  }
+}
+
+fn outlooks(report: Report) -> List<(Text, Text, Int, Bool)> {
+  report.open_entries
+    .map(open => {
+      (open.obligation.item, "{open.country}", Int(open.departure?.day else 0), open.is_left_behind)
+    })
+    .sorted()
 }
 
 fn is_accounted_for(item: Str, planned: Crossing, tour: Tour, today: Int) -> Bool {

@@ -52,6 +52,15 @@ test "$(grep -c ': cleared$' report)" = 1000
 test "$(grep -c ': written off$' report)" = 1000
 test "$(tail -n 1 report)" = "All clear."
 
+# Each of 1,500 visits abroad would end a day late, but is extended for all 1,000 items.
+awk '$1 == "entry" && $4 != "GB:" { place = "A " substr($4, 1, 2); $0 = "entry " $2 " " place " until " $2 ": all" }
+  $1 == "exit" && $4 != "GB:" { print "extended " $2 " " place " until " $2 " ref E-" NR ": all" }
+  $6 != "CH:" { sub(/ except.*/, ""); print }' large.tour > extended.tour
+
+"$PROGRAM" extended.tour --today 2027-01-01 > report
+test "$(grep -c ': extended to ' report)" = 1500
+test "$(tail -n 1 report)" = "All clear."
+
 # These zones are a day apart. The date is read twice, in case midnight passes in between.
 for zone in EAST-12 WEST+12; do
   before=$(TZ=$zone date +%F)

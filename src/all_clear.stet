@@ -28,6 +28,7 @@ pub proof fn all_clear_is_safe(tour: Tour, today: Date) {
 
   claim every item, home in tour.homes { has_sound_stamps(ahead.ledger_of(item, home)) }
   claim every item, home in tour.homes { has_no_idle_settlement(ahead.ledger_of(item, home)) }
+  claim every item, home in tour.homes { has_no_idle_extension(ahead.ledger_of(item, home)) }
   claim every item, home in tour.homes { leaves_in_time(item, home, ahead, today) }
   claim every item, _ in tour.homes { is_at_every_border(item, ahead) }
   claim every item, home in tour.homes { ends_well(item, home, ahead) }
@@ -66,6 +67,10 @@ spec fn has_no_idle_settlement(ledger: Ledger) -> Bool {
   every at in 0..ledger.stamps.size { ledger.settlement(at) is none or ledger.settles_a_visit(at) }
 }
 
+spec fn has_no_idle_extension(ledger: Ledger) -> Bool {
+  every at in 0..ledger.stamps.size { ledger.extension(at) is none or ledger.extends_a_visit(at) }
+}
+
 // If the item is abroad, a crossing that's still to come takes it out by its deadline.
 spec fn leaves_in_time(item: Str, home: Country, ahead: Forecast, today: Date) -> Bool {
   every at, entry in ahead.stamps {
@@ -75,7 +80,8 @@ spec fn leaves_in_time(item: Str, home: Country, ahead: Forecast, today: Date) -
           and ahead.plan[way_out].from == entry.country
           and ahead.plan[way_out].carnet == entry.carnet
           and ahead.plan[way_out].date >= today
-          and ahead.ledger_of(item, home).may_leave_on(ahead.plan[way_out].date, at)
+          and ahead.ledger_of(item, home)
+            .may_leave_on(ahead.plan[way_out].date, at, ahead.stamps.size)
       }
     }
   }

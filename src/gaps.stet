@@ -196,7 +196,8 @@ pub spec fn ends_late(
   (stay.country != home
       and stamps.get(stay.entry else -1) is some(entry)
       and not (carnets.get(entry.carnet) is some(carnet)
-        and left.date <= history.deadline(entry, carnet.expires)))
+        and stamps.get(stay.extensions.last() else stay.entry else -1) is some(last_word)
+        and left.date <= history.deadline(last_word, carnet.expires)))
     or (stamps.get(trail.start_of(stays, at + 1)) is some(next)
       and time.days_between(next.date, left.date) > 1)
 }
@@ -331,7 +332,7 @@ pub spec fn is_late(late: LateExit, ledger: Ledger) -> Bool {
         and match late.reason {
           :past_deadline(last_day) => late.exit.country != ledger.home
             and start < exit
-            and history.is_deadline_of(last_day, start, ledger)
+            and history.is_deadline_of(last_day, start, ledger, exit)
             and late.exit.date > last_day
           :after_next_stamp(seen) => is_next_sighting(seen, ledger, start)
             and time.days_between(seen.date, late.exit.date) > 1

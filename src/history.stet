@@ -324,13 +324,14 @@ spec fn owes_open_stays(
 }
 
 pub spec fn is_due_in_time(owed: Obligation, ledger: Ledger) -> Bool {
-  is_deadline_of(owed.deadline, owed.entry, ledger)
+  is_deadline_of(owed.deadline, owed.entry, ledger, ledger.stamps.size)
 }
 
-// The deadline is the carnet's expiry or the officer's date, and is later than neither.
-pub spec fn is_deadline_of(last_day: Date, at: Int, ledger: Ledger) -> Bool {
+// The deadline is the carnet's expiry or the officer's date as of `until`, and is later than
+// neither.
+pub spec fn is_deadline_of(last_day: Date, at: Int, ledger: Ledger, until: Int) -> Bool {
   entry = ledger.stamps.get(at) else return false
   carnet = ledger.carnets.get(entry.carnet) else return false
-  ledger.may_leave_on(last_day, at)
-    and (last_day == carnet.expires or entry.direction == :entry(last_day))
+  ledger.may_leave_on(last_day, at, until)
+    and (last_day == carnet.expires or ledger.officers_date(at, until) == last_day)
 }

@@ -70,6 +70,7 @@ pub fn Report.of(tour: Tour, today: Date) -> Report {
   claim lists_every_obligation(result.open_entries, result.past)
   claim lists_every_open_entry(result.open_entries, stamps, tour)
   claim every open in result.open_entries { is_as_stamped(open, stamps, tour) }
+  claim every open in result.open_entries { has_own_deadline(open.obligation, stamps, tour) }
   claim every open in result.open_entries { departs_as_forecast(open, ahead) }
   claim every open in result.open_entries { has_real_departure(open, tour, today) }
 
@@ -120,6 +121,10 @@ pub fn Report.of(tour: Tour, today: Date) -> Report {
   plan = Itinerary.of(tour, past, today)
   listed = open_entries(past, plan)
   proof obligations_cover_open_entries(listed, past, tour)
+  prove every open in listed { has_own_deadline(open.obligation, past.stamps, tour) } by {
+    deadline_is_its_own(open, past.stamps, tour)
+  }
+
   spec known = Forecast {
     tour,
     stamps: past.stamps,
@@ -296,6 +301,31 @@ spec fn is_as_stamped(open: OpenEntry, stamps: [Stamp], tour: Tour) -> Bool {
   describes_its_entry(open, stamps)
     and history.is_open_entry(owed, ledger)
     and history.is_due_in_time(owed, ledger)
+}
+
+// Nobody is given longer than the carnet allows, or a date that was meant for another item or
+// visit. It's the entry's own, unless an extension there listed the item before it entered anywhere
+// again.
+spec fn has_own_deadline(owed: Obligation, stamps: [Stamp], tour: Tour) -> Bool {
+  entry = stamps.get(owed.entry) else return false
+  carnet = tour.carnets.get(entry.carnet) else return false
+  owed.deadline <= carnet.expires and any at in owed.entry..stamps.size {
+    gives_until(owed.deadline, stamps[at], carnet.expires)
+      and stamps[at].items.has(owed.item)
+      and stamps[at].country == entry.country
+      and stamps[at].carnet == entry.carnet
+      and every between in owed.entry + 1..=at {
+        not (stamps[between].direction is :entry(_) and stamps[between].items.has(owed.item))
+      }
+  }
+}
+
+spec fn gives_until(day: Date, stamp: Stamp, expires: Date) -> Bool {
+  match stamp.direction {
+    :entry(none) => day == expires
+    :entry(some(until)) | :extension(until, _) => day == until or (day == expires and day < until)
+    :exit | :settlement(_, _) => false
+  }
 }
 
 spec fn describes_its_entry(open: OpenEntry, stamps: [Stamp]) -> Bool {

@@ -17,6 +17,7 @@ pub fn outcomes(past: History) -> List<Outcome> {
     invariant every done in 0..i { has_what_applied(applied, past.items[done], past) }
 
     proof trail.settlements_are_on_stays(found.stays, past.ledger_of(found))
+    proof trail.extensions_are_on_stays(found.stays, past.ledger_of(found))
     applied[found.item] = applied_to(found)
   }
 
@@ -43,7 +44,9 @@ fn Outcome.of(at: Size, past: History, applied: Map<Text, Set<Size>>) -> Outcome
 // Returns the positions of the settlements and extensions that applied to one of the item's visits.
 fn applied_to(found: ItemHistory) -> Set<Size> {
   claim every at: Size {
-    result.has(at) == any stay in found.stays { stay.cleared == at or stay.written_off == at }
+    result.has(at) == any stay in found.stays {
+      stay.cleared == at or stay.written_off == at or stay.extensions.has(at)
+    }
   }
 
   var applied = Set<Size>()
@@ -57,21 +60,20 @@ fn applied_to(found: ItemHistory) -> Set<Size> {
 }
 
 spec fn has_what_applied(applied: Map<Text, Set<Size>>, found: ItemHistory, past: History) -> Bool {
-  applied.get(found.item) is some(positions) and every at, _ in past.stamps {
-    positions.has(at) == past.ledger_of(found).settles_a_visit(at)
-  }
+  applied.get(found.item) is some(positions)
+    and every at, _ in past.stamps { positions.has(at) == past.ledger_of(found).applies(at) }
 }
 
 pub spec fn has_every_outcome(listed: [Outcome], past: History) -> Bool {
   every at, stamp in past.stamps {
-    if stamp.direction is :settlement(_, _) {
+    if stamp.direction is :settlement(_, _) | :extension(_, _) {
       any outcome in listed { is_outcome_of(outcome, at, past) }
     }
   }
 }
 
 pub spec fn is_real(outcome: Outcome, past: History) -> Bool {
-  outcome.settlement.direction is :settlement(_, _)
+  outcome.settlement.direction is :settlement(_, _) | :extension(_, _)
     and any at in 0..past.stamps.size { is_outcome_of(outcome, at, past) }
 }
 
@@ -84,7 +86,7 @@ spec fn is_outcome_of(outcome: Outcome, at: Int, past: History) -> Bool {
     and (every item in outcome.unsettled { stamp.items.has(item) })
     and every found in past.items {
       if stamp.items.has(found.item) {
-        outcome.settled.has(found.item) == past.ledger_of(found).settles_a_visit(at)
+        outcome.settled.has(found.item) == past.ledger_of(found).applies(at)
           and outcome.unsettled.has(found.item) != outcome.settled.has(found.item)
       }
     }

@@ -2,8 +2,8 @@
 // and share nothing with the code that pairs them. None of this is built into the program.
 //
 // Stamps are named by their positions. Position -1 stands for being at home before the first stamp.
-// A visit is named by the stamp that began it. A settlement is judged on the tally before it, and
-// changes the tally after it, so these terms call each other.
+// A visit is named by the stamp that began it. A settlement or an extension is judged on the tally
+// before it, and changes the tally after it, so these terms call each other.
 import time { Date }
 import ./tour { Carnet, Country, Settlement, Stamp, Tour }
 
@@ -131,6 +131,54 @@ pub spec fn Ledger.settlement(self, at: Int) -> Settlement? {
   if stamp.direction is :settlement(kind, _) and stamp.items.has(@item) { kind } else { none }
 }
 
+// The last day on the extension at this position, if there's one that lists the item.
+pub spec fn Ledger.extension(self, at: Int) -> Date? {
+  stamp = try @stamps.get(at)
+  if stamp.direction is :extension(until, _) and stamp.items.has(@item) { until } else { none }
+}
+
+// The stamp at `at` is an extension for this entry's place, abroad. By then, the item hasn't turned
+// up again, and the entry is still open.
+pub spec fn Ledger.extends(self, entry: Int, at: Int) -> Bool {
+  opaque
+
+  decreases (at, 2)
+
+  @extension(at) is not none
+    and entry < at
+    and @enters(entry)
+    and @stamps[entry].country != @home
+    and @is_same_place(entry, at)
+    and @is_unseen(entry, at)
+    and @is_open(entry, at)
+}
+
+pub spec fn Ledger.extends_a_visit(self, at: Int) -> Bool {
+  any entry in 0..at { @extends(entry, at) }
+}
+
+pub spec fn Ledger.applies(self, at: Int) -> Bool { @settles_a_visit(at) or @extends_a_visit(at) }
+
+// The last stamp before `until` that extends the entry, or else the entry itself.
+pub spec fn Ledger.last_word(self, entry: Int, until: Int) -> Int {
+  claim result == entry or (0 <= result < until and @extends(entry, result))
+  decreases (until, 0)
+
+  if until <= 0 { return entry }
+  if @extends(entry, until - 1) { until - 1 } else { @last_word(entry, until - 1) }
+}
+
+// The officer's last day for leaving, as it stands just before the stamp at `until`.
+pub spec fn Ledger.officers_date(self, entry: Int, until: Int) -> Date? {
+  decreases (until, 1)
+
+  match (try @stamps.get(@last_word(entry, until))).direction {
+    :entry(last_day) => last_day
+    :extension(last_day, _) => last_day
+    :exit | :settlement(_, _) => none
+  }
+}
+
 pub spec fn Ledger.is_entry(self, at: Int) -> Bool { at == -1 or @enters(at) }
 
 pub spec fn Ledger.enters(self, at: Int) -> Bool {
@@ -159,20 +207,23 @@ pub spec fn Ledger.is_unseen(self, after: Int, until: Int) -> Bool {
 
 // The visit that began at `start` ended after its deadline, or over a day after another had begun.
 pub spec fn Ledger.is_too_late(self, start: Int, exit: Int) -> Bool {
-  decreases (exit, 0)
+  decreases (exit, 3)
 
   left = @stamps.get(exit) else return false
-  (@enters(start) and left.country != @home and not @may_leave_on(left.date, start))
+  (@enters(start) and left.country != @home and not @may_leave_on(left.date, start, exit))
     or any next in 0..exit {
       start < next and @turns_up(next) and time.days_between(@stamps[next].date, left.date) > 1
     }
 }
 
-// Both the entry stamp and its carnet allow the items to stay until this day.
-pub spec fn Ledger.may_leave_on(self, day: Date, at: Int) -> Bool {
+// Both the entry stamp, as extended before `until`, and its carnet let the item stay until this
+// day.
+pub spec fn Ledger.may_leave_on(self, day: Date, at: Int, until: Int) -> Bool {
+  decreases (until, 2)
+
   entry = @stamps.get(at) else return false
   carnet = @carnets.get(entry.carnet) else return false
-  day <= carnet.expires and (if entry.direction is :entry(some(until)) { day <= until })
+  day <= carnet.expires and (if @officers_date(at, until) is some(last_day) { day <= last_day })
 }
 
 pub proof fn stays_closed(ledger: Ledger, entry: Int, since: Int, until: Int) {

@@ -73,6 +73,8 @@ pub fn replay(item: Str, home: Country, stamps: [Stamp], carnets: Map<Text, Carn
         if last.country != home and last.is_open() and concerns(stamp, last, home, stamps) {
           last.extensions.push(at)
         }
+
+        proof extension_is_replayed(before, stays, ledger, at)
       }
     }
   }
@@ -273,6 +275,19 @@ pub spec fn are_settled_by_tally(stays: [Stay], ledger: Ledger, end: Int) -> Boo
   }
 }
 
+// Up to the stamp at `end`, the stay has just the extensions that the tally gives its visit, and
+// ends with the one that counts.
+pub spec fn is_extended_by_tally(stay: Stay, ledger: Ledger, end: Int) -> Bool {
+  entry = stay.entry else -1
+  (every at in stay.extensions { at < end and ledger.extends(entry, at) })
+    and (every at in 0..end {
+      if ledger.extends(entry, at) {
+        any own in stay.extensions { own == at }
+      }
+    })
+    and (stay.extensions.last() else entry) == ledger.last_word(entry, stay.exit else end)
+}
+
 // All that other modules' proofs need to know about a trail.
 pub spec fn is_trail_of(stays: [Stay], ledger: Ledger) -> Bool {
   is_trail_until(stays, ledger, ledger.stamps.size)
@@ -290,6 +305,7 @@ pub spec fn is_trail_until(stays: [Stay], ledger: Ledger, end: Int) -> Bool {
     and agree_with_tally(stays, ledger, end)
     and lack_entries_just_if_nothing_to_close(stays, ledger)
     and are_settled_by_tally(stays, ledger, end)
+    and every stay in stays { is_extended_by_tally(stay, ledger, end) }
 }
 
 spec fn is_before(end: Int, stay: Stay) -> Bool {

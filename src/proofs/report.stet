@@ -7,6 +7,11 @@ proof fn obligations_cover_open_entries(listed: [OpenEntry], past: History, tour
   claim lists_every_open_entry(listed, past.stamps, tour)
 }
 
+proof fn deadline_is_its_own(open: OpenEntry, stamps: [Stamp], tour: Tour) {
+  require is_as_stamped(open, stamps, tour)
+  claim has_own_deadline(open.obligation, stamps, tour)
+}
+
 spec fn departs_on_first_move(open: OpenEntry, plan: Itinerary) -> Bool {
   first = plan.first_moves.get(open.obligation.item) else return open.departure is none
   if open.obligation.seen_next is none and first.move is :depart {
@@ -187,5 +192,6 @@ proof fn every_settlement_applied(listed: [settlements.Outcome], past: History, 
   require every outcome in listed { outcome.unsettled.is_empty() }
   claim every item, home in tour.homes {
     has_no_idle_settlement(ledger_of(item, home, past.stamps, tour))
+      and has_no_idle_extension(ledger_of(item, home, past.stamps, tour))
   }
 }

@@ -107,6 +107,15 @@ pub proof fn settlements_are_on_stays(stays: [Stay], ledger: Ledger) {
   }
 }
 
+pub proof fn extensions_are_on_stays(stays: [Stay], ledger: Ledger) {
+  require is_trail_of(stays, ledger)
+  claim every at in 0..ledger.stamps.size {
+    ledger.extends_a_visit(at) == any stay in stays {
+      any own in stay.extensions { own == at }
+    }
+  }
+}
+
 proof fn fault_is_as_tallied(i: Int, stays: [Stay], ledger: Ledger, end: Int) {
   require is_trail_until(stays, ledger, end), 0 <= i < stays.size, history.is_by_date(ledger.stamps)
   claim ledger.is_faulty(start_of(stays, i), end)
@@ -282,4 +291,27 @@ proof fn settling_is_replayed(
   prove ledger.is_same_place(start_of(stays, found), at)
     and ledger.settles(start_of(stays, found), at)
   closing_keeps_tally(stays, found, settled(stays[found], kind, at), ledger, at)
+}
+
+proof fn extension_is_replayed(stays: [Stay], after: [Stay], ledger: Ledger, at: Size) {
+  require is_replayed(stays, ledger, at), ledger.extension(at) is not none
+
+  spec i = stays.size - 1
+  spec applies = stays[i].country != ledger.home and is_open_in(at, stays[i], ledger)
+
+  require after.size == stays.size
+  require after == stays.with_item_at(i, Stay { ..stays[i], extensions: after[i].extensions })
+  require after[i].extensions
+    == if applies { stays[i].extensions + [at] } else { stays[i].extensions }
+
+  claim is_replayed(after, ledger, at + 1)
+
+  only_settlements_settle(ledger, at)
+  prove every j, stay in stays {
+    ledger.extends(stay.entry else -1, at) == (j == i and applies)
+  } by {
+    stay_is_visit(j, stays, ledger, at)
+  }
+
+  prove every j in 0..stays.size { start_of(after, j) == start_of(stays, j) }
 }

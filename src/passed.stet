@@ -121,7 +121,6 @@ fn was_lost(found: ItemHistory, day: Date, past: History) -> Bool {
   claim result == forecast.was_lost_on(day, ledger)
 
   at = found.last_stay_before(day, past)
-  proof trail.stay_is_visit(at, found.stays, ledger, past.stamps.size)
   proof history.next_stay_is_next_sighting(at, found.stays, ledger, past.stamps.size)
   if found.stays[at].written_off is none { return false }
   seen = history.seen_after(at, found.stays, past.stamps) else return true

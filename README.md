@@ -2,8 +2,8 @@
 
 Replays the border stamps on an orchestra's carnets, and checks the rest of the tour. It reports
 items that are still officially inside a country, missing stamps, departure deadlines, crossings
-that an expired carnet rules out, and any shortage of forms. Findings can be settled with customs.
-It's a library, with a small command.
+that an expired carnet rules out, and any shortage of forms. Findings can be settled with customs,
+and deadlines extended. It's a library, with a small command.
 
     stet release -o out/customs
     out/customs examples/spring.tour --today 2027-03-16
@@ -28,6 +28,7 @@ Each line is one fact, and a line that begins with `#` is a comment.
 | `plan 2027-03-15 GB-27 JP to US: cello, cello case` | A planned crossing. |
 | `cleared 2027-03-20 GB-27 EU ref C-17: piccolo` | Customs has accepted a visit's faulty stamps. `ref` is their reference, in one word. |
 | `writeoff 2027-03-25 GB-27 JP ref D-9: violin` | The item is sold, lost or stolen, and any duty is paid. |
+| `extended 2027-03-17 GB-27 JP until 2027-03-24 ref E-4: harp` | The officer has amended the last day for leaving. `until` can't be before the line's own date. |
 
 Stamps and crossings count by date, and those of one day in the order written. A country is a
 two-letter code, and a customs union is one country, such as EU. Each stamp takes one form: `export`
@@ -68,11 +69,24 @@ The report lists each settlement. One needs attention if it's dated after today,
 or if it found nothing to settle for an item. `--item` shows a settlement in place of the `MISSING` or
 `(still there)` that it settled.
 
+## Extensions
+`extended` takes its place among the stamps as a settlement does, and is judged for each item on what
+comes before it. It applies if the item last turned up in that country, abroad and on that carnet, and
+that visit is still open, even overdue. `until` then becomes that visit's deadline, for open obligations
+and for late exits. The last extension to apply counts, even if its `until` is sooner. But **no deadline
+is later than the carnet's expiry,** whatever date the extension has.
+
+The report lists it among the settlements, with the date that the officer wrote. It needs attention if
+it's dated after today, and so isn't used, or if it found nothing to extend for an item. It takes no
+form, closes nothing and moves nothing, and `--item` doesn't show it.
+
 ## The library
 Add it to a program with `stet add DIR orchestra/customs`. [customs.stet](customs.stet) lists what it
 offers. Fill in a `Tour` (src/tour.stet), or read one with `customs.parse_journal`, and ask for its
 `Report` (src/report.stet). Only the command reads a file or the clock. A settlement is added as a
 `Stamp` whose direction is `:settlement(:cleared, "C-17")` or `:settlement(:written_off, "D-9")`.
+An extension's is `:extension(until, "E-4")`, and the report has it in `settlements` or
+`future_settlements`.
 
 ```stet
 import orchestra/customs { Report, Stamp, Tour }
@@ -94,10 +108,10 @@ fn main() {
 
 ## What's proved, and what's tested
 These are proved for every `Tour` on which a report is returned, and for any day:
-- **What's entered.** A `Tour` accepts a stamp, a settlement, a crossing or a count just if it's
-  valid, and keeps it unchanged. The report follows every item that's stamped, settled or planned.
-  Stamps and settlements up to today, and crossings from today on, count by date, and those of one day
-  in the order entered.
+- **What's entered.** A `Tour` accepts a stamp, a settlement, an extension, a crossing or a count just
+  if it's valid, and keeps it unchanged. The report follows every item that any of them lists. Stamps,
+  settlements and extensions up to today, and crossings from today on, count by date, and those of one
+  day in the order entered.
 - **Shared names.** A carnet can replace just an earlier one with the same home. A carnet accepts
   a new name just if each other carnet that lists it replaces that one or is replaced by it, directly
   or through a chain. So no two unrelated carnets ever share a name.
@@ -108,11 +122,17 @@ These are proved for every `Tour` on which a report is returned, and for any day
   settlements, or by one and an exit. Clearing ends no obligation unless the item had turned up on a
   later visit by then. Each is reported with just the items that it did and didn't settle, and those
   that are set aside are exactly the ones dated after today.
+- **Extensions.** Each applies to just the visit that the rules above give it, if there is one. So it
+  changes a deadline only for the items that it lists, and only for the visit that each was then on.
+  Each is reported with just the items that it did and didn't extend, and those that are set aside are
+  exactly the ones dated after today.
 - **Open obligations.** They're exactly the entries abroad that no exit or settlement has closed, such
   as the first of two visits when only the second was stamped out. One is flagged just if the item has
   turned up since, by an entry or by an exit with nothing to close, and the flag names the first such
   stamp. An exit that closes an older entry flags nothing (see [NOTES.md](NOTES.md)).
 - **Deadlines.** An obligation's deadline is the earlier of the officer's date and the carnet's expiry.
+  The officer's date is that of the visit's last extension, or else its entry's. An exit is judged by
+  the same deadline.
 - **Departures.** An obligation has one just if it isn't flagged, and the next crossing that moves
   the item takes it out of that country, on that carnet, before the carnet has expired.
 - **Missing stamps.** They're exactly these: the entry for an exit with nothing to close, unless
@@ -140,11 +160,11 @@ These are proved for every `Tour` on which a report is returned, and for any day
 - **"All clear"** is given only if no item is flagged, overdue or due to leave too late, no stamp is
   missing, late or in the future, no crossing whose day has passed lacks an entry, no crossing is
   refused, every item is at each border that it has to cross and ends at home or off the tour, no
-  forms are short or need a recount, no count or settlement is dated after today, and every settlement
-  has settled each of its items (src/all_clear.stet). A fault that's settled doesn't count. The printed
-  report ends with those words just if that's the verdict. A stamp is only known to be missing if
-  another stamp or the plan shows it, so a whole trip that was neither planned nor entered isn't
-  noticed.
+  forms are short or need a recount, no count, settlement or extension is dated after today, and every
+  settlement and extension has applied to each of its items (src/all_clear.stet). A fault that's settled
+  doesn't count. The printed report ends with those words just if that's the verdict. A stamp is only
+  known to be missing if another stamp or the plan shows it, so a whole trip that was neither planned
+  nor entered isn't noticed.
 
 The claims are at the top of `Report.of`. They're written in the terms of src/tally.stet,
 src/forecast.stet and src/travel.stet, which share no code with what they check. Whether those terms
@@ -157,12 +177,12 @@ by examples and on generated tours:
 - Reading the journal, and the command's arguments, local date and errors.
 - The rest of the printed report, including its dates, figures and `!` marks, and `--item`.
 - That "All clear" is given when nothing is wrong, and which items are "left behind".
-- The order of the findings, that an obligation, a missing stamp, a settlement or an unstamped
-  crossing is listed only once, the size of a shortage, and the expiry date shown for an item that
-  ends abroad.
+- The order of the findings, that an obligation, a missing stamp, a settlement, an extension or an
+  unstamped crossing is listed only once, the size of a shortage, and the expiry date shown for an item
+  that ends abroad.
 - That a report is always returned. Some indexes and lookups are checked at run time, and would stop
   the program if they failed.
 
-A tour of 1,000 items, 2,000 crossings and 4,000 stamps takes about two seconds, and 800 MB. With 2,000
-settlements of every item, it takes about 1.2 GB. Each `cleared` looks through the item's earlier
-visits, so if all 2,000 find nothing to settle, it takes about 15 seconds.
+A tour of 1,000 items, 2,000 crossings and 4,000 stamps takes about two seconds, and 900 MB. With 2,000
+settlements or 1,500 extensions of every item, it takes up to 1.4 GB. Each `cleared` looks through the
+item's earlier visits, so if all 2,000 find nothing to settle, it takes about 15 seconds.

@@ -107,81 +107,81 @@ fn main() {
 ```
 
 ## What's proved, and what's tested
-These are proved for every `Tour` on which a report is returned, and for any day:
-- **What's entered.** A `Tour` accepts a stamp, a settlement, an extension, a crossing or a count just
-  if it's valid, and keeps it unchanged. The report follows every item that any of them lists. Stamps,
-  settlements and extensions up to today, and crossings from today on, count by date, and those of one
-  day in the order entered.
-- **Shared names.** A carnet can replace just an earlier one with the same home. A carnet accepts
-  a new name just if each other carnet that lists it replaces that one or is replaced by it, directly
-  or through a chain. So no two unrelated carnets ever share a name.
-- **Pairing.** An exit closes only items that are listed on it. Each is closed against one earlier
-  entry, the latest that's open in that country and, abroad, on that carnet. No entry is closed twice.
-- **Settlements.** Each settles just the visit that the rules above give it, if there is one. So it
-  settles only the items that it lists, each for one visit at most, and no entry is closed by two
-  settlements, or by one and an exit. Clearing ends no obligation unless the item had turned up on a
-  later visit by then. Each is reported with just the items that it did and didn't settle, and those
-  that are set aside are exactly the ones dated after today.
-- **Extensions.** Each applies to just the visit that the rules above give it, if there is one. So it
-  changes a deadline only for the items that it lists, and only for the visit that each was then on.
-  Each is reported with just the items that it did and didn't extend, and those that are set aside are
-  exactly the ones dated after today.
-- **Open obligations.** They're exactly the entries abroad that no exit or settlement has closed, such
-  as the first of two visits when only the second was stamped out. One is flagged just if the item has
-  turned up since, by an entry or by an exit with nothing to close, and the flag names the first such
-  stamp. An exit that closes an older entry flags nothing (see [NOTES.md](NOTES.md)).
-- **Deadlines.** An obligation's deadline is the earlier of the officer's date and the carnet's expiry.
-  The officer's date is that of the visit's last extension, or else its entry's. An exit is judged by
-  the same deadline.
-- **Departures.** An obligation has one just if it isn't flagged, and the next crossing that moves
-  the item takes it out of that country, on that carnet, before the carnet has expired.
-- **Missing stamps.** They're exactly these: the entry for an exit with nothing to close, unless
-  it's cleared, the exit for a stay that's still open though the item has turned up since, and the next
-  entry of an item that's stamped out, isn't off the tour, and that the plan doesn't pick up there.
-- **Late exits.** They're exactly those after their deadline, or over a day after the item turned up
-  on a later visit, unless they're cleared.
-- **Crossings whose day has passed.** The items reported on each are exactly those that lack an entry
-  by the rules above, including the one for write-offs.
-- **The itinerary.** Every crossing from today on is refused exactly if its carnet will have expired.
-  Otherwise it moves each item on it, and reports just those that won't be at its start. But it skips
-  one that's already at its destination or entered it today, one that has got past it, and one that's
-  off the tour. It has nothing to carry just if they're all off the tour. The items that the plan moves
-  and leaves abroad are reported, and no others.
-- **Today's crossings.** An item's crossings are matched, in order, with its stamps from where it
-  last turned up before today. Each takes the next arrival by that route, or none if the item is at
-  the destination already. The item has got past exactly those up to the last that it arrived by, or
-  whose destination it has been stamped out of today without turning up anywhere else. It has been
-  at the destination of each one that lists it, and none is a later day's.
-- **Forms.** There's a stock for every carnet and kind. What's unused is the latest count up to today,
-  less the entries and exits since, and never below 0. Each crossing that moves an item needs an entry
-  form, and an exit form unless all that it moves are already stamped out of its start. A kind is said
-  to run out just if more are needed than are unused, on the date of the first crossing that finds
-  none. The counts that are set aside are exactly those dated after today.
-- **"All clear"** is given only if no item is flagged, overdue or due to leave too late, no stamp is
-  missing, late or in the future, no crossing whose day has passed lacks an entry, no crossing is
-  refused, every item is at each border that it has to cross and ends at home or off the tour, no
-  forms are short or need a recount, no count, settlement or extension is dated after today, and every
-  settlement and extension has applied to each of its items (src/all_clear.stet). A fault that's settled
-  doesn't count. The printed report ends with those words just if that's the verdict. A stamp is only
-  known to be missing if another stamp or the plan shows it, so a whole trip that was neither planned
-  nor entered isn't noticed.
+These are proved of every report, for any tour and any day. An item *turns up* in a country when it's
+stamped in there, or is stamped out with no entry to close. That begins a *visit*.
+- **What's entered.** A `Tour` accepts every valid stamp, settlement, extension, crossing and count,
+  keeps it unchanged, and refuses any other. The report follows every item that they list.
+- **Dates.** Stamps, settlements, extensions and the remaining crossings count by date, and those of one
+  day in the order entered. A stamp, settlement, extension or count is set aside just if it's dated
+  after today.
+- **Shared names.** A carnet can only replace an earlier one with the same home. Two carnets can share a
+  name just if one replaces the other, directly or through a chain.
+- **Pairing.** An exit closes only the items listed on it. For each, it closes the latest entry that's
+  open in that country and, abroad, on that carnet. No entry is closed twice, by exits or settlements.
+- **Settlements and extensions.** Each applies only to the items that it lists, and to the one visit
+  that the rules above give it. The report says exactly which items it did and didn't apply to.
+  `cleared` never ends an obligation unless the item has turned up on a later visit.
+- **Open obligations.** They're exactly the entries abroad that no exit or settlement has closed. One is
+  flagged just if the item has turned up since, and the flag says where and when it first did.
+- **Deadlines.** A visit's deadline is the officer's date or the carnet's expiry, whichever is earlier.
+  The officer's date comes from the visit's last extension, or else from its entry.
+- **Planned departures.** An obligation is given a date for leaving just if it isn't flagged, and the
+  next crossing that moves the item takes it out of that country, on that carnet.
+- **Missing stamps.** Exactly these are reported, unless they're settled:
+  - an entry, if an exit had none to close;
+  - an exit, if an entry is still open though the item has turned up since;
+  - the next entry of an item that's stamped out, unless its next crossing starts from that country.
+- **Late exits.** An exit is reported just if it's after its deadline, or over a day after the item
+  turned up on a later visit, and it isn't cleared.
+- **Crossings whose day has passed.** Each reports exactly the items that lack an entry, by the rules
+  under [The journal](#the-journal) and for write-offs.
+- **The itinerary.** A crossing from today on is refused just if its carnet will have expired. Otherwise
+  it moves its items, and reports exactly those that won't be at its start, on its carnet. It skips an
+  item just if that's off the tour or has made the crossing already. It has nothing to carry just if
+  they're all off the tour. The items that the plan moves and leaves abroad are reported, and no others.
+- **Crossings already made.** An item has made a crossing if it will already be at the destination.
+  Today's crossings are also matched with its stamps, by the rules in [NOTES.md](NOTES.md), so a day trip
+  that's over isn't expected again. That never puts it past a crossing to somewhere it hasn't been.
+- **Forms.** For each carnet and kind, what's unused is the latest count, less the entries and exits
+  from that day on, and never below 0. A crossing that moves anything needs an entry form. It needs an
+  exit form too, unless all that it moves are stamped out already. A shortage is reported just if more
+  are needed than are unused, from the first crossing that finds none.
+- **"All clear"** is given only if all of these hold, leaving aside faults that are settled:
+  - No item is flagged, overdue or due to leave too late.
+  - No stamp is missing or late, and no crossing whose day has passed lacks an entry.
+  - No crossing is refused, and every item will be at each border that it has to cross.
+  - Every item ends at home or off the tour.
+  - No forms are short or need a recount.
+  - Nothing is set aside for its date, and every settlement and extension applied to all its items.
 
-The claims are at the top of `Report.of`. They're written in the terms of src/tally.stet,
-src/forecast.stet and src/travel.stet, which share no code with what they check. Whether those terms
-are the customs officer's rules can't be proved, so examples and a clerk's model (src/model.tests)
-test that.
+  The printed report ends with those words, and the command returns 0, just if that's the verdict.
 
-The proofs start at a `Tour`, and stop at the `Report` and its verdict. When the command prints a
-report, its `run` is also proved to return 0 just if that report is all clear. These are only tested,
-by examples and on generated tours:
-- Reading the journal, and the command's arguments, local date and errors.
+**The proofs go by the stamps and the plan, and not by where the items really are.** So "All clear" can
+still be given when:
+- a trip was neither planned nor stamped;
+- the way back from a planned day trip wasn't stamped;
+- a planned trip wasn't stamped at all, but another entered the same country that day or the next;
+- an item was stamped out long ago and never in, and its next crossing starts from there.
+
+And if the dates put an item's visits in the wrong order, as a stop just before the date line can, it's
+taken to be in the wrong country. `cleared` can then end its obligation where it really is.
+
+The claims are at the top of `Report.of`, and in src/tour.stet and src/all_clear.stet. They state the
+rules in src/tally.stet, src/forecast.stet and src/travel.stet, which share no code with what they check.
+That those are the customs officer's rules can't be proved, so examples and a clerk's model
+(src/model.tests) test it.
+
+These are only tested, by examples and on generated tours:
+- Reading the journal, including which items `all` stands for.
+- The command's arguments, local date and errors.
 - The rest of the printed report, including its dates, figures and `!` marks, and `--item`.
-- That "All clear" is given when nothing is wrong, and which items are "left behind".
-- The order of the findings, that an obligation, a missing stamp, a settlement, an extension or an
-  unstamped crossing is listed only once, the size of a shortage, and the expiry date shown for an item
-  that ends abroad.
-- That a report is always returned. Some indexes and lookups are checked at run time, and would stop
-  the program if they failed.
+- Which items are "left behind" when the tour moves on, and that "All clear" is given when nothing is
+  wrong.
+- The order of the findings, and that an obligation, a missing stamp, a settlement, an extension or an
+  unstamped crossing is listed only once.
+- The size of a shortage, and the expiry date shown for an item that ends abroad.
+- That there's always a report. Some indexes and lookups are checked at run time, and would stop the
+  program if they failed.
 
 A tour of 1,000 items, 2,000 crossings and 4,000 stamps takes about two seconds, and 900 MB. With 2,000
 settlements or 1,500 extensions of every item, it takes up to 1.4 GB. Each `cleared` looks through the

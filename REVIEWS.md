@@ -77,3 +77,102 @@ Each of these follows a rule or a limit in README.md or NOTES.md, and could stil
    EU, `exit … EU: all except cello` and `entry … US: all` put it in the US, and that's "All clear".
 8. **An extension doesn't excuse "left behind".** If most of the freight goes on, the cases that the
    typhoon holds need attention until they leave, though they're extended and will leave in time.
+
+## 2027-01-07, a second review, at cafdf8f
+I found two bugs. In each, a correctly stamped tour is "All clear" though it's short of forms, against
+rules 6 and 7 in NOTES.md.
+
+### What I tried
+- 3,000 random tours with overnight and four-day crossings, each reported after every stamp, against
+  the forms that were really still to be used. Of 31,256 reports, 140 needed too few, all on tours with
+  the pattern of bug 1. The others were exact, and all clear.
+- The same tours with one item left off one, two or three stamps, 15,000 times. One or three were always
+  noticed, and the wrong item was never blamed. Two went unnoticed 79 times in 6,000, only on tours that
+  go back to a country within a day (points 3 and 4 above, and point 1 below).
+- By hand: a recount in mid-tour, a report in mid-flight, sea freight against a deadline, a change to an
+  item list, an extension written after its exit, and a write-off beside a passed crossing.
+- The library from another program: an empty tour, the years 1 and 9999, the largest count, and names
+  that no journal can hold, such as one with "All clear." on a line of its own. Nothing went wrong.
+- Many carnets. With 60 crossings each, 120 took 0.1 seconds, and 1,000 took 7. A chain of 100
+  replacements, each of 1,000 items, took 0.2.
+
+### Bug 1: after an overnight crossing, a day trip back is taken as made before it has begun
+The night ferry from Denmark lands in Oslo on the 9th. Later that day there's a concert in Sweden, and
+the orchestra returns to Oslo:
+
+    carnet A home GB expires 2027-12-31
+    items A: cello, harp
+    forms 2027-03-01 A: export 1, import 2, reexport 2, reimport 1
+    exit 2027-03-01 A GB: all
+    entry 2027-03-01 A EU: all
+    exit 2027-03-08 A EU: all
+    entry 2027-03-09 A NO: all
+    plan 2027-03-08 A EU to NO: all
+    plan 2027-03-09 A NO to EU: all
+    plan 2027-03-09 A EU to NO: all
+    plan 2027-03-12 A NO to GB: all
+
+**The right answer** with `--today 2027-03-09` is that both of the day's crossings are still to be made,
+so the carnet is 2 `import` and 2 `reexport` forms short from the 9th, with exit code 1. README.md lets
+a crossing land the day after its date. The items didn't fly ahead to the EU: they were stamped out of
+it before the day began, and haven't left NO.
+
+**The program** exits with 0, and prints:
+
+    Itinerary
+      2027-03-09 NO to EU on carnet A: already there
+      2027-03-09 EU to NO on carnet A: already there
+      2027-03-12 NO to GB on carnet A: allowed
+
+    Forms
+      A reexport: 1 unused, 1 needed
+      A reimport: 1 unused, 1 needed
+
+    All clear.
+
+It's still "All clear" after `exit 2027-03-09 A NO: all`, with no form to enter the EU. After the entry
+to the EU, it says that "no way out is planned", and that they're `already there` in NO. If the ferry's
+plan is dated the 9th, or the day trip goes to a third country, both shortages are reported.
+
+### Bug 2: a form that's used across the date line is still counted as unused
+The forms are counted in Auckland on the morning of the 16th, and one `import` is left. That day's
+flight lands in Honolulu on the 15th, and uses it:
+
+    carnet A home GB expires 2027-12-31
+    items A: cello, harp
+    exit 2027-03-01 A GB: all
+    entry 2027-03-02 A NZ: all
+    forms 2027-03-16 A: import 1, reexport 3, reimport 1
+    exit 2027-03-16 A NZ: all
+    entry 2027-03-15 A US: all
+    plan 2027-03-20 A US to CA: all
+    plan 2027-03-25 A CA to GB: all
+
+**The right answer** with `--today 2027-03-17` is that there's no `import` form for Canada, or at least
+a call for a recount, with exit code 1. Every line is true, and they're in the order that they happened.
+
+**The program** prints `A import: 1 unused, 1 needed` and "All clear", and exits with 0. If the same
+count is dated the 15th, it reports the shortage.
+
+That does follow README.md's sum, which takes off the stamps "from that day on". I count it as a bug
+because it breaks rule 6, on a flight that NOTES.md expressly allows for, and nothing warns of it. It
+isn't point 1 above: there's no stop before the date line, and the items are in the right country.
+
+### For the owner to decide
+I ran each of these. The first four follow a rule in NOTES.md, and could still hurt.
+
+1. **An item can miss both its EU stamps on a day trip, and be "All clear".** On the 5th, the cello is
+   left off the exit from the EU and the entry back, but is stamped in and out of CH. On the 6th, all
+   leave the EU for home. That exit is taken for the 5th's paperwork, so the flag goes, though both
+   crossings were planned.
+2. **Sea freight "leaves too late" when it doesn't.** NOTES.md says to date a long crossing by its
+   arrival, but that date is also taken for the departure. With a deadline in JP of 19 March, a ship
+   that sails on the 15th and lands on 20 April gives `leaves too late, on 2027-04-20`.
+3. **A shortage can vanish during an overnight flight.** From midnight until the entry is written, the
+   crossing has passed and takes no form. So Forms says `import: 1 unused, 1 needed`, unmarked, when two
+   are needed. Other lines do need attention.
+4. **One item is "left behind by the rest" with 50 others beside it.** A cello, its case and its bow
+   come a day early on their own stamp, and the cello and the case go home early. The bow is marked.
+5. **Adding an item puts it on every earlier stamp that says `all`.** After `items A: oboe` at the end of
+   the journal, `--item oboe` shows stamps that it never had, and it owes an exit. README.md doesn't say
+   that `all` includes items on later lines.

@@ -887,3 +887,83 @@ test "an extension without a last day is refused" with scenarios {
   refusal = "customs: line 6: expected extended DATE CARNET COUNTRY until DATE ref REF: ITEMS\n"
   expect_on("2027-03-20", in_tokyo + line, CommandResult { exit_code: 2, stderr: refusal })
 }
+
+test "a day trip after a night ferry is still to be made" with scenarios {
+  tour = """
+    carnet A home GB expires 2027-12-31
+    items A: cello, harp
+    forms 2027-03-01 A: export 1, import 2, reexport 2, reimport 1
+    exit 2027-03-01 A GB: all
+    entry 2027-03-01 A EU: all
+    exit 2027-03-08 A EU: all
+    entry 2027-03-09 A NO: all
+    plan 2027-03-08 A EU to NO: all
+    plan 2027-03-09 A NO to EU: all
+    plan 2027-03-09 A EU to NO: all
+    plan 2027-03-12 A NO to GB: all
+    """
+
+  printed = """
+    Customs report for 2027-03-09
+
+    Open obligations
+      NO since 2027-03-09 on carnet A, leave by 2027-12-31: leaves on 2027-03-09
+        cello, harp
+
+    Itinerary
+      2027-03-09 NO to EU on carnet A: allowed
+      2027-03-09 EU to NO on carnet A: allowed
+      2027-03-12 NO to GB on carnet A: allowed
+
+    Forms
+    ! A import: 0 unused, 2 needed, so 2 short from 2027-03-09
+    ! A reexport: 1 unused, 3 needed, so 2 short from 2027-03-09
+      A reimport: 1 unused, 1 needed
+
+    Lines marked ! need attention.
+
+    """
+
+  expect_on("2027-03-09", tour, CommandResult { exit_code: 1, stdout: printed })
+}
+
+test "so is its way back, once the way out is stamped" with scenarios {
+  tour = """
+    carnet A home GB expires 2027-12-31
+    items A: cello, harp
+    forms 2027-03-01 A: export 1, import 4, reexport 4, reimport 1
+    exit 2027-03-01 A GB: all
+    entry 2027-03-01 A EU: all
+    exit 2027-03-08 A EU: all
+    entry 2027-03-09 A NO: all
+    exit 2027-03-09 A NO: all
+    entry 2027-03-09 A EU: all
+    plan 2027-03-08 A EU to NO: all
+    plan 2027-03-09 A NO to EU: all
+    plan 2027-03-09 A EU to NO: all
+    plan 2027-03-12 A NO to GB: all
+    """
+
+  printed = """
+    Customs report for 2027-03-09
+
+    Open obligations
+      EU since 2027-03-09 on carnet A, leave by 2027-12-31: leaves on 2027-03-09
+        cello, harp
+
+    Itinerary
+      2027-03-09 NO to EU on carnet A: already there
+      2027-03-09 EU to NO on carnet A: allowed
+      2027-03-12 NO to GB on carnet A: allowed
+
+    Forms
+      A import: 1 unused, 1 needed
+      A reexport: 2 unused, 2 needed
+      A reimport: 1 unused, 1 needed
+
+    All clear.
+
+    """
+
+  expect_on("2027-03-09", tour, CommandResult { stdout: printed })
+}

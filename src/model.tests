@@ -369,3 +369,40 @@ test "just the stamps that are still to come are expected, however many crossing
     }
   }
 }
+
+// When a crossing is planned and stamped, in days after the one before it ended.
+table Timing       | planned: Int | leaves: Int | lands: Int {
+  at_once          | 0            | 0           | 0
+  next_day         | 1            | 1           | 1
+  overnight        | 0            | 0           | 1
+  dated_by_arrival | 1            | 0           | 1
+}
+
+test "just the forms that are still to be stamped are needed, after a night crossing too" (
+  hops: Hops,
+  timings: List<Timing>,
+) {
+  var tour = small_tour(), stamps = List<Stamp>(), day = 1
+  for at, hop in round_trip(hops) {
+    timing = timings.get(at) else :at_once
+    tour.plan(Crossing { ..hop, date: march(day + timing.planned) })
+    stamps.push(Stamp { ..stamps_of(hop)[0], date: march(day + timing.leaves) })
+    stamps.push(Stamp { ..stamps_of(hop)[1], date: march(day + timing.lands) })
+    day += timing.lands
+  }
+
+  for latest, stamp in stamps {
+    tour.add_stamp(stamp)
+    for stock in Report.of(tour, stamp.date).stocks.filter(stock => stock.carnet == "B") {
+      expect stock.needed == stamps[latest + 1..].count(next => form_of(next) == stock.form)
+    }
+  }
+}
+
+fn form_of(stamp: Stamp) -> Form? {
+  match stamp.direction {
+    :exit => if stamp.country == "GB" { :exportation } else { :reexportation }
+    :entry(_) => if stamp.country == "GB" { :reimportation } else { :importation }
+    :settlement(_, _) | :extension(_, _) => none
+  }
+}

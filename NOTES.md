@@ -15,7 +15,8 @@
 4. A planned crossing is refused if its carnet will have expired, and for no other reason.
 5. We're never told that we have longer to leave than the entry stamp or the carnet allows. An
    extension amends the date on the entry stamp, and never the carnet's.
-6. We're never told that there are enough forms when the itinerary needs more than are left.
+6. We're never told that there are enough forms when the itinerary needs more than are left, even after
+   a night crossing or a flight over the date line.
 7. We're never told "All clear" while an item is flagged, overdue or due to leave too late, a stamp
    is missing, a crossing is refused, or forms are short.
 8. We're never told "All clear" while an item lacks the stamp for a crossing whose day has passed,
@@ -69,6 +70,8 @@
 - Today's crossings are matched, in order, with the borders that each item has crossed today, so a
   day trip that's over isn't expected again. An item that began the day at a crossing's destination
   is taken to have flown ahead, once it has gone on as planned.
+- An item didn't fly ahead if it crossed overnight from that destination to the crossing's start: it was
+  stamped out before today, and next turned up there. The crossing is then still to be made.
 - An item that won't be at a crossing's start, on its carnet, is reported there, and is then
   assumed to have caught up. That crossing doesn't close its entry.
 - A refused crossing moves nothing and takes no forms. A shortage of forms refuses nothing.

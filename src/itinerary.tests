@@ -80,6 +80,19 @@ test "a day trip is still to come for an item that didn't go, and if it's planne
   expect stamps_needed(from_japan(day_trip(), plan)) == [(true, true), (true, true)]
 }
 
+test "a day trip back is still to come after a crossing of any length, even an unplanned one" {
+  ferry = [exit(each(2, 9), "JP", "harp"), entry(10, "KR", "harp")]
+  plan = [crossing(10, "KR", "JP", "harp"), crossing(10, "JP", "KR", "harp")]
+  expect stamps_needed(from_japan(ferry, plan)) == [(true, true), (true, true)]
+}
+
+test "a cello that flew ahead may come back today, or go on overnight" {
+  (day, to) = each((10, "KR"), (9, "US"))
+  stamps = [exit(day, "JP", "cello"), entry(10, to, "cello")]
+  plan = [crossing(10, "KR", "JP", "cello"), crossing(10, "JP", to, "cello")]
+  expect stamps_needed(from_japan(stamps, plan)) == [(false, false), (false, false)]
+}
+
 test "a crossing that's no longer in the plan doesn't stand for the way back" {
   expect stamps_needed(from_japan(day_trip()[..2], [crossing(10, "KR", "JP", "harp")]))
     == [(true, true)]

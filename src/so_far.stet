@@ -5,7 +5,7 @@ part proofs/so_far
 import time { Date }
 import ./forecast
 import ./history { History, ItemHistory }
-import ./tour { Crossing }
+import ./tour { Country, Crossing }
 import ./trail { Stay, start_of }
 import ./travel { Travel }
 
@@ -46,7 +46,8 @@ fn count_behind(found: ItemHistory, past: History, plan: [Crossing], today: Date
     if not crossing.items.has(found.item) { continue }
 
     // It flew ahead. That only puts the crossing behind it once it's known to have gone on.
-    if stays[here].country == crossing.to {
+    if stays[here].country == crossing.to
+        and not crossed_overnight(found, here, crossing.from, past, today) {
       if here == stays.size - 1 and is_on_its_way { count = at + 1 }
       continue
     }
@@ -60,6 +61,24 @@ fn count_behind(found: ItemHistory, past: History, plan: [Crossing], today: Date
 
   proof last_stamped_is_count(count, travel)
   count
+}
+
+// The item went straight from this stay to the country, and set out before today.
+fn crossed_overnight(
+  found: ItemHistory,
+  here: Size,
+  to: Country,
+  past: History,
+  today: Date,
+) -> Bool {
+  spec ledger = past.ledger_of(found)
+  proved require trail.is_trail_of(found.stays, ledger), here < found.stays.size
+  claim result == travel.crossed_overnight(ledger, start_of(found.stays, here), to, today)
+
+  proof trail.stay_is_visit(here, found.stays, ledger, past.stamps.size)
+  proof history.next_stay_is_next_sighting(here, found.stays, ledger, past.stamps.size)
+  if found.stays.get(here + 1)?.country != to { return false }
+  found.stays[here].exit is some(exit) and past.stamps[exit].date < today
 }
 
 // Returns the first stay after this one that the item came to by the crossing's route.

@@ -33,8 +33,29 @@ pub spec fn Travel.visit_before(self, at: Int) -> Int? {
   visit = try @visit_before(at - 1)
   crossing = try @plan.get(at - 1)
   if crossing.date > @today { return none }
-  if not crossing.items.has(@ledger.item) or @country_of(visit) == crossing.to { return visit }
+  if not crossing.items.has(@ledger.item) or @flew_ahead(crossing, visit) { return visit }
   @first_arrival(crossing, visit + 1)
+}
+
+// This visit is to the crossing's destination, and the item didn't leave it overnight for the
+// start.
+spec fn Travel.flew_ahead(self, crossing: Crossing, visit: Int) -> Bool {
+  @country_of(visit) == crossing.to and not crossed_overnight(@ledger, visit, crossing.from, @today)
+}
+
+// It was stamped out of this visit before today, and next turned up in the country.
+pub spec fn crossed_overnight(ledger: Ledger, visit: Int, to: Country, today: Date) -> Bool {
+  goes_on_to(ledger, visit, to)
+    and any exit, stamp in ledger.stamps { ledger.ends_visit(visit, exit) and stamp.date < today }
+}
+
+spec fn goes_on_to(ledger: Ledger, visit: Int, country: Country) -> Bool {
+  any next, stamp in ledger.stamps {
+    visit < next
+      and ledger.turns_up(next)
+      and ledger.is_unseen(visit, next)
+      and stamp.country == country
+  }
 }
 
 // The first visit from this position on that the item came to by the crossing's route.

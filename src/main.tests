@@ -967,3 +967,39 @@ test "so is its way back, once the way out is stamped" with scenarios {
 
   expect_on("2027-03-09", tour, CommandResult { stdout: printed })
 }
+
+test "a form that was used across the date line is taken off the count" with scenarios {
+  tour = """
+    carnet A home GB expires 2027-12-31
+    items A: cello, harp
+    exit 2027-03-01 A GB: all
+    entry 2027-03-02 A NZ: all
+    forms 2027-03-16 A: import 1, reexport 3, reimport 1
+    exit 2027-03-16 A NZ: all
+    entry 2027-03-15 A US: all
+    plan 2027-03-20 A US to CA: all
+    plan 2027-03-25 A CA to GB: all
+    """
+
+  printed = """
+    Customs report for 2027-03-17
+
+    Open obligations
+      US since 2027-03-15 on carnet A, leave by 2027-12-31: leaves on 2027-03-20
+        cello, harp
+
+    Itinerary
+      2027-03-20 US to CA on carnet A: allowed
+      2027-03-25 CA to GB on carnet A: allowed
+
+    Forms
+    ! A import: 0 unused, 1 needed, so 1 short from 2027-03-20
+      A reexport: 2 unused, 2 needed
+      A reimport: 1 unused, 1 needed
+
+    Lines marked ! need attention.
+
+    """
+
+  expect_on("2027-03-17", tour, CommandResult { exit_code: 1, stdout: printed })
+}

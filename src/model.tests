@@ -18,12 +18,13 @@ data Line {
   day: Int,
   deadline: Int = 31,
   is_open: Bool = true,
-  has_exit: Bool = false,
+  exit_day: Int? = none,
   lacks_entry: Bool = false,
   is_late: Bool = false,
   is_written_off: Bool = false,
-  // The day on which the item next turned up.
+  // The day on which the item next turned up, and that stamp's position in the tour.
   next_day: Int? = none,
+  next_stamp: Int? = none,
 }
 
 fn Line.is_flagged(self) -> Bool { @is_open and @next_day is not none }
@@ -35,27 +36,30 @@ fn Line.is_for(self, item: Str, stamp: Stamp) -> Bool {
 // `outcomes` has each settlement and extension, with the items that it did and didn't apply to.
 data Clerk { lines: List<Line>, outcomes: List<(Stamp, List<Text>, List<Text>)> = [] }
 
-fn Clerk.note(edit self, stamp: Stamp, item: Str) {
+fn Clerk.note(edit self, position: Int, stamp: Stamp, item: Str) {
   day = Int(stamp.date.day)
   if stamp.direction is :exit
       and @lines.find_last_where(line => line.is_open and line.is_for(item, stamp)) is some(at) {
     edit line = @lines[at]
     line.is_open = false
-    line.has_exit = true
+    line.exit_day = day
     line.is_late =
       (line.country != "GB" and day > line.deadline) or day > (line.next_day else day) + 1
     return
   }
 
   for edit line in @lines {
-    if line.item == item and line.next_day is none { line.next_day = day }
+    if line.item == item and line.next_day is none {
+      line.next_day = day
+      line.next_stamp = position
+    }
   }
 
   visit = Line { item, country: stamp.country, carnet: stamp.carnet, day }
   if stamp.direction is :entry(until) {
     @lines.push(Line { ..visit, deadline: min(until?.day else 31, last_day(stamp.carnet)) })
   } else {
-    @lines.push(Line { ..visit, is_open: false, has_exit: true, lacks_entry: true })
+    @lines.push(Line { ..visit, is_open: false, exit_day: day, lacks_entry: true })
   }
 }
 
@@ -91,7 +95,8 @@ fn clerk_on(today: Int, tour: Tour) -> Clerk {
   }
 
   for day in 1..=today {
-    for stamp in tour.stamps.filter(stamp => stamp.date.day == day) {
+    for position, stamp in tour.stamps {
+      if stamp.date.day != day { continue }
       if stamp.direction is :settlement(_, _) | :extension(_, _) {
         var settled = List<Text>(), unsettled = List<Text>()
         for item in stamp.items {
@@ -100,7 +105,7 @@ fn clerk_on(today: Int, tour: Tour) -> Clerk {
 
         clerk.outcomes.push((stamp, settled, unsettled))
       } else {
-        for item in stamp.items { clerk.note(stamp, item) }
+        for item in stamp.items { clerk.note(position, stamp, item) }
       }
     }
   }
@@ -210,7 +215,10 @@ fn outlooks(report: Report) -> List<(Text, Text, Int, Bool)> {
 fn is_accounted_for(item: Str, planned: Crossing, tour: Tour, today: Int) -> Bool {
   day = planned.date.day
   was_there = clerk_on(day - 1, tour).lines.any(line => {
-    line.item == item and line.country == planned.to and not line.has_exit and line.next_day is none
+    line.item == item
+      and line.country == planned.to
+      and line.exit_day is none
+      and line.next_day is none
   })
 
   was_lost = clerk_on(today, tour).lines.any(line => {
@@ -404,5 +412,56 @@ fn form_of(stamp: Stamp) -> Form? {
     :exit => if stamp.country == "GB" { :exportation } else { :reexportation }
     :entry(_) => if stamp.country == "GB" { :reimportation } else { :importation }
     :settlement(_, _) | :extension(_, _) => none
+  }
+}
+
+// The crossings are two days apart, and one over the date line lands on the day before it left.
+test "a count loses just the forms that were stamped after it, over the date line too" (
+  hops: Hops,
+  over_date_line: List<Bool>,
+) {
+  var stamped = small_tour(), stamps = List<Stamp>()
+  trip = round_trip(hops)
+  for at, hop in trip {
+    day = 2 * at + 2
+    lands = if over_date_line.get(at) == true { day - 1 } else { day }
+    stamps.push(Stamp { ..stamps_of(hop)[0], date: march(day) })
+    stamps.push(Stamp { ..stamps_of(hop)[1], date: march(lands) })
+  }
+
+  for stamp in stamps { stamped.add_stamp(stamp) }
+  for at in 0..trip.size {
+    var tour = copy stamped
+    for form in Form.all {
+      tour.count_forms(FormCount { date: march(2 * at + 2), carnet: "B", form, unused: 20 })
+    }
+
+    for stock in Report.of(tour, march(31)).stocks.filter(stock => stock.carnet == "B") {
+      expect stock.unused == 20 - stamps[2 * at..].count(stamp => form_of(stamp) == stock.form)
+    }
+  }
+}
+
+test "the forms that are unused are the clerk's" (steps: List<Step>, today: Day) {
+  uncounted = build(steps.filter(step => step is not :count(_, _, _, _)))
+  lines = clerk_on(today, uncounted).lines
+  for day in 16..=today {
+    var tour = copy uncounted, used = List<Form?>()
+    for form in Form.all {
+      tour.count_forms(FormCount { date: march(day), carnet: "A", form, unused: steps.size })
+    }
+
+    for position, stamp in tour.stamps {
+      is_over_date_line = stamp.date.day == day - 1
+        and lines.any(line => line.next_stamp == position and line.exit_day == day)
+        and stamp.direction is :entry(_)
+      if stamp.carnet == "A" and (day <= stamp.date.day <= today or is_over_date_line) {
+        used.push(form_of(stamp))
+      }
+    }
+
+    for stock in Report.of(tour, march(today)).stocks.filter(stock => stock.carnet == "A") {
+      expect stock.unused == steps.size - used.count(form => form == stock.form)
+    }
   }
 }

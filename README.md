@@ -35,6 +35,12 @@ two-letter code, and a customs union is one country, such as EU. Each stamp take
 to leave home, `import` to enter another country, `reexport` to leave it and `reimport` to come home.
 [NOTES.md](NOTES.md) has the finer rules.
 
+A flight east over the date line lands on the day before it left. So an entry dated the day before a
+count is also taken off it if, for any of its items, the visit just before that entry is closed by an
+exit dated the day of the count. That includes leaving home and coming home. The rule has a limit: it
+can count one form too few, as when the exit was only paperwork catching up. A count on a later day
+puts that right.
+
 A name may be on two carnets only if one replaces the other, directly or through a chain, and it's
 then one item. Otherwise the line that lists it again is refused.
 
@@ -143,9 +149,10 @@ stamped in there, or is stamped out with no entry to close. That begins a *visit
   Today's crossings are also matched with its stamps, by the rules in [NOTES.md](NOTES.md), so a day trip
   that's over isn't expected again. That never puts it past a crossing to somewhere it hasn't been.
 - **Forms.** For each carnet and kind, what's unused is the latest count, less the entries and exits
-  from that day on, and never below 0. A crossing that moves anything needs an entry form. It needs an
-  exit form too, unless all that it moves are stamped out already. A shortage is reported just if more
-  are needed than are unused, from the first crossing that finds none.
+  from that day on and the entries that the date-line rule adds, and never below 0. A crossing that moves
+  anything needs an entry form. It needs an exit form too, unless all that it moves are stamped out
+  already. A shortage is reported just if more are needed than are unused, from the first crossing that
+  finds none.
 - **"All clear"** is given only if all of these hold, leaving aside faults that are settled:
   - No item is flagged, overdue or due to leave too late.
   - No stamp is missing or late, and no crossing whose day has passed lacks an entry.

@@ -1,8 +1,10 @@
 // Sets the forms that each carnet has left against those that the itinerary needs.
 import time { Date }
+import ./date_line
 import ./forecast { Forecast }
+import ./history { History }
 import ./itinerary { Leg }
-import ./tour { Country, Form, FormCount, Stamp, Tour }
+import ./tour { Country, Form, FormCount, Tour }
 
 // One kind of form in one carnet.
 pub data Stock {
@@ -18,16 +20,17 @@ pub data Stock {
 
 pub fn Stock.shortage(self) -> Int { max(@needed - @unused, 0) }
 
-// Returns the stock of every kind of form in every carnet. `stamps` are those up to today.
-pub fn stocks(tour: Tour, stamps: [Stamp], legs: [Leg], today: Date) -> List<Stock> {
+// Returns the stock of every kind of form in every carnet.
+pub fn stocks(tour: Tour, past: History, legs: [Leg], today: Date) -> List<Stock> {
   claim has_every_stock(result, tour)
-  claim every stock in result { is_right(stock, tour, stamps, legs, today) }
+  claim every stock in result { is_right(stock, tour, past, legs, today) }
 
+  over_date_line = date_line.entries(past)
   var found = List<Stock>()
   for name, carnet in tour.carnets {
     for form in Form.all {
       count = latest_count(tour.form_counts, name, form, today)
-      found.push(Stock.of(name, carnet.home, form, count, stamps, legs))
+      found.push(Stock.of(name, carnet.home, form, count, past, over_date_line, legs))
     }
   }
 
@@ -50,26 +53,29 @@ fn Stock.of(
   home: Country,
   form: Form,
   count: FormCount?,
-  stamps: [Stamp],
+  past: History,
+  over_date_line: Set<Size>,
   legs: [Leg],
 ) -> Stock {
+  proved require date_line.are_entries_of(over_date_line, past)
   claim result.carnet == carnet and result.form == form
-  claim is_left_of(result, count, home, stamps) and meets_needs(result, home, legs)
+  claim is_left_of(result, count, home, past) and meets_needs(result, home, legs)
   claim result.needed == legs.count(leg => needs(leg, carnet, home, form))
   claim (result.runs_out is not none) == (result.needed > result.unused)
 
   // If there's said to be enough, the count covers what's been stamped since and what's to come.
   claim if result.needed > 0 and result.runs_out is none {
-    count is some(counted) and result.needed + used_since(counted, home, stamps) <= counted.unused
+    count is some(counted)
+      and result.needed + used_since(counted, home, past, over_date_line) <= counted.unused
   }
 
   // Nor is a shortage reported when the count does cover them.
   claim if count is some(counted) and result.runs_out is not none {
-    result.needed + used_since(counted, home, stamps) > counted.unused
+    result.needed + used_since(counted, home, past, over_date_line) > counted.unused
   }
 
   balance = if count is some(counted) {
-    counted.unused - used_since(counted, home, stamps)
+    counted.unused - used_since(counted, home, past, over_date_line)
   } else {
     0
   }
@@ -92,15 +98,23 @@ fn Stock.of(
   }
 }
 
-fn used_since(count: FormCount, home: Country, stamps: [Stamp]) -> Size {
-  claim result == stamps.count(stamp => is_taken_off(count, stamp, home))
+fn used_since(count: FormCount, home: Country, past: History, over_date_line: Set<Size>) -> Size {
+  proved require date_line.are_entries_of(over_date_line, past)
+  claim result == taken_off(count, home, past, past.stamps.size)
 
-  stamps.count(stamp => {
-    stamp.carnet == count.carnet
-      and stamp.date >= count.date
-      and not stamp.is_settlement()
-      and form_for(stamp.direction is :entry(_), stamp.country == home) == count.form
-  })
+  var used: Size = 0
+  for at, stamp in past.stamps {
+    invariant used == taken_off(count, home, past, at)
+
+    if stamp.carnet != count.carnet or stamp.is_settlement() { continue }
+    if form_for(stamp.direction is :entry(_), stamp.country == home) != count.form { continue }
+    if stamp.date >= count.date
+        or (over_date_line.has(at) and time.days_between(stamp.date, count.date) == 1) {
+      used += 1
+    }
+  }
+
+  used
 }
 
 fn needs(leg: Leg, carnet: Str, home: Country, form: Form) -> Bool {
@@ -127,11 +141,11 @@ pub spec fn has_every_stock(stocks: [Stock], tour: Tour) -> Bool {
 }
 
 // The stock is made from the count that's in force, the stamps since, and these legs.
-pub spec fn is_right(stock: Stock, tour: Tour, stamps: [Stamp], legs: [Leg], today: Date) -> Bool {
+pub spec fn is_right(stock: Stock, tour: Tour, past: History, legs: [Leg], today: Date) -> Bool {
   carnet = tour.carnets.get(stock.carnet) else return false
   meets_needs(stock, carnet.home, legs) and any count: FormCount? {
     is_count_in_force(count, tour.form_counts, stock.carnet, stock.form, today)
-      and is_left_of(stock, count, carnet.home, stamps)
+      and is_left_of(stock, count, carnet.home, past)
   }
 }
 
@@ -153,14 +167,21 @@ spec fn is_count_in_force(
   }
 }
 
-spec fn is_left_of(stock: Stock, count: FormCount?, home: Country, stamps: [Stamp]) -> Bool {
+spec fn is_left_of(stock: Stock, count: FormCount?, home: Country, past: History) -> Bool {
   counted = count else return stock.unused == 0 and not stock.needs_recount
-  left = counted.unused - stamps.count(stamp => is_taken_off(counted, stamp, home))
+  left = counted.unused - taken_off(counted, home, past, past.stamps.size)
   stock.unused == max(left, 0) and stock.needs_recount == (left < 0)
 }
 
-spec fn is_taken_off(count: FormCount, stamp: Stamp, home: Country) -> Bool {
-  stamp.carnet == count.carnet and count.date <= stamp.date and match stamp.direction {
+spec fn taken_off(count: FormCount, home: Country, past: History, until: Int) -> Int {
+  range_list(0, until).count(at => is_taken_off(count, at, home, past))
+}
+
+spec fn is_taken_off(count: FormCount, at: Int, home: Country, past: History) -> Bool {
+  stamp = past.stamps.get(at) else return false
+  is_since = count.date <= stamp.date
+    or (time.days_between(stamp.date, count.date) == 1 and date_line.is_entry(at, past))
+  stamp.carnet == count.carnet and is_since and match stamp.direction {
     :exit => is_for_exit(count.form, stamp.country, home)
     :entry(_) => is_for_entry(count.form, stamp.country, home)
     :settlement(_, _) | :extension(_, _) => false
@@ -217,8 +238,14 @@ spec fn moves_on_form(stock: Stock, home: Country, at: Int, ahead: Forecast) -> 
   }
 }
 
-pub proof fn stock_follows_forecast(stock: Stock, legs: [Leg], ahead: Forecast, today: Date) {
-  require is_right(stock, ahead.tour, ahead.stamps, legs, today), legs.size == ahead.plan.size
+pub proof fn stock_follows_forecast(
+  stock: Stock,
+  past: History,
+  legs: [Leg],
+  ahead: Forecast,
+  today: Date,
+) {
+  require is_right(stock, ahead.tour, past, legs, today), legs.size == ahead.plan.size
   require every at, leg in legs { itinerary.leg_is_as_forecast(leg, at, ahead) }
   claim (stock.runs_out is none) == covers_forecast(stock, ahead)
 

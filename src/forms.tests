@@ -13,7 +13,7 @@ fn stocks_in_japan(counts: [FormCount], plan: [Crossing]) -> List<Stock> {
   for count in counts { tour.count_forms(count) }
   past = History.of(tour, march(10))
   legs = Itinerary.of(tour, past, march(10)).legs
-  stocks(tour, past.stamps, legs, march(10)).filter(stock => stock.carnet == "A")
+  stocks(tour, past, legs, march(10)).filter(stock => stock.carnet == "A")
 }
 
 fn import_stock(counts: [FormCount], plan: [Crossing] = []) -> Stock {
@@ -46,11 +46,25 @@ test "stamps are taken off a count from its own day on" {
   expect import_stock([imports(3, 5)]).unused == 5
 }
 
+test "so is an entry of the day before, if one of its items left the last country on the count's day" {
+  (entered, left) = (each(3, 4), each(4, 5, 6))
+  var tour = tour_with([
+    exit(2, "GB", "cello"),
+    exit(left, "GB", "harp", on: each("A", "B")),
+    entry(entered, "US", "cello harp"),
+  ])
+
+  tour.count_forms(imports(5, 9))
+  stock = stocks(tour, History.of(tour, march(10)), [], march(10))[Int(Form.importation)]
+  expect stock.unused == if entered == 4 and left == 5 { 8 } else { 9 }
+}
+
 test "a settlement takes no form" {
   country: Country = each("GB", "JP")
   var tour = tour_with([cleared(2, country, "harp"), writeoff(2, country, "harp")])
   for form in Form.all { tour.count_forms(FormCount { ..imports(1, 5), form }) }
-  expect stocks(tour, tour.stamps, [], march(10))[..4].all(stock => stock.unused == 5)
+  expect stocks(tour, History.of(tour, march(10)), [], march(10))[..4]
+    .all(stock => stock.unused == 5)
 }
 
 test "the latest count up to today is the one that's used" {

@@ -112,7 +112,10 @@ pub fn Report.of(tour: Tour, today: Date) -> Report {
 
   // Every kind of form in every carnet is set against the crossings that move an item.
   claim forms.has_every_stock(result.stocks, tour)
-  claim every stock in result.stocks { forms.is_right(stock, tour, stamps, result.legs, today) }
+  claim every stock in result.stocks {
+    forms.is_right(stock, tour, result.past, result.legs, today)
+  }
+
   claim every stock in result.stocks {
     (stock.runs_out is none) == forms.covers_forecast(stock, ahead)
   }
@@ -142,11 +145,11 @@ pub fn Report.of(tour: Tour, today: Date) -> Report {
   proof arrivals_follow_forecast(missing, past, plan, known)
   abroad = ending_abroad(plan, tour)
   proof endings_follow_forecast(abroad, plan, known)
-  stocks = forms.stocks(tour, past.stamps, plan.legs, today)
+  stocks = forms.stocks(tour, past, plan.legs, today)
   prove every stock in stocks {
     (stock.runs_out is none) == forms.covers_forecast(stock, known)
   } by {
-    forms.stock_follows_forecast(stock, plan.legs, known, today)
+    forms.stock_follows_forecast(stock, past, plan.legs, known, today)
   }
 
   Report {

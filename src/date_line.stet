@@ -1,0 +1,57 @@
+// Finds the entries that look like landings from over the date line: for one of their items, the
+// visit just before is closed by an exit that's dated the day after the entry.
+import time
+import ./forecast { last_sighting }
+import ./history { History, ItemHistory }
+import ./tally { Ledger }
+import ./trail
+
+// Returns their positions in the history's stamps.
+pub fn entries(past: History) -> Set<Size> {
+  claim are_entries_of(result, past)
+
+  var positions = Set<Size>()
+  for found in past.items { positions.extend(entries_of(found, past)) }
+  positions
+}
+
+fn entries_of(found: ItemHistory, past: History) -> List<Size> {
+  spec ledger = past.ledger_of(found)
+  proved require trail.is_trail_of(found.stays, ledger)
+  claim every at, _ in past.stamps { result.has(at) == lands_before_leaving(at, ledger) }
+
+  stays = found.stays
+  var positions = List<Size>()
+  for i in 1..stays.size {
+    invariant every at, _ in past.stamps {
+      positions.has(at)
+        == (lands_before_leaving(at, ledger) and any done in 1..i { stays[done].entry == at })
+    }
+
+    proof trail.stay_is_visit(i - 1, stays, ledger, past.stamps.size)
+    proof history.next_stay_is_next_sighting(i - 1, stays, ledger, past.stamps.size)
+    entry = stays[i].entry else continue
+    prove last_sighting(ledger, entry) == trail.start_of(stays, i - 1)
+    exit = stays[i - 1].exit else continue
+    if time.days_between(past.stamps[entry].date, past.stamps[exit].date) == 1 {
+      positions.push(entry)
+    }
+  }
+
+  positions
+}
+
+pub spec fn are_entries_of(positions: Set<Size>, past: History) -> Bool {
+  every at, _ in past.stamps { positions.has(at) == is_entry(at, past) }
+}
+
+pub spec fn is_entry(at: Int, past: History) -> Bool {
+  any found in past.items { lands_before_leaving(at, past.ledger_of(found)) }
+}
+
+spec fn lands_before_leaving(entry: Int, ledger: Ledger) -> Bool {
+  ledger.enters(entry) and any exit, stamp in ledger.stamps {
+    ledger.ends_visit(last_sighting(ledger, entry), exit)
+      and time.days_between(ledger.stamps[entry].date, stamp.date) == 1
+  }
+}

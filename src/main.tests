@@ -129,6 +129,8 @@ test "an item may make a crossing early or a day late, but no later" with scenar
         viola
     ! 2027-03-08 EU to CH on carnet A: its day has passed, with no entry stamp
         harp, tuba
+    ! 2027-03-08 CH to EU on carnet A: its day has passed, with no entry stamp
+        harp, tuba
       2027-03-20 EU to GB on carnet A: allowed
 
     Forms
@@ -1002,4 +1004,64 @@ test "a form that was used across the date line is taken off the count" with sce
     """
 
   expect_on("2027-03-17", tour, CommandResult { exit_code: 1, stdout: printed })
+}
+
+test "the way back from a day trip needs its entry" with scenarios {
+  tour = """
+    carnet A home GB expires 2027-12-31
+    items A: cello, harp
+    forms 2027-03-01 A: export 1, import 3, reexport 3, reimport 1
+    exit 2027-03-01 A GB: all
+    entry 2027-03-01 A EU: all
+    plan 2027-03-05 A EU to CH: all
+    plan 2027-03-05 A CH to EU: all
+    plan 2027-03-06 A EU to GB: all
+    exit 2027-03-05 A EU: harp
+    entry 2027-03-05 A CH: all
+    exit 2027-03-05 A CH: all
+    entry 2027-03-05 A EU: harp
+    exit 2027-03-06 A EU: all
+    entry 2027-03-06 A GB: all
+    """
+
+  printed = """
+    Customs report for 2027-03-10
+
+    Itinerary
+    ! 2027-03-05 CH to EU on carnet A: its day has passed, with no entry stamp
+        cello
+
+    Lines marked ! need attention.
+
+    """
+
+  expect_on("2027-03-10", tour, CommandResult { exit_code: 1, stdout: printed })
+}
+
+test "a cello that flew ahead to a day trip needs no entry on the way out" with scenarios {
+  tour = """
+    carnet A home GB expires 2027-12-31
+    items A: cello, harp
+    forms 2027-03-01 A: export 2, import 2, reexport 2, reimport 1
+    plan 2027-03-05 A GB to EU: all
+    plan 2027-03-05 A EU to GB: all
+    exit 2027-03-03 A GB: cello
+    entry 2027-03-03 A EU: cello
+    exit 2027-03-05 A GB: harp
+    entry 2027-03-05 A EU: harp
+    exit 2027-03-05 A EU: all
+    entry 2027-03-05 A GB: all
+    """
+
+  printed = """
+    Customs report for 2027-03-10
+
+    Forms
+      A reexport: 1 unused, 0 needed
+
+    All clear.
+
+    """
+
+  expect_on("2027-03-10", tour, CommandResult { stdout: printed })
 }

@@ -26,6 +26,7 @@ pub proof fn all_clear_is_safe(tour: Tour, today: Date) {
     }
   }
 
+  claim every item, _ in tour.homes { is_back_from_day_trips(item, ahead) }
   claim every item, home in tour.homes { has_sound_stamps(ahead.ledger_of(item, home)) }
   claim every item, home in tour.homes { has_no_idle_settlement(ahead.ledger_of(item, home)) }
   claim every item, home in tour.homes { has_no_idle_extension(ahead.ledger_of(item, home)) }
@@ -46,6 +47,21 @@ pub proof fn all_clear_is_safe(tour: Tour, today: Date) {
 
   prove every item, home in tour.homes { ends_well(item, home, ahead) } by {
     ends_at_home(item, home, report.missing_stamps, ahead, today)
+  }
+}
+
+// If the item was to leave a country and come back on a day that has passed, it has been stamped
+// in there, unless a write-off lists it.
+spec fn is_back_from_day_trips(item: Str, ahead: Forecast) -> Bool {
+  every at, back in ahead.tour.crossings {
+    every earlier, out in ahead.tour.crossings {
+      if earlier < at and out.date == back.date and back.date < ahead.today and out.from == back.to and out.items.has(item) and back.items.has(item) {
+        any stamp in ahead.stamps {
+          forecast.lands(item, stamp, back)
+            or (stamp.direction is :settlement(:written_off, _) and stamp.items.has(item))
+        }
+      }
+    }
   }
 }
 

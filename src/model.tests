@@ -212,8 +212,15 @@ fn outlooks(report: Report) -> List<(Text, Text, Int, Bool)> {
     .sorted()
 }
 
-fn is_accounted_for(item: Str, planned: Crossing, tour: Tour, today: Int) -> Bool {
+fn is_accounted_for(
+  item: Str,
+  planned: Crossing,
+  earlier: [Crossing],
+  tour: Tour,
+  today: Int,
+) -> Bool {
   day = planned.date.day
+  set_out = earlier.any(other => other.from == planned.to and other.items.has(item))
   was_there = clerk_on(day - 1, tour).lines.any(line => {
     line.item == item
       and line.country == planned.to
@@ -225,7 +232,7 @@ fn is_accounted_for(item: Str, planned: Crossing, tour: Tour, today: Int) -> Boo
     line.item == item and line.is_written_off and line.day < day < (line.next_day else 32)
   })
 
-  was_there or was_lost or tour.stamps.any(stamp => {
+  (was_there and not set_out) or was_lost or tour.stamps.any(stamp => {
     (stamp.date.day == day or stamp.date.day == day + 1)
       and stamp.direction is :entry(_)
       and stamp.country == planned.to
@@ -237,8 +244,10 @@ test "the crossings that lack a stamp are the clerk's" (steps: List<Step>, today
   tour = build(steps)
   var expected = List<(Crossing, List<Text>)>()
   for day in 1..today {
-    for planned in tour.crossings.filter(planned => planned.date.day == day) {
-      items = planned.items.keys().filter(item => not is_accounted_for(item, planned, tour, today))
+    plan = tour.crossings.filter(planned => planned.date.day == day)
+    for at, planned in plan {
+      items = planned.items.keys()
+        .filter(item => not is_accounted_for(item, planned, plan[..at], tour, today))
       if not items.is_empty() { expected.push((planned, items)) }
     }
   }

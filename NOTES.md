@@ -19,8 +19,8 @@
    a night crossing or a flight over the date line.
 7. We're never told "All clear" while an item is flagged, overdue or due to leave too late, a stamp
    is missing, a crossing is refused, or forms are short.
-8. We're never told "All clear" while an item lacks the stamp for a crossing whose day has passed,
-   unless a write-off excuses it, or while a form count is being ignored for its date.
+8. We're never told "All clear" while an item lacks the entry for a crossing whose day has passed, the
+   way back included, unless a write-off excuses it, or while a form count is being ignored for its date.
 9. One name on two carnets is never taken for one item unless one carnet replaces the other.
 10. An item has got past one of today's crossings only if it has been at that destination.
 11. A settlement settles only the items listed on it, each for one visit at most, and no entry is
@@ -57,8 +57,8 @@
   attention, and comes first under Forms, once for each carnet and date, in the order written.
 - Crossings that lack a stamp come first under Itinerary, by date and then as written, even if the
   carnet had expired. They move nothing, take no forms and change no other finding.
-- The way back from a day trip needs no entry once its day has passed, as the item began that day at
-  its destination. So with EU to CH stamped, and CH to EU not, the item is taken to be still in CH.
+- An item that's stamped in on a day trip, and written off there, still lacks its entry for the way
+  back, as it turned up that day. Take it off that crossing.
 - The tour has moved on, and an item is "left behind", if more than half of those on its entry stamp
   have gone, or if more than half of the visiting items that have been in that country with it are
   now elsewhere. That needs attention even if its own departure is planned.

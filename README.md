@@ -46,10 +46,10 @@ then one item. Otherwise the line that lists it again is refused.
 
 Once a crossing's day has passed, each item on it needs an entry to the destination, on any carnet,
 dated that day or the next. It needs none if the stamps before that day leave it there, not stamped
-out, and being at home counts. Any other item is reported until the stamp is entered, the plan is
-corrected or a write-off excuses it. That check has two limits. One entry can answer for two crossings
-on the same or neighbouring days. And the way back from a day trip needs no entry, as the item began
-the day there.
+out, and being at home counts. But that's no excuse on the way back: when a crossing of the same date,
+written earlier, starts from there and lists the item, on any carnet. An item that lacks its entry is
+reported until the stamp is entered, the plan is corrected or a write-off excuses it. That check has a
+limit: one entry can answer for two crossings on the same or neighbouring days.
 
 ## Settlements
 `cleared` and `writeoff` take their places among the stamps, and are judged for each item on what
@@ -155,7 +155,7 @@ stamped in there, or is stamped out with no entry to close. That begins a *visit
   finds none.
 - **"All clear"** is given only if all of these hold, leaving aside faults that are settled:
   - No item is flagged, overdue or due to leave too late.
-  - No stamp is missing or late, and no crossing whose day has passed lacks an entry.
+  - No stamp is missing or late, and no crossing whose day has passed lacks an entry, the way back included.
   - No crossing is refused, and every item will be at each border that it has to cross.
   - Every item ends at home or off the tour.
   - No forms are short or need a recount.
@@ -166,8 +166,7 @@ stamped in there, or is stamped out with no entry to close. That begins a *visit
 **The proofs go by the stamps and the plan, and not by where the items really are.** So "All clear" can
 still be given when:
 - a trip was neither planned nor stamped;
-- the way back from a planned day trip wasn't stamped;
-- a planned trip wasn't stamped at all, but another entered the same country that day or the next;
+- a planned crossing wasn't stamped, even a way back, but another entered the same country that day or the next;
 - an item was stamped out long ago and never in, and its next crossing starts from there.
 
 And if the dates put an item's visits in the wrong order, as a stop just before the date line can, it's

@@ -19,10 +19,10 @@ pub proof fn all_clear_is_safe(tour: Tour, today: Date) {
     planned.date < today or forecast.is_allowed(planned, tour)
   }
 
-  claim every planned in tour.crossings {
+  claim every at, planned in tour.crossings {
     planned.date >= today or every item in planned.items {
       tour.homes.get(item) is some(home)
-        and forecast.is_accounted_for(ahead.ledger_of(item, home), planned)
+        and forecast.is_accounted_for(ahead.ledger_of(item, home), tour.crossings, at)
     }
   }
 
@@ -45,6 +45,10 @@ pub proof fn all_clear_is_safe(tour: Tour, today: Date) {
     on_course_leaves_in_time(report.open_entries, item, home, ahead, today)
   }
 
+  prove every item, home in tour.homes { is_back_from_day_trips(item, ahead) } by {
+    ways_back_were_made(item, home, ahead)
+  }
+
   prove every item, home in tour.homes { ends_well(item, home, ahead) } by {
     ends_at_home(item, home, report.missing_stamps, ahead, today)
   }
@@ -55,7 +59,12 @@ pub proof fn all_clear_is_safe(tour: Tour, today: Date) {
 spec fn is_back_from_day_trips(item: Str, ahead: Forecast) -> Bool {
   every at, back in ahead.tour.crossings {
     every earlier, out in ahead.tour.crossings {
-      if earlier < at and out.date == back.date and back.date < ahead.today and out.from == back.to and out.items.has(item) and back.items.has(item) {
+      if earlier < at
+          and out.date == back.date
+          and back.date < ahead.today
+          and out.from == back.to
+          and out.items.has(item)
+          and back.items.has(item) {
         any stamp in ahead.stamps {
           forecast.lands(item, stamp, back)
             or (stamp.direction is :settlement(:written_off, _) and stamp.items.has(item))

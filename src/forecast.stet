@@ -122,12 +122,27 @@ pub proof fn unseen_visit_is_last(ledger: Ledger) {
   }
 }
 
-// On a crossing whose day has passed, the item was there already, or was lost, or else was stamped
-// in on that day or the next, on any carnet.
-pub spec fn is_accounted_for(ledger: Ledger, crossing: Crossing) -> Bool {
-  begins_day_in(crossing.to, ledger, crossing.date)
+// On a crossing whose day has passed, the item went ahead, or was lost, or else was stamped in on
+// that day or the next, on any carnet. The crossings are in the order written.
+pub spec fn is_accounted_for(ledger: Ledger, crossings: [Crossing], at: Int) -> Bool {
+  crossing = crossings.get(at) else return false
+  went_ahead(ledger, crossings, at)
     or was_lost_on(crossing.date, ledger)
     or any stamp in ledger.stamps { lands(ledger.item, stamp, crossing) }
+}
+
+pub spec fn went_ahead(ledger: Ledger, crossings: [Crossing], at: Int) -> Bool {
+  crossing = crossings.get(at) else return false
+  begins_day_in(crossing.to, ledger, crossing.date) and not is_way_back(ledger.item, crossings, at)
+}
+
+// A crossing of the same date, written earlier, starts from this one's destination and lists the
+// item, on any carnet.
+pub spec fn is_way_back(item: Str, crossings: [Crossing], at: Int) -> Bool {
+  back = crossings.get(at) else return false
+  any earlier, out in crossings {
+    earlier < at and out.date == back.date and out.from == back.to and out.items.has(item)
+  }
 }
 
 pub spec fn lands(item: Str, stamp: Stamp, crossing: Crossing) -> Bool {

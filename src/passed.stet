@@ -3,7 +3,7 @@ import time { Date }
 import ./forecast { is_accounted_for, lands }
 import ./history { History, ItemHistory }
 import ./tally { ledger_of }
-import ./tour { Crossing, Stamp, Tour }
+import ./tour { Country, Crossing, Stamp, Tour }
 import ./trail
 
 // A crossing whose day has passed, and those of its items that no stamp or write-off accounts for.
@@ -19,11 +19,12 @@ pub fn unstamped_crossings(tour: Tour, past: History, today: Date) -> List<Unsta
   claim every listed in result { is_real(listed, tour, past.stamps, today) }
 
   positions = positions_of(past)
+  departures = departures_of(tour.crossings)
   var unstamped = List<Unstamped>()
   for at, crossing in tour.crossings {
     invariant every listed in unstamped { is_real(listed, tour, past.stamps, today) }
     invariant every i in 0..at {
-      tour.crossings[i].date >= today or reports(unstamped, tour.crossings[i], tour, past.stamps)
+      tour.crossings[i].date >= today or reports(unstamped, i, tour, past.stamps)
     }
 
     if crossing.date >= today { continue }
@@ -31,9 +32,9 @@ pub fn unstamped_crossings(tour: Tour, past: History, today: Date) -> List<Unsta
       any found in past.items { found.item == item }
     }
 
-    items = unaccounted_items(crossing, past, positions)
+    items = unaccounted_items(tour.crossings, at, departures, past, positions)
     prove every item in crossing.items {
-      items.has(item) == lacks_stamp(item, crossing, tour, past.stamps)
+      items.has(item) == lacks_stamp(item, at, tour, past.stamps)
     }
 
     if not items.is_empty() { unstamped.push(Unstamped { crossing, items }) }
@@ -51,28 +52,53 @@ fn positions_of(past: History) -> Map<Text, Size> {
   positions
 }
 
-fn unaccounted_items(crossing: Crossing, past: History, positions: Map<Text, Size>) -> List<Text> {
-  proved require every at, found in past.items { positions.get(found.item) == at }
-  claim every item in result { crossing.items.has(item) }
-  claim every found in past.items {
-    result.has(found.item)
-      == (crossing.items.has(found.item) and not is_accounted_for(past.ledger_of(found), crossing))
+// The positions of the crossings that start from each country on each day.
+type Departures = Map<(Date, Country), List<Size>>
+
+fn departures_of(crossings: [Crossing]) -> Departures {
+  claim are_departures(result, crossings, crossings.size)
+
+  var departures: Departures = Map()
+  for at, crossing in crossings {
+    invariant are_departures(departures, crossings, at)
+
+    departures.get_or_insert((crossing.date, crossing.from), []).push(at)
   }
 
+  departures
+}
+
+fn unaccounted_items(
+  crossings: [Crossing],
+  at: Size,
+  departures: Departures,
+  past: History,
+  positions: Map<Text, Size>,
+) -> List<Text> {
+  proved require at < crossings.size, are_departures(departures, crossings, crossings.size)
+  proved require every i, found in past.items { positions.get(found.item) == i }
+  claim every item in result { crossings[at].items.has(item) }
+  claim every found in past.items {
+    result.has(found.item)
+      == (crossings[at].items.has(found.item)
+        and not is_accounted_for(past.ledger_of(found), crossings, at))
+  }
+
+  crossing = crossings[at]
   var items = List<Text>()
   candidates = not_stamped_in(crossing, past.stamps)
-  for at, item in candidates {
+  for done, item in candidates {
     invariant every found in past.items {
       items.has(found.item)
-        == (candidates[..at].has(found.item)
-          and not forecast.begins_day_in(crossing.to, past.ledger_of(found), crossing.date)
+        == (candidates[..done].has(found.item)
+          and not forecast.went_ahead(past.ledger_of(found), crossings, at)
           and not forecast.was_lost_on(crossing.date, past.ledger_of(found)))
     }
 
     found = past.items[positions[item]]
-    if not was_there_already(found, crossing, past) and not was_lost(found, crossing.date, past) {
-      items.push(item)
-    }
+    went_ahead =
+      was_there_already(found, crossing, past) and not is_way_back(item, crossings, at, departures)
+    if not went_ahead and not was_lost(found, crossing.date, past) { items.push(item) }
   }
 
   items
@@ -114,6 +140,15 @@ fn was_there_already(found: ItemHistory, crossing: Crossing, past: History) -> B
   stay.country == crossing.to and not has_left
 }
 
+// An earlier crossing of the same day was to take the item out of this one's destination.
+fn is_way_back(item: Str, crossings: [Crossing], at: Size, departures: Departures) -> Bool {
+  proved require are_departures(departures, crossings, crossings.size)
+  claim result == forecast.is_way_back(item, crossings, at)
+
+  ways_out = departures.get((crossings[at].date, crossings[at].to)) else return false
+  ways_out.any(out => out < at and crossings[out].items.has(item))
+}
+
 // A write-off may come long after the loss, so it covers all the days between two sightings.
 fn was_lost(found: ItemHistory, day: Date, past: History) -> Bool {
   spec ledger = past.ledger_of(found)
@@ -127,20 +162,34 @@ fn was_lost(found: ItemHistory, day: Date, past: History) -> Bool {
   day < seen.date
 }
 
+spec fn are_departures(departures: Departures, crossings: [Crossing], until: Int) -> Bool {
+  0 <= until <= crossings.size
+    and (every key, listed in departures {
+      every at in listed {
+        at < until and key == (crossings[at].date, crossings[at].from)
+      }
+    })
+    and every at in 0..until {
+      departures.get((crossings[at].date, crossings[at].from)) is some(listed)
+        and any own in listed { own == at }
+    }
+}
+
 pub spec fn has_every_unstamped(
   unstamped: [Unstamped],
   tour: Tour,
   stamps: [Stamp],
   today: Date,
 ) -> Bool {
-  every planned in tour.crossings {
-    planned.date >= today or reports(unstamped, planned, tour, stamps)
+  every at, planned in tour.crossings {
+    planned.date >= today or reports(unstamped, at, tour, stamps)
   }
 }
 
-spec fn reports(unstamped: [Unstamped], planned: Crossing, tour: Tour, stamps: [Stamp]) -> Bool {
+spec fn reports(unstamped: [Unstamped], at: Int, tour: Tour, stamps: [Stamp]) -> Bool {
+  planned = tour.crossings.get(at) else return false
   every item in planned.items {
-    not lacks_stamp(item, planned, tour, stamps) or any listed in unstamped {
+    not lacks_stamp(item, at, tour, stamps) or any listed in unstamped {
       identical(listed.crossing, planned) and listed.items.has(item)
     }
   }
@@ -149,14 +198,15 @@ spec fn reports(unstamped: [Unstamped], planned: Crossing, tour: Tour, stamps: [
 // The crossing was planned for a day that has passed, and each of these items does lack its stamp.
 pub spec fn is_real(listed: Unstamped, tour: Tour, stamps: [Stamp], today: Date) -> Bool {
   listed.crossing.date < today
-    and (any planned in tour.crossings { identical(listed.crossing, planned) })
     and not listed.items.is_empty()
-    and every item in listed.items {
-      listed.crossing.items.has(item) and lacks_stamp(item, listed.crossing, tour, stamps)
+    and any at, planned in tour.crossings {
+      identical(listed.crossing, planned) and every item in listed.items {
+        planned.items.has(item) and lacks_stamp(item, at, tour, stamps)
+      }
     }
 }
 
-spec fn lacks_stamp(item: Str, crossing: Crossing, tour: Tour, stamps: [Stamp]) -> Bool {
+spec fn lacks_stamp(item: Str, at: Int, tour: Tour, stamps: [Stamp]) -> Bool {
   tour.homes.get(item) is some(home)
-    and not is_accounted_for(ledger_of(item, home, stamps, tour), crossing)
+    and not is_accounted_for(ledger_of(item, home, stamps, tour), tour.crossings, at)
 }

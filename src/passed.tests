@@ -70,3 +70,26 @@ test "a write-off doesn't stamp the item out of a crossing's destination" {
   stamps = [entry(2, "JP", "harp"), writeoff(3, "JP", "harp"), entry(5, "US", "harp")]
   expect lacking(to_japan(), stamps).is_empty()
 }
+
+// Returns the items that lack a stamp for the way home from JP, on 31 March.
+fn not_home(plan: [Crossing], stamps: [Stamp] = []) -> List<Text> {
+  tour = tour_with(stamps, plan)
+  unstamped_crossings(tour, History.of(tour, march(31)), march(31))
+    .filter(listed => listed.crossing.to == "GB")
+    .flat_map(listed => listed.items)
+}
+
+test "a way back follows a crossing from there, of the same date and item, on any carnet" {
+  back = crossing(5, "JP", "GB", "harp tuba")
+  expect not_home([crossing(5, "GB", each("JP", "US"), "harp", on: "B"), back]) == ["harp"]
+  expect not_home([back, to_japan()]).is_empty()
+  expect not_home([back, to_japan(), back]) == ["harp"]
+  expect not_home([crossing(each(4, 6), "GB", "JP", "harp"), back]).is_empty()
+  expect not_home([crossing(5, "US", "JP", "harp"), back]).is_empty()
+}
+
+test "a write-off excuses the way back, unless the item turned up that day" {
+  day_trip = [to_japan(), crossing(5, "JP", "GB", "harp")]
+  expect not_home(day_trip, [writeoff(9, "GB", "harp")]).is_empty()
+  expect not_home(day_trip, [entry(5, "JP", "harp"), writeoff(9, "JP", "harp")]) == ["harp"]
+}

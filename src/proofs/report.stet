@@ -179,12 +179,18 @@ proof fn no_item_is_misplaced(legs: [Leg], ahead: Forecast) {
 
 proof fn passed_crossings_were_made(tour: Tour, stamps: [Stamp], today: Date) {
   require passed.has_every_unstamped([], tour, stamps, today)
-  claim every planned in tour.crossings {
+  claim every at, planned in tour.crossings {
     planned.date >= today or every item in planned.items {
       tour.homes.get(item) is some(home)
-        and forecast.is_accounted_for(ledger_of(item, home, stamps, tour), planned)
+        and forecast.is_accounted_for(ledger_of(item, home, stamps, tour), tour.crossings, at)
     }
   }
+}
+
+proof fn ways_back_were_made(item: Str, home: Country, ahead: Forecast) {
+  require ahead.tour.homes.get(item) == home
+  require passed.has_every_unstamped([], ahead.tour, ahead.stamps, ahead.today)
+  claim is_back_from_day_trips(item, ahead)
 }
 
 proof fn every_settlement_applied(listed: [settlements.Outcome], past: History, tour: Tour) {

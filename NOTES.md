@@ -33,6 +33,7 @@
     was then on.
 15. We're never told "All clear" while an extension is dated after today, or lists an item for which it
     found nothing.
+16. An item that's in a country now never counts as gone from it.
 
 ## Other rules
 - Items are told apart by their exact names. Two carnets that both replace a third don't replace each
@@ -91,8 +92,9 @@
   all passed crossings until it turns up again.
 - An exit can't close an entry that a settlement has closed. It closes an older one, or else it lacks
   its entry, and the item has then turned up again.
-- For "left behind", a visit that a write-off closed counts neither as staying nor as gone, nor in
-  its stamp's total. One that was stamped out before the write-off still counts as gone.
+- For "left behind", each item counts by its latest visit to that country, on any carnet. If a write-off
+  closed that visit, it counts neither as staying nor as gone, nor in the total. One that was stamped
+  out before the write-off still counts as gone.
 - An extension counts among the stamps as a settlement does. It applies if the item last turned up in
   its country, abroad and on its carnet, and that visit is still open, even overdue. The last to apply
   takes the place of the entry's `until`, even if it's sooner. It takes no form, and closes and moves

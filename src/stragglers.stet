@@ -5,31 +5,31 @@ import ./trail { Stay }
 
 // Returns the positions of the entry stamps whose remaining items have been left behind. Each is
 // judged by the rest of its stamp, and also by all that have been in the country since, because an
-// item that flew ahead has a stamp to itself.
+// item that flew ahead has a stamp to itself. Both go by each item's latest visit to the country.
 pub fn entries_left_behind(past: History) -> Set<Size> {
-  var on_entry = Map<Size, Int>(), in_country = Map<Country, Int>()
-  var written_off = Map<Size, Int>()
+  var entries = Set<Size>(), in_country = Map<Country, Set<Text>>()
   for found in past.items {
     for owed in found.obligations.filter(owed => owed.seen_next is none) {
-      on_entry.increment(owed.entry)
-      in_country.increment(past.stamps[owed.entry].country)
-    }
-
-    for stay in found.stays {
-      if is_closed_by_write_off(stay) and stay.entry is some(entry) { written_off.increment(entry) }
+      entries.add(owed.entry)
+      in_country.get_or_insert(past.stamps[owed.entry].country, Set()).add(found.item)
     }
   }
 
-  departures = Map.of(in_country.keys(), country => {
-    (country, past.items.filter_map(found => gone_at(found, country)))
-  })
-
   var left_behind = Set<Size>()
-  for entry, still_there in on_entry {
-    stamp = past.stamps[entry]
-    gone_since = departures[stamp.country].count(at => at > entry)
-    total = stamp.items.size - (written_off.get(entry) else 0)
-    if still_there * 2 < total or gone_since > in_country[stamp.country] { left_behind.add(entry) }
+  for country, present in in_country {
+    var departures = Map<Text, Size>()
+    for found in past.items {
+      if gone_at(found, country) is some(at) { departures[found.item] = at }
+    }
+
+    for entry in entries {
+      stamp = past.stamps[entry]
+      if stamp.country != country { continue }
+      gone = stamp.items.count(item => departures.has(item))
+      still_there = stamp.items.count(item => present.has(item))
+      gone_since = departures.count((_, at) => at > entry)
+      if gone > still_there or gone_since > present.size { left_behind.add(entry) }
+    }
   }
 
   left_behind

@@ -1145,3 +1145,42 @@ test "nor are they when the rest move to a replacement carnet" with scenarios {
 
   expect_on("2027-03-10", tour, CommandResult { stdout: printed })
 }
+
+test "an extension that runs past its carnet says when that expires" with scenarios {
+  tour = """
+    carnet A home GB expires 2027-03-22
+    items A: cello, harp
+    forms 2027-03-01 A: export 1, import 1, reexport 1, reimport 1
+    exit 2027-03-08 A GB: all
+    entry 2027-03-09 A JP until 2027-03-19: all
+    extended 2027-03-16 A JP until 2027-03-22 ref E-3: all
+    extended 2027-03-17 A JP until 2027-03-30 ref E-4: all
+    plan 2027-03-22 A JP to GB: all
+    """
+
+  printed = """
+    Customs report for 2027-03-20
+
+    Open obligations
+      JP since 2027-03-09 on carnet A, leave by 2027-03-22: leaves on 2027-03-22
+        cello, harp
+
+    Settlements
+      2027-03-16 JP on carnet A, ref E-3: extended to 2027-03-22
+        cello, harp
+      2027-03-17 JP on carnet A, ref E-4: extended to 2027-03-30, but the carnet expires on 2027-03-22
+        cello, harp
+
+    Itinerary
+      2027-03-22 JP to GB on carnet A: allowed
+
+    Forms
+      A reexport: 1 unused, 1 needed
+      A reimport: 1 unused, 1 needed
+
+    All clear.
+
+    """
+
+  expect_on("2027-03-20", tour, CommandResult { stdout: printed })
+}

@@ -378,3 +378,27 @@ test "a trail doesn't show an extension" {
   expect trail_text(History.of(tour_with(stamps), march(10)), "harp")
     == trail_text(History.of(tour_with(stamps[..1]), march(10)), "harp")
 }
+
+test "an extension's line gives the real deadline, and the expiry only if that cuts it short" {
+  (book, expires) = each(("A", 20), ("B", 31))
+  (day, until) = (each(18, 21), each(18..=23))
+  if until < day { return }
+  tour = tour_with([
+    entry(1, "JP", "harp", on: book),
+    extended(day, "JP", "harp tuba", until, on: book),
+    extended(23, "JP", "harp", until: 30, on: book),
+  ])
+
+  report = Report.of(tour, march(22))
+  deadline = report.open_entries[0].obligation.deadline
+  warning = if until > expires { ", but the carnet expires on {deadline}" } else { "" }
+  expect report_text(report).contains("""
+    Settlements
+      {march(day)} JP on carnet {book}, ref E-1: extended to {march(until)}{warning}
+        harp
+    ! {march(day)} JP on carnet {book}, ref E-1: nothing to extend
+        tuba
+    ! 2027-03-23 JP on carnet {book}, ref E-1: dated after today, and isn't used
+        harp
+    """)
+}

@@ -1,10 +1,7 @@
 # Notes
 
 ## Open questions about the spec
-- **Can an extension run past its carnet's expiry?** The ticket says that `until` becomes the deadline,
-  but rule 5 says that we're never told we have longer than the carnet allows. The rule is kept. Such
-  an extension applies, and Settlements records the date that the officer wrote, but the deadline stops
-  at the expiry. The alternatives are to mark that line as needing attention, or to change rule 5.
+None.
 
 ## Rules that must always hold
 1. An exit closes only the items listed on it.

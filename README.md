@@ -82,7 +82,8 @@ that visit is still open, even overdue. `until` then becomes that visit's deadli
 and for late exits. The last extension to apply counts, even if its `until` is sooner. But **no deadline
 is later than the carnet's expiry,** whatever date the extension has.
 
-The report lists it among the settlements, with the date that the officer wrote. It needs attention if
+The report lists it among the settlements, with the date that the officer wrote. If that's after the
+expiry, the line adds `but the carnet expires on` and that day. An extension needs attention only if
 it's dated after today, and so isn't used, or if it found nothing to extend for an item. It takes no
 form, closes nothing and moves nothing, and `--item` doesn't show it.
 

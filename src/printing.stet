@@ -102,7 +102,7 @@ fn lateness_text(late: LateExit) -> Text {
 fn settlements_section(report: Report) -> Section {
   var section = Section { title: "Settlements" }
   for at, outcome in report.settlements {
-    (heading, done, not_done) = settlement_words(outcome.settlement)
+    (heading, done, not_done) = settlement_words(outcome.settlement, report.past)
     if not outcome.settled.is_empty() {
       section.add("{heading}: {done}", outcome.settled, is_problem: false, source: at)
     }
@@ -113,7 +113,7 @@ fn settlements_section(report: Report) -> Section {
   }
 
   for at, settlement in report.future_settlements {
-    (heading, _, _) = settlement_words(settlement)
+    (heading, _, _) = settlement_words(settlement, report.past)
     section.add("{heading}: dated after today, and isn't used", settlement.items.keys(), source: at)
   }
 
@@ -121,12 +121,15 @@ fn settlements_section(report: Report) -> Section {
 }
 
 // Returns a settlement's heading, and what's said of the items that it did and didn't apply to.
-fn settlement_words(stamp: Stamp) -> (Text, Text, Text) {
+fn settlement_words(stamp: Stamp, past: History) -> (Text, Text, Text) {
   place = "{stamp.date} {stamp.country} on carnet {stamp.carnet}"
   match stamp.direction {
     :settlement(kind, reference) => ("{place}, ref {reference}", kind.words, "nothing to settle")
-    :extension(until, reference) =>
-      ("{place}, ref {reference}", "extended to {until}", "nothing to extend")
+    :extension(until, reference) => {
+      expires = past.carnets[stamp.carnet].expires
+      warning: Text = if until > expires { ", but the carnet expires on {expires}" } else { "" }
+      ("{place}, ref {reference}", "extended to {until}{warning}", "nothing to extend")
+    }
     :entry(_) | :exit => panic("only settlements and extensions are listed here")
   }
 }

@@ -86,6 +86,26 @@ test "a day trip back is still to come after a crossing of any length, even an u
   expect stamps_needed(from_japan(ferry, plan)) == [(true, true), (true, true)]
 }
 
+test "so it is when yesterday's crossing got both its stamps after midnight" {
+  plan = [
+    crossing(9, "JP", "KR", "harp"),
+    crossing(10, "KR", "JP", "harp"),
+    crossing(10, "JP", "KR", "harp"),
+  ]
+  expect stamps_needed(from_japan(day_trip()[..2], plan)) == [(true, true), (true, true)]
+}
+
+test "an item that made yesterday's crossing can fly straight back ahead of the rest" {
+  yesterday = day_trip().map(stamp => Stamp { ..stamp, date: march(9) })
+  plan = [
+    crossing(9, "JP", "KR", "harp"),
+    crossing(10, "KR", "JP", "harp"),
+    crossing(10, "JP", "KR", "harp"),
+  ]
+  expect stamps_needed(from_japan(yesterday + day_trip()[..2], plan))
+    == [(false, false), (false, false)]
+}
+
 test "a cello that flew ahead may come back today, or go on overnight" {
   (day, to) = each((10, "KR"), (9, "US"))
   stamps = [exit(day, "JP", "cello"), entry(10, to, "cello")]

@@ -392,6 +392,7 @@ table Timing       | planned: Int | leaves: Int | lands: Int {
   at_once          | 0            | 0           | 0
   next_day         | 1            | 1           | 1
   overnight        | 0            | 0           | 1
+  after_midnight   | 0            | 1           | 1
   dated_by_arrival | 1            | 0           | 1
 }
 
@@ -410,7 +411,16 @@ test "just the forms that are still to be stamped are needed, after a night cros
 
   for latest, stamp in stamps {
     tour.add_stamp(stamp)
-    for stock in Report.of(tour, stamp.date).stocks.filter(stock => stock.carnet == "B") {
+    report = Report.of(tour, stamp.date)
+
+    // Until it has its entry, a crossing whose day has passed needs attention, and takes no forms.
+    planned = tour.crossings[latest / 2]
+    if stamp.direction is :exit and planned.date < stamp.date {
+      expect not report.is_all_clear()
+      continue
+    }
+
+    for stock in report.stocks.filter(stock => stock.carnet == "B") {
       expect stock.needed == stamps[latest + 1..].count(next => form_of(next) == stock.form)
     }
   }

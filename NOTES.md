@@ -1,7 +1,11 @@
 # Notes
 
 ## Open questions about the spec
-None.
+- **Should a crossing whose day has passed need forms while it's under way?** It takes none, as the
+  owner asked. So between midnight and a night crossing's entry, Forms needs too few, against rule 6. The
+  crossing itself needs attention meanwhile, so the report isn't "All clear".
+- **Should one entry still answer for two crossings?** A night ferry's entry to NO on the 9th also answers
+  for the way back to NO from that day's trip, against the point of rule 8. The owner has kept that limit.
 
 ## Rules that must always hold
 1. An exit closes only the items listed on it.
@@ -68,8 +72,10 @@ None.
 - Today's crossings are matched, in order, with the borders that each item has crossed today, so a
   day trip that's over isn't expected again. An item that began the day at a crossing's destination
   is taken to have flown ahead, once it has gone on as planned.
-- An item didn't fly ahead if it crossed overnight from that destination to the crossing's start: it was
-  stamped out before today, and next turned up there. The crossing is then still to be made.
+- An item didn't fly ahead if it crossed overnight from that destination straight to the crossing's
+  start. The crossing is then still to be made. Overnight means that it was stamped out before today, or
+  else that it's stamped in today, its last crossing of yesterday has that route, and before today it
+  had left the start no more often than planned. So keep the passed crossings in the journal, and true.
 - An item that won't be at a crossing's start, on its carnet, is reported there, and is then
   assumed to have caught up. That crossing doesn't close its entry.
 - A refused crossing moves nothing and takes no forms. A shortage of forms refuses nothing.

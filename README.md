@@ -168,6 +168,8 @@ stamped in there, or is stamped out with no entry to close. That begins a *visit
 still be given when:
 - a trip was neither planned nor stamped;
 - a planned crossing wasn't stamped, even a way back, but another entered the same country that day or the next;
+- a day trip back follows a night crossing that got both its stamps after midnight, and the plan lacks
+  that crossing, or an earlier one out of the country where it landed. The trip is then taken as made;
 - an item was stamped out long ago and never in, and its next crossing starts from there.
 
 And if the dates put an item's visits in the wrong order, as a stop just before the date line can, it's
@@ -180,6 +182,8 @@ That those are the customs officer's rules can't be proved, so examples and a cl
 
 These are only tested, by examples and on generated tours:
 - Reading the journal, including which items `all` stands for.
+- That the rules for today's crossings and for the date line give the forms that a tour really needs
+  and has left, after a night crossing too.
 - The command's arguments, local date and errors.
 - The rest of the printed report, including its dates, figures and `!` marks, and `--item`.
 - Which items are "left behind" when the tour moves on, and that "All clear" is given when nothing is

@@ -14,7 +14,7 @@ pub spec fn Forecast.is_behind(self, item: Str, at: Int) -> Bool {
 }
 
 pub spec fn Forecast.travel_of(self, item: Str, home: Country) -> Travel {
-  Travel { ledger: @ledger_of(item, home), plan: @plan, today: @today }
+  Travel { ledger: @ledger_of(item, home), written: @tour.crossings, plan: @plan, today: @today }
 }
 
 pub spec fn Forecast.ledger_of(self, item: Str, home: Country) -> Ledger {

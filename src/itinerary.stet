@@ -69,7 +69,7 @@ pub fn Itinerary.of(tour: Tour, past: History, today: Date) -> Itinerary {
   var places = present_places(past)
   var first_moves = Map<Text, FirstMove>(), legs = List<Leg>()
   remaining = remaining_crossings(tour, today)
-  behind = so_far.crossings_behind(past, remaining, today)
+  behind = so_far.crossings_behind(tour.crossings, past, remaining, today)
   spec ahead = Forecast { tour, stamps: past.stamps, plan: remaining, today }
   prove skips_as_stamped(behind, ahead)
   for at, crossing in remaining {

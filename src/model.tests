@@ -256,10 +256,21 @@ test "the crossings that lack a stamp are the clerk's" (steps: List<Step>, today
   expect report.unstamped.map(listed => (listed.crossing, listed.items)) == expected
 }
 
-test "a crossing whose day has passed changes no other finding" (steps: List<Step>, today: Day) {
-  to_come = steps.filter(step => not (step is :plan(day, _, _, _, _) and day < today))
+test "a crossing whose day has passed changes no other finding, unless it landed today" (
+  steps: List<Step>,
+  today: Day,
+) {
+  kept = steps.filter(step => {
+    :plan(day, _, to, _, _) = step else return true
+    day >= today
+      or (day == today - 1
+        and steps.any(
+          other => other is :stamp_in(on, land, _, _, _) and on == today and land == to
+        ))
+  })
+
   expect Report { ..Report.of(build(steps), march(today)), unstamped: [] }
-    == Report.of(build(to_come), march(today))
+    == Report { ..Report.of(build(kept), march(today)), unstamped: [] }
 }
 
 test "the nearest deadline comes first" (steps: List<Step>, today: Day) {

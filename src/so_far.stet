@@ -5,33 +5,46 @@ part proofs/so_far
 import time { Date }
 import ./forecast
 import ./history { History, ItemHistory }
-import ./tour { Country, Crossing }
+import ./tour { Country, Crossing, Stamp }
 import ./trail { Stay, start_of }
 import ./travel { Travel }
 
 // For each item, returns how many crossings at the start of the plan are behind it. The plan is in
-// order, from today on.
-pub fn crossings_behind(past: History, plan: [Crossing], today: Date) -> Map<Text, Size> {
+// order, from today on. `written` has all the tour's crossings, in the order entered.
+pub fn crossings_behind(
+  written: [Crossing],
+  past: History,
+  plan: [Crossing],
+  today: Date,
+) -> Map<Text, Size> {
   claim are_all_todays(result, plan, today)
   claim every found in past.items {
     result.get(found.item) is some(count)
-      and is_as_stamped(count, Travel { ledger: past.ledger_of(found), plan, today })
+      and is_as_stamped(count, Travel { ledger: past.ledger_of(found), written, plan, today })
   }
 
-  Map.of(past.items, found => (found.item, count_behind(found, past, plan, today)))
+  Map.of(past.items, found => (found.item, count_behind(found, written, past, plan, today)))
 }
 
 // Follows the item's stays from the start of the day, and matches each of its crossings with a
 // later step from one stay to the next, until there's one that it hasn't made.
-fn count_behind(found: ItemHistory, past: History, plan: [Crossing], today: Date) -> Size {
-  spec travel = Travel { ledger: past.ledger_of(found), plan, today }
+fn count_behind(
+  found: ItemHistory,
+  written: [Crossing],
+  past: History,
+  plan: [Crossing],
+  today: Date,
+) -> Size {
+  spec travel = Travel { ledger: past.ledger_of(found), written, plan, today }
   proved require is_trail_for(found.stays, travel)
   claim are_due(plan, result, today)
   claim is_as_stamped(result, travel)
 
   stays = found.stays
   is_on_its_way = stays[stays.size - 1].exit is some(exit) and past.stamps[exit].date == today
-  var here = found.last_stay_before(today, past)
+  overnight = found.last_stay_before(today, past)
+  landed_in = night_crossing_to(found, overnight, written, past, today)
+  var here = overnight
   var count: Size = 0
   for at, crossing in plan {
     invariant here < stays.size and start_of(stays, here) >= travel.overnight_visit()
@@ -45,9 +58,10 @@ fn count_behind(found: ItemHistory, past: History, plan: [Crossing], today: Date
     if crossing.date > today { break }
     if not crossing.items.has(found.item) { continue }
 
-    // It flew ahead. That only puts the crossing behind it once it's known to have gone on.
+    // It flew ahead, unless it left overnight for where this crossing starts. Flying ahead only
+    // puts the crossing behind it once it's known to have gone on.
     if stays[here].country == crossing.to
-        and not crossed_overnight(found, here, crossing.from, past, today) {
+        and not (here == overnight and landed_in == crossing.from) {
       if here == stays.size - 1 and is_on_its_way { count = at + 1 }
       continue
     }
@@ -63,22 +77,75 @@ fn count_behind(found: ItemHistory, past: History, plan: [Crossing], today: Date
   count
 }
 
-// The item went straight from this stay to the country, and set out before today.
-fn crossed_overnight(
+// Returns where the item went from this stay, if it set out before today or was due to.
+fn night_crossing_to(
   found: ItemHistory,
   here: Size,
-  to: Country,
+  written: [Crossing],
   past: History,
   today: Date,
-) -> Bool {
+) -> Country? {
   spec ledger = past.ledger_of(found)
   proved require trail.is_trail_of(found.stays, ledger), here < found.stays.size
-  claim result == travel.crossed_overnight(ledger, start_of(found.stays, here), to, today)
+  claim every to: Country {
+    (result == to)
+      == travel.crossed_overnight(ledger, start_of(found.stays, here), to, written, today)
+  }
 
   proof trail.stay_is_visit(here, found.stays, ledger, past.stamps.size)
   proof history.next_stay_is_next_sighting(here, found.stays, ledger, past.stamps.size)
-  if found.stays.get(here + 1)?.country != to { return false }
-  found.stays[here].exit is some(exit) and past.stamps[exit].date < today
+  stay = found.stays[here]
+  next = try found.stays.get(here + 1)
+  if stay.exit is some(exit) and past.stamps[exit].date < today { return next.country }
+  if next.entry is not none
+      and was_due_to_cross(stay.country, next.country, found.item, written, past, today) {
+    return next.country
+  }
+
+  none
+}
+
+// The item's last crossing of yesterday was by this route, and wasn't made by midnight. If it had
+// been, and the item had then flown ahead, it would have left `to` more often than planned.
+fn was_due_to_cross(
+  from: Country,
+  to: Country,
+  item: Str,
+  written: [Crossing],
+  past: History,
+  today: Date,
+) -> Bool {
+  claim result == travel.was_due_to_cross(from, to, item, written, past.stamps, today)
+
+  last = written.find_last_where(
+    crossing => time.days_between(crossing.date, today) == 1 and crossing.items.has(item)
+  ) else return false
+  written[last].from == from
+    and written[last].to == to
+    and not has_left_unplanned(to, item, written, past.stamps, today)
+}
+
+fn has_left_unplanned(
+  country: Country,
+  item: Str,
+  written: [Crossing],
+  stamps: [Stamp],
+  today: Date,
+) -> Bool {
+  claim result == travel.has_left_unplanned(country, item, written, stamps, today)
+
+  planned = written.count(crossing => {
+    crossing.date < today and crossing.from == country and crossing.items.has(item)
+  })
+
+  stamped = stamps.count(stamp => {
+    stamp.date < today
+      and stamp.direction is :exit
+      and stamp.country == country
+      and stamp.items.has(item)
+  })
+
+  stamped > planned
 }
 
 // Returns the first stay after this one that the item came to by the crossing's route.

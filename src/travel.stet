@@ -5,10 +5,11 @@
 import time { Date }
 import ./forecast { last_sighting, stamps_before }
 import ./tally { Ledger }
-import ./tour { Country, Crossing }
+import ./tour { Country, Crossing, Stamp }
 
-// One item, with the stamps up to today and the crossings from today on, both in order.
-pub spec data Travel { ledger: Ledger, plan: [Crossing], today: Date }
+// One item, with the stamps up to today and the crossings from today on, both in order. `written`
+// has all the tour's crossings, in the order entered.
+pub spec data Travel { ledger: Ledger, written: [Crossing], plan: [Crossing], today: Date }
 
 // The stamps show that the item has made the crossing at this position in the plan, or a later one.
 pub spec fn Travel.has_got_past(self, at: Int) -> Bool {
@@ -40,22 +41,75 @@ pub spec fn Travel.visit_before(self, at: Int) -> Int? {
 // This visit is to the crossing's destination, and the item didn't leave it overnight for the
 // start.
 spec fn Travel.flew_ahead(self, crossing: Crossing, visit: Int) -> Bool {
-  @country_of(visit) == crossing.to and not crossed_overnight(@ledger, visit, crossing.from, @today)
+  @country_of(visit) == crossing.to
+    and not (visit == @overnight_visit()
+      and crossed_overnight(@ledger, visit, crossing.from, @written, @today))
 }
 
-// It was stamped out of this visit before today, and next turned up in the country.
-pub spec fn crossed_overnight(ledger: Ledger, visit: Int, to: Country, today: Date) -> Bool {
-  goes_on_to(ledger, visit, to)
-    and any exit, stamp in ledger.stamps { ledger.ends_visit(visit, exit) and stamp.date < today }
-}
+// After this visit, the item next turned up in the country. Either it was stamped out before today,
+// or it was stamped in for yesterday's crossing.
+pub spec fn crossed_overnight(
+  ledger: Ledger,
+  visit: Int,
+  to: Country,
+  written: [Crossing],
+  today: Date,
+) -> Bool {
+  from = ledger.stamps.get(visit)?.country else ledger.home
+  had_left = any exit, stamp in ledger.stamps {
+    ledger.ends_visit(visit, exit) and stamp.date < today
+  }
 
-spec fn goes_on_to(ledger: Ledger, visit: Int, country: Country) -> Bool {
+  was_due = was_due_to_cross(from, to, ledger.item, written, ledger.stamps, today)
   any next, stamp in ledger.stamps {
     visit < next
       and ledger.turns_up(next)
       and ledger.is_unseen(visit, next)
-      and stamp.country == country
+      and stamp.country == to
+      and (had_left or (was_due and ledger.enters(next)))
   }
+}
+
+// The item's last crossing of yesterday has this route, and it hasn't gone on from there unplanned.
+pub spec fn was_due_to_cross(
+  from: Country,
+  to: Country,
+  item: Str,
+  written: [Crossing],
+  stamps: [Stamp],
+  today: Date,
+) -> Bool {
+  not has_left_unplanned(to, item, written, stamps, today) and any at, last in written {
+    is_yesterdays(last, item, today)
+      and last.from == from
+      and last.to == to
+      and every later in at + 1..written.size { not is_yesterdays(written[later], item, today) }
+  }
+}
+
+// Before today, it was stamped out of the country more often than planned.
+pub spec fn has_left_unplanned(
+  country: Country,
+  item: Str,
+  written: [Crossing],
+  stamps: [Stamp],
+  today: Date,
+) -> Bool {
+  planned = written.count(
+    crossing => crossing.date < today and crossing.from == country and crossing.items.has(item)
+  )
+  stamped = stamps.count(stamp => {
+    stamp.date < today
+      and stamp.direction is :exit
+      and stamp.country == country
+      and stamp.items.has(item)
+  })
+
+  stamped > planned
+}
+
+spec fn is_yesterdays(crossing: Crossing, item: Str, today: Date) -> Bool {
+  time.days_between(crossing.date, today) == 1 and crossing.items.has(item)
 }
 
 // The first visit from this position on that the item came to by the crossing's route.

@@ -61,6 +61,15 @@ awk '$1 == "entry" && $4 != "GB:" { place = "A " substr($4, 1, 2); $0 = "entry "
 test "$(grep -c ': extended to ' report)" = 1500
 test "$(tail -n 1 report)" = "All clear."
 
+# All 1,000 items make 1,000 day trips from home, and none is stamped.
+awk '$1 == "carnet" || $1 == "items" { print }
+  $1 == "entry" && ++n <= 1000 { print "plan " $2 " A GB to EU: all\nplan " $2 " A EU to GB: all" }' large.tour > trips.tour
+
+code=0
+"$PROGRAM" trips.tour --today 2027-01-01 > report || code=$?
+test "$code" = 1
+test "$(grep -c 'EU to GB on carnet A: its day has passed' report)" = 1000
+
 # These zones are a day apart. The date is read twice, in case midnight passes in between.
 for zone in EAST-12 WEST+12; do
   before=$(TZ=$zone date +%F)

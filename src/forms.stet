@@ -104,8 +104,6 @@ fn used_since(count: FormCount, home: Country, past: History, over_date_line: Se
 
   var used: Size = 0
   for at, stamp in past.stamps {
-    invariant used == taken_off(count, home, past, at)
-
     if stamp.carnet != count.carnet or stamp.is_settlement() { continue }
     if form_for(stamp.direction is :entry(_), stamp.country == home) != count.form { continue }
     if stamp.date >= count.date

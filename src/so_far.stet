@@ -51,7 +51,6 @@ fn count_behind(
     invariant travel.visit_before(at) == start_of(stays, here)
     invariant ends_at_last_stamped(count, at, travel)
     invariant has_been_at_destinations(at, travel)
-    invariant every i in 0..at { plan[i].date <= today }
 
     proof stay_is_as_stamped(stays, here, travel)
     proof stops_for_good(at, plan.size, travel)

@@ -58,7 +58,8 @@
 - A form count that's dated after today isn't used, so before a tour, date it today. It needs
   attention, and comes first under Forms, once for each carnet and date, in the order written.
 - Crossings that lack a stamp come first under Itinerary, by date and then as written, even if the
-  carnet had expired. They move nothing, take no forms and change no other finding.
+  carnet had expired. They move nothing, take no forms and change no other finding, except that they
+  count as planned in telling a night crossing from flying ahead.
 - An item that's stamped in on a day trip, and written off there, still lacks its entry for the way
   back, as it turned up that day. Take it off that crossing.
 - The tour has moved on, and an item is "left behind", if more than half of those on its entry stamp

@@ -156,7 +156,8 @@ stamped in there, or is stamped out with no entry to close. That begins a *visit
   finds none.
 - **"All clear"** is given only if all of these hold, leaving aside faults that are settled:
   - No item is flagged, overdue or due to leave too late.
-  - No stamp is missing or late, and no crossing whose day has passed lacks an entry, the way back included.
+  - No stamp is missing or late, and no crossing whose day has passed lacks an entry, the way back
+    included.
   - No crossing is refused, and every item will be at each border that it has to cross.
   - Every item ends at home or off the tour.
   - No forms are short or need a recount.
@@ -167,7 +168,8 @@ stamped in there, or is stamped out with no entry to close. That begins a *visit
 **The proofs go by the stamps and the plan, and not by where the items really are.** So "All clear" can
 still be given when:
 - a trip was neither planned nor stamped;
-- a planned crossing wasn't stamped, even a way back, but another entered the same country that day or the next;
+- a planned crossing wasn't stamped, even a way back, but another entered the same country that day or
+  the next;
 - a day trip back follows a night crossing that got both its stamps after midnight, and the plan lacks
   that crossing, or an earlier one out of the country where it landed. The trip is then taken as made;
 - an item was stamped out long ago and never in, and its next crossing starts from there.

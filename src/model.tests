@@ -256,17 +256,24 @@ test "the crossings that lack a stamp are the clerk's" (steps: List<Step>, today
   expect report.unstamped.map(listed => (listed.crossing, listed.items)) == expected
 }
 
-test "a crossing whose day has passed changes no other finding, unless it landed today" (
+test "a crossing whose day has passed changes no other finding, unless one landed today" (
   steps: List<Step>,
   today: Day,
 ) {
+  entered = steps.filter_map(step => if step is :stamp_in(day, land, _, _, _) and day == today {
+    land
+  } else {
+    none
+  })
+
+  landed = entered.filter(
+    land => steps.any(step => step is :plan(day, _, to, _, _) and day == today - 1 and to == land)
+  )
+
+  // Yesterday's crossings, and any out of that country, tell a late landing from flying ahead.
   kept = steps.filter(step => {
-    :plan(day, _, to, _, _) = step else return true
-    day >= today
-      or (day == today - 1
-        and steps.any(
-          other => other is :stamp_in(on, land, _, _, _) and on == today and land == to
-        ))
+    :plan(day, from, _, _, _) = step else return true
+    day >= today or (day == today - 1 and not landed.is_empty()) or landed.has(from)
   })
 
   expect Report { ..Report.of(build(steps), march(today)), unstamped: [] }

@@ -1,40 +1,31 @@
 # Notes
 
-## Open questions about the spec
-- **Should a crossing whose day has passed need forms while it's under way?** It takes none, as the
-  owner asked. So between midnight and a night crossing's entry, Forms needs too few, against rule 6. The
-  crossing itself needs attention meanwhile, so the report isn't "All clear".
-- **Should one entry still answer for two crossings?** A night ferry's entry to NO on the 9th also answers
-  for the way back to NO from that day's trip, against the point of rule 8. The owner has kept that limit.
-
 ## Rules that must always hold
 1. An exit closes only the items listed on it.
-2. Each of those is closed against exactly one earlier entry, in that country and on that carnet.
-   If there's none, the entry stamp is reported as missing, until that visit is cleared.
-3. An item that was stamped into a country stays on the report until it's stamped out, or that visit
-   is settled. If it turns up somewhere else first, it's flagged in the old country.
+2. Each of those is closed against exactly one earlier entry, in that country and, abroad, on that
+   carnet. If there's none, the entry stamp is reported as missing, until that visit is cleared. No
+   entry is ever closed twice, by exits or settlements.
+3. An item that was stamped into a foreign country stays on the report until it's stamped out, or that
+   visit is settled. If it turns up somewhere else first, it's flagged in the old country. While it's
+   still inside, only an exit or a write-off takes it off, and being cleared never does.
 4. A planned crossing is refused if its carnet will have expired, and for no other reason.
 5. We're never told that we have longer to leave than the entry stamp or the carnet allows. An
    extension amends the date on the entry stamp, and never the carnet's.
-6. We're never told that there are enough forms when the itinerary needs more than are left, even after
-   a night crossing or a flight over the date line.
-7. We're never told "All clear" while an item is flagged, overdue or due to leave too late, a stamp
-   is missing, a crossing is refused, or forms are short.
-8. We're never told "All clear" while an item lacks the entry for a crossing whose day has passed, the
-   way back included, unless a write-off excuses it, or while a form count is being ignored for its date.
+6. We're never told that there are enough forms when the crossings from today on need more than are
+   left, even after a flight over the date line, or after a night crossing if the passed crossings are
+   in the plan. A crossing whose day has passed takes no forms, even while it's under way.
+7. We're never told "All clear" while an item is flagged, overdue or due to leave too late, a stamp is
+   missing, a crossing is refused, or forms are short. Nor are we while a form count, a settlement or an
+   extension is dated after today, or a settlement or an extension lists an item for which it found
+   nothing.
+8. We're never told "All clear" while an item on a crossing whose day has passed has no entry to the
+   destination on that day or the next. Only a write-off excuses it, or having begun the day there,
+   which is no excuse on the way back. One entry can answer for two crossings.
 9. One name on two carnets is never taken for one item unless one carnet replaces the other.
 10. An item has got past one of today's crossings only if it has been at that destination.
-11. A settlement settles only the items listed on it, each for one visit at most, and no entry is
-    ever closed twice.
-12. An item that's still inside a country leaves the open obligations only by an exit or a write-off,
-    never by being cleared.
-13. We're never told "All clear" while a settlement is dated after today, or lists an item for which
-    it found nothing.
-14. An extension changes the deadline only for the items listed on it, and only for the visit that each
-    was then on.
-15. We're never told "All clear" while an extension is dated after today, or lists an item for which it
-    found nothing.
-16. An item that's in a country now never counts as gone from it.
+11. A settlement or an extension applies only to the items listed on it, each for one visit at most. For
+    an extension, that's the visit that the item was then on.
+12. An item that's in a country now never counts as gone from it.
 
 ## Other rules
 - Items are told apart by their exact names. Two carnets that both replace a third don't replace each

@@ -1,18 +1,8 @@
 // These tests run the real main on a simulated machine.
 import server/scenarios { CommandResult, run_command, write_file }
+import ./command { carnet_a, expect_on, spring, with_tool }
 
-const spring: Str = embed "../examples/spring.tour"
 const spring_report: Str = embed "../examples/spring.report"
-
-fn with_tool(scene: fn()) {
-  scenarios.run(main, autostart: false, files: [("spring.tour", spring)], scene)
-}
-
-fn expect_on(today: Str, tour: Str, expected: CommandResult) {
-  with_tool(() => {
-    expect run_command("- --today {today}", input: tour) == expected
-  })
-}
 
 test "a tour with problems exits with 1" with scenarios {
   with_tool(() => {
@@ -61,8 +51,7 @@ test "one item's trail shows which stamps were paired" with scenarios {
 }
 
 test "a crossing whose day has passed with no stamps needs attention" with scenarios {
-  tour = """
-    carnet A home GB expires 2027-12-31
+  tour = carnet_a + """
     items A: cello, harp
     forms 2027-03-01 A: export 1, import 1, reexport 1, reimport 1
     plan 2027-03-05 A GB to JP: all
@@ -91,8 +80,7 @@ test "a crossing whose day has passed with no stamps needs attention" with scena
 }
 
 test "an item may make a crossing early or a day late, but no later" with scenarios {
-  tour = """
-    carnet A home GB expires 2027-12-31
+  tour = carnet_a + """
     items A: cello, harp, oboe, tuba, viola
     forms 2027-02-01 A: export 4, import 4, reexport 1, reimport 1
     # A side trip that nobody had stamped.
@@ -183,8 +171,7 @@ test "an item can move along a chain of carnets that replace each other" with sc
 }
 
 test "two cases of one name don't pass for one" with scenarios {
-  tour = """
-    carnet A home GB expires 2027-12-31
+  tour = carnet_a + """
     items A: cello, trunk
     forms 2027-03-01 A: export 1, import 1, reexport 1, reimport 1
     carnet B home GB expires 2027-12-31
@@ -200,8 +187,7 @@ test "two cases of one name don't pass for one" with scenarios {
 }
 
 test "a form count that's dated after today is pointed out, and isn't used" with scenarios {
-  tour = """
-    carnet A home GB expires 2027-12-31
+  tour = carnet_a + """
     items A: cello, harp
     forms 2027-03-01 A: export 1, import 1, reexport 1, reimport 1
     forms 2028-03-01 A: import 0, reexport 0
@@ -234,8 +220,7 @@ test "a form count that's dated after today is pointed out, and isn't used" with
 }
 
 test "a trip to another country doesn't stand for today's crossing" with scenarios {
-  tour = """
-    carnet A home GB expires 2027-12-31
+  tour = carnet_a + """
     items A: cello, harp
     forms 2027-03-01 A: export 1, import 2, reexport 2, reimport 1
     exit 2027-03-01 A GB: all
@@ -272,8 +257,7 @@ test "a trip to another country doesn't stand for today's crossing" with scenari
 }
 
 test "an exit on an earlier day doesn't stand for today's crossing" with scenarios {
-  tour = """
-    carnet A home GB expires 2027-12-31
+  tour = carnet_a + """
     items A: cello, harp
     forms 2027-03-01 A: export 1, import 2, reexport 2, reimport 1
     exit 2027-03-01 A GB: all
@@ -308,8 +292,7 @@ test "an exit on an earlier day doesn't stand for today's crossing" with scenari
 }
 
 test "an item on its way back hasn't got past that crossing" with scenarios {
-  tour = """
-    carnet A home GB expires 2027-12-31
+  tour = carnet_a + """
     items A: cello, harp
     forms 2027-03-01 A: export 1, import 2, reexport 2, reimport 1
     exit 2027-03-01 A GB: all
@@ -341,8 +324,7 @@ test "an item on its way back hasn't got past that crossing" with scenarios {
 }
 
 test "settling a missing exit, a late exit and a theft brings back \"All clear\"" with scenarios {
-  tour = """
-    carnet A home GB expires 2027-12-31
+  tour = carnet_a + """
     items A: cello, harp, piccolo, violin, timpani
     forms 2027-03-01 A: export 1, import 3, reexport 3, reimport 1
     plan 2027-03-01 A GB to EU: all
@@ -383,8 +365,7 @@ test "settling a missing exit, a late exit and a theft brings back \"All clear\"
 
 test "one clearance settles one visit, and one that's dated after today settles none"
     with scenarios {
-  tour = """
-    carnet A home GB expires 2027-12-31
+  tour = carnet_a + """
     items A: cello, harp
     forms 2027-03-01 A: export 1, import 5, reexport 5, reimport 1
     exit 2027-03-01 A GB: all
@@ -438,8 +419,7 @@ test "one clearance settles one visit, and one that's dated after today settles 
 }
 
 test "an exit after a clearance lacks its entry" with scenarios {
-  tour = """
-    carnet A home GB expires 2027-12-31
+  tour = carnet_a + """
     items A: piccolo
     forms 2027-03-01 A: export 1, import 2, reexport 2, reimport 1
     exit 2027-03-01 A GB: all
@@ -470,8 +450,7 @@ test "an exit after a clearance lacks its entry" with scenarios {
 }
 
 test "a crossing that lists only what's written off has nothing to carry" with scenarios {
-  tour = """
-    carnet A home GB expires 2027-12-31
+  tour = carnet_a + """
     items A: cello, harp, celesta
     forms 2027-03-01 A: export 1, import 1, reexport 1, reimport 1
     exit 2027-03-01 A GB: all
@@ -509,8 +488,7 @@ test "a crossing that lists only what's written off has nothing to carry" with s
 
 test "a write-off leaves a late exit, and finds nothing where the item has moved on"
     with scenarios {
-  tour = """
-    carnet A home GB expires 2027-12-31
+  tour = carnet_a + """
     items A: cello, harp, trunk
     forms 2027-03-01 A: export 1, import 1, reexport 1, reimport 1
     plan 2027-03-10 A JP to GB: all
@@ -553,8 +531,7 @@ test "a write-off leaves a late exit, and finds nothing where the item has moved
 }
 
 test "a violin that's found is back on the tour" with scenarios {
-  tour = """
-    carnet A home GB expires 2027-12-31
+  tour = carnet_a + """
     items A: cello, violin
     forms 2027-03-01 A: export 1, import 4, reexport 3, reimport 1
     plan 2027-03-08 A JP to US: all
@@ -599,8 +576,7 @@ test "a violin that's found is back on the tour" with scenarios {
 }
 
 test "an item's trail shows what was cleared and written off" with scenarios {
-  tour = """
-    carnet A home GB expires 2027-12-31
+  tour = carnet_a + """
     items A: viola
     entry 2027-03-01 A EU: all
     exit 2027-03-05 A EU: all
@@ -629,8 +605,7 @@ test "an item's trail shows what was cleared and written off" with scenarios {
 }
 
 test "a settlement without a reference is refused" with scenarios {
-  tour = """
-    carnet A home GB expires 2027-12-31
+  tour = carnet_a + """
     items A: cello
     exit 2027-03-01 A GB: all
     entry 2027-03-01 A JP: all
@@ -641,8 +616,7 @@ test "a settlement without a reference is refused" with scenarios {
   expect_on("2027-03-20", tour, CommandResult { exit_code: 2, stderr: refusal })
 }
 
-const in_tokyo = """
-  carnet A home GB expires 2027-12-31
+const in_tokyo = carnet_a + """
   items A: cello, harp, timpani
   forms 2027-03-01 A: export 1, import 1, reexport 1, reimport 1
   exit 2027-03-08 A GB: all
@@ -751,8 +725,7 @@ test "late exits, and what there is to clear, go by the extension" with scenario
 }
 
 test "the extension with the later date counts, even if it gives less time" with scenarios {
-  tour = """
-    carnet A home GB expires 2027-12-31
+  tour = carnet_a + """
     items A: cello, harp, timpani
     forms 2027-03-01 A: export 1, import 1, reexport 1, reimport 1
     exit 2027-03-08 A GB: all
@@ -834,8 +807,7 @@ test "there's nothing to extend for an item that's lost, gone or at home" with s
 }
 
 test "an extension reaches neither a later visit nor another carnet" with scenarios {
-  tour = """
-    carnet A home GB expires 2027-12-31
+  tour = carnet_a + """
     items A: cello, harp, timpani
     forms 2027-03-01 A: export 1, import 3, reexport 3, reimport 1
     exit 2027-03-08 A GB: all
@@ -891,8 +863,7 @@ test "an extension without a last day is refused" with scenarios {
 }
 
 test "a day trip after a night ferry is still to be made" with scenarios {
-  tour = """
-    carnet A home GB expires 2027-12-31
+  tour = carnet_a + """
     items A: cello, harp
     forms 2027-03-01 A: export 1, import 2, reexport 2, reimport 1
     exit 2027-03-01 A GB: all
@@ -930,8 +901,7 @@ test "a day trip after a night ferry is still to be made" with scenarios {
 }
 
 test "so is its way back, once the way out is stamped" with scenarios {
-  tour = """
-    carnet A home GB expires 2027-12-31
+  tour = carnet_a + """
     items A: cello, harp
     forms 2027-03-01 A: export 1, import 4, reexport 4, reimport 1
     exit 2027-03-01 A GB: all
@@ -971,8 +941,7 @@ test "so is its way back, once the way out is stamped" with scenarios {
 }
 
 test "a form that was used across the date line is taken off the count" with scenarios {
-  tour = """
-    carnet A home GB expires 2027-12-31
+  tour = carnet_a + """
     items A: cello, harp
     exit 2027-03-01 A GB: all
     entry 2027-03-02 A NZ: all
@@ -1007,8 +976,7 @@ test "a form that was used across the date line is taken off the count" with sce
 }
 
 test "the way back from a day trip needs its entry" with scenarios {
-  tour = """
-    carnet A home GB expires 2027-12-31
+  tour = carnet_a + """
     items A: cello, harp
     forms 2027-03-01 A: export 1, import 3, reexport 3, reimport 1
     exit 2027-03-01 A GB: all
@@ -1039,8 +1007,7 @@ test "the way back from a day trip needs its entry" with scenarios {
 }
 
 test "a cello that flew ahead to a day trip needs no entry on the way out" with scenarios {
-  tour = """
-    carnet A home GB expires 2027-12-31
+  tour = carnet_a + """
     items A: cello, harp
     forms 2027-03-01 A: export 2, import 2, reexport 2, reimport 1
     plan 2027-03-05 A GB to EU: all
@@ -1067,8 +1034,7 @@ test "a cello that flew ahead to a day trip needs no entry on the way out" with 
 }
 
 test "the timpani aren't left behind once the rest have come back" with scenarios {
-  tour = """
-    carnet A home GB expires 2027-12-31
+  tour = carnet_a + """
     items A: cello, harp, timpani
     exit 2027-03-01 A GB: all
     entry 2027-03-01 A EU: all
@@ -1105,8 +1071,7 @@ test "the timpani aren't left behind once the rest have come back" with scenario
 }
 
 test "nor are they when the rest move to a replacement carnet" with scenarios {
-  tour = """
-    carnet A home GB expires 2027-12-31
+  tour = carnet_a + """
     items A: cello, harp, timpani
     forms 2027-03-01 A: export 1, import 1, reexport 2, reimport 1
     exit 2027-03-01 A GB: all

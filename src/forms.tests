@@ -1,3 +1,5 @@
+import server/scenarios { CommandResult }
+import ./command { carnet_a, expect_on }
 import ./history { History }
 import ./itinerary { Itinerary }
 import ./samples { cleared, crossing, entry, exit, march, tour_with, writeoff }
@@ -85,4 +87,72 @@ test "a count that the stamps contradict has to be made again" {
 
 test "forms can only be counted in a known carnet" {
   expect import_stock([imports(1, 1, on: "Z")]) fails :unknown_carnet("Z")
+}
+
+test "a form count that's dated after today is pointed out, and isn't used" with scenarios {
+  tour = carnet_a + """
+    items A: cello, harp
+    forms 2027-03-01 A: export 1, import 1, reexport 1, reimport 1
+    forms 2028-03-01 A: import 0, reexport 0
+    forms 2027-03-02 A: export 2
+    forms 2028-03-01 A: reimport 0
+    plan 2027-03-05 A GB to JP: all
+    plan 2027-03-20 A JP to GB: all
+    """
+
+  printed = """
+    Customs report for 2027-03-01
+
+    Itinerary
+      2027-03-05 GB to JP on carnet A: allowed
+      2027-03-20 JP to GB on carnet A: allowed
+
+    Forms
+    ! A: the count of 2028-03-01 is dated after today, and isn't used
+    ! A: the count of 2027-03-02 is dated after today, and isn't used
+      A export: 1 unused, 1 needed
+      A import: 1 unused, 1 needed
+      A reexport: 1 unused, 1 needed
+      A reimport: 1 unused, 1 needed
+
+    Lines marked ! need attention.
+
+    """
+
+  expect_on("2027-03-01", tour, CommandResult { exit_code: 1, stdout: printed })
+}
+
+test "a form that was used across the date line is taken off the count" with scenarios {
+  tour = carnet_a + """
+    items A: cello, harp
+    exit 2027-03-01 A GB: all
+    entry 2027-03-02 A NZ: all
+    forms 2027-03-16 A: import 1, reexport 3, reimport 1
+    exit 2027-03-16 A NZ: all
+    entry 2027-03-15 A US: all
+    plan 2027-03-20 A US to CA: all
+    plan 2027-03-25 A CA to GB: all
+    """
+
+  printed = """
+    Customs report for 2027-03-17
+
+    Open obligations
+      US since 2027-03-15 on carnet A, leave by 2027-12-31: leaves on 2027-03-20
+        cello, harp
+
+    Itinerary
+      2027-03-20 US to CA on carnet A: allowed
+      2027-03-25 CA to GB on carnet A: allowed
+
+    Forms
+    ! A import: 0 unused, 1 needed, so 1 short from 2027-03-20
+      A reexport: 2 unused, 2 needed
+      A reimport: 1 unused, 1 needed
+
+    Lines marked ! need attention.
+
+    """
+
+  expect_on("2027-03-17", tour, CommandResult { exit_code: 1, stdout: printed })
 }

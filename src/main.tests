@@ -50,175 +50,6 @@ test "one item's trail shows which stamps were paired" with scenarios {
   })
 }
 
-test "a crossing whose day has passed with no stamps needs attention" with scenarios {
-  tour = carnet_a + """
-    items A: cello, harp
-    forms 2027-03-01 A: export 1, import 1, reexport 1, reimport 1
-    plan 2027-03-05 A GB to JP: all
-    plan 2027-03-20 A JP to GB: all
-    """
-
-  printed = """
-    Customs report for 2027-03-10
-
-    Itinerary
-    ! 2027-03-05 GB to JP on carnet A: its day has passed, with no entry stamp
-        cello, harp
-      2027-03-20 JP to GB on carnet A: already there
-
-    Forms
-      A export: 1 unused, 0 needed
-      A import: 1 unused, 0 needed
-      A reexport: 1 unused, 0 needed
-      A reimport: 1 unused, 0 needed
-
-    Lines marked ! need attention.
-
-    """
-
-  expect_on("2027-03-10", tour, CommandResult { exit_code: 1, stdout: printed })
-}
-
-test "an item may make a crossing early or a day late, but no later" with scenarios {
-  tour = carnet_a + """
-    items A: cello, harp, oboe, tuba, viola
-    forms 2027-02-01 A: export 4, import 4, reexport 1, reimport 1
-    # A side trip that nobody had stamped.
-    plan 2027-03-08 A EU to CH: harp, tuba
-    plan 2027-03-08 A CH to EU: harp, tuba
-    # The cello went well ahead, the oboe came a day late, and the viola two days late.
-    plan 2027-03-01 A GB to EU: all
-    exit 2027-02-10 A GB: cello
-    entry 2027-02-10 A EU: cello
-    exit 2027-03-01 A GB: harp, tuba
-    entry 2027-03-01 A EU: harp, tuba
-    exit 2027-03-02 A GB: oboe
-    entry 2027-03-02 A EU: oboe
-    exit 2027-03-03 A GB: viola
-    entry 2027-03-03 A EU: viola
-    plan 2027-03-20 A EU to GB: all
-    """
-
-  printed = """
-    Customs report for 2027-03-09
-
-    Open obligations
-      EU since 2027-02-10 on carnet A, leave by 2027-12-31: leaves on 2027-03-20
-        cello
-      EU since 2027-03-01 on carnet A, leave by 2027-12-31: leaves on 2027-03-20
-        harp, tuba
-      EU since 2027-03-02 on carnet A, leave by 2027-12-31: leaves on 2027-03-20
-        oboe
-      EU since 2027-03-03 on carnet A, leave by 2027-12-31: leaves on 2027-03-20
-        viola
-
-    Itinerary
-    ! 2027-03-01 GB to EU on carnet A: its day has passed, with no entry stamp
-        viola
-    ! 2027-03-08 EU to CH on carnet A: its day has passed, with no entry stamp
-        harp, tuba
-    ! 2027-03-08 CH to EU on carnet A: its day has passed, with no entry stamp
-        harp, tuba
-      2027-03-20 EU to GB on carnet A: allowed
-
-    Forms
-      A reexport: 1 unused, 1 needed
-      A reimport: 1 unused, 1 needed
-
-    Lines marked ! need attention.
-
-    """
-
-  expect_on("2027-03-09", tour, CommandResult { exit_code: 1, stdout: printed })
-}
-
-test "an item can move along a chain of carnets that replace each other" with scenarios {
-  tour = """
-    carnet A home GB expires 2027-03-15
-    items A: cello, harp
-    carnet B home GB expires 2027-03-31 replaces A
-    items B: harp
-    carnet C home GB expires 2027-12-31 replaces B
-    items C: cello, harp
-    forms 2027-03-01 C: import 1, reexport 1, reimport 1
-    plan 2027-03-01 A GB to JP: all
-    exit 2027-03-01 A GB: all
-    entry 2027-03-02 A JP: all
-    exit 2027-03-09 A JP: all
-    entry 2027-03-09 C JP: all
-    plan 2027-04-20 C JP to GB: all
-    """
-
-  printed = """
-    Customs report for 2027-03-10
-
-    Open obligations
-      JP since 2027-03-09 on carnet C, leave by 2027-12-31: leaves on 2027-04-20
-        cello, harp
-
-    Itinerary
-      2027-04-20 JP to GB on carnet C: allowed
-
-    Forms
-      C reexport: 1 unused, 1 needed
-      C reimport: 1 unused, 1 needed
-
-    All clear.
-
-    """
-
-  expect_on("2027-03-10", tour, CommandResult { stdout: printed })
-}
-
-test "two cases of one name don't pass for one" with scenarios {
-  tour = carnet_a + """
-    items A: cello, trunk
-    forms 2027-03-01 A: export 1, import 1, reexport 1, reimport 1
-    carnet B home GB expires 2027-12-31
-    items B: trunk
-    plan 2027-03-05 A GB to JP: all
-    plan 2027-03-05 B GB to JP: all
-    plan 2027-03-20 A JP to GB: all
-    plan 2027-03-20 B JP to GB: all
-    """
-
-  stderr = "customs: line 5: trunk is also on carnet A, and neither replaces the other\n"
-  expect_on("2027-03-01", tour, CommandResult { exit_code: 2, stderr })
-}
-
-test "a form count that's dated after today is pointed out, and isn't used" with scenarios {
-  tour = carnet_a + """
-    items A: cello, harp
-    forms 2027-03-01 A: export 1, import 1, reexport 1, reimport 1
-    forms 2028-03-01 A: import 0, reexport 0
-    forms 2027-03-02 A: export 2
-    forms 2028-03-01 A: reimport 0
-    plan 2027-03-05 A GB to JP: all
-    plan 2027-03-20 A JP to GB: all
-    """
-
-  printed = """
-    Customs report for 2027-03-01
-
-    Itinerary
-      2027-03-05 GB to JP on carnet A: allowed
-      2027-03-20 JP to GB on carnet A: allowed
-
-    Forms
-    ! A: the count of 2028-03-01 is dated after today, and isn't used
-    ! A: the count of 2027-03-02 is dated after today, and isn't used
-      A export: 1 unused, 1 needed
-      A import: 1 unused, 1 needed
-      A reexport: 1 unused, 1 needed
-      A reimport: 1 unused, 1 needed
-
-    Lines marked ! need attention.
-
-    """
-
-  expect_on("2027-03-01", tour, CommandResult { exit_code: 1, stdout: printed })
-}
-
 test "a trip to another country doesn't stand for today's crossing" with scenarios {
   tour = carnet_a + """
     items A: cello, harp
@@ -399,99 +230,6 @@ test "so is its way back, once the way out is stamped" with scenarios {
     """
 
   expect_on("2027-03-09", tour, CommandResult { stdout: printed })
-}
-
-test "a form that was used across the date line is taken off the count" with scenarios {
-  tour = carnet_a + """
-    items A: cello, harp
-    exit 2027-03-01 A GB: all
-    entry 2027-03-02 A NZ: all
-    forms 2027-03-16 A: import 1, reexport 3, reimport 1
-    exit 2027-03-16 A NZ: all
-    entry 2027-03-15 A US: all
-    plan 2027-03-20 A US to CA: all
-    plan 2027-03-25 A CA to GB: all
-    """
-
-  printed = """
-    Customs report for 2027-03-17
-
-    Open obligations
-      US since 2027-03-15 on carnet A, leave by 2027-12-31: leaves on 2027-03-20
-        cello, harp
-
-    Itinerary
-      2027-03-20 US to CA on carnet A: allowed
-      2027-03-25 CA to GB on carnet A: allowed
-
-    Forms
-    ! A import: 0 unused, 1 needed, so 1 short from 2027-03-20
-      A reexport: 2 unused, 2 needed
-      A reimport: 1 unused, 1 needed
-
-    Lines marked ! need attention.
-
-    """
-
-  expect_on("2027-03-17", tour, CommandResult { exit_code: 1, stdout: printed })
-}
-
-test "the way back from a day trip needs its entry" with scenarios {
-  tour = carnet_a + """
-    items A: cello, harp
-    forms 2027-03-01 A: export 1, import 3, reexport 3, reimport 1
-    exit 2027-03-01 A GB: all
-    entry 2027-03-01 A EU: all
-    plan 2027-03-05 A EU to CH: all
-    plan 2027-03-05 A CH to EU: all
-    plan 2027-03-06 A EU to GB: all
-    exit 2027-03-05 A EU: harp
-    entry 2027-03-05 A CH: all
-    exit 2027-03-05 A CH: all
-    entry 2027-03-05 A EU: harp
-    exit 2027-03-06 A EU: all
-    entry 2027-03-06 A GB: all
-    """
-
-  printed = """
-    Customs report for 2027-03-10
-
-    Itinerary
-    ! 2027-03-05 CH to EU on carnet A: its day has passed, with no entry stamp
-        cello
-
-    Lines marked ! need attention.
-
-    """
-
-  expect_on("2027-03-10", tour, CommandResult { exit_code: 1, stdout: printed })
-}
-
-test "a cello that flew ahead to a day trip needs no entry on the way out" with scenarios {
-  tour = carnet_a + """
-    items A: cello, harp
-    forms 2027-03-01 A: export 2, import 2, reexport 2, reimport 1
-    plan 2027-03-05 A GB to EU: all
-    plan 2027-03-05 A EU to GB: all
-    exit 2027-03-03 A GB: cello
-    entry 2027-03-03 A EU: cello
-    exit 2027-03-05 A GB: harp
-    entry 2027-03-05 A EU: harp
-    exit 2027-03-05 A EU: all
-    entry 2027-03-05 A GB: all
-    """
-
-  printed = """
-    Customs report for 2027-03-10
-
-    Forms
-      A reexport: 1 unused, 0 needed
-
-    All clear.
-
-    """
-
-  expect_on("2027-03-10", tour, CommandResult { stdout: printed })
 }
 
 test "the timpani aren't left behind once the rest have come back" with scenarios {

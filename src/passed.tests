@@ -1,3 +1,5 @@
+import server/scenarios { CommandResult }
+import ./command { carnet_a, expect_on }
 import ./samples { cleared, crossing, entry, exit, march, tour_with, writeoff }
 
 // Returns the items that lack a stamp for this crossing on 31 March.
@@ -92,4 +94,144 @@ test "a write-off excuses the way back, unless the item turned up that day" {
   day_trip = [to_japan(), crossing(5, "JP", "GB", "harp")]
   expect not_home(day_trip, [writeoff(9, "GB", "harp")]).is_empty()
   expect not_home(day_trip, [entry(5, "JP", "harp"), writeoff(9, "JP", "harp")]) == ["harp"]
+}
+
+test "a crossing whose day has passed with no stamps needs attention" with scenarios {
+  tour = carnet_a + """
+    items A: cello, harp
+    forms 2027-03-01 A: export 1, import 1, reexport 1, reimport 1
+    plan 2027-03-05 A GB to JP: all
+    plan 2027-03-20 A JP to GB: all
+    """
+
+  printed = """
+    Customs report for 2027-03-10
+
+    Itinerary
+    ! 2027-03-05 GB to JP on carnet A: its day has passed, with no entry stamp
+        cello, harp
+      2027-03-20 JP to GB on carnet A: already there
+
+    Forms
+      A export: 1 unused, 0 needed
+      A import: 1 unused, 0 needed
+      A reexport: 1 unused, 0 needed
+      A reimport: 1 unused, 0 needed
+
+    Lines marked ! need attention.
+
+    """
+
+  expect_on("2027-03-10", tour, CommandResult { exit_code: 1, stdout: printed })
+}
+
+test "an item may make a crossing early or a day late, but no later" with scenarios {
+  tour = carnet_a + """
+    items A: cello, harp, oboe, tuba, viola
+    forms 2027-02-01 A: export 4, import 4, reexport 1, reimport 1
+    # A side trip that nobody had stamped.
+    plan 2027-03-08 A EU to CH: harp, tuba
+    plan 2027-03-08 A CH to EU: harp, tuba
+    # The cello went well ahead, the oboe came a day late, and the viola two days late.
+    plan 2027-03-01 A GB to EU: all
+    exit 2027-02-10 A GB: cello
+    entry 2027-02-10 A EU: cello
+    exit 2027-03-01 A GB: harp, tuba
+    entry 2027-03-01 A EU: harp, tuba
+    exit 2027-03-02 A GB: oboe
+    entry 2027-03-02 A EU: oboe
+    exit 2027-03-03 A GB: viola
+    entry 2027-03-03 A EU: viola
+    plan 2027-03-20 A EU to GB: all
+    """
+
+  printed = """
+    Customs report for 2027-03-09
+
+    Open obligations
+      EU since 2027-02-10 on carnet A, leave by 2027-12-31: leaves on 2027-03-20
+        cello
+      EU since 2027-03-01 on carnet A, leave by 2027-12-31: leaves on 2027-03-20
+        harp, tuba
+      EU since 2027-03-02 on carnet A, leave by 2027-12-31: leaves on 2027-03-20
+        oboe
+      EU since 2027-03-03 on carnet A, leave by 2027-12-31: leaves on 2027-03-20
+        viola
+
+    Itinerary
+    ! 2027-03-01 GB to EU on carnet A: its day has passed, with no entry stamp
+        viola
+    ! 2027-03-08 EU to CH on carnet A: its day has passed, with no entry stamp
+        harp, tuba
+    ! 2027-03-08 CH to EU on carnet A: its day has passed, with no entry stamp
+        harp, tuba
+      2027-03-20 EU to GB on carnet A: allowed
+
+    Forms
+      A reexport: 1 unused, 1 needed
+      A reimport: 1 unused, 1 needed
+
+    Lines marked ! need attention.
+
+    """
+
+  expect_on("2027-03-09", tour, CommandResult { exit_code: 1, stdout: printed })
+}
+
+test "the way back from a day trip needs its entry" with scenarios {
+  tour = carnet_a + """
+    items A: cello, harp
+    forms 2027-03-01 A: export 1, import 3, reexport 3, reimport 1
+    exit 2027-03-01 A GB: all
+    entry 2027-03-01 A EU: all
+    plan 2027-03-05 A EU to CH: all
+    plan 2027-03-05 A CH to EU: all
+    plan 2027-03-06 A EU to GB: all
+    exit 2027-03-05 A EU: harp
+    entry 2027-03-05 A CH: all
+    exit 2027-03-05 A CH: all
+    entry 2027-03-05 A EU: harp
+    exit 2027-03-06 A EU: all
+    entry 2027-03-06 A GB: all
+    """
+
+  printed = """
+    Customs report for 2027-03-10
+
+    Itinerary
+    ! 2027-03-05 CH to EU on carnet A: its day has passed, with no entry stamp
+        cello
+
+    Lines marked ! need attention.
+
+    """
+
+  expect_on("2027-03-10", tour, CommandResult { exit_code: 1, stdout: printed })
+}
+
+test "a cello that flew ahead to a day trip needs no entry on the way out" with scenarios {
+  tour = carnet_a + """
+    items A: cello, harp
+    forms 2027-03-01 A: export 2, import 2, reexport 2, reimport 1
+    plan 2027-03-05 A GB to EU: all
+    plan 2027-03-05 A EU to GB: all
+    exit 2027-03-03 A GB: cello
+    entry 2027-03-03 A EU: cello
+    exit 2027-03-05 A GB: harp
+    entry 2027-03-05 A EU: harp
+    exit 2027-03-05 A EU: all
+    entry 2027-03-05 A GB: all
+    """
+
+  printed = """
+    Customs report for 2027-03-10
+
+    Forms
+      A reexport: 1 unused, 0 needed
+
+    All clear.
+
+    """
+
+  expect_on("2027-03-10", tour, CommandResult { stdout: printed })
 }

@@ -1,3 +1,5 @@
+import server/scenarios { CommandResult }
+import ./command { carnet_a, expect_on }
 import ./generated { Few }
 import ./samples { crossing, entry, exit, extended, march, small_tour }
 
@@ -107,4 +109,58 @@ test "stamps and crossings are kept even after the carnet has expired" {
   tour.add_stamp(entry(25, "JP", "cello", until: 25))
   tour.plan(crossing(26, "JP", "GB", "cello"))
   expect tour.stamps.size == 1 and tour.crossings.size == 1
+}
+
+test "an item can move along a chain of carnets that replace each other" with scenarios {
+  tour = """
+    carnet A home GB expires 2027-03-15
+    items A: cello, harp
+    carnet B home GB expires 2027-03-31 replaces A
+    items B: harp
+    carnet C home GB expires 2027-12-31 replaces B
+    items C: cello, harp
+    forms 2027-03-01 C: import 1, reexport 1, reimport 1
+    plan 2027-03-01 A GB to JP: all
+    exit 2027-03-01 A GB: all
+    entry 2027-03-02 A JP: all
+    exit 2027-03-09 A JP: all
+    entry 2027-03-09 C JP: all
+    plan 2027-04-20 C JP to GB: all
+    """
+
+  printed = """
+    Customs report for 2027-03-10
+
+    Open obligations
+      JP since 2027-03-09 on carnet C, leave by 2027-12-31: leaves on 2027-04-20
+        cello, harp
+
+    Itinerary
+      2027-04-20 JP to GB on carnet C: allowed
+
+    Forms
+      C reexport: 1 unused, 1 needed
+      C reimport: 1 unused, 1 needed
+
+    All clear.
+
+    """
+
+  expect_on("2027-03-10", tour, CommandResult { stdout: printed })
+}
+
+test "two cases of one name don't pass for one" with scenarios {
+  tour = carnet_a + """
+    items A: cello, trunk
+    forms 2027-03-01 A: export 1, import 1, reexport 1, reimport 1
+    carnet B home GB expires 2027-12-31
+    items B: trunk
+    plan 2027-03-05 A GB to JP: all
+    plan 2027-03-05 B GB to JP: all
+    plan 2027-03-20 A JP to GB: all
+    plan 2027-03-20 B JP to GB: all
+    """
+
+  stderr = "customs: line 5: trunk is also on carnet A, and neither replaces the other\n"
+  expect_on("2027-03-01", tour, CommandResult { exit_code: 2, stderr })
 }

@@ -11,17 +11,17 @@ fn lateness(stamps: [Stamp]) -> List<Lateness> {
 }
 
 // The harp is stamped out of GB and into JP on 1 March, and then gets these stamps.
-fn from_japan(stamps: [Stamp]) -> List<Stamp> {
+fn harp_in_japan(stamps: [Stamp]) -> List<Stamp> {
   [exit(1, "GB", "harp"), entry(1, "JP", "harp", until: 10)] + stamps
 }
 
 test "a whole trip has no gaps, even if it leaves on the last day" {
-  stamps = from_japan([exit(10, "JP", "harp"), entry(10, "GB", "harp")])
+  stamps = harp_in_japan([exit(10, "JP", "harp"), entry(10, "GB", "harp")])
   expect gaps(stamps).is_empty() and lateness(stamps).is_empty()
 }
 
 test "each of a trip's four stamps is missed if it's left out" {
-  var stamps = from_japan([exit(9, "JP", "harp"), entry(10, "GB", "harp")])
+  var stamps = harp_in_japan([exit(9, "JP", "harp"), entry(10, "GB", "harp")])
   expected: List<Gap> = [
     :exit("GB", at("JP", 1)),
     :entry(at("JP", 9)),
@@ -35,16 +35,16 @@ test "each of a trip's four stamps is missed if it's left out" {
 }
 
 test "setting out again without having been stamped home is a gap" {
-  stamps = from_japan([exit(9, "JP", "harp"), exit(12, "GB", "harp"), entry(12, "US", "harp")])
+  stamps = harp_in_japan([exit(9, "JP", "harp"), exit(12, "GB", "harp"), entry(12, "US", "harp")])
   expect gaps(stamps) == [:entry(at("GB", 12))]
 }
 
 test "entering the same country twice shows that an exit is missing" {
-  expect gaps(from_japan([entry(5, "JP", "harp")])) == [:exit("JP", at("JP", 5))]
+  expect gaps(harp_in_japan([entry(5, "JP", "harp")])) == [:exit("JP", at("JP", 5))]
 }
 
 test "an exit after the deadline is late" {
-  expect lateness(from_japan([exit(11, "JP", "harp")])) == [:past_deadline(march(10))]
+  expect lateness(harp_in_japan([exit(11, "JP", "harp")])) == [:past_deadline(march(10))]
   expect lateness([entry(1, "JP", "harp"), exit(21, "JP", "harp")]) == [:past_deadline(march(20))]
 }
 
@@ -54,28 +54,30 @@ test "there's no deadline for leaving home" {
 }
 
 test "landing the day before leaving is neither a gap nor late" {
-  stamps = from_japan([exit(6, "JP", "harp"), entry(5, "US", "harp")])
+  stamps = harp_in_japan([exit(6, "JP", "harp"), entry(5, "US", "harp")])
   expect gaps(stamps).is_empty() and lateness(stamps).is_empty()
 }
 
 test "an exit that's stamped days after the next entry fills the gap, but is late" {
-  stamps = from_japan([entry(5, "US", "harp"), exit(7, "JP", "harp")])
+  stamps = harp_in_japan([entry(5, "US", "harp"), exit(7, "JP", "harp")])
   expect gaps(stamps).is_empty() and lateness(stamps) == [:after_next_stamp(at("US", 5))]
 }
 
 test "a visit that's cleared is late no more, even if it was so in both ways" {
-  stamps = from_japan([entry(5, "US", "harp"), exit(12, "JP", "harp")])
+  stamps = harp_in_japan([entry(5, "US", "harp"), exit(12, "JP", "harp")])
   expect lateness(stamps).size == 2
   expect lateness(stamps + [cleared(13, "JP", "harp")]).is_empty()
 }
 
 test "nor does it lack its exit or its entry, though the next entry is still missing" {
-  stamps = from_japan([exit(5, "US", "harp"), cleared(6, "JP", "harp"), cleared(6, "US", "harp")])
+  stamps =
+    harp_in_japan([exit(5, "US", "harp"), cleared(6, "JP", "harp"), cleared(6, "US", "harp")])
   expect gaps(stamps) == [:arrival(at("US", 5))]
 }
 
 test "an item that's written off owes no next entry, but its other findings stay until cleared" {
-  stamps = from_japan([exit(11, "JP", "harp"), exit(12, "JP", "harp"), writeoff(13, "JP", "harp")])
+  stamps =
+    harp_in_japan([exit(11, "JP", "harp"), exit(12, "JP", "harp"), writeoff(13, "JP", "harp")])
   expect gaps(stamps) == [:entry(at("JP", 12))] and lateness(stamps) == [:past_deadline(march(10))]
 
   settled = stamps + [cleared(14, "JP", "harp"), cleared(14, "JP", "harp")]
@@ -84,19 +86,19 @@ test "an item that's written off owes no next entry, but its other findings stay
 
 test "an exit is judged by its visit's extension, as far as the carnet allows" {
   (until, last_day) = each((15, 15), (7, 7), (25, 20))
-  stamps = from_japan([extended(5, "JP", "harp", until)])
+  stamps = harp_in_japan([extended(5, "JP", "harp", until)])
   expect lateness(stamps + [exit(last_day, "JP", "harp")]).is_empty()
   expect lateness(stamps + [exit(last_day + 1, "JP", "harp")]) == [:past_deadline(march(last_day))]
 }
 
 test "an extension excuses an exit only if it comes first" {
   more = extended(12, "JP", "harp", until: 15)
-  expect lateness(from_japan([more, exit(12, "JP", "harp")])).is_empty()
-  expect lateness(from_japan([exit(12, "JP", "harp"), more])) == [:past_deadline(march(10))]
+  expect lateness(harp_in_japan([more, exit(12, "JP", "harp")])).is_empty()
+  expect lateness(harp_in_japan([exit(12, "JP", "harp"), more])) == [:past_deadline(march(10))]
 }
 
 test "it doesn't excuse an exit that's stamped days after the next entry" {
   more = extended(2, "JP", "harp", until: 15)
-  stamps = from_japan([more, entry(5, "US", "harp"), exit(12, "JP", "harp")])
+  stamps = harp_in_japan([more, entry(5, "US", "harp"), exit(12, "JP", "harp")])
   expect lateness(stamps) == [:after_next_stamp(at("US", 5))]
 }

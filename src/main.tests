@@ -50,188 +50,6 @@ test "one item's trail shows which stamps were paired" with scenarios {
   })
 }
 
-test "a trip to another country doesn't stand for today's crossing" with scenarios {
-  tour = carnet_a + """
-    items A: cello, harp
-    forms 2027-03-01 A: export 1, import 2, reexport 2, reimport 1
-    exit 2027-03-01 A GB: all
-    entry 2027-03-01 A EU: all
-    exit 2027-03-10 A EU: all
-    entry 2027-03-10 A NO: all
-    plan 2027-03-10 A EU to CH: all
-    plan 2027-03-20 A NO to GB: all
-    """
-
-  printed = """
-    Customs report for 2027-03-10
-
-    Open obligations
-    ! NO since 2027-03-10 on carnet A, leave by 2027-12-31: no way out is planned
-        cello, harp
-
-    Itinerary
-    ! 2027-03-10 EU to CH on carnet A: these will be in NO on carnet A
-        cello, harp
-    ! 2027-03-20 NO to GB on carnet A: these will be in CH on carnet A
-        cello, harp
-
-    Forms
-    ! A import: 0 unused, 1 needed, so 1 short from 2027-03-10
-    ! A reexport: 1 unused, 2 needed, so 1 short from 2027-03-20
-      A reimport: 1 unused, 1 needed
-
-    Lines marked ! need attention.
-
-    """
-
-  expect_on("2027-03-10", tour, CommandResult { exit_code: 1, stdout: printed })
-}
-
-test "an exit on an earlier day doesn't stand for today's crossing" with scenarios {
-  tour = carnet_a + """
-    items A: cello, harp
-    forms 2027-03-01 A: export 1, import 2, reexport 2, reimport 1
-    exit 2027-03-01 A GB: all
-    entry 2027-03-01 A EU: all
-    exit 2027-03-08 A EU: all
-    plan 2027-03-10 A CH to EU: all
-    plan 2027-03-20 A EU to GB: all
-    """
-
-  printed = """
-    Customs report for 2027-03-10
-
-    Missing stamps
-    ! Entry to the next country, after the exit from EU on 2027-03-08
-        cello, harp
-
-    Itinerary
-    ! 2027-03-10 CH to EU on carnet A: these will be stamped out of EU, and not in anywhere
-        cello, harp
-      2027-03-20 EU to GB on carnet A: allowed
-
-    Forms
-      A import: 1 unused, 1 needed
-    ! A reexport: 1 unused, 2 needed, so 1 short from 2027-03-20
-      A reimport: 1 unused, 1 needed
-
-    Lines marked ! need attention.
-
-    """
-
-  expect_on("2027-03-10", tour, CommandResult { exit_code: 1, stdout: printed })
-}
-
-test "an item on its way back hasn't got past that crossing" with scenarios {
-  tour = carnet_a + """
-    items A: cello, harp
-    forms 2027-03-01 A: export 1, import 2, reexport 2, reimport 1
-    exit 2027-03-01 A GB: all
-    entry 2027-03-01 A EU: all
-    exit 2027-03-10 A EU: all
-    entry 2027-03-10 A CH: all
-    exit 2027-03-10 A CH: all
-    plan 2027-03-10 A CH to EU: all
-    plan 2027-03-20 A EU to GB: all
-    """
-
-  printed = """
-    Customs report for 2027-03-10
-
-    Itinerary
-      2027-03-10 CH to EU on carnet A: allowed
-      2027-03-20 EU to GB on carnet A: allowed
-
-    Forms
-    ! A import: 0 unused, 1 needed, so 1 short from 2027-03-10
-    ! A reexport: 0 unused, 1 needed, so 1 short from 2027-03-20
-      A reimport: 1 unused, 1 needed
-
-    Lines marked ! need attention.
-
-    """
-
-  expect_on("2027-03-10", tour, CommandResult { exit_code: 1, stdout: printed })
-}
-
-test "a day trip after a night ferry is still to be made" with scenarios {
-  tour = carnet_a + """
-    items A: cello, harp
-    forms 2027-03-01 A: export 1, import 2, reexport 2, reimport 1
-    exit 2027-03-01 A GB: all
-    entry 2027-03-01 A EU: all
-    exit 2027-03-08 A EU: all
-    entry 2027-03-09 A NO: all
-    plan 2027-03-08 A EU to NO: all
-    plan 2027-03-09 A NO to EU: all
-    plan 2027-03-09 A EU to NO: all
-    plan 2027-03-12 A NO to GB: all
-    """
-
-  printed = """
-    Customs report for 2027-03-09
-
-    Open obligations
-      NO since 2027-03-09 on carnet A, leave by 2027-12-31: leaves on 2027-03-09
-        cello, harp
-
-    Itinerary
-      2027-03-09 NO to EU on carnet A: allowed
-      2027-03-09 EU to NO on carnet A: allowed
-      2027-03-12 NO to GB on carnet A: allowed
-
-    Forms
-    ! A import: 0 unused, 2 needed, so 2 short from 2027-03-09
-    ! A reexport: 1 unused, 3 needed, so 2 short from 2027-03-09
-      A reimport: 1 unused, 1 needed
-
-    Lines marked ! need attention.
-
-    """
-
-  expect_on("2027-03-09", tour, CommandResult { exit_code: 1, stdout: printed })
-}
-
-test "so is its way back, once the way out is stamped" with scenarios {
-  tour = carnet_a + """
-    items A: cello, harp
-    forms 2027-03-01 A: export 1, import 4, reexport 4, reimport 1
-    exit 2027-03-01 A GB: all
-    entry 2027-03-01 A EU: all
-    exit 2027-03-08 A EU: all
-    entry 2027-03-09 A NO: all
-    exit 2027-03-09 A NO: all
-    entry 2027-03-09 A EU: all
-    plan 2027-03-08 A EU to NO: all
-    plan 2027-03-09 A NO to EU: all
-    plan 2027-03-09 A EU to NO: all
-    plan 2027-03-12 A NO to GB: all
-    """
-
-  printed = """
-    Customs report for 2027-03-09
-
-    Open obligations
-      EU since 2027-03-09 on carnet A, leave by 2027-12-31: leaves on 2027-03-09
-        cello, harp
-
-    Itinerary
-      2027-03-09 NO to EU on carnet A: already there
-      2027-03-09 EU to NO on carnet A: allowed
-      2027-03-12 NO to GB on carnet A: allowed
-
-    Forms
-      A import: 1 unused, 1 needed
-      A reexport: 2 unused, 2 needed
-      A reimport: 1 unused, 1 needed
-
-    All clear.
-
-    """
-
-  expect_on("2027-03-09", tour, CommandResult { stdout: printed })
-}
-
 test "the timpani aren't left behind once the rest have come back" with scenarios {
   tour = carnet_a + """
     items A: cello, harp, timpani

@@ -1,5 +1,7 @@
 // Short ways to write a tour in a test.
 import time { Date }
+import ./history { History }
+import ./itinerary { Itinerary }
 import ./tour { Country, Crossing, Direction, Stamp, Tour }
 
 pub fn march(day: Int) -> Date { Date.of(2027, 3, day) else panic("March has 31 days") }
@@ -48,4 +50,14 @@ pub fn tour_with(stamps: [Stamp], plan: [Crossing] = []) -> Tour {
   for stamp in stamps { tour.add_stamp(stamp) }
   for planned in plan { tour.plan(planned) }
   tour
+}
+
+// The cello and the harp have been in JP since 1 March, on carnet A, and today is the 10th.
+pub fn itinerary_from_japan(stamps: [Stamp], plan: [Crossing]) -> Itinerary {
+  tour = tour_with([exit(1, "GB", "cello harp"), entry(1, "JP", "cello harp")] + stamps, plan)
+  Itinerary.of(tour, History.of(tour, march(10)), march(10))
+}
+
+pub fn stamps_needed(itinerary: Itinerary) -> List<(Bool, Bool)> {
+  itinerary.legs.map(leg => (leg.needs_exit_stamp, leg.needs_entry_stamp))
 }

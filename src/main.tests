@@ -1,6 +1,6 @@
-// These tests run the real main on a simulated machine.
+// The command's arguments, errors and exit codes. What it prints is tested with each subject.
 import server/scenarios { CommandResult, run_command, write_file }
-import ./command { carnet_a, expect_on, spring, with_tool }
+import ./command { spring, with_tool }
 
 const spring_report: Str = embed "../examples/spring.report"
 
@@ -48,82 +48,4 @@ test "one item's trail shows which stamps were paired" with scenarios {
     expect run_command("spring.tour --today 2027-03-16 --item kazoo")
       == CommandResult { exit_code: 2, stderr: "customs: kazoo isn't on any carnet\n" }
   })
-}
-
-test "the timpani aren't left behind once the rest have come back" with scenarios {
-  tour = carnet_a + """
-    items A: cello, harp, timpani
-    exit 2027-03-01 A GB: all
-    entry 2027-03-01 A EU: all
-    exit 2027-03-05 A EU: cello, harp
-    entry 2027-03-05 A CH: cello, harp
-    exit 2027-03-06 A CH: cello, harp
-    entry 2027-03-06 A EU: cello, harp
-    forms 2027-03-07 A: import 1, reexport 2, reimport 1
-    plan 2027-03-20 A EU to GB: all
-    """
-
-  printed = """
-    Customs report for 2027-03-10
-
-    Open obligations
-      EU since 2027-03-01 on carnet A, leave by 2027-12-31: leaves on 2027-03-20
-        timpani
-      EU since 2027-03-06 on carnet A, leave by 2027-12-31: leaves on 2027-03-20
-        cello, harp
-
-    Itinerary
-      2027-03-20 EU to GB on carnet A: allowed
-
-    Forms
-      A import: 1 unused, 0 needed
-      A reexport: 2 unused, 1 needed
-      A reimport: 1 unused, 1 needed
-
-    All clear.
-
-    """
-
-  expect_on("2027-03-10", tour, CommandResult { stdout: printed })
-}
-
-test "nor are they when the rest move to a replacement carnet" with scenarios {
-  tour = carnet_a + """
-    items A: cello, harp, timpani
-    forms 2027-03-01 A: export 1, import 1, reexport 2, reimport 1
-    exit 2027-03-01 A GB: all
-    entry 2027-03-01 A EU: all
-    carnet B home GB expires 2028-12-31 replaces A
-    items B: cello, harp
-    forms 2027-03-01 B: import 1, reexport 1, reimport 1
-    exit 2027-03-05 A EU: cello, harp
-    entry 2027-03-05 B EU: cello, harp
-    plan 2027-03-20 A EU to GB: timpani
-    plan 2027-03-20 B EU to GB: all
-    """
-
-  printed = """
-    Customs report for 2027-03-10
-
-    Open obligations
-      EU since 2027-03-01 on carnet A, leave by 2027-12-31: leaves on 2027-03-20
-        timpani
-      EU since 2027-03-05 on carnet B, leave by 2028-12-31: leaves on 2027-03-20
-        cello, harp
-
-    Itinerary
-      2027-03-20 EU to GB on carnet A: allowed
-      2027-03-20 EU to GB on carnet B: allowed
-
-    Forms
-      A reexport: 1 unused, 1 needed
-      A reimport: 1 unused, 1 needed
-      B reexport: 1 unused, 1 needed
-      B reimport: 1 unused, 1 needed
-
-    All clear.
-
-    """
-
-  expect_on("2027-03-10", tour, CommandResult { stdout: printed })
 }

@@ -2,7 +2,8 @@
 import time { Date }
 import ./history { History }
 import ./itinerary { Itinerary }
-import ./tour { Country, Crossing, Direction, Stamp, Tour }
+import ./report { Report }
+import ./tour { Country, Crossing, Direction, Form, FormCount, Stamp, Tour }
 
 pub fn march(day: Int) -> Date { Date.of(2027, 3, day) else panic("March has 31 days") }
 
@@ -60,4 +61,17 @@ pub fn itinerary_from_japan(stamps: [Stamp], plan: [Crossing]) -> Itinerary {
 
 pub fn stamps_needed(itinerary: Itinerary) -> List<(Bool, Bool)> {
   itinerary.legs.map(leg => (leg.needs_exit_stamp, leg.needs_entry_stamp))
+}
+
+pub const everything = "cello harp tuba"
+
+// Everything entered JP on 1 March, and may stay until the 15th. Carnet A had nine of each form.
+pub fn report_in_japan(stamps: [Stamp], plan: [Crossing], today: Int = 10) -> Report {
+  arrival = [exit(1, "GB", everything), entry(1, "JP", everything, until: 15)]
+  var tour = tour_with(arrival + stamps, plan)
+  for form in Form.all {
+    tour.count_forms(FormCount { date: march(1), carnet: "A", form, unused: 9 })
+  }
+
+  Report.of(tour, march(today))
 }

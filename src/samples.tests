@@ -75,3 +75,12 @@ pub fn report_in_japan(stamps: [Stamp], plan: [Crossing], today: Int = 10) -> Re
 
   Report.of(tour, march(today))
 }
+
+// The form that a stamp takes. It doesn't ask forms.stet, since it's used to check that.
+pub fn form_of(stamp: Stamp) -> Form? {
+  match stamp.direction {
+    :exit => if stamp.country == "GB" { :exportation } else { :reexportation }
+    :entry(_) => if stamp.country == "GB" { :reimportation } else { :importation }
+    :settlement(_, _) | :extension(_, _) => none
+  }
+}

@@ -48,7 +48,7 @@ test "stamps are taken off a count from its own day on" {
   expect import_stock([imports(3, 5)]).unused == 5
 }
 
-test "so is an entry of the day before, if one of its items left the last country on the count's day" {
+test "a count loses an entry of the day before, if an item on it set out on the count's day" {
   (entered, left) = (each(3, 4), each(4, 5, 6))
   var tour = tour_with([
     exit(2, "GB", "cello"),

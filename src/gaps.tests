@@ -69,7 +69,7 @@ test "a visit that's cleared is late no more, even if it was so in both ways" {
   expect lateness(stamps + [cleared(13, "JP", "harp")]).is_empty()
 }
 
-test "nor does it lack its exit or its entry, though the next entry is still missing" {
+test "a cleared visit lacks neither its exit nor its entry, but the next entry is still missing" {
   stamps =
     harp_in_japan([exit(5, "US", "harp"), cleared(6, "JP", "harp"), cleared(6, "US", "harp")])
   expect gaps(stamps) == [:arrival(at("US", 5))]
@@ -97,7 +97,7 @@ test "an extension excuses an exit only if it comes first" {
   expect lateness(harp_in_japan([exit(12, "JP", "harp"), more])) == [:past_deadline(march(10))]
 }
 
-test "it doesn't excuse an exit that's stamped days after the next entry" {
+test "an extension doesn't excuse an exit that's stamped days after the next entry" {
   more = extended(2, "JP", "harp", until: 15)
   stamps = harp_in_japan([more, entry(5, "US", "harp"), exit(12, "JP", "harp")])
   expect lateness(stamps) == [:after_next_stamp(at("US", 5))]

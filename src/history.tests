@@ -55,7 +55,7 @@ test "an extension changes the deadline for its own items, from its own day on" 
   expect deadlines(stamps, today: 16) == [10, 18]
 }
 
-test "it stays with the visit that the item was then on, even once that's flagged" {
+test "an extension stays with the visit that the item was then on, even once that's flagged" {
   stamps = [
     entry(1, "JP", "harp", until: 10),
     entry(2, "JP", "harp", until: 11),

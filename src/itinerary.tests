@@ -7,7 +7,7 @@ test "a crossing is allowed on the day that its carnet expires" {
   expect itinerary.places["harp"] == :home("GB") and itinerary.places["cello"] == :abroad("JP", "A")
 }
 
-test "a day later it's refused, and moves nothing" {
+test "a crossing is refused on the day after its carnet expires, and moves nothing" {
   itinerary = itinerary_from_japan([], [crossing(21, "JP", "GB", "harp")])
   expect itinerary.legs[0].is_refused and stamps_needed(itinerary) == [(false, false)]
   expect itinerary.first_moves.is_empty() and itinerary.places["harp"] == :abroad("JP", "A")
@@ -67,7 +67,7 @@ test "crossings skip an item that's off the tour, and one with no others has not
   expect itinerary.places["harp"] == :off_tour and not itinerary.first_moves.has("harp")
 }
 
-test "it's back on the tour once it turns up again" {
+test "crossings carry an item that was written off once it turns up again" {
   stamps = [writeoff(5, "JP", "harp"), each(entry(8, "US", "harp"), exit(8, "US", "harp"))]
   itinerary = itinerary_from_japan(stamps, [crossing(12, "US", "GB", "harp")])
   expect itinerary.places["harp"] == :home("GB") and not itinerary.legs[0].has_nothing_to_carry

@@ -119,7 +119,7 @@ test "a line that ends in a bare carriage return can't hide the next" {
   }
 }
 
-test "nor can a comment that ends in a line separator" {
+test "a comment that ends in a line separator can't hide the next line" {
   text = goods + "# Off we go.\u{2028}entry 2027-03-01 A JP: harp"
   expect parse(text) fails InvalidLine { line_number: 5, .. }
 }

@@ -12,7 +12,7 @@ test "a tour with problems exits with 1" with scenarios {
   })
 }
 
-test "a tour with none exits with 0" with scenarios {
+test "a tour with no problems exits with 0" with scenarios {
   with_tool(() => {
     expect run_command("- --today 2027-03-16", input: "")
       == CommandResult { stdout: "Customs report for 2027-03-16\n\nAll clear.\n" }

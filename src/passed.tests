@@ -10,11 +10,11 @@ fn lacking(planned: Crossing, stamps: [Stamp]) -> List<Text> {
 
 fn to_japan() -> Crossing { crossing(5, "GB", "JP", "harp") }
 
-test "an entry on the day or the next will do, on any carnet" {
+test "an entry on a passed crossing's day or the next answers for it, on any carnet" {
   expect lacking(to_japan(), [entry(each(5, 6), "JP", "harp", on: each("A", "B"))]).is_empty()
 }
 
-test "no other stamp from that day on will" {
+test "no exit, other entry or later entry answers for a passed crossing" {
   stamp = each(
     exit(5, "GB", "harp"),
     exit(5, "JP", "harp"),
@@ -33,7 +33,7 @@ test "an item that flew ahead has to be there still, as the day begins" {
   expect lacking(to_japan(), [ahead, entry(4, "US", "harp")]) == ["harp"]
 }
 
-test "being at home counts, unless it was stamped out" {
+test "an item at home needs no entry for a passed crossing home, unless it was stamped out" {
   way_home = crossing(5, "JP", "GB", "harp tuba")
   expect lacking(way_home, [exit(4, "GB", "tuba")]) == ["tuba"]
 }
@@ -42,7 +42,7 @@ test "a crossing lacks its stamp even if its carnet had expired" {
   expect lacking(crossing(25, "GB", "JP", "harp"), []) == ["harp"]
 }
 
-test "today's crossing doesn't lack one yet" {
+test "today's crossing doesn't lack its stamp yet" {
   expect lacking(crossing(31, "GB", "JP", "harp"), []).is_empty()
 }
 
@@ -59,7 +59,7 @@ test "a write-off excuses the crossings between the days on which the item turne
   expect lacking(planned, stamps + [entry(9, "CA", "harp")]).is_empty() == (3 < day < 9)
 }
 
-test "it excuses them all if the item never left home" {
+test "a write-off excuses every passed crossing if the item never left home" {
   expect lacking(to_japan(), [writeoff(9, "GB", "harp")]).is_empty()
 }
 

@@ -250,7 +250,7 @@ test "a border that's crossed twice in a day is printed twice" {
     """)
 }
 
-test "so is one that nobody had stamped, each time with its own items" {
+test "an unstamped border that's planned twice in a day is printed twice, with each one's items" {
   tour = tour_with([], [crossing(5, "GB", "EU", "tuba harp"), crossing(5, "GB", "EU", "cello")])
   expect report_text(Report.of(tour, march(10))).contains("""
     Itinerary

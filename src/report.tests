@@ -6,7 +6,7 @@ test "a tour that's planned to get home in time is all clear" {
   expect report.open_entries.map(open => open.departure) == [march(15), march(15), march(15)]
 }
 
-test "leaving after the deadline, or not at all, isn't" {
+test "a tour that leaves after the deadline, or not at all, isn't all clear" {
   expect not report_in_japan([], [crossing(16, "JP", "GB", everything)]).is_all_clear()
   expect not report_in_japan([], [crossing(15, "JP", "GB", "cello harp")]).is_all_clear()
   expect not report_in_japan([], [crossing(15, "JP", "GB", everything)], today: 16).is_all_clear()

@@ -157,7 +157,7 @@ test "a day trip back is still to come after a crossing of any length, even an u
   expect stamps_needed(itinerary_from_japan(ferry, plan)) == [(true, true), (true, true)]
 }
 
-test "so it is when yesterday's crossing got both its stamps after midnight" {
+test "a day trip back is still to come if yesterday's crossing got both its stamps after midnight" {
   plan = [
     crossing(9, "JP", "KR", "harp"),
     crossing(10, "KR", "JP", "harp"),
@@ -222,7 +222,8 @@ test "a day trip after a night ferry is still to be made" with scenarios {
   expect_on("2027-03-09", tour, CommandResult { exit_code: 1, stdout: printed })
 }
 
-test "so is its way back, once the way out is stamped" with scenarios {
+test "after a night ferry and a day trip's way out, the way back is still to be made"
+    with scenarios {
   tour = carnet_a + """
     items A: cello, harp
     forms 2027-03-01 A: export 1, import 4, reexport 4, reimport 1

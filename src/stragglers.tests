@@ -97,7 +97,7 @@ test "the timpani aren't left behind once the rest have come back" with scenario
   expect_on("2027-03-10", tour, CommandResult { stdout: printed })
 }
 
-test "nor are they when the rest move to a replacement carnet" with scenarios {
+test "the timpani aren't left behind when the rest move to a replacement carnet" with scenarios {
   tour = carnet_a + """
     items A: cello, harp, timpani
     forms 2027-03-01 A: export 1, import 1, reexport 2, reimport 1

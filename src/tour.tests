@@ -85,7 +85,7 @@ test "a settlement needs a reference of one word" {
   expect tour == small_tour()
 }
 
-test "so does an extension, and its last day can't be before its own" {
+test "an extension needs a reference of one word, and its last day can't be before its own" {
   var tour = small_tour()
   direction = Direction.extension(march(9), each("", " ", "E 4", "E-4\n"))
   expect tour.add_stamp(Stamp { ..exit(1, "JP", "cello"), direction }) fails :bad_reference

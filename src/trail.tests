@@ -61,7 +61,7 @@ test "abroad, an exit has to be on the carnet of its entry" {
   expect trail("harp", stamps) == "GB -/-, JP 0/-, JP -/1"
 }
 
-test "at home, any carnet will do" {
+test "at home, an exit on any carnet closes the entry" {
   stamps = [exit(1, "GB", "harp"), entry(2, "GB", "harp"), exit(3, "GB", "harp", on: "B")]
   expect trail("harp", stamps) == "GB -/0, GB 1/2"
 }
@@ -142,7 +142,7 @@ test "a write-off applies where the item last turned up, stamped out or not, and
   expect trail("harp", [writeoff(9, "GB", "harp", on: "B")]) == "GB -/- off 0"
 }
 
-test "it applies nowhere else, on no other carnet and to no other item" {
+test "a write-off applies in no earlier country, on no other carnet and to no other item" {
   other = each(
     writeoff(3, "JP", "harp"),
     writeoff(3, "GB", "harp"),
@@ -183,7 +183,7 @@ test "an extension applies to the visit that the item is on, even overdue, and l
     == "GB -/-, JP 0/-, JP 1/4 extended 2 extended 3, JP 5/-"
 }
 
-test "it extends no visit elsewhere, on another carnet or of another item" {
+test "an extension extends no visit elsewhere, on another carnet or of another item" {
   other = each(
     extended(3, "JP", "harp", until: 9),
     extended(3, "US", "harp", until: 9, on: "B"),
@@ -200,7 +200,7 @@ test "there's nothing to extend at home, or before the entry" {
     == "GB -/-, JP 1/-"
 }
 
-test "nor once the last visit is closed, even if an older one there is open" {
+test "there's nothing to extend once the last visit is closed, even if an older one there is open" {
   closing = each(exit(3, "JP", "harp"), writeoff(3, "JP", "harp"))
   stamps = [entry(1, "JP", "harp"), entry(2, "JP", "harp"), closing]
   expect trail("harp", stamps + [extended(3, "JP", "harp", until: 9)]) == trail("harp", stamps)

@@ -1,3 +1,5 @@
+import server/scenarios { CommandResult }
+import ./command { carnet_a, expect_on }
 import ./samples { cleared, entry, exit, extended, march, tour_with, writeoff }
 
 fn at(country: Country, day: Int) -> Sighting { Sighting { country, date: march(day) } }
@@ -101,4 +103,34 @@ test "an extension doesn't excuse an exit that's stamped days after the next ent
   more = extended(2, "JP", "harp", until: 15)
   stamps = harp_in_japan([more, entry(5, "US", "harp"), exit(12, "JP", "harp")])
   expect lateness(stamps) == [:after_next_stamp(at("US", 5))]
+}
+
+test "an exit from home is in time a day after the entry abroad, and late after two"
+    with scenarios {
+  tour = carnet_a + """
+    items A: cello, harp, tuba
+    forms 2027-03-01 A: export 2, import 1, reexport 1, reimport 1
+    entry 2027-03-01 A EU: all
+    exit 2027-03-02 A GB: cello
+    exit 2027-03-03 A GB: harp
+    exit 2027-03-10 A EU: all
+    entry 2027-03-10 A GB: all
+    """
+
+  printed = """
+    Customs report for 2027-03-12
+
+    Missing stamps
+    ! Exit from GB, before being seen in EU on 2027-03-01
+        tuba
+
+    Late exits
+    ! Exit from GB on 2027-03-03, after being seen in EU on 2027-03-01
+        harp
+
+    Lines marked ! need attention.
+
+    """
+
+  expect_on("2027-03-12", tour, CommandResult { exit_code: 1, stdout: printed })
 }

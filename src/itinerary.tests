@@ -1,3 +1,5 @@
+import server/scenarios { CommandResult }
+import ./command { expect_on }
 import ./samples { crossing, entry, exit, itinerary_from_japan, march, stamps_needed, writeoff }
 
 test "a crossing is allowed on the day that its carnet expires" {
@@ -71,4 +73,37 @@ test "crossings carry an item that was written off once it turns up again" {
   stamps = [writeoff(5, "JP", "harp"), each(entry(8, "US", "harp"), exit(8, "US", "harp"))]
   itinerary = itinerary_from_japan(stamps, [crossing(12, "US", "GB", "harp")])
   expect itinerary.places["harp"] == :home("GB") and not itinerary.legs[0].has_nothing_to_carry
+}
+
+test "an item ends abroad if its way home is a day after the carnet expires" with scenarios {
+  tour = """
+    carnet A home GB expires 2027-03-20
+    items A: cello, harp
+    forms 2027-03-01 A: export 1, import 1, reexport 1, reimport 1
+    plan 2027-03-05 A GB to JP: all
+    plan 2027-03-20 A JP to GB: cello
+    plan 2027-03-21 A JP to GB: harp
+    """
+
+  printed = """
+    Customs report for 2027-03-01
+
+    Itinerary
+      2027-03-05 GB to JP on carnet A: allowed
+      2027-03-20 JP to GB on carnet A: allowed
+    ! 2027-03-21 JP to GB on carnet A: REFUSED, as the carnet will have expired
+    ! Ends in JP, on carnet A, which expires on 2027-03-20
+        harp
+
+    Forms
+      A export: 1 unused, 1 needed
+      A import: 1 unused, 1 needed
+      A reexport: 1 unused, 1 needed
+      A reimport: 1 unused, 1 needed
+
+    Lines marked ! need attention.
+
+    """
+
+  expect_on("2027-03-01", tour, CommandResult { exit_code: 1, stdout: printed })
 }

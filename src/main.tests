@@ -49,3 +49,32 @@ test "one item's trail shows which stamps were paired" with scenarios {
       == CommandResult { exit_code: 2, stderr: "customs: kazoo isn't on any carnet\n" }
   })
 }
+
+test "an item's trail follows it to a new carnet, and stops at today" with scenarios {
+  tour = """
+    carnet A home GB expires 2027-03-15
+    items A: cello, cello case
+    carnet B home GB expires 2028-03-15 replaces A
+    items B: cello, cello case
+    exit 2027-03-01 A GB: all
+    entry 2027-03-02 A JP: all
+    exit 2027-03-09 A JP: all
+    entry 2027-03-09 B JP until 2027-03-20: all
+    extended 2027-03-11 B JP until 2027-03-30 ref E-1: all
+    exit 2027-03-13 B JP: all
+    """
+
+  printed = """
+    Country  Entry            Exit
+    GB       (home)           2027-03-01 on A
+    JP       2027-03-02 on A  2027-03-09 on A
+    JP       2027-03-09 on B  (still there)
+
+    """
+
+  with_tool(() => {
+    write_file("japan.tour", tour)
+    expect run_command("japan.tour --today 2027-03-12 --item 'cello case'")
+      == CommandResult { stdout: printed }
+  })
+}

@@ -235,3 +235,34 @@ test "a cello that flew ahead to a day trip needs no entry on the way out" with 
 
   expect_on("2027-03-10", tour, CommandResult { stdout: printed })
 }
+
+test "a violin that's written off on a day trip still lacks its entry home" with scenarios {
+  tour = carnet_a + """
+    items A: cello, violin
+    forms 2027-03-01 A: export 1, import 1, reexport 1, reimport 1
+    plan 2027-03-05 A GB to EU: all
+    plan 2027-03-05 A EU to GB: all
+    exit 2027-03-05 A GB: all
+    entry 2027-03-05 A EU: all
+    exit 2027-03-05 A EU: cello
+    entry 2027-03-05 A GB: cello
+    writeoff 2027-03-08 A EU ref D-9: violin
+    """
+
+  printed = """
+    Customs report for 2027-03-10
+
+    Settlements
+      2027-03-08 EU on carnet A, ref D-9: written off
+        violin
+
+    Itinerary
+    ! 2027-03-05 EU to GB on carnet A: its day has passed, with no entry stamp
+        violin
+
+    Lines marked ! need attention.
+
+    """
+
+  expect_on("2027-03-10", tour, CommandResult { exit_code: 1, stdout: printed })
+}

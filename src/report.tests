@@ -1,3 +1,5 @@
+import server/scenarios { CommandResult }
+import ./command { carnet_a, expect_on }
 import ./samples { crossing, entry, everything, exit, extended, march, report_in_japan, tour_with }
 
 test "a tour that's planned to get home in time is all clear" {
@@ -149,4 +151,81 @@ test "an extension isn't all clear if it's dated after today, or finds nothing f
   expect not report_in_japan(ahead + [extended(11, "JP", "harp", until: 18)], plan).is_all_clear()
   expect not report_in_japan(ahead + [extended(10, "JP", "harp cello", until: 18)], plan)
     .is_all_clear()
+}
+
+test "a mistyped year and a count that's too low are both pointed out" with scenarios {
+  tour = carnet_a + """
+    items A: cello
+    forms 2027-03-01 A: export 0, import 1, reexport 1, reimport 1
+    exit 2027-03-01 A GB: all
+    entry 2027-03-01 A EU: all
+    exit 2028-03-09 A EU: all
+    plan 2027-03-20 A EU to GB: all
+    """
+
+  printed = """
+    Customs report for 2027-03-10
+
+    Open obligations
+      EU since 2027-03-01 on carnet A, leave by 2027-12-31: leaves on 2027-03-20
+        cello
+
+    Stamps dated after today, which aren't counted
+    ! 2028-03-09 exit from EU on carnet A
+        cello
+
+    Itinerary
+      2027-03-20 EU to GB on carnet A: allowed
+
+    Forms
+    ! A export: more were stamped than counted, so recount
+      A reexport: 1 unused, 1 needed
+      A reimport: 1 unused, 1 needed
+
+    Lines marked ! need attention.
+
+    """
+
+  expect_on("2027-03-10", tour, CommandResult { exit_code: 1, stdout: printed })
+}
+
+test "carnets with different homes are reported side by side" with scenarios {
+  tour = carnet_a + """
+    items A: harp
+    carnet C home US expires 2027-06-30
+    items C: banjo
+    forms 2027-03-01 A: import 1, reexport 2, reimport 1
+    forms 2027-03-01 C: export 1, import 1, reexport 1, reimport 1
+    exit 2027-03-01 C US: all
+    entry 2027-03-02 C GB: all
+    plan 2027-03-12 C GB to US: all
+    plan 2027-03-14 A EU to US: all
+    plan 2027-03-20 A US to GB: all
+    """
+
+  printed = """
+    Customs report for 2027-03-10
+
+    Open obligations
+      GB since 2027-03-02 on carnet C, leave by 2027-06-30: leaves on 2027-03-12
+        banjo
+
+    Itinerary
+      2027-03-12 GB to US on carnet C: allowed
+    ! 2027-03-14 EU to US on carnet A: these will be at home in GB
+        harp
+      2027-03-20 US to GB on carnet A: allowed
+
+    Forms
+      A import: 1 unused, 1 needed
+      A reexport: 2 unused, 2 needed
+      A reimport: 1 unused, 1 needed
+      C reexport: 1 unused, 1 needed
+      C reimport: 1 unused, 1 needed
+
+    Lines marked ! need attention.
+
+    """
+
+  expect_on("2027-03-10", tour, CommandResult { exit_code: 1, stdout: printed })
 }

@@ -262,3 +262,41 @@ test "after a night ferry and a day trip's way out, the way back is still to be 
 
   expect_on("2027-03-09", tour, CommandResult { stdout: printed })
 }
+
+test "a day trip needs its forms after a ferry that got both stamps after midnight" with scenarios {
+  tour = carnet_a + """
+    items A: cello, harp
+    forms 2027-03-01 A: export 1, import 3, reexport 4, reimport 1
+    plan 2027-03-08 A EU to NO: all
+    plan 2027-03-09 A NO to EU: all
+    plan 2027-03-09 A EU to NO: all
+    plan 2027-03-12 A NO to GB: all
+    exit 2027-03-01 A GB: all
+    entry 2027-03-01 A EU: all
+    exit 2027-03-09 A EU: all
+    entry 2027-03-09 A NO: all
+    """
+
+  printed = """
+    Customs report for 2027-03-09
+
+    Open obligations
+      NO since 2027-03-09 on carnet A, leave by 2027-12-31: leaves on 2027-03-09
+        cello, harp
+
+    Itinerary
+      2027-03-09 NO to EU on carnet A: allowed
+      2027-03-09 EU to NO on carnet A: allowed
+      2027-03-12 NO to GB on carnet A: allowed
+
+    Forms
+    ! A import: 1 unused, 2 needed, so 1 short from 2027-03-09
+      A reexport: 3 unused, 3 needed
+      A reimport: 1 unused, 1 needed
+
+    Lines marked ! need attention.
+
+    """
+
+  expect_on("2027-03-09", tour, CommandResult { exit_code: 1, stdout: printed })
+}

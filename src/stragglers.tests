@@ -60,6 +60,38 @@ test "nobody is left behind by others who change carnets, or who leave their own
   expect not Report.of(tour, march(10)).open_entries.any(open => open.is_left_behind)
 }
 
+test "a tuba that's left behind needs attention, though it will leave in time" with scenarios {
+  tour = carnet_a + """
+    items A: cello, harp, tuba
+    forms 2027-03-01 A: export 1, import 1, reexport 2, reimport 2
+    exit 2027-03-01 A GB: all
+    entry 2027-03-02 A JP until 2027-03-19: all
+    exit 2027-03-10 A JP: all except tuba
+    entry 2027-03-10 A GB: all except tuba
+    plan 2027-03-15 A JP to GB: tuba
+    """
+
+  printed = """
+    Customs report for 2027-03-12
+
+    Open obligations
+    ! JP since 2027-03-02 on carnet A, leave by 2027-03-19: left behind by the rest, and leaves on 2027-03-15
+        tuba
+
+    Itinerary
+      2027-03-15 JP to GB on carnet A: allowed
+
+    Forms
+      A reexport: 1 unused, 1 needed
+      A reimport: 1 unused, 1 needed
+
+    Lines marked ! need attention.
+
+    """
+
+  expect_on("2027-03-12", tour, CommandResult { exit_code: 1, stdout: printed })
+}
+
 test "the timpani aren't left behind once the rest have come back" with scenarios {
   tour = carnet_a + """
     items A: cello, harp, timpani

@@ -49,7 +49,7 @@ pub type Stock = forms.Stock
 // Each item's entries, paired with its exits.
 pub type History = history.History
 pub type ItemHistory = history.ItemHistory
-pub type Stay = trail.Stay
+pub type Visit = trail.Visit
 
 // Reads a tour from a journal, whose format is in README.md.
 pub fn parse_journal(text: Str) -> Tour fails InvalidLine { journal.parse(text) }

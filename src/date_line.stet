@@ -17,22 +17,22 @@ pub fn entries(past: History) -> Set<Size> {
 
 fn entries_of(found: ItemHistory, past: History) -> List<Size> {
   spec ledger = past.ledger_of(found)
-  proved require trail.is_trail_of(found.stays, ledger)
+  proved require trail.is_trail_of(found.visits, ledger)
   claim every at, _ in past.stamps { result.has(at) == lands_before_leaving(at, ledger) }
 
-  stays = found.stays
+  visits = found.visits
   var positions = List<Size>()
-  for i in 1..stays.size {
+  for i in 1..visits.size {
     invariant every at, _ in past.stamps {
       positions.has(at)
-        == (lands_before_leaving(at, ledger) and any done in 1..i { stays[done].entry == at })
+        == (lands_before_leaving(at, ledger) and any done in 1..i { visits[done].entry == at })
     }
 
-    proof trail.stay_is_visit(i - 1, stays, ledger, past.stamps.size)
-    proof history.next_stay_is_next_sighting(i - 1, stays, ledger, past.stamps.size)
-    entry = stays[i].entry else continue
-    prove last_sighting(ledger, entry) == trail.start_of(stays, i - 1)
-    exit = stays[i - 1].exit else continue
+    proof trail.visit_is_as_tallied(i - 1, visits, ledger, past.stamps.size)
+    proof history.next_visit_is_next_sighting(i - 1, visits, ledger, past.stamps.size)
+    entry = visits[i].entry else continue
+    prove last_sighting(ledger, entry) == trail.start_of(visits, i - 1)
+    exit = visits[i - 1].exit else continue
     if time.days_between(past.stamps[entry].date, past.stamps[exit].date) == 1 {
       positions.push(entry)
     }

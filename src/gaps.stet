@@ -3,7 +3,7 @@ import time { Date }
 import ./history { History, ItemHistory, Sighting, is_next_sighting, is_sighting_of }
 import ./tally { Ledger }
 import ./tour { Carnet, Country, Stamp }
-import ./trail { Stay }
+import ./trail { Visit }
 
 pub data MissingStamp { item: Text, gap: Gap }
 
@@ -41,7 +41,7 @@ pub fn missing_stamps(past: History) -> List<MissingStamp> {
 
 fn missing_for(found: ItemHistory, past: History) -> List<MissingStamp> {
   spec ledger = past.ledger_of(found)
-  proved require trail.is_trail_of(found.stays, ledger)
+  proved require trail.is_trail_of(found.visits, ledger)
   claim has_every_missing_entry(result, ledger)
   claim has_every_missing_exit(result, ledger)
   claim has_any_missing_arrival(result, ledger)
@@ -49,54 +49,54 @@ fn missing_for(found: ItemHistory, past: History) -> List<MissingStamp> {
 
   item = found.item
   stamps = past.stamps
-  proof trail.visits_are_stays(found.stays, ledger)
+  proof trail.endings_are_as_tallied(found.visits, ledger)
   var missing = List<MissingStamp>()
-  for at, stay in found.stays {
+  for at, visit in found.visits {
     invariant every i in 0..at {
-      if found.stays[i].is_open() and i + 1 < found.stays.size {
-        reports_missing_exit(missing, ledger, found.stays[i].entry else -1)
+      if found.visits[i].is_open() and i + 1 < found.visits.size {
+        reports_missing_exit(missing, ledger, found.visits[i].entry else -1)
       }
     }
 
     invariant every i in 1..at {
-      if found.stays[i].entry is none
-          and found.stays[i].cleared is none
-          and found.stays[i].exit is some(exit) {
+      if found.visits[i].entry is none
+          and found.visits[i].cleared is none
+          and found.visits[i].exit is some(exit) {
         reports_missing_entry(missing, item, stamps, exit)
       }
     }
 
-    invariant if at == found.stays.size
-        and found.stays[at - 1].written_off is none
-        and found.stays[at - 1].exit is some(exit) {
+    invariant if at == found.visits.size
+        and found.visits[at - 1].written_off is none
+        and found.visits[at - 1].exit is some(exit) {
       reports_missing_arrival(missing, item, stamps, exit)
     }
 
-    proof history.next_stay_is_next_sighting(at, found.stays, ledger, stamps.size)
-    seen_next = history.seen_after(at, found.stays, stamps)
-    exit = stay.exit else {
-      if stay.is_open() and seen_next is some(seen) {
-        missing.push(MissingStamp { item, gap: :exit(stay.country, seen) })
+    proof history.next_visit_is_next_sighting(at, found.visits, ledger, stamps.size)
+    seen_next = history.seen_after(at, found.visits, stamps)
+    exit = visit.exit else {
+      if visit.is_open() and seen_next is some(seen) {
+        missing.push(MissingStamp { item, gap: :exit(visit.country, seen) })
       }
 
       continue
     }
 
     left = sighting(stamps[exit])
-    is_first_stay = at == 0
-    if stay.entry is none and not is_first_stay and stay.cleared is none {
+    is_first_visit = at == 0
+    if visit.entry is none and not is_first_visit and visit.cleared is none {
       missing.push(MissingStamp { item, gap: :entry(left) })
     }
 
-    if seen_next is none and stay.written_off is none {
+    if seen_next is none and visit.written_off is none {
       missing.push(MissingStamp { item, gap: :arrival(left) })
     }
   }
 
-  prove every at in 0..found.stays.size - 1 {
-    not ledger.is_unseen(trail.start_of(found.stays, at), stamps.size)
+  prove every at in 0..found.visits.size - 1 {
+    not ledger.is_unseen(trail.start_of(found.visits, at), stamps.size)
   } by {
-    trail.stay_is_visit(at, found.stays, ledger, stamps.size)
+    trail.visit_is_as_tallied(at, found.visits, ledger, stamps.size)
   }
 
   missing
@@ -116,22 +116,22 @@ pub fn late_exits(past: History) -> List<LateExit> {
 
 fn late_for(found: ItemHistory, past: History) -> List<LateExit> {
   spec ledger = past.ledger_of(found)
-  proved require trail.is_trail_of(found.stays, ledger)
+  proved require trail.is_trail_of(found.visits, ledger)
   claim has_every_late_exit(result, ledger)
   claim every late in result { late.item == found.item and is_late(late, ledger) }
 
-  proof trail.visits_are_stays(found.stays, ledger)
+  proof trail.endings_are_as_tallied(found.visits, ledger)
   var late = List<LateExit>()
-  for at, stay in found.stays {
+  for at, visit in found.visits {
     invariant every i in 0..at {
-      if found.stays[i].exit is some(exit)
-          and found.stays[i].cleared is none
-          and ledger.is_too_late(trail.start_of(found.stays, i), exit) {
+      if found.visits[i].exit is some(exit)
+          and found.visits[i].cleared is none
+          and ledger.is_too_late(trail.start_of(found.visits, i), exit) {
         reports_late_exit(late, found.item, past.stamps, exit)
       }
     }
 
-    if stay.cleared is none { late.append(late_on(at, found, past)) }
+    if visit.cleared is none { late.append(late_on(at, found, past)) }
   }
 
   late
@@ -139,42 +139,42 @@ fn late_for(found: ItemHistory, past: History) -> List<LateExit> {
 
 fn late_on(at: Size, found: ItemHistory, past: History) -> List<LateExit> {
   spec ledger = past.ledger_of(found)
-  proved require trail.is_trail_of(found.stays, ledger)
-  proved require at < found.stays.size and found.stays[at].cleared is none
+  proved require trail.is_trail_of(found.visits, ledger)
+  proved require at < found.visits.size and found.visits[at].cleared is none
   claim every late in result { late.item == found.item and is_late(late, ledger) }
-  claim if found.stays[at].exit is some(exit)
-      and ledger.is_too_late(trail.start_of(found.stays, at), exit) {
+  claim if found.visits[at].exit is some(exit)
+      and ledger.is_too_late(trail.start_of(found.visits, at), exit) {
     reports_late_exit(result, found.item, past.stamps, exit)
   }
 
-  proof trail.stay_is_visit(at, found.stays, ledger, past.stamps.size)
-  proof history.next_stay_is_next_sighting(at, found.stays, ledger, past.stamps.size)
-  proof lateness_is_as_tallied(at, found.stays, ledger, past.stamps.size)
-  exit = past.stamps[found.stays[at].exit else return []]
-  why_late(at, found.stays, found.home, past.stamps, past.carnets)
+  proof trail.visit_is_as_tallied(at, found.visits, ledger, past.stamps.size)
+  proof history.next_visit_is_next_sighting(at, found.visits, ledger, past.stamps.size)
+  proof lateness_is_as_tallied(at, found.visits, ledger, past.stamps.size)
+  exit = past.stamps[found.visits[at].exit else return []]
+  why_late(at, found.visits, found.home, past.stamps, past.carnets)
     .map(reason => LateExit { item: found.item, exit: sighting(exit), reason })
 }
 
-// Returns the ways in which the exit from the stay at this position was late, if it has one.
+// Returns the ways in which the exit from the visit at this position was late, if it has one.
 pub fn why_late(
   at: Size,
-  stays: [Stay],
+  visits: [Visit],
   home: Country,
   stamps: [Stamp],
   carnets: Map<Text, Carnet>,
 ) -> List<Lateness> {
-  claim result.is_empty() != ends_late(at, stays, home, stamps, carnets)
+  claim result.is_empty() != ends_late(at, visits, home, stamps, carnets)
 
-  stay = stays[at]
-  left = stamps[stay.exit else return []].date
+  visit = visits[at]
+  left = stamps[visit.exit else return []].date
   var reasons = List<Lateness>()
-  if stay.country != home and stay.entry is some(entry) {
-    last_word = stamps[stay.extensions.last() else entry]
+  if visit.country != home and visit.entry is some(entry) {
+    last_word = stamps[visit.extensions.last() else entry]
     deadline = history.deadline(last_word, carnets[stamps[entry].carnet].expires)
     if left > deadline { reasons.push(:past_deadline(deadline)) }
   }
 
-  if history.seen_after(at, stays, stamps) is some(seen)
+  if history.seen_after(at, visits, stamps) is some(seen)
       and time.days_between(seen.date, left) > date_line_days {
     reasons.push(:after_next_stamp(seen))
   }
@@ -186,30 +186,30 @@ fn sighting(stamp: Stamp) -> Sighting { Sighting { country: stamp.country, date:
 
 pub spec fn ends_late(
   at: Int,
-  stays: [Stay],
+  visits: [Visit],
   home: Country,
   stamps: [Stamp],
   carnets: Map<Text, Carnet>,
 ) -> Bool {
-  stay = stays.get(at) else return false
-  left = stamps.get(stay.exit else -1) else return false
-  (stay.country != home
-      and stamps.get(stay.entry else -1) is some(entry)
+  visit = visits.get(at) else return false
+  left = stamps.get(visit.exit else -1) else return false
+  (visit.country != home
+      and stamps.get(visit.entry else -1) is some(entry)
       and not (carnets.get(entry.carnet) is some(carnet)
-        and stamps.get(stay.extensions.last() else stay.entry else -1) is some(last_word)
+        and stamps.get(visit.extensions.last() else visit.entry else -1) is some(last_word)
         and left.date <= history.deadline(last_word, carnet.expires)))
-    or (stamps.get(trail.start_of(stays, at + 1)) is some(next)
+    or (stamps.get(trail.start_of(visits, at + 1)) is some(next)
       and time.days_between(next.date, left.date) > 1)
 }
 
-pub proof fn lateness_is_as_tallied(at: Int, stays: [Stay], ledger: Ledger, end: Int) {
-  require trail.is_trail_until(stays, ledger, end),
-    0 <= at < stays.size,
+pub proof fn lateness_is_as_tallied(at: Int, visits: [Visit], ledger: Ledger, end: Int) {
+  require trail.is_trail_until(visits, ledger, end),
+    0 <= at < visits.size,
     history.is_by_date(ledger.stamps)
-  claim ends_late(at, stays, ledger.home, ledger.stamps, ledger.carnets)
-    == (stays[at].exit is some(exit) and ledger.is_too_late(trail.start_of(stays, at), exit))
+  claim ends_late(at, visits, ledger.home, ledger.stamps, ledger.carnets)
+    == (visits[at].exit is some(exit) and ledger.is_too_late(trail.start_of(visits, at), exit))
 
-  history.next_stay_is_next_sighting(at, stays, ledger, end)
+  history.next_visit_is_next_sighting(at, visits, ledger, end)
 }
 
 // An exit with nothing to close is reported as a missing entry, until it's cleared.

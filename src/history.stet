@@ -3,7 +3,7 @@ import time { Date }
 import ./forecast
 import ./tally { Ledger, ledger_of }
 import ./tour { Carnet, Country, Stamp, Tour }
-import ./trail { Stay }
+import ./trail { Visit }
 
 // Where and when an item was stamped.
 pub data Sighting { country: Country, date: Date }
@@ -17,7 +17,12 @@ pub data Obligation {
   seen_next: Sighting?,
 }
 
-pub data ItemHistory { item: Text, home: Country, stays: List<Stay>, obligations: List<Obligation> }
+pub data ItemHistory {
+  item: Text,
+  home: Country,
+  visits: List<Visit>,
+  obligations: List<Obligation>,
+}
 
 pub type History {
   // The stamps up to today, by date.
@@ -33,7 +38,7 @@ pub type History {
     }
   }
   claim every found in @items {
-    trail.is_trail_of(found.stays, found.ledger(@stamps, @carnets))
+    trail.is_trail_of(found.visits, found.ledger(@stamps, @carnets))
   }
   claim every found in @items {
     owes_just_open_entries(found.obligations, found.ledger(@stamps, @carnets))
@@ -49,7 +54,7 @@ pub fn History.of(tour: Tour, today: Date) -> History {
   )
   claim result.follows_items_of(tour)
   claim every found in result.items {
-    found.stays == trail.replay(found.item, found.home, result.stamps, tour.carnets)
+    found.visits == trail.replay(found.item, found.home, result.stamps, tour.carnets)
   }
 
   claim every found in result.items {
@@ -70,49 +75,49 @@ fn ItemHistory.of(item: Str, home: Country, stamps: [Stamp], tour: Tour) -> Item
   spec ledger = ledger_of(item, home, stamps, tour)
   proved require is_by_date(stamps)
   claim result.item == item and result.home == home
-  claim result.stays == trail.replay(item, home, stamps, tour.carnets)
-  claim trail.is_trail_of(result.stays, ledger)
+  claim result.visits == trail.replay(item, home, stamps, tour.carnets)
+  claim trail.is_trail_of(result.visits, ledger)
   claim owes_just_open_entries(result.obligations, ledger)
   claim owes_every_open_entry(result.obligations, ledger)
   claim every owed in result.obligations { is_due_in_time(owed, ledger) }
 
-  stays = trail.replay(item, home, stamps, tour.carnets)
-  obligations = obligations_of(item, home, stays, stamps, tour)
-  proof unclosed_entries_are_owed(obligations, stays, ledger)
-  ItemHistory { item, home, stays, obligations }
+  visits = trail.replay(item, home, stamps, tour.carnets)
+  obligations = obligations_of(item, home, visits, stamps, tour)
+  proof unclosed_entries_are_owed(obligations, visits, ledger)
+  ItemHistory { item, home, visits, obligations }
 }
 
 fn obligations_of(
   item: Str,
   home: Country,
-  stays: [Stay],
+  visits: [Visit],
   stamps: [Stamp],
   tour: Tour,
 ) -> List<Obligation> {
   spec ledger = ledger_of(item, home, stamps, tour)
-  proved require trail.is_trail_of(stays, ledger)
+  proved require trail.is_trail_of(visits, ledger)
   claim owes_just_open_entries(result, ledger)
   claim every owed in result { is_due_in_time(owed, ledger) }
-  claim owes_open_stays(result, item, home, stays, stays.size)
+  claim owes_open_visits(result, item, home, visits, visits.size)
 
   var obligations = List<Obligation>()
-  for at, stay in stays {
+  for at, visit in visits {
     invariant every owed in obligations {
-      any i in 1..at { stays[i].entry == owed.entry }
+      any i in 1..at { visits[i].entry == owed.entry }
     }
 
     invariant are_in_order(obligations)
-    invariant owes_open_stays(obligations, item, home, stays, at)
+    invariant owes_open_visits(obligations, item, home, visits, at)
 
-    if stay.country == home or not stay.is_open() { continue }
-    entry = stay.entry else panic("an open stay abroad began with an entry")
-    last_word = stamps[stay.extensions.last() else entry]
-    proof next_stay_is_next_sighting(at, stays, ledger, stamps.size)
+    if visit.country == home or not visit.is_open() { continue }
+    entry = visit.entry else panic("an open visit abroad began with an entry")
+    last_word = stamps[visit.extensions.last() else entry]
+    proof next_visit_is_next_sighting(at, visits, ledger, stamps.size)
     obligations.push(Obligation {
       item,
       entry,
       deadline: deadline(last_word, tour.carnets[stamps[entry].carnet].expires),
-      seen_next: seen_after(at, stays, stamps),
+      seen_next: seen_after(at, visits, stamps),
     })
   }
 
@@ -128,28 +133,28 @@ pub fn deadline(last_word: Stamp, expires: Date) -> Date {
   }
 }
 
-// Returns the stamp that began the next stay, if there is one.
-pub fn seen_after(at: Size, stays: [Stay], stamps: [Stamp]) -> Sighting? {
-  next = try stays.get(at + 1)
-  first = next.entry else next.exit else panic("every stay but the first has a stamp")
+// Returns the stamp that began the next visit, if there is one.
+pub fn seen_after(at: Size, visits: [Visit], stamps: [Stamp]) -> Sighting? {
+  next = try visits.get(at + 1)
+  first = next.entry else next.exit else panic("every visit but the first has a stamp")
   Sighting { country: next.country, date: stamps[first].date }
 }
 
-// Returns the position of the last stay that began before this day. The first began before any.
-pub fn ItemHistory.last_stay_before(self, day: Date, past: History) -> Size {
-  proved require trail.is_trail_of(@stays, past.ledger_of(self))
-  claim result < @stays.size
-  claim trail.start_of(@stays, result)
+// Returns the position of the last visit that began before this day. The first began before any.
+pub fn ItemHistory.last_visit_before(self, day: Date, past: History) -> Size {
+  proved require trail.is_trail_of(@visits, past.ledger_of(self))
+  claim result < @visits.size
+  claim trail.start_of(@visits, result)
     == forecast.last_sighting(past.ledger_of(self), forecast.stamps_before(day, past.stamps))
 
   proof earlier_stamps_come_first(day, past.stamps)
-  at = @stays[1..].partition_point(stay => {
-    first = stay.entry else stay.exit else panic("every stay but the first has a stamp")
+  at = @visits[1..].partition_point(visit => {
+    first = visit.entry else visit.exit else panic("every visit but the first has a stamp")
     past.stamps[first].date < day
   })
 
-  proof trail.stay_is_visit(at, @stays, past.ledger_of(self), past.stamps.size)
-  proof next_stay_is_next_sighting(at, @stays, past.ledger_of(self), past.stamps.size)
+  proof trail.visit_is_as_tallied(at, @visits, past.ledger_of(self), past.stamps.size)
+  proof next_visit_is_next_sighting(at, @visits, past.ledger_of(self), past.stamps.size)
   at
 }
 
@@ -222,14 +227,14 @@ pub spec fn is_sighting_of(seen: Sighting, stamps: [Stamp], at: Int) -> Bool {
   stamps.get(at) is some(stamp) and seen.country == stamp.country and seen.date == stamp.date
 }
 
-pub proof fn next_stay_is_next_sighting(at: Int, stays: [Stay], ledger: Ledger, end: Int) {
-  require trail.is_trail_until(stays, ledger, end), 0 <= at < stays.size
+pub proof fn next_visit_is_next_sighting(at: Int, visits: [Visit], ledger: Ledger, end: Int) {
+  require trail.is_trail_until(visits, ledger, end), 0 <= at < visits.size
 
-  spec start = trail.start_of(stays, at)
-  spec next = if at + 1 < stays.size { trail.start_of(stays, at + 1) } else { end }
+  spec start = trail.start_of(visits, at)
+  spec next = if at + 1 < visits.size { trail.start_of(visits, at + 1) } else { end }
   claim start < next and ledger.is_unseen(start, next)
-  claim if at + 1 < stays.size {
-    ledger.turns_up(next) and ledger.stamps[next].country == stays[at + 1].country
+  claim if at + 1 < visits.size {
+    ledger.turns_up(next) and ledger.stamps[next].country == visits[at + 1].country
   }
 }
 
@@ -278,46 +283,47 @@ spec fn never_leaves(entry: Int, ledger: Ledger) -> Bool {
   }
 }
 
-proof fn unclosed_entries_are_owed(obligations: [Obligation], stays: [Stay], ledger: Ledger) {
-  require trail.is_trail_of(stays, ledger)
-  require owes_open_stays(obligations, ledger.item, ledger.home, stays, stays.size)
+proof fn unclosed_entries_are_owed(obligations: [Obligation], visits: [Visit], ledger: Ledger) {
+  require trail.is_trail_of(visits, ledger)
+  require owes_open_visits(obligations, ledger.item, ledger.home, visits, visits.size)
   claim owes_every_open_entry(obligations, ledger)
 
-  prove every i, stay in stays {
-    if stay.country != ledger.home and stay.entry is some(entry) and never_leaves(entry, ledger) {
-      stay.is_open()
+  prove every i, visit in visits {
+    if visit.country != ledger.home and visit.entry is some(entry) and never_leaves(entry, ledger) {
+      visit.is_open()
     }
   } by {
-    unclosed_stay_is_open(i, stays, ledger)
+    unclosed_visit_is_open(i, visits, ledger)
   }
 }
 
-proof fn unclosed_stay_is_open(i: Int, stays: [Stay], ledger: Ledger) {
-  require trail.is_trail_of(stays, ledger), 0 <= i < stays.size
-  claim if stays[i].country != ledger.home
-      and stays[i].entry is some(entry)
+proof fn unclosed_visit_is_open(i: Int, visits: [Visit], ledger: Ledger) {
+  require trail.is_trail_of(visits, ledger), 0 <= i < visits.size
+  claim if visits[i].country != ledger.home
+      and visits[i].entry is some(entry)
       and never_leaves(entry, ledger) {
-    stays[i].is_open()
+    visits[i].is_open()
   }
 
-  next_stay_is_next_sighting(i, stays, ledger, ledger.stamps.size)
-  prove trail.is_settled_soundly(stays, i, ledger) and trail.is_backed_by_stamps(stays[i], ledger)
+  next_visit_is_next_sighting(i, visits, ledger, ledger.stamps.size)
+  prove trail.is_settled_soundly(visits, i, ledger) and trail.is_backed_by_stamps(visits[i], ledger)
 }
 
-// Each open stay abroad before `end` is an obligation, which is flagged unless it's the last stay.
-spec fn owes_open_stays(
+// Each open visit abroad before `end` is an obligation, which is flagged unless it's the last
+// visit.
+spec fn owes_open_visits(
   obligations: [Obligation],
   item: Str,
   home: Country,
-  stays: [Stay],
+  visits: [Visit],
   end: Int,
 ) -> Bool {
-  every at, stay in stays {
-    if at < end and stay.country != home and stay.is_open() {
+  every at, visit in visits {
+    if at < end and visit.country != home and visit.is_open() {
       any owed in obligations {
         owed.item == item
-          and stay.entry == owed.entry
-          and (owed.seen_next is none) == (at == stays.size - 1)
+          and visit.entry == owed.entry
+          and (owed.seen_next is none) == (at == visits.size - 1)
       }
     }
   }

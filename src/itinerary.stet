@@ -39,7 +39,7 @@ pub data Itinerary {
   legs: List<Leg>,
   // How many of the first legs each item has got past, by today's stamps.
   behind: Map<Text, Size>,
-  // The first move of each item that makes one. Only that move can end the item's present stay.
+  // The first move of each item that makes one. Only that move can end the item's present visit.
   first_moves: Map<Text, FirstMove>,
   // Where each item is after the last crossing.
   places: Map<Text, Place>,
@@ -133,19 +133,19 @@ fn present_places(past: History) -> Map<Text, Place> {
 }
 
 fn present_place(found: ItemHistory, past: History) -> Place {
-  proved require trail.is_trail_of(found.stays, past.ledger_of(found))
+  proved require trail.is_trail_of(found.visits, past.ledger_of(found))
   claim result == forecast.stamped_place(past.ledger_of(found))
 
-  spec last = found.stays.size - 1
-  proof trail.stay_is_visit(last, found.stays, past.ledger_of(found), past.stamps.size)
+  spec last = found.visits.size - 1
+  proof trail.visit_is_as_tallied(last, found.visits, past.ledger_of(found), past.stamps.size)
   prove forecast.last_sighting(past.ledger_of(found), past.stamps.size)
-    == trail.start_of(found.stays, last)
-  stay = found.stays.last() else panic("every item has a stay at home")
-  if stay.written_off is not none { return :off_tour }
-  if stay.exit is not none { return :left(stay.country) }
-  if stay.country == found.home { return :home(stay.country) }
-  entry = stay.entry else panic("an open stay abroad began with an entry")
-  :abroad(stay.country, past.stamps[entry].carnet)
+    == trail.start_of(found.visits, last)
+  visit = found.visits.last() else panic("every item has a visit at home")
+  if visit.written_off is not none { return :off_tour }
+  if visit.exit is not none { return :left(visit.country) }
+  if visit.country == found.home { return :home(visit.country) }
+  entry = visit.entry else panic("an open visit abroad began with an entry")
+  :abroad(visit.country, past.stamps[entry].carnet)
 }
 
 // Moves those of the crossing's items that are still `due` to make it. One that's misplaced is

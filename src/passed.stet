@@ -131,13 +131,13 @@ fn not_stamped_in(crossing: Crossing, stamps: [Stamp]) -> List<Text> {
 
 fn was_there_already(found: ItemHistory, crossing: Crossing, past: History) -> Bool {
   spec ledger = past.ledger_of(found)
-  proved require trail.is_trail_of(found.stays, ledger)
+  proved require trail.is_trail_of(found.visits, ledger)
   claim result == forecast.begins_day_in(crossing.to, ledger, crossing.date)
 
-  at = found.last_stay_before(crossing.date, past)
-  stay = found.stays[at]
-  has_left = stay.exit is some(exit) and past.stamps[exit].date < crossing.date
-  stay.country == crossing.to and not has_left
+  at = found.last_visit_before(crossing.date, past)
+  visit = found.visits[at]
+  has_left = visit.exit is some(exit) and past.stamps[exit].date < crossing.date
+  visit.country == crossing.to and not has_left
 }
 
 // An earlier crossing of the same day was to take the item out of this one's destination.
@@ -152,13 +152,13 @@ fn is_way_back(item: Str, crossings: [Crossing], at: Size, departures: Departure
 // A write-off may come long after the loss, so it covers all the days between two sightings.
 fn was_lost(found: ItemHistory, day: Date, past: History) -> Bool {
   spec ledger = past.ledger_of(found)
-  proved require trail.is_trail_of(found.stays, ledger)
+  proved require trail.is_trail_of(found.visits, ledger)
   claim result == forecast.was_lost_on(day, ledger)
 
-  at = found.last_stay_before(day, past)
-  proof history.next_stay_is_next_sighting(at, found.stays, ledger, past.stamps.size)
-  if found.stays[at].written_off is none { return false }
-  seen = history.seen_after(at, found.stays, past.stamps) else return true
+  at = found.last_visit_before(day, past)
+  proof history.next_visit_is_next_sighting(at, found.visits, ledger, past.stamps.size)
+  if found.visits[at].written_off is none { return false }
+  seen = history.seen_after(at, found.visits, past.stamps) else return true
   day < seen.date
 }
 

@@ -217,23 +217,23 @@ fn forms_section(report: Report) -> Section {
   section
 }
 
-// Returns a table of an item's stays, or none if the tour has no such item.
+// Returns a table of an item's visits, or none if the tour has no such item.
 pub fn trail_text(past: History, item: Str) -> Text? {
-  stays = (try past.items.first_where(found => found.item == item)).stays
+  visits = (try past.items.first_where(found => found.item == item)).visits
   var rows: List<List<Text>> = [["Country", "Entry", "Exit"]]
-  for at, stay in stays {
+  for at, visit in visits {
     entry = if at == 0 {
       "(home)"
     } else {
-      stamp_text(stay.entry else stay.cleared, past.stamps, "MISSING")
+      stamp_text(visit.entry else visit.cleared, past.stamps, "MISSING")
     }
 
     exit = stamp_text(
-      stay.closed_by(),
+      visit.closed_by(),
       past.stamps,
-      if at == stays.size - 1 { "(still there)" } else { "MISSING" },
+      if at == visits.size - 1 { "(still there)" } else { "MISSING" },
     )
-    rows.push([stay.country, entry, exit])
+    rows.push([visit.country, entry, exit])
   }
 
   unicode.format_table(rows, [])

@@ -16,8 +16,8 @@ pub fn outcomes(past: History) -> List<Outcome> {
   for i, found in past.items {
     invariant every done in 0..i { has_what_applied(applied, past.items[done], past) }
 
-    proof trail.settlements_are_on_stays(found.stays, past.ledger_of(found))
-    proof trail.extensions_are_on_stays(found.stays, past.ledger_of(found))
+    proof trail.settlements_are_on_visits(found.visits, past.ledger_of(found))
+    proof trail.extensions_are_on_visits(found.visits, past.ledger_of(found))
     applied[found.item] = applied_to(found)
   }
 
@@ -44,16 +44,16 @@ fn Outcome.of(at: Size, past: History, applied: Map<Text, Set<Size>>) -> Outcome
 // Returns the positions of the settlements and extensions that applied to one of the item's visits.
 fn applied_to(found: ItemHistory) -> Set<Size> {
   claim every at: Size {
-    result.has(at) == any stay in found.stays {
-      stay.cleared == at or stay.written_off == at or stay.extensions.has(at)
+    result.has(at) == any visit in found.visits {
+      visit.cleared == at or visit.written_off == at or visit.extensions.has(at)
     }
   }
 
   var applied = Set<Size>()
-  for stay in found.stays {
-    if stay.cleared is some(at) { applied.add(at) }
-    if stay.written_off is some(at) { applied.add(at) }
-    applied.extend(stay.extensions)
+  for visit in found.visits {
+    if visit.cleared is some(at) { applied.add(at) }
+    if visit.written_off is some(at) { applied.add(at) }
+    applied.extend(visit.extensions)
   }
 
   applied

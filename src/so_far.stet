@@ -6,7 +6,7 @@ import time { Date }
 import ./forecast
 import ./history { History, ItemHistory }
 import ./tour { Country, Crossing, Stamp }
-import ./trail { Stay, start_of }
+import ./trail { Visit, start_of }
 import ./travel { Travel }
 
 // For each item, returns how many crossings at the start of the plan are behind it. The plan is in
@@ -26,8 +26,8 @@ pub fn crossings_behind(
   Map.of(past.items, found => (found.item, count_behind(found, written, past, plan, today)))
 }
 
-// Follows the item's stays from the start of the day, and matches each of its crossings with a
-// later step from one stay to the next, until there's one that it hasn't made.
+// Follows the item's visits from the start of the day, and matches each of its crossings with a
+// later step from one visit to the next, until there's one that it hasn't made.
 fn count_behind(
   found: ItemHistory,
   written: [Crossing],
@@ -36,39 +36,39 @@ fn count_behind(
   today: Date,
 ) -> Size {
   spec travel = Travel { ledger: past.ledger_of(found), written, plan, today }
-  proved require is_trail_for(found.stays, travel)
+  proved require is_trail_for(found.visits, travel)
   claim are_due(plan, result, today)
   claim is_as_stamped(result, travel)
 
-  stays = found.stays
-  is_on_its_way = stays[stays.size - 1].exit is some(exit) and past.stamps[exit].date == today
-  overnight = found.last_stay_before(today, past)
+  visits = found.visits
+  is_on_its_way = visits[visits.size - 1].exit is some(exit) and past.stamps[exit].date == today
+  overnight = found.last_visit_before(today, past)
   landed_in = night_crossing_to(found, overnight, written, past, today)
   var here = overnight
   var count: Size = 0
   for at, crossing in plan {
-    invariant here < stays.size and start_of(stays, here) >= travel.overnight_visit()
-    invariant travel.visit_before(at) == start_of(stays, here)
+    invariant here < visits.size and start_of(visits, here) >= travel.overnight_visit()
+    invariant travel.visit_before(at) == start_of(visits, here)
     invariant ends_at_last_stamped(count, at, travel)
     invariant has_been_at_destinations(at, travel)
 
-    proof stay_is_as_stamped(stays, here, travel)
+    proof visit_is_as_stamped(visits, here, travel)
     proof stops_for_good(at, plan.size, travel)
     if crossing.date > today { break }
     if not crossing.items.has(found.item) { continue }
 
     // It flew ahead, unless it left overnight for where this crossing starts. Flying ahead only
     // puts the crossing behind it once it's known to have gone on.
-    if stays[here].country == crossing.to
+    if visits[here].country == crossing.to
         and not (here == overnight and landed_in == crossing.from) {
-      if here == stays.size - 1 and is_on_its_way { count = at + 1 }
+      if here == visits.size - 1 and is_on_its_way { count = at + 1 }
       continue
     }
 
-    next = next_arrival(stays, here, crossing)
-    proof next_arrival_is_first(stays, here, next, crossing, travel)
+    next = next_arrival(visits, here, crossing)
+    proof next_arrival_is_first(visits, here, next, crossing, travel)
     here = next else break
-    proof stay_is_as_stamped(stays, here, travel)
+    proof visit_is_as_stamped(visits, here, travel)
     count = at + 1
   }
 
@@ -76,7 +76,7 @@ fn count_behind(
   count
 }
 
-// Returns where the item went from this stay, if it set out before today or was due to.
+// Returns where the item went from this visit, if it set out before today or was due to.
 fn night_crossing_to(
   found: ItemHistory,
   here: Size,
@@ -85,19 +85,19 @@ fn night_crossing_to(
   today: Date,
 ) -> Country? {
   spec ledger = past.ledger_of(found)
-  proved require trail.is_trail_of(found.stays, ledger), here < found.stays.size
+  proved require trail.is_trail_of(found.visits, ledger), here < found.visits.size
   claim every to: Country {
     (result == to)
-      == travel.crossed_overnight(ledger, start_of(found.stays, here), to, written, today)
+      == travel.crossed_overnight(ledger, start_of(found.visits, here), to, written, today)
   }
 
-  proof trail.stay_is_visit(here, found.stays, ledger, past.stamps.size)
-  proof history.next_stay_is_next_sighting(here, found.stays, ledger, past.stamps.size)
-  stay = found.stays[here]
-  next = try found.stays.get(here + 1)
-  if stay.exit is some(exit) and past.stamps[exit].date < today { return next.country }
+  proof trail.visit_is_as_tallied(here, found.visits, ledger, past.stamps.size)
+  proof history.next_visit_is_next_sighting(here, found.visits, ledger, past.stamps.size)
+  visit = found.visits[here]
+  next = try found.visits.get(here + 1)
+  if visit.exit is some(exit) and past.stamps[exit].date < today { return next.country }
   if next.entry is not none
-      and was_due_to_cross(stay.country, next.country, found.item, written, past, today) {
+      and was_due_to_cross(visit.country, next.country, found.item, written, past, today) {
     return next.country
   }
 
@@ -147,12 +147,12 @@ fn has_left_unplanned(
   stamped > planned
 }
 
-// Returns the first stay after this one that the item came to by the crossing's route.
-fn next_arrival(stays: [Stay], after: Size, crossing: Crossing) -> Size? {
-  claim is_next_arrival(result, stays, after, crossing)
+// Returns the first visit after this one that the item came to by the crossing's route.
+fn next_arrival(visits: [Visit], after: Size, crossing: Crossing) -> Size? {
+  claim is_next_arrival(result, visits, after, crossing)
 
-  for at in after + 1..stays.size {
-    if stays[at - 1].country == crossing.from and stays[at].country == crossing.to { return at }
+  for at in after + 1..visits.size {
+    if visits[at - 1].country == crossing.from and visits[at].country == crossing.to { return at }
   }
 
   none

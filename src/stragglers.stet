@@ -1,7 +1,7 @@
 // Finds the items that are still in a country after the tour has moved on.
 import ./history { History, ItemHistory }
 import ./tour { Country }
-import ./trail { Stay }
+import ./trail { Visit }
 
 // Returns the positions of the entry stamps whose remaining items have been left behind. Each is
 // judged by the rest of its stamp, and also by all that have been in the country since, because an
@@ -39,13 +39,15 @@ pub fn entries_left_behind(past: History) -> Set<Size> {
 // was over, or none if it's still there, never went or had that visit closed by a write-off.
 fn gone_at(found: ItemHistory, country: Country) -> Size? {
   if country == found.home { return none }
-  at = try found.stays.find_last_where(stay => stay.country == country)
-  if is_closed_by_write_off(found.stays[at]) { return none }
-  exit = found.stays[at].exit
-  next = found.stays.get(at + 1) else return exit
-  seen = next.entry else next.exit else panic("every stay but the first has a stamp")
+  at = try found.visits.find_last_where(visit => visit.country == country)
+  if is_closed_by_write_off(found.visits[at]) { return none }
+  exit = found.visits[at].exit
+  next = found.visits.get(at + 1) else return exit
+  seen = next.entry else next.exit else panic("every visit but the first has a stamp")
   min(seen, exit else seen)
 }
 
 // Such a visit says nothing about whether the tour has moved on.
-fn is_closed_by_write_off(stay: Stay) -> Bool { stay.written_off is not none and stay.exit is none }
+fn is_closed_by_write_off(visit: Visit) -> Bool {
+  visit.written_off is not none and visit.exit is none
+}

@@ -1,14 +1,14 @@
 import ./samples { cleared, entry, exit, extended, small_tour, writeoff }
 
-// Writes each stay as its country and the positions of its stamps, with a dash for none, and then
+// Writes each visit as its country and the positions of its stamps, with a dash for none, and then
 // those of its settlements and extensions.
 fn trail(item: Str, stamps: [Stamp]) -> Text {
   replay(item, "GB", stamps, small_tour().carnets)
-    .map(stay => {
-      var text = "{stay.country} {position(stay.entry)}/{position(stay.exit)}"
-      if stay.cleared is some(at) { text.add(" cleared {at}") }
-      if stay.written_off is some(at) { text.add(" off {at}") }
-      for at in stay.extensions { text.add(" extended {at}") }
+    .map(visit => {
+      var text = "{visit.country} {position(visit.entry)}/{position(visit.exit)}"
+      if visit.cleared is some(at) { text.add(" cleared {at}") }
+      if visit.written_off is some(at) { text.add(" off {at}") }
+      for at in visit.extensions { text.add(" extended {at}") }
       text
     })
     .join(", ")

@@ -1,70 +1,71 @@
-// Why following an item's stays comes to the same as following its stamps.
+// Why following an item's visits comes to the same as following its stamps.
 part of so_far
 
-spec fn is_trail_for(stays: [Stay], travel: Travel) -> Bool {
-  trail.is_trail_of(stays, travel.ledger) and history.is_by_date(travel.ledger.stamps)
+spec fn is_trail_for(visits: [Visit], travel: Travel) -> Bool {
+  trail.is_trail_of(visits, travel.ledger) and history.is_by_date(travel.ledger.stamps)
 }
 
-// The item turns up just where a stay begins, and comes there from the stay before.
-proof fn stays_are_visits(stays: [Stay], travel: Travel) {
-  require is_trail_for(stays, travel)
-  claim every at, stay in stays { travel.country_of(start_of(stays, at)) == stay.country }
-  claim every at in 1..stays.size {
-    travel.ledger.turns_up(start_of(stays, at))
-      and forecast.last_sighting(travel.ledger, start_of(stays, at)) == start_of(stays, at - 1)
+// The item turns up just where a visit begins, and comes there from the visit before.
+proof fn visits_follow_sightings(visits: [Visit], travel: Travel) {
+  require is_trail_for(visits, travel)
+  claim every at, visit in visits { travel.country_of(start_of(visits, at)) == visit.country }
+  claim every at in 1..visits.size {
+    travel.ledger.turns_up(start_of(visits, at))
+      and forecast.last_sighting(travel.ledger, start_of(visits, at)) == start_of(visits, at - 1)
   }
 
-  claim every visit in 0..travel.ledger.stamps.size {
-    if travel.ledger.turns_up(visit) {
-      any at in 1..stays.size { start_of(stays, at) == visit }
+  claim every start in 0..travel.ledger.stamps.size {
+    if travel.ledger.turns_up(start) {
+      any at in 1..visits.size { start_of(visits, at) == start }
     }
   }
 
-  prove every at in 1..stays.size {
-    travel.ledger.turns_up(start_of(stays, at))
-      and forecast.last_sighting(travel.ledger, start_of(stays, at)) == start_of(stays, at - 1)
+  prove every at in 1..visits.size {
+    travel.ledger.turns_up(start_of(visits, at))
+      and forecast.last_sighting(travel.ledger, start_of(visits, at)) == start_of(visits, at - 1)
   } by {
-    history.next_stay_is_next_sighting(at - 1, stays, travel.ledger, travel.ledger.stamps.size)
+    history.next_visit_is_next_sighting(at - 1, visits, travel.ledger, travel.ledger.stamps.size)
   }
 }
 
 proof fn next_arrival_is_first(
-  stays: [Stay],
+  visits: [Visit],
   here: Int,
   next: Size?,
   crossing: Crossing,
   travel: Travel,
 ) {
-  require is_trail_for(stays, travel), 0 <= here < stays.size
-  require is_next_arrival(next, stays, here, crossing)
-  claim travel.first_arrival(crossing, start_of(stays, here) + 1)
-    == if next is some(at) { some(start_of(stays, at)) } else { none }
-  claim if next is some(at) { start_of(stays, at) > start_of(stays, here) }
+  require is_trail_for(visits, travel), 0 <= here < visits.size
+  require is_next_arrival(next, visits, here, crossing)
+  claim travel.first_arrival(crossing, start_of(visits, here) + 1)
+    == if next is some(at) { some(start_of(visits, at)) } else { none }
+  claim if next is some(at) { start_of(visits, at) > start_of(visits, here) }
 
-  stays_are_visits(stays, travel)
+  visits_follow_sightings(visits, travel)
 }
 
-spec fn is_next_arrival(next: Size?, stays: [Stay], after: Int, crossing: Crossing) -> Bool {
-  (if next is some(at) { after < at < stays.size and takes_route(stays, at, crossing) })
-    and every at in after + 1..(next else stays.size) { not takes_route(stays, at, crossing) }
+spec fn is_next_arrival(next: Size?, visits: [Visit], after: Int, crossing: Crossing) -> Bool {
+  (if next is some(at) {
+    after < at < visits.size and takes_route(visits, at, crossing)
+  }) and every at in after + 1..(next else visits.size) { not takes_route(visits, at, crossing) }
 }
 
-spec fn takes_route(stays: [Stay], at: Int, crossing: Crossing) -> Bool {
-  stays.get(at - 1)?.country == crossing.from and stays.get(at)?.country == crossing.to
+spec fn takes_route(visits: [Visit], at: Int, crossing: Crossing) -> Bool {
+  visits.get(at - 1)?.country == crossing.from and visits.get(at)?.country == crossing.to
 }
 
-// What the code reads off a stay, from the overnight one on, is what the stamps say of its visit.
-proof fn stay_is_as_stamped(stays: [Stay], here: Int, travel: Travel) {
-  require is_trail_for(stays, travel), 0 <= here < stays.size
-  require start_of(stays, here) >= travel.overnight_visit()
-  claim travel.country_of(start_of(stays, here)) == stays[here].country
-  claim travel.has_been_in(stays[here].country)
-  claim travel.is_on_its_way_from(start_of(stays, here))
-    == (here == stays.size - 1
-      and stays[here].exit is some(exit)
+// What the code reads off a visit, from the overnight one on, is what the stamps say of it.
+proof fn visit_is_as_stamped(visits: [Visit], here: Int, travel: Travel) {
+  require is_trail_for(visits, travel), 0 <= here < visits.size
+  require start_of(visits, here) >= travel.overnight_visit()
+  claim travel.country_of(start_of(visits, here)) == visits[here].country
+  claim travel.has_been_in(visits[here].country)
+  claim travel.is_on_its_way_from(start_of(visits, here))
+    == (here == visits.size - 1
+      and visits[here].exit is some(exit)
       and travel.ledger.stamps[exit].date == travel.today)
 
-  stays_are_visits(stays, travel)
+  visits_follow_sightings(visits, travel)
   history.earlier_stamps_come_first(travel.today, travel.ledger.stamps)
 }
 

@@ -33,7 +33,7 @@ pub type InvalidLine = journal.InvalidLine
 pub type Report = report.Report
 pub type OpenEntry = report.OpenEntry
 pub type Obligation = history.Obligation
-pub type Sighting = history.Sighting
+pub type Sighting = trail.Sighting
 pub type MissingStamp = gaps.MissingStamp
 pub type Gap = gaps.Gap
 pub type LateExit = gaps.LateExit

@@ -2,40 +2,38 @@
 // visit just before is closed by an exit that's dated the day after the entry.
 import time
 import ./forecast { last_sighting }
-import ./history { History, ItemHistory }
+import ./history { History }
 import ./tally { Ledger }
-import ./trail
+import ./trail { Trail, start_of, visit_is_as_tallied }
 
 // Returns their positions in the history's stamps.
 pub fn entries(past: History) -> Set<Size> {
   claim are_entries_of(result, past)
 
   var positions = Set<Size>()
-  for found in past.items { positions.extend(entries_of(found, past)) }
+  for found in past.items { positions.extend(entries_of(past.trail_of(found))) }
   positions
 }
 
-fn entries_of(found: ItemHistory, past: History) -> List<Size> {
-  spec ledger = past.ledger_of(found)
-  proved require trail.is_trail_of(found.visits, ledger)
-  claim every at, _ in past.stamps { result.has(at) == lands_before_leaving(at, ledger) }
+fn entries_of(trail: Trail) -> List<Size> {
+  spec ledger = trail.ledger()
+  proved require trail.is_sound()
+  claim every at, _ in trail.stamps { result.has(at) == lands_before_leaving(at, ledger) }
 
-  visits = found.visits
+  visits = trail.visits
   var positions = List<Size>()
   for i in 1..visits.size {
-    invariant every at, _ in past.stamps {
+    invariant every at, _ in trail.stamps {
       positions.has(at)
         == (lands_before_leaving(at, ledger) and any done in 1..i { visits[done].entry == at })
     }
 
-    proof trail.visit_is_as_tallied(i - 1, visits, ledger, past.stamps.size)
-    proof history.next_visit_is_next_sighting(i - 1, visits, ledger, past.stamps.size)
+    proof visit_is_as_tallied(i - 1, visits, ledger, trail.stamps.size)
+    proof history.next_visit_is_next_sighting(i - 1, visits, ledger, trail.stamps.size)
     entry = visits[i].entry else continue
-    prove last_sighting(ledger, entry) == trail.start_of(visits, i - 1)
-    exit = visits[i - 1].exit else continue
-    if time.days_between(past.stamps[entry].date, past.stamps[exit].date) == 1 {
-      positions.push(entry)
-    }
+    prove last_sighting(ledger, entry) == start_of(visits, i - 1)
+    left = trail.exit_date(i - 1) else continue
+    if time.days_between(trail.stamps[entry].date, left) == 1 { positions.push(entry) }
   }
 
   positions

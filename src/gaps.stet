@@ -1,9 +1,9 @@
 // Finds the stamps that a trail lacks, and the exits that came too late.
 import time { Date }
-import ./history { History, ItemHistory, Sighting, is_next_sighting, is_sighting_of }
+import ./history { History, is_next_sighting, is_sighting_of }
 import ./tally { Ledger }
-import ./tour { Carnet, Country, Stamp }
-import ./trail { Visit }
+import ./tour { Country, Stamp }
+import ./trail { Sighting, Trail, Visit, endings_are_as_tallied, start_of, visit_is_as_tallied }
 
 pub data MissingStamp { item: Text, gap: Gap }
 
@@ -36,44 +36,44 @@ pub fn missing_stamps(past: History) -> List<MissingStamp> {
     }
   }
 
-  past.items.flat_map(found => missing_for(found, past))
+  past.items.flat_map(found => missing_for(past.trail_of(found)))
 }
 
-fn missing_for(found: ItemHistory, past: History) -> List<MissingStamp> {
-  spec ledger = past.ledger_of(found)
-  proved require trail.is_trail_of(found.visits, ledger)
+fn missing_for(trail: Trail) -> List<MissingStamp> {
+  spec ledger = trail.ledger()
+  proved require trail.is_sound()
   claim has_every_missing_entry(result, ledger)
   claim has_every_missing_exit(result, ledger)
   claim has_any_missing_arrival(result, ledger)
-  claim every missing in result { missing.item == found.item and is_real(missing, ledger) }
+  claim every missing in result { missing.item == trail.item and is_real(missing, ledger) }
 
-  item = found.item
-  stamps = past.stamps
-  proof trail.endings_are_as_tallied(found.visits, ledger)
+  item = trail.item
+  stamps = trail.stamps
+  proof endings_are_as_tallied(trail.visits, ledger)
   var missing = List<MissingStamp>()
-  for at, visit in found.visits {
+  for at, visit in trail.visits {
     invariant every i in 0..at {
-      if found.visits[i].is_open() and i + 1 < found.visits.size {
-        reports_missing_exit(missing, ledger, found.visits[i].entry else -1)
+      if trail.visits[i].is_open() and i + 1 < trail.visits.size {
+        reports_missing_exit(missing, ledger, trail.visits[i].entry else -1)
       }
     }
 
     invariant every i in 1..at {
-      if found.visits[i].entry is none
-          and found.visits[i].cleared is none
-          and found.visits[i].exit is some(exit) {
+      if trail.visits[i].entry is none
+          and trail.visits[i].cleared is none
+          and trail.visits[i].exit is some(exit) {
         reports_missing_entry(missing, item, stamps, exit)
       }
     }
 
-    invariant if at == found.visits.size
-        and found.visits[at - 1].written_off is none
-        and found.visits[at - 1].exit is some(exit) {
+    invariant if at == trail.visits.size
+        and trail.visits[at - 1].written_off is none
+        and trail.visits[at - 1].exit is some(exit) {
       reports_missing_arrival(missing, item, stamps, exit)
     }
 
-    proof history.next_visit_is_next_sighting(at, found.visits, ledger, stamps.size)
-    seen_next = history.seen_after(at, found.visits, stamps)
+    proof history.next_visit_is_next_sighting(at, trail.visits, ledger, stamps.size)
+    seen_next = trail.seen_after(at)
     exit = visit.exit else {
       if visit.is_open() and seen_next is some(seen) {
         missing.push(MissingStamp { item, gap: :exit(visit.country, seen) })
@@ -83,8 +83,7 @@ fn missing_for(found: ItemHistory, past: History) -> List<MissingStamp> {
     }
 
     left = sighting(stamps[exit])
-    is_first_visit = at == 0
-    if visit.entry is none and not is_first_visit and visit.cleared is none {
+    if trail.lacks_entry(at) and visit.cleared is none {
       missing.push(MissingStamp { item, gap: :entry(left) })
     }
 
@@ -93,10 +92,10 @@ fn missing_for(found: ItemHistory, past: History) -> List<MissingStamp> {
     }
   }
 
-  prove every at in 0..found.visits.size - 1 {
-    not ledger.is_unseen(trail.start_of(found.visits, at), stamps.size)
+  prove every at in 0..trail.visits.size - 1 {
+    not ledger.is_unseen(start_of(trail.visits, at), stamps.size)
   } by {
-    trail.visit_is_as_tallied(at, found.visits, ledger, stamps.size)
+    visit_is_as_tallied(at, trail.visits, ledger, stamps.size)
   }
 
   missing
@@ -111,71 +110,68 @@ pub fn late_exits(past: History) -> List<LateExit> {
     }
   }
 
-  past.items.flat_map(found => late_for(found, past))
+  past.items.flat_map(found => late_for(past.trail_of(found)))
 }
 
-fn late_for(found: ItemHistory, past: History) -> List<LateExit> {
-  spec ledger = past.ledger_of(found)
-  proved require trail.is_trail_of(found.visits, ledger)
+fn late_for(trail: Trail) -> List<LateExit> {
+  spec ledger = trail.ledger()
+  proved require trail.is_sound()
   claim has_every_late_exit(result, ledger)
-  claim every late in result { late.item == found.item and is_late(late, ledger) }
+  claim every late in result { late.item == trail.item and is_late(late, ledger) }
 
-  proof trail.endings_are_as_tallied(found.visits, ledger)
+  proof endings_are_as_tallied(trail.visits, ledger)
   var late = List<LateExit>()
-  for at, visit in found.visits {
+  for at, visit in trail.visits {
     invariant every i in 0..at {
-      if found.visits[i].exit is some(exit)
-          and found.visits[i].cleared is none
-          and ledger.is_too_late(trail.start_of(found.visits, i), exit) {
-        reports_late_exit(late, found.item, past.stamps, exit)
+      if trail.visits[i].exit is some(exit)
+          and trail.visits[i].cleared is none
+          and ledger.is_too_late(start_of(trail.visits, i), exit) {
+        reports_late_exit(late, trail.item, trail.stamps, exit)
       }
     }
 
-    if visit.cleared is none { late.append(late_on(at, found, past)) }
+    if visit.cleared is none { late.append(late_on(at, trail)) }
   }
 
   late
 }
 
-fn late_on(at: Size, found: ItemHistory, past: History) -> List<LateExit> {
-  spec ledger = past.ledger_of(found)
-  proved require trail.is_trail_of(found.visits, ledger)
-  proved require at < found.visits.size and found.visits[at].cleared is none
-  claim every late in result { late.item == found.item and is_late(late, ledger) }
-  claim if found.visits[at].exit is some(exit)
-      and ledger.is_too_late(trail.start_of(found.visits, at), exit) {
-    reports_late_exit(result, found.item, past.stamps, exit)
+fn late_on(at: Size, trail: Trail) -> List<LateExit> {
+  spec ledger = trail.ledger()
+  proved require trail.is_sound()
+  proved require at < trail.visits.size and trail.visits[at].cleared is none
+  claim every late in result { late.item == trail.item and is_late(late, ledger) }
+  claim if trail.visits[at].exit is some(exit)
+      and ledger.is_too_late(start_of(trail.visits, at), exit) {
+    reports_late_exit(result, trail.item, trail.stamps, exit)
   }
 
-  proof trail.visit_is_as_tallied(at, found.visits, ledger, past.stamps.size)
-  proof history.next_visit_is_next_sighting(at, found.visits, ledger, past.stamps.size)
-  proof lateness_is_as_tallied(at, found.visits, ledger, past.stamps.size)
-  exit = past.stamps[found.visits[at].exit else return []]
-  why_late(at, found.visits, found.home, past.stamps, past.carnets)
-    .map(reason => LateExit { item: found.item, exit: sighting(exit), reason })
+  proof visit_is_as_tallied(at, trail.visits, ledger, trail.stamps.size)
+  proof history.next_visit_is_next_sighting(at, trail.visits, ledger, trail.stamps.size)
+  proof lateness_is_as_tallied(at, trail.visits, ledger, trail.stamps.size)
+  exit = trail.stamps[trail.visits[at].exit else return []]
+  reasons = why_late(at, trail)
+  prove if trail.seen_after(at) is some(seen) {
+    is_next_sighting(seen, ledger, start_of(trail.visits, at))
+  }
+
+  late = reasons.map(reason => LateExit { item: trail.item, exit: sighting(exit), reason })
+  prove late.is_empty() or (late[0].item == trail.item and late[0].exit == sighting(exit))
+  late
 }
 
 // Returns the ways in which the exit from the visit at this position was late, if it has one.
-pub fn why_late(
-  at: Size,
-  visits: [Visit],
-  home: Country,
-  stamps: [Stamp],
-  carnets: Map<Text, Carnet>,
-) -> List<Lateness> {
-  claim result.is_empty() != ends_late(at, visits, home, stamps, carnets)
+pub fn why_late(at: Size, trail: Trail) -> List<Lateness> {
+  claim result.is_empty() != ends_late(at, trail.visits, trail.ledger())
 
-  visit = visits[at]
-  left = stamps[visit.exit else return []].date
+  left = trail.exit_date(at) else return []
   var reasons = List<Lateness>()
-  if visit.country != home and visit.entry is some(entry) {
-    last_word = stamps[visit.extensions.last() else entry]
-    deadline = history.deadline(last_word, carnets[stamps[entry].carnet].expires)
+  if trail.visits[at].country != trail.home and trail.visits[at].entry is not none {
+    deadline = trail.deadline(at)
     if left > deadline { reasons.push(:past_deadline(deadline)) }
   }
 
-  if history.seen_after(at, visits, stamps) is some(seen)
-      and time.days_between(seen.date, left) > date_line_days {
+  if trail.seen_after(at) is some(seen) and time.days_between(seen.date, left) > date_line_days {
     reasons.push(:after_next_stamp(seen))
   }
 
@@ -184,21 +180,19 @@ pub fn why_late(
 
 fn sighting(stamp: Stamp) -> Sighting { Sighting { country: stamp.country, date: stamp.date } }
 
-pub spec fn ends_late(
-  at: Int,
-  visits: [Visit],
-  home: Country,
-  stamps: [Stamp],
-  carnets: Map<Text, Carnet>,
-) -> Bool {
+pub spec fn ends_late(at: Int, visits: [Visit], ledger: Ledger) -> Bool {
+  stamps = ledger.stamps
   visit = visits.get(at) else return false
   left = stamps.get(visit.exit else -1) else return false
-  (visit.country != home
+  (visit.country != ledger.home
       and stamps.get(visit.entry else -1) is some(entry)
-      and not (carnets.get(entry.carnet) is some(carnet)
+      and not (ledger.carnets.get(entry.carnet) is some(carnet)
         and stamps.get(visit.extensions.last() else visit.entry else -1) is some(last_word)
-        and left.date <= history.deadline(last_word, carnet.expires)))
-    or (stamps.get(trail.start_of(visits, at + 1)) is some(next)
+        and left.date <= carnet.expires
+        and (if last_word.direction is :entry(some(until)) | :extension(until, _) {
+          left.date <= until
+        })))
+    or (stamps.get(start_of(visits, at + 1)) is some(next)
       and time.days_between(next.date, left.date) > 1)
 }
 
@@ -206,8 +200,8 @@ pub proof fn lateness_is_as_tallied(at: Int, visits: [Visit], ledger: Ledger, en
   require trail.is_trail_until(visits, ledger, end),
     0 <= at < visits.size,
     history.is_by_date(ledger.stamps)
-  claim ends_late(at, visits, ledger.home, ledger.stamps, ledger.carnets)
-    == (visits[at].exit is some(exit) and ledger.is_too_late(trail.start_of(visits, at), exit))
+  claim ends_late(at, visits, ledger)
+    == (visits[at].exit is some(exit) and ledger.is_too_late(start_of(visits, at), exit))
 
   history.next_visit_is_next_sighting(at, visits, ledger, end)
 }

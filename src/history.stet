@@ -3,10 +3,7 @@ import time { Date }
 import ./forecast
 import ./tally { Ledger, ledger_of }
 import ./tour { Carnet, Country, Stamp, Tour }
-import ./trail { Visit }
-
-// Where and when an item was stamped.
-pub data Sighting { country: Country, date: Date }
+import ./trail { Sighting, Trail, Visit }
 
 // An entry abroad that nothing has closed. `entry` is a position in the History's stamps.
 pub data Obligation {
@@ -71,6 +68,16 @@ pub fn History.of(tour: Tour, today: Date) -> History {
   History { stamps, items, carnets: tour.carnets }
 }
 
+internal fn History.trail_of(self, found: ItemHistory) -> Trail {
+  Trail {
+    item: found.item,
+    home: found.home,
+    visits: found.visits,
+    stamps: @stamps,
+    carnets: @carnets,
+  }
+}
+
 fn ItemHistory.of(item: Str, home: Country, stamps: [Stamp], tour: Tour) -> ItemHistory {
   spec ledger = ledger_of(item, home, stamps, tour)
   proved require is_by_date(stamps)
@@ -82,80 +89,38 @@ fn ItemHistory.of(item: Str, home: Country, stamps: [Stamp], tour: Tour) -> Item
   claim every owed in result.obligations { is_due_in_time(owed, ledger) }
 
   visits = trail.replay(item, home, stamps, tour.carnets)
-  obligations = obligations_of(item, home, visits, stamps, tour)
+  obligations = obligations_of(Trail { item, home, visits, stamps, carnets: tour.carnets })
   proof unclosed_entries_are_owed(obligations, visits, ledger)
   ItemHistory { item, home, visits, obligations }
 }
 
-fn obligations_of(
-  item: Str,
-  home: Country,
-  visits: [Visit],
-  stamps: [Stamp],
-  tour: Tour,
-) -> List<Obligation> {
-  spec ledger = ledger_of(item, home, stamps, tour)
-  proved require trail.is_trail_of(visits, ledger)
+fn obligations_of(trail: Trail) -> List<Obligation> {
+  spec ledger = trail.ledger()
+  proved require trail.is_sound()
   claim owes_just_open_entries(result, ledger)
   claim every owed in result { is_due_in_time(owed, ledger) }
-  claim owes_open_visits(result, item, home, visits, visits.size)
+  claim owes_open_visits(result, trail.visits, ledger, trail.visits.size)
 
   var obligations = List<Obligation>()
-  for at, visit in visits {
+  for at, visit in trail.visits {
     invariant every owed in obligations {
-      any i in 1..at { visits[i].entry == owed.entry }
+      any i in 1..at { trail.visits[i].entry == owed.entry }
     }
 
     invariant are_in_order(obligations)
-    invariant owes_open_visits(obligations, item, home, visits, at)
+    invariant owes_open_visits(obligations, trail.visits, ledger, at)
 
-    if visit.country == home or not visit.is_open() { continue }
-    entry = visit.entry else panic("an open visit abroad began with an entry")
-    last_word = stamps[visit.extensions.last() else entry]
-    proof next_visit_is_next_sighting(at, visits, ledger, stamps.size)
+    if visit.country == trail.home or not visit.is_open() { continue }
+    proof next_visit_is_next_sighting(at, trail.visits, ledger, trail.stamps.size)
     obligations.push(Obligation {
-      item,
-      entry,
-      deadline: deadline(last_word, tour.carnets[stamps[entry].carnet].expires),
-      seen_next: seen_after(at, visits, stamps),
+      item: trail.item,
+      entry: visit.first_stamp(),
+      deadline: trail.deadline(at),
+      seen_next: trail.seen_after(at),
     })
   }
 
   obligations
-}
-
-// Returns a visit's last day for leaving. The officer's last word is the visit's last extension, or
-// else its entry. Neither can outlast the carnet.
-pub fn deadline(last_word: Stamp, expires: Date) -> Date {
-  match last_word.direction {
-    :entry(some(until)) | :extension(until, _) if until < expires => until
-    else => expires
-  }
-}
-
-// Returns the stamp that began the next visit, if there is one.
-pub fn seen_after(at: Size, visits: [Visit], stamps: [Stamp]) -> Sighting? {
-  next = try visits.get(at + 1)
-  first = next.entry else next.exit else panic("every visit but the first has a stamp")
-  Sighting { country: next.country, date: stamps[first].date }
-}
-
-// Returns the position of the last visit that began before this day. The first began before any.
-pub fn ItemHistory.last_visit_before(self, day: Date, past: History) -> Size {
-  proved require trail.is_trail_of(@visits, past.ledger_of(self))
-  claim result < @visits.size
-  claim trail.start_of(@visits, result)
-    == forecast.last_sighting(past.ledger_of(self), forecast.stamps_before(day, past.stamps))
-
-  proof earlier_stamps_come_first(day, past.stamps)
-  at = @visits[1..].partition_point(visit => {
-    first = visit.entry else visit.exit else panic("every visit but the first has a stamp")
-    past.stamps[first].date < day
-  })
-
-  proof trail.visit_is_as_tallied(at, @visits, past.ledger_of(self), past.stamps.size)
-  proof next_visit_is_next_sighting(at, @visits, past.ledger_of(self), past.stamps.size)
-  at
 }
 
 spec fn ItemHistory.ledger(self, stamps: [Stamp], carnets: Map<Text, Carnet>) -> Ledger {
@@ -285,7 +250,7 @@ spec fn never_leaves(entry: Int, ledger: Ledger) -> Bool {
 
 proof fn unclosed_entries_are_owed(obligations: [Obligation], visits: [Visit], ledger: Ledger) {
   require trail.is_trail_of(visits, ledger)
-  require owes_open_visits(obligations, ledger.item, ledger.home, visits, visits.size)
+  require owes_open_visits(obligations, visits, ledger, visits.size)
   claim owes_every_open_entry(obligations, ledger)
 
   prove every i, visit in visits {
@@ -313,15 +278,14 @@ proof fn unclosed_visit_is_open(i: Int, visits: [Visit], ledger: Ledger) {
 // visit.
 spec fn owes_open_visits(
   obligations: [Obligation],
-  item: Str,
-  home: Country,
   visits: [Visit],
+  ledger: Ledger,
   end: Int,
 ) -> Bool {
   every at, visit in visits {
-    if at < end and visit.country != home and visit.is_open() {
+    if at < end and visit.country != ledger.home and visit.is_open() {
       any owed in obligations {
-        owed.item == item
+        owed.item == ledger.item
           and visit.entry == owed.entry
           and (owed.seen_next is none) == (at == visits.size - 1)
       }

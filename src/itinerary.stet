@@ -3,10 +3,10 @@ part proofs/itinerary
 
 import time { Date }
 import ./forecast { Forecast, is_ready, takes }
-import ./history { History, ItemHistory }
+import ./history { History }
 import ./so_far
 import ./tour { Country, Crossing, Stamp, Tour }
-import ./trail
+import ./trail { Trail, start_of, visit_is_as_tallied }
 
 pub type Place =
   | home(Country)
@@ -129,23 +129,21 @@ fn present_places(past: History) -> Map<Text, Place> {
     result.get(found.item) == forecast.stamped_place(past.ledger_of(found))
   }
 
-  Map.of(past.items, found => (found.item, present_place(found, past)))
+  Map.of(past.items, found => (found.item, present_place(past.trail_of(found))))
 }
 
-fn present_place(found: ItemHistory, past: History) -> Place {
-  proved require trail.is_trail_of(found.visits, past.ledger_of(found))
-  claim result == forecast.stamped_place(past.ledger_of(found))
+fn present_place(trail: Trail) -> Place {
+  proved require trail.is_sound()
+  claim result == forecast.stamped_place(trail.ledger())
 
-  spec last = found.visits.size - 1
-  proof trail.visit_is_as_tallied(last, found.visits, past.ledger_of(found), past.stamps.size)
-  prove forecast.last_sighting(past.ledger_of(found), past.stamps.size)
-    == trail.start_of(found.visits, last)
-  visit = found.visits.last() else panic("every item has a visit at home")
+  spec last = trail.visits.size - 1
+  proof visit_is_as_tallied(last, trail.visits, trail.ledger(), trail.stamps.size)
+  prove forecast.last_sighting(trail.ledger(), trail.stamps.size) == start_of(trail.visits, last)
+  visit = trail.visits.last() else panic("every item has a visit at home")
   if visit.written_off is not none { return :off_tour }
   if visit.exit is not none { return :left(visit.country) }
-  if visit.country == found.home { return :home(visit.country) }
-  entry = visit.entry else panic("an open visit abroad began with an entry")
-  :abroad(visit.country, past.stamps[entry].carnet)
+  if visit.country == trail.home { return :home(visit.country) }
+  :abroad(visit.country, trail.stamps[visit.first_stamp()].carnet)
 }
 
 // Moves those of the crossing's items that are still `due` to make it. One that's misplaced is

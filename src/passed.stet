@@ -1,10 +1,10 @@
 // Checks the crossings whose day has passed against the stamps.
 import time { Date }
 import ./forecast { is_accounted_for, lands }
-import ./history { History, ItemHistory }
+import ./history { History }
 import ./tally { ledger_of }
 import ./tour { Country, Crossing, Stamp, Tour }
-import ./trail
+import ./trail { Trail }
 
 // A crossing whose day has passed, and those of its items that no stamp or write-off accounts for.
 pub data Unstamped { crossing: Crossing, items: List<Text> }
@@ -95,10 +95,10 @@ fn unaccounted_items(
           and not forecast.was_lost_on(crossing.date, past.ledger_of(found)))
     }
 
-    found = past.items[positions[item]]
+    trail = past.trail_of(past.items[positions[item]])
     went_ahead =
-      was_there_already(found, crossing, past) and not is_way_back(item, crossings, at, departures)
-    if not went_ahead and not was_lost(found, crossing.date, past) { items.push(item) }
+      was_there_already(trail, crossing) and not is_way_back(item, crossings, at, departures)
+    if not went_ahead and not was_lost(trail, crossing.date) { items.push(item) }
   }
 
   items
@@ -129,15 +129,14 @@ fn not_stamped_in(crossing: Crossing, stamps: [Stamp]) -> List<Text> {
   items
 }
 
-fn was_there_already(found: ItemHistory, crossing: Crossing, past: History) -> Bool {
-  spec ledger = past.ledger_of(found)
-  proved require trail.is_trail_of(found.visits, ledger)
+fn was_there_already(trail: Trail, crossing: Crossing) -> Bool {
+  spec ledger = trail.ledger()
+  proved require trail.is_sound()
   claim result == forecast.begins_day_in(crossing.to, ledger, crossing.date)
 
-  at = found.last_visit_before(crossing.date, past)
-  visit = found.visits[at]
-  has_left = visit.exit is some(exit) and past.stamps[exit].date < crossing.date
-  visit.country == crossing.to and not has_left
+  at = trail.last_visit_before(crossing.date)
+  has_left = trail.exit_date(at) is some(left) and left < crossing.date
+  trail.visits[at].country == crossing.to and not has_left
 }
 
 // An earlier crossing of the same day was to take the item out of this one's destination.
@@ -150,15 +149,15 @@ fn is_way_back(item: Str, crossings: [Crossing], at: Size, departures: Departure
 }
 
 // A write-off may come long after the loss, so it covers all the days between two sightings.
-fn was_lost(found: ItemHistory, day: Date, past: History) -> Bool {
-  spec ledger = past.ledger_of(found)
-  proved require trail.is_trail_of(found.visits, ledger)
+fn was_lost(trail: Trail, day: Date) -> Bool {
+  spec ledger = trail.ledger()
+  proved require trail.is_sound()
   claim result == forecast.was_lost_on(day, ledger)
 
-  at = found.last_visit_before(day, past)
-  proof history.next_visit_is_next_sighting(at, found.visits, ledger, past.stamps.size)
-  if found.visits[at].written_off is none { return false }
-  seen = history.seen_after(at, found.visits, past.stamps) else return true
+  at = trail.last_visit_before(day)
+  proof history.next_visit_is_next_sighting(at, trail.visits, ledger, trail.stamps.size)
+  if trail.visits[at].written_off is none { return false }
+  seen = trail.seen_after(at) else return true
   day < seen.date
 }
 

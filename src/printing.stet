@@ -2,10 +2,11 @@
 import printf
 import unicode
 import ./gaps { Gap, LateExit }
-import ./history { History, Sighting }
+import ./history { History }
 import ./itinerary { Leg, Place }
 import ./report { OpenEntry, Report }
 import ./tour { Crossing, Stamp }
+import ./trail { Sighting }
 
 // Findings that read the same are printed once, with all of their items on the line below. But
 // each crossing and settlement has its own, since two can read the same. `source` tells them apart.

@@ -4,9 +4,9 @@ part proofs/so_far
 
 import time { Date }
 import ./forecast
-import ./history { History, ItemHistory }
+import ./history { History }
 import ./tour { Country, Crossing, Stamp }
-import ./trail { Visit, start_of }
+import ./trail { Trail, Visit, start_of, visit_is_as_tallied }
 import ./travel { Travel }
 
 // For each item, returns how many crossings at the start of the plan are behind it. The plan is in
@@ -23,27 +23,24 @@ pub fn crossings_behind(
       and is_as_stamped(count, Travel { ledger: past.ledger_of(found), written, plan, today })
   }
 
-  Map.of(past.items, found => (found.item, count_behind(found, written, past, plan, today)))
+  Map.of(
+    past.items,
+    found => (found.item, count_behind(past.trail_of(found), written, plan, today)),
+  )
 }
 
 // Follows the item's visits from the start of the day, and matches each of its crossings with a
 // later step from one visit to the next, until there's one that it hasn't made.
-fn count_behind(
-  found: ItemHistory,
-  written: [Crossing],
-  past: History,
-  plan: [Crossing],
-  today: Date,
-) -> Size {
-  spec travel = Travel { ledger: past.ledger_of(found), written, plan, today }
-  proved require is_trail_for(found.visits, travel)
+fn count_behind(trail: Trail, written: [Crossing], plan: [Crossing], today: Date) -> Size {
+  spec travel = Travel { ledger: trail.ledger(), written, plan, today }
+  proved require trail.is_sound()
   claim are_due(plan, result, today)
   claim is_as_stamped(result, travel)
 
-  visits = found.visits
-  is_on_its_way = visits[visits.size - 1].exit is some(exit) and past.stamps[exit].date == today
-  overnight = found.last_visit_before(today, past)
-  landed_in = night_crossing_to(found, overnight, written, past, today)
+  visits = trail.visits
+  is_on_its_way = trail.exit_date(visits.size - 1) == today
+  overnight = trail.last_visit_before(today)
+  landed_in = night_crossing_to(trail, overnight, written, today)
   var here = overnight
   var count: Size = 0
   for at, crossing in plan {
@@ -55,7 +52,7 @@ fn count_behind(
     proof visit_is_as_stamped(visits, here, travel)
     proof stops_for_good(at, plan.size, travel)
     if crossing.date > today { break }
-    if not crossing.items.has(found.item) { continue }
+    if not crossing.items.has(trail.item) { continue }
 
     // It flew ahead, unless it left overnight for where this crossing starts. Flying ahead only
     // puts the crossing behind it once it's known to have gone on.
@@ -77,27 +74,21 @@ fn count_behind(
 }
 
 // Returns where the item went from this visit, if it set out before today or was due to.
-fn night_crossing_to(
-  found: ItemHistory,
-  here: Size,
-  written: [Crossing],
-  past: History,
-  today: Date,
-) -> Country? {
-  spec ledger = past.ledger_of(found)
-  proved require trail.is_trail_of(found.visits, ledger), here < found.visits.size
+fn night_crossing_to(trail: Trail, here: Size, written: [Crossing], today: Date) -> Country? {
+  spec ledger = trail.ledger()
+  proved require trail.is_sound(), here < trail.visits.size
   claim every to: Country {
     (result == to)
-      == travel.crossed_overnight(ledger, start_of(found.visits, here), to, written, today)
+      == travel.crossed_overnight(ledger, start_of(trail.visits, here), to, written, today)
   }
 
-  proof trail.visit_is_as_tallied(here, found.visits, ledger, past.stamps.size)
-  proof history.next_visit_is_next_sighting(here, found.visits, ledger, past.stamps.size)
-  visit = found.visits[here]
-  next = try found.visits.get(here + 1)
-  if visit.exit is some(exit) and past.stamps[exit].date < today { return next.country }
+  proof visit_is_as_tallied(here, trail.visits, ledger, trail.stamps.size)
+  proof history.next_visit_is_next_sighting(here, trail.visits, ledger, trail.stamps.size)
+  visit = trail.visits[here]
+  next = try trail.visits.get(here + 1)
+  if trail.exit_date(here) is some(left) and left < today { return next.country }
   if next.entry is not none
-      and was_due_to_cross(visit.country, next.country, found.item, written, past, today) {
+      and was_due_to_cross(visit.country, next.country, trail.item, written, trail.stamps, today) {
     return next.country
   }
 
@@ -111,17 +102,17 @@ fn was_due_to_cross(
   to: Country,
   item: Str,
   written: [Crossing],
-  past: History,
+  stamps: [Stamp],
   today: Date,
 ) -> Bool {
-  claim result == travel.was_due_to_cross(from, to, item, written, past.stamps, today)
+  claim result == travel.was_due_to_cross(from, to, item, written, stamps, today)
 
   last = written.find_last_where(
     crossing => time.days_between(crossing.date, today) == 1 and crossing.items.has(item)
   ) else return false
   written[last].from == from
     and written[last].to == to
-    and not has_left_unplanned(to, item, written, past.stamps, today)
+    and not has_left_unplanned(to, item, written, stamps, today)
 }
 
 fn has_left_unplanned(

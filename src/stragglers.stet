@@ -1,7 +1,6 @@
 // Finds the items that are still in a country after the tour has moved on.
 import ./history { History, ItemHistory }
 import ./tour { Country }
-import ./trail { Visit }
 
 // Returns the positions of the entry stamps whose remaining items have been left behind. Each is
 // judged by the rest of its stamp, and also by all that have been in the country since, because an
@@ -40,14 +39,11 @@ pub fn entries_left_behind(past: History) -> Set<Size> {
 fn gone_at(found: ItemHistory, country: Country) -> Size? {
   if country == found.home { return none }
   at = try found.visits.find_last_where(visit => visit.country == country)
-  if is_closed_by_write_off(found.visits[at]) { return none }
+
+  // Such a visit says nothing about whether the tour has moved on.
+  if found.visits[at].is_closed_by_write_off() { return none }
   exit = found.visits[at].exit
   next = found.visits.get(at + 1) else return exit
-  seen = next.entry else next.exit else panic("every visit but the first has a stamp")
+  seen = next.first_stamp()
   min(seen, exit else seen)
-}
-
-// Such a visit says nothing about whether the tour has moved on.
-fn is_closed_by_write_off(visit: Visit) -> Bool {
-  visit.written_off is not none and visit.exit is none
 }

@@ -1,6 +1,8 @@
 // Pairs one item's entries with its exits, and applies its settlements and extensions.
 part proofs/trail
 
+import time { Date }
+import ./forecast
 import ./gaps
 import ./history
 import ./tally { Ledger }
@@ -24,6 +26,64 @@ pub fn Visit.closed_by(self) -> Size? { @exit else @cleared else @written_off }
 
 pub fn Visit.is_open(self) -> Bool { @closed_by() is none }
 
+pub fn Visit.is_closed_by_write_off(self) -> Bool { @written_off is not none and @exit is none }
+
+// Returns the position of the stamp on which the item turned up. The first visit, at home, has
+// none.
+pub fn Visit.first_stamp(self) -> Size {
+  @entry else @exit else panic("every visit but the first has a stamp")
+}
+
+// Where and when an item was stamped.
+pub data Sighting { country: Country, date: Date }
+
+// One item's visits, with the stamps and carnets that they refer to. It only borrows them. Its
+// methods name a visit by its position.
+pub data Trail {
+  item: Str,
+  home: read Country,
+  visits: [Visit],
+  stamps: [Stamp],
+  carnets: read Map<Text, Carnet>,
+}
+
+// The first visit, at home, needs no entry.
+pub fn Trail.lacks_entry(self, at: Size) -> Bool { at > 0 and @visits[at].entry is none }
+
+// Returns the last day for leaving a visit abroad. The officer's last word is the visit's last
+// extension, or else its entry. Neither can outlast the carnet.
+pub fn Trail.deadline(self, at: Size) -> Date {
+  entry = @visits[at].first_stamp()
+  expires = @carnets[@stamps[entry].carnet].expires
+  last_word = @visits[at].extensions.last() else entry
+  match @stamps[last_word].direction {
+    :entry(some(until)) | :extension(until, _) if until < expires => until
+    else => expires
+  }
+}
+
+// Returns where and when the next visit began, if there is one.
+pub fn Trail.seen_after(self, at: Size) -> Sighting? {
+  next = try @visits.get(at + 1)
+  Sighting { country: next.country, date: @stamps[next.first_stamp()].date }
+}
+
+pub fn Trail.exit_date(self, at: Size) -> Date? { @stamps[try @visits[at].exit].date }
+
+// Returns the last visit that began before this day. The first began before any.
+pub fn Trail.last_visit_before(self, day: Date) -> Size {
+  proved require @is_sound()
+  claim result < @visits.size
+  claim start_of(@visits, result)
+    == forecast.last_sighting(@ledger(), forecast.stamps_before(day, @stamps))
+
+  proof history.earlier_stamps_come_first(day, @stamps)
+  at = @visits[1..].partition_point(visit => @stamps[visit.first_stamp()].date < day)
+  proof visit_is_as_tallied(at, @visits, @ledger(), @stamps.size)
+  proof history.next_visit_is_next_sighting(at, @visits, @ledger(), @stamps.size)
+  at
+}
+
 // Returns an item's visits in the order in which they began, given all the tour's stamps in the
 // order in which they were made. The last visit says where the item was last seen, so any other
 // that is open is one that it left without a stamp.
@@ -46,15 +106,14 @@ pub fn replay(
     proof unlisted_changes_nothing(visits, ledger, at)
     if not stamp.items.has(item) { continue }
     spec before = visits
+    trail = Trail { item, home, visits, stamps, carnets }
     match stamp.direction {
       :entry(_) => {
         visits.push(Visit { country: stamp.country, entry: at, exit: none })
         proof entry_is_replayed(before, ledger, at)
       }
       :exit => {
-        latest =
-          visits.find_last_where(visit => visit.is_open() and concerns(stamp, visit, home, stamps))
-        if latest is some(open) {
+        if trail.visit_to_close(stamp) is some(open) {
           visits[open].exit = at
           proof exit_is_replayed(before, open, ledger, at)
         } else {
@@ -63,7 +122,7 @@ pub fn replay(
         }
       }
       :settlement(kind, _) => {
-        found = visit_to_settle(kind, stamp, visits, home, stamps, carnets)
+        found = trail.visit_to_settle(kind, stamp)
         if found is some(i) {
           match kind {
             :cleared => visits[i].cleared = at
@@ -74,11 +133,7 @@ pub fn replay(
         proof settlement_is_replayed(before, visits, kind, found, ledger, at)
       }
       :extension(_, _) => {
-        edit last = visits[visits.size - 1]
-        if last.country != home and last.is_open() and concerns(stamp, last, home, stamps) {
-          last.extensions.push(at)
-        }
-
+        if trail.visit_to_extend(stamp) is some(last) { visits[last].extensions.push(at) }
         proof extension_is_replayed(before, visits, ledger, at)
       }
     }
@@ -87,60 +142,62 @@ pub fn replay(
   visits
 }
 
-fn visit_to_settle(
-  kind: Settlement,
-  stamp: Stamp,
-  visits: [Visit],
-  home: Country,
-  stamps: [Stamp],
-  carnets: Map<Text, Carnet>,
-) -> Size? {
-  claim if result is some(at) { can_settle(kind, stamp, at, visits, home, stamps, carnets) }
-  claim every at in 0..(result else visits.size) {
-    not can_settle(kind, stamp, at, visits, home, stamps, carnets)
+fn Trail.visit_to_close(self, exit: Stamp) -> Size? {
+  @visits.find_last_where(visit => visit.is_open() and @concerns(exit, visit))
+}
+
+fn Trail.visit_to_settle(self, kind: Settlement, stamp: Stamp) -> Size? {
+  claim if result is some(at) { can_settle(kind, stamp, at, @visits, @ledger()) }
+  claim every at in 0..(result else @visits.size) {
+    not can_settle(kind, stamp, at, @visits, @ledger())
   }
 
   match kind {
-    :cleared => for at, visit in visits {
-      if visit.cleared is none
-          and concerns(stamp, visit, home, stamps)
-          and is_faulty(at, visits, home, stamps, carnets) {
-        return at
-      }
+    :cleared => for at, visit in @visits {
+      if visit.cleared is none and @concerns(stamp, visit) and @is_faulty(at) { return at }
     }
     :written_off => {
-      last = visits.size - 1
-      if visits[last].written_off is none and concerns(stamp, visits[last], home, stamps) {
-        return last
-      }
+      last = @visits.size - 1
+      if @visits[last].written_off is none and @concerns(stamp, @visits[last]) { return last }
     }
   }
 
   none
 }
 
-// The last visit isn't at fault for being open, since the item is still there.
-fn is_faulty(
-  at: Size,
-  visits: [Visit],
-  home: Country,
-  stamps: [Stamp],
-  carnets: Map<Text, Carnet>,
-) -> Bool {
-  claim result == has_fault(at, visits, home, stamps, carnets)
+fn Trail.visit_to_extend(self, extension: Stamp) -> Size? {
+  last = @visits.size - 1
+  visit = @visits[last]
+  if visit.country != @home and visit.is_open() and @concerns(extension, visit) {
+    last
+  } else {
+    none
+  }
+}
 
-  if visits[at].is_open() { return at < visits.size - 1 }
-  lacks_entry = at > 0 and visits[at].entry is none
-  lacks_entry or not gaps.why_late(at, visits, home, stamps, carnets).is_empty()
+// The last visit isn't at fault for being open, since the item is still there.
+fn Trail.is_faulty(self, at: Size) -> Bool {
+  claim result == has_fault(at, @visits, @ledger())
+
+  if @visits[at].is_open() { return at < @visits.size - 1 }
+  @lacks_entry(at) or not gaps.why_late(at, self).is_empty()
 }
 
 // Nothing is owed at home, so an item can come back on one carnet and set out on another.
-fn concerns(stamp: Stamp, visit: Visit, home: Country, stamps: [Stamp]) -> Bool {
-  claim result == is_in_place_of(stamp, visit, home, stamps)
+fn Trail.concerns(self, stamp: Stamp, visit: Visit) -> Bool {
+  claim result == is_in_place_of(stamp, visit, @ledger())
 
-  if visit.country != stamp.country { return false }
-  visit.country == home
-    or ((visit.entry else visit.exit) is some(first) and stamps[first].carnet == stamp.carnet)
+  visit.country == stamp.country
+    and (visit.country == @home or @stamps[visit.first_stamp()].carnet == stamp.carnet)
+}
+
+pub spec fn Trail.ledger(self) -> Ledger {
+  Ledger { item: @item, home: @home, stamps: @stamps, carnets: @carnets }
+}
+
+// The stamps are in order, and these are the visits that they all add up to.
+pub spec fn Trail.is_sound(self) -> Bool {
+  history.is_by_date(@stamps) and is_trail_of(@visits, @ledger())
 }
 
 // Both of a visit's stamps list the item and are from its country. The exit comes after the entry,

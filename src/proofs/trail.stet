@@ -23,10 +23,10 @@ spec fn is_open_in(place: Int, visit: Visit, ledger: Ledger) -> Bool {
   visit.is_open() and ledger.is_same_place(visit.entry else -1, place)
 }
 
-spec fn is_in_place_of(stamp: Stamp, visit: Visit, home: Country, stamps: [Stamp]) -> Bool {
+spec fn is_in_place_of(stamp: Stamp, visit: Visit, ledger: Ledger) -> Bool {
   visit.country == stamp.country
-    and (visit.country == home
-      or stamps.get(visit.entry else visit.exit else -1)?.carnet == stamp.carnet)
+    and (visit.country == ledger.home
+      or ledger.stamps.get(visit.entry else visit.exit else -1)?.carnet == stamp.carnet)
 }
 
 spec fn can_settle(
@@ -34,27 +34,19 @@ spec fn can_settle(
   stamp: Stamp,
   at: Int,
   visits: [Visit],
-  home: Country,
-  stamps: [Stamp],
-  carnets: Map<Text, Carnet>,
+  ledger: Ledger,
 ) -> Bool {
   visit = visits.get(at) else return false
-  is_in_place_of(stamp, visit, home, stamps) and match kind {
-    :cleared => visit.cleared is none and has_fault(at, visits, home, stamps, carnets)
+  is_in_place_of(stamp, visit, ledger) and match kind {
+    :cleared => visit.cleared is none and has_fault(at, visits, ledger)
     :written_off => visit.written_off is none and at == visits.size - 1
   }
 }
 
-spec fn has_fault(
-  at: Int,
-  visits: [Visit],
-  home: Country,
-  stamps: [Stamp],
-  carnets: Map<Text, Carnet>,
-) -> Bool {
+spec fn has_fault(at: Int, visits: [Visit], ledger: Ledger) -> Bool {
   visit = visits.get(at) else return false
   if visit.is_open() { return at < visits.size - 1 }
-  (at > 0 and visit.entry is none) or gaps.ends_late(at, visits, home, stamps, carnets)
+  (at > 0 and visit.entry is none) or gaps.ends_late(at, visits, ledger)
 }
 
 // A visit begins at home, and wherever the tally has the item turn up.
@@ -122,8 +114,7 @@ proof fn fault_is_as_tallied(i: Int, visits: [Visit], ledger: Ledger, end: Int) 
   require is_trail_until(visits, ledger, end),
     0 <= i < visits.size,
     history.is_by_date(ledger.stamps)
-  claim ledger.is_faulty(start_of(visits, i), end)
-    == has_fault(i, visits, ledger.home, ledger.stamps, ledger.carnets)
+  claim ledger.is_faulty(start_of(visits, i), end) == has_fault(i, visits, ledger)
 
   visit_is_as_tallied(i, visits, ledger, end)
   gaps.lateness_is_as_tallied(i, visits, ledger, end)
@@ -147,8 +138,7 @@ proof fn candidate_is_as_tallied(
 }
 
 spec fn is_candidate(i: Int, visits: [Visit], kind: Settlement, ledger: Ledger, at: Int) -> Bool {
-  ledger.stamps.get(at) is some(stamp)
-    and can_settle(kind, stamp, i, visits, ledger.home, ledger.stamps, ledger.carnets)
+  ledger.stamps.get(at) is some(stamp) and can_settle(kind, stamp, i, visits, ledger)
 }
 
 // By the tally, the settlement at `at` settles this visit, and no other.

@@ -7,10 +7,10 @@ import ./src/gaps
 import ./src/history
 import ./src/itinerary
 import ./src/journal
+import ./src/outcomes
 import ./src/passed
 import ./src/printing
 import ./src/report
-import ./src/settlements
 import ./src/tour
 import ./src/trail
 
@@ -38,7 +38,7 @@ pub type MissingStamp = gaps.MissingStamp
 pub type Gap = gaps.Gap
 pub type LateExit = gaps.LateExit
 pub type Lateness = gaps.Lateness
-pub type Outcome = settlements.Outcome
+pub type Outcome = outcomes.Outcome
 pub type Unstamped = passed.Unstamped
 pub type Leg = itinerary.Leg
 pub type Misplaced = itinerary.Misplaced

@@ -39,7 +39,7 @@ pub proof fn all_clear_is_safe(tour: Tour, today: Date) {
 
   // The claims about crossings and borders are proved without these, but only after a long search.
   proof passed_crossings_were_made(tour, ahead.stamps, today)
-  proof every_settlement_applied(report.settlements, report.past, tour)
+  proof no_stamp_is_idle(report.settlements, report.past, tour)
   proof no_item_is_misplaced(report.legs, ahead)
   prove every item, home in tour.homes { leaves_in_time(item, home, ahead, today) } by {
     on_course_leaves_in_time(report.open_entries, item, home, ahead, today)

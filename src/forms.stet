@@ -104,7 +104,7 @@ fn used_since(count: FormCount, home: Country, past: History, over_date_line: Se
 
   var used: Size = 0
   for at, stamp in past.stamps {
-    if stamp.carnet != count.carnet or stamp.is_settlement() { continue }
+    if stamp.carnet != count.carnet or not stamp.crosses_border() { continue }
     if form_for(stamp.direction is :entry(_), stamp.country == home) != count.form { continue }
     if stamp.date >= count.date
         or (over_date_line.has(at) and time.days_between(stamp.date, count.date) == 1) {

@@ -63,7 +63,7 @@ fn Clerk.note(edit self, position: Int, stamp: Stamp, item: Str) {
 }
 
 // Returns false if there's nothing to settle, or to extend.
-fn Clerk.settle(edit self, stamp: Stamp, item: Str) -> Bool {
+fn Clerk.apply(edit self, stamp: Stamp, item: Str) -> Bool {
   for edit line in @lines {
     if not line.is_for(item, stamp) { continue }
     if stamp.direction is :extension(until, _) {
@@ -97,12 +97,12 @@ fn clerk_on(today: Int, tour: Tour) -> Clerk {
     for position, stamp in tour.stamps {
       if stamp.date.day != day { continue }
       if stamp.direction is :settlement(_, _) | :extension(_, _) {
-        var settled = List<Text>(), unsettled = List<Text>()
+        var applied_to = List<Text>(), not_applied_to = List<Text>()
         for item in stamp.items {
-          if clerk.settle(stamp, item) { settled.push(item) } else { unsettled.push(item) }
+          if clerk.apply(stamp, item) { applied_to.push(item) } else { not_applied_to.push(item) }
         }
 
-        clerk.outcomes.push((stamp, settled, unsettled))
+        clerk.outcomes.push((stamp, applied_to, not_applied_to))
       } else {
         for item in stamp.items { clerk.note(position, stamp, item) }
       }
@@ -139,14 +139,14 @@ test "obligations and missing stamps are the clerk's" (steps: List<Step>, today:
   expect exits.sorted() == flagged.sorted() and entries.sorted() == lacking.sorted()
 }
 
-test "settlements, and the late exits that they leave, are the clerk's" (
+test "settlements and extensions, and the late exits that they leave, are the clerk's" (
   steps: List<Step>,
   today: Day,
 ) {
   tour = build(steps)
   report = Report.of(tour, march(today))
   clerk = clerk_on(today, tour)
-  expect report.settlements.map(found => (found.settlement, found.settled, found.unsettled))
+  expect report.settlements.map(found => (found.stamp, found.applied_to, found.not_applied_to))
     == clerk.outcomes
   expect Set.of(report.late_exits.map(late => "{late.item} {late.exit.country}"))
     == Set.of(clerk.lines.filter(line => line.is_late).map(line => "{line.item} {line.country}"))

@@ -9,7 +9,8 @@ import ./tour { Crossing, Stamp }
 import ./trail { Sighting }
 
 // Findings that read the same are printed once, with all of their items on the line below. But
-// each crossing and settlement has its own, since two can read the same. `source` tells them apart.
+// each crossing, settlement and extension has its own, since two can read the same. `source` tells
+// them apart.
 type Section { title: Str, findings: Map<Finding, List<Text>> = Map() }
 data Finding { is_problem: Bool, text: Text, source: Int? }
 
@@ -103,35 +104,44 @@ fn lateness_text(late: LateExit) -> Text {
 fn settlements_section(report: Report) -> Section {
   var section = Section { title: "Settlements" }
   for at, outcome in report.settlements {
-    (heading, done, not_done) = settlement_words(outcome.settlement, report.past)
-    if not outcome.settled.is_empty() {
-      section.add("{heading}: {done}", outcome.settled, is_problem: false, source: at)
+    heading = heading_text(outcome.stamp)
+    if not outcome.applied_to.is_empty() {
+      effect = effect_text(outcome.stamp, report.past)
+      section.add("{heading}: {effect}", outcome.applied_to, is_problem: false, source: at)
     }
 
-    if not outcome.unsettled.is_empty() {
-      section.add("{heading}: {not_done}", outcome.unsettled, source: at)
+    if not outcome.not_applied_to.is_empty() {
+      verb = if outcome.stamp.direction is :extension(_, _) { "extend" } else { "settle" }
+      section.add("{heading}: nothing to {verb}", outcome.not_applied_to, source: at)
     }
   }
 
-  for at, settlement in report.future_settlements {
-    (heading, _, _) = settlement_words(settlement, report.past)
-    section.add("{heading}: dated after today, and isn't used", settlement.items.keys(), source: at)
+  for at, stamp in report.future_settlements {
+    heading = heading_text(stamp)
+    section.add("{heading}: dated after today, and isn't used", stamp.items.keys(), source: at)
   }
 
   section
 }
 
-// Returns a settlement's heading, and what's said of the items that it did and didn't apply to.
-fn settlement_words(stamp: Stamp, past: History) -> (Text, Text, Text) {
-  place = "{stamp.date} {stamp.country} on carnet {stamp.carnet}"
+fn heading_text(stamp: Stamp) -> Text {
   match stamp.direction {
-    :settlement(kind, reference) => ("{place}, ref {reference}", kind.words, "nothing to settle")
-    :extension(until, reference) => {
+    :settlement(_, reference) | :extension(_, reference) =>
+      "{stamp.date} {stamp.country} on carnet {stamp.carnet}, ref {reference}"
+    :entry(_) | :exit => panic("only settlements and extensions have a reference")
+  }
+}
+
+// Says what a settlement or an extension did for the items that it applied to.
+fn effect_text(stamp: Stamp, past: History) -> Text {
+  match stamp.direction {
+    :settlement(kind, _) => kind.words
+    :extension(until, _) => {
       expires = past.carnets[stamp.carnet].expires
       warning: Text = if until > expires { ", but the carnet expires on {expires}" } else { "" }
-      ("{place}, ref {reference}", "extended to {until}{warning}", "nothing to extend")
+      "extended to {until}{warning}"
     }
-    :entry(_) | :exit => panic("only settlements and extensions are listed here")
+    :entry(_) | :exit => panic("only settlements and extensions have an outcome")
   }
 }
 

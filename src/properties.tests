@@ -17,7 +17,7 @@ test "a line is marked just if the report isn't all clear" (steps: List<Step>, t
   expect printing.report_text(report).contains("\n! ") == not report.is_all_clear()
 }
 
-test "a settlement changes nothing for the items that it doesn't settle" (
+test "a settlement or an extension changes nothing for the items that it doesn't apply to" (
   steps: List<Step>,
   today: Day,
 ) {
@@ -25,7 +25,7 @@ test "a settlement changes nothing for the items that it doesn't settle" (
   var tour = build(steps.filter(step => step is :plan(_, _, _, _, _) | :count(_, _, _, _)))
   var outcomes = report.settlements
   for stamp in report.past.stamps + report.future_stamps {
-    items = if stamp.is_settlement() { Set.of(outcomes.remove(0).settled) } else { stamp.items }
+    items = if stamp.crosses_border() { stamp.items } else { Set.of(outcomes.remove(0).applied_to) }
     if not items.is_empty() { tour.add_stamp(Stamp { ..stamp, items }) }
   }
 

@@ -7,8 +7,8 @@ import ./forms { Stock }
 import ./gaps { LateExit, MissingStamp }
 import ./history { History, Obligation }
 import ./itinerary { Itinerary, Leg }
+import ./outcomes
 import ./passed { Unstamped }
-import ./settlements
 import ./so_far
 import ./stragglers
 import ./tally { Ledger, ledger_of }
@@ -37,7 +37,7 @@ pub data Report {
   missing_stamps: List<MissingStamp>,
   late_exits: List<LateExit>,
   // The settlements and extensions up to today, by date.
-  settlements: List<settlements.Outcome>,
+  settlements: List<outcomes.Outcome>,
   // The crossings whose day has passed without an entry stamp, by date.
   unstamped: List<Unstamped>,
   legs: List<Leg>,
@@ -58,11 +58,13 @@ pub fn Report.of(tour: Tour, today: Date) -> Report {
   claim identical(result.past, History.of(tour, today))
   claim identical(
     result.future_stamps,
-    tour.stamps.filter(stamp => stamp.date > today and not stamp.is_settlement()),
+    tour.stamps.filter(stamp => stamp.date > today and stamp.direction is :entry(_) | :exit),
   )
   claim is_permutation(
     result.future_settlements,
-    tour.stamps.filter(stamp => stamp.date > today and stamp.is_settlement()),
+    tour.stamps.filter(
+      stamp => stamp.date > today and stamp.direction is :settlement(_, _) | :extension(_, _)
+    ),
   )
   claim result.future_counts == tour.form_counts.filter(count => count.date > today)
 
@@ -98,9 +100,9 @@ pub fn Report.of(tour: Tour, today: Date) -> Report {
   claim passed.has_every_unstamped(result.unstamped, tour, stamps, today)
   claim every listed in result.unstamped { passed.is_real(listed, tour, stamps, today) }
 
-  // Every settlement is listed, with just the items for which it did and didn't settle a visit.
-  claim settlements.has_every_outcome(result.settlements, result.past)
-  claim every outcome in result.settlements { settlements.is_real(outcome, result.past) }
+  // Every settlement and extension is listed, with just the items that it did and didn't apply to.
+  claim outcomes.has_every_outcome(result.settlements, result.past)
+  claim every outcome in result.settlements { outcomes.is_real(outcome, result.past) }
 
   // Every remaining crossing is checked against where its items will be.
   claim identical(result.legs, Itinerary.of(tour, result.past, today).legs)
@@ -158,15 +160,15 @@ pub fn Report.of(tour: Tour, today: Date) -> Report {
     open_entries: listed,
     missing_stamps: missing,
     late_exits: gaps.late_exits(past),
-    settlements: settlements.outcomes(past),
+    settlements: outcomes.outcomes_of(past),
     unstamped: passed.unstamped_crossings(tour, past, today),
     legs: plan.legs,
     legs_behind: plan.behind,
     ending_abroad: abroad,
     stocks,
-    future_stamps: tour.stamps.filter(stamp => stamp.date > today and not stamp.is_settlement()),
+    future_stamps: tour.stamps.filter(stamp => stamp.date > today and stamp.crosses_border()),
     future_settlements: tour.stamps
-      .filter(stamp => stamp.date > today and stamp.is_settlement())
+      .filter(stamp => stamp.date > today and not stamp.crosses_border())
       .sorted_by(stamp => stamp.date),
     future_counts: tour.form_counts.filter(count => count.date > today),
   }
@@ -181,7 +183,7 @@ pub fn Report.is_all_clear(self) -> Bool {
   @open_entries.all(open => open.is_on_course())
     and @missing_stamps.is_empty()
     and @late_exits.is_empty()
-    and @settlements.all(outcome => outcome.unsettled.is_empty())
+    and @settlements.all(outcome => outcome.not_applied_to.is_empty())
     and @unstamped.is_empty()
     and @legs.all(leg => not leg.is_refused and leg.misplaced.is_empty())
     and @ending_abroad.is_empty()

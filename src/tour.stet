@@ -39,8 +39,7 @@ pub data Stamp {
   items: Set<Text>,
 }
 
-// An extension counts as one here, since it crosses no border either, and is listed among them.
-pub fn Stamp.is_settlement(self) -> Bool { @direction is :settlement(_, _) | :extension(_, _) }
+pub fn Stamp.crosses_border(self) -> Bool { @direction is :entry(_) | :exit }
 
 pub data Crossing { date: Date, carnet: Text, from: Country, to: Country, items: Set<Text> }
 

@@ -44,7 +44,7 @@ test "another program can settle with customs, and see what came of it" {
 
   report = Report.of(tour, march(10))
   [cleared, written_off] = report.settlements else panic("there are two")
-  expect cleared.unsettled == ["cello"] and written_off.settled == ["cello"]
+  expect cleared.not_applied_to == ["cello"] and written_off.applied_to == ["cello"]
   expect report.open_entries.is_empty() and report.legs[0].has_nothing_to_carry
 }
 
@@ -53,7 +53,7 @@ test "another program can record an extension, and see what came of it" {
   tour.add_stamp(Stamp { ..tour.stamps[0], direction: :extension(march(24), "E-4") })
 
   report = Report.of(tour, march(10))
-  expect report.settlements.map(outcome => outcome.settled) == [["cello"]]
+  expect report.settlements.map(outcome => outcome.applied_to) == [["cello"]]
   expect report.open_entries.map(open => open.obligation.deadline) == [march(24)]
 }
 

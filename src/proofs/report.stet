@@ -193,9 +193,9 @@ proof fn ways_back_were_made(item: Str, home: Country, ahead: Forecast) {
   claim is_back_from_day_trips(item, ahead)
 }
 
-proof fn every_settlement_applied(listed: [settlements.Outcome], past: History, tour: Tour) {
-  require past.follows_items_of(tour), settlements.has_every_outcome(listed, past)
-  require every outcome in listed { outcome.unsettled.is_empty() }
+proof fn no_stamp_is_idle(listed: [outcomes.Outcome], past: History, tour: Tour) {
+  require past.follows_items_of(tour), outcomes.has_every_outcome(listed, past)
+  require every outcome in listed { outcome.not_applied_to.is_empty() }
   claim every item, home in tour.homes {
     has_no_idle_settlement(ledger_of(item, home, past.stamps, tour))
       and has_no_idle_extension(ledger_of(item, home, past.stamps, tour))

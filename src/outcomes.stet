@@ -1,14 +1,13 @@
-// Says what came of each settlement, and of each extension, which is listed among them.
+// Says what came of each settlement and each extension.
 import ./history { History, ItemHistory }
 import ./tour { Stamp }
 import ./trail
 
-// A settlement's items, in the order given. It changed nothing for those that are `unsettled`.
-// For an extension, those that are `settled` are the ones whose visits it extended.
-pub data Outcome { settlement: Stamp, settled: List<Text>, unsettled: List<Text> }
+// A settlement or an extension, with its items in the order given.
+pub data Outcome { stamp: Stamp, applied_to: List<Text>, not_applied_to: List<Text> }
 
 // Returns them by date, and those of one day in the order entered.
-pub fn outcomes(past: History) -> List<Outcome> {
+pub fn outcomes_of(past: History) -> List<Outcome> {
   claim has_every_outcome(result, past)
   claim every outcome in result { is_real(outcome, past) }
 
@@ -18,12 +17,12 @@ pub fn outcomes(past: History) -> List<Outcome> {
 
     proof trail.settlements_are_on_visits(found.visits, past.ledger_of(found))
     proof trail.extensions_are_on_visits(found.visits, past.ledger_of(found))
-    applied[found.item] = applied_to(found)
+    applied[found.item] = stamps_applied_to(found)
   }
 
   var listed = List<Outcome>()
   for at, stamp in past.stamps {
-    if stamp.is_settlement() { listed.push(Outcome.of(at, past, applied)) }
+    if not stamp.crosses_border() { listed.push(Outcome.of(at, past, applied)) }
   }
 
   listed
@@ -35,14 +34,14 @@ fn Outcome.of(at: Size, past: History, applied: Map<Text, Set<Size>>) -> Outcome
 
   items = past.stamps[at].items.keys()
   Outcome {
-    settlement: past.stamps[at],
-    settled: items.filter(item => applied[item].has(at)),
-    unsettled: items.filter(item => not applied[item].has(at)),
+    stamp: past.stamps[at],
+    applied_to: items.filter(item => applied[item].has(at)),
+    not_applied_to: items.filter(item => not applied[item].has(at)),
   }
 }
 
 // Returns the positions of the settlements and extensions that applied to one of the item's visits.
-fn applied_to(found: ItemHistory) -> Set<Size> {
+fn stamps_applied_to(found: ItemHistory) -> Set<Size> {
   claim every at: Size {
     result.has(at) == any visit in found.visits {
       visit.cleared == at or visit.written_off == at or visit.extensions.has(at)
@@ -73,21 +72,21 @@ pub spec fn has_every_outcome(listed: [Outcome], past: History) -> Bool {
 }
 
 pub spec fn is_real(outcome: Outcome, past: History) -> Bool {
-  outcome.settlement.direction is :settlement(_, _) | :extension(_, _)
+  outcome.stamp.direction is :settlement(_, _) | :extension(_, _)
     and any at in 0..past.stamps.size { is_outcome_of(outcome, at, past) }
 }
 
-// Each of the settlement's items is in the list that the tally gives it, and no other item is in
+// Each of the stamp's items is in the list that the tally gives it, and no other item is in
 // either.
 spec fn is_outcome_of(outcome: Outcome, at: Int, past: History) -> Bool {
   stamp = past.stamps.get(at) else return false
-  identical(outcome.settlement, stamp)
-    and (every item in outcome.settled { stamp.items.has(item) })
-    and (every item in outcome.unsettled { stamp.items.has(item) })
+  identical(outcome.stamp, stamp)
+    and (every item in outcome.applied_to { stamp.items.has(item) })
+    and (every item in outcome.not_applied_to { stamp.items.has(item) })
     and every found in past.items {
       if stamp.items.has(found.item) {
-        outcome.settled.has(found.item) == past.ledger_of(found).applies(at)
-          and outcome.unsettled.has(found.item) != outcome.settled.has(found.item)
+        outcome.applied_to.has(found.item) == past.ledger_of(found).applies(at)
+          and outcome.not_applied_to.has(found.item) != outcome.applied_to.has(found.item)
       }
     }
 }

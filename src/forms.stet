@@ -25,12 +25,12 @@ pub fn stocks(tour: Tour, past: History, legs: [Leg], today: Date) -> List<Stock
   claim has_every_stock(result, tour)
   claim every stock in result { is_right(stock, tour, past, legs, today) }
 
-  over_date_line = date_line.entries(past)
+  landings = date_line.landings_in(past)
   var found = List<Stock>()
   for name, carnet in tour.carnets {
     for form in Form.all {
       count = latest_count(tour.form_counts, name, form, today)
-      found.push(Stock.of(name, carnet.home, form, count, past, over_date_line, legs))
+      found.push(Stock.of(name, carnet.home, form, count, past, landings, legs))
     }
   }
 
@@ -54,10 +54,10 @@ fn Stock.of(
   form: Form,
   count: FormCount?,
   past: History,
-  over_date_line: Set<Size>,
+  landings: Set<Size>,
   legs: [Leg],
 ) -> Stock {
-  proved require date_line.are_entries_of(over_date_line, past)
+  proved require date_line.are_landings_in(landings, past)
   claim result.carnet == carnet and result.form == form
   claim is_left_of(result, count, home, past) and meets_needs(result, home, legs)
   claim result.needed == legs.count(leg => needs(leg, carnet, home, form))
@@ -66,16 +66,16 @@ fn Stock.of(
   // If there's said to be enough, the count covers what's been stamped since and what's to come.
   claim if result.needed > 0 and result.runs_out is none {
     count is some(counted)
-      and result.needed + used_since(counted, home, past, over_date_line) <= counted.unused
+      and result.needed + used_since(counted, home, past, landings) <= counted.unused
   }
 
   // Nor is a shortage reported when the count does cover them.
   claim if count is some(counted) and result.runs_out is not none {
-    result.needed + used_since(counted, home, past, over_date_line) > counted.unused
+    result.needed + used_since(counted, home, past, landings) > counted.unused
   }
 
   balance = if count is some(counted) {
-    counted.unused - used_since(counted, home, past, over_date_line)
+    counted.unused - used_since(counted, home, past, landings)
   } else {
     0
   }
@@ -98,18 +98,15 @@ fn Stock.of(
   }
 }
 
-fn used_since(count: FormCount, home: Country, past: History, over_date_line: Set<Size>) -> Size {
-  proved require date_line.are_entries_of(over_date_line, past)
+fn used_since(count: FormCount, home: Country, past: History, landings: Set<Size>) -> Size {
+  proved require date_line.are_landings_in(landings, past)
   claim result == taken_off(count, home, past, past.stamps.size)
 
   var used: Size = 0
   for at, stamp in past.stamps {
     if stamp.carnet != count.carnet or not stamp.crosses_border() { continue }
     if form_for(stamp.direction is :entry(_), stamp.country == home) != count.form { continue }
-    if stamp.date >= count.date
-        or (over_date_line.has(at) and time.days_between(stamp.date, count.date) == 1) {
-      used += 1
-    }
+    if date_line.was_stamped_since(count.date, at, past, landings) { used += 1 }
   }
 
   used
@@ -178,7 +175,7 @@ spec fn taken_off(count: FormCount, home: Country, past: History, until: Int) ->
 spec fn is_taken_off(count: FormCount, at: Int, home: Country, past: History) -> Bool {
   stamp = past.stamps.get(at) else return false
   is_since = count.date <= stamp.date
-    or (time.days_between(stamp.date, count.date) == 1 and date_line.is_entry(at, past))
+    or (time.days_between(stamp.date, count.date) == 1 and date_line.is_landing(at, past))
   stamp.carnet == count.carnet and is_since and match stamp.direction {
     :exit => is_for_exit(count.form, stamp.country, home)
     :entry(_) => is_for_entry(count.form, stamp.country, home)

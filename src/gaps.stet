@@ -1,5 +1,6 @@
 // Finds the stamps that a trail lacks, and the exits that came too late.
 import time { Date }
+import ./date_line
 import ./history { History, is_next_sighting, is_sighting_of }
 import ./tally { Ledger }
 import ./tour { Country, Stamp }
@@ -19,9 +20,6 @@ pub type Gap =
 pub data LateExit { item: Text, exit: Sighting, reason: Lateness }
 
 pub type Lateness = past_deadline(Date) | after_next_stamp(Sighting)
-
-// Stamps bear local dates, so a flight east over the date line can land the day before it left.
-const date_line_days = 1
 
 pub fn missing_stamps(past: History) -> List<MissingStamp> {
   claim every found in past.items {
@@ -171,7 +169,7 @@ pub fn why_late(at: Size, trail: Trail) -> List<Lateness> {
     if left > deadline { reasons.push(:past_deadline(deadline)) }
   }
 
-  if trail.seen_after(at) is some(seen) and time.days_between(seen.date, left) > date_line_days {
+  if trail.seen_after(at) is some(seen) and not date_line.explains_exit(left, seen.date) {
     reasons.push(:after_next_stamp(seen))
   }
 

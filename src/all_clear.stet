@@ -7,7 +7,7 @@ pub proof fn all_clear_is_safe(tour: Tour, today: Date) {
   spec ahead = Forecast {
     tour,
     stamps: report.past.stamps,
-    plan: itinerary.remaining_crossings(tour, today),
+    remaining: remaining_crossings(tour, today),
     today,
   }
 
@@ -100,25 +100,25 @@ spec fn has_no_idle_extension(ledger: Ledger) -> Bool {
 spec fn leaves_in_time(item: Str, home: Country, ahead: Forecast, today: Date) -> Bool {
   every at, entry in ahead.stamps {
     if ahead.ledger_of(item, home).is_still_inside(at) {
-      any way_out in 0..ahead.plan.size {
+      any way_out in 0..ahead.remaining.size {
         ahead.moves(item, way_out)
-          and ahead.plan[way_out].from == entry.country
-          and ahead.plan[way_out].carnet == entry.carnet
-          and ahead.plan[way_out].date >= today
+          and ahead.remaining[way_out].from == entry.country
+          and ahead.remaining[way_out].carnet == entry.carnet
+          and ahead.remaining[way_out].date >= today
           and ahead.ledger_of(item, home)
-            .may_leave_on(ahead.plan[way_out].date, at, ahead.stamps.size)
+            .may_leave_on(ahead.remaining[way_out].date, at, ahead.stamps.size)
       }
     }
   }
 }
 
 spec fn ends_well(item: Str, home: Country, ahead: Forecast) -> Bool {
-  place = ahead.place_before(item, ahead.plan.size)
+  place = ahead.place_before(item, ahead.remaining.size)
   place == :home(home) or place == :off_tour
 }
 
 spec fn is_at_every_border(item: Str, ahead: Forecast) -> Bool {
-  every at, crossing in ahead.plan {
+  every at, crossing in ahead.remaining {
     if ahead.moves(item, at) {
       ahead.place_before(item, at) is some(place) and forecast.is_ready(place, crossing)
     }

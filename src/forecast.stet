@@ -7,30 +7,35 @@ import ./tour { Country, Crossing, Stamp, Tour }
 import ./travel { Travel }
 
 // The stamps up to today, and the crossings from today on, both in order.
-pub spec data Forecast { tour: Tour, stamps: [Stamp], plan: [Crossing], today: Date }
+pub spec data Forecast { tour: Tour, stamps: [Stamp], remaining: [Crossing], today: Date }
 
-pub spec fn Forecast.is_behind(self, item: Str, at: Int) -> Bool {
+pub spec fn Forecast.has_got_past(self, item: Str, at: Int) -> Bool {
   @tour.homes.get(item) is some(home) and @travel_of(item, home).has_got_past(at)
 }
 
 pub spec fn Forecast.travel_of(self, item: Str, home: Country) -> Travel {
-  Travel { ledger: @ledger_of(item, home), written: @tour.crossings, plan: @plan, today: @today }
+  Travel {
+    ledger: @ledger_of(item, home),
+    all_crossings: @tour.crossings,
+    remaining: @remaining,
+    today: @today,
+  }
 }
 
 pub spec fn Forecast.ledger_of(self, item: Str, home: Country) -> Ledger {
   tally.ledger_of(item, home, @stamps, @tour)
 }
 
-// Where the item is just before the crossing at this position in the plan.
+// Where the item is just before the remaining crossing at this position.
 pub spec fn Forecast.place_before(self, item: Str, at: Int) -> Place? {
   decreases at
 
   home = try @tour.homes.get(item)
   if at <= 0 { return stamped_place(@ledger_of(item, home)) }
   place = try @place_before(item, at - 1)
-  crossing = @plan.get(at - 1) else return place
+  crossing = @remaining.get(at - 1) else return place
   if is_allowed(crossing, @tour)
-      and not @is_behind(item, at - 1)
+      and not @has_got_past(item, at - 1)
       and takes(crossing, item, place, @stamps) {
     destination(crossing, home)
   } else {
@@ -39,9 +44,11 @@ pub spec fn Forecast.place_before(self, item: Str, at: Int) -> Place? {
 }
 
 pub spec fn Forecast.moves(self, item: Str, at: Int) -> Bool {
-  crossing = @plan.get(at) else return false
+  crossing = @remaining.get(at) else return false
   place = @place_before(item, at) else return false
-  is_allowed(crossing, @tour) and not @is_behind(item, at) and takes(crossing, item, place, @stamps)
+  is_allowed(crossing, @tour)
+    and not @has_got_past(item, at)
+    and takes(crossing, item, place, @stamps)
 }
 
 pub spec fn Forecast.stays_put(self, item: Str, until: Int) -> Bool {
@@ -51,7 +58,7 @@ pub spec fn Forecast.stays_put(self, item: Str, until: Int) -> Bool {
 // This is the first crossing that moves the item, and it starts where the stamps left the item.
 pub spec fn Forecast.picks_up(self, item: Str, at: Int) -> Bool {
   place = @place_before(item, 0) else return false
-  @stays_put(item, at) and @moves(item, at) and is_ready(place, @plan[at])
+  @stays_put(item, at) and @moves(item, at) and is_ready(place, @remaining[at])
 }
 
 pub spec fn is_allowed(crossing: Crossing, tour: Tour) -> Bool {

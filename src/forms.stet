@@ -219,12 +219,12 @@ spec fn is_for_entry(form: Form, country: Country, home: Country) -> Bool {
 // Counted from the forecast alone, the crossings that move an item need no more than are unused.
 pub spec fn covers_forecast(stock: Stock, ahead: Forecast) -> Bool {
   carnet = ahead.tour.carnets.get(stock.carnet) else return false
-  range_list(0, ahead.plan.size).count(at => moves_on_form(stock, carnet.home, at, ahead))
+  range_list(0, ahead.remaining.size).count(at => moves_on_form(stock, carnet.home, at, ahead))
     <= stock.unused
 }
 
 spec fn moves_on_form(stock: Stock, home: Country, at: Int, ahead: Forecast) -> Bool {
-  crossing = ahead.plan.get(at) else return false
+  crossing = ahead.remaining.get(at) else return false
   crossing.carnet == stock.carnet and any item in crossing.items {
     ahead.moves(item, at)
       and (is_for_entry(stock.form, crossing.to, home)
@@ -240,7 +240,7 @@ pub proof fn stock_follows_forecast(
   ahead: Forecast,
   today: Date,
 ) {
-  require is_right(stock, ahead.tour, past, legs, today), legs.size == ahead.plan.size
+  require is_right(stock, ahead.tour, past, legs, today), legs.size == ahead.remaining.size
   require every at, leg in legs { itinerary.leg_is_as_forecast(leg, at, ahead) }
   claim (stock.runs_out is none) == covers_forecast(stock, ahead)
 

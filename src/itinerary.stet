@@ -38,7 +38,7 @@ pub data FirstMove { move: Move, date: Date }
 pub data Itinerary {
   legs: List<Leg>,
   // How many of the first legs each item has got past, by today's stamps.
-  behind: Map<Text, Size>,
+  legs_made: Map<Text, Size>,
   // The first move of each item that makes one. Only that move can end the item's present visit.
   first_moves: Map<Text, FirstMove>,
   // Where each item is after the last crossing.
@@ -52,12 +52,12 @@ pub fn Itinerary.of(tour: Tour, past: History, today: Date) -> Itinerary {
   spec forecasted = Forecast {
     tour,
     stamps: past.stamps,
-    plan: remaining_crossings(tour, today),
+    remaining: remaining_crossings(tour, today),
     today,
   }
 
-  claim result.is_as_forecast(forecasted) and skips_as_stamped(result.behind, forecasted)
-  claim so_far.are_all_todays(result.behind, remaining_crossings(tour, today), today)
+  claim result.is_as_forecast(forecasted) and skips_as_stamped(result.legs_made, forecasted)
+  claim so_far.are_all_todays(result.legs_made, remaining_crossings(tour, today), today)
   claim every leg in result.legs { is_refused_just_if_expired(leg, tour) }
   claim every item, _ in result.first_moves { tour.homes.has(item) }
 
@@ -69,9 +69,9 @@ pub fn Itinerary.of(tour: Tour, past: History, today: Date) -> Itinerary {
   var places = present_places(past)
   var first_moves = Map<Text, FirstMove>(), legs = List<Leg>()
   remaining = remaining_crossings(tour, today)
-  behind = so_far.crossings_behind(tour.crossings, past, remaining, today)
-  spec ahead = Forecast { tour, stamps: past.stamps, plan: remaining, today }
-  prove skips_as_stamped(behind, ahead)
+  legs_made = so_far.crossings_made(tour.crossings, past, remaining, today)
+  spec ahead = Forecast { tour, stamps: past.stamps, remaining, today }
+  prove skips_as_stamped(legs_made, ahead)
   for at, crossing in remaining {
     // Each item is where the forecast has it before this crossing, which is why the leg is right.
     invariant Progress { places, first_moves }.is_as_forecast(at, ahead)
@@ -89,14 +89,14 @@ pub fn Itinerary.of(tour: Tour, past: History, today: Date) -> Itinerary {
       legs.push(Leg { crossing, is_refused: true })
       proof refusal_follows_forecast(legs[at], before, at, ahead)
     } else {
-      due = still_due(crossing, at, behind)
+      due = still_due(crossing, at, legs_made)
       legs.push(cross(crossing, due, carnet.home, past, edit places, edit first_moves))
       spec after = Progress { places, first_moves }
       proof leg_follows_forecast(legs[at], due, carnet.home, before, after, at, ahead)
     }
   }
 
-  Itinerary { legs, behind, first_moves, places }
+  Itinerary { legs, legs_made, first_moves, places }
 }
 
 pub fn remaining_crossings(tour: Tour, today: Date) -> List<Crossing> {
@@ -110,15 +110,15 @@ pub fn remaining_crossings(tour: Tour, today: Date) -> List<Crossing> {
   tour.crossings.filter(crossing => crossing.date >= today).sorted_by(crossing => crossing.date)
 }
 
-// Returns the items that haven't got past this crossing, which is at `at` in the plan.
-fn still_due(crossing: Crossing, at: Int, behind: Map<Text, Size>) -> Set<Text> {
+// Returns the items that haven't got past this crossing, which is at `at` among the remaining ones.
+fn still_due(crossing: Crossing, at: Int, legs_made: Map<Text, Size>) -> Set<Text> {
   claim every item in crossing.items {
-    behind.get(item) is some(count) and result.has(item) == (at >= count)
+    legs_made.get(item) is some(count) and result.has(item) == (at >= count)
   }
 
   var due = Set<Text>()
   for item in crossing.items {
-    if at >= behind[item] { due.add(item) }
+    if at >= legs_made[item] { due.add(item) }
   }
 
   due
@@ -246,24 +246,24 @@ spec fn carries(leg: Leg, item: Str, date: Date) -> Bool {
 }
 
 pub spec fn Itinerary.is_as_forecast(self, ahead: Forecast) -> Bool {
-  @legs.size == ahead.plan.size
+  @legs.size == ahead.remaining.size
     and (every at, leg in @legs { leg_is_as_forecast(leg, at, ahead) })
-    and first_moves_are_as_forecast(@first_moves, ahead.plan.size, ahead)
-    and places_are_as_forecast(@places, ahead.plan.size, ahead)
+    and first_moves_are_as_forecast(@first_moves, ahead.remaining.size, ahead)
+    and places_are_as_forecast(@places, ahead.remaining.size, ahead)
 }
 
 // Each item has got past just the crossings that its stamps show, and has been at their
 // destinations.
-pub spec fn skips_as_stamped(behind: Map<Text, Size>, ahead: Forecast) -> Bool {
+pub spec fn skips_as_stamped(legs_made: Map<Text, Size>, ahead: Forecast) -> Bool {
   every item, home in ahead.tour.homes {
-    behind.get(item) is some(count) and so_far.is_as_stamped(count, ahead.travel_of(item, home))
+    legs_made.get(item) is some(count) and so_far.is_as_stamped(count, ahead.travel_of(item, home))
   }
 }
 
 // A crossing needs an entry stamp just if it moves an item, and an exit stamp too unless all that
 // it moves have theirs already. It reports just those that it moves from the wrong place.
 pub spec fn leg_is_as_forecast(leg: Leg, at: Int, ahead: Forecast) -> Bool {
-  crossing = ahead.plan.get(at) else return false
+  crossing = ahead.remaining.get(at) else return false
   identical(leg.crossing, crossing)
     and leg.is_refused == not forecast.is_allowed(crossing, ahead.tour)
     and leg.has_nothing_to_carry
@@ -305,7 +305,7 @@ spec fn first_moves_are_as_forecast(
         ahead.stays_put(item, at)
           and ahead.moves(item, at)
           and ahead.place_before(item, 0) is some(place)
-          and is_move_from(first, place, ahead.plan[at])
+          and is_move_from(first, place, ahead.remaining[at])
       }
     } else {
       ahead.stays_put(item, until)

@@ -6,7 +6,7 @@ import ./forecast { Forecast }
 import ./forms { Stock }
 import ./gaps { LateExit, MissingStamp }
 import ./history { History, Obligation }
-import ./itinerary { Itinerary, Leg }
+import ./itinerary { Itinerary, Leg, leg_is_as_forecast, remaining_crossings, skips_as_stamped }
 import ./outcomes
 import ./passed { Unstamped }
 import ./so_far
@@ -42,7 +42,7 @@ pub data Report {
   unstamped: List<Unstamped>,
   legs: List<Leg>,
   // How many of the first legs each item has got past, by today's stamps.
-  legs_behind: Map<Text, Size>,
+  legs_made: Map<Text, Size>,
   ending_abroad: List<EndsAbroad>,
   stocks: List<Stock>,
   // These are dated after today, and count for nothing in the rest of the report.
@@ -53,7 +53,7 @@ pub data Report {
 
 pub fn Report.of(tour: Tour, today: Date) -> Report {
   spec stamps = result.past.stamps
-  spec ahead = Forecast { tour, stamps, plan: itinerary.remaining_crossings(tour, today), today }
+  spec ahead = Forecast { tour, stamps, remaining: remaining_crossings(tour, today), today }
 
   claim identical(result.past, History.of(tour, today))
   claim identical(
@@ -106,10 +106,10 @@ pub fn Report.of(tour: Tour, today: Date) -> Report {
 
   // Every remaining crossing is checked against where its items will be.
   claim identical(result.legs, Itinerary.of(tour, result.past, today).legs)
-  claim result.legs.size == ahead.plan.size
-  claim so_far.are_all_todays(result.legs_behind, ahead.plan, today)
-  claim itinerary.skips_as_stamped(result.legs_behind, ahead)
-  claim every at, leg in result.legs { itinerary.leg_is_as_forecast(leg, at, ahead) }
+  claim result.legs.size == ahead.remaining.size
+  claim so_far.are_all_todays(result.legs_made, ahead.remaining, today)
+  claim skips_as_stamped(result.legs_made, ahead)
+  claim every at, leg in result.legs { leg_is_as_forecast(leg, at, ahead) }
   claim lists_what_ends_abroad(result.ending_abroad, ahead)
 
   // Every kind of form in every carnet is set against the crossings that move an item.
@@ -123,8 +123,8 @@ pub fn Report.of(tour: Tour, today: Date) -> Report {
   }
 
   past = History.of(tour, today)
-  plan = Itinerary.of(tour, past, today)
-  listed = open_entries(past, plan)
+  itinerary = Itinerary.of(tour, past, today)
+  listed = open_entries(past, itinerary)
   proof obligations_cover_open_entries(listed, past, tour)
   prove every open in listed { has_own_deadline(open.obligation, past.stamps, tour) } by {
     deadline_is_its_own(open, past.stamps, tour)
@@ -133,25 +133,25 @@ pub fn Report.of(tour: Tour, today: Date) -> Report {
   spec known = Forecast {
     tour,
     stamps: past.stamps,
-    plan: itinerary.remaining_crossings(tour, today),
+    remaining: remaining_crossings(tour, today),
     today,
   }
 
   prove every open in listed {
     departs_as_forecast(open, known) and has_real_departure(open, tour, today)
   } by {
-    departure_follows_forecast(open, plan, known)
+    departure_follows_forecast(open, itinerary, known)
   }
 
-  missing = missing_stamps(past, plan)
-  proof arrivals_follow_forecast(missing, past, plan, known)
-  abroad = ending_abroad(plan, tour)
-  proof endings_follow_forecast(abroad, plan, known)
-  stocks = forms.stocks(tour, past, plan.legs, today)
+  missing = missing_stamps(past, itinerary)
+  proof arrivals_follow_forecast(missing, past, itinerary, known)
+  abroad = ending_abroad(itinerary, tour)
+  proof endings_follow_forecast(abroad, itinerary, known)
+  stocks = forms.stocks(tour, past, itinerary.legs, today)
   prove every stock in stocks {
     (stock.runs_out is none) == forms.covers_forecast(stock, known)
   } by {
-    forms.stock_follows_forecast(stock, past, plan.legs, known, today)
+    forms.stock_follows_forecast(stock, past, itinerary.legs, known, today)
   }
 
   Report {
@@ -162,8 +162,8 @@ pub fn Report.of(tour: Tour, today: Date) -> Report {
     late_exits: gaps.late_exits(past),
     settlements: outcomes.outcomes_of(past),
     unstamped: passed.unstamped_crossings(tour, past, today),
-    legs: plan.legs,
-    legs_behind: plan.behind,
+    legs: itinerary.legs,
+    legs_made: itinerary.legs_made,
     ending_abroad: abroad,
     stocks,
     future_stamps: tour.stamps.filter(stamp => stamp.date > today and stamp.crosses_border()),
@@ -193,18 +193,20 @@ pub fn Report.is_all_clear(self) -> Bool {
     and @future_counts.is_empty()
 }
 
-fn open_entries(past: History, plan: Itinerary) -> List<OpenEntry> {
+fn open_entries(past: History, itinerary: Itinerary) -> List<OpenEntry> {
   claim lists_every_obligation(result, past)
   claim every open in result {
     describes_its_entry(open, past.stamps)
-      and departs_on_first_move(open, plan)
+      and departs_on_first_move(open, itinerary)
       and any found in past.items { found.obligations.has(open.obligation) }
   }
 
   left_behind = stragglers.entries_left_behind(past)
   past.items
     .flat_map(found => found.obligations)
-    .map(owed => OpenEntry.of(owed, past.stamps[owed.entry], left_behind.has(owed.entry), plan))
+    .map(
+      owed => OpenEntry.of(owed, past.stamps[owed.entry], left_behind.has(owed.entry), itinerary)
+    )
     .sorted_by(open => (open.obligation.deadline, open.obligation.entry))
 }
 
@@ -212,16 +214,16 @@ fn OpenEntry.of(
   obligation: Obligation,
   entry: Stamp,
   has_tour_moved_on: Bool,
-  plan: Itinerary,
+  itinerary: Itinerary,
 ) -> OpenEntry {
-  claim result.obligation == obligation and departs_on_first_move(result, plan)
+  claim result.obligation == obligation and departs_on_first_move(result, itinerary)
   claim result.carnet == entry.carnet
     and result.country == entry.country
     and result.entered == entry.date
 
   // No crossing can clear a flag, since the item is no longer there to be stamped out.
   is_there = obligation.seen_next is none
-  first = plan.first_moves.get(obligation.item)
+  first = itinerary.first_moves.get(obligation.item)
   OpenEntry {
     obligation,
     carnet: entry.carnet,
@@ -236,7 +238,7 @@ fn OpenEntry.of(
   }
 }
 
-fn missing_stamps(past: History, plan: Itinerary) -> List<MissingStamp> {
+fn missing_stamps(past: History, itinerary: Itinerary) -> List<MissingStamp> {
   claim every found in past.items {
     gaps.has_every_missing_entry(result, past.ledger_of(found))
       and gaps.has_every_missing_exit(result, past.ledger_of(found))
@@ -249,27 +251,28 @@ fn missing_stamps(past: History, plan: Itinerary) -> List<MissingStamp> {
   }
 
   claim every found in past.items {
-    is_arriving(found.item, plan) or gaps.has_any_missing_arrival(result, past.ledger_of(found))
+    is_arriving(found.item, itinerary)
+      or gaps.has_any_missing_arrival(result, past.ledger_of(found))
   }
 
   claim every missing in result {
-    if missing.gap is :arrival(_) { not is_arriving(missing.item, plan) }
+    if missing.gap is :arrival(_) { not is_arriving(missing.item, itinerary) }
   }
 
-  gaps.missing_stamps(past).filter(missing => not is_expected(missing, plan))
+  gaps.missing_stamps(past).filter(missing => not is_expected(missing, itinerary))
 }
 
 // An item that's on its way isn't missing a stamp, as long as the plan has it arriving.
-fn is_expected(missing: MissingStamp, plan: Itinerary) -> Bool {
-  missing.gap is :arrival(_) and plan.first_moves.get(missing.item)?.move == :arrive
+fn is_expected(missing: MissingStamp, itinerary: Itinerary) -> Bool {
+  missing.gap is :arrival(_) and itinerary.first_moves.get(missing.item)?.move == :arrive
 }
 
-fn ending_abroad(plan: Itinerary, tour: Tour) -> List<EndsAbroad> {
-  claim lists_last_places(result, plan)
+fn ending_abroad(itinerary: Itinerary, tour: Tour) -> List<EndsAbroad> {
+  claim lists_last_places(result, itinerary)
 
   var found = List<EndsAbroad>()
-  for item, _ in plan.first_moves {
-    :abroad(country, carnet) = plan.places[item] else continue
+  for item, _ in itinerary.first_moves {
+    :abroad(country, carnet) = itinerary.places[item] else continue
     found.push(EndsAbroad { item, carnet, country, expires: tour.carnets[carnet].expires })
   }
 
@@ -342,8 +345,10 @@ spec fn describes_its_entry(open: OpenEntry, stamps: [Stamp]) -> Bool {
 // and on its carnet. A flagged entry has none.
 spec fn departs_as_forecast(open: OpenEntry, ahead: Forecast) -> Bool {
   date = open.departure
-    else return every at in 0..ahead.plan.size { not is_way_out(open, at, ahead) }
-  any at in 0..ahead.plan.size { is_way_out(open, at, ahead) and ahead.plan[at].date == date }
+    else return every at in 0..ahead.remaining.size { not is_way_out(open, at, ahead) }
+  any at in 0..ahead.remaining.size {
+    is_way_out(open, at, ahead) and ahead.remaining[at].date == date
+  }
 }
 
 spec fn is_way_out(open: OpenEntry, at: Int, ahead: Forecast) -> Bool {
@@ -351,8 +356,8 @@ spec fn is_way_out(open: OpenEntry, at: Int, ahead: Forecast) -> Bool {
   open.obligation.seen_next is none
     and ahead.stays_put(item, at)
     and ahead.moves(item, at)
-    and ahead.plan[at].from == open.country
-    and ahead.plan[at].carnet == open.carnet
+    and ahead.remaining[at].from == open.country
+    and ahead.remaining[at].carnet == open.carnet
 }
 
 // Nobody is told to count on a departure unless a crossing that's still to come takes that item out
@@ -375,7 +380,7 @@ spec fn has_every_missing_arrival(missing: [MissingStamp], ahead: Forecast) -> B
     every exit in 0..ahead.stamps.size {
       if gaps.awaits_arrival(ahead.ledger_of(item, home), exit) {
         gaps.reports_missing_arrival(missing, item, ahead.stamps, exit)
-          != (any at in 0..ahead.plan.size { ahead.picks_up(item, at) })
+          != (any at in 0..ahead.remaining.size { ahead.picks_up(item, at) })
       }
     }
   }
@@ -384,12 +389,12 @@ spec fn has_every_missing_arrival(missing: [MissingStamp], ahead: Forecast) -> B
 // These are just the items that the plan moves, and leaves abroad.
 spec fn lists_what_ends_abroad(listed: [EndsAbroad], ahead: Forecast) -> Bool {
   (every end in listed {
-    not ahead.stays_put(end.item, ahead.plan.size)
-      and ahead.place_before(end.item, ahead.plan.size) == :abroad(end.country, end.carnet)
+    not ahead.stays_put(end.item, ahead.remaining.size)
+      and ahead.place_before(end.item, ahead.remaining.size) == :abroad(end.country, end.carnet)
   })
     and every item, _ in ahead.tour.homes {
-      if not ahead.stays_put(item, ahead.plan.size)
-          and ahead.place_before(item, ahead.plan.size) is some(:abroad(_, _)) {
+      if not ahead.stays_put(item, ahead.remaining.size)
+          and ahead.place_before(item, ahead.remaining.size) is some(:abroad(_, _)) {
         any end in listed { end.item == item }
       }
     }

@@ -7,20 +7,25 @@ import ./forecast { last_sighting, stamps_before }
 import ./tally { Ledger }
 import ./tour { Country, Crossing, Stamp }
 
-// One item, with the stamps up to today and the crossings from today on, both in order. `written`
-// has all the tour's crossings, in the order entered.
-pub spec data Travel { ledger: Ledger, written: [Crossing], plan: [Crossing], today: Date }
+// One item, with the stamps up to today and the `remaining` crossings from today on, both by date.
+// `all_crossings` has the passed ones too, and is in the order entered.
+pub spec data Travel {
+  ledger: Ledger,
+  all_crossings: [Crossing],
+  remaining: [Crossing],
+  today: Date,
+}
 
-// The stamps show that the item has made the crossing at this position in the plan, or a later one.
+// The stamps show that the item has made the remaining crossing at this position, or a later one.
 pub spec fn Travel.has_got_past(self, at: Int) -> Bool {
   opaque
 
-  any last in at..@plan.size { @is_stamped_past(last) }
+  any last in at..@remaining.size { @is_stamped_past(last) }
 }
 
 // Either it arrived by this crossing, or it was there already and is now on its way out.
 pub spec fn Travel.is_stamped_past(self, at: Int) -> Bool {
-  crossing = @plan.get(at) else return false
+  crossing = @remaining.get(at) else return false
   visit = @visit_before(at + 1) else return false
   crossing.items.has(@ledger.item) and (@visit_before(at) != visit or @is_on_its_way_from(visit))
 }
@@ -32,7 +37,7 @@ pub spec fn Travel.visit_before(self, at: Int) -> Int? {
 
   if at <= 0 { return @overnight_visit() }
   visit = try @visit_before(at - 1)
-  crossing = try @plan.get(at - 1)
+  crossing = try @remaining.get(at - 1)
   if crossing.date > @today { return none }
   if not crossing.items.has(@ledger.item) or @flew_ahead(crossing, visit) { return visit }
   @first_arrival(crossing, visit + 1)
@@ -43,7 +48,7 @@ pub spec fn Travel.visit_before(self, at: Int) -> Int? {
 spec fn Travel.flew_ahead(self, crossing: Crossing, visit: Int) -> Bool {
   @country_of(visit) == crossing.to
     and not (visit == @overnight_visit()
-      and crossed_overnight(@ledger, visit, crossing.from, @written, @today))
+      and crossed_overnight(@ledger, visit, crossing.from, @all_crossings, @today))
 }
 
 // After this visit, the item next turned up in the country. Either it was stamped out before today,
@@ -52,7 +57,7 @@ pub spec fn crossed_overnight(
   ledger: Ledger,
   visit: Int,
   to: Country,
-  written: [Crossing],
+  all_crossings: [Crossing],
   today: Date,
 ) -> Bool {
   from = ledger.stamps.get(visit)?.country else ledger.home
@@ -60,7 +65,7 @@ pub spec fn crossed_overnight(
     ledger.ends_visit(visit, exit) and stamp.date < today
   }
 
-  was_due = was_due_to_cross(from, to, ledger.item, written, ledger.stamps, today)
+  was_due = was_due_to_cross(from, to, ledger.item, all_crossings, ledger.stamps, today)
   any next, stamp in ledger.stamps {
     visit < next
       and ledger.turns_up(next)
@@ -75,15 +80,17 @@ pub spec fn was_due_to_cross(
   from: Country,
   to: Country,
   item: Str,
-  written: [Crossing],
+  all_crossings: [Crossing],
   stamps: [Stamp],
   today: Date,
 ) -> Bool {
-  not has_left_unplanned(to, item, written, stamps, today) and any at, last in written {
+  not has_left_unplanned(to, item, all_crossings, stamps, today) and any at, last in all_crossings {
     is_yesterdays(last, item, today)
       and last.from == from
       and last.to == to
-      and every later in at + 1..written.size { not is_yesterdays(written[later], item, today) }
+      and every later in at + 1..all_crossings.size {
+        not is_yesterdays(all_crossings[later], item, today)
+      }
   }
 }
 
@@ -91,11 +98,11 @@ pub spec fn was_due_to_cross(
 pub spec fn has_left_unplanned(
   country: Country,
   item: Str,
-  written: [Crossing],
+  all_crossings: [Crossing],
   stamps: [Stamp],
   today: Date,
 ) -> Bool {
-  planned = written.count(
+  planned = all_crossings.count(
     crossing => crossing.date < today and crossing.from == country and crossing.items.has(item)
   )
   stamped = stamps.count(stamp => {

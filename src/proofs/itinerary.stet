@@ -84,10 +84,10 @@ proof fn leg_follows_forecast(
   at: Int,
   ahead: Forecast,
 ) {
-  require 0 <= at < ahead.plan.size, identical(leg.crossing, ahead.plan[at])
+  require 0 <= at < ahead.remaining.size, identical(leg.crossing, ahead.remaining[at])
   require not leg.is_refused, forecast.is_allowed(leg.crossing, ahead.tour)
   require every item in leg.crossing.items { ahead.tour.homes.get(item) == home }
-  require every item in leg.crossing.items { due.has(item) != ahead.is_behind(item, at) }
+  require every item in leg.crossing.items { due.has(item) != ahead.has_got_past(item, at) }
   require leg.has_nothing_to_carry
     == every item in leg.crossing.items { before.places.get(item) == :off_tour }
   require before.is_as_forecast(at, ahead), asks_for_no_more(leg, due, before, ahead.stamps)
@@ -100,7 +100,7 @@ proof fn leg_follows_forecast(
 }
 
 proof fn refusal_follows_forecast(leg: Leg, before: Progress, at: Int, ahead: Forecast) {
-  require 0 <= at < ahead.plan.size, identical(leg.crossing, ahead.plan[at])
+  require 0 <= at < ahead.remaining.size, identical(leg.crossing, ahead.remaining[at])
   require leg.is_refused, not forecast.is_allowed(leg.crossing, ahead.tour)
   require not leg.needs_entry_stamp, not leg.needs_exit_stamp, leg.misplaced.is_empty()
   require not leg.has_nothing_to_carry, before.is_as_forecast(at, ahead)

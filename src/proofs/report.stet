@@ -12,8 +12,8 @@ proof fn deadline_is_its_own(open: OpenEntry, stamps: [Stamp], tour: Tour) {
   claim has_own_deadline(open.obligation, stamps, tour)
 }
 
-spec fn departs_on_first_move(open: OpenEntry, plan: Itinerary) -> Bool {
-  first = plan.first_moves.get(open.obligation.item) else return open.departure is none
+spec fn departs_on_first_move(open: OpenEntry, itinerary: Itinerary) -> Bool {
+  first = itinerary.first_moves.get(open.obligation.item) else return open.departure is none
   if open.obligation.seen_next is none and first.move is :depart {
     open.departure == first.date
   } else {
@@ -21,8 +21,8 @@ spec fn departs_on_first_move(open: OpenEntry, plan: Itinerary) -> Bool {
   }
 }
 
-proof fn departure_follows_forecast(open: OpenEntry, plan: Itinerary, ahead: Forecast) {
-  require plan.is_as_forecast(ahead), departs_on_first_move(open, plan)
+proof fn departure_follows_forecast(open: OpenEntry, itinerary: Itinerary, ahead: Forecast) {
+  require itinerary.is_as_forecast(ahead), departs_on_first_move(open, itinerary)
   require is_as_stamped(open, ahead.stamps, ahead.tour)
   claim departs_as_forecast(open, ahead)
 
@@ -36,25 +36,26 @@ proof fn departure_follows_forecast(open: OpenEntry, plan: Itinerary, ahead: For
   }
 }
 
-spec fn is_arriving(item: Str, plan: Itinerary) -> Bool {
-  plan.first_moves.get(item) is some(first) and first.move is :arrive
+spec fn is_arriving(item: Str, itinerary: Itinerary) -> Bool {
+  itinerary.first_moves.get(item) is some(first) and first.move is :arrive
 }
 
 proof fn arrivals_follow_forecast(
   missing: [MissingStamp],
   past: History,
-  plan: Itinerary,
+  itinerary: Itinerary,
   ahead: Forecast,
 ) {
-  require plan.is_as_forecast(ahead),
+  require itinerary.is_as_forecast(ahead),
     past.follows_items_of(ahead.tour),
     identical(ahead.stamps, past.stamps)
   require every found in past.items {
-    is_arriving(found.item, plan) or gaps.has_any_missing_arrival(missing, past.ledger_of(found))
+    is_arriving(found.item, itinerary)
+      or gaps.has_any_missing_arrival(missing, past.ledger_of(found))
   }
 
   require every known in missing {
-    if known.gap is :arrival(_) { not is_arriving(known.item, plan) }
+    if known.gap is :arrival(_) { not is_arriving(known.item, itinerary) }
   }
 
   claim has_every_missing_arrival(missing, ahead)
@@ -62,7 +63,8 @@ proof fn arrivals_follow_forecast(
   prove every item, home in ahead.tour.homes {
     every exit in 0..ahead.stamps.size {
       if gaps.awaits_arrival(ahead.ledger_of(item, home), exit) {
-        is_arriving(item, plan) == any at in 0..ahead.plan.size { ahead.picks_up(item, at) }
+        is_arriving(item, itinerary)
+          == any at in 0..ahead.remaining.size { ahead.picks_up(item, at) }
       }
     }
   } by {
@@ -83,20 +85,21 @@ proof fn last_exit_is_place(ledger: Ledger) {
   }
 }
 
-spec fn lists_last_places(listed: [EndsAbroad], plan: Itinerary) -> Bool {
+spec fn lists_last_places(listed: [EndsAbroad], itinerary: Itinerary) -> Bool {
   (every end in listed {
-    plan.first_moves.has(end.item) and plan.places.get(end.item) == :abroad(end.country, end.carnet)
+    itinerary.first_moves.has(end.item)
+      and itinerary.places.get(end.item) == :abroad(end.country, end.carnet)
   })
-    and every item, _ in plan.first_moves {
-      if plan.places.get(item) is some(:abroad(_, _)) {
+    and every item, _ in itinerary.first_moves {
+      if itinerary.places.get(item) is some(:abroad(_, _)) {
         any end in listed { end.item == item }
       }
     }
 }
 
-proof fn endings_follow_forecast(listed: [EndsAbroad], plan: Itinerary, ahead: Forecast) {
-  require plan.is_as_forecast(ahead), lists_last_places(listed, plan)
-  require every item, _ in plan.first_moves { ahead.tour.homes.has(item) }
+proof fn endings_follow_forecast(listed: [EndsAbroad], itinerary: Itinerary, ahead: Forecast) {
+  require itinerary.is_as_forecast(ahead), lists_last_places(listed, itinerary)
+  require every item, _ in itinerary.first_moves { ahead.tour.homes.has(item) }
   claim lists_what_ends_abroad(listed, ahead)
 }
 
@@ -108,7 +111,7 @@ proof fn on_course_leaves_in_time(
   today: Date,
 ) {
   require ahead.tour.homes.get(item) == home,
-    every crossing in ahead.plan { crossing.date >= today }
+    every crossing in ahead.remaining { crossing.date >= today }
   require lists_every_open_entry(listed, ahead.stamps, ahead.tour)
   require every open in listed {
     is_as_stamped(open, ahead.stamps, ahead.tour)
@@ -134,7 +137,7 @@ proof fn ends_at_home(
   claim ends_well(item, home, ahead)
 
   spec start = forecast.last_sighting(ahead.ledger_of(item, home), ahead.stamps.size)
-  place_changes_by_moves(item, home, ahead, ahead.plan.size)
+  place_changes_by_moves(item, home, ahead, ahead.remaining.size)
   if forecast.stamped_place(ahead.ledger_of(item, home)) is :left(_) {
     closed_entry_has_an_exit(ahead.ledger_of(item, home), start, ahead.stamps.size)
     prove any exit in 0..ahead.stamps.size { ahead.ledger_of(item, home).ends_visit(start, exit) }
@@ -169,9 +172,9 @@ proof fn closed_entry_has_an_exit(ledger: Ledger, entry: Int, until: Int) {
 }
 
 proof fn no_item_is_misplaced(legs: [Leg], ahead: Forecast) {
-  require legs.size == ahead.plan.size
+  require legs.size == ahead.remaining.size
   require every at, leg in legs {
-    itinerary.leg_is_as_forecast(leg, at, ahead) and leg.misplaced.is_empty()
+    leg_is_as_forecast(leg, at, ahead) and leg.misplaced.is_empty()
   }
 
   claim every item, _ in ahead.tour.homes { is_at_every_border(item, ahead) }

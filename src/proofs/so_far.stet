@@ -89,6 +89,6 @@ spec fn ends_at_last_stamped(count: Int, until: Int, travel: Travel) -> Bool {
 }
 
 proof fn last_stamped_is_count(count: Int, travel: Travel) {
-  require ends_at_last_stamped(count, travel.plan.size, travel)
-  claim every at in 0..travel.plan.size { (at < count) == travel.has_got_past(at) }
+  require ends_at_last_stamped(count, travel.remaining.size, travel)
+  claim every at in 0..travel.remaining.size { (at < count) == travel.has_got_past(at) }
 }

@@ -5,9 +5,10 @@ part proofs/so_far
 import time { Date }
 import ./forecast
 import ./history { History }
-import ./tour { Country, Crossing, Stamp }
-import ./trail { Trail, Visit, start_of, visit_is_as_tallied }
-import ./travel { Travel }
+import ./night_crossing
+import ./tour { Country, Crossing }
+import ./trail { Trail, Visit, start_of }
+import ./travel { Travel, crossed_overnight }
 
 // For each item, returns how many of the first `remaining` crossings it has made. Those are the
 // ones from today on, by date. `all_crossings` has the passed ones too, and is in the order
@@ -34,6 +35,17 @@ pub fn crossings_made(
   )
 }
 
+// How far through its visits an item has been followed. Only the last visit before today can have
+// ended in a night crossing.
+data Position { visit: Size, left_overnight_for: Country? = none }
+
+// An item that doesn't have to make a crossing flew ahead of it.
+fn has_to_make(crossing: Crossing, here: Position, visits: [Visit]) -> Bool {
+  is_elsewhere = visits[here.visit].country != crossing.to
+  has_to_come_back = here.left_overnight_for == crossing.from
+  is_elsewhere or has_to_come_back
+}
+
 // Follows the item's visits from the start of the day, and matches each of its crossings with a
 // later step from one visit to the next, until there's one that it hasn't made.
 fn count_made(trail: Trail, all_crossings: [Crossing], remaining: [Crossing], today: Date) -> Size {
@@ -44,105 +56,38 @@ fn count_made(trail: Trail, all_crossings: [Crossing], remaining: [Crossing], to
 
   visits = trail.visits
   is_on_its_way = trail.exit_date(visits.size - 1) == today
-  overnight = trail.last_visit_before(today)
-  landed_in = night_crossing_to(trail, overnight, all_crossings, today)
-  var here = overnight
+  last_before_today = trail.last_visit_before(today)
+  var here = Position {
+    visit: last_before_today,
+    left_overnight_for: night_crossing.destination(trail, last_before_today, all_crossings, today),
+  }
+
   var count: Size = 0
   for at, crossing in remaining {
-    invariant here < visits.size and start_of(visits, here) >= travel.overnight_visit()
-    invariant travel.visit_before(at) == start_of(visits, here)
+    invariant is_position_before(at, here, visits, travel)
     invariant ends_at_last_stamped(count, at, travel)
     invariant has_been_at_destinations(at, travel)
 
-    proof visit_is_as_stamped(visits, here, travel)
+    proof visit_is_as_stamped(visits, here.visit, travel)
     proof stops_for_good(at, remaining.size, travel)
     if crossing.date > today { break }
     if not crossing.items.has(trail.item) { continue }
 
-    // It flew ahead, unless it left overnight for where this crossing starts. Flying ahead only
-    // makes the crossing once it's known to have gone on.
-    if visits[here].country == crossing.to
-        and not (here == overnight and landed_in == crossing.from) {
-      if here == visits.size - 1 and is_on_its_way { count = at + 1 }
-      continue
+    if has_to_make(crossing, here, visits) {
+      next = next_arrival(visits, here.visit, crossing)
+      proof next_arrival_is_first(visits, here.visit, next, crossing, travel)
+      arrival = next else break
+      here = Position { visit: arrival }
+      proof visit_is_as_stamped(visits, here.visit, travel)
+      count = at + 1
+    } else if here.visit == visits.size - 1 and is_on_its_way {
+      // It flew ahead, which only counts once it's known to have gone on.
+      count = at + 1
     }
-
-    next = next_arrival(visits, here, crossing)
-    proof next_arrival_is_first(visits, here, next, crossing, travel)
-    here = next else break
-    proof visit_is_as_stamped(visits, here, travel)
-    count = at + 1
   }
 
   proof last_stamped_is_count(count, travel)
   count
-}
-
-// Returns where the item went from this visit, if it set out before today or was due to.
-fn night_crossing_to(trail: Trail, here: Size, all_crossings: [Crossing], today: Date) -> Country? {
-  spec ledger = trail.ledger()
-  proved require trail.is_sound(), here < trail.visits.size
-  claim every to: Country {
-    (result == to)
-      == travel.crossed_overnight(ledger, start_of(trail.visits, here), to, all_crossings, today)
-  }
-
-  proof visit_is_as_tallied(here, trail.visits, ledger, trail.stamps.size)
-  proof history.next_visit_is_next_sighting(here, trail.visits, ledger, trail.stamps.size)
-  visit = trail.visits[here]
-  next = try trail.visits.get(here + 1)
-  if trail.exit_date(here) is some(left) and left < today { return next.country }
-  if next.entry is not none
-      and was_due_to_cross(
-        visit.country, next.country, trail.item, all_crossings, trail.stamps, today,
-      ) {
-    return next.country
-  }
-
-  none
-}
-
-// The item's last crossing of yesterday was by this route, and wasn't made by midnight. If it had
-// been, and the item had then flown ahead, it would have left `to` more often than planned.
-fn was_due_to_cross(
-  from: Country,
-  to: Country,
-  item: Str,
-  all_crossings: [Crossing],
-  stamps: [Stamp],
-  today: Date,
-) -> Bool {
-  claim result == travel.was_due_to_cross(from, to, item, all_crossings, stamps, today)
-
-  last = all_crossings.find_last_where(
-    crossing => time.days_between(crossing.date, today) == 1 and crossing.items.has(item)
-  ) else return false
-  all_crossings[last].from == from
-    and all_crossings[last].to == to
-    and not has_left_unplanned(to, item, all_crossings, stamps, today)
-}
-
-fn has_left_unplanned(
-  country: Country,
-  item: Str,
-  all_crossings: [Crossing],
-  stamps: [Stamp],
-  today: Date,
-) -> Bool {
-  claim result == travel.has_left_unplanned(country, item, all_crossings, stamps, today)
-
-  planned = all_crossings.count(crossing => {
-    crossing.date < today and crossing.from == country and crossing.items.has(item)
-  })
-
-  stamped = stamps.count(stamp => {
-    stamp.date < today
-      and stamp.direction is :exit
-      and stamp.country == country
-      and stamp.items.has(item)
-  })
-
-  stamped > planned
 }
 
 // Returns the first visit after this one that the item came to by the crossing's route.

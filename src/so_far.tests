@@ -2,6 +2,7 @@
 import server/scenarios { CommandResult }
 import ./command { carnet_a, expect_on }
 import ./samples { crossing, entry, exit, itinerary_from_japan, march, stamps_needed }
+import ./tour { Stamp }
 
 test "today's crossings need nothing once they're stamped" {
   stamps = [

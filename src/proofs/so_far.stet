@@ -5,6 +5,19 @@ spec fn is_trail_for(visits: [Visit], travel: Travel) -> Bool {
   trail.is_trail_of(visits, travel.ledger) and history.is_by_date(travel.ledger.stamps)
 }
 
+// The stamps put the item here, just before the remaining crossing at `at`.
+spec fn is_position_before(at: Int, here: Position, visits: [Visit], travel: Travel) -> Bool {
+  start = start_of(visits, here.visit)
+  here.visit < visits.size
+    and start >= travel.overnight_visit()
+    and travel.visit_before(at) == start
+    and every to: Country {
+      (here.left_overnight_for == to)
+        == (start == travel.overnight_visit()
+          and crossed_overnight(travel.ledger, start, to, travel.all_crossings, travel.today))
+    }
+}
+
 // The item turns up just where a visit begins, and comes there from the visit before.
 proof fn visits_follow_sightings(visits: [Visit], travel: Travel) {
   require is_trail_for(visits, travel)

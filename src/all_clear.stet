@@ -4,12 +4,7 @@ part of report
 
 pub proof fn all_clear_is_safe(tour: Tour, today: Date) {
   spec report = Report.of(tour, today)
-  spec ahead = Forecast {
-    tour,
-    stamps: report.past.stamps,
-    remaining: remaining_crossings(tour, today),
-    today,
-  }
+  spec ahead = forecast_of(tour, report.past, today)
 
   require report.is_all_clear()
 

@@ -47,17 +47,11 @@ pub data Itinerary {
 
 // Checks the crossings that are planned for today or later, by date.
 pub fn Itinerary.of(tour: Tour, past: History, today: Date) -> Itinerary {
+  spec ahead = forecast_of(tour, past, today)
   proved require past.follows_items_of(tour)
-  claim result.legs.map(leg => leg.crossing) == remaining_crossings(tour, today)
-  spec forecasted = Forecast {
-    tour,
-    stamps: past.stamps,
-    remaining: remaining_crossings(tour, today),
-    today,
-  }
-
-  claim result.is_as_forecast(forecasted) and skips_as_stamped(result.legs_made, forecasted)
-  claim so_far.are_all_todays(result.legs_made, remaining_crossings(tour, today), today)
+  claim result.legs.map(leg => leg.crossing) == ahead.remaining
+  claim result.is_as_forecast(ahead) and skips_as_stamped(result.legs_made, ahead)
+  claim so_far.are_all_todays(result.legs_made, ahead.remaining, today)
   claim every leg in result.legs { is_refused_just_if_expired(leg, tour) }
   claim every item, _ in result.first_moves { tour.homes.has(item) }
 
@@ -70,7 +64,6 @@ pub fn Itinerary.of(tour: Tour, past: History, today: Date) -> Itinerary {
   var first_moves = Map<Text, FirstMove>(), legs = List<Leg>()
   remaining = remaining_crossings(tour, today)
   legs_made = so_far.crossings_made(tour.crossings, past, remaining, today)
-  spec ahead = Forecast { tour, stamps: past.stamps, remaining, today }
   prove skips_as_stamped(legs_made, ahead)
   for at, crossing in remaining {
     // Each item is where the forecast has it before this crossing, which is why the leg is right.
@@ -83,6 +76,7 @@ pub fn Itinerary.of(tour: Tour, past: History, today: Date) -> Itinerary {
     }
 
     carnet = tour.carnets[crossing.carnet]
+    prove identical(crossing, ahead.remaining[at])
     prove every item in crossing.items { tour.homes.get(item) == carnet.home }
     spec before = Progress { places, first_moves }
     if crossing.date > carnet.expires {
@@ -234,6 +228,10 @@ fn has_passed_through(item: Str, crossing: Crossing, past: History) -> Bool {
   that_day.any(stamp => {
     stamp.direction is :entry(_) and stamp.country == crossing.to and stamp.items.has(item)
   })
+}
+
+pub spec fn forecast_of(tour: Tour, past: History, today: Date) -> Forecast {
+  Forecast { tour, stamps: past.stamps, remaining: remaining_crossings(tour, today), today }
 }
 
 spec fn is_refused_just_if_expired(leg: Leg, tour: Tour) -> Bool {

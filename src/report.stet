@@ -6,7 +6,7 @@ import ./forecast { Forecast }
 import ./forms { Stock }
 import ./gaps { LateExit, MissingStamp }
 import ./history { History, Obligation }
-import ./itinerary { Itinerary, Leg, leg_is_as_forecast, remaining_crossings, skips_as_stamped }
+import ./itinerary { Itinerary, Leg, forecast_of, leg_is_as_forecast, skips_as_stamped }
 import ./outcomes
 import ./passed { Unstamped }
 import ./so_far
@@ -53,7 +53,7 @@ pub data Report {
 
 pub fn Report.of(tour: Tour, today: Date) -> Report {
   spec stamps = result.past.stamps
-  spec ahead = Forecast { tour, stamps, remaining: remaining_crossings(tour, today), today }
+  spec ahead = forecast_of(tour, result.past, today)
 
   claim identical(result.past, History.of(tour, today))
   claim identical(
@@ -124,54 +124,28 @@ pub fn Report.of(tour: Tour, today: Date) -> Report {
 
   past = History.of(tour, today)
   itinerary = Itinerary.of(tour, past, today)
-  listed = open_entries(past, itinerary)
-  proof obligations_cover_open_entries(listed, past, tour)
-  prove every open in listed { has_own_deadline(open.obligation, past.stamps, tour) } by {
-    deadline_is_its_own(open, past.stamps, tour)
-  }
-
-  spec known = Forecast {
-    tour,
-    stamps: past.stamps,
-    remaining: remaining_crossings(tour, today),
-    today,
-  }
-
-  prove every open in listed {
-    departs_as_forecast(open, known) and has_real_departure(open, tour, today)
-  } by {
-    departure_follows_forecast(open, itinerary, known)
-  }
-
-  missing = missing_stamps(past, itinerary)
-  proof arrivals_follow_forecast(missing, past, itinerary, known)
-  abroad = ending_abroad(itinerary, tour)
-  proof endings_follow_forecast(abroad, itinerary, known)
-  stocks = forms.stocks(tour, past, itinerary.legs, today)
-  prove every stock in stocks {
-    (stock.runs_out is none) == forms.covers_forecast(stock, known)
-  } by {
-    forms.stock_follows_forecast(stock, past, itinerary.legs, known, today)
-  }
-
-  Report {
+  spec whole_itinerary = itinerary  // The report takes its legs.
+  report = Report {
     today,
     past,
-    open_entries: listed,
-    missing_stamps: missing,
+    open_entries: open_entries(past, itinerary),
+    missing_stamps: missing_stamps(past, itinerary),
     late_exits: gaps.late_exits(past),
     settlements: outcomes.outcomes_of(past),
     unstamped: passed.unstamped_crossings(tour, past, today),
     legs: itinerary.legs,
     legs_made: itinerary.legs_made,
-    ending_abroad: abroad,
-    stocks,
+    ending_abroad: ending_abroad(itinerary, tour),
+    stocks: forms.stocks(tour, past, itinerary.legs, today),
     future_stamps: tour.stamps.filter(stamp => stamp.date > today and stamp.crosses_border()),
     future_settlements: tour.stamps
       .filter(stamp => stamp.date > today and not stamp.crosses_border())
       .sorted_by(stamp => stamp.date),
     future_counts: tour.form_counts.filter(count => count.date > today),
   }
+
+  proof findings_follow_forecast(report, whole_itinerary, tour, today)
+  report
 }
 
 // An open entry is on course if a planned crossing will close it by its deadline.
@@ -250,14 +224,7 @@ fn missing_stamps(past: History, itinerary: Itinerary) -> List<MissingStamp> {
     }
   }
 
-  claim every found in past.items {
-    is_arriving(found.item, itinerary)
-      or gaps.has_any_missing_arrival(result, past.ledger_of(found))
-  }
-
-  claim every missing in result {
-    if missing.gap is :arrival(_) { not is_arriving(missing.item, itinerary) }
-  }
+  claim lists_unplanned_arrivals(result, past, itinerary)
 
   gaps.missing_stamps(past).filter(missing => not is_expected(missing, itinerary))
 }

@@ -1,6 +1,49 @@
 // Why the report's findings are those that the tally and the forecast describe.
 part of report
 
+// The report's helpers make claims about the history and the itinerary that they're given. This
+// turns those into the claims of `Report.of`, which are about the tour itself.
+proof fn findings_follow_forecast(report: Report, itinerary: Itinerary, tour: Tour, today: Date) {
+  spec past = report.past
+  spec ahead = forecast_of(tour, past, today)
+
+  require past.follows_items_of(tour), itinerary.is_as_forecast(ahead)
+  require every item, _ in itinerary.first_moves { tour.homes.has(item) }
+  require lists_every_obligation(report.open_entries, past)
+  require every open in report.open_entries {
+    is_as_stamped(open, past.stamps, tour) and departs_on_first_move(open, itinerary)
+  }
+
+  require lists_unplanned_arrivals(report.missing_stamps, past, itinerary)
+  require lists_last_places(report.ending_abroad, itinerary)
+  require every stock in report.stocks { forms.is_right(stock, tour, past, itinerary.legs, today) }
+
+  claim lists_every_open_entry(report.open_entries, past.stamps, tour)
+  claim every open in report.open_entries {
+    has_own_deadline(open.obligation, past.stamps, tour)
+  } by {
+    deadline_is_its_own(open, past.stamps, tour)
+  }
+
+  claim every open in report.open_entries {
+    departs_as_forecast(open, ahead) and has_real_departure(open, tour, today)
+  } by {
+    departure_follows_forecast(open, itinerary, ahead)
+  }
+
+  claim has_every_missing_arrival(report.missing_stamps, ahead)
+  claim lists_what_ends_abroad(report.ending_abroad, ahead)
+  claim every stock in report.stocks {
+    (stock.runs_out is none) == forms.covers_forecast(stock, ahead)
+  } by {
+    forms.stock_follows_forecast(stock, past, itinerary.legs, ahead, today)
+  }
+
+  obligations_cover_open_entries(report.open_entries, past, tour)
+  arrivals_follow_forecast(report.missing_stamps, past, itinerary, ahead)
+  endings_follow_forecast(report.ending_abroad, itinerary, ahead)
+}
+
 proof fn obligations_cover_open_entries(listed: [OpenEntry], past: History, tour: Tour) {
   require lists_every_obligation(listed, past)
   require past.follows_items_of(tour)
@@ -40,6 +83,20 @@ spec fn is_arriving(item: Str, itinerary: Itinerary) -> Bool {
   itinerary.first_moves.get(item) is some(first) and first.move is :arrive
 }
 
+spec fn lists_unplanned_arrivals(
+  missing: [MissingStamp],
+  past: History,
+  itinerary: Itinerary,
+) -> Bool {
+  (every found in past.items {
+    is_arriving(found.item, itinerary)
+      or gaps.has_any_missing_arrival(missing, past.ledger_of(found))
+  })
+    and every known in missing {
+      if known.gap is :arrival(_) { not is_arriving(known.item, itinerary) }
+    }
+}
+
 proof fn arrivals_follow_forecast(
   missing: [MissingStamp],
   past: History,
@@ -49,15 +106,7 @@ proof fn arrivals_follow_forecast(
   require itinerary.is_as_forecast(ahead),
     past.follows_items_of(ahead.tour),
     identical(ahead.stamps, past.stamps)
-  require every found in past.items {
-    is_arriving(found.item, itinerary)
-      or gaps.has_any_missing_arrival(missing, past.ledger_of(found))
-  }
-
-  require every known in missing {
-    if known.gap is :arrival(_) { not is_arriving(known.item, itinerary) }
-  }
-
+  require lists_unplanned_arrivals(missing, past, itinerary)
   claim has_every_missing_arrival(missing, ahead)
 
   prove every item, home in ahead.tour.homes {

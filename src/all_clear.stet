@@ -49,8 +49,9 @@ pub proof fn all_clear_is_safe(tour: Tour, today: Date) {
   }
 }
 
-// If the item was to leave a country and come back on a day that has passed, it has been stamped
-// in there, unless a write-off lists it.
+// A second check on `is_accounted_for`, which doesn't use its excuses. If the item was to leave a
+// country and come back on a day that has passed, it has been stamped in there, unless a write-off
+// lists it.
 spec fn is_back_from_day_trips(item: Str, ahead: Forecast) -> Bool {
   every at, back in ahead.tour.crossings {
     every earlier, out in ahead.tour.crossings {

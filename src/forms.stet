@@ -60,10 +60,9 @@ fn Stock.of(
   proved require date_line.are_landings_in(landings, past)
   claim result.carnet == carnet and result.form == form
   claim is_left_of(result, count, home, past) and meets_needs(result, home, legs)
-  claim result.needed == legs.count(leg => needs(leg, carnet, home, form))
-  claim (result.runs_out is not none) == (result.needed > result.unused)
 
-  // If there's said to be enough, the count covers what's been stamped since and what's to come.
+  // A second check, which goes by the count itself, since `unused` stops at 0. If there's said to
+  // be enough, the count covers what's been stamped since and what's to come.
   claim if result.needed > 0 and result.runs_out is none {
     count is some(counted)
       and result.needed + used_since(counted, home, past, landings) <= counted.unused

@@ -55,8 +55,12 @@ pub fn History.of(tour: Tour, today: Date) -> History {
   }
 
   claim every found in result.items {
+    every owed in found.obligations { is_due_in_time(owed, result.ledger_of(found)) }
+  }
+
+  // A second check on History's `owes_just_open_entries`.
+  claim every found in result.items {
     owes_every_open_entry(found.obligations, result.ledger_of(found))
-      and every owed in found.obligations { is_due_in_time(owed, result.ledger_of(found)) }
   }
 
   stamps = tour.stamps.filter(stamp => stamp.date <= today).sorted_by(stamp => stamp.date)
@@ -219,8 +223,9 @@ proof fn stamped_items_are_followed(stamps: [Stamp], items: [ItemHistory], tour:
   }
 }
 
-// An entry abroad that nothing later could close is an obligation, and it's flagged if the item has
-// entered anywhere since. So no clearance lets off an item that's still inside.
+// A second check on `owes_just_open_entries`, which doesn't ask the tally which entries are closed
+// or settled. An entry abroad that nothing later could close is an obligation, and it's flagged if
+// the item has entered anywhere since. So no clearance lets off an item that's still inside.
 spec fn owes_every_open_entry(obligations: [Obligation], ledger: Ledger) -> Bool {
   every at in 0..ledger.stamps.size {
     if ledger.enters(at) and ledger.stamps[at].country != ledger.home and never_leaves(at, ledger) {

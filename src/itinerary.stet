@@ -49,13 +49,13 @@ pub data Itinerary {
 pub fn Itinerary.of(tour: Tour, past: History, today: Date) -> Itinerary {
   spec ahead = forecast_of(tour, past, today)
   proved require past.follows_items_of(tour)
-  claim result.legs.map(leg => leg.crossing) == ahead.remaining
   claim result.is_as_forecast(ahead) and skips_as_stamped(result.legs_made, ahead)
   claim so_far.are_all_todays(result.legs_made, ahead.remaining, today)
-  claim every leg in result.legs { is_refused_just_if_expired(leg, tour) }
   claim every item, _ in result.first_moves { tour.homes.has(item) }
 
-  // No item's way out of a country depends on a carnet that will have expired.
+  // Second checks, which don't use the forecast. A crossing is refused just if its carnet will have
+  // expired, and no item's way out of a country depends on one that's refused.
+  claim every leg in result.legs { is_refused_just_if_expired(leg, tour) }
   claim every item, first in result.first_moves {
     any leg in result.legs { carries(leg, item, first.date) }
   }

@@ -51,10 +51,16 @@ pub data Report {
   future_counts: List<FormCount>,
 }
 
+// Most of these claims say exactly what one of the report's lists holds, in the terms of
+// tally.stet, forecast.stet and travel.stet. The same slip in those terms and in the code would
+// still be proved. So a claim that's marked as a second check rules out one harm again, in plainer
+// terms of its own. Keep those, here and in other files, even though they follow from the exact
+// claims.
 pub fn Report.of(tour: Tour, today: Date) -> Report {
   spec stamps = result.past.stamps
   spec ahead = forecast_of(tour, result.past, today)
 
+  // What's dated after today is set aside, and the other stamps are replayed.
   claim identical(result.past, History.of(tour, today))
   claim identical(
     result.future_stamps,
@@ -69,11 +75,15 @@ pub fn Report.of(tour: Tour, today: Date) -> Report {
   claim result.future_counts == tour.form_counts.filter(count => count.date > today)
 
   // The open entries are just those that still need an exit, with their flags and deadlines.
-  claim lists_every_obligation(result.open_entries, result.past)
   claim lists_every_open_entry(result.open_entries, stamps, tour)
   claim every open in result.open_entries { is_as_stamped(open, stamps, tour) }
-  claim every open in result.open_entries { has_own_deadline(open.obligation, stamps, tour) }
   claim every open in result.open_entries { departs_as_forecast(open, ahead) }
+
+  // A caller who reads the obligations in `past` finds none that's missing from the open entries.
+  claim lists_every_obligation(result.open_entries, result.past)
+
+  // Second checks on deadlines and departures, which go straight to the stamps and the crossings.
+  claim every open in result.open_entries { has_own_deadline(open.obligation, stamps, tour) }
   claim every open in result.open_entries { has_real_departure(open, tour, today) }
 
   // Every stamp that's missing or late is reported, and no other is.
@@ -104,8 +114,10 @@ pub fn Report.of(tour: Tour, today: Date) -> Report {
   claim outcomes.has_every_outcome(result.settlements, result.past)
   claim every outcome in result.settlements { outcomes.is_real(outcome, result.past) }
 
-  // Every remaining crossing is checked against where its items will be.
+  // This gives the report's legs the second checks of `Itinerary.of`.
   claim identical(result.legs, Itinerary.of(tour, result.past, today).legs)
+
+  // Every remaining crossing is checked against where its items will be.
   claim result.legs.size == ahead.remaining.size
   claim so_far.are_all_todays(result.legs_made, ahead.remaining, today)
   claim skips_as_stamped(result.legs_made, ahead)
@@ -118,6 +130,7 @@ pub fn Report.of(tour: Tour, today: Date) -> Report {
     forms.is_right(stock, tour, result.past, result.legs, today)
   }
 
+  // A second check on shortages, which counts from the forecast and not from the legs.
   claim every stock in result.stocks {
     (stock.runs_out is none) == forms.covers_forecast(stock, ahead)
   }

@@ -107,7 +107,8 @@ pub spec fn is_as_stamped(count: Int, travel: Travel) -> Bool {
     and has_been_at_destinations(count, travel)
 }
 
-// However its stamps are matched with the plan, it skips no crossing to somewhere it hasn't been.
+// A second check on `has_got_past`. However an item's stamps are matched with the crossings, it
+// skips none to somewhere it hasn't been.
 pub spec fn has_been_at_destinations(count: Int, travel: Travel) -> Bool {
   every at, crossing in travel.remaining {
     if at < count and crossing.items.has(travel.ledger.item) { travel.has_been_in(crossing.to) }

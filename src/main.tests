@@ -2,6 +2,7 @@
 import server/scenarios { CommandResult, run_command, write_file }
 import ./command { spring, with_tool }
 
+const readme: Str = embed "../README.md"
 const spring_report: Str = embed "../examples/spring.report"
 
 test "a tour with problems exits with 1" with scenarios {
@@ -76,5 +77,22 @@ test "an item's trail follows it to a new carnet, and stops at today" with scena
     write_file("japan.tour", tour)
     expect run_command("japan.tour --today 2027-03-12 --item 'cello case'")
       == CommandResult { stdout: printed }
+  })
+}
+
+test "README.md's first report runs as shown, and is all clear with its `cleared` line"
+    with scenarios {
+  [_, journal_text, printed] = readme.split_text("```text\n")
+      .map(block => "{block.cut_text("```").0}")
+    else panic("README.md shows a journal and a report")
+  clearance = "cleared 2027-03-10 A EU ref C-17: piccolo"
+  arguments = "japan.tour --today 2027-03-10"
+  expect readme.contains("out/customs {arguments}\n") and readme.contains(clearance)
+
+  with_tool(() => {
+    write_file("japan.tour", journal_text)
+    expect run_command(arguments) == CommandResult { exit_code: 1, stdout: printed }
+    write_file("japan.tour", journal_text + clearance)
+    expect run_command(arguments).stdout.ends_with("All clear.\n")
   })
 }

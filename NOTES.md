@@ -28,73 +28,53 @@
 12. An item that's in a country now never counts as gone from it.
 
 ## Other rules
-- Items are told apart by their exact names. Two carnets that both replace a third don't replace each
-  other, so they can't share a name.
-- If an item has two entries open in one country, an exit closes the latest on the same carnet. The
-  visit that lacks its exit stamp stays flagged.
+Stamps:
 - An exit that's stamped after the item was seen in the next country is paperwork catching up. It
   closes the old entry, home included, and neither moves the item nor flags the country that it's in.
-- Such an exit is late if it's more than a day after that sighting. The day is for the date line, and
-  applies at every border. So an entry to CH on the 5th, and an exit from EU on the 6th, can be all
-  clear.
-- Being at home is no obligation, and any carnet's exit will do there. A missing stamp at home is
-  still reported.
-- A second entry to the same country, or an exit on another carnet, flags the earlier entry too. To
-  move to a replacement carnet abroad, enter an exit on the old one and an entry on the new. That
-  can't be planned ahead.
-- There are no transit forms. Passing through a country is an entry and an exit.
-- A real stamp is never refused for its carnet's expiry. An exit after the deadline closes its
-  entry, and stays on the report as a late exit until it's cleared.
-- Stamps dated after today aren't counted, and are listed as a problem.
-- A form count that's dated after today isn't used, so before a tour, date it today. It needs
-  attention, and comes first under Forms, once for each carnet and date, in the order written.
-- Crossings that lack a stamp come first under Itinerary, by date and then as written, even if the
-  carnet had expired. They move nothing, take no forms and change no other finding, except that they
-  count as planned in telling a night crossing from flying ahead.
-- An item that's stamped in on a day trip, and written off there, still lacks its entry for the way
-  back, as it turned up that day. Take it off that crossing.
+  The day that it's allowed for the date line applies at every border. So an entry to CH on the 5th, and
+  an exit from EU on the 6th, can be all clear.
+- A missing stamp at home is reported, though being there is no obligation.
+- A second entry to the same country, or an exit on another carnet, flags the earlier entry too.
+- A stamp, a settlement or an extension is never refused for its carnet's expiry. An exit after the
+  deadline still closes its entry.
 - The tour has moved on, and an item is "left behind", if more than half of those on its entry stamp
   have gone, or if more than half of the visiting items that have been in that country with it are
-  now elsewhere. That needs attention even if its own departure is planned.
-- An item that's stamped out, and not yet in, is missing a stamp unless its next planned crossing
-  is from the country that it left. There's no limit in days, as freight may go by sea. So date a
-  crossing of several days by its arrival. A cello that flew ahead, and whose entry wasn't entered,
-  isn't reported until the day of that crossing has passed.
-- A crossing skips items that are already at its destination, or that entered it today and went on.
-- Today's crossings are matched, in order, with the borders that each item has crossed today, so a
-  day trip that's over isn't expected again. An item that began the day at a crossing's destination
-  is taken to have flown ahead, once it has gone on as planned.
+  now elsewhere. That needs attention even if its own departure is planned. Each item counts by its
+  latest visit to that country, on any carnet. If a write-off closed that visit, the item isn't counted
+  at all, but one that was stamped out before the write-off counts as gone.
+
+Crossings:
+- Crossings that lack a stamp come first under Itinerary, by date and then as written, even if the
+  carnet had expired. They move nothing and change no other finding, except that they count as planned
+  in telling a night crossing from flying ahead.
+- A cello that flew ahead, and whose entry wasn't entered, isn't reported until the day of that crossing
+  has passed.
+- A crossing skips an item that entered its destination today and went on. Today's crossings are also
+  matched, in order, with the borders that each item has crossed today. An item that began the day at a
+  crossing's destination is taken to have flown ahead, once it has gone on as planned.
 - An item didn't fly ahead if it crossed overnight from that destination straight to the crossing's
   start. The crossing is then still to be made. Overnight means that it was stamped out before today, or
   else that it's stamped in today, its last crossing of yesterday has that route, and before today it
-  had left the start no more often than planned. So keep the passed crossings in the journal, and true.
-- An item that won't be at a crossing's start, on its carnet, is reported there, and is then
-  assumed to have caught up. That crossing doesn't close its entry.
-- A refused crossing moves nothing and takes no forms. A shortage of forms refuses nothing.
+  had left the start no more often than planned.
+- An item that won't be at a crossing's start, on its carnet, is assumed to have caught up after it's
+  reported there. That crossing doesn't close its entry.
+
+Forms:
+- A form count that's dated after today comes first under Forms, once for each carnet and date, in the
+  order written.
 - A kind of form that was never counted has none unused. If more have been stamped than the count
   allows, the report asks for a recount.
-- An itinerary that leaves an item abroad needs attention.
-- A settlement counts among the stamps, by date and then as written, and is judged for each item on
-  what comes before it. It concerns visits to its country and, abroad, on its carnet. A visit that
-  lacks its entry is on its exit's carnet. A settlement takes no form, and isn't a sighting.
-- `cleared` settles the earliest visit, not yet cleared, that has a late exit, lacks its entry, or is
-  still open though the item has turned up since. It excuses neither a missing entry to the next
-  country nor an unstamped crossing.
-- `writeoff` applies where the item last turned up, unless it's off the tour already, and closes that
-  visit if it's open. Until the item turns up again, it owes no next entry, and crossings skip it.
-  Passed crossings need no entry for it between the two days on which it turned up, excluding both.
-- An item that's written off on its first stay at home has been there all along. So it's excused from
+
+Settlements:
+- For a settlement, a visit that lacks its entry is on its exit's carnet.
+- An item that's written off before it first leaves home has been there all along. So it's excused from
   all passed crossings until it turns up again.
-- An exit can't close an entry that a settlement has closed. It closes an older one, or else it lacks
-  its entry, and the item has then turned up again.
-- For "left behind", each item counts by its latest visit to that country, on any carnet. If a write-off
-  closed that visit, it counts neither as staying nor as gone, nor in the total. One that was stamped
-  out before the write-off still counts as gone.
-- An extension counts among the stamps as a settlement does. It applies if the item last turned up in
-  its country, abroad and on its carnet, and that visit is still open, even overdue. The last to apply
-  takes the place of the entry's `until`, even if it's sooner. It takes no form, and closes and moves
-  nothing, so an item that's extended can still be "left behind".
-- A settlement or an extension is never refused for its carnet's expiry. In a journal, its reference
-  can't hold a colon, since that begins the items.
-- A journal's lines end in LF or CR LF. One with another line break inside it, such as a bare CR or
-  U+2028, is refused, even as a comment.
+- An exit that comes after a settlement has closed its entry closes an older one. If there's none, it
+  lacks its entry, and the item has then turned up again.
+
+The journal:
+- Items are told apart by their exact names. Two carnets that both replace a third don't replace each
+  other, so they can't share a name.
+- A reference can't hold a colon, since that begins the items.
+- Lines end in LF or CR LF. One with another line break inside it, such as a bare CR or U+2028, is
+  refused, even as a comment.

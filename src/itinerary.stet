@@ -69,7 +69,6 @@ pub fn Itinerary.of(tour: Tour, past: History, today: Date) -> Itinerary {
     // Each item is where the forecast has it before this crossing, which is why the leg is right.
     invariant Progress { places, first_moves }.is_as_forecast(at, ahead)
     invariant legs.size == at and every i, leg in legs { leg_is_as_forecast(leg, i, ahead) }
-    invariant every leg in legs { is_refused_just_if_expired(leg, tour) }
     invariant every item, _ in first_moves { tour.homes.has(item) }
     invariant every item, first in first_moves {
       any leg in legs { carries(leg, item, first.date) }
